@@ -1,0 +1,20 @@
+# Notes
+
+## Open questions
+- **May one provider count twice in an at-least?** The spec doesn't say. An at-least counts the parts
+  that are met, so a spare that stands in for two of them meets both. That suits "two of these
+  features", and not a quorum of machines. For a quorum, write each member, and the spare, as `:only`.
+- **Do stand-ins chain?** Here they don't. If a cache stands in for a replica, and the replica for the
+  primary, the cache doesn't stand in for the primary unless the user says that too.
+- **Can a penalty outweigh a rank?** Here it can't. Penalties only choose among the providers for the
+  best mode, since a rank is what the user said is better.
+
+## Rules that must always hold
+1. The chosen mode never relies on a capability that's down or unknown.
+2. I get the best mode that what's up can support, and the providers that I'm told to use are enough
+   to run it, at the lowest penalty.
+3. Gaining a capability never leads to a worse mode.
+4. Every listed repair reaches the better mode that it names, and stops doing so if any part is left
+   out.
+5. Every listed failure forces a drop, and stops doing so if any part is left out.
+6. No such repair or failure is missing from the list, up to the size that I asked for.
