@@ -3,12 +3,18 @@
 
 pub module
 
-import ./needs
+import ./health as status
+import ./needs { StandIns }
 
 pub type Need = needs.Need
 pub type StandIn = needs.StandIn
+pub type Status = status.Status
+pub type Health = status.Health
 
 pub data Mode { name: Text, need: Need }
+
+// The mode to run in. Its rank is its position among the policy's modes, so 0 is the best.
+pub data Choice { mode: Text, rank: Size }
 
 pub type Problem = duplicate_capability(Text) | duplicate_mode(Text) | undeclared(Text)
 
@@ -23,15 +29,12 @@ Problem is Shown {
 }
 
 // An application's capabilities, its modes from best to worst, and its stand-ins.
-pub type Policy { capabilities: Set<Text>, modes: List<Mode>, stand_ins: List<StandIn> }
+pub type Policy { capabilities: Set<Text>, modes: List<Mode>, stand_ins: StandIns }
 
 // Names have to be declared because a misspelled one would never be up, and would silently hold the
 // application in a worse mode.
-pub fn Policy.new(
-  capabilities: [Str],
-  take modes: List<Mode>,
-  take stand_ins: List<StandIn> = [],
-) -> Policy fails Problem {
+pub fn Policy.new(capabilities: [Text], take modes: List<Mode>, stand_ins: [StandIn] = []) -> Policy
+    fails Problem {
   var declared = Set<Text>()
   for name in capabilities {
     if declared.has(name) { fail Problem.duplicate_capability(name) }
@@ -50,5 +53,27 @@ pub fn Policy.new(
     if not declared.has(stand_in.replaces) { fail Problem.undeclared(stand_in.replaces) }
   }
 
-  Policy { capabilities: declared, modes, stand_ins }
+  Policy { capabilities: declared, modes, stand_ins: StandIns(stand_ins) }
+}
+
+// Returns the best mode whose needs are met, or none if no mode's are. Fails if `health` has a name
+// that wasn't declared.
+pub fn Policy.choose(self, health: Health) -> Choice? fails Problem {
+  @check_names(health)
+  rank = @best_rank(health, [])
+  mode = try @modes.get(rank)
+  Choice { mode: mode.name, rank }
+}
+
+// A misspelled name would leave the real capability unknown, with nothing to show why.
+fn Policy.check_names(self, health: Health) {
+  for name, _ in health {
+    if not @capabilities.has(name) { fail Problem.undeclared(name) }
+  }
+}
+
+// Returns the rank of the best mode that would be supported if the capabilities in `changed` went
+// the other way. Having no mode ranks just after the last one.
+fn Policy.best_rank(self, health: Health, changed: [Text]) -> Size {
+  @modes.find_where(mode => needs.is_met(mode.need, @stand_ins, health, changed)) else @modes.size
 }

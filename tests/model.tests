@@ -1,0 +1,73 @@
+// A slow, plain version of the spec, and small random policies to compare it on. It calls none of
+// the package's code.
+import modes { Health, Mode, Need, StandIn, Status }
+import random { Rng }
+
+pub data World { names: List<Text>, modes: List<Mode>, stand_ins: List<StandIn>, health: Health }
+
+// There are few names, so needs often share them. Some groups are empty or ask for too many parts,
+// and stand-ins may repeat, form cycles or replace themselves.
+pub fn random_world(seed: Int) -> World {
+  var rng = random.new(seed)
+  names = List.filled_by(1 + rng.below(7), i => "c{i}")
+  ranked = List.filled_by(1 + rng.below(4), i => {
+    Mode { name: "m{i}", need: random_need(edit rng, names, 3) }
+  })
+
+  stand_ins = List.filled_by(rng.below(6), _ => StandIn {
+    provider: names[rng.below(names.size)],
+    replaces: names[rng.below(names.size)],
+    penalty: u32(rng.below(4)),
+  })
+
+  var health = Health()
+  tenths_up = rng.below(11)
+  for name in names {
+    if rng.below(10) < tenths_up {
+      health[name] = :up
+    } else if rng.below(3) > 0 {
+      health[name] = if rng.below(2) == 0 { :down } else { :unknown }
+    }
+  }
+
+  World { names, modes: ranked, stand_ins, health }
+}
+
+fn random_need(edit rng: Rng, names: [Text], depth: Int) -> Need {
+  if rng.below(1 + 2 * depth) == 0 {
+    name = names[rng.below(names.size)]
+    return if rng.below(4) == 0 { :only(name) } else { :capability(name) }
+  }
+
+  size = if rng.below(20) == 0 { 0 } else { 1 + rng.below(4) }
+  parts = List.filled_by(size, _ => random_need(edit rng, names, depth - 1))
+  match rng.below(3) {
+    0 => :all_of(parts)
+    1 => :any_of(parts)
+    else => :at_least(if rng.below(5) == 0 { rng.below(size + 2) } else { (size + 1) / 2 }, parts)
+  }
+}
+
+pub fn up_in(world: World) -> List<Text> {
+  world.names.filter(name => world.health.get(name) == :up)
+}
+
+// Returns the rank of the best mode with just these capabilities up, or the number of modes.
+pub fn rank_with(world: World, up: [Text]) -> Int {
+  for rank, mode in world.modes {
+    if holds(world, mode.need, up) { return rank }
+  }
+
+  world.modes.size
+}
+
+fn holds(world: World, need: Need, up: [Text]) -> Bool {
+  match need {
+    :only(name) => up.has(name)
+    :capability(name) => up.has(name)
+      or world.stand_ins.any(other => other.replaces == name and up.has(other.provider))
+    :all_of(parts) => parts.count(part => holds(world, part, up)) == parts.size
+    :any_of(parts) => parts.count(part => holds(world, part, up)) > 0
+    :at_least(count, parts) => parts.count(part => holds(world, part, up)) >= count
+  }
+}
