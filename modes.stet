@@ -5,16 +5,24 @@ pub module
 
 import ./health as status
 import ./needs { StandIns }
+import ./plans
 
 pub type Need = needs.Need
 pub type StandIn = needs.StandIn
 pub type Status = status.Status
 pub type Health = status.Health
+pub type Use = plans.Use
 
 pub data Mode { name: Text, need: Need }
 
-// The mode to run in. Its rank is its position among the policy's modes, so 0 is the best.
-pub data Choice { mode: Text, rank: Size }
+// The mode to run in, and how. Its rank is its position among the policy's modes, so 0 is the best.
+// `penalty` is the sum of the providers' penalties.
+pub data Choice { mode: Text, rank: Size, providers: List<Use>, penalty: Int }
+
+// Returns what to use for a capability, or none if this choice doesn't rely on it.
+pub fn Choice.provider_for(self, capability: Str) -> Str? {
+  @providers.first_where(use => use.capability == capability)?.provider
+}
 
 pub type Problem = duplicate_capability(Text) | duplicate_mode(Text) | undeclared(Text)
 
@@ -56,13 +64,15 @@ pub fn Policy.new(capabilities: [Text], take modes: List<Mode>, stand_ins: [Stan
   Policy { capabilities: declared, modes, stand_ins: StandIns(stand_ins) }
 }
 
-// Returns the best mode whose needs are met, or none if no mode's are. Fails if `health` has a name
-// that wasn't declared.
+// Returns the best mode whose needs are met, with the providers that meet them at the lowest
+// penalty, or none if no mode's are met. Fails if `health` has a name that wasn't declared.
 pub fn Policy.choose(self, health: Health) -> Choice? fails Problem {
   @check_names(health)
   rank = @best_rank(health, [])
   mode = try @modes.get(rank)
-  Choice { mode: mode.name, rank }
+  providers =
+    plans.cheapest(mode.need, @stand_ins, health) else panic("a need that's met has a plan")
+  Choice { mode: mode.name, rank, penalty: plans.total_penalty(providers), providers }
 }
 
 // A misspelled name would leave the real capability unknown, with nothing to show why.

@@ -71,3 +71,27 @@ fn holds(world: World, need: Need, up: [Text]) -> Bool {
     :at_least(count, parts) => parts.count(part => holds(world, part, up)) >= count
   }
 }
+
+// Returns the lowest penalty of any way to meet a need, by trying every set of each group's parts.
+pub fn lowest_penalty(world: World, need: Need, up: [Text]) -> Int? {
+  (count, parts) = match need {
+    :only(name) => return if up.has(name) { 0 } else { none }
+    :capability(name) => {
+      if up.has(name) { return 0 }
+      usable = world.stand_ins.filter(other => other.replaces == name and up.has(other.provider))
+      return usable.map(other => Int(other.penalty)).min()
+    }
+    :all_of(group) => (group.size, group)
+    :any_of(group) => (1, group)
+    :at_least(least, group) => (Int(least), group)
+  }
+
+  prices = parts.filter_map(part => lowest_penalty(world, part, up))
+  subsets(prices).filter(picked => picked.size >= count).map(picked => picked.sum()).min()
+}
+
+fn subsets<T: Copy + Owned>(items: [T]) -> List<List<T>> {
+  var found: List<List<T>> = [[]]
+  for item in items { found.append(found.map(subset => subset + [copy item])) }
+  found
+}
