@@ -3,6 +3,7 @@
 
 pub module
 
+import ./changes
 import ./health as status
 import ./needs { StandIns }
 import ./plans
@@ -23,6 +24,9 @@ pub data Choice { mode: Text, rank: Size, providers: List<Use>, penalty: Int }
 pub fn Choice.provider_for(self, capability: Str) -> Str? {
   @providers.first_where(use => use.capability == capability)?.provider
 }
+
+// Capabilities that are down or unknown, and the better mode that would be chosen if they were up.
+pub data Repair { capabilities: List<Text>, mode: Text, rank: Size }
 
 pub type Problem = duplicate_capability(Text) | duplicate_mode(Text) | undeclared(Text)
 
@@ -74,6 +78,32 @@ pub fn Policy.choose(self, health: Health) -> Choice? fails Problem {
     plans.cheapest(mode.need, @stand_ins, health) else panic("a need that's met has a plan")
   Choice { mode: mode.name, rank, penalty: plans.total_penalty(providers), providers }
 }
+
+// Lists every repair of at most `max_size` capabilities that leads to a better mode, and would lead
+// to a worse one than that if any were left out. The best mode's come first, and then the smallest.
+pub fn Policy.repairs(self, health: Health, max_size: Size) -> List<Repair> fails Problem {
+  @check_names(health)
+  names = @capabilities.keys()
+  var found = List<Repair>()
+  for rank in 0..@best_rank(health, []) {
+    mode = @modes[rank]
+    for capabilities in take changes.candidates(mode.need, @stand_ins, names, health, max_size) {
+      if @is_minimal_repair(health, capabilities, rank) {
+        found.push(Repair { capabilities, mode: mode.name, rank })
+      }
+    }
+  }
+
+  found
+}
+
+// A set that goes on to a still better mode is left for that mode's turn.
+fn Policy.is_minimal_repair(self, health: Health, repaired: [Text], rank: Size) -> Bool {
+  @best_rank(health, repaired) == rank
+    and repaired.all(name => @best_rank(health, all_except(repaired, name)) > rank)
+}
+
+fn all_except(names: [Text], left_out: Str) -> List<Text> { names.filter(name => name != left_out) }
 
 // A misspelled name would leave the real capability unknown, with nothing to show why.
 fn Policy.check_names(self, health: Health) {

@@ -95,3 +95,19 @@ fn subsets<T: Copy + Owned>(items: [T]) -> List<List<T>> {
   for item in items { found.append(found.map(subset => subset + [copy item])) }
   found
 }
+
+// Returns each repair's capabilities and rank. A set is a repair if its mode is better than
+// today's, and than that of each of its proper subsets.
+pub fn repairs(world: World, max_size: Int) -> List<(List<Text>, Int)> {
+  up = up_in(world)
+  var found = List<(List<Text>, Int)>()
+  for set in subsets(world.names.filter(name => not up.has(name))) {
+    rank = rank_with(world, up + set)
+    if set.size > max_size or rank >= rank_with(world, up) { continue }
+    if subsets(set).all(part => part == set or rank_with(world, up + part) > rank) {
+      found.push((set, rank))
+    }
+  }
+
+  found.sorted_by(((set, rank)) => (rank, set.size, set[..]))
+}
