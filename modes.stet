@@ -28,6 +28,10 @@ pub fn Choice.provider_for(self, capability: Str) -> Str? {
 // Capabilities that are down or unknown, and the better mode that would be chosen if they were up.
 pub data Repair { capabilities: List<Text>, mode: Text, rank: Size }
 
+// Capabilities that are up, and the worse mode that would be chosen if they failed. `mode` is none
+// if no mode would be left, and `rank` is then the number of modes.
+pub data Failure { capabilities: List<Text>, mode: Text?, rank: Size }
+
 pub type Problem = duplicate_capability(Text) | duplicate_mode(Text) | undeclared(Text)
 
 Problem is Shown {
@@ -87,7 +91,8 @@ pub fn Policy.repairs(self, health: Health, max_size: Size) -> List<Repair> fail
   var found = List<Repair>()
   for rank in 0..@best_rank(health, []) {
     mode = @modes[rank]
-    for capabilities in take changes.candidates(mode.need, @stand_ins, names, health, max_size) {
+    candidates = changes.candidates(:repair, mode.need, @stand_ins, names, health, max_size)
+    for capabilities in take candidates {
       if @is_minimal_repair(health, capabilities, rank) {
         found.push(Repair { capabilities, mode: mode.name, rank })
       }
@@ -101,6 +106,32 @@ pub fn Policy.repairs(self, health: Health, max_size: Size) -> List<Repair> fail
 fn Policy.is_minimal_repair(self, health: Health, repaired: [Text], rank: Size) -> Bool {
   @best_rank(health, repaired) == rank
     and repaired.all(name => @best_rank(health, all_except(repaired, name)) > rank)
+}
+
+// Lists every failure of at most `max_size` capabilities that forces a drop from the current mode,
+// and wouldn't if any were left out. The smallest come first, and then those that drop the
+// furthest.
+pub fn Policy.failures(self, health: Health, max_size: Size) -> List<Failure> fails Problem {
+  @check_names(health)
+  current = @best_rank(health, [])
+  mode = @modes.get(current) else return []
+  names = @capabilities.keys()
+  candidates = changes.candidates(:failure, mode.need, @stand_ins, names, health, max_size)
+  var found = List<Failure>()
+  for capabilities in take candidates {
+    if @is_minimal_failure(health, capabilities, current) {
+      rank = @best_rank(health, capabilities)
+      found.push(Failure { capabilities, mode: @modes.get(rank)?.name, rank })
+    }
+  }
+
+  found.sort_by(failure => (failure.capabilities.size, -failure.rank))
+  found
+}
+
+fn Policy.is_minimal_failure(self, health: Health, failed: [Text], current: Size) -> Bool {
+  @best_rank(health, failed) > current
+    and failed.all(name => @best_rank(health, all_except(failed, name)) == current)
 }
 
 fn all_except(names: [Text], left_out: Str) -> List<Text> { names.filter(name => name != left_out) }

@@ -111,3 +111,23 @@ pub fn repairs(world: World, max_size: Int) -> List<(List<Text>, Int)> {
 
   found.sorted_by(((set, rank)) => (rank, set.size, set[..]))
 }
+
+// Returns each failure's capabilities and rank. A set is a failure if losing it forces a drop, and
+// losing any of its proper subsets doesn't.
+pub fn failures(world: World, max_size: Int) -> List<(List<Text>, Int)> {
+  current = rank_without(world, [])
+  var found = List<(List<Text>, Int)>()
+  for set in subsets(up_in(world)) {
+    rank = rank_without(world, set)
+    if set.size > max_size or rank <= current { continue }
+    if subsets(set).all(part => part == set or rank_without(world, part) <= current) {
+      found.push((set, rank))
+    }
+  }
+
+  found.sorted_by(((set, rank)) => (set.size, -rank, set[..]))
+}
+
+fn rank_without(world: World, lost: [Text]) -> Int {
+  rank_with(world, up_in(world).filter(name => not lost.has(name)))
+}

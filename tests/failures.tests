@@ -1,0 +1,66 @@
+import modes { Failure, Health, Mode, Policy }
+import ./model
+import ./shop { all_but, just, shop }
+
+fn listed(health: Health, max_size: Size) -> List<Text> {
+  shop().failures(health, max_size).map(failure => {
+    "{failure.capabilities.join("+")}: {failure.mode else "nothing"}"
+  })
+}
+
+test "failures are listed smallest first, up to the size that's asked for" {
+  expect listed(all_but([]), 0).is_empty()
+  expect listed(all_but([]), 1) == ["primary: read-only"]
+  expect listed(all_but([]), each(2, 1 << 56)) == [
+    "primary: read-only",
+    "card+invoice: read-only",
+    "a+b: read-only",
+    "a+c: read-only",
+    "b+c: read-only",
+  ]
+}
+
+test "of one size, the failure that drops furthest comes first" {
+  policy = Policy(
+    ["a", "b"],
+    [
+      Mode { name: "best", need: :all_of([:only("a"), :only("b")]) },
+      Mode { name: "next", need: :only("b") },
+    ],
+  )
+
+  expect policy.failures(just(["a", "b"]), 1) == [
+    Failure { capabilities: ["b"], mode: none, rank: 2 },
+    Failure { capabilities: ["a"], mode: "next", rank: 1 },
+  ]
+}
+
+test "a stand-in has to fail too, if it's up" {
+  expect listed(just(["primary", "snapshot"]), 3) == ["primary+snapshot: offline"]
+  expect listed(just(["snapshot"]), 3) == ["snapshot: offline"]
+}
+
+test "nothing can force a drop from a mode that needs nothing, or from no mode" {
+  expect listed(just(["card"]), 9).is_empty()
+  policy = Policy(["a", "b"], [Mode { name: "on", need: :only("a") }])
+  expect policy.failures(just(["b"]), 9).is_empty()
+}
+
+test "a misspelled name is refused" {
+  expect shop().failures(just(["typo"]), 1) fails :undeclared("typo")
+}
+
+test "the failures are the ones that the model finds by trying every set" {
+  var sizes = Set<Int>()
+  for seed in 0..2000 {
+    world = model.random_world(seed)
+    max_size = seed % 6
+    found = Policy(world.names, world.modes, world.stand_ins).failures(world.health, max_size)
+    expect found.map(failure => (copy failure.capabilities, Int(failure.rank)))
+      == model.failures(world, max_size)
+    expect found.all(failure => failure.mode == world.modes.get(failure.rank)?.name)
+    for failure in found { sizes.add(failure.capabilities.size) }
+  }
+
+  expect sizes.has_all(Set.of([1, 2, 3, 4]))  // The random worlds aren't all trivial.
+}
