@@ -19,11 +19,15 @@ pub fn at_least(count: Int, take parts: List<Goal>) -> Goal {
   :at_least(left, parts)
 }
 
-// Returns what's left of the goal once an item has been taken, or ruled out.
-pub fn Goal.given(self, item: Size, is_taken: Bool) -> Goal {
+// Returns what's left of the goal once a part of it, wherever that appears, is reached or ruled
+// out.
+pub fn Goal.given(self, settled: Goal, is_reached: Bool) -> Goal {
+  if self == settled {
+    return if is_reached { reached() } else { impossible() }
+  }
+
   match self {
-    :item(other) if other != item => :item(other)
-    :item(_) => if is_taken { reached() } else { impossible() }
-    :at_least(count, parts) => at_least(count, parts.map(part => part.given(item, is_taken)))
+    :item(item) => :item(item)
+    :at_least(count, parts) => at_least(count, parts.map(part => part.given(settled, is_reached)))
   }
 }

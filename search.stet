@@ -6,9 +6,6 @@ import ./sharing { Sharing }
 // The items that have been taken, and what's left to reach.
 type Branch { taken: List<Size>, goal: Goal }
 
-// The ways to reach a goal are those with and without an item, or those of two simpler goals.
-type Fork = on_item(Size) | either(Goal, Goal)
-
 // Returns sets of at most `max_size` items that reach the goal, each in ascending order. Every
 // minimal one is among them. Where an item appears in several parts of the goal, others may be too.
 pub fn small_sets(take goal: Goal, max_size: Size) -> Set<List<Size>> {
@@ -24,42 +21,22 @@ pub fn small_sets(take goal: Goal, max_size: Size) -> Set<List<Size>> {
     sharing = Sharing(branch.goal)
     if branch.taken.size + sharing.fewest_items(branch.goal) > max_size { continue }
 
-    // The branch that's nearer its end goes on top, which keeps few of them waiting.
-    match take fork(branch.goal, sharing) {
-      :on_item(item) => {
-        pending.push(Branch { taken: branch.taken, goal: branch.goal.given(item, false) })
-        pending.push(Branch { taken: branch.taken + [item], goal: branch.goal.given(item, true) })
-      }
-      :either(first, second) => {
-        pending.push(Branch { taken: branch.taken, goal: second })
-        pending.push(Branch { taken: branch.taken, goal: first })
-      }
-    }
+    // Each set either reaches this part or doesn't. The branch in which it does is nearer its end,
+    // so that goes on top, which keeps few of them waiting.
+    part = sharing.next_part(branch.goal)
+    pending.push(Branch { taken: branch.taken, goal: branch.goal.given(part, false) })
+    pending.push(branch.committed_to(part))
   }
 
   found
 }
 
-// The search commits to a part before it takes that part's items, and then has to finish it.
-// Otherwise it would try every mix of half-finished parts.
-fn fork(goal: Goal, sharing: Sharing) -> Fork {
-  match goal {
-    :item(item) => :on_item(item)
-    :at_least(count, parts) => {
-      if sharing.most_shared(parts) is some(item) { return :on_item(item) }
-      first = parts.first() else panic("a goal that isn't settled has parts")
-      rest = parts[1..]
-      if count < parts.size {
-        return :either(both(first, at_least(count - 1, rest)), at_least(count, rest))
-      }
-
-      match take fork(first, sharing) {
-        :on_item(item) => :on_item(item)
-        :either(one, other) =>
-          :either(at_least(count, [one] + rest), at_least(count, [other] + rest))
-      }
-    }
+// A part with several items goes first in the new goal, so that it's finished before another is
+// begun. Otherwise the search would try every mix of half-finished parts.
+fn Branch.committed_to(self, take part: Goal) -> Branch {
+  rest = @goal.given(part, true)
+  match part {
+    :item(item) => Branch { taken: @taken + [item], goal: rest }
+    :at_least(_, _) => Branch { taken: @taken, goal: at_least(2, [part, rest]) }
   }
 }
-
-fn both(take one: Goal, take other: Goal) -> Goal { at_least(2, [one, other]) }

@@ -19,7 +19,7 @@ test "sets are found up to the size that's asked for" {
 }
 
 test "if no item is shared, just the minimal sets are found" {
-  goal = at_least(2, [any_of([0, 1]), both(:item(2), :item(3)), :item(4)])
+  goal = at_least(2, [any_of([0, 1]), at_least(2, [:item(2), :item(3)]), :item(4)])
   expect sets(goal, 9) == [[0, 2, 3], [0, 4], [1, 2, 3], [1, 4], [2, 3, 4]]
 }
 

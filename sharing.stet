@@ -1,5 +1,5 @@
 // Counts the places where each item appears in a goal, which tells the search what's out of reach
-// and which item to settle next.
+// and which part to settle next.
 
 import ./goals { Goal }
 
@@ -40,8 +40,28 @@ fn Sharing.lowest_price(self, goal: Goal) -> Int {
   }
 }
 
-// Of the parts that are single items, returns the one that appears in the most places.
-pub fn Sharing.most_shared(self, parts: [Goal]) -> Size? {
-  items = parts.filter_map(part => if part is :item(item) { item } else { none })
-  items.max_by(item => @places[item])
+// Returns the part of a goal to settle next. Any part would give the right answer in the end. But
+// once a shared one is ruled out, it no longer makes everything around it look cheap, so those go
+// first.
+pub fn Sharing.next_part(self, goal: Goal) -> Goal {
+  :at_least(count, parts) = goal else return goal
+  if count < parts.size { return @most_shared(parts) }
+  parts.first_where(part => part is :item(_)) else @next_part(parts[0])
+}
+
+// One alternative is enough to reach an any-of, so its parts compete with these.
+fn Sharing.most_shared(self, parts: [Goal]) -> Goal {
+  best = parts.max_by(part => @copies(part)) else panic("a goal that isn't settled has parts")
+  if best is :at_least(1, alternatives) { @most_shared(alternatives) } else { best }
+}
+
+// Estimates in how many places a goal appears, or for an any-of, its most shared alternative.
+fn Sharing.copies(self, goal: Goal) -> Size {
+  match goal {
+    :item(item) => @places[item]
+    :at_least(count, parts) => {
+      counts = parts.map(part => @copies(part))
+      (if count == 1 { counts.max() } else { counts.min() }) else 0
+    }
+  }
 }

@@ -64,10 +64,28 @@ fn shared_spare() {
   case.check(:at_least(100, parts), 10, failures: 0, repairs: 1)
 }
 
+fn shared_fallback() {
+  var case = Case { title: "100 of 200, with a fallback that takes two things" }
+  fallback = Need.all_of(case.pool("cloud", 2))
+  parts = case.pool("node", 200).map(node => Need.any_of([node, fallback]))
+  case.check(:at_least(100, parts), 10, failures: 0, repairs: 1)
+}
+
 fn regions() {
   var case = Case { title: "any of 8 regions, with 100 services each and 5 in common" }
   parts = List.filled_by(8, i => Need.all_of(case.pool("r{i}-", 100) + case.pool("global", 5)))
   case.check(:any_of(parts), 7, failures: 5, repairs: 0)
+}
+
+fn redundant_dns() {
+  var case = Case { title: "any of 8 regions, which share a DNS that has a stand-in" }
+  parts = List.filled_by(8, i => {
+    network = Need.all_of(case.pool("n{i}-", 50) + [case.capability("dns")])
+    Need.all_of([:all_of(case.pool("r{i}-", 50)), network])
+  })
+
+  case.stand_in("other dns", "dns")
+  case.check(:any_of(parts), 7, failures: 1, repairs: 0)
 }
 
 fn shared_backups() {
@@ -103,7 +121,9 @@ fn main() {
   deep()
   large_quorum()
   shared_spare()
+  shared_fallback()
   regions()
+  redundant_dns()
   shared_backups()
   ring()
 }
