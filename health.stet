@@ -8,5 +8,24 @@ pub type Health = Map<Text, Status>
 // Whether a capability would be up if each of `changed` went the other way, so that those which are
 // up failed, and the rest were repaired.
 pub fn is_up(health: Health, changed: [Text], name: Str) -> Bool {
+  claim result == working_after(health, changed).has(name)
+
   (health.get(name) == :up) != changed.any(other => other == name)
+}
+
+// The capabilities that are up. Those that are down, unknown or left out aren't among them.
+pub spec fn working(health: Health) -> SpecSet<Text> {
+  claim every name: Text { result.has(name) == (health.get(name) == :up) }
+
+  SpecSet.of(health.keys()).filter(name => health.get(name) == :up)
+}
+
+// The capabilities that would be up if each of `changed` went the other way.
+pub spec fn working_after(health: Health, changed: [Text]) -> SpecSet<Text> {
+  claim every name: Text {
+    result.has(name) == (working(health).has(name) != changed.has(name))
+  }
+
+  up = working(health)
+  up.union(SpecSet.of(changed)).filter(name => up.has(name) != changed.has(name))
 }

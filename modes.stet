@@ -4,7 +4,7 @@
 pub module
 
 import ./changes
-import ./health as status
+import ./health as status { working, working_after }
 import ./needs { StandIns }
 import ./plans
 
@@ -51,6 +51,10 @@ pub type Policy { capabilities: Set<Text>, modes: List<Mode>, stand_ins: StandIn
 // application in a worse mode.
 pub fn Policy.new(capabilities: [Text], take modes: List<Mode>, stand_ins: [StandIn] = []) -> Policy
     fails Problem {
+  claim if succeeds {
+    result.modes == old modes and result.stand_ins.listed == stand_ins
+  }
+
   var declared = Set<Text>()
   for name in capabilities {
     if declared.has(name) { fail Problem.duplicate_capability(name) }
@@ -75,8 +79,17 @@ pub fn Policy.new(capabilities: [Text], take modes: List<Mode>, stand_ins: [Stan
 // Returns the best mode whose needs are met, with the providers that meet them at the lowest
 // penalty, or none if no mode's are met. Fails if `health` has a name that wasn't declared.
 pub fn Policy.choose(self, health: Health) -> Choice? fails Problem {
+  spec best = @rank_with(working(health))
+
+  claim fails == not @knows(health)
+  claim if succeeds { (result is none) == (best == @modes.size) }
+  claim if succeeds and result is some(choice) {
+    choice.rank == best and choice.mode == @modes[best].name
+  }
+
   @check_names(health)
   rank = @best_rank(health, [])
+  proof same_capabilities_same_rank(self, working(health), working_after(health, []))
   mode = try @modes.get(rank)
   providers =
     plans.cheapest(mode.need, @stand_ins, health) else panic("a need that's met has a plan")
@@ -138,6 +151,8 @@ fn all_except(names: [Text], left_out: Str) -> List<Text> { names.filter(name =>
 
 // A misspelled name would leave the real capability unknown, with nothing to show why.
 fn Policy.check_names(self, health: Health) {
+  claim fails == not @knows(health)
+
   for name, _ in health {
     if not @capabilities.has(name) { fail Problem.undeclared(name) }
   }
@@ -146,5 +161,43 @@ fn Policy.check_names(self, health: Health) {
 // Returns the rank of the best mode that would be supported if the capabilities in `changed` went
 // the other way. Having no mode ranks just after the last one.
 fn Policy.best_rank(self, health: Health, changed: [Text]) -> Size {
+  claim result == @rank_with(working_after(health, changed))
+
   @modes.find_where(mode => needs.is_met(mode.need, @stand_ins, health, changed)) else @modes.size
+}
+
+// The claims above are written in terms of these definitions.
+
+// Whether each name in the health was declared.
+pub spec fn Policy.knows(self, health: Health) -> Bool {
+  every name, _ in health { @capabilities.has(name) }
+}
+
+// The rank of the best mode that these capabilities support, or the number of modes if there's
+// none.
+pub spec fn Policy.rank_with(self, up: SpecSet<Text>) -> Int {
+  claim 0 <= result <= @modes.size
+  claim if result < @modes.size { needs.supports(up, @stand_ins.listed, @modes[result].need) }
+  claim every better in 0..result {
+    not needs.supports(up, @stand_ins.listed, @modes[better].need)
+  }
+
+  @modes.find_where(mode => needs.supports(up, @stand_ins.listed, mode.need)) else @modes.size
+}
+
+pub proof fn more_is_never_worse(policy: Policy, fewer: SpecSet<Text>, more: SpecSet<Text>) {
+  require more.has_all(fewer)
+  claim policy.rank_with(more) <= policy.rank_with(fewer)
+
+  if policy.modes.get(policy.rank_with(fewer)) is some(mode) {
+    needs.more_still_supports(fewer, more, policy.stand_ins.listed, mode.need)
+  }
+}
+
+pub proof fn same_capabilities_same_rank(policy: Policy, one: SpecSet<Text>, other: SpecSet<Text>) {
+  require every name: Text { one.has(name) == other.has(name) }
+  claim policy.rank_with(one) == policy.rank_with(other)
+
+  more_is_never_worse(policy, one, other)
+  more_is_never_worse(policy, other, one)
 }

@@ -1,6 +1,6 @@
 // What a mode needs, and which capabilities can stand in for which.
 
-import ./health { Health, is_up }
+import ./health { Health, is_up, working_after }
 
 // A condition over capabilities.
 // - `:capability(name)` is met if that capability is up, or one of its stand-ins is.
@@ -19,17 +19,35 @@ pub type Penalty = u32
 pub data StandIn { provider: Text, replaces: Text, penalty: Penalty }
 
 // A policy's stand-ins, indexed by the capability that they replace.
-pub type StandIns { by_capability: Map<Text, List<StandIn>> }
+pub type StandIns { pub readonly listed: List<StandIn>, by_capability: Map<Text, List<StandIn>> }
+  claim every stand_in in @listed {
+    @by_capability.get(stand_in.replaces) is some(group) and group.has(stand_in)
+  }
+
+  claim every name, group in @by_capability {
+    every stand_in in group { stand_in.replaces == name and @listed.has(stand_in) }
+  }
 
 pub fn StandIns.new(listed: [StandIn]) -> StandIns {
-  StandIns { by_capability: listed.group_by(stand_in => copy stand_in.replaces) }
+  claim result.listed == listed
+
+  StandIns { listed, by_capability: listed.group_by(stand_in => copy stand_in.replaces) }
 }
 
 // Returns the stand-ins for a capability, in the order that they were listed.
-pub fn StandIns.replacing(self, name: Str) -> [StandIn] { @by_capability.get(name) else [] }
+pub fn StandIns.replacing(self, name: Str) -> [StandIn] {
+  claim every stand_in in result { stand_in.replaces == name and @listed.has(stand_in) }
+  claim every stand_in in @listed {
+    if stand_in.replaces == name { result.has(stand_in) }
+  }
+
+  @by_capability.get(name) else []
+}
 
 // Whether a need would be met if the capabilities in `changed` went the other way.
 pub fn is_met(need: Need, stand_ins: StandIns, health: Health, changed: [Text]) -> Bool {
+  claim result == supports(working_after(health, changed), stand_ins.listed, need)
+
   match need {
     :capability(name) => is_up(health, changed, name)
       or stand_ins.replacing(name).any(stand_in => is_up(health, changed, stand_in.provider))
@@ -51,4 +69,37 @@ pub fn first_undeclared(need: Need, declared: Set<Text>) -> Text? {
   }
 
   none
+}
+
+// What it means for the capabilities that are up to meet a need.
+pub spec fn supports(up: SpecSet<Text>, stand_ins: [StandIn], need: Need) -> Bool {
+  match need {
+    :capability(name) => up.has(name)
+      or any stand_in in stand_ins { stand_in.replaces == name and up.has(stand_in.provider) }
+    :only(name) => up.has(name)
+    :all_of(parts) => parts.all(part => supports(up, stand_ins, part))
+    :any_of(parts) => parts.any(part => supports(up, stand_ins, part))
+    :at_least(count, parts) => parts.count(part => supports(up, stand_ins, part)) >= count
+  }
+}
+
+pub proof fn more_still_supports(
+  fewer: SpecSet<Text>,
+  more: SpecSet<Text>,
+  stand_ins: [StandIn],
+  need: Need,
+) {
+  require more.has_all(fewer)
+  claim if supports(fewer, stand_ins, need) { supports(more, stand_ins, need) }
+
+  match need {
+    :capability(_) | :only(_) => {}
+    :all_of(parts) | :any_of(parts) | :at_least(_, parts) => {
+      prove every part in parts {
+        if supports(fewer, stand_ins, part) { supports(more, stand_ins, part) }
+      } by {
+        more_still_supports(fewer, more, stand_ins, part)
+      }
+    }
+  }
 }
