@@ -87,6 +87,15 @@ pub fn Policy.choose(self, health: Health) -> Choice? fails Problem {
     choice.rank == best and choice.mode == @modes[best].name
   }
 
+  claim if succeeds and result is some(choice) {
+    plans.serves(choice.providers, @modes[best].need)
+      and every use in choice.providers { plans.is_allowed(use, @stand_ins.listed, health) }
+  }
+
+  claim if succeeds and result is some(choice) {
+    choice.penalty == choice.providers.sum(use => Int(use.penalty))
+  }
+
   @check_names(health)
   rank = @best_rank(health, [])
   proof same_capabilities_same_rank(self, working(health), working_after(health, []))

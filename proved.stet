@@ -18,3 +18,10 @@ pub proof fn gaining_is_never_worse(policy: Policy, before: Health, after: Healt
 
   modes.more_is_never_worse(policy, working(before), working(after))
 }
+
+// Nobody is told to use a capability that's down or unknown.
+pub proof fn providers_are_up(policy: Policy, health: Health) {
+  claim if policy.choose(health) returns some(choice) {
+    every use in choice.providers { is_up(health, use.provider) }
+  }
+}
