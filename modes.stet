@@ -3,6 +3,8 @@
 
 pub module
 
+part proofs/modes
+
 import ./changes
 import ./health as status { working, working_after }
 import ./needs { StandIns }
@@ -108,6 +110,14 @@ pub fn Policy.choose(self, health: Health) -> Choice? fails Problem {
 // Lists every repair of at most `max_size` capabilities that leads to a better mode, and would lead
 // to a worse one than that if any were left out. The best mode's come first, and then the smallest.
 pub fn Policy.repairs(self, health: Health, max_size: Size) -> List<Repair> fails Problem {
+  claim fails == not @knows(health)
+  claim if succeeds {
+    every repair in result {
+      @is_repair(health, repair.capabilities, repair.rank)
+        and repair.mode == @modes[repair.rank].name
+    }
+  }
+
   @check_names(health)
   names = @capabilities.keys()
   var found = List<Repair>()
@@ -126,14 +136,25 @@ pub fn Policy.repairs(self, health: Health, max_size: Size) -> List<Repair> fail
 
 // A set that goes on to a still better mode is left for that mode's turn.
 fn Policy.is_minimal_repair(self, health: Health, repaired: [Text], rank: Size) -> Bool {
+  claim if rank < @rank_after(health, []) { result == @is_repair(health, repaired, rank) }
+
   @best_rank(health, repaired) == rank
-    and repaired.all(name => @best_rank(health, all_except(repaired, name)) > rank)
+    and repaired.all(name => @rank_leaving_out(health, repaired, name) > rank)
 }
 
 // Lists every failure of at most `max_size` capabilities that forces a drop from the current mode,
 // and wouldn't if any were left out. The smallest come first, and then those that drop the
 // furthest.
 pub fn Policy.failures(self, health: Health, max_size: Size) -> List<Failure> fails Problem {
+  claim fails == not @knows(health)
+  claim if succeeds {
+    every failure in result {
+      @is_failure(health, failure.capabilities)
+        and failure.rank == @rank_after(health, failure.capabilities)
+        and failure.mode == @modes.get(failure.rank)?.name
+    }
+  }
+
   @check_names(health)
   current = @best_rank(health, [])
   mode = @modes.get(current) else return []
@@ -152,11 +173,28 @@ pub fn Policy.failures(self, health: Health, max_size: Size) -> List<Failure> fa
 }
 
 fn Policy.is_minimal_failure(self, health: Health, failed: [Text], current: Size) -> Bool {
+  claim if current == @rank_after(health, []) { result == @is_failure(health, failed) }
+
   @best_rank(health, failed) > current
-    and failed.all(name => @best_rank(health, all_except(failed, name)) == current)
+    and failed.all(name => @rank_leaving_out(health, failed, name) == current)
 }
 
-fn all_except(names: [Text], left_out: Str) -> List<Text> { names.filter(name => name != left_out) }
+// Returns the rank if each of `changed` but one went the other way.
+fn Policy.rank_leaving_out(self, health: Health, changed: [Text], left_out: Str) -> Size {
+  spec up = working_after(health, changed)
+
+  claim if changed.has(left_out) {
+    if working(health).has(left_out) {
+      result == @rank_with(up.with_key(left_out)) and result <= @rank_with(up)
+    } else {
+      result == @rank_with(up.without(left_out)) and result >= @rank_with(up)
+    }
+  }
+
+  others = changed.filter(name => name != left_out)
+  proof one_change_is_undone(self, health, changed, left_out, others)
+  @best_rank(health, others)
+}
 
 // A misspelled name would leave the real capability unknown, with nothing to show why.
 fn Policy.check_names(self, health: Health) {
@@ -170,7 +208,7 @@ fn Policy.check_names(self, health: Health) {
 // Returns the rank of the best mode that would be supported if the capabilities in `changed` went
 // the other way. Having no mode ranks just after the last one.
 fn Policy.best_rank(self, health: Health, changed: [Text]) -> Size {
-  claim result == @rank_with(working_after(health, changed))
+  claim result == @rank_after(health, changed)
 
   @modes.find_where(mode => needs.is_met(mode.need, @stand_ins, health, changed)) else @modes.size
 }
@@ -194,19 +232,25 @@ pub spec fn Policy.rank_with(self, up: SpecSet<Text>) -> Int {
   @modes.find_where(mode => needs.supports(up, @stand_ins.listed, mode.need)) else @modes.size
 }
 
-pub proof fn more_is_never_worse(policy: Policy, fewer: SpecSet<Text>, more: SpecSet<Text>) {
-  require more.has_all(fewer)
-  claim policy.rank_with(more) <= policy.rank_with(fewer)
+// The rank if each of `changed` went the other way.
+pub spec fn Policy.rank_after(self, health: Health, changed: [Text]) -> Int {
+  @rank_with(working_after(health, changed))
+}
 
-  if policy.modes.get(policy.rank_with(fewer)) is some(mode) {
-    needs.more_still_supports(fewer, more, policy.stand_ins.listed, mode.need)
+// None of these is up. With them all, the mode is the better one at `rank`, and without any one
+// it's worse than that.
+pub spec fn Policy.is_repair(self, health: Health, names: [Text], rank: Int) -> Bool {
+  up = working_after(health, names)
+  @rank_with(up) == rank < @rank_after(health, []) and every name in names {
+    not working(health).has(name) and @rank_with(up.without(name)) > rank
   }
 }
 
-pub proof fn same_capabilities_same_rank(policy: Policy, one: SpecSet<Text>, other: SpecSet<Text>) {
-  require every name: Text { one.has(name) == other.has(name) }
-  claim policy.rank_with(one) == policy.rank_with(other)
-
-  more_is_never_worse(policy, one, other)
-  more_is_never_worse(policy, other, one)
+// These are all up. Losing them all forces a drop, and it doesn't if any one is spared.
+pub spec fn Policy.is_failure(self, health: Health, names: [Text]) -> Bool {
+  up = working_after(health, names)
+  current = @rank_after(health, [])
+  @rank_with(up) > current and every name in names {
+    working(health).has(name) and @rank_with(up.with_key(name)) == current
+  }
 }

@@ -1,8 +1,8 @@
 // The spec's rules, stated about the calls that a user makes. This file is only here for its
 // proofs.
 
-import ./health { working }
-import ./modes { Health, Policy }
+import ./health { working, working_after }
+import ./modes { Failure, Health, Policy, Repair }
 
 fn is_up(health: Health, name: Str) -> Bool { health.get(name) == :up }
 
@@ -24,4 +24,110 @@ pub proof fn providers_are_up(policy: Policy, health: Health) {
   claim if policy.choose(health) returns some(choice) {
     every use in choice.providers { is_up(health, use.provider) }
   }
+}
+
+// Once a listed repair is made, the mode that it names is chosen, and that's a better one.
+pub proof fn a_repair_reaches_its_mode(
+  policy: Policy,
+  before: Health,
+  max_size: Size,
+  repair: Repair,
+  after: Health,
+) {
+  require policy.repairs(before, max_size) returns listed and listed.has(repair)
+  require every name: Text {
+    is_up(after, name) == (is_up(before, name) or repair.capabilities.has(name))
+  }
+
+  claim if policy.choose(after) returns choice {
+    choice is some(now) and now.mode == repair.mode and now.rank == repair.rank
+  }
+
+  claim if policy.choose(before) returns some(was) { repair.rank < was.rank }
+
+  modes.same_capabilities_same_rank(policy, working(before), working_after(before, []))
+  modes.same_capabilities_same_rank(
+    policy,
+    working(after),
+    working_after(before, repair.capabilities),
+  )
+}
+
+// If any of a listed repair is left undone, the mode is worse than the one that it names.
+pub proof fn part_of_a_repair_falls_short(
+  policy: Policy,
+  before: Health,
+  max_size: Size,
+  repair: Repair,
+  left_out: Text,
+  after: Health,
+) {
+  require policy.repairs(before, max_size) returns listed and listed.has(repair)
+  require every name: Text {
+    if is_up(after, name) { is_up(before, name) or repair.capabilities.has(name) }
+  }
+
+  require repair.capabilities.has(left_out) and not is_up(after, left_out)
+  claim if policy.choose(after) returns some(now) { now.rank > repair.rank }
+
+  modes.more_is_never_worse(
+    policy,
+    working(after),
+    working_after(before, repair.capabilities).without(left_out),
+  )
+}
+
+// Once a listed failure happens, the mode that it names is chosen, and that's a worse one or none.
+pub proof fn a_failure_forces_its_drop(
+  policy: Policy,
+  before: Health,
+  max_size: Size,
+  failure: Failure,
+  after: Health,
+) {
+  require policy.failures(before, max_size) returns listed and listed.has(failure)
+  require every name: Text {
+    is_up(after, name) == (is_up(before, name) and not failure.capabilities.has(name))
+  }
+
+  claim if policy.choose(after) returns choice {
+    choice?.mode == failure.mode
+      and (if choice is some(now) { now.rank == failure.rank } else { true })
+  }
+
+  claim if policy.choose(before) returns choice { choice is some(was) and was.rank < failure.rank }
+
+  modes.same_capabilities_same_rank(policy, working(before), working_after(before, []))
+  modes.same_capabilities_same_rank(
+    policy,
+    working(after),
+    working_after(before, failure.capabilities),
+  )
+}
+
+// If any of a listed failure is spared, and nothing else is lost, there's no drop.
+pub proof fn part_of_a_failure_is_survived(
+  policy: Policy,
+  before: Health,
+  max_size: Size,
+  failure: Failure,
+  spared: Text,
+  after: Health,
+) {
+  require policy.failures(before, max_size) returns listed and listed.has(failure)
+  require every name: Text {
+    if is_up(before, name) { is_up(after, name) or failure.capabilities.has(name) }
+  }
+
+  require failure.capabilities.has(spared) and is_up(after, spared)
+  claim if policy.choose(before) returns some(was) and policy.choose(after) returns choice {
+    choice is some(now) and now.rank <= was.rank
+  }
+
+  modes.same_capabilities_same_rank(policy, working(before), working_after(before, []))
+  modes.more_is_never_worse(
+    policy,
+    working_after(before, failure.capabilities).with_key(spared),
+    working(after),
+  )
 }
