@@ -1,6 +1,8 @@
 // Finds the small sets of items that reach a goal.
 
-import ./goals { Goal, at_least }
+part proofs/search
+
+import ./goals { Goal, at_least, holds, holds_if }
 import ./sharing { Sharing }
 
 // The items that have been taken, and what's left to reach.
@@ -8,35 +10,113 @@ type Branch { taken: List<Size>, goal: Goal }
 
 // Returns sets of at most `max_size` items that reach the goal, each in ascending order. Every
 // minimal one is among them. Where an item appears in several parts of the goal, others may be too.
-pub fn small_sets(take goal: Goal, max_size: Size) -> Set<List<Size>> {
+pub fn small_sets(goal: Goal, max_size: Size) -> Set<List<Size>> {
+  claim every set in result { set.size <= max_size and holds(goal, set) }
+  claim every wanted: List<Size> {
+    if wanted.size <= max_size and holds(goal, wanted) { has_subset(result, wanted) }
+  }
+
   var found = Set<List<Size>>()
   var pending: List<Branch> = [Branch { taken: [], goal }]
   while pending.pop() is some(branch) {
-    if branch.goal.is_reached() {
-      found.add(branch.taken.sorted())
-      continue
+    invariant every set in found { set.size <= max_size and holds(goal, set) }
+    invariant every waiting in pending { waiting.narrows(Branch { taken: [], goal }) }
+    invariant every wanted: List<Size> {
+      if wanted.size <= max_size and holds(goal, wanted) {
+        has_subset(found, wanted) or any waiting in pending { waiting.leads_to(wanted, max_size) }
+      }
     }
 
-    if branch.goal.is_impossible() or branch.taken.size >= max_size { continue }
-    sharing = Sharing(branch.goal)
-    if branch.taken.size + sharing.fewest_items(branch.goal) > max_size { continue }
-
-    // Each set either reaches this part or doesn't. The branch in which it does is nearer its end,
-    // so that goes on top, which keeps few of them waiting.
-    part = sharing.next_part(branch.goal)
-    pending.push(Branch { taken: branch.taken, goal: branch.goal.given(part, false) })
-    pending.push(branch.committed_to(part))
+    if branch.taken.size > max_size { continue }
+    if branch.goal.is_reached() {
+      found.add(branch.taken.sorted())
+    } else if branch.fork(max_size) is some((with_part, without_part)) {
+      // The branch that's nearer its end goes on top, which keeps few of them waiting.
+      pending.push(without_part)
+      pending.push(with_part)
+    }
   }
 
   found
 }
 
+// Divides a branch by whether one part of its goal is reached. Returns none if no set that's small
+// enough can finish it.
+fn Branch.fork(self, max_size: Size) -> (Branch, Branch)? {
+  claim if result is some((one, other)) { one.narrows(self) and other.narrows(self) }
+  claim every wanted: List<Size> {
+    if @leads_to(wanted, max_size) {
+      result is some((one, other))
+        and (one.leads_to(wanted, max_size) or other.leads_to(wanted, max_size))
+    }
+  }
+
+  if @goal.is_impossible() { return none }
+  sharing = Sharing(@goal)
+  if @taken.size + sharing.fewest_items(@goal) > max_size { return none }
+  part = sharing.next_part(@goal)
+  (@committed_to(part), @ruling_out(part))
+}
+
 // A part with several items goes first in the new goal, so that it's finished before another is
 // begun. Otherwise the search would try every mix of half-finished parts.
-fn Branch.committed_to(self, take part: Goal) -> Branch {
+fn Branch.committed_to(self, part: Goal) -> Branch {
+  claim result.narrows(self)
+  claim every wanted: List<Size> {
+    every max_size: Size {
+      if @leads_to(wanted, max_size) and holds(part, @missing(wanted)) {
+        result.leads_to(wanted, max_size)
+      }
+    }
+  }
+
+  prove every taken: List<Size> {
+    holds_if(@goal, taken, part, holds(part, taken)) == holds(@goal, taken)
+  } by {
+    goals.settling_is_faithful(@goal, taken, part)
+  }
+
   rest = @goal.given(part, true)
   match part {
-    :item(item) => Branch { taken: @taken + [item], goal: rest }
+    :item(item) => {
+      next = Branch { taken: @taken + [item], goal: rest }
+      prove every wanted: List<Size> {
+        if @missing(wanted).has(item) {
+          next.missing(wanted).size < @missing(wanted).size
+            and holds(next.goal, next.missing(wanted)) == holds(@goal, @missing(wanted))
+        }
+      } by {
+        taking_leaves_fewer_missing(self, next, item, wanted)
+        goals.settled_item_is_ignored(@goal, next.missing(wanted), @missing(wanted), item)
+      }
+
+      next
+    }
     :at_least(_, _) => Branch { taken: @taken, goal: at_least(2, [part, rest]) }
+  }
+}
+
+fn Branch.ruling_out(self, part: Goal) -> Branch {
+  claim result.narrows(self) and result.taken == @taken
+  claim every taken: List<Size> {
+    if holds(@goal, taken) and not holds(part, taken) { holds(result.goal, taken) }
+  }
+
+  prove every taken: List<Size> {
+    if holds_if(@goal, taken, part, false) {
+      holds(@goal, taken)
+    } else {
+      holds(part, taken) or not holds(@goal, taken)
+    }
+  } by {
+    goals.settling_is_faithful(@goal, taken, part)
+  }
+
+  Branch { taken: @taken, goal: @goal.given(part, false) }
+}
+
+pub spec fn has_subset(sets: Set<List<Size>>, wanted: [Size]) -> Bool {
+  any set in sets {
+    every item in set { wanted.has(item) }
   }
 }

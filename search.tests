@@ -29,10 +29,10 @@ fn random_goal(edit rng: Rng, depth: Int) -> Goal {
   :at_least(1 + rng.below(parts.size), parts)
 }
 
-fn holds(goal: Goal, taken: [Size]) -> Bool {
+fn works(goal: Goal, taken: [Size]) -> Bool {
   match goal {
     :item(item) => taken.has(item)
-    :at_least(count, parts) => parts.count(part => holds(part, taken)) >= count
+    :at_least(count, parts) => parts.count(part => works(part, taken)) >= count
   }
 }
 
@@ -42,10 +42,10 @@ test "every set that's found works, and every small set that works contains one"
     goal = random_goal(edit rng, 3)
     max_size = rng.below(7)
     found = sets(goal, max_size)
-    expect found.all(set => set.size <= max_size and holds(goal, set))
+    expect found.all(set => set.size <= max_size and works(goal, set))
     for bits in 0..256 {
       taken = List.filled_by(8, item => Size(item)).filter(item => (bits >> item) % 2 == 1)
-      if taken.size <= max_size and holds(goal, taken) {
+      if taken.size <= max_size and works(goal, taken) {
         expect found.any(set => set.all(item => taken.has(item)))
       }
     }

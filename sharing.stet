@@ -1,7 +1,9 @@
 // Counts the places where each item appears in a goal, which tells the search what's out of reach
 // and which part to settle next.
 
-import ./goals { Goal }
+part proofs/sharing
+
+import ./goals { Goal, holds }
 
 // The price of one item. Prices are whole numbers, so that rounding can only lower a bound.
 const item_price = 1 << 20
@@ -9,32 +11,74 @@ const item_price = 1 << 20
 pub type Sharing { places: List<Size> }
 
 pub fn Sharing.new(goal: Goal) -> Sharing {
+  claim result.covers(goal)
+
   var places = List<Size>()
   count_places(goal, edit places)
   Sharing { places }
 }
 
 fn count_places(goal: Goal, edit places: List<Size>) {
+  claim every item: Size {
+    tally(places, item) == tally(old places, item) + appearances(goal, item)
+  }
+
   match goal {
     :item(item) => {
       places.grow_to(item + 1, 0)
       places[item] += 1
     }
-    :at_least(_, parts) => for part in parts { count_places(part, edit places) }
+    :at_least(_, parts) => for at, part in parts {
+      invariant every item: Size {
+        tally(places, item)
+          == tally(old places, item) + parts[..at].sum(done => appearances(done, item))
+      }
+
+      count_places(part, edit places)
+    }
   }
 }
 
 // Returns a number of items below which the goal can't be reached. It's exact if none is shared.
-pub fn Sharing.fewest_items(self, goal: Goal) -> Int { @lowest_price(goal).ceil_div(item_price) }
+pub fn Sharing.fewest_items(self, goal: Goal) -> Int {
+  claim every taken: List<Size> {
+    if @covers(goal) and holds(goal, taken) { result <= taken.size }
+  } by {
+    no_item_is_overpaid(self, goal, taken)
+  }
+
+  @lowest_price(goal).ceil_div(item_price)
+}
 
 // An item's price is split among its places, so that the parts can be priced separately and no item
 // is paid for more than once.
 fn Sharing.lowest_price(self, goal: Goal) -> Int {
+  claim result >= 0
+  claim every taken: List<Size> {
+    if holds(goal, taken) { result <= @paid(goal, taken) }
+  }
+
   match goal {
-    :item(item) => item_price / @places[item]
+    :item(item) => {
+      prove every taken: List<Size> {
+        if taken.has(item) { @paid(goal, taken) >= @share(item) }
+      } by {
+        an_item_pays_its_share(self, item, taken)
+      }
+
+      item_price / @places[item]
+    }
     :at_least(count, parts) => {
       var prices = parts.map(part => @lowest_price(part))
+      spec in_order = prices
       if count < prices.size { prices.sort() }
+      prove every taken: List<Size> {
+        if holds(goal, taken) { prices.first_items(count).sum() <= @paid(goal, taken) }
+      } by {
+        payments_add_up(self, count, parts, taken)
+        cheapest_parts_cost_least(self, parts, in_order, prices, count, taken)
+      }
+
       prices.first_items(count).sum()
     }
   }
@@ -64,4 +108,9 @@ fn Sharing.copies(self, goal: Goal) -> Size {
       (if count == 1 { counts.max() } else { counts.min() }) else 0
     }
   }
+}
+
+// Whether every place in the goal has been counted.
+pub spec fn Sharing.covers(self, goal: Goal) -> Bool {
+  every item: Size { appearances(goal, item) <= tally(@places, item) }
 }

@@ -1,0 +1,40 @@
+part of search
+
+// Whether these items include the branch's, and reach its goal.
+spec fn Branch.is_finished_by(self, items: [Size]) -> Bool {
+  (every item in @taken { items.has(item) }) and holds(@goal, items)
+}
+
+// Whether whatever finishes this branch finishes the other.
+spec fn Branch.narrows(self, other: Branch) -> Bool {
+  every items: List<Size> {
+    if @is_finished_by(items) { other.is_finished_by(items) }
+  }
+}
+
+// The wanted items that the branch hasn't taken.
+spec fn Branch.missing(self, wanted: [Size]) -> [Size] {
+  claim result.size <= wanted.size
+  claim every item: Size {
+    result.has(item) == (wanted.has(item) and not @taken.has(item))
+  }
+
+  wanted.filter(item => not @taken.has(item))
+}
+
+// Whether the branch has taken only wanted items, and the rest of them finish it and fit.
+spec fn Branch.leads_to(self, wanted: [Size], max_size: Size) -> Bool {
+  (every item in @taken { wanted.has(item) })
+    and holds(@goal, @missing(wanted))
+    and @taken.size + @missing(wanted).size <= max_size
+}
+
+proof fn taking_leaves_fewer_missing(before: Branch, after: Branch, item: Size, wanted: [Size]) {
+  require after.taken == before.taken + [item]
+  claim after.missing(wanted).size + Int(before.missing(wanted).has(item))
+    <= before.missing(wanted).size
+
+  if wanted.size > 0 {
+    taking_leaves_fewer_missing(before, after, item, wanted[..wanted.size - 1])
+  }
+}

@@ -1,0 +1,136 @@
+part of sharing
+
+spec fn appearances(goal: Goal, item: Size) -> Int {
+  claim result >= 0
+
+  match goal {
+    :item(other) => Int(other == item)
+    :at_least(_, parts) => parts.sum(part => appearances(part, item))
+  }
+}
+
+spec fn tally(places: [Size], item: Size) -> Int {
+  if item < places.size { places[item] } else { 0 }
+}
+
+// The part of an item's price that each of its places bears.
+spec fn Sharing.share(self, item: Size) -> Int {
+  claim result >= 0 and result * tally(@places, item) <= item_price
+
+  if tally(@places, item) == 0 { 0 } else { item_price / tally(@places, item) }
+}
+
+// What the taken items pay at their places in a goal.
+spec fn Sharing.paid(self, goal: Goal, taken: [Size]) -> Int {
+  claim result >= 0
+
+  if taken.size == 0 { return 0 }
+  @paid(goal, taken[1..]) + appearances(goal, taken[0]) * @share(taken[0])
+}
+
+proof fn no_item_is_overpaid(sharing: Sharing, goal: Goal, taken: [Size]) {
+  claim if sharing.covers(goal) { sharing.paid(goal, taken) <= taken.size * item_price }
+
+  if taken.size > 0 and sharing.covers(goal) {
+    no_item_is_overpaid(sharing, goal, taken[1..])
+    prove appearances(goal, taken[0]) <= tally(sharing.places, taken[0])
+    prove appearances(goal, taken[0]) * sharing.share(taken[0]) <= item_price
+  }
+}
+
+proof fn an_item_pays_its_share(sharing: Sharing, item: Size, taken: [Size]) {
+  claim if taken.has(item) { sharing.paid(:item(item), taken) >= sharing.share(item) }
+
+  if taken.size > 0 { an_item_pays_its_share(sharing, item, taken[1..]) }
+}
+
+proof fn payments_add_up(sharing: Sharing, count: Size, parts: List<Goal>, taken: [Size]) {
+  claim sharing.paid(:at_least(count, parts), taken) == parts.sum(part => sharing.paid(part, taken))
+
+  if taken.size == 0 { return }
+  item = taken[0]
+  payments_add_up(sharing, count, parts, taken[1..])
+  sum_scaled(
+    parts,
+    sharing.share(item),
+    part => appearances(part, item),
+    part => appearances(part, item) * sharing.share(item),
+  )
+  prove every part in parts {
+    sharing.paid(part, taken)
+      == sharing.paid(part, taken[1..]) + appearances(part, item) * sharing.share(item)
+  }
+}
+
+// How far the prices fall below a level, in all.
+spec fn savings(prices: [Int], level: Int) -> Int { prices.sum(price => max(level - price, 0)) }
+
+// The cheapest `count` prices come to `count` times the dearest of them, less the savings below
+// that level, and no other choice of as many parts can save more.
+proof fn cheapest_parts_cost_least(
+  sharing: Sharing,
+  parts: [Goal],
+  prices: [Int],
+  sorted: [Int],
+  count: Size,
+  taken: [Size],
+) {
+  require prices.size == parts.size, is_permutation(sorted, prices)
+  require every i in 0..parts.size {
+    prices[i] >= 0 and (not holds(parts[i], taken) or prices[i] <= sharing.paid(parts[i], taken))
+  }
+
+  require if count < sorted.size {
+    every i in 0..sorted.size {
+      every j in 0..i { sorted[j] <= sorted[i] }
+    }
+  }
+
+  require parts.count(part => holds(part, taken)) >= count
+  claim sorted[..count].sum() <= parts.sum(part => sharing.paid(part, taken))
+
+  if count == 0 { return }
+  level = if count < sorted.size { sorted[count - 1] } else { sorted.max() else 0 }
+  prove level >= 0
+  prove every price in sorted[..count] { price <= level }
+  prove every price in sorted[count..] { price >= level }
+  savings_below_level(sorted[..count], level)
+  prove savings(sorted[count..], level) == 0
+  prove savings(sorted, level) == savings(sorted[..count], level)
+  prove savings(prices, level) == savings(sorted, level)
+  reached_parts_pay_level(sharing, parts, prices, level, taken)
+  prove level * parts.count(part => holds(part, taken)) >= level * count
+}
+
+proof fn savings_below_level(prices: [Int], level: Int) {
+  require every price in prices { price <= level }
+  claim prices.sum() + savings(prices, level) == level * prices.size
+
+  if prices.size > 0 { savings_below_level(prices[..prices.size - 1], level) }
+}
+
+proof fn reached_parts_pay_level(
+  sharing: Sharing,
+  parts: [Goal],
+  prices: [Int],
+  level: Int,
+  taken: [Size],
+) {
+  require prices.size == parts.size
+  require every i in 0..parts.size {
+    not holds(parts[i], taken) or prices[i] <= sharing.paid(parts[i], taken)
+  }
+
+  claim parts.sum(part => sharing.paid(part, taken)) + savings(prices, level)
+    >= level * parts.count(part => holds(part, taken))
+
+  if parts.size > 0 {
+    reached_parts_pay_level(
+      sharing,
+      parts[..parts.size - 1],
+      prices[..parts.size - 1],
+      level,
+      taken,
+    )
+  }
+}
