@@ -1,8 +1,10 @@
 // Proposes the small sets of capabilities that would change whether a need is met.
 
-import ./goals { Goal }
-import ./health { Health, is_up }
-import ./needs { Need, StandIns }
+part proofs/changes
+
+import ./goals { Goal, holds }
+import ./health { Health, is_up, working, working_after }
+import ./needs { Need, StandIn, StandIns, supports }
 import ./search
 
 // Repairs meet a need by bringing capabilities up, and failures break it by taking them down.
@@ -19,13 +21,46 @@ pub fn candidates(
   health: Health,
   max_size: Size,
 ) -> List<List<Text>> {
-  var items = Map<Text, Size>()
-  for item, name in names { items[name] = item }
+  claim every set in result { set.size <= max_size }
+  claim every wanted: List<Text> {
+    if wanted.size <= max_size
+        and can_change(direction, names, health, wanted)
+        and turns(direction, need, stand_ins.listed, health, wanted) {
+      any set in result {
+        is_within(set, wanted) and turns(direction, need, stand_ins.listed, health, set)
+      }
+    }
+  }
 
-  goal = Question { direction, stand_ins, items, health }.goal(need)
-  var sets = search.small_sets(goal, max_size).keys()
+  var items = Map<Text, Size>()
+  for item, name in names {
+    invariant every known, number in items { number < item and names[number] == known }
+    invariant every done in names[..item] { items.has(done) }
+
+    items[name] = item
+  }
+
+  question = Question { direction, stand_ins, items, health }
+  goal = question.goal(need)
+  found = search.small_sets(goal, max_size)
+  var sets = found.keys()
   sets.sort_by(set => (set.size, set[..]))
-  sets.map(set => set.map(item => copy names[item]))
+  named = sets.map(set => set.map(item => copy names[item]))
+  prove every wanted: List<Text> {
+    if wanted.size <= max_size
+        and can_change(direction, names, health, wanted)
+        and turns(direction, need, stand_ins.listed, health, wanted) {
+      any set in named {
+        is_within(set, wanted) and turns(direction, need, stand_ins.listed, health, set)
+      }
+    }
+  } by {
+    numbers_match(question, names, wanted)
+    prove search.has_subset(found, question.numbers(wanted))
+    a_subset_turns_too(question, names, need, goal, sets, named, wanted)
+  }
+
+  named
 }
 
 // What it takes to turn a need into a goal, whose items are the capabilities that can change.
@@ -37,20 +72,56 @@ type Question {
 }
 
 fn Question.goal(self, need: Need) -> Goal {
-  match need {
-    :capability(name) => {
-      others = @stand_ins.replacing(name).map(stand_in => @capability(stand_in.provider))
-      @group(1, [@capability(name)] + others)
-    }
-    :only(name) => @capability(name)
-    :all_of(parts) => @group(parts.size, parts.map(part => @goal(part)))
-    :any_of(parts) => @group(1, parts.map(part => @goal(part)))
-    :at_least(count, parts) => @group(count, parts.map(part => @goal(part)))
+  claim @expresses(result, need)
+
+  (count, parts) = match need {
+    :only(name) => return @capability(name)
+    :capability(name) => return @with_stand_ins(name)
+    :all_of(group) => (group.size, group[..])
+    :any_of(group) => (1, group[..])
+    :at_least(least, group) => (least, group[..])
   }
+
+  part_goals = parts.map(part => @goal(part))
+  prove every changed: List<Text> {
+    every taken: List<Size> {
+      if @matches(changed, taken) {
+        @group_holds(count, part_goals, taken)
+          == turns(@direction, need, @stand_ins.listed, @health, changed)
+      }
+    }
+  } by {
+    parts_turn_together(self, parts, part_goals, changed, taken)
+  }
+
+  @group(count, part_goals)
+}
+
+fn Question.with_stand_ins(self, name: Str) -> Goal {
+  claim @expresses(result, :capability(name))
+
+  others = @stand_ins.replacing(name).map(stand_in => @capability(stand_in.provider))
+  providers = [@capability(name)] + others
+  prove every changed: List<Text> {
+    every taken: List<Size> {
+      if @matches(changed, taken) {
+        @group_holds(1, providers, taken)
+          == turns(@direction, :capability(name), @stand_ins.listed, @health, changed)
+      }
+    }
+  } by {
+    providers_turn_together(self, name, @stand_ins.replacing(name), providers, changed, taken)
+  }
+
+  @group(1, providers)
 }
 
 // A group that needs `count` parts breaks when it loses one more than it can spare.
 fn Question.group(self, count: Size, take parts: List<Goal>) -> Goal {
+  claim every taken: List<Size> {
+    holds(result, taken) == @group_holds(count, old parts, taken)
+  }
+
   match @direction {
     :repair => goals.at_least(count, parts)
     :failure => goals.at_least(parts.size - count + 1, parts)
@@ -58,6 +129,35 @@ fn Question.group(self, count: Size, take parts: List<Goal>) -> Goal {
 }
 
 fn Question.capability(self, name: Str) -> Goal {
+  claim @expresses_name(result, name)
+
   if is_up(@health, [], name) == (@direction == :repair) { return goals.reached() }
   :item(@items.get(name) else panic("a policy's names are declared"))
+}
+
+// Whether these are all declared, and are all up for a failure, or none of them is for a repair.
+pub spec fn can_change(
+  direction: Direction,
+  names: [Text],
+  health: Health,
+  changed: [Text],
+) -> Bool {
+  every name in changed {
+    names.has(name) and working(health).has(name) == (direction == :failure)
+  }
+}
+
+// Whether a repair meets the need, or a failure breaks it.
+pub spec fn turns(
+  direction: Direction,
+  need: Need,
+  stand_ins: [StandIn],
+  health: Health,
+  changed: [Text],
+) -> Bool {
+  supports(working_after(health, changed), stand_ins, need) == (direction == :repair)
+}
+
+pub spec fn is_within(part: [Text], whole: [Text]) -> Bool {
+  every name in part { whole.has(name) }
 }

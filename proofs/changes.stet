@@ -1,0 +1,169 @@
+part of changes
+
+// Whether the names and the items stand for the same capabilities, all of which can change.
+spec fn Question.matches(self, changed: [Text], taken: [Size]) -> Bool {
+  (every name in changed { working(@health).has(name) == (@direction == :failure) })
+    and every name, item in @items { changed.has(name) == taken.has(item) }
+}
+
+// Whether the goal is reached by just the changes that turn the need.
+spec fn Question.expresses(self, goal: Goal, need: Need) -> Bool {
+  every changed: List<Text> {
+    every taken: List<Size> {
+      if @matches(changed, taken) {
+        holds(goal, taken) == turns(@direction, need, @stand_ins.listed, @health, changed)
+      }
+    }
+  }
+}
+
+spec fn Question.expresses_name(self, goal: Goal, name: Str) -> Bool {
+  every changed: List<Text> {
+    every taken: List<Size> {
+      if @matches(changed, taken) {
+        holds(goal, taken) == (working_after(@health, changed).has(name) == (@direction == :repair))
+      }
+    }
+  }
+}
+
+spec fn Question.group_holds(self, count: Int, parts: [Goal], taken: [Size]) -> Bool {
+  reached = goals.reached_count(parts, taken)
+  if @direction == :repair { reached >= count } else { parts.size - reached < count }
+}
+
+spec fn Question.numbers(self, changed: [Text]) -> [Size] {
+  changed.map(name => @items.get(name) else 0)
+}
+
+spec fn Question.is_numbered_by(self, names: [Text]) -> Bool {
+  (every name, item in @items { item < names.size and names[item] == name })
+    and every name in names { @items.has(name) }
+}
+
+proof fn numbers_match(question: Question, names: [Text], wanted: [Text]) {
+  require question.is_numbered_by(names),
+    can_change(question.direction, names, question.health, wanted)
+  claim question.matches(wanted, question.numbers(wanted))
+}
+
+proof fn names_match(
+  question: Question,
+  names: [Text],
+  wanted: [Text],
+  set: [Size],
+  named: [Text],
+) {
+  require question.is_numbered_by(names),
+    can_change(question.direction, names, question.health, wanted)
+  require every item in set { question.numbers(wanted).has(item) }
+  require named.size == set.size,
+    every i, item in set { item < names.size and named[i] == names[item] }
+  claim is_within(named, wanted) and question.matches(named, set)
+}
+
+proof fn parts_turn_together(
+  question: Question,
+  parts: [Need],
+  part_goals: [Goal],
+  changed: List<Text>,
+  taken: List<Size>,
+) {
+  require part_goals.size == parts.size,
+    every i, part in parts { question.expresses(part_goals[i], part) }
+  require question.matches(changed, taken)
+
+  spec met = parts.count(
+    part => supports(working_after(question.health, changed), question.stand_ins.listed, part)
+  )
+
+  claim goals.reached_count(part_goals, taken)
+    == if question.direction == :repair { met } else { parts.size - met }
+
+  if parts.size > 0 {
+    parts_turn_together(
+      question,
+      parts[..parts.size - 1],
+      part_goals[..parts.size - 1],
+      changed,
+      taken,
+    )
+  }
+}
+
+proof fn providers_turn_together(
+  question: Question,
+  name: Text,
+  others: [StandIn],
+  providers: [Goal],
+  changed: List<Text>,
+  taken: List<Size>,
+) {
+  require every other in others {
+    other.replaces == name and question.stand_ins.listed.has(other)
+  }
+
+  require every other in question.stand_ins.listed {
+    if other.replaces == name { others.has(other) }
+  }
+
+  require providers.size == others.size + 1, question.expresses_name(providers[0], name)
+  require every i, other in others { question.expresses_name(providers[i + 1], other.provider) }
+  require question.matches(changed, taken)
+  claim question.group_holds(1, providers, taken) == turns(
+    question.direction,
+    :capability(name),
+    question.stand_ins.listed,
+    question.health,
+    changed,
+  )
+
+  up = working_after(question.health, changed)
+  is_repair = question.direction == :repair
+  prove (holds(providers[0], taken) == is_repair) == up.has(name)
+  prove every i, other in others {
+    (holds(providers[i + 1], taken) == is_repair) == up.has(other.provider)
+  }
+
+  prove every i in 1..providers.size {
+    (holds(providers[i], taken) == is_repair) == up.has(others[i - 1].provider)
+  }
+
+  prove supports(up, question.stand_ins.listed, :capability(name))
+    == (up.has(name) or any other in others { up.has(other.provider) })
+  prove supports(up, question.stand_ins.listed, :capability(name))
+    == any provider in providers { holds(provider, taken) == is_repair }
+}
+
+proof fn a_subset_turns_too(
+  question: Question,
+  names: [Text],
+  need: Need,
+  goal: Goal,
+  sets: [List<Size>],
+  named: [List<Text>],
+  wanted: [Text],
+) {
+  require question.is_numbered_by(names),
+    can_change(question.direction, names, question.health, wanted)
+  require question.expresses(goal, need), every set in sets { holds(goal, set) }
+  require any set in sets {
+    every item in set { question.numbers(wanted).has(item) }
+  }
+
+  require named.size == sets.size
+  require every at, set in sets {
+    named[at].size == set.size
+      and every i, item in set { item < names.size and named[at][i] == names[item] }
+  }
+
+  claim any set in named {
+    is_within(set, wanted)
+      and turns(question.direction, need, question.stand_ins.listed, question.health, set)
+  }
+
+  if sets.find_where(set => set.all(item => question.numbers(wanted).has(item))) is some(at) {
+    names_match(question, names, wanted, sets[at], named[at])
+    prove turns(question.direction, need, question.stand_ins.listed, question.health, named[at])
+  }
+}
