@@ -57,6 +57,10 @@ pub fn Policy.new(capabilities: [Text], take modes: List<Mode>, stand_ins: [Stan
     result.modes == old modes and result.stand_ins.listed == stand_ins
   }
 
+  claim if succeeds {
+    every name: Text { result.capabilities.has(name) == capabilities.has(name) }
+  }
+
   var declared = Set<Text>()
   for name in capabilities {
     if declared.has(name) { fail Problem.duplicate_capability(name) }
@@ -118,20 +122,64 @@ pub fn Policy.repairs(self, health: Health, max_size: Size) -> List<Repair> fail
     }
   }
 
-  @check_names(health)
-  names = @capabilities.keys()
-  var found = List<Repair>()
-  for rank in 0..@best_rank(health, []) {
-    mode = @modes[rank]
-    candidates = changes.candidates(:repair, mode.need, @stand_ins, names, health, max_size)
-    for capabilities in take candidates {
-      if @is_minimal_repair(health, capabilities, rank) {
-        found.push(Repair { capabilities, mode: mode.name, rank })
+  claim if succeeds {
+    every repair in result { repair.capabilities.size <= max_size }
+  }
+
+  claim if succeeds {
+    every names: List<Text> {
+      if @is_in_scope(names, max_size) and @is_repair(health, names, @rank_after(health, names)) {
+        any repair in result { are_same(repair.capabilities, names) }
       }
     }
   }
 
+  @check_names(health)
+  var found = List<Repair>()
+  for rank in 0..@best_rank(health, []) {
+    invariant every names: List<Text> {
+      if @is_in_scope(names, max_size)
+          and @is_repair(health, names, @rank_after(health, names))
+          and @rank_after(health, names) < rank {
+        any repair in found { are_same(repair.capabilities, names) }
+      }
+    }
+
+    sets = @repairs_to(rank, health, max_size)
+    found.append(sets.map(capabilities => Repair { capabilities, mode: @modes[rank].name, rank }))
+  }
+
   found
+}
+
+fn Policy.repairs_to(self, rank: Size, health: Health, max_size: Size) -> List<List<Text>> {
+  proved require rank < @rank_after(health, [])
+  claim every set in result { set.size <= max_size and @is_repair(health, set, rank) }
+  claim every names: List<Text> {
+    if @is_in_scope(names, max_size) and @is_repair(health, names, rank) {
+      any set in result { are_same(set, names) }
+    }
+  }
+
+  var sets = changes.candidates(
+    :repair,
+    @modes[rank].need,
+    @stand_ins,
+    @capabilities.keys(),
+    health,
+    max_size,
+  )
+  prove every names: List<Text> {
+    if @is_in_scope(names, max_size) and @is_repair(health, names, rank) {
+      any set in sets { are_same(set, names) and @is_repair(health, set, rank) }
+    }
+  } by {
+    prove changes.can_change(:repair, @capabilities.keys(), health, names)
+    a_repair_is_a_candidate(self, health, rank, names, sets)
+  }
+
+  sets.retain(set => @is_minimal_repair(health, set, rank))
+  sets
 }
 
 // A set that goes on to a still better mode is left for that mode's turn.
@@ -155,21 +203,51 @@ pub fn Policy.failures(self, health: Health, max_size: Size) -> List<Failure> fa
     }
   }
 
-  @check_names(health)
-  current = @best_rank(health, [])
-  mode = @modes.get(current) else return []
-  names = @capabilities.keys()
-  candidates = changes.candidates(:failure, mode.need, @stand_ins, names, health, max_size)
-  var found = List<Failure>()
-  for capabilities in take candidates {
-    if @is_minimal_failure(health, capabilities, current) {
-      rank = @best_rank(health, capabilities)
-      found.push(Failure { capabilities, mode: @modes.get(rank)?.name, rank })
+  claim if succeeds {
+    every failure in result { failure.capabilities.size <= max_size }
+  }
+
+  claim if succeeds {
+    every names: List<Text> {
+      if @is_in_scope(names, max_size) and @is_failure(health, names) {
+        any failure in result { are_same(failure.capabilities, names) }
+      }
     }
   }
 
+  @check_names(health)
+  var found = @failing_sets(health, max_size).map(capabilities => {
+    rank = @best_rank(health, capabilities)
+    Failure { capabilities, mode: @modes.get(rank)?.name, rank }
+  })
+
   found.sort_by(failure => (failure.capabilities.size, -failure.rank))
   found
+}
+
+fn Policy.failing_sets(self, health: Health, max_size: Size) -> List<List<Text>> {
+  claim every set in result { set.size <= max_size and @is_failure(health, set) }
+  claim every names: List<Text> {
+    if @is_in_scope(names, max_size) and @is_failure(health, names) {
+      any set in result { are_same(set, names) }
+    }
+  }
+
+  current = @best_rank(health, [])
+  mode = @modes.get(current) else return []
+  var sets =
+    changes.candidates(:failure, mode.need, @stand_ins, @capabilities.keys(), health, max_size)
+  prove every names: List<Text> {
+    if @is_in_scope(names, max_size) and @is_failure(health, names) {
+      any set in sets { are_same(set, names) and @is_failure(health, set) }
+    }
+  } by {
+    prove changes.can_change(:failure, @capabilities.keys(), health, names)
+    a_failure_is_a_candidate(self, health, names, sets)
+  }
+
+  sets.retain(set => @is_minimal_failure(health, set, current))
+  sets
 }
 
 fn Policy.is_minimal_failure(self, health: Health, failed: [Text], current: Size) -> Bool {
@@ -253,4 +331,13 @@ pub spec fn Policy.is_failure(self, health: Health, names: [Text]) -> Bool {
   @rank_with(up) > current and every name in names {
     working(health).has(name) and @rank_with(up.with_key(name)) == current
   }
+}
+
+// Whether these are declared capabilities, and few enough to be listed.
+pub spec fn Policy.is_in_scope(self, names: [Text], max_size: Size) -> Bool {
+  names.size <= max_size and every name in names { @capabilities.has(name) }
+}
+
+pub spec fn are_same(one: [Text], other: [Text]) -> Bool {
+  changes.is_within(one, other) and changes.is_within(other, one)
 }

@@ -1,6 +1,7 @@
 // The spec's rules, stated about the calls that a user makes. This file is only here for its
 // proofs.
 
+import ./changes
 import ./health { working, working_after }
 import ./modes { Failure, Health, Policy, Repair }
 
@@ -130,4 +131,31 @@ pub proof fn part_of_a_failure_is_survived(
     working_after(before, failure.capabilities).with_key(spared),
     working(after),
   )
+}
+
+// No drop comes as a surprise: if losing a few capabilities forces one, a listed failure is among
+// them.
+pub proof fn no_drop_is_a_surprise(
+  policy: Policy,
+  before: Health,
+  max_size: Size,
+  lost: List<Text>,
+  after: Health,
+) {
+  require policy.is_in_scope(lost, max_size), every name in lost { is_up(before, name) }
+  require every name: Text {
+    is_up(after, name) == (is_up(before, name) and not lost.has(name))
+  }
+
+  require policy.choose(before) returns some(was)
+    and policy.choose(after) returns choice
+    and choice?.rank != was.rank
+  claim if policy.failures(before, max_size) returns listed {
+    any failure in listed { changes.is_within(failure.capabilities, lost) }
+  }
+
+  modes.same_capabilities_same_rank(policy, working(before), working_after(before, []))
+  modes.same_capabilities_same_rank(policy, working(after), working_after(before, lost))
+  modes.more_is_never_worse(policy, working(after), working(before))
+  modes.a_drop_contains_a_failure(policy, before, lost)
 }

@@ -46,3 +46,126 @@ proof fn one_change_is_undone(
     more_is_never_worse(policy, up.without(undone), up)
   }
 }
+
+// A candidate within a minimal repair can't be smaller than it, so it's that repair.
+proof fn a_repair_is_a_candidate(
+  policy: Policy,
+  health: Health,
+  rank: Size,
+  names: [Text],
+  sets: [List<Text>],
+) {
+  require policy.is_repair(health, names, rank)
+
+  spec need = policy.modes[rank].need
+  spec listed = policy.stand_ins.listed
+
+  require any set in sets {
+    changes.is_within(set, names) and changes.turns(:repair, need, listed, health, set)
+  }
+
+  claim any set in sets { are_same(set, names) and policy.is_repair(health, set, rank) }
+
+  set = sets.first_where(
+    each => changes.is_within(each, names) and changes.turns(:repair, need, listed, health, each)
+  ) else return
+  prove policy.rank_after(health, set) <= rank
+  prove every name in names { set.has(name) } by {
+    if not set.has(name) {
+      more_is_never_worse(
+        policy,
+        working_after(health, set),
+        working_after(health, names).without(name),
+      )
+    }
+  }
+
+  order_is_ignored(policy, health, set, names)
+  prove policy.is_repair(health, set, rank)
+}
+
+// The same goes for a failure.
+proof fn a_failure_is_a_candidate(
+  policy: Policy,
+  health: Health,
+  names: [Text],
+  sets: [List<Text>],
+) {
+  require policy.is_failure(health, names)
+
+  spec current = policy.rank_after(health, [])
+  spec need = policy.modes[current].need
+  spec listed = policy.stand_ins.listed
+
+  require any set in sets {
+    changes.is_within(set, names) and changes.turns(:failure, need, listed, health, set)
+  }
+
+  claim any set in sets { are_same(set, names) and policy.is_failure(health, set) }
+
+  set = sets.first_where(
+    each => changes.is_within(each, names) and changes.turns(:failure, need, listed, health, each)
+  ) else return
+  prove every name in names { set.has(name) } by {
+    if not set.has(name) {
+      needs.more_still_supports(
+        working_after(health, names).with_key(name),
+        working_after(health, set),
+        listed,
+        need,
+      )
+    }
+  }
+
+  order_is_ignored(policy, health, set, names)
+  prove policy.is_failure(health, set)
+}
+
+proof fn order_is_ignored(policy: Policy, health: Health, one: [Text], other: [Text]) {
+  require are_same(one, other)
+
+  spec first = working_after(health, one)
+  spec second = working_after(health, other)
+
+  claim policy.rank_with(first) == policy.rank_with(second) by {
+    same_capabilities_same_rank(policy, first, second)
+  }
+
+  claim every name in one {
+    policy.rank_with(first.without(name)) == policy.rank_with(second.without(name))
+  } by {
+    same_capabilities_same_rank(policy, first.without(name), second.without(name))
+  }
+
+  claim every name in one {
+    policy.rank_with(first.with_key(name)) == policy.rank_with(second.with_key(name))
+  } by {
+    same_capabilities_same_rank(policy, first.with_key(name), second.with_key(name))
+  }
+}
+
+// Sparing capabilities one at a time, for as long as there's still a drop, ends at a minimal
+// failure.
+pub proof fn a_drop_contains_a_failure(policy: Policy, health: Health, lost: List<Text>) {
+  require every name in lost { working(health).has(name) }
+  require policy.rank_after(health, lost) > policy.rank_after(health, [])
+  claim any names: List<Text> {
+    names.size <= lost.size and changes.is_within(names, lost) and policy.is_failure(health, names)
+  }
+
+  decreases lost.size
+
+  up = working_after(health, lost)
+  current = policy.rank_after(health, [])
+  if lost.first_where(name => policy.rank_with(up.with_key(name)) > current) is some(spared) {
+    others = lost.filter(name => name != spared)
+    one_change_is_undone(policy, health, lost, spared, others)
+    a_drop_contains_a_failure(policy, health, others)
+  } else {
+    prove every name in lost { policy.rank_with(up.with_key(name)) >= current } by {
+      more_is_never_worse(policy, up.with_key(name), working_after(health, []))
+    }
+
+    prove changes.is_within(lost, lost) and policy.is_failure(health, lost)
+  }
+}
