@@ -33,12 +33,7 @@ pub fn candidates(
   }
 
   var items = Map<Text, Size>()
-  for item, name in names {
-    invariant every known, number in items { number < item and names[number] == known }
-    invariant every done in names[..item] { items.has(done) }
-
-    items[name] = item
-  }
+  for item, name in names { items[name] = item }
 
   question = Question { direction, stand_ins, items, health }
   goal = question.goal(need)

@@ -53,10 +53,6 @@ pub fn Goal.given(self, settled: Goal, is_reached: Bool) -> Goal {
       prove every taken: List<Size> {
         reached_count(left, taken)
           == parts.count(part => holds_if(part, taken, settled, is_reached))
-      } by {
-        prove every i in 0..parts.size {
-          holds(left[i], taken) == holds_if(parts[i], taken, settled, is_reached)
-        }
       }
 
       at_least(count, left)

@@ -98,7 +98,6 @@ pub proof fn a_failure_forces_its_drop(
 
   claim if policy.choose(before) returns choice { choice is some(was) and was.rank < failure.rank }
 
-  modes.same_capabilities_same_rank(policy, working(before), working_after(before, []))
   modes.same_capabilities_same_rank(
     policy,
     working(after),
@@ -154,7 +153,6 @@ pub proof fn no_drop_is_a_surprise(
     any failure in listed { changes.is_within(failure.capabilities, lost) }
   }
 
-  modes.same_capabilities_same_rank(policy, working(before), working_after(before, []))
   modes.same_capabilities_same_rank(policy, working(after), working_after(before, lost))
   modes.more_is_never_worse(policy, working(after), working(before))
   modes.a_drop_contains_a_failure(policy, before, lost)

@@ -44,6 +44,7 @@ pub fn Sharing.fewest_items(self, goal: Goal) -> Int {
   claim every taken: List<Size> {
     if @covers(goal) and holds(goal, taken) { result <= taken.size }
   } by {
+    // The price is at most what the items pay, which is at most their own prices.
     no_item_is_overpaid(self, goal, taken)
   }
 

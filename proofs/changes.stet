@@ -120,17 +120,7 @@ proof fn providers_turn_together(
 
   up = working_after(question.health, changed)
   is_repair = question.direction == :repair
-  prove (holds(providers[0], taken) == is_repair) == up.has(name)
-  prove every i, other in others {
-    (holds(providers[i + 1], taken) == is_repair) == up.has(other.provider)
-  }
 
-  prove every i in 1..providers.size {
-    (holds(providers[i], taken) == is_repair) == up.has(others[i - 1].provider)
-  }
-
-  prove supports(up, question.stand_ins.listed, :capability(name))
-    == (up.has(name) or any other in others { up.has(other.provider) })
   prove supports(up, question.stand_ins.listed, :capability(name))
     == any provider in providers { holds(provider, taken) == is_repair }
 }
@@ -164,6 +154,5 @@ proof fn a_subset_turns_too(
 
   if sets.find_where(set => set.all(item => question.numbers(wanted).has(item))) is some(at) {
     names_match(question, names, wanted, sets[at], named[at])
-    prove turns(question.direction, need, question.stand_ins.listed, question.health, named[at])
   }
 }

@@ -6,11 +6,6 @@ proof fn settled_parts_count_apart(parts: [Goal], taken: [Size]) {
       parts.filter(part => not part.is_reached() and not part.is_impossible()),
       taken,
     )
-
-  prove every part in parts {
-    (if part.is_reached() { holds(part, taken) } else { true })
-      and (if part.is_impossible() { not holds(part, taken) } else { true })
-  }
 }
 
 // Supposing that a part is reached can only help, and ruling it out can only hurt. Neither makes a

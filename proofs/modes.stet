@@ -13,6 +13,7 @@ pub proof fn same_capabilities_same_rank(policy: Policy, one: SpecSet<Text>, oth
   require every name: Text { one.has(name) == other.has(name) }
   claim policy.rank_with(one) == policy.rank_with(other)
 
+  // Each set includes the other.
   more_is_never_worse(policy, one, other)
   more_is_never_worse(policy, other, one)
 }
@@ -43,7 +44,6 @@ proof fn one_change_is_undone(
     more_is_never_worse(policy, up, up.with_key(undone))
   } else {
     same_capabilities_same_rank(policy, working_after(health, others), up.without(undone))
-    more_is_never_worse(policy, up.without(undone), up)
   }
 }
 
@@ -165,7 +165,5 @@ pub proof fn a_drop_contains_a_failure(policy: Policy, health: Health, lost: Lis
     prove every name in lost { policy.rank_with(up.with_key(name)) >= current } by {
       more_is_never_worse(policy, up.with_key(name), working_after(health, []))
     }
-
-    prove changes.is_within(lost, lost) and policy.is_failure(health, lost)
   }
 }

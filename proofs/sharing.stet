@@ -28,14 +28,9 @@ spec fn Sharing.paid(self, goal: Goal, taken: [Size]) -> Int {
   @paid(goal, taken[1..]) + appearances(goal, taken[0]) * @share(taken[0])
 }
 
+// This is why the price is a bound: over all of its places, an item pays at most its own price.
 proof fn no_item_is_overpaid(sharing: Sharing, goal: Goal, taken: [Size]) {
   claim if sharing.covers(goal) { sharing.paid(goal, taken) <= taken.size * item_price }
-
-  if taken.size > 0 and sharing.covers(goal) {
-    no_item_is_overpaid(sharing, goal, taken[1..])
-    prove appearances(goal, taken[0]) <= tally(sharing.places, taken[0])
-    prove appearances(goal, taken[0]) * sharing.share(taken[0]) <= item_price
-  }
 }
 
 proof fn an_item_pays_its_share(sharing: Sharing, item: Size, taken: [Size]) {
@@ -91,15 +86,9 @@ proof fn cheapest_parts_cost_least(
 
   if count == 0 { return }
   level = if count < sorted.size { sorted[count - 1] } else { sorted.max() else 0 }
-  prove level >= 0
-  prove every price in sorted[..count] { price <= level }
-  prove every price in sorted[count..] { price >= level }
   savings_below_level(sorted[..count], level)
   prove savings(sorted[count..], level) == 0
-  prove savings(sorted, level) == savings(sorted[..count], level)
-  prove savings(prices, level) == savings(sorted, level)
   reached_parts_pay_level(sharing, parts, prices, level, taken)
-  prove level * parts.count(part => holds(part, taken)) >= level * count
 }
 
 proof fn savings_below_level(prices: [Int], level: Int) {
