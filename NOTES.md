@@ -18,3 +18,18 @@
    out.
 5. Every listed failure forces a drop, and stops doing so if any part is left out.
 6. No such repair or failure is missing from the list, up to the size that I asked for.
+
+## Other rules
+- A capability that's up is used itself, even if a stand-in has no penalty. Other ties go to the part or
+  the stand-in that's written first.
+- Providers are listed in the order that the need is written, once for each place that relies on one. So
+  a capability that's needed in two places pays its penalty twice.
+- A group that asks for no parts is always met. One that asks for more than it has, such as an empty
+  any-of, is accepted and never met.
+- A repair is listed once, under the mode that would really be chosen. It isn't listed if part of it
+  reaches that mode or a better one, or if it only lowers the penalty.
+- A failure is minimal for any drop at all. A larger one that would drop further isn't listed.
+- With no supported mode, every mode is a better one to repair toward, and there are no failures. A
+  failure that leaves no mode has the number of modes as its rank.
+- The names in a repair or a failure, and sets that otherwise tie, follow the order in which the
+  capabilities were declared. Names are compared exactly.
