@@ -153,6 +153,8 @@ pub proof fn no_drop_is_a_surprise(
     any failure in listed { changes.is_within(failure.capabilities, lost) }
   }
 
+  // Both choices are put in terms of changes to `before`, as the claims on `failures` are.
+  modes.same_capabilities_same_rank(policy, working(before), working_after(before, []))
   modes.same_capabilities_same_rank(policy, working(after), working_after(before, lost))
   modes.more_is_never_worse(policy, working(after), working(before))
   modes.a_drop_contains_a_failure(policy, before, lost)

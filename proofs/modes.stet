@@ -165,5 +165,8 @@ pub proof fn a_drop_contains_a_failure(policy: Policy, health: Health, lost: Lis
     prove every name in lost { policy.rank_with(up.with_key(name)) >= current } by {
       more_is_never_worse(policy, up.with_key(name), working_after(health, []))
     }
+
+    // Nothing can be spared, so this set is the one.
+    prove changes.is_within(lost, lost) and policy.is_failure(health, lost)
   }
 }
