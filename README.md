@@ -66,7 +66,7 @@ The last three fail only if the health names an undeclared capability.
 
 `choose` handles a million capabilities in under a second. The lists can be exponentially long in
 `max_size`, and so can the search where many parts share capabilities, so start with 2 or 3. The 161,700
-failures of a 98-of-100 quorum take about a second, and 1,000 services with stand-ins take under a tenth.
+failures of a 98-of-100 quorum take a second or two, and 1,000 services with stand-ins take about 0.1 s.
 
 ## What's proved
 These hold for every policy and health, whenever the call returns. proved.stet and the claims in

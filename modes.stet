@@ -104,7 +104,7 @@ pub fn Policy.choose(self, health: Health) -> Choice? fails Problem {
 
   @check_names(health)
   rank = @best_rank(health, [])
-  proof same_capabilities_same_rank(self, working(health), working_after(health, []))
+  proof no_change_same_rank(self, health)
   mode = try @modes.get(rank)
   providers =
     plans.cheapest(mode.need, @stand_ins, health) else panic("a need that's met has a plan")

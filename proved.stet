@@ -46,7 +46,7 @@ pub proof fn a_repair_reaches_its_mode(
 
   claim if policy.choose(before) returns some(was) { repair.rank < was.rank }
 
-  modes.same_capabilities_same_rank(policy, working(before), working_after(before, []))
+  modes.no_change_same_rank(policy, before)
   modes.same_capabilities_same_rank(
     policy,
     working(after),
@@ -124,7 +124,7 @@ pub proof fn part_of_a_failure_is_survived(
     choice is some(now) and now.rank <= was.rank
   }
 
-  modes.same_capabilities_same_rank(policy, working(before), working_after(before, []))
+  modes.no_change_same_rank(policy, before)
   modes.more_is_never_worse(
     policy,
     working_after(before, failure.capabilities).with_key(spared),
@@ -154,7 +154,7 @@ pub proof fn no_drop_is_a_surprise(
   }
 
   // Both choices are put in terms of changes to `before`, as the claims on `failures` are.
-  modes.same_capabilities_same_rank(policy, working(before), working_after(before, []))
+  modes.no_change_same_rank(policy, before)
   modes.same_capabilities_same_rank(policy, working(after), working_after(before, lost))
   modes.more_is_never_worse(policy, working(after), working(before))
   modes.a_drop_contains_a_failure(policy, before, lost)

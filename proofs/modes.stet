@@ -18,6 +18,12 @@ pub proof fn same_capabilities_same_rank(policy: Policy, one: SpecSet<Text>, oth
   more_is_never_worse(policy, other, one)
 }
 
+pub proof fn no_change_same_rank(policy: Policy, health: Health) {
+  claim policy.rank_after(health, []) == policy.rank_with(working(health))
+
+  same_capabilities_same_rank(policy, working(health), working_after(health, []))
+}
+
 proof fn one_change_is_undone(
   policy: Policy,
   health: Health,
