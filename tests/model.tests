@@ -1,12 +1,13 @@
 // A slow, plain version of the spec, and small random policies to compare it on. It calls none of
 // the package's code.
-import modes { Health, Mode, Need, StandIn, Status }
+import modes { Health, Mode, Need, StandIn, Status, Use }
 import random { Rng }
 
 pub data World { names: List<Text>, modes: List<Mode>, stand_ins: List<StandIn>, health: Health }
 
 // There are few names, so needs often share them. Some groups are empty or ask for too many parts,
-// and stand-ins may repeat, form cycles or replace themselves.
+// and stand-ins may repeat, form cycles or replace themselves. The names are declared in an order
+// that's neither the alphabet's nor the health's.
 pub fn random_world(seed: Int) -> World {
   var rng = random.new(seed)
   names = List.filled_by(1 + rng.below(7), i => "c{i}")
@@ -30,7 +31,32 @@ pub fn random_world(seed: Int) -> World {
     }
   }
 
-  World { names, modes: ranked, stand_ins, health }
+  var declared = copy names
+  rng.shuffle(edit declared)
+  World { names: declared, modes: ranked, stand_ins, health }
+}
+
+// Many capabilities are down, and have several stand-ins at much the same penalty. So the providers
+// often tie, which they seldom do in a random world.
+pub fn world_of_ties(seed: Int) -> World {
+  var world = random_world(seed), rng = random.new(seed)
+  spares: List<Text> = ["spare 1", "spare 2", "spare 3"]
+  for name in world.names {
+    if rng.below(2) == 0 { world.health[name] = :down }
+    for _ in 0..rng.below(4) {
+      provider = spares[rng.below(spares.size)]
+      world.stand_ins.push(StandIn { provider, replaces: name, penalty: u32(rng.below(3)) })
+    }
+  }
+
+  for spare in spares {
+    world.names.push(spare)
+    world.health[spare] = if rng.below(5) == 0 { :down } else { :up }
+  }
+
+  rng.shuffle(edit world.names)
+  rng.shuffle(edit world.stand_ins)
+  world
 }
 
 fn random_need(edit rng: Rng, names: [Text], depth: Int) -> Need {
@@ -90,6 +116,34 @@ pub fn lowest_penalty(world: World, need: Need, up: [Text]) -> Int? {
   subsets(prices).filter(picked => picked.size >= count).map(picked => picked.sum()).min()
 }
 
+// Returns the uses that meet a need, in the order that they're written. Of the ways that cost the
+// least, it's the one whose parts and stand-ins are written first.
+pub fn providers(world: World, need: Need, up: [Text]) -> List<Use>? {
+  (count, parts) = match need {
+    :only(name) => return if up.has(name) { [itself(name)] } else { none }
+    :capability(name) =>
+      return [if up.has(name) { itself(name) } else { try spare(world, name, up) }]
+    :all_of(group) => (group.size, group)
+    :any_of(group) => (1, group)
+    :at_least(least, group) => (Int(least), group)
+  }
+
+  plans = parts.filter_map(part => providers(world, part, up))
+  ways = subsets(List.filled_by(plans.size, at => at)).filter(picked => picked.size == count)
+  best = try ways.min_by(picked => (picked.sum(at => cost(plans[at])), picked[..]))
+  best.flat_map(at => copy plans[at])
+}
+
+fn itself(name: Str) -> Use { Use { capability: name, provider: name, penalty: 0 } }
+
+fn spare(world: World, name: Str, up: [Text]) -> Use? {
+  usable = world.stand_ins.filter(other => other.replaces == name and up.has(other.provider))
+  first = try usable.first_where(one => usable.all(other => one.penalty <= other.penalty))
+  Use { capability: name, provider: first.provider, penalty: first.penalty }
+}
+
+fn cost(plan: [Use]) -> Int { plan.sum(use => Int(use.penalty)) }
+
 fn subsets<T: Copy + Owned>(items: [T]) -> List<List<T>> {
   var found: List<List<T>> = [[]]
   for item in items { found.append(found.map(subset => subset + [copy item])) }
@@ -109,7 +163,7 @@ pub fn repairs(world: World, max_size: Int) -> List<(List<Text>, Int)> {
     }
   }
 
-  found.sorted_by(((set, rank)) => (rank, set.size, set[..]))
+  found.sorted_by(((set, rank)) => (rank, set.size, positions(world, set)))
 }
 
 // Returns each failure's capabilities and rank. A set is a failure if losing it forces a drop, and
@@ -125,9 +179,14 @@ pub fn failures(world: World, max_size: Int) -> List<(List<Text>, Int)> {
     }
   }
 
-  found.sorted_by(((set, rank)) => (set.size, -rank, set[..]))
+  found.sorted_by(((set, rank)) => (set.size, -rank, positions(world, set)))
 }
 
 fn rank_without(world: World, lost: [Text]) -> Int {
   rank_with(world, up_in(world).filter(name => not lost.has(name)))
+}
+
+// Where each of these names was declared.
+fn positions(world: World, names: [Text]) -> List<Size> {
+  names.filter_map(name => world.names.find(name))
 }

@@ -65,3 +65,22 @@ test "the providers are up, are enough for the mode, and cost the least that the
     expect choice.providers.all(use => choice.provider_for(use.capability) == use.provider)
   }
 }
+
+test "the providers are just the model's, in its order, with ties settled as it settles them" {
+  var stand_ins_used = 0
+  for seed in 0..2000 {
+    for world in [model.random_world(seed), model.world_of_ties(seed)] {
+      choice = Policy(world.names, world.modes, world.stand_ins).choose(world.health) else continue
+      expected = model.providers(world, world.modes[choice.rank].need, model.up_in(world))
+      expect choice.providers == expected
+      for name in world.names {
+        expect choice.provider_for(name)
+          == expected?.first_where(use => use.capability == name)?.provider
+      }
+
+      stand_ins_used += choice.providers.count(use => use.provider != use.capability)
+    }
+  }
+
+  expect stand_ins_used > 1000  // The worlds aren't all trivial.
+}
