@@ -48,11 +48,22 @@ Problem is Shown {
 
 // An application's capabilities, its modes from best to worst, and its stand-ins.
 pub type Policy { capabilities: Set<Text>, modes: List<Mode>, stand_ins: StandIns }
+  // Every name is declared.
+  claim every mode in @modes {
+    every name: Text {
+      if needs.mentions(mode.need, name) { @capabilities.has(name) }
+    }
+  }
+
+  claim every stand_in in @stand_ins.listed {
+    @capabilities.has(stand_in.provider) and @capabilities.has(stand_in.replaces)
+  }
 
 // Names have to be declared because a misspelled one would never be up, and would silently hold the
 // application in a worse mode.
 pub fn Policy.new(capabilities: [Text], take modes: List<Mode>, stand_ins: [StandIn] = []) -> Policy
     fails Problem {
+  claim succeeds == is_valid(capabilities, old modes, stand_ins)
   claim if succeeds {
     result.modes == old modes and result.stand_ins.listed == stand_ins
   }
@@ -68,7 +79,11 @@ pub fn Policy.new(capabilities: [Text], take modes: List<Mode>, stand_ins: [Stan
   }
 
   var mode_names = Set<Text>()
-  for mode in modes {
+  for at, mode in modes {
+    invariant every name in mode_names {
+      any earlier in modes[..at] { earlier.name == name }
+    }
+
     if mode_names.has(mode.name) { fail Problem.duplicate_mode(mode.name) }
     mode_names.add(mode.name)
     if needs.first_undeclared(mode.need, declared) is some(name) { fail Problem.undeclared(name) }
@@ -292,6 +307,20 @@ fn Policy.best_rank(self, health: Health, changed: [Text]) -> Size {
 }
 
 // The claims above are written in terms of these definitions.
+
+// Whether no name is declared twice, and each one that's used is declared.
+pub spec fn is_valid(capabilities: [Text], modes: [Mode], stand_ins: [StandIn]) -> Bool {
+  capabilities.all_distinct(name => name)
+    and modes.all_distinct(mode => mode.name)
+    and (every mode in modes {
+      every name: Text {
+        if needs.mentions(mode.need, name) { capabilities.has(name) }
+      }
+    })
+    and every stand_in in stand_ins {
+      capabilities.has(stand_in.provider) and capabilities.has(stand_in.replaces)
+    }
+}
 
 // Whether each name in the health was declared.
 pub spec fn Policy.knows(self, health: Health) -> Bool {

@@ -61,6 +61,13 @@ pub fn is_met(need: Need, stand_ins: StandIns, health: Health, changed: [Text]) 
 
 // Returns the first name in the need that isn't among `declared`.
 pub fn first_undeclared(need: Need, declared: Set<Text>) -> Text? {
+  claim if result is some(name) { mentions(need, name) and not declared.has(name) }
+  claim if result is none {
+    every name: Text {
+      if mentions(need, name) { declared.has(name) }
+    }
+  }
+
   match need {
     :capability(name) | :only(name) => if not declared.has(name) { return name }
     :all_of(parts) | :any_of(parts) | :at_least(_, parts) => for part in parts {
@@ -69,6 +76,14 @@ pub fn first_undeclared(need: Need, declared: Set<Text>) -> Text? {
   }
 
   none
+}
+
+// Whether a name is written anywhere in a need.
+pub spec fn mentions(need: Need, name: Text) -> Bool {
+  match need {
+    :capability(other) | :only(other) => other == name
+    :all_of(parts) | :any_of(parts) | :at_least(_, parts) => parts.any(part => mentions(part, name))
+  }
 }
 
 // What it means for the capabilities that are up to meet a need.
