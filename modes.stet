@@ -117,6 +117,16 @@ pub fn Policy.choose(self, health: Health) -> Choice? fails Problem {
     choice.penalty == choice.providers.sum(use => Int(use.penalty))
   }
 
+  // It lists no more than one way to meet the need, and no other way costs less.
+  claim if succeeds and result is some(choice) {
+    plans.fits(choice.providers, @modes[best].need) and every other: List<Use> {
+      if plans.fits(other, @modes[best].need)
+          and plans.are_allowed(other, @stand_ins.listed, health) {
+        choice.penalty <= plans.cost(other)
+      }
+    }
+  }
+
   @check_names(health)
   rank = @best_rank(health, [])
   proof no_change_same_rank(self, health)

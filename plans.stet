@@ -1,5 +1,7 @@
 // Chooses the providers that meet a need at the lowest penalty.
 
+part proofs/plans
+
 import ./health { Health, is_up, working }
 import ./needs { Need, Penalty, StandIn, StandIns, supports }
 
@@ -13,6 +15,13 @@ pub fn cheapest(need: Need, stand_ins: StandIns, health: Health) -> List<Use>? {
   claim if result is some(plan) { serves(plan, need) }
   claim if result is some(plan) {
     every use in plan { is_allowed(use, stand_ins.listed, health) }
+  }
+
+  claim if result is some(plan) { fits(plan, need) }
+  claim every other: List<Use> {
+    if fits(other, need) and are_allowed(other, stand_ins.listed, health) {
+      result is some(plan) and cost(plan) <= cost(other)
+    }
   }
 
   match need {
@@ -39,6 +48,12 @@ fn substitute(name: Str, stand_ins: StandIns, health: Health) -> Use? {
     use.capability == name and is_allowed(use, stand_ins.listed, health)
   }
 
+  claim every stand_in in stand_ins.listed {
+    if stand_in.replaces == name and working(health).has(stand_in.provider) {
+      result is some(use) and use.penalty <= stand_in.penalty
+    }
+  }
+
   usable = stand_ins.replacing(name).filter(stand_in => is_up(health, [], stand_in.provider))
   best = try usable.min_by(stand_in => stand_in.penalty)
   Use { capability: name, provider: best.provider, penalty: best.penalty }
@@ -55,6 +70,13 @@ fn cheapest_of(count: Size, parts: [Need], stand_ins: StandIns, health: Health) 
     every use in plan { is_allowed(use, stand_ins.listed, health) }
   }
 
+  claim if result is some(plan) { fits_parts(plan, count, parts) }
+  claim every other: List<Use> {
+    if fits_parts(other, count, parts) and are_allowed(other, stand_ins.listed, health) {
+      result is some(plan) and cost(plan) <= cost(other)
+    }
+  }
+
   var options = List<PartPlan>()
   for position, part in parts {
     invariant options.size == parts[..position].count(done => supports(up, stand_ins.listed, done))
@@ -67,15 +89,29 @@ fn cheapest_of(count: Size, parts: [Need], stand_ins: StandIns, health: Health) 
       every use in option.plan { is_allowed(use, stand_ins.listed, health) }
     }
 
-    plan = cheapest(part, stand_ins, health) else continue
-    options.push(PartPlan { position, penalty: total_penalty(plan), plan })
+    invariant every option in options {
+      fits(option.plan, parts[option.position]) and option.penalty == cost(option.plan)
+    }
+
+    invariant are_unbeaten(options, parts[..position], stand_ins.listed, health)
+
+    spec earlier = options
+    if cheapest(part, stand_ins, health) is some(plan) {
+      options.push(PartPlan { position, penalty: total_penalty(plan), plan })
+    }
+
+    proof one_more_part(earlier, options, parts[..position + 1], stand_ins.listed, health)
   }
 
+  spec in_order = options
   if options.size < count { return none }
   options.sort_by(option => option.penalty)
+  proof the_cheapest_are_unbeaten(in_order, options, count, parts, stand_ins.listed, health)
   options.truncate(count)
   options.sort_by(option => option.position)
   joined = options.flat_map(option => copy option.plan)
+  proof joined_plans_fit(options, parts)
+  proof penalties_add_up(options)
   prove every option in options {
     option.position < parts.size and serves(joined, parts[option.position])
   } by {
@@ -112,36 +148,32 @@ pub spec fn serves(plan: [Use], need: Need) -> Bool {
   }
 }
 
-proof fn more_still_serves(fewer: [Use], more: [Use], need: Need) {
-  require every use in fewer { more.has(use) }
-  claim if serves(fewer, need) { serves(more, need) }
+pub spec fn are_allowed(plan: [Use], stand_ins: [StandIn], health: Health) -> Bool {
+  every use in plan { is_allowed(use, stand_ins, health) }
+}
 
+pub spec fn cost(plan: [Use]) -> Int { plan.sum(use => Int(use.penalty)) }
+
+// Whether a plan is one way to meet a need, with nothing added. It takes just as many parts of each
+// group as that asks for, and has one use for each capability in those, in the order that they're
+// written.
+pub spec fn fits(plan: [Use], need: Need) -> Bool {
   match need {
-    :capability(_) | :only(_) => {}
-    :all_of(parts) | :any_of(parts) | :at_least(_, parts) => {
-      prove every part in parts {
-        if serves(fewer, part) { serves(more, part) }
-      } by {
-        more_still_serves(fewer, more, part)
-      }
-    }
+    :capability(name) => plan.size == 1 and plan[0].capability == name
+    :only(name) => plan.size == 1 and plan[0].capability == name and plan[0].provider == name
+    :all_of(parts) => fits_parts(plan, parts.size, parts)
+    :any_of(parts) => fits_parts(plan, 1, parts)
+    :at_least(count, parts) => fits_parts(plan, count, parts)
   }
 }
 
-proof fn distinct_parts_are_counted(options: [PartPlan], parts: [Need], plan: [Use]) {
-  require options.all_distinct(option => option.position)
-  require every option in options {
-    option.position < parts.size and serves(plan, parts[option.position])
-  }
+// Either the last part is left out, or the plan ends with a way to meet it.
+spec fn fits_parts(plan: [Use], count: Int, parts: [Need]) -> Bool {
+  claim if result { count >= 0 }
 
-  claim parts.count(part => serves(plan, part)) >= options.size
-  decreases parts.size
-
-  if parts.size == 0 { return }
+  if parts.size == 0 { return count == 0 and plan.size == 0 }
   last = parts.size - 1
-  if options.find_where(option => option.position == last) is some(at) {
-    distinct_parts_are_counted(options.without(at), parts[..last], plan)
-  } else {
-    distinct_parts_are_counted(options, parts[..last], plan)
+  fits_parts(plan, count, parts[..last]) or any cut in 0..=plan.size {
+    fits_parts(plan[..cut], count - 1, parts[..last]) and fits(plan[cut..], parts[last])
   }
 }

@@ -1,0 +1,178 @@
+part of plans
+
+proof fn more_still_serves(fewer: [Use], more: [Use], need: Need) {
+  require every use in fewer { more.has(use) }
+  claim if serves(fewer, need) { serves(more, need) }
+
+  match need {
+    :capability(_) | :only(_) => {}
+    :all_of(parts) | :any_of(parts) | :at_least(_, parts) => {
+      prove every part in parts {
+        if serves(fewer, part) { serves(more, part) }
+      } by {
+        more_still_serves(fewer, more, part)
+      }
+    }
+  }
+}
+
+proof fn distinct_parts_are_counted(options: [PartPlan], parts: [Need], plan: [Use]) {
+  require options.all_distinct(option => option.position)
+  require every option in options {
+    option.position < parts.size and serves(plan, parts[option.position])
+  }
+
+  claim parts.count(part => serves(plan, part)) >= options.size
+  decreases parts.size
+
+  if parts.size == 0 { return }
+  last = parts.size - 1
+  if options.find_where(option => option.position == last) is some(at) {
+    distinct_parts_are_counted(options.without(at), parts[..last], plan)
+  } else {
+    distinct_parts_are_counted(options, parts[..last], plan)
+  }
+}
+
+proof fn joined_plans_fit(options: [PartPlan], parts: [Need]) {
+  require every i in 0..options.size {
+    every j in 0..i { options[j].position < options[i].position }
+  }
+
+  require every option in options {
+    option.position < parts.size and fits(option.plan, parts[option.position])
+  }
+
+  spec joined = options.flat_map(option => option.plan)
+
+  claim fits_parts(joined, options.size, parts)
+
+  decreases parts.size
+
+  if parts.size == 0 { return }
+  last = parts.size - 1
+  if options.last() is some(option) and option.position == last {
+    earlier = options[..options.size - 1]
+    joined_plans_fit(earlier, parts[..last])
+    start = earlier.flat_map(each => each.plan)
+    prove identical(joined, start + option.plan)
+    prove identical(joined[..start.size], start) and identical(joined[start.size..], option.plan)
+    prove fits_parts(joined[..start.size], options.size - 1, parts[..last])
+      and fits(joined[start.size..], parts[last])
+  } else {
+    joined_plans_fit(options, parts[..last])
+  }
+}
+
+// How far the options' penalties fall below a level, in all.
+spec fn savings(options: [PartPlan], level: Int) -> Int {
+  options.sum(option => max(level - option.penalty, 0))
+}
+
+// Whether any way to meet some of the parts pays at least a level for each, less what the options
+// save on that level. Unlike "these are the cheapest", this can be shown a part at a time.
+spec fn are_unbeaten(
+  options: [PartPlan],
+  parts: [Need],
+  stand_ins: [StandIn],
+  health: Health,
+) -> Bool {
+  every other: List<Use> {
+    every count: Int {
+      if fits_parts(other, count, parts) and are_allowed(other, stand_ins, health) {
+        pays_enough(other, count, options)
+      }
+    }
+  }
+}
+
+spec fn pays_enough(plan: [Use], count: Int, options: [PartPlan]) -> Bool {
+  0 <= count <= options.size
+    and every level: Int { cost(plan) + savings(options, level) >= count * level }
+}
+
+proof fn one_more_part(
+  earlier: [PartPlan],
+  options: [PartPlan],
+  parts: [Need],
+  stand_ins: [StandIn],
+  health: Health,
+) {
+  require parts.size > 0, are_unbeaten(earlier, parts[..parts.size - 1], stand_ins, health)
+  require identical(options, earlier)
+    or (options.size == earlier.size + 1 and identical(options[..earlier.size], earlier))
+  require every other: List<Use> {
+    if fits(other, parts[parts.size - 1]) and are_allowed(other, stand_ins, health) {
+      options.size > earlier.size and options[earlier.size].penalty <= cost(other)
+    }
+  }
+
+  claim are_unbeaten(options, parts, stand_ins, health)
+
+  last = parts.size - 1
+  prove every other: List<Use> {
+    every count: Int {
+      if fits_parts(other, count, parts) and are_allowed(other, stand_ins, health) {
+        pays_enough(other, count, options)
+      }
+    }
+  } by {
+    if fits_parts(other, count, parts[..last]) {
+      prove pays_enough(other, count, earlier)
+    } else {
+      prove every cut in 0..=other.size {
+        if fits_parts(other[..cut], count - 1, parts[..last]) and fits(other[cut..], parts[last]) {
+          pays_enough(other, count, options)
+        }
+      } by {
+        prove are_allowed(other[..cut], stand_ins, health)
+          and are_allowed(other[cut..], stand_ins, health)
+        prove pays_enough(other[..cut], count - 1, earlier)
+        prove options.size > earlier.size and options[earlier.size].penalty <= cost(other[cut..])
+        prove cost(other) == cost(other[..cut]) + cost(other[cut..])
+      }
+    }
+  }
+}
+
+// At the level of the dearest that's taken, the cheapest options pay exactly the bound.
+proof fn the_cheapest_are_unbeaten(
+  options: [PartPlan],
+  sorted: [PartPlan],
+  count: Size,
+  parts: [Need],
+  stand_ins: [StandIn],
+  health: Health,
+) {
+  require are_unbeaten(options, parts, stand_ins, health)
+  require is_permutation(sorted, options), count <= sorted.size
+  require every i in 0..sorted.size {
+    every j in 0..i { sorted[j].penalty <= sorted[i].penalty }
+  }
+
+  claim every other: List<Use> {
+    if fits_parts(other, count, parts) and are_allowed(other, stand_ins, health) {
+      sorted[..count].sum(option => option.penalty) <= cost(other)
+    }
+  }
+
+  if count == 0 { return }
+  level = sorted[count - 1].penalty
+  savings_below_level(sorted[..count], level)
+  prove savings(sorted[count..], level) == 0
+  prove savings(options, level) == savings(sorted[..count], level)
+}
+
+proof fn savings_below_level(options: [PartPlan], level: Int) {
+  require every option in options { option.penalty <= level }
+  claim options.sum(option => option.penalty) + savings(options, level) == level * options.size
+
+  if options.size > 0 { savings_below_level(options[..options.size - 1], level) }
+}
+
+proof fn penalties_add_up(options: [PartPlan]) {
+  require every option in options { option.penalty == cost(option.plan) }
+  claim cost(options.flat_map(option => option.plan)) == options.sum(option => option.penalty)
+
+  if options.size > 0 { penalties_add_up(options[..options.size - 1]) }
+}
