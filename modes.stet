@@ -24,6 +24,11 @@ pub data Choice { mode: Text, rank: Size, providers: List<Use>, penalty: Int }
 
 // Returns what to use for a capability, or none if this choice doesn't rely on it.
 pub fn Choice.provider_for(self, capability: Str) -> Str? {
+  claim (result is not none) == any use in @providers { use.capability == capability }
+  claim if result is some(provider) {
+    any use in @providers { use.capability == capability and use.provider == provider }
+  }
+
   @providers.first_where(use => use.capability == capability)?.provider
 }
 
@@ -115,6 +120,10 @@ pub fn Policy.choose(self, health: Health) -> Choice? fails Problem {
 
   claim if succeeds and result is some(choice) {
     choice.penalty == choice.providers.sum(use => Int(use.penalty))
+  }
+
+  claim if succeeds and result is some(choice) {
+    every use in choice.providers { plans.is_preferred(use, @stand_ins.listed, health) }
   }
 
   // It lists no more than one way to meet the need, and no other way costs less.

@@ -28,6 +28,10 @@ pub type StandIns { pub readonly listed: List<StandIn>, by_capability: Map<Text,
     every stand_in in group { stand_in.replaces == name and @listed.has(stand_in) }
   }
 
+  claim every name, group in @by_capability {
+    group == @listed.filter(stand_in => stand_in.replaces == name)
+  }
+
 pub fn StandIns.new(listed: [StandIn]) -> StandIns {
   claim result.listed == listed
 
@@ -40,6 +44,8 @@ pub fn StandIns.replacing(self, name: Str) -> [StandIn] {
   claim every stand_in in @listed {
     if stand_in.replaces == name { result.has(stand_in) }
   }
+
+  claim result == @listed.filter(stand_in => stand_in.replaces == name)
 
   @by_capability.get(name) else []
 }

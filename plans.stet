@@ -14,7 +14,9 @@ pub fn cheapest(need: Need, stand_ins: StandIns, health: Health) -> List<Use>? {
   claim (result is not none) == supports(working(health), stand_ins.listed, need)
   claim if result is some(plan) { serves(plan, need) }
   claim if result is some(plan) {
-    every use in plan { is_allowed(use, stand_ins.listed, health) }
+    every use in plan {
+      is_allowed(use, stand_ins.listed, health) and is_preferred(use, stand_ins.listed, health)
+    }
   }
 
   claim if result is some(plan) { fits(plan, need) }
@@ -54,6 +56,10 @@ fn substitute(name: Str, stand_ins: StandIns, health: Health) -> Use? {
     }
   }
 
+  claim if result is some(use) {
+    use.provider == best_stand_in(name, stand_ins.listed, health)?.provider
+  }
+
   usable = stand_ins.replacing(name).filter(stand_in => is_up(health, [], stand_in.provider))
   best = try usable.min_by(stand_in => stand_in.penalty)
   Use { capability: name, provider: best.provider, penalty: best.penalty }
@@ -67,7 +73,9 @@ fn cheapest_of(count: Size, parts: [Need], stand_ins: StandIns, health: Health) 
   claim (result is not none) == (parts.count(part => supports(up, stand_ins.listed, part)) >= count)
   claim if result is some(plan) { parts.count(part => serves(plan, part)) >= count }
   claim if result is some(plan) {
-    every use in plan { is_allowed(use, stand_ins.listed, health) }
+    every use in plan {
+      is_allowed(use, stand_ins.listed, health) and is_preferred(use, stand_ins.listed, health)
+    }
   }
 
   claim if result is some(plan) { fits_parts(plan, count, parts) }
@@ -86,7 +94,9 @@ fn cheapest_of(count: Size, parts: [Need], stand_ins: StandIns, health: Health) 
     }
 
     invariant every option in options {
-      every use in option.plan { is_allowed(use, stand_ins.listed, health) }
+      every use in option.plan {
+        is_allowed(use, stand_ins.listed, health) and is_preferred(use, stand_ins.listed, health)
+      }
     }
 
     invariant every option in options {
@@ -146,6 +156,20 @@ pub spec fn serves(plan: [Use], need: Need) -> Bool {
     :any_of(parts) => parts.any(part => serves(plan, part))
     :at_least(count, parts) => parts.count(part => serves(plan, part)) >= count
   }
+}
+
+// Whether the provider is the capability itself if that's up, and otherwise its best stand-in.
+pub spec fn is_preferred(use: Use, stand_ins: [StandIn], health: Health) -> Bool {
+  if health.get(use.capability) == :up { return use.provider == use.capability }
+  use.provider == best_stand_in(use.capability, stand_ins, health)?.provider
+}
+
+// The first of a capability's cheapest stand-ins that are up.
+spec fn best_stand_in(name: Str, stand_ins: [StandIn], health: Health) -> StandIn? {
+  usable = stand_ins
+    .filter(stand_in => stand_in.replaces == name)
+    .filter(stand_in => health.get(stand_in.provider) == :up)
+  usable.first_where(one => usable.all(other => one.penalty <= other.penalty))
 }
 
 pub spec fn are_allowed(plan: [Use], stand_ins: [StandIn], health: Health) -> Bool {

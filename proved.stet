@@ -27,6 +27,21 @@ pub proof fn providers_are_up(policy: Policy, health: Health) {
   }
 }
 
+// Nor does `provider_for` ever name one, and it names the capability itself if that's up.
+pub proof fn the_provider_to_use_is_up(policy: Policy, health: Health, capability: Text) {
+  claim if policy.choose(health) returns some(choice)
+      and choice.provider_for(capability) is some(provider) {
+    is_up(health, provider) and (provider == capability) == is_up(health, capability)
+  }
+}
+
+// Asking `provider_for` is as good as reading the list, even if a capability is in it twice.
+pub proof fn provider_for_agrees_with_the_list(policy: Policy, health: Health) {
+  claim if policy.choose(health) returns some(choice) {
+    every use in choice.providers { choice.provider_for(use.capability) == use.provider }
+  }
+}
+
 // Once a listed repair is made, the mode that it names is chosen, and that's a better one.
 pub proof fn a_repair_reaches_its_mode(
   policy: Policy,
