@@ -21,7 +21,9 @@ pub fn candidates(
   health: Health,
   max_size: Size,
 ) -> List<List<Text>> {
+  proved require names.all_distinct(name => name)
   claim every set in result { set.size <= max_size }
+  claim are_tidy(result)
   claim every wanted: List<Text> {
     if wanted.size <= max_size
         and can_change(direction, names, health, wanted)
@@ -39,7 +41,8 @@ pub fn candidates(
   goal = question.goal(need)
   found = search.small_sets(goal, max_size)
   var sets = found.keys()
-  sets.sort_by(set => (set.size, set[..]))
+  sets.sort()
+  sets.sort_by_int(set => set.size)
   named = sets.map(set => set.map(item => copy names[item]))
   prove every wanted: List<Text> {
     if wanted.size <= max_size
@@ -55,6 +58,7 @@ pub fn candidates(
     a_subset_turns_too(question, names, need, goal, sets, named, wanted)
   }
 
+  proof naming_is_tidy(names, sets, named)
   named
 }
 
@@ -155,4 +159,17 @@ pub spec fn turns(
 
 pub spec fn is_within(part: [Text], whole: [Text]) -> Bool {
   every name in part { whole.has(name) }
+}
+
+pub spec fn are_same(one: [Text], other: [Text]) -> Bool {
+  is_within(one, other) and is_within(other, one)
+}
+
+// Whether no set has a name twice, no two have the same names, and smaller ones come first.
+pub spec fn are_tidy(sets: [List<Text>]) -> Bool {
+  (every set in sets { set.all_distinct(name => name) }) and every i in 0..sets.size {
+    every j in 0..i {
+      not are_same(sets[j], sets[i]) and sets[j].size <= sets[i].size
+    }
+  }
 }

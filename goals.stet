@@ -17,6 +17,12 @@ pub fn at_least(count: Int, take parts: List<Goal>) -> Goal {
     holds(result, taken) == (reached_count(old parts, taken) >= count)
   }
 
+  claim every item: Size {
+    if mentions(result, item) {
+      any part in old parts { mentions(part, item) }
+    }
+  }
+
   prove every taken: List<Size> {
     reached_count(parts, taken)
       == parts.count(part => part.is_reached()) + reached_count(
@@ -42,6 +48,10 @@ pub fn Goal.given(self, settled: Goal, is_reached: Bool) -> Goal {
     holds(result, taken) == holds_if(self, taken, settled, is_reached)
   }
 
+  claim every item: Size {
+    if mentions(result, item) { mentions(self, item) and settled != :item(item) }
+  }
+
   if self == settled {
     return if is_reached { reached() } else { impossible() }
   }
@@ -65,6 +75,14 @@ pub spec fn holds(goal: Goal, taken: [Size]) -> Bool {
   match goal {
     :item(item) => taken.has(item)
     :at_least(count, parts) => parts.count(part => holds(part, taken)) >= count
+  }
+}
+
+// Whether an item is anywhere in a goal.
+pub spec fn mentions(goal: Goal, item: Size) -> Bool {
+  match goal {
+    :item(other) => other == item
+    :at_least(_, parts) => parts.any(part => mentions(part, item))
   }
 }
 

@@ -5,7 +5,7 @@ pub module
 
 part proofs/modes
 
-import ./changes
+import ./changes { are_same, are_tidy }
 import ./health as status { working, working_after }
 import ./needs { StandIns }
 import ./plans
@@ -168,6 +168,8 @@ pub fn Policy.repairs(self, health: Health, max_size: Size) -> List<Repair> fail
     }
   }
 
+  claim if succeeds { are_tidy_repairs(result) }
+
   @check_names(health)
   var found = List<Repair>()
   for rank in 0..@best_rank(health, []) {
@@ -179,7 +181,20 @@ pub fn Policy.repairs(self, health: Health, max_size: Size) -> List<Repair> fail
       }
     }
 
+    invariant are_tidy_repairs(found)
+    invariant every repair in found {
+      repair.rank < rank and @is_repair(health, repair.capabilities, repair.rank)
+    }
+
     sets = @repairs_to(rank, health, max_size)
+    prove every repair in found {
+      every set in sets { not are_same(repair.capabilities, set) }
+    } by {
+      if are_same(repair.capabilities, set) {
+        order_is_ignored(self, health, repair.capabilities, set)
+      }
+    }
+
     found.append(sets.map(capabilities => Repair { capabilities, mode: @modes[rank].name, rank }))
   }
 
@@ -188,6 +203,7 @@ pub fn Policy.repairs(self, health: Health, max_size: Size) -> List<Repair> fail
 
 fn Policy.repairs_to(self, rank: Size, health: Health, max_size: Size) -> List<List<Text>> {
   proved require rank < @rank_after(health, [])
+  claim are_tidy(result)
   claim every set in result { set.size <= max_size and @is_repair(health, set, rank) }
   claim every names: List<Text> {
     if @is_in_scope(names, max_size) and @is_repair(health, names, rank) {
@@ -249,6 +265,8 @@ pub fn Policy.failures(self, health: Health, max_size: Size) -> List<Failure> fa
     }
   }
 
+  claim if succeeds { are_tidy_failures(result) }
+
   @check_names(health)
   var found = @failing_sets(health, max_size).map(capabilities => {
     rank = @best_rank(health, capabilities)
@@ -260,6 +278,7 @@ pub fn Policy.failures(self, health: Health, max_size: Size) -> List<Failure> fa
 }
 
 fn Policy.failing_sets(self, health: Health, max_size: Size) -> List<List<Text>> {
+  claim are_tidy(result)
   claim every set in result { set.size <= max_size and @is_failure(health, set) }
   claim every names: List<Text> {
     if @is_in_scope(names, max_size) and @is_failure(health, names) {
@@ -386,6 +405,25 @@ pub spec fn Policy.is_in_scope(self, names: [Text], max_size: Size) -> Bool {
   names.size <= max_size and every name in names { @capabilities.has(name) }
 }
 
-pub spec fn are_same(one: [Text], other: [Text]) -> Bool {
-  changes.is_within(one, other) and changes.is_within(other, one)
+// Whether no repair has a name twice, no two have the same names, and they're in order of rank and
+// then of size.
+pub spec fn are_tidy_repairs(repairs: [Repair]) -> Bool {
+  (every repair in repairs { repair.capabilities.all_distinct(name => name) })
+    and every i, later in repairs {
+      every earlier in repairs[..i] {
+        not are_same(earlier.capabilities, later.capabilities)
+          and (earlier.rank, earlier.capabilities.size) <= (later.rank, later.capabilities.size)
+      }
+    }
+}
+
+// The same for failures, which are in order of size and then of how far they drop.
+pub spec fn are_tidy_failures(failures: [Failure]) -> Bool {
+  (every failure in failures { failure.capabilities.all_distinct(name => name) })
+    and every i, later in failures {
+      every earlier in failures[..i] {
+        not are_same(earlier.capabilities, later.capabilities)
+          and (earlier.capabilities.size, later.rank) <= (later.capabilities.size, earlier.rank)
+      }
+    }
 }

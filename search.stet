@@ -2,7 +2,7 @@
 
 part proofs/search
 
-import ./goals { Goal, at_least, holds, holds_if }
+import ./goals { Goal, at_least, holds, holds_if, mentions }
 import ./sharing { Sharing }
 
 // The items that have been taken, and what's left to reach.
@@ -16,6 +16,10 @@ pub fn small_sets(goal: Goal, max_size: Size) -> Set<List<Size>> {
     if wanted.size <= max_size and holds(goal, wanted) { has_subset(result, wanted) }
   }
 
+  claim every set in result {
+    is_ascending(set) and every item in set { mentions(goal, item) }
+  }
+
   var found = Set<List<Size>>()
   var pending: List<Branch> = [Branch { taken: [], goal }]
   while pending.pop() is some(branch) {
@@ -26,6 +30,12 @@ pub fn small_sets(goal: Goal, max_size: Size) -> Set<List<Size>> {
         has_subset(found, wanted) or any waiting in pending { waiting.leads_to(wanted, max_size) }
       }
     }
+
+    invariant every set in found {
+      is_ascending(set) and every item in set { mentions(goal, item) }
+    }
+
+    invariant every waiting in pending { waiting.draws_on(goal) }
 
     if branch.taken.size > max_size { continue }
     if branch.goal.is_reached() {
@@ -51,6 +61,12 @@ fn Branch.fork(self, max_size: Size) -> (Branch, Branch)? {
     }
   }
 
+  claim every whole: Goal {
+    if @draws_on(whole) and result is some((one, other)) {
+      one.draws_on(whole) and other.draws_on(whole)
+    }
+  }
+
   if @goal.is_impossible() { return none }
   sharing = Sharing(@goal)
   if @taken.size + sharing.fewest_items(@goal) > max_size { return none }
@@ -61,6 +77,14 @@ fn Branch.fork(self, max_size: Size) -> (Branch, Branch)? {
 // A part with several items goes first in the new goal, so that it's finished before another is
 // begun. Otherwise the search would try every mix of half-finished parts.
 fn Branch.committed_to(self, part: Goal) -> Branch {
+  proved require every item: Size {
+    if mentions(part, item) { mentions(@goal, item) }
+  }
+
+  claim every whole: Goal {
+    if @draws_on(whole) { result.draws_on(whole) }
+  }
+
   claim result.narrows(self)
   claim every wanted: List<Size> {
     every max_size: Size {
@@ -97,6 +121,10 @@ fn Branch.committed_to(self, part: Goal) -> Branch {
 }
 
 fn Branch.ruling_out(self, part: Goal) -> Branch {
+  claim every whole: Goal {
+    if @draws_on(whole) { result.draws_on(whole) }
+  }
+
   claim result.narrows(self) and result.taken == @taken
   claim every taken: List<Size> {
     if holds(@goal, taken) and not holds(part, taken) { holds(result.goal, taken) }
@@ -118,5 +146,11 @@ fn Branch.ruling_out(self, part: Goal) -> Branch {
 pub spec fn has_subset(sets: Set<List<Size>>, wanted: [Size]) -> Bool {
   any set in sets {
     every item in set { wanted.has(item) }
+  }
+}
+
+pub spec fn is_ascending(items: [Size]) -> Bool {
+  every i in 0..items.size {
+    every j in 0..i { items[j] < items[i] }
   }
 }

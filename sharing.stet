@@ -3,7 +3,7 @@
 
 part proofs/sharing
 
-import ./goals { Goal, holds }
+import ./goals { Goal, holds, mentions }
 
 // The price of one item. Prices are whole numbers, so that rounding can only lower a bound.
 const item_price = 1 << 20
@@ -89,6 +89,10 @@ fn Sharing.lowest_price(self, goal: Goal) -> Int {
 // once a shared one is ruled out, it no longer makes everything around it look cheap, so those go
 // first.
 pub fn Sharing.next_part(self, goal: Goal) -> Goal {
+  claim every item: Size {
+    if mentions(result, item) { mentions(goal, item) }
+  }
+
   :at_least(count, parts) = goal else return goal
   if count < parts.size { return @most_shared(parts) }
   parts.first_where(part => part is :item(_)) else @next_part(parts[0])
@@ -96,6 +100,12 @@ pub fn Sharing.next_part(self, goal: Goal) -> Goal {
 
 // One alternative is enough to reach an any-of, so its parts compete with these.
 fn Sharing.most_shared(self, parts: [Goal]) -> Goal {
+  claim every item: Size {
+    if mentions(result, item) {
+      any part in parts { mentions(part, item) }
+    }
+  }
+
   best = parts.max_by(part => @copies(part)) else panic("a goal that isn't settled has parts")
   if best is :at_least(1, alternatives) { @most_shared(alternatives) } else { best }
 }

@@ -156,3 +156,41 @@ proof fn a_subset_turns_too(
     names_match(question, names, wanted, sets[at], named[at])
   }
 }
+
+proof fn naming_is_tidy(names: [Text], sets: [List<Size>], named: [List<Text>]) {
+  require names.all_distinct(name => name), every set in sets { search.is_ascending(set) }
+  require every i in 0..sets.size {
+    every j in 0..i { sets[j] != sets[i] and sets[j].size <= sets[i].size }
+  }
+
+  require named.size == sets.size, every at, set in sets { spells(names, set, named[at]) }
+  claim are_tidy(named)
+
+  prove every i in 0..sets.size {
+    every j in 0..i { not are_same(named[j], named[i]) }
+  } by {
+    if are_same(named[j], named[i]) {
+      items_follow_names(names, sets[j], named[j], sets[i], named[i])
+      items_follow_names(names, sets[i], named[i], sets[j], named[j])
+      same_members_sorted(sets[j], sets[i], (a, b) => a < b)
+    }
+  }
+}
+
+// Whether `named` has the name of each of the items.
+spec fn spells(names: [Text], items: [Size], named: [Text]) -> Bool {
+  named.size == items.size
+    and every i, item in items { item < names.size and named[i] == names[item] }
+}
+
+proof fn items_follow_names(
+  names: [Text],
+  part: [Size],
+  named_part: [Text],
+  whole: [Size],
+  named_whole: [Text],
+) {
+  require names.all_distinct(name => name), is_within(named_part, named_whole)
+  require spells(names, part, named_part), spells(names, whole, named_whole)
+  claim every item in part { whole.has(item) }
+}

@@ -12,6 +12,15 @@ spec fn Branch.narrows(self, other: Branch) -> Bool {
   }
 }
 
+// Whether the branch has only items of the whole goal, and can't take any of them a second time.
+spec fn Branch.draws_on(self, whole: Goal) -> Bool {
+  @taken.all_distinct(item => item)
+    and (every item in @taken { mentions(whole, item) and not mentions(@goal, item) })
+    and every item: Size {
+      if mentions(@goal, item) { mentions(whole, item) }
+    }
+}
+
 // The wanted items that the branch hasn't taken.
 spec fn Branch.missing(self, wanted: [Size]) -> [Size] {
   claim result.size <= wanted.size
