@@ -2,7 +2,7 @@
 
 part proofs/changes
 
-import ./goals { Goal, holds }
+import ./goals { Goal, holds, is_simplified }
 import ./health { Health, is_up, working, working_after }
 import ./needs { Need, StandIn, StandIns, supports }
 import ./search
@@ -72,6 +72,7 @@ type Question {
 
 fn Question.goal(self, need: Need) -> Goal {
   claim @expresses(result, need)
+  claim is_simplified(result)
 
   (count, parts) = match need {
     :only(name) => return @capability(name)
@@ -98,6 +99,7 @@ fn Question.goal(self, need: Need) -> Goal {
 
 fn Question.with_stand_ins(self, name: Str) -> Goal {
   claim @expresses(result, :capability(name))
+  claim is_simplified(result)
 
   others = @stand_ins.replacing(name).map(stand_in => @capability(stand_in.provider))
   providers = [@capability(name)] + others
@@ -121,6 +123,8 @@ fn Question.group(self, count: Size, take parts: List<Goal>) -> Goal {
     holds(result, taken) == @group_holds(count, old parts, taken)
   }
 
+  claim if (old parts).all(part => is_simplified(part)) { is_simplified(result) }
+
   match @direction {
     :repair => goals.at_least(count, parts)
     :failure => goals.at_least(parts.size - count + 1, parts)
@@ -129,6 +133,7 @@ fn Question.group(self, count: Size, take parts: List<Goal>) -> Goal {
 
 fn Question.capability(self, name: Str) -> Goal {
   claim @expresses_name(result, name)
+  claim is_simplified(result)
 
   if is_up(@health, [], name) == (@direction == :repair) { return goals.reached() }
   :item(@items.get(name) else panic("a policy's names are declared"))

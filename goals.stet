@@ -23,6 +23,12 @@ pub fn at_least(count: Int, take parts: List<Goal>) -> Goal {
     }
   }
 
+  claim if (old parts).all(part => is_simplified(part)) { is_simplified(result) }
+  claim weight(result)
+    <= (old parts).sum(part => weight(part))
+      + if count < (old parts).size { (old parts).count(part => not is_settled(part)) } else { 0 }
+
+  proof unsettled_parts_weigh_less(parts)
   prove every taken: List<Size> {
     reached_count(parts, taken)
       == parts.count(part => part.is_reached()) + reached_count(
@@ -52,6 +58,12 @@ pub fn Goal.given(self, settled: Goal, is_reached: Bool) -> Goal {
     if mentions(result, item) { mentions(self, item) and settled != :item(item) }
   }
 
+  claim is_simplified(result)
+  claim weight(result) <= weight(self)
+  claim if settled is :item(item) and mentions(self, item) { weight(result) < weight(self) }
+  claim if offers(self, settled) { weight(result) + weight(settled) < weight(self) }
+  claim if self == settled { is_settled(result) and weight(result) == 0 }
+
   if self == settled {
     return if is_reached { reached() } else { impossible() }
   }
@@ -65,6 +77,7 @@ pub fn Goal.given(self, settled: Goal, is_reached: Bool) -> Goal {
           == parts.count(part => holds_if(part, taken, settled, is_reached))
       }
 
+      proof settling_lightens_a_group(count, parts, left, settled)
       at_least(count, left)
     }
   }
@@ -98,4 +111,42 @@ pub spec fn holds_if(goal: Goal, taken: [Size], settled: Goal, is_reached: Bool)
     :at_least(count, parts) =>
       parts.count(part => holds_if(part, taken, settled, is_reached)) >= count
   }
+}
+
+spec fn is_settled(goal: Goal) -> Bool {
+  goal is :at_least(count, parts) and (count == 0 or count > parts.size)
+}
+
+// Whether nothing in the goal is settled, and each of its groups has several parts.
+pub spec fn is_open(goal: Goal) -> Bool {
+  match goal {
+    :item(_) => true
+    :at_least(count, parts) =>
+      1 <= count <= parts.size and parts.size > 1 and parts.all(part => is_open(part))
+  }
+}
+
+// Whether a goal is as `at_least` leaves it: either open, or settled with no parts.
+pub spec fn is_simplified(goal: Goal) -> Bool {
+  is_open(goal) or (goal is :at_least(_, parts) and parts.size == 0)
+}
+
+// How much there is to decide in a goal: its items, and the parts that their groups could do
+// without. Each step of the search lowers it.
+pub spec fn weight(goal: Goal) -> Int {
+  claim result >= 0
+
+  match goal {
+    :item(_) => 1
+    :at_least(count, parts) => parts.sum(part => weight(part))
+      + if count < parts.size { parts.size } else { 0 }
+  }
+}
+
+// Whether a part is somewhere in the goal, in a group that could do without it.
+pub spec fn offers(goal: Goal, wanted: Goal) -> Bool {
+  claim if result { weight(wanted) < weight(goal) }
+
+  :at_least(count, parts) = goal else return false
+  parts.any(part => (part == wanted and count < parts.size) or offers(part, wanted))
 }

@@ -68,6 +68,7 @@ pub type Policy { capabilities: Set<Text>, modes: List<Mode>, stand_ins: StandIn
 // application in a worse mode.
 pub fn Policy.new(capabilities: [Text], take modes: List<Mode>, stand_ins: [StandIn] = []) -> Policy
     fails Problem {
+  claim terminates
   claim succeeds == is_valid(capabilities, old modes, stand_ins)
   claim if succeeds {
     result.modes == old modes and result.stand_ins.listed == stand_ins
@@ -107,6 +108,7 @@ pub fn Policy.new(capabilities: [Text], take modes: List<Mode>, stand_ins: [Stan
 pub fn Policy.choose(self, health: Health) -> Choice? fails Problem {
   spec best = @rank_with(working(health))
 
+  claim terminates
   claim fails == not @knows(health)
   claim if succeeds { (result is none) == (best == @modes.size) }
   claim if succeeds and result is some(choice) {
@@ -148,6 +150,7 @@ pub fn Policy.choose(self, health: Health) -> Choice? fails Problem {
 // Lists every repair of at most `max_size` capabilities that leads to a better mode, and would lead
 // to a worse one than that if any were left out. The best mode's come first, and then the smallest.
 pub fn Policy.repairs(self, health: Health, max_size: Size) -> List<Repair> fails Problem {
+  claim terminates
   claim fails == not @knows(health)
   claim if succeeds {
     every repair in result {
@@ -244,6 +247,7 @@ fn Policy.is_minimal_repair(self, health: Health, repaired: [Text], rank: Size) 
 // and wouldn't if any were left out. The smallest come first, and then those that drop the
 // furthest.
 pub fn Policy.failures(self, health: Health, max_size: Size) -> List<Failure> fails Problem {
+  claim terminates
   claim fails == not @knows(health)
   claim if succeeds {
     every failure in result {

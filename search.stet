@@ -2,7 +2,7 @@
 
 part proofs/search
 
-import ./goals { Goal, at_least, holds, holds_if, mentions }
+import ./goals { Goal, at_least, holds, holds_if, is_open, is_simplified, mentions, offers, weight }
 import ./sharing { Sharing }
 
 // The items that have been taken, and what's left to reach.
@@ -11,6 +11,7 @@ type Branch { taken: List<Size>, goal: Goal }
 // Returns sets of at most `max_size` items that reach the goal, each in ascending order. Every
 // minimal one is among them. Where an item appears in several parts of the goal, others may be too.
 pub fn small_sets(goal: Goal, max_size: Size) -> Set<List<Size>> {
+  proved require is_simplified(goal)
   claim every set in result { set.size <= max_size and holds(goal, set) }
   claim every wanted: List<Size> {
     if wanted.size <= max_size and holds(goal, wanted) { has_subset(result, wanted) }
@@ -36,11 +37,19 @@ pub fn small_sets(goal: Goal, max_size: Size) -> Set<List<Size>> {
     }
 
     invariant every waiting in pending { waiting.draws_on(goal) }
+    invariant every waiting in pending { is_simplified(waiting.goal) }
+    decreases pending.sum(waiting => most_steps(weight(waiting.goal)))
 
     if branch.taken.size > max_size { continue }
     if branch.goal.is_reached() {
       found.add(branch.taken.sorted())
     } else if branch.fork(max_size) is some((with_part, without_part)) {
+      proof halves_take_fewer_steps(
+        weight(branch.goal),
+        weight(with_part.goal),
+        weight(without_part.goal),
+      )
+
       // The branch that's nearer its end goes on top, which keeps few of them waiting.
       pending.push(without_part)
       pending.push(with_part)
@@ -53,6 +62,11 @@ pub fn small_sets(goal: Goal, max_size: Size) -> Set<List<Size>> {
 // Divides a branch by whether one part of its goal is reached. Returns none if no set that's small
 // enough can finish it.
 fn Branch.fork(self, max_size: Size) -> (Branch, Branch)? {
+  proved require is_simplified(@goal), not @goal.is_reached()
+  claim if result is some((one, other)) {
+    one.is_simpler_than(self) and other.is_simpler_than(self)
+  }
+
   claim if result is some((one, other)) { one.narrows(self) and other.narrows(self) }
   claim every wanted: List<Size> {
     if @leads_to(wanted, max_size) {
@@ -77,6 +91,7 @@ fn Branch.fork(self, max_size: Size) -> (Branch, Branch)? {
 // A part with several items goes first in the new goal, so that it's finished before another is
 // begun. Otherwise the search would try every mix of half-finished parts.
 fn Branch.committed_to(self, part: Goal) -> Branch {
+  proved require @can_fork_on(part)
   proved require every item: Size {
     if mentions(part, item) { mentions(@goal, item) }
   }
@@ -85,6 +100,7 @@ fn Branch.committed_to(self, part: Goal) -> Branch {
     if @draws_on(whole) { result.draws_on(whole) }
   }
 
+  claim result.is_simpler_than(self)
   claim result.narrows(self)
   claim every wanted: List<Size> {
     every max_size: Size {
@@ -121,6 +137,8 @@ fn Branch.committed_to(self, part: Goal) -> Branch {
 }
 
 fn Branch.ruling_out(self, part: Goal) -> Branch {
+  proved require @can_fork_on(part)
+  claim result.is_simpler_than(self)
   claim every whole: Goal {
     if @draws_on(whole) { result.draws_on(whole) }
   }

@@ -3,7 +3,7 @@
 
 part proofs/sharing
 
-import ./goals { Goal, holds, mentions }
+import ./goals { Goal, holds, is_open, mentions, offers }
 
 // The price of one item. Prices are whole numbers, so that rounding can only lower a bound.
 const item_price = 1 << 20
@@ -89,6 +89,8 @@ fn Sharing.lowest_price(self, goal: Goal) -> Int {
 // once a shared one is ruled out, it no longer makes everything around it look cheap, so those go
 // first.
 pub fn Sharing.next_part(self, goal: Goal) -> Goal {
+  proved require is_open(goal)
+  claim is_open(result) and (result is :item(_) or offers(goal, result))
   claim every item: Size {
     if mentions(result, item) { mentions(goal, item) }
   }
@@ -100,6 +102,8 @@ pub fn Sharing.next_part(self, goal: Goal) -> Goal {
 
 // One alternative is enough to reach an any-of, so its parts compete with these.
 fn Sharing.most_shared(self, parts: [Goal]) -> Goal {
+  proved require parts.size > 0, parts.all(part => is_open(part))
+  claim is_open(result) and any part in parts { part == result or offers(part, result) }
   claim every item: Size {
     if mentions(result, item) {
       any part in parts { mentions(part, item) }

@@ -37,3 +37,59 @@ pub proof fn settled_item_is_ignored(goal: Goal, one: [Size], other: [Size], ite
     }
   }
 }
+
+proof fn unsettled_parts_weigh_less(parts: [Goal]) {
+  spec open = parts.filter(part => not part.is_reached() and not part.is_impossible())
+
+  claim open.sum(part => weight(part)) <= parts.sum(part => weight(part))
+  claim open.size == parts.count(part => not is_settled(part))
+  claim open.size + parts.count(part => part.is_reached()) <= parts.size
+}
+
+proof fn settling_lightens_a_group(count: Size, parts: List<Goal>, left: [Goal], settled: Goal) {
+  require left.size == parts.size
+  require every i, part in parts {
+    weight(left[i]) <= weight(part)
+      and (if settled is :item(item) and mentions(part, item) {
+        weight(left[i]) < weight(part)
+      } else {
+        true
+      })
+      and (if offers(part, settled) {
+        weight(left[i]) + weight(settled) < weight(part)
+      } else {
+        true
+      })
+      and (if part == settled { is_settled(left[i]) and weight(left[i]) == 0 } else { true })
+  }
+
+  spec goal = Goal.at_least(count, parts)
+  spec after = left.sum(part => weight(part))
+    + if count < left.size { left.count(part => not is_settled(part)) } else { 0 }
+
+  claim after <= weight(goal)
+  claim if settled is :item(item) and mentions(goal, item) { after < weight(goal) }
+  claim if offers(goal, settled) { after + weight(settled) < weight(goal) }
+
+  savings_add_up(parts, left)
+  if settled is :item(item) and parts.find_where(part => mentions(part, item)) is some(at) {
+    prove weight(left[at]) < weight(parts[at])
+  }
+
+  if parts.find_where(part => (part == settled and count < parts.size) or offers(part, settled))
+      is some(at) {
+    if parts[at] == settled { prove left.count(part => not is_settled(part)) < left.size }
+  }
+}
+
+proof fn savings_add_up(parts: [Goal], left: [Goal]) {
+  require left.size == parts.size, every i, part in parts { weight(left[i]) <= weight(part) }
+
+  spec saved = parts.sum(part => weight(part)) - left.sum(part => weight(part))
+
+  claim saved >= 0 and every i, part in parts { weight(part) - weight(left[i]) <= saved }
+
+  if parts.size > 0 {
+    savings_add_up(parts[..parts.size - 1], left[..left.size - 1])
+  }
+}

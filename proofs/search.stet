@@ -47,3 +47,35 @@ proof fn taking_leaves_fewer_missing(before: Branch, after: Branch, item: Size, 
     taking_leaves_fewer_missing(before, after, item, wanted[..wanted.size - 1])
   }
 }
+
+// Whether settling this part would get the search any nearer its end.
+spec fn Branch.can_fork_on(self, part: Goal) -> Bool {
+  is_open(part) and if part is :item(item) { mentions(@goal, item) } else { offers(@goal, part) }
+}
+
+spec fn Branch.is_simpler_than(self, other: Branch) -> Bool {
+  is_simplified(@goal) and weight(@goal) < weight(other.goal)
+}
+
+// The most branches that a goal of this weight can lead to, counting its own.
+spec fn most_steps(goal_weight: Int) -> Int {
+  claim result >= 1
+
+  if goal_weight <= 0 { 1 } else { 1 + 2 * most_steps(goal_weight - 1) }
+}
+
+proof fn halves_take_fewer_steps(whole: Int, one: Int, other: Int) {
+  require 0 <= one < whole, 0 <= other < whole
+  claim most_steps(one) + most_steps(other) < most_steps(whole)
+
+  lighter_takes_no_more(one, whole - 1)
+  lighter_takes_no_more(other, whole - 1)
+}
+
+proof fn lighter_takes_no_more(lighter: Int, heavier: Int) {
+  require 0 <= lighter <= heavier
+  claim most_steps(lighter) <= most_steps(heavier)
+  decreases heavier
+
+  if lighter < heavier { lighter_takes_no_more(lighter, heavier - 1) }
+}
