@@ -7,7 +7,7 @@ part proofs/modes
 
 import ./changes { are_same, are_tidy }
 import ./health as status { working, working_after }
-import ./needs { StandIns }
+import ./needs { StandIns, max_extent, max_nesting }
 import ./plans
 
 pub type Need = needs.Need
@@ -39,7 +39,11 @@ pub data Repair { capabilities: List<Text>, mode: Text, rank: Size }
 // if no mode would be left, and `rank` is then the number of modes.
 pub data Failure { capabilities: List<Text>, mode: Text?, rank: Size }
 
-pub type Problem = duplicate_capability(Text) | duplicate_mode(Text) | undeclared(Text)
+pub type Problem =
+  | duplicate_capability(Text)
+  | duplicate_mode(Text)
+  | undeclared(Text)
+  | too_large(Text)
 
 Problem is Shown {
   fn text(self) -> Text {
@@ -47,12 +51,15 @@ Problem is Shown {
       :duplicate_capability(name) => "the capability \"{name}\" is declared twice"
       :duplicate_mode(name) => "two modes are named \"{name}\""
       :undeclared(name) => "\"{name}\" isn't a declared capability"
+      :too_large(name) => "the mode \"{name}\" has a need that's nested over {max_nesting.with_commas()} deep, or has over 2^31 parts"
     }
   }
 }
 
 // An application's capabilities, its modes from best to worst, and its stand-ins.
 pub type Policy { capabilities: Set<Text>, modes: List<Mode>, stand_ins: StandIns }
+  claim every mode in @modes { needs.extent(mode.need, @stand_ins.listed) <= max_extent }
+
   // Every name is declared.
   claim every mode in @modes {
     every name: Text {
@@ -65,7 +72,8 @@ pub type Policy { capabilities: Set<Text>, modes: List<Mode>, stand_ins: StandIn
   }
 
 // Names have to be declared because a misspelled one would never be up, and would silently hold the
-// application in a worse mode.
+// application in a worse mode. A need that's too large is refused here, when the application
+// starts, since it would otherwise overflow the stack or a sum during an outage.
 pub fn Policy.new(capabilities: [Text], take modes: List<Mode>, stand_ins: [StandIn] = []) -> Policy
     fails Problem {
   claim terminates
@@ -84,14 +92,21 @@ pub fn Policy.new(capabilities: [Text], take modes: List<Mode>, stand_ins: [Stan
     declared.add(name)
   }
 
+  indexed = StandIns(stand_ins)
   var mode_names = Set<Text>()
   for at, mode in modes {
     invariant every name in mode_names {
       any earlier in modes[..at] { earlier.name == name }
     }
 
+    invariant modes[..at].all_distinct(earlier => earlier.name)
+    invariant every earlier in modes[..at] {
+      mode_names.has(earlier.name) and is_acceptable(earlier.need, capabilities, stand_ins)
+    }
+
     if mode_names.has(mode.name) { fail Problem.duplicate_mode(mode.name) }
     mode_names.add(mode.name)
+    if needs.measure(mode.need, indexed, max_nesting) is none { fail Problem.too_large(mode.name) }
     if needs.first_undeclared(mode.need, declared) is some(name) { fail Problem.undeclared(name) }
   }
 
@@ -100,7 +115,7 @@ pub fn Policy.new(capabilities: [Text], take modes: List<Mode>, stand_ins: [Stan
     if not declared.has(stand_in.replaces) { fail Problem.undeclared(stand_in.replaces) }
   }
 
-  Policy { capabilities: declared, modes, stand_ins: StandIns(stand_ins) }
+  Policy { capabilities: declared, modes, stand_ins: indexed }
 }
 
 // Returns the best mode whose needs are met, with the providers that meet them at the lowest
@@ -350,17 +365,21 @@ fn Policy.best_rank(self, health: Health, changed: [Text]) -> Size {
 
 // The claims above are written in terms of these definitions.
 
-// Whether no name is declared twice, and each one that's used is declared.
+// Whether no name is declared twice, each one that's used is declared, and no need is too large.
 pub spec fn is_valid(capabilities: [Text], modes: [Mode], stand_ins: [StandIn]) -> Bool {
   capabilities.all_distinct(name => name)
     and modes.all_distinct(mode => mode.name)
-    and (every mode in modes {
-      every name: Text {
-        if needs.mentions(mode.need, name) { capabilities.has(name) }
-      }
-    })
+    and (every mode in modes { is_acceptable(mode.need, capabilities, stand_ins) })
     and every stand_in in stand_ins {
       capabilities.has(stand_in.provider) and capabilities.has(stand_in.replaces)
+    }
+}
+
+spec fn is_acceptable(need: Need, capabilities: [Text], stand_ins: [StandIn]) -> Bool {
+  needs.extent(need, stand_ins) <= max_extent
+    and needs.nests_within(need, max_nesting)
+    and every name: Text {
+      if needs.mentions(need, name) { capabilities.has(name) }
     }
 }
 

@@ -15,6 +15,12 @@ pub type Need =
 
 pub type Penalty = u32
 
+// Needs are walked by recursion, and a native stack has room for several times this many levels.
+pub const max_nesting = 20_000
+
+// The most penalties that are sure to add up to an Int.
+pub const max_extent = 1 << 31
+
 // Says that `provider` can do the job of the capability that it `replaces`.
 pub data StandIn { provider: Text, replaces: Text, penalty: Penalty }
 
@@ -82,6 +88,53 @@ pub fn first_undeclared(need: Need, declared: Set<Text>) -> Text? {
   }
 
   none
+}
+
+// Returns a need's extent, or none if that's over the limit, or its groups are nested more than
+// `levels` deep.
+pub fn measure(need: Need, stand_ins: StandIns, levels: Size) -> Size? {
+  spec whole = extent(need, stand_ins.listed)
+
+  claim (result is not none) == (whole <= max_extent and nests_within(need, levels))
+  claim if result is some(size) { size == whole }
+
+  var size = 1
+  match need {
+    :only(_) => {}
+    :capability(name) => size += stand_ins.replacing(name).size
+    :all_of(parts) | :any_of(parts) | :at_least(_, parts) => {
+      if levels == 0 { return none }
+      for at, part in parts {
+        invariant size == 1 + parts[..at].sum(done => extent(done, stand_ins.listed))
+        invariant size <= max_extent and parts[..at].all(done => nests_within(done, levels - 1))
+
+        size += try measure(part, stand_ins, levels - 1)
+        if size > max_extent { return none }
+      }
+    }
+  }
+
+  if size <= max_extent { size } else { none }
+}
+
+// How many groups and names a need has, if each capability's stand-ins are written out beside it.
+pub spec fn extent(need: Need, stand_ins: [StandIn]) -> Int {
+  claim result >= 1
+
+  match need {
+    :only(_) => 1
+    :capability(name) => 1 + stand_ins.filter(stand_in => stand_in.replaces == name).size
+    :all_of(parts) | :any_of(parts) | :at_least(_, parts) =>
+      1 + parts.sum(part => extent(part, stand_ins))
+  }
+}
+
+pub spec fn nests_within(need: Need, levels: Int) -> Bool {
+  match need {
+    :capability(_) | :only(_) => true
+    :all_of(parts) | :any_of(parts) | :at_least(_, parts) =>
+      levels > 0 and parts.all(part => nests_within(part, levels - 1))
+  }
 }
 
 // Whether a name is written anywhere in a need.

@@ -115,10 +115,25 @@ fn deep() {
   case.check(need, 10, failures: 9, repairs: 10)
 }
 
+// Each call has to fit on the stack for the deepest need that a policy accepts.
+fn deepest() {
+  var case = Case { title: "needs nested 20,000 deep" }
+  var need = case.capability("core")
+  for _ in 0..10_000 {
+    need = :any_of([:all_of([need, case.capability("a")]), case.capability("b")])
+  }
+
+  case.check(need, 2, failures: 2, repairs: 2)
+  policy = Policy(case.names.keys(), [Mode { name: "on", need }])
+  all_but_b = Map.of(["core", "a"], name => (Text(name), modes.Status.up))
+  case.compare(policy.choose(all_but_b)?.providers.size else 0, 10_001)
+}
+
 fn main() {
   services()
   tight_quorum()
   deep()
+  deepest()
   large_quorum()
   shared_spare()
   shared_fallback()

@@ -17,8 +17,35 @@ test "a misspelled name is refused on either side of a stand-in" {
   expect Policy(["a"], [], [StandIn { provider, replaces, penalty: 1 }]) fails :undeclared("typo")
 }
 
+fn nested(depth: Int) -> Mode {
+  var need = modes.Need.only("a")
+  for _ in 0..depth { need = :all_of([need]) }
+  Mode { name: "deep", need }
+}
+
+test "a need that could overflow the stack is refused at the start" {
+  expect Policy(["a"], [nested(20_000)]) succeeds
+  expect Policy(["a"], [nested(each(20_001, 300_000))]) fails :too_large("deep")
+}
+
+test "so is one with over 2^31 parts, counting the stand-ins at each place" {
+  // Each place counts as 2^16, and the group itself as 1.
+  stand_ins = List.filled(0xffff, StandIn { provider: "b", replaces: "a", penalty: 1 })
+  var parts = List.filled(0x7fff, modes.Need.capability("a"))
+  parts.grow_by(0xffff, :only("a"))
+  expect Policy(["a", "b"], [Mode { name: "wide", need: :any_of(parts) }], stand_ins) succeeds
+  parts.push(:only("a"))
+  expect Policy(
+    ["a", "b"],
+    [Mode { name: "wide", need: :any_of(parts) }],
+    stand_ins,
+  ) fails :too_large("wide")
+}
+
 test "a problem's message names what's wrong" {
   expect "{Problem.duplicate_capability("db")}" == `the capability "db" is declared twice`
   expect "{Problem.duplicate_mode("full")}" == `two modes are named "full"`
   expect "{Problem.undeclared("db")}" == `"db" isn't a declared capability`
+  expect "{Problem.too_large("full")}"
+    == `the mode "full" has a need that's nested over 20,000 deep, or has over 2^31 parts`
 }
