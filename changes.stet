@@ -2,9 +2,9 @@
 
 part proofs/changes
 
-import ./goals { Goal, holds, is_simplified }
+import ./goals { Goal, holds, is_simplified, weight }
 import ./health { Health, is_up, working, working_after }
-import ./needs { Need, StandIn, StandIns, supports }
+import ./needs { Need, StandIn, StandIns, extent, max_extent, supports }
 import ./search
 
 // Repairs meet a need by bringing capabilities up, and failures break it by taking them down.
@@ -21,7 +21,12 @@ pub fn candidates(
   health: Health,
   max_size: Size,
 ) -> List<List<Text>> {
-  proved require names.all_distinct(name => name)
+  proved require names.all_distinct(name => name), extent(need, stand_ins.listed) <= max_extent
+  proved require every name: Text {
+    if needs.mentions(need, name) { names.has(name) }
+  }
+
+  proved require every stand_in in stand_ins.listed { names.has(stand_in.provider) }
   claim every set in result { set.size <= max_size }
   claim are_tidy(result)
   claim every wanted: List<Text> {
@@ -43,6 +48,10 @@ pub fn candidates(
   var sets = found.keys()
   sets.sort()
   sets.sort_by_int(set => set.size)
+  prove every set in sets {
+    every item in set { item < names.size }
+  }
+
   named = sets.map(set => set.map(item => copy names[item]))
   prove every wanted: List<Text> {
     if wanted.size <= max_size
@@ -71,8 +80,13 @@ type Question {
 }
 
 fn Question.goal(self, need: Need) -> Goal {
+  proved require @numbers_providers(),
+    every name: Text {
+      if needs.mentions(need, name) { @items.has(name) }
+    }
+
   claim @expresses(result, need)
-  claim is_simplified(result)
+  claim @is_well_formed(result) and weight(result) < 3 * extent(need, @stand_ins.listed)
 
   (count, parts) = match need {
     :only(name) => return @capability(name)
@@ -98,8 +112,10 @@ fn Question.goal(self, need: Need) -> Goal {
 }
 
 fn Question.with_stand_ins(self, name: Str) -> Goal {
+  proved require @numbers_providers(), @items.has(name)
   claim @expresses(result, :capability(name))
-  claim is_simplified(result)
+  claim @is_well_formed(result)
+    and weight(result) <= 2 * extent(:capability(name), @stand_ins.listed)
 
   others = @stand_ins.replacing(name).map(stand_in => @capability(stand_in.provider))
   providers = [@capability(name)] + others
@@ -123,7 +139,8 @@ fn Question.group(self, count: Size, take parts: List<Goal>) -> Goal {
     holds(result, taken) == @group_holds(count, old parts, taken)
   }
 
-  claim if (old parts).all(part => is_simplified(part)) { is_simplified(result) }
+  claim if (old parts).all(part => @is_well_formed(part)) { @is_well_formed(result) }
+  claim weight(result) <= (old parts).sum(part => weight(part) + 1)
 
   match @direction {
     :repair => goals.at_least(count, parts)
@@ -132,11 +149,12 @@ fn Question.group(self, count: Size, take parts: List<Goal>) -> Goal {
 }
 
 fn Question.capability(self, name: Str) -> Goal {
+  proved require @items.has(name)
   claim @expresses_name(result, name)
-  claim is_simplified(result)
+  claim @is_well_formed(result) and weight(result) <= 1
 
   if is_up(@health, [], name) == (@direction == :repair) { return goals.reached() }
-  :item(@items.get(name) else panic("a policy's names are declared"))
+  :item(@items.get(name) else never)
 }
 
 // Whether these are all declared, and are all up for a failure, or none of them is for a repair.

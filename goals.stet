@@ -13,6 +13,7 @@ pub fn Goal.is_impossible(self) -> Bool { self is :at_least(count, parts) and co
 
 // Returns the goal of reaching `count` of the parts, without those that are already settled.
 pub fn at_least(count: Int, take parts: List<Goal>) -> Goal {
+  proved require count >= -(1 << 56)
   claim every taken: List<Size> {
     holds(result, taken) == (reached_count(old parts, taken) >= count)
   }
@@ -149,4 +150,11 @@ pub spec fn offers(goal: Goal, wanted: Goal) -> Bool {
 
   :at_least(count, parts) = goal else return false
   parts.any(part => (part == wanted and count < parts.size) or offers(part, wanted))
+}
+
+// Whether a goal is small enough that its items can be counted and priced without an overflow.
+pub spec fn is_small(goal: Goal) -> Bool {
+  weight(goal) <= 1 << 33 and every item: Size {
+    if mentions(goal, item) { item < 1 << 56 }
+  }
 }

@@ -3,6 +3,8 @@
 
 pub module
 
+must only panic explicitly
+
 part proofs/modes
 
 import ./changes { are_same, are_tidy }
@@ -24,6 +26,8 @@ pub data Choice { mode: Text, rank: Size, providers: List<Use>, penalty: Int }
 
 // Returns what to use for a capability, or none if this choice doesn't rely on it.
 pub fn Choice.provider_for(self, capability: Str) -> Str? {
+  claim terminates
+  claim never panics
   claim (result is not none) == any use in @providers { use.capability == capability }
   claim if result is some(provider) {
     any use in @providers { use.capability == capability and use.provider == provider }
@@ -77,6 +81,7 @@ pub type Policy { capabilities: Set<Text>, modes: List<Mode>, stand_ins: StandIn
 pub fn Policy.new(capabilities: [Text], take modes: List<Mode>, stand_ins: [StandIn] = []) -> Policy
     fails Problem {
   claim terminates
+  claim never panics except ["deep recursion"]
   claim succeeds == is_valid(capabilities, old modes, stand_ins)
   claim if succeeds {
     result.modes == old modes and result.stand_ins.listed == stand_ins
@@ -124,6 +129,7 @@ pub fn Policy.choose(self, health: Health) -> Choice? fails Problem {
   spec best = @rank_with(working(health))
 
   claim terminates
+  claim never panics except ["deep recursion"]
   claim fails == not @knows(health)
   claim if succeeds { (result is none) == (best == @modes.size) }
   claim if succeeds and result is some(choice) {
@@ -157,8 +163,8 @@ pub fn Policy.choose(self, health: Health) -> Choice? fails Problem {
   rank = @best_rank(health, [])
   proof no_change_same_rank(self, health)
   mode = try @modes.get(rank)
-  providers =
-    plans.cheapest(mode.need, @stand_ins, health) else panic("a need that's met has a plan")
+  providers = plans.cheapest(mode.need, @stand_ins, health) else never
+  proof plans.a_plan_is_within_the_extent(providers, mode.need, @stand_ins.listed)
   Choice { mode: mode.name, rank, penalty: plans.total_penalty(providers), providers }
 }
 
@@ -166,6 +172,7 @@ pub fn Policy.choose(self, health: Health) -> Choice? fails Problem {
 // to a worse one than that if any were left out. The best mode's come first, and then the smallest.
 pub fn Policy.repairs(self, health: Health, max_size: Size) -> List<Repair> fails Problem {
   claim terminates
+  claim never panics except ["deep recursion", "deep values"]
   claim fails == not @knows(health)
   claim if succeeds {
     every repair in result {
@@ -213,6 +220,7 @@ pub fn Policy.repairs(self, health: Health, max_size: Size) -> List<Repair> fail
       }
     }
 
+    prove rank < @modes.size
     found.append(sets.map(capabilities => Repair { capabilities, mode: @modes[rank].name, rank }))
   }
 
@@ -263,6 +271,7 @@ fn Policy.is_minimal_repair(self, health: Health, repaired: [Text], rank: Size) 
 // furthest.
 pub fn Policy.failures(self, health: Health, max_size: Size) -> List<Failure> fails Problem {
   claim terminates
+  claim never panics except ["deep recursion", "deep values"]
   claim fails == not @knows(health)
   claim if succeeds {
     every failure in result {

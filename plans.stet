@@ -3,7 +3,7 @@
 part proofs/plans
 
 import ./health { Health, is_up, working }
-import ./needs { Need, Penalty, StandIn, StandIns, supports }
+import ./needs { Need, Penalty, StandIn, StandIns, extent, max_extent, supports }
 
 // Says to use `provider` for `capability`. They're the same, at no penalty, unless it's a stand-in.
 pub data Use { capability: Text, provider: Text, penalty: Penalty }
@@ -11,6 +11,7 @@ pub data Use { capability: Text, provider: Text, penalty: Penalty }
 // Returns a use for each capability in the parts of the need that it relies on, in the order that
 // they're written, or none if the need isn't met.
 pub fn cheapest(need: Need, stand_ins: StandIns, health: Health) -> List<Use>? {
+  proved require extent(need, stand_ins.listed) <= max_extent
   claim (result is not none) == supports(working(health), stand_ins.listed, need)
   claim if result is some(plan) { serves(plan, need) }
   claim if result is some(plan) {
@@ -35,7 +36,11 @@ pub fn cheapest(need: Need, stand_ins: StandIns, health: Health) -> List<Use>? {
   }
 }
 
-pub fn total_penalty(plan: [Use]) -> Int { plan.sum(use => Int(use.penalty)) }
+pub fn total_penalty(plan: [Use]) -> Int {
+  proved require plan.size <= max_extent
+
+  plan.sum(use => Int(use.penalty))
+}
 
 fn direct(name: Str, health: Health) -> Use? {
   if is_up(health, [], name) { Use { capability: name, provider: name, penalty: 0 } } else { none }
@@ -70,6 +75,7 @@ fn substitute(name: Str, stand_ins: StandIns, health: Health) -> Use? {
 fn cheapest_of(count: Size, parts: [Need], stand_ins: StandIns, health: Health) -> List<Use>? {
   spec up = working(health)
 
+  proved require every part in parts { extent(part, stand_ins.listed) <= max_extent }
   claim (result is not none) == (parts.count(part => supports(up, stand_ins.listed, part)) >= count)
   claim if result is some(plan) { parts.count(part => serves(plan, part)) >= count }
   claim if result is some(plan) {
@@ -107,6 +113,7 @@ fn cheapest_of(count: Size, parts: [Need], stand_ins: StandIns, health: Health) 
 
     spec earlier = options
     if cheapest(part, stand_ins, health) is some(plan) {
+      proof a_plan_is_within_the_extent(plan, part, stand_ins.listed)
       options.push(PartPlan { position, penalty: total_penalty(plan), plan })
     }
 

@@ -2,7 +2,9 @@
 
 part proofs/search
 
-import ./goals { Goal, at_least, holds, holds_if, is_open, is_simplified, mentions, offers, weight }
+import ./goals {
+  Goal, at_least, holds, holds_if, is_open, is_simplified, is_small, mentions, offers, weight,
+}
 import ./sharing { Sharing }
 
 // The items that have been taken, and what's left to reach.
@@ -11,7 +13,7 @@ type Branch { taken: List<Size>, goal: Goal }
 // Returns sets of at most `max_size` items that reach the goal, each in ascending order. Every
 // minimal one is among them. Where an item appears in several parts of the goal, others may be too.
 pub fn small_sets(goal: Goal, max_size: Size) -> Set<List<Size>> {
-  proved require is_simplified(goal)
+  proved require is_simplified(goal), is_small(goal)
   claim every set in result { set.size <= max_size and holds(goal, set) }
   claim every wanted: List<Size> {
     if wanted.size <= max_size and holds(goal, wanted) { has_subset(result, wanted) }
@@ -37,7 +39,10 @@ pub fn small_sets(goal: Goal, max_size: Size) -> Set<List<Size>> {
     }
 
     invariant every waiting in pending { waiting.draws_on(goal) }
-    invariant every waiting in pending { is_simplified(waiting.goal) }
+    invariant every waiting in pending {
+      is_simplified(waiting.goal) and weight(waiting.goal) <= weight(goal)
+    }
+
     decreases pending.sum(waiting => most_steps(weight(waiting.goal)))
 
     if branch.taken.size > max_size { continue }
@@ -62,7 +67,7 @@ pub fn small_sets(goal: Goal, max_size: Size) -> Set<List<Size>> {
 // Divides a branch by whether one part of its goal is reached. Returns none if no set that's small
 // enough can finish it.
 fn Branch.fork(self, max_size: Size) -> (Branch, Branch)? {
-  proved require is_simplified(@goal), not @goal.is_reached()
+  proved require is_simplified(@goal), is_small(@goal), not @goal.is_reached()
   claim if result is some((one, other)) {
     one.is_simpler_than(self) and other.is_simpler_than(self)
   }

@@ -3,7 +3,7 @@
 
 part proofs/sharing
 
-import ./goals { Goal, holds, is_open, mentions, offers }
+import ./goals { Goal, holds, is_open, is_small, mentions, offers, weight }
 
 // The price of one item. Prices are whole numbers, so that rounding can only lower a bound.
 const item_price = 1 << 20
@@ -11,14 +11,27 @@ const item_price = 1 << 20
 pub type Sharing { places: List<Size> }
 
 pub fn Sharing.new(goal: Goal) -> Sharing {
-  claim result.covers(goal)
+  proved require is_small(goal)
+  claim result.covers(goal) and result.knows(goal)
 
   var places = List<Size>()
+  prove every item: Size {
+    appearances(goal, item) <= weight(goal)
+      and mentions(goal, item) == (appearances(goal, item) > 0)
+  } by {
+    appearances_are_mentions(goal, item)
+  }
+
   count_places(goal, edit places)
   Sharing { places }
 }
 
 fn count_places(goal: Goal, edit places: List<Size>) {
+  proved require every item: Size {
+    tally(places, item) + appearances(goal, item) <= 1 << 33
+      and (appearances(goal, item) == 0 or item < 1 << 56)
+  }
+
   claim every item: Size {
     tally(places, item) == tally(old places, item) + appearances(goal, item)
   }
@@ -41,6 +54,8 @@ fn count_places(goal: Goal, edit places: List<Size>) {
 
 // Returns a number of items below which the goal can't be reached. It's exact if none is shared.
 pub fn Sharing.fewest_items(self, goal: Goal) -> Int {
+  proved require @knows(goal), weight(goal) <= 1 << 33
+  claim 0 <= result <= weight(goal)
   claim every taken: List<Size> {
     if @covers(goal) and holds(goal, taken) { result <= taken.size }
   } by {
@@ -54,7 +69,8 @@ pub fn Sharing.fewest_items(self, goal: Goal) -> Int {
 // An item's price is split among its places, so that the parts can be priced separately and no item
 // is paid for more than once.
 fn Sharing.lowest_price(self, goal: Goal) -> Int {
-  claim result >= 0
+  proved require @knows(goal), weight(goal) <= 1 << 33
+  claim 0 <= result <= weight(goal) * item_price
   claim every taken: List<Size> {
     if holds(goal, taken) { result <= @paid(goal, taken) }
   }
@@ -80,16 +96,23 @@ fn Sharing.lowest_price(self, goal: Goal) -> Int {
         cheapest_parts_cost_least(self, parts, in_order, prices, count, taken)
       }
 
-      prices.first_items(count).sum()
+      proof prices_are_bounded(parts, in_order, prices, min(count, prices.size))
+      total(prices.first_items(count))
     }
   }
+}
+
+fn total(prices: [Int]) -> Int {
+  proved require prices.all(price => price >= 0), prices.sum() <= item_price << 33
+
+  prices.sum()
 }
 
 // Returns the part of a goal to settle next. Any part would give the right answer in the end. But
 // once a shared one is ruled out, it no longer makes everything around it look cheap, so those go
 // first.
 pub fn Sharing.next_part(self, goal: Goal) -> Goal {
-  proved require is_open(goal)
+  proved require is_open(goal), @knows(goal)
   claim is_open(result) and (result is :item(_) or offers(goal, result))
   claim every item: Size {
     if mentions(result, item) { mentions(goal, item) }
@@ -102,7 +125,7 @@ pub fn Sharing.next_part(self, goal: Goal) -> Goal {
 
 // One alternative is enough to reach an any-of, so its parts compete with these.
 fn Sharing.most_shared(self, parts: [Goal]) -> Goal {
-  proved require parts.size > 0, parts.all(part => is_open(part))
+  proved require parts.size > 0, parts.all(part => is_open(part) and @knows(part))
   claim is_open(result) and any part in parts { part == result or offers(part, result) }
   claim every item: Size {
     if mentions(result, item) {
@@ -110,12 +133,14 @@ fn Sharing.most_shared(self, parts: [Goal]) -> Goal {
     }
   }
 
-  best = parts.max_by(part => @copies(part)) else panic("a goal that isn't settled has parts")
+  best = parts.max_by(part => @copies(part)) else never
   if best is :at_least(1, alternatives) { @most_shared(alternatives) } else { best }
 }
 
 // Estimates in how many places a goal appears, or for an any-of, its most shared alternative.
 fn Sharing.copies(self, goal: Goal) -> Size {
+  proved require @knows(goal)
+
   match goal {
     :item(item) => @places[item]
     :at_least(count, parts) => {
@@ -128,4 +153,11 @@ fn Sharing.copies(self, goal: Goal) -> Size {
 // Whether every place in the goal has been counted.
 pub spec fn Sharing.covers(self, goal: Goal) -> Bool {
   every item: Size { appearances(goal, item) <= tally(@places, item) }
+}
+
+// Whether each of the goal's items has been counted in some place.
+pub spec fn Sharing.knows(self, goal: Goal) -> Bool {
+  every item: Size {
+    if mentions(goal, item) { tally(@places, item) > 0 }
+  }
 }

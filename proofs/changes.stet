@@ -41,6 +41,19 @@ spec fn Question.is_numbered_by(self, names: [Text]) -> Bool {
     and every name in names { @items.has(name) }
 }
 
+spec fn Question.numbers_providers(self) -> Bool {
+  every stand_in in @stand_ins.listed { @items.has(stand_in.provider) }
+}
+
+// Whether the goal is simplified, and each of its items is the number of some name.
+spec fn Question.is_well_formed(self, goal: Goal) -> Bool {
+  is_simplified(goal) and every item: Size {
+    if goals.mentions(goal, item) {
+      any _, number in @items { number == item }
+    }
+  }
+}
+
 proof fn numbers_match(question: Question, names: [Text], wanted: [Text]) {
   require question.is_numbered_by(names),
     can_change(question.direction, names, question.health, wanted)

@@ -176,3 +176,32 @@ proof fn penalties_add_up(options: [PartPlan]) {
 
   if options.size > 0 { penalties_add_up(options[..options.size - 1]) }
 }
+
+pub proof fn a_plan_is_within_the_extent(plan: [Use], need: Need, stand_ins: [StandIn]) {
+  claim if fits(plan, need) { plan.size <= extent(need, stand_ins) }
+
+  match need {
+    :capability(_) | :only(_) => {}
+    :all_of(parts) => a_plan_is_within_its_parts(plan, parts.size, parts, stand_ins)
+    :any_of(parts) => a_plan_is_within_its_parts(plan, 1, parts, stand_ins)
+    :at_least(count, parts) => a_plan_is_within_its_parts(plan, count, parts, stand_ins)
+  }
+}
+
+proof fn a_plan_is_within_its_parts(plan: [Use], count: Int, parts: [Need], stand_ins: [StandIn]) {
+  claim if fits_parts(plan, count, parts) {
+    plan.size <= parts.sum(part => extent(part, stand_ins))
+  }
+
+  if parts.size == 0 { return }
+  last = parts.size - 1
+  a_plan_is_within_its_parts(plan, count, parts[..last], stand_ins)
+  prove every cut in 0..=plan.size {
+    if fits_parts(plan[..cut], count - 1, parts[..last]) and fits(plan[cut..], parts[last]) {
+      plan.size <= parts.sum(part => extent(part, stand_ins))
+    }
+  } by {
+    a_plan_is_within_its_parts(plan[..cut], count - 1, parts[..last], stand_ins)
+    a_plan_is_within_the_extent(plan[cut..], parts[last], stand_ins)
+  }
+}

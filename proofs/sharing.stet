@@ -123,3 +123,38 @@ proof fn reached_parts_pay_level(
     )
   }
 }
+
+proof fn appearances_are_mentions(goal: Goal, item: Size) {
+  claim appearances(goal, item) <= weight(goal)
+  claim mentions(goal, item) == (appearances(goal, item) > 0)
+
+  if goal is :at_least(_, parts) {
+    prove every part in parts {
+      appearances(part, item) <= weight(part)
+        and mentions(part, item) == (appearances(part, item) > 0)
+    } by {
+      appearances_are_mentions(part, item)
+    }
+  }
+}
+
+proof fn prices_are_bounded(parts: [Goal], prices: [Int], sorted: [Int], count: Int) {
+  require prices.size == parts.size, is_permutation(sorted, prices), 0 <= count <= sorted.size
+  require every i, part in parts { 0 <= prices[i] <= weight(part) * item_price }
+  claim every price in sorted { price >= 0 }
+  claim sorted[..count].sum() <= parts.sum(part => weight(part)) * item_price
+
+  prices_add_up(parts, prices)
+  prove every price in sorted { price >= 0 }
+  prove sorted.sum() == prices.sum() and sorted[count..].sum() >= 0
+}
+
+proof fn prices_add_up(parts: [Goal], prices: [Int]) {
+  require prices.size == parts.size,
+    every i, part in parts { prices[i] <= weight(part) * item_price }
+  claim prices.sum() <= parts.sum(part => weight(part)) * item_price
+
+  if parts.size > 0 {
+    prices_add_up(parts[..parts.size - 1], prices[..parts.size - 1])
+  }
+}
