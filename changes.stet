@@ -13,7 +13,7 @@ pub type Direction = repair | failure
 // Returns sets of at most `max_size` capabilities that meet the need if they're repaired, or break
 // it if they fail. Every minimal one is among them. Smaller sets come first, and the order of
 // `names` settles the rest.
-pub fn candidates(
+internal fn candidates(
   direction: Direction,
   need: Need,
   stand_ins: StandIns,

@@ -12,7 +12,7 @@ pub fn Goal.is_reached(self) -> Bool { self is :at_least(0, _) }
 pub fn Goal.is_impossible(self) -> Bool { self is :at_least(count, parts) and count > parts.size }
 
 // Returns the goal of reaching `count` of the parts, without those that are already settled.
-pub fn at_least(count: Int, take parts: List<Goal>) -> Goal {
+internal fn at_least(count: Int, take parts: List<Goal>) -> Goal {
   proved require count >= -(1 << 56)
   claim every taken: List<Size> {
     holds(result, taken) == (reached_count(old parts, taken) >= count)

@@ -10,7 +10,7 @@ pub data Use { capability: Text, provider: Text, penalty: Penalty }
 
 // Returns a use for each capability in the parts of the need that it relies on, in the order that
 // they're written, or none if the need isn't met.
-pub fn cheapest(need: Need, stand_ins: StandIns, health: Health) -> List<Use>? {
+internal fn cheapest(need: Need, stand_ins: StandIns, health: Health) -> List<Use>? {
   proved require extent(need, stand_ins.listed) <= max_extent
   claim (result is not none) == supports(working(health), stand_ins.listed, need)
   claim if result is some(plan) { serves(plan, need) }
@@ -36,7 +36,7 @@ pub fn cheapest(need: Need, stand_ins: StandIns, health: Health) -> List<Use>? {
   }
 }
 
-pub fn total_penalty(plan: [Use]) -> Int {
+internal fn total_penalty(plan: [Use]) -> Int {
   proved require plan.size <= max_extent
 
   plan.sum(use => Int(use.penalty))

@@ -12,7 +12,7 @@ type Branch { taken: List<Size>, goal: Goal }
 
 // Returns sets of at most `max_size` items that reach the goal, each in ascending order. Every
 // minimal one is among them. Where an item appears in several parts of the goal, others may be too.
-pub fn small_sets(goal: Goal, max_size: Size) -> Set<List<Size>> {
+internal fn small_sets(goal: Goal, max_size: Size) -> Set<List<Size>> {
   proved require is_simplified(goal), is_small(goal)
   claim every set in result { set.size <= max_size and holds(goal, set) }
   claim every wanted: List<Size> {

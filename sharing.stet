@@ -10,7 +10,7 @@ const item_price = 1 << 20
 
 pub type Sharing { places: List<Size> }
 
-pub fn Sharing.new(goal: Goal) -> Sharing {
+internal fn Sharing.new(goal: Goal) -> Sharing {
   proved require is_small(goal)
   claim result.covers(goal) and result.knows(goal)
 
@@ -53,7 +53,7 @@ fn count_places(goal: Goal, edit places: List<Size>) {
 }
 
 // Returns a number of items below which the goal can't be reached. It's exact if none is shared.
-pub fn Sharing.fewest_items(self, goal: Goal) -> Int {
+internal fn Sharing.fewest_items(self, goal: Goal) -> Int {
   proved require @knows(goal), weight(goal) <= 1 << 33
   claim 0 <= result <= weight(goal)
   claim every taken: List<Size> {
@@ -111,7 +111,7 @@ fn total(prices: [Int]) -> Int {
 // Returns the part of a goal to settle next. Any part would give the right answer in the end. But
 // once a shared one is ruled out, it no longer makes everything around it look cheap, so those go
 // first.
-pub fn Sharing.next_part(self, goal: Goal) -> Goal {
+internal fn Sharing.next_part(self, goal: Goal) -> Goal {
   proved require is_open(goal), @knows(goal)
   claim is_open(result) and (result is :item(_) or offers(goal, result))
   claim every item: Size {
