@@ -48,11 +48,12 @@ internal fn candidates(
   var sets = found.keys()
   sets.sort()
   sets.sort_by_int(set => set.size)
-  prove every set in sets {
-    every item in set { item < names.size }
-  }
-
-  named = sets.map(set => set.map(item => copy names[item]))
+  named = sets.map(set => names_of(set, names))
+  prove question.is_numbered_by(names)
+  prove every set in found { sets.has(set) }
+  prove every at, set in sets { spells(names, set, named[at]) }
+  prove every set in sets { items_fit(set) and holds(goal, set) }
+  prove every set in named { names_fit(set) }
   prove every wanted: List<Text> {
     if wanted.size <= max_size
         and can_change(direction, names, health, wanted)
@@ -64,10 +65,24 @@ internal fn candidates(
   } by {
     numbers_match(question, names, wanted)
     prove search.has_subset(found, question.numbers(wanted))
+    prove any set in sets {
+      every item in set { question.numbers(wanted).has(item) }
+    }
+
     a_subset_turns_too(question, names, need, goal, sets, named, wanted)
   }
 
   proof naming_is_tidy(names, sets, named)
+  named
+}
+
+fn names_of(items: [Size], names: [Text]) -> List<Text> {
+  proved require every item in items { item < names.size }
+  claim spells(names, items, result) and names_fit(result)
+
+  var named = List<Text>()
+  named.reserve(items.size)
+  for item in items { named.push(names[item]) }
   named
 }
 

@@ -26,6 +26,8 @@ pub spec fn working_after(health: Health, changed: [Text]) -> SpecSet<Text> {
     result.has(name) == (working(health).has(name) != changed.has(name))
   }
 
+  // Every real name passes the filter on its size, which an importer's proof has to be told.
   up = working(health)
-  up.union(SpecSet.of(changed)).filter(name => up.has(name) != changed.has(name))
+  up.union(SpecSet.of(changed.filter(name => name.size <= Size.max_items())))
+    .filter(name => up.has(name) != changed.has(name))
 }

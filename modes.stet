@@ -92,7 +92,10 @@ pub fn Policy.new(capabilities: [Text], take modes: List<Mode>, stand_ins: [Stan
   }
 
   var declared = Set<Text>()
-  for name in capabilities {
+  for at, name in capabilities {
+    invariant capabilities[..at].all_distinct(earlier => earlier)
+    invariant every other: Text { declared.has(other) == capabilities[..at].has(other) }
+
     if declared.has(name) { fail Problem.duplicate_capability(name) }
     declared.add(name)
   }
@@ -115,7 +118,11 @@ pub fn Policy.new(capabilities: [Text], take modes: List<Mode>, stand_ins: [Stan
     if needs.first_undeclared(mode.need, declared) is some(name) { fail Problem.undeclared(name) }
   }
 
-  for stand_in in stand_ins {
+  for at, stand_in in stand_ins {
+    invariant every earlier in stand_ins[..at] {
+      declared.has(earlier.provider) and declared.has(earlier.replaces)
+    }
+
     if not declared.has(stand_in.provider) { fail Problem.undeclared(stand_in.provider) }
     if not declared.has(stand_in.replaces) { fail Problem.undeclared(stand_in.replaces) }
   }
@@ -220,8 +227,8 @@ pub fn Policy.repairs(self, health: Health, max_size: Size) -> List<Repair> fail
       }
     }
 
-    prove rank < @modes.size
-    found.append(sets.map(capabilities => Repair { capabilities, mode: @modes[rank].name, rank }))
+    mode = @modes[rank].name
+    found.append(sets.map(capabilities => Repair { capabilities, mode, rank }))
   }
 
   found
@@ -367,6 +374,7 @@ fn Policy.check_names(self, health: Health) {
 // Returns the rank of the best mode that would be supported if the capabilities in `changed` went
 // the other way. Having no mode ranks just after the last one.
 fn Policy.best_rank(self, health: Health, changed: [Text]) -> Size {
+  claim result <= @modes.size
   claim result == @rank_after(health, changed)
 
   @modes.find_where(mode => needs.is_met(mode.need, @stand_ins, health, changed)) else @modes.size

@@ -66,8 +66,14 @@ pub fn is_met(need: Need, stand_ins: StandIns, health: Health, changed: [Text]) 
     :only(name) => is_up(health, changed, name)
     :all_of(parts) => parts.all(part => is_met(part, stand_ins, health, changed))
     :any_of(parts) => parts.any(part => is_met(part, stand_ins, health, changed))
-    :at_least(count, parts) =>
-      parts.count(part => is_met(part, stand_ins, health, changed)) >= count
+    :at_least(count, parts) => {
+      met = parts.count(part => is_met(part, stand_ins, health, changed))
+
+      // Without this step, the proof is too slow to be found again for an importer.
+      prove met
+        == parts.count(part => supports(working_after(health, changed), stand_ins.listed, part))
+      met >= count
+    }
   }
 }
 

@@ -54,6 +54,16 @@ spec fn Question.is_well_formed(self, goal: Goal) -> Bool {
   }
 }
 
+// Whether a proof's list is one that a program could hold. The prover infers that here, but not
+// when it checks these lemmas again for an importer.
+pub spec fn names_fit(names: [Text]) -> Bool {
+  names.size <= Size.max_items() and every name in names { name.size <= Size.max_items() }
+}
+
+spec fn items_fit(items: [Size]) -> Bool {
+  items.size <= Size.max_items() and every item in items { 0 <= item <= 1 << 56 }
+}
+
 proof fn numbers_match(question: Question, names: [Text], wanted: [Text]) {
   require question.is_numbered_by(names),
     can_change(question.direction, names, question.health, wanted)
@@ -75,6 +85,10 @@ proof fn names_match(
   claim is_within(named, wanted) and question.matches(named, set)
 }
 
+spec fn Question.met_count(self, parts: [Need], changed: [Text]) -> Int {
+  parts.count(part => supports(working_after(@health, changed), @stand_ins.listed, part))
+}
+
 proof fn parts_turn_together(
   question: Question,
   parts: [Need],
@@ -82,13 +96,12 @@ proof fn parts_turn_together(
   changed: List<Text>,
   taken: List<Size>,
 ) {
+  require parts.size <= Size.max_items()
   require part_goals.size == parts.size,
     every i, part in parts { question.expresses(part_goals[i], part) }
-  require question.matches(changed, taken)
+  require question.matches(changed, taken), names_fit(changed), items_fit(taken)
 
-  spec met = parts.count(
-    part => supports(working_after(question.health, changed), question.stand_ins.listed, part)
-  )
+  spec met = question.met_count(parts, changed)
 
   claim goals.reached_count(part_goals, taken)
     == if question.direction == :repair { met } else { parts.size - met }
@@ -120,9 +133,10 @@ proof fn providers_turn_together(
     if other.replaces == name { others.has(other) }
   }
 
+  require name.size <= Size.max_items()
   require providers.size == others.size + 1, question.expresses_name(providers[0], name)
   require every i, other in others { question.expresses_name(providers[i + 1], other.provider) }
-  require question.matches(changed, taken)
+  require question.matches(changed, taken), names_fit(changed), items_fit(taken)
   claim question.group_holds(1, providers, taken) == turns(
     question.direction,
     :capability(name),
@@ -134,6 +148,17 @@ proof fn providers_turn_together(
   up = working_after(question.health, changed)
   is_repair = question.direction == :repair
 
+  prove holds(providers[0], taken) == (up.has(name) == is_repair)
+  prove every i, other in others {
+    holds(providers[i + 1], taken) == (up.has(other.provider) == is_repair)
+  }
+
+  prove every i in 1..providers.size {
+    holds(providers[i], taken) == (up.has(others[i - 1].provider) == is_repair)
+  }
+
+  prove supports(up, question.stand_ins.listed, :capability(name))
+    == (up.has(name) or any other in others { up.has(other.provider) })
   prove supports(up, question.stand_ins.listed, :capability(name))
     == any provider in providers { holds(provider, taken) == is_repair }
 }
@@ -147,6 +172,8 @@ proof fn a_subset_turns_too(
   named: [List<Text>],
   wanted: [Text],
 ) {
+  require every set in sets { items_fit(set) }
+  require every set in named { names_fit(set) }
   require question.is_numbered_by(names),
     can_change(question.direction, names, question.health, wanted)
   require question.expresses(goal, need), every set in sets { holds(goal, set) }
@@ -155,11 +182,7 @@ proof fn a_subset_turns_too(
   }
 
   require named.size == sets.size
-  require every at, set in sets {
-    named[at].size == set.size
-      and every i, item in set { item < names.size and named[at][i] == names[item] }
-  }
-
+  require every at, set in sets { spells(names, set, named[at]) }
   claim any set in named {
     is_within(set, wanted)
       and turns(question.direction, need, question.stand_ins.listed, question.health, set)
@@ -167,6 +190,8 @@ proof fn a_subset_turns_too(
 
   if sets.find_where(set => set.all(item => question.numbers(wanted).has(item))) is some(at) {
     names_match(question, names, wanted, sets[at], named[at])
+    prove holds(goal, sets[at])
+    prove turns(question.direction, need, question.stand_ins.listed, question.health, named[at])
   }
 }
 

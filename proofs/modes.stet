@@ -66,15 +66,18 @@ proof fn a_repair_is_a_candidate(
   spec need = policy.modes[rank].need
   spec listed = policy.stand_ins.listed
 
+  require changes.names_fit(names)
+  require sets.size <= Size.max_items(), every set in sets { changes.names_fit(set) }
   require any set in sets {
     changes.is_within(set, names) and changes.turns(:repair, need, listed, health, set)
   }
 
   claim any set in sets { are_same(set, names) and policy.is_repair(health, set, rank) }
 
-  set = sets.first_where(
+  at = sets.find_where(
     each => changes.is_within(each, names) and changes.turns(:repair, need, listed, health, each)
   ) else return
+  set = sets[at]
   prove policy.rank_after(health, set) <= rank
   prove every name in names { set.has(name) } by {
     if not set.has(name) {
@@ -103,15 +106,18 @@ proof fn a_failure_is_a_candidate(
   spec need = policy.modes[current].need
   spec listed = policy.stand_ins.listed
 
+  require changes.names_fit(names)
+  require sets.size <= Size.max_items(), every set in sets { changes.names_fit(set) }
   require any set in sets {
     changes.is_within(set, names) and changes.turns(:failure, need, listed, health, set)
   }
 
   claim any set in sets { are_same(set, names) and policy.is_failure(health, set) }
 
-  set = sets.first_where(
+  at = sets.find_where(
     each => changes.is_within(each, names) and changes.turns(:failure, need, listed, health, each)
   ) else return
+  set = sets[at]
   prove every name in names { set.has(name) } by {
     if not set.has(name) {
       needs.more_still_supports(
@@ -128,7 +134,7 @@ proof fn a_failure_is_a_candidate(
 }
 
 proof fn order_is_ignored(policy: Policy, health: Health, one: [Text], other: [Text]) {
-  require are_same(one, other)
+  require are_same(one, other), changes.names_fit(one), changes.names_fit(other)
 
   spec first = working_after(health, one)
   spec second = working_after(health, other)

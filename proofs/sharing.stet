@@ -40,6 +40,7 @@ proof fn an_item_pays_its_share(sharing: Sharing, item: Size, taken: [Size]) {
 }
 
 proof fn payments_add_up(sharing: Sharing, count: Size, parts: List<Goal>, taken: [Size]) {
+  require parts.size <= Size.max_items()
   claim sharing.paid(:at_least(count, parts), taken) == parts.sum(part => sharing.paid(part, taken))
 
   if taken.size == 0 { return }
@@ -85,7 +86,7 @@ proof fn cheapest_parts_cost_least(
   claim sorted[..count].sum() <= parts.sum(part => sharing.paid(part, taken))
 
   if count == 0 { return }
-  level = if count < sorted.size { sorted[count - 1] } else { sorted.max() else 0 }
+  level = if count < sorted.size { sorted[count - 1] } else { sorted.sum() }
   savings_below_level(sorted[..count], level)
   prove savings(sorted[count..], level) == 0
   reached_parts_pay_level(sharing, parts, prices, level, taken)
