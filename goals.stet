@@ -73,10 +73,6 @@ pub fn Goal.given(self, settled: Goal, is_reached: Bool) -> Goal {
     :item(item) => :item(item)
     :at_least(count, parts) => {
       left = parts.map(part => part.given(settled, is_reached))
-      prove every taken: List<Size> {
-        reached_count(left, taken)
-          == parts.count(part => holds_if(part, taken, settled, is_reached))
-      }
 
       proof settling_lightens_a_group(count, parts, left, settled)
       at_least(count, left)

@@ -213,6 +213,7 @@ pub fn Policy.repairs(self, health: Health, max_size: Size) -> List<Repair> fail
       }
     }
 
+    // A set leads to just one mode, so it can't come up again at a later rank.
     invariant are_tidy_repairs(found)
     invariant every repair in found {
       repair.rank < rank and @is_repair(health, repair.capabilities, repair.rank)

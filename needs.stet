@@ -64,17 +64,33 @@ pub fn is_met(need: Need, stand_ins: StandIns, health: Health, changed: [Text]) 
     :capability(name) => is_up(health, changed, name)
       or stand_ins.replacing(name).any(stand_in => is_up(health, changed, stand_in.provider))
     :only(name) => is_up(health, changed, name)
-    :all_of(parts) => parts.all(part => is_met(part, stand_ins, health, changed))
-    :any_of(parts) => parts.any(part => is_met(part, stand_ins, health, changed))
-    :at_least(count, parts) => {
-      met = parts.count(part => is_met(part, stand_ins, health, changed))
-
-      // Without this step, the proof is too slow to be found again for an importer.
-      prove met
-        == parts.count(part => supports(working_after(health, changed), stand_ins.listed, part))
-      met >= count
-    }
+    :all_of(parts) => are_met(parts.size, parts, stand_ins, health, changed)
+    :any_of(parts) => are_met(1, parts, stand_ins, health, changed)
+    :at_least(count, parts) => are_met(count, parts, stand_ins, health, changed)
   }
+}
+
+// Whether `count` of the parts would be met. It stops as soon as that's settled.
+fn are_met(
+  count: Size,
+  parts: [Need],
+  stand_ins: StandIns,
+  health: Health,
+  changed: [Text],
+) -> Bool {
+  spec up = working_after(health, changed)
+
+  claim result == (parts.count(part => supports(up, stand_ins.listed, part)) >= count)
+
+  var met = 0
+  for at, part in parts {
+    invariant met <= at and met == parts[..at].count(done => supports(up, stand_ins.listed, done))
+
+    if met >= count or count - met > parts.size - at { break }
+    if is_met(part, stand_ins, health, changed) { met += 1 }
+  }
+
+  met >= count
 }
 
 // Returns the first name in the need that isn't among `declared`.
@@ -112,7 +128,6 @@ pub fn measure(need: Need, stand_ins: StandIns, levels: Size) -> Size? {
       if levels == 0 { return none }
       for at, part in parts {
         invariant size == 1 + parts[..at].sum(done => extent(done, stand_ins.listed))
-        invariant size <= max_extent and parts[..at].all(done => nests_within(done, levels - 1))
 
         size += try measure(part, stand_ins, levels - 1)
         if size > max_extent { return none }

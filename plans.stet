@@ -109,6 +109,7 @@ fn cheapest_of(count: Size, parts: [Need], stand_ins: StandIns, health: Health) 
       fits(option.plan, parts[option.position]) and option.penalty == cost(option.plan)
     }
 
+    // This is why no other plan costs less.
     invariant are_unbeaten(options, parts[..position], stand_ins.listed, health)
 
     spec earlier = options

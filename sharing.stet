@@ -76,15 +76,7 @@ fn Sharing.lowest_price(self, goal: Goal) -> Int {
   }
 
   match goal {
-    :item(item) => {
-      prove every taken: List<Size> {
-        if taken.has(item) { @paid(goal, taken) >= @share(item) }
-      } by {
-        an_item_pays_its_share(self, item, taken)
-      }
-
-      item_price / @places[item]
-    }
+    :item(item) => item_price / @places[item]
     :at_least(count, parts) => {
       var prices = parts.map(part => @lowest_price(part))
       spec in_order = prices

@@ -148,17 +148,6 @@ proof fn providers_turn_together(
   up = working_after(question.health, changed)
   is_repair = question.direction == :repair
 
-  prove holds(providers[0], taken) == (up.has(name) == is_repair)
-  prove every i, other in others {
-    holds(providers[i + 1], taken) == (up.has(other.provider) == is_repair)
-  }
-
-  prove every i in 1..providers.size {
-    holds(providers[i], taken) == (up.has(others[i - 1].provider) == is_repair)
-  }
-
-  prove supports(up, question.stand_ins.listed, :capability(name))
-    == (up.has(name) or any other in others { up.has(other.provider) })
   prove supports(up, question.stand_ins.listed, :capability(name))
     == any provider in providers { holds(provider, taken) == is_repair }
 }
@@ -190,8 +179,6 @@ proof fn a_subset_turns_too(
 
   if sets.find_where(set => set.all(item => question.numbers(wanted).has(item))) is some(at) {
     names_match(question, names, wanted, sets[at], named[at])
-    prove holds(goal, sets[at])
-    prove turns(question.direction, need, question.stand_ins.listed, question.health, named[at])
   }
 }
 
@@ -207,11 +194,7 @@ proof fn naming_is_tidy(names: [Text], sets: [List<Size>], named: [List<Text>]) 
   prove every i in 0..sets.size {
     every j in 0..i { not are_same(named[j], named[i]) }
   } by {
-    if are_same(named[j], named[i]) {
-      items_follow_names(names, sets[j], named[j], sets[i], named[i])
-      items_follow_names(names, sets[i], named[i], sets[j], named[j])
-      same_members_sorted(sets[j], sets[i], (a, b) => a < b)
-    }
+    if are_same(named[j], named[i]) { same_members_sorted(sets[j], sets[i], (a, b) => a < b) }
   }
 }
 
@@ -219,16 +202,4 @@ proof fn naming_is_tidy(names: [Text], sets: [List<Size>], named: [List<Text>]) 
 spec fn spells(names: [Text], items: [Size], named: [Text]) -> Bool {
   named.size == items.size
     and every i, item in items { item < names.size and named[i] == names[item] }
-}
-
-proof fn items_follow_names(
-  names: [Text],
-  part: [Size],
-  named_part: [Text],
-  whole: [Size],
-  named_whole: [Text],
-) {
-  require names.all_distinct(name => name), is_within(named_part, named_whole)
-  require spells(names, part, named_part), spells(names, whole, named_whole)
-  claim every item in part { whole.has(item) }
 }

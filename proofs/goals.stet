@@ -72,14 +72,6 @@ proof fn settling_lightens_a_group(count: Size, parts: List<Goal>, left: [Goal],
   claim if offers(goal, settled) { after + weight(settled) < weight(goal) }
 
   savings_add_up(parts, left)
-  if settled is :item(item) and parts.find_where(part => mentions(part, item)) is some(at) {
-    prove weight(left[at]) < weight(parts[at])
-  }
-
-  if parts.find_where(part => (part == settled and count < parts.size) or offers(part, settled))
-      is some(at) {
-    if parts[at] == settled { prove left.count(part => not is_settled(part)) < left.size }
-  }
 }
 
 proof fn savings_add_up(parts: [Goal], left: [Goal]) {

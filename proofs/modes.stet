@@ -78,7 +78,6 @@ proof fn a_repair_is_a_candidate(
     each => changes.is_within(each, names) and changes.turns(:repair, need, listed, health, each)
   ) else return
   set = sets[at]
-  prove policy.rank_after(health, set) <= rank
   prove every name in names { set.has(name) } by {
     if not set.has(name) {
       more_is_never_worse(

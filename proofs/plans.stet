@@ -55,10 +55,7 @@ proof fn joined_plans_fit(options: [PartPlan], parts: [Need]) {
     earlier = options[..options.size - 1]
     joined_plans_fit(earlier, parts[..last])
     start = earlier.flat_map(each => each.plan)
-    prove identical(joined, start + option.plan)
     prove identical(joined[..start.size], start) and identical(joined[start.size..], option.plan)
-    prove fits_parts(joined[..start.size], options.size - 1, parts[..last])
-      and fits(joined[start.size..], parts[last])
   } else {
     joined_plans_fit(options, parts[..last])
   }
@@ -108,31 +105,6 @@ proof fn one_more_part(
   }
 
   claim are_unbeaten(options, parts, stand_ins, health)
-
-  last = parts.size - 1
-  prove every other: List<Use> {
-    every count: Int {
-      if fits_parts(other, count, parts) and are_allowed(other, stand_ins, health) {
-        pays_enough(other, count, options)
-      }
-    }
-  } by {
-    if fits_parts(other, count, parts[..last]) {
-      prove pays_enough(other, count, earlier)
-    } else {
-      prove every cut in 0..=other.size {
-        if fits_parts(other[..cut], count - 1, parts[..last]) and fits(other[cut..], parts[last]) {
-          pays_enough(other, count, options)
-        }
-      } by {
-        prove are_allowed(other[..cut], stand_ins, health)
-          and are_allowed(other[cut..], stand_ins, health)
-        prove pays_enough(other[..cut], count - 1, earlier)
-        prove options.size > earlier.size and options[earlier.size].penalty <= cost(other[cut..])
-        prove cost(other) == cost(other[..cut]) + cost(other[cut..])
-      }
-    }
-  }
 }
 
 // At the level of the dearest that's taken, the cheapest options pay exactly the bound.
@@ -159,8 +131,6 @@ proof fn the_cheapest_are_unbeaten(
   if count == 0 { return }
   level = sorted[count - 1].penalty
   savings_below_level(sorted[..count], level)
-  prove savings(sorted[count..], level) == 0
-  prove savings(options, level) == savings(sorted[..count], level)
 }
 
 proof fn savings_below_level(options: [PartPlan], level: Int) {

@@ -67,15 +67,4 @@ spec fn most_steps(goal_weight: Int) -> Int {
 proof fn halves_take_fewer_steps(whole: Int, one: Int, other: Int) {
   require 0 <= one < whole, 0 <= other < whole
   claim most_steps(one) + most_steps(other) < most_steps(whole)
-
-  lighter_takes_no_more(one, whole - 1)
-  lighter_takes_no_more(other, whole - 1)
-}
-
-proof fn lighter_takes_no_more(lighter: Int, heavier: Int) {
-  require 0 <= lighter <= heavier
-  claim most_steps(lighter) <= most_steps(heavier)
-  decreases heavier
-
-  if lighter < heavier { lighter_takes_no_more(lighter, heavier - 1) }
 }

@@ -33,12 +33,6 @@ proof fn no_item_is_overpaid(sharing: Sharing, goal: Goal, taken: [Size]) {
   claim if sharing.covers(goal) { sharing.paid(goal, taken) <= taken.size * item_price }
 }
 
-proof fn an_item_pays_its_share(sharing: Sharing, item: Size, taken: [Size]) {
-  claim if taken.has(item) { sharing.paid(:item(item), taken) >= sharing.share(item) }
-
-  if taken.size > 0 { an_item_pays_its_share(sharing, item, taken[1..]) }
-}
-
 proof fn payments_add_up(sharing: Sharing, count: Size, parts: List<Goal>, taken: [Size]) {
   require parts.size <= Size.max_items()
   claim sharing.paid(:at_least(count, parts), taken) == parts.sum(part => sharing.paid(part, taken))
@@ -87,16 +81,8 @@ proof fn cheapest_parts_cost_least(
 
   if count == 0 { return }
   level = if count < sorted.size { sorted[count - 1] } else { sorted.sum() }
-  savings_below_level(sorted[..count], level)
   prove savings(sorted[count..], level) == 0
   reached_parts_pay_level(sharing, parts, prices, level, taken)
-}
-
-proof fn savings_below_level(prices: [Int], level: Int) {
-  require every price in prices { price <= level }
-  claim prices.sum() + savings(prices, level) == level * prices.size
-
-  if prices.size > 0 { savings_below_level(prices[..prices.size - 1], level) }
 }
 
 proof fn reached_parts_pay_level(
@@ -146,8 +132,6 @@ proof fn prices_are_bounded(parts: [Goal], prices: [Int], sorted: [Int], count: 
   claim sorted[..count].sum() <= parts.sum(part => weight(part)) * item_price
 
   prices_add_up(parts, prices)
-  prove every price in sorted { price >= 0 }
-  prove sorted.sum() == prices.sum() and sorted[count..].sum() >= 0
 }
 
 proof fn prices_add_up(parts: [Goal], prices: [Int]) {
