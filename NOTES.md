@@ -8,16 +8,21 @@
   primary, the cache doesn't stand in for the primary unless the user says that too.
 - **Can a penalty outweigh a rank?** Here it can't. Penalties only choose among the providers for the
   best mode, since a rank is what the user said is better.
+- **Should one group's providers spare another's?** Here they don't. Each group picks its own parts, and
+  each place pays its own penalty. So "a or b, and also b" lists a as well as b when they tie, though b
+  alone would do. The fewest providers overall would take an exponential search in `choose`.
 
 ## Rules that must always hold
 1. The chosen mode never relies on a capability that's down or unknown.
 2. I get the best mode that what's up can support, and the providers that I'm told to use are enough
-   to run it, at the lowest penalty.
+   to run it, at the lowest penalty. No group is given more parts than it asks for.
 3. Gaining a capability never leads to a worse mode.
 4. Every listed repair reaches the better mode that it names, and stops doing so if any part is left
    out.
 5. Every listed failure forces a drop, and stops doing so if any part is left out.
-6. No such repair or failure is missing from the list, up to the size that I asked for.
+6. No such repair or failure is missing from the list, up to the size that I asked for. None is listed
+   twice, or names a capability twice.
+7. Once my policy is accepted, every call on it finishes without a panic, given the stack and the memory.
 
 ## Other rules
 - A capability that's up is used itself, even if a stand-in has no penalty. Other ties go to the part or
@@ -26,6 +31,8 @@
   a capability that's needed in two places pays its penalty twice.
 - A group that asks for no parts is always met. One that asks for more than it has, such as an empty
   any-of, is accepted and never met.
+- For the limit of 2^31 parts, each group and each name in a mode's need counts as one, and so does each
+  of a `:capability`'s stand-ins, in every place that it's written.
 - A repair is listed once, under the mode that would really be chosen. It isn't listed if part of it
   reaches that mode or a better one, or if it only lowers the penalty.
 - A failure is minimal for any drop at all. A larger one that would drop further isn't listed.

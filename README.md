@@ -57,7 +57,7 @@ chain. A capability that's left out of the health is unknown, which is no better
 
 | Call | Returns |
 |-|-|
-| `Policy(capabilities, modes, stand_ins)` | A policy, whose modes are given best first. It fails on a repeated capability or mode name, or an undeclared capability. |
+| `Policy(capabilities, modes, stand_ins)` | A policy, whose modes are given best first. It fails on a repeated capability or mode name, an undeclared capability, or a need that's nested over 20,000 deep or has over 2^31 parts. |
 | `choose(health)` | The best supported mode, its providers and their total penalty, or none. Penalties choose among providers, and never among modes. |
 | `repairs(health, max_size)` | The minimal sets of down or unknown capabilities that lead to a better mode, each with the mode that would then be chosen. The best mode's come first, and then the smallest. |
 | `failures(health, max_size)` | The minimal sets of working capabilities whose loss forces a drop, each with the mode that would be left. The smallest come first, and then those that drop furthest. |
@@ -69,20 +69,43 @@ The last three fail only if the health names an undeclared capability.
 failures of a 98-of-100 quorum take a second or two, and 1,000 services with stand-ins take about 0.1 s.
 
 ## What's proved
-These hold for every policy and health, whenever the call returns. proved.stet and the claims in
-modes.stet state them.
+These hold for every policy and health. proved.stet and the claims in modes.stet state them.
+
+**Finishing**
+- `Policy(…)`, `choose`, `repairs`, `failures` and `provider_for` always end, and never panic unless they
+  run out of stack or memory. The proof doesn't say how long they take.
+- A policy is refused for just the reasons above, and so is a health.
+
+**The choice**
 - The chosen mode is the best one whose needs are met by what's up. There's none only if no mode's are.
-- Every provider is up, and is the capability itself or a declared stand-in at its declared penalty.
-  Together they meet the mode's needs, and the total penalty is their sum.
+- Every provider is up. It's the capability itself if that's up, and otherwise the first of its cheapest
+  stand-ins that are, at its declared penalty.
+- The providers meet the mode's needs, with nothing added: they take just as many parts of each group as it
+  asks for, and are listed once for each place in those parts, in the order that they're written.
+- The total penalty is their sum, and no other such way to meet the mode costs less. A capability pays in
+  each place that relies on it.
+- `provider_for` returns the provider that's listed for a capability, so never one that's down or unknown.
+  It returns none only if the capability isn't listed.
 - Gaining a capability never leads to a worse mode.
+
+**The lists**
 - Every listed repair reaches the better mode that it names, and stops doing so if any part is left out.
 - Every listed failure forces the drop that it names, and forces none if any part is left out.
 - The lists have every such repair and failure up to `max_size`, and none that's larger. So if losing up
   to that many capabilities forces a drop, some listed failure is among them.
+- No set is listed twice, even in another order, and no set has a name twice.
+- Repairs are in order of mode and then of size, and failures of size and then of how far they drop.
+
+`stet add` proves these claims again, which can take a minute. It still counts 14 guards and one loop.
+Those are the checks on the stack's depth, and a counter and a loop that the claims rule out. An importer
+can prove `claim terminates` of its own calls, as slow/importer_claims.sh does, but `must terminate`
+doesn't accept that loop.
 
 ## What's only tested
-- That the providers have the lowest penalty, that the lists are in order and have no repeats, and what
-  `provider_for` returns. Tests compare all three calls with a brute-force model on 2,000 random policies.
-- How ties are settled, and which policies are refused.
-- That the calls finish, without a panic. test/large.stet runs large policies, and needs nested 1,000
-  deep. Needs are walked by recursion, so the stack limits their depth.
+- Which of a group's parts are used when they tie, and that names, and sets that tie, follow the order in
+  which the capabilities were declared. Tests compare all three calls with a brute-force model on 2,000
+  random policies, and `choose` on 2,000 more that are full of ties.
+- Which problem a refusal names, and its message.
+- That the deepest need fits on a native stack, and the speed. test/large.stet runs needs nested 20,000
+  deep, and large policies. The stack's depth is checked at run time, and a browser's holds only hundreds of
+  levels.
