@@ -1,0 +1,40 @@
+// Policies of any size in which no capability is shared, so that no call should be slow.
+import modes { Mode, Need, Policy }
+import tasks
+import ./shop { just }
+
+type Group = all_of | any_of | two_of | alternating
+
+// A need may be one flat group. Or it's built up in a loop, with the need so far as the first or
+// the last part of each new group.
+type Layout = flat | nested_first | nested_last
+
+fn names(size: Size) -> List<Text> { List.filled_by(size, i => "c{i.zero_pad(5)}") }
+
+fn Group.of(self, take parts: List<Need>, level: Size) -> Need {
+  match self {
+    :all_of => :all_of(parts)
+    :any_of => :any_of(parts)
+    :two_of => :at_least(2, parts)
+    :alternating => if level % 2 == 0 { :all_of(parts) } else { :any_of(parts) }
+  }
+}
+
+fn policy(group: Group, layout: Layout, size: Size) -> Policy {
+  var parts = List<Need>()
+  for at, name in names(size) {
+    if layout != :flat and parts.size == 3 { parts = [group.of(parts, at / 2)] }
+    parts.insert(if layout == :nested_last { 0 } else { parts.size }, :capability(name))
+  }
+
+  Policy(names(size), [Mode { name: "on", need: group.of(parts, size / 2) }])
+}
+
+test "the single failures of a deeply nested all-of are found in good time" {
+  deep = policy(:all_of, :nested_first, 2000)
+  found = tasks.isolated(
+    limits: tasks.Limits { cpu: :total(10s) },
+    () => deep.failures(just(names(2000)), 1),
+  )
+  expect found.flat_map(failure => copy failure.capabilities) == names(2000)
+}
