@@ -1,5 +1,6 @@
 // Policies of any size in which no capability is shared, so that no call should be slow.
-import modes { Mode, Need, Policy }
+// test/growth.sh measures how the work grows with their size.
+import modes { Health, Mode, Need, Policy }
 import tasks
 import ./shop { just }
 
@@ -28,6 +29,18 @@ fn policy(group: Group, layout: Layout, size: Size) -> Policy {
   }
 
   Policy(names(size), [Mode { name: "on", need: group.of(parts, size / 2) }])
+}
+
+type Call = repairs | failures
+
+// Returns how many passes over the policy a list may take: one, and one for each name in it.
+fn passes(call: Call, group: Group, layout: Layout, size: Size, max_size: Size) -> Int {
+  made = policy(group, layout, size)
+  1 + match call {
+    :repairs => made.repairs(Health(), max_size).sum(repair => repair.capabilities.size)
+    :failures =>
+      made.failures(just(names(size)), max_size).sum(failure => failure.capabilities.size)
+  }
 }
 
 test "the single failures of a deeply nested all-of are found in good time" {
