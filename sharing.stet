@@ -111,22 +111,30 @@ internal fn Sharing.next_part(self, goal: Goal) -> Goal {
   }
 
   :at_least(count, parts) = goal else return goal
-  if count < parts.size { return @most_shared(parts) }
+  if count < parts.size { return @most_shared(parts).part }
   parts.first_where(part => part is :item(_)) else @next_part(parts[0])
 }
 
-// One alternative is enough to reach an any-of, so its parts compete with these.
-fn Sharing.most_shared(self, parts: [Goal]) -> Goal {
+type SharedPart { part: read Goal, copies: Size }
+
+// One alternative is enough to reach an any-of, so its parts compete with these. The count comes
+// back with the winner, so that nested any-ofs aren't counted again at each level.
+fn Sharing.most_shared(self, parts: [Goal]) -> SharedPart {
   proved require parts.size > 0, parts.all(part => is_open(part) and @knows(part))
-  claim is_open(result) and any part in parts { part == result or offers(part, result) }
+  claim is_open(result.part)
+    and any part in parts { part == result.part or offers(part, result.part) }
   claim every item: Size {
-    if mentions(result, item) {
+    if mentions(result.part, item) {
       any part in parts { mentions(part, item) }
     }
   }
 
-  best = parts.max_by(part => @copies(part)) else never
-  if best is :at_least(1, alternatives) { @most_shared(alternatives) } else { best }
+  rivals = parts.map(part => match part {
+    :at_least(1, alternatives) => @most_shared(alternatives)
+    else => SharedPart { part, copies: @copies(part) }
+  })
+
+  rivals.max_by(rival => rival.copies) else never
 }
 
 // Estimates in how many places a goal appears, or for an any-of, its most shared alternative.
