@@ -43,11 +43,17 @@ fn passes(call: Call, group: Group, layout: Layout, size: Size, max_size: Size) 
   }
 }
 
+// A test measures this in steps, so it doesn't depend on the machine.
+const good_time = tasks.Limits { cpu: :total(3s) }
+
 test "the single failures of a deeply nested all-of are found in good time" {
   deep = policy(:all_of, :nested_first, 2000)
-  found = tasks.isolated(
-    limits: tasks.Limits { cpu: :total(10s) },
-    () => deep.failures(just(names(2000)), 1),
-  )
+  found = tasks.isolated(limits: good_time, () => deep.failures(just(names(2000)), 1))
   expect found.flat_map(failure => copy failure.capabilities) == names(2000)
+}
+
+test "a repair of thousands of capabilities is found in good time" {
+  wide = policy(:all_of, :flat, 2000)
+  found = tasks.isolated(limits: good_time, () => wide.repairs(Health(), 2000))
+  expect found.map(repair => copy repair.capabilities) == [names(2000)]
 }
