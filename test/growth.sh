@@ -5,13 +5,16 @@
 set -eu
 
 # Prints a case for a small policy, and for one that's four times as large.
-both_sizes() { for size in 64 256; do echo "$1" | sed "s/SIZE/$size/"; done; }
+both_sizes() { for size in 64 256; do echo "$1" | sed "s/SIZE/$size/g"; done; }
 
 cases() {
   for group in all_of any_of two_of alternating; do
     for layout in flat nested_first nested_last; do
       for call in repairs failures; do
         both_sizes "passes(:$call, :$group, :$layout, SIZE, 2)"
+
+        # Sets of any size, too. Nested two-ofs have exponentially many of those.
+        [ $group = two_of ] || both_sizes "passes(:$call, :$group, :$layout, SIZE, SIZE)"
       done
     done
   done
