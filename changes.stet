@@ -168,7 +168,7 @@ fn Question.capability(self, name: Str) -> Goal {
   claim @expresses_name(result, name)
   claim @is_well_formed(result) and weight(result) <= 1
 
-  if is_up(@health, [], name) == (@direction == :repair) { return goals.reached() }
+  if is_up(@health, name) == (@direction == :repair) { return goals.reached() }
   :item(@items.get(name) else never)
 }
 

@@ -5,12 +5,14 @@ pub type Status = up | down | unknown
 // Each capability's status, by its name. One that's left out is unknown.
 pub type Health = Map<Text, Status>
 
+pub fn is_up(health: Health, name: Str) -> Bool { health.get(name) == :up }
+
 // Whether a capability would be up if each of `changed` went the other way, so that those which are
 // up failed, and the rest were repaired.
-pub fn is_up(health: Health, changed: [Text], name: Str) -> Bool {
-  claim result == working_after(health, changed).has(name)
+pub fn is_up_after(health: Health, changed: Set<Text>, name: Str) -> Bool {
+  claim result == working_after(health, changed.keys()).has(name)
 
-  (health.get(name) == :up) != changed.any(other => other == name)
+  is_up(health, name) != changed.has(name)
 }
 
 // The capabilities that are up. Those that are down, unknown or left out aren't among them.

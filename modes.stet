@@ -378,7 +378,13 @@ fn Policy.best_rank(self, health: Health, changed: [Text]) -> Size {
   claim result <= @modes.size
   claim result == @rank_after(health, changed)
 
-  @modes.find_where(mode => needs.is_met(mode.need, @stand_ins, health, changed)) else @modes.size
+  names = Set.of(changed)
+  proof same_capabilities_same_rank(
+    self,
+    working_after(health, names.keys()),
+    working_after(health, changed),
+  )
+  @modes.find_where(mode => needs.is_met(mode.need, @stand_ins, health, names)) else @modes.size
 }
 
 // The claims above are written in terms of these definitions.

@@ -1,6 +1,6 @@
 // What a mode needs, and which capabilities can stand in for which.
 
-import ./health { Health, is_up, working_after }
+import ./health { Health, is_up_after, working_after }
 
 // A condition over capabilities.
 // - `:capability(name)` is met if that capability is up, or one of its stand-ins is.
@@ -57,13 +57,13 @@ pub fn StandIns.replacing(self, name: Str) -> [StandIn] {
 }
 
 // Whether a need would be met if the capabilities in `changed` went the other way.
-pub fn is_met(need: Need, stand_ins: StandIns, health: Health, changed: [Text]) -> Bool {
-  claim result == supports(working_after(health, changed), stand_ins.listed, need)
+pub fn is_met(need: Need, stand_ins: StandIns, health: Health, changed: Set<Text>) -> Bool {
+  claim result == supports(working_after(health, changed.keys()), stand_ins.listed, need)
 
   match need {
-    :capability(name) => is_up(health, changed, name)
-      or stand_ins.replacing(name).any(stand_in => is_up(health, changed, stand_in.provider))
-    :only(name) => is_up(health, changed, name)
+    :capability(name) => is_up_after(health, changed, name)
+      or stand_ins.replacing(name).any(stand_in => is_up_after(health, changed, stand_in.provider))
+    :only(name) => is_up_after(health, changed, name)
     :all_of(parts) => are_met(parts.size, parts, stand_ins, health, changed)
     :any_of(parts) => are_met(1, parts, stand_ins, health, changed)
     :at_least(count, parts) => are_met(count, parts, stand_ins, health, changed)
@@ -76,9 +76,9 @@ fn are_met(
   parts: [Need],
   stand_ins: StandIns,
   health: Health,
-  changed: [Text],
+  changed: Set<Text>,
 ) -> Bool {
-  spec up = working_after(health, changed)
+  spec up = working_after(health, changed.keys())
 
   claim result == (parts.count(part => supports(up, stand_ins.listed, part)) >= count)
 

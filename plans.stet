@@ -43,7 +43,7 @@ internal fn total_penalty(plan: [Use]) -> Int {
 }
 
 fn direct(name: Str, health: Health) -> Use? {
-  if is_up(health, [], name) { Use { capability: name, provider: name, penalty: 0 } } else { none }
+  if is_up(health, name) { Use { capability: name, provider: name, penalty: 0 } } else { none }
 }
 
 fn substitute(name: Str, stand_ins: StandIns, health: Health) -> Use? {
@@ -65,7 +65,7 @@ fn substitute(name: Str, stand_ins: StandIns, health: Health) -> Use? {
     use.provider == best_stand_in(name, stand_ins.listed, health)?.provider
   }
 
-  usable = stand_ins.replacing(name).filter(stand_in => is_up(health, [], stand_in.provider))
+  usable = stand_ins.replacing(name).filter(stand_in => is_up(health, stand_in.provider))
   best = try usable.min_by(stand_in => stand_in.penalty)
   Use { capability: name, provider: best.provider, penalty: best.penalty }
 }
