@@ -57,3 +57,9 @@ test "a repair of thousands of capabilities is found in good time" {
   found = tasks.isolated(limits: good_time, () => wide.repairs(Health(), 2000))
   expect found.map(repair => copy repair.capabilities) == [names(2000)]
 }
+
+test "the providers of a deeply nested need are chosen in good time" {
+  deep = policy(:all_of, each(:nested_first, :nested_last), 40_000)
+  choice = tasks.isolated(limits: good_time, () => deep.choose(just(names(40_000))))
+  expect choice?.providers.map(use => copy use.provider).sorted() == names(40_000)
+}
