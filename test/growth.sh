@@ -1,20 +1,22 @@
 #!/bin/sh
-# Checks that where no capability is shared, a list takes about one pass over the policy for each
-# name in it, whatever shape the need has. So if the policy is four times as large, the work for each
-# pass may grow fourfold. This allows sixfold. It counts work and not time, so every run is the same.
+# Checks that `choose` takes about one pass over the policy, and a list about one for each name in
+# it, for needs of many shapes that share no capability. So if the policy is four times as large, the
+# work for each pass may grow fourfold. This allows sixfold. It counts work and not time, so every
+# run is the same.
 set -eu
 
-# Prints a case for a small policy, and for one that's four times as large.
-both_sizes() { for size in 64 256; do echo "$1" | sed "s/SIZE/$size/g"; done; }
+# Prints a case for a policy of the given size, and for one that's four times as large.
+both_sizes() { for size in $1 $(($1 * 4)); do echo "$2" | sed "s/SIZE/$size/g"; done; }
 
 cases() {
   for group in all_of any_of two_of alternating; do
     for layout in flat nested_first nested_last; do
+      both_sizes 1024 "passes(:choose, :$group, :$layout, SIZE, 0)"
       for call in repairs failures; do
-        both_sizes "passes(:$call, :$group, :$layout, SIZE, 2)"
+        both_sizes 64 "passes(:$call, :$group, :$layout, SIZE, 2)"
 
         # Sets of any size, too. Nested two-ofs have exponentially many of those.
-        [ $group = two_of ] || both_sizes "passes(:$call, :$group, :$layout, SIZE, SIZE)"
+        [ $group = two_of ] || both_sizes 64 "passes(:$call, :$group, :$layout, SIZE, SIZE)"
       done
     done
   done

@@ -31,12 +31,17 @@ fn policy(group: Group, layout: Layout, size: Size) -> Policy {
   Policy(names(size), [Mode { name: "on", need: group.of(parts, size / 2) }])
 }
 
-type Call = repairs | failures
+type Call = choose | repairs | failures
 
-// Returns how many passes over the policy a list may take: one, and one for each name in it.
+// Returns how many passes over the policy a call may take: one, and one for each name in each set
+// that it lists.
 fn passes(call: Call, group: Group, layout: Layout, size: Size, max_size: Size) -> Int {
   made = policy(group, layout, size)
   1 + match call {
+    :choose => {
+      _ = made.choose(just(names(size))) else panic("everything is up")
+      0
+    }
     :repairs => made.repairs(Health(), max_size).sum(repair => repair.capabilities.size)
     :failures =>
       made.failures(just(names(size)), max_size).sum(failure => failure.capabilities.size)
