@@ -96,7 +96,7 @@ These hold for every policy and health. proved.stet and the claims in modes.stet
 - No set is listed twice, even in another order, and no set has a name twice.
 - Repairs are in order of mode and then of size, and failures of size and then of how far they drop.
 
-`stet add` proves these claims again, which can take a minute. It still counts 14 guards and one loop.
+`stet add` proves these claims again, which can take a minute. It still counts 15 guards and one loop.
 Those are the checks on the stack's depth, and a counter and a loop that the claims rule out. An importer
 can prove `claim terminates` of its own calls, as slow/importer_claims.sh does, but `must terminate`
 doesn't accept that loop.

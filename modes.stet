@@ -170,9 +170,10 @@ pub fn Policy.choose(self, health: Health) -> Choice? fails Problem {
   rank = @best_rank(health, [])
   proof no_change_same_rank(self, health)
   mode = try @modes.get(rank)
-  providers = plans.cheapest(mode.need, @stand_ins, health) else never
-  proof plans.a_plan_is_within_the_extent(providers, mode.need, @stand_ins.listed)
-  Choice { mode: mode.name, rank, penalty: plans.total_penalty(providers), providers }
+  plan = plans.cheapest(mode.need, @stand_ins, health) else never
+  var providers = List<Use>()
+  plan.add_uses_to(edit providers)
+  Choice { mode: mode.name, rank, penalty: plan.penalty(), providers }
 }
 
 // Lists every repair of at most `max_size` capabilities that leads to a better mode, and would lead

@@ -8,38 +8,59 @@ import ./needs { Need, Penalty, StandIn, StandIns, extent, max_extent, supports 
 // Says to use `provider` for `capability`. They're the same, at no penalty, unless it's a stand-in.
 pub data Use { capability: Text, provider: Text, penalty: Penalty }
 
-// Returns a use for each capability in the parts of the need that it relies on, in the order that
-// they're written, or none if the need isn't met.
-internal fn cheapest(need: Need, stand_ins: StandIns, health: Health) -> List<Use>? {
+// One way to meet a need. A group has its total penalty, and the plans of the parts that it relies
+// on. It's a tree so that nested groups don't copy and add up the same uses at each level.
+pub type Plan = single(Use) | group(Int, List<PartPlan>)
+
+pub type PartPlan { position: Size, penalty: Int, plan: Plan }
+
+pub fn Plan.penalty(self) -> Int {
+  match self {
+    :single(use) => use.penalty
+    :group(total, _) => total
+  }
+}
+
+pub fn Plan.add_uses_to(self, edit listed: List<Use>) {
+  claim identical(listed, old listed + @uses())
+
+  match self {
+    :single(use) => listed.push(use)
+    :group(_, parts) => for at, part in parts {
+      invariant identical(listed, old listed + parts[..at].flat_map(done => done.plan.uses()))
+
+      part.plan.add_uses_to(edit listed)
+    }
+  }
+}
+
+// Returns a plan with a use for each capability in the parts of the need that it relies on, or none
+// if the need isn't met.
+internal fn cheapest(need: Need, stand_ins: StandIns, health: Health) -> Plan? {
   proved require extent(need, stand_ins.listed) <= max_extent
   claim (result is not none) == supports(working(health), stand_ins.listed, need)
-  claim if result is some(plan) { serves(plan, need) }
+  claim if result is some(plan) { serves(plan.uses(), need) }
   claim if result is some(plan) {
-    every use in plan {
+    every use in plan.uses() {
       is_allowed(use, stand_ins.listed, health) and is_preferred(use, stand_ins.listed, health)
     }
   }
 
-  claim if result is some(plan) { fits(plan, need) }
+  claim if result is some(plan) { fits(plan.uses(), need) }
+  claim if result is some(plan) { plan.penalty() == cost(plan.uses()) }
   claim every other: List<Use> {
     if fits(other, need) and are_allowed(other, stand_ins.listed, health) {
-      result is some(plan) and cost(plan) <= cost(other)
+      result is some(plan) and cost(plan.uses()) <= cost(other)
     }
   }
 
   match need {
-    :capability(name) => [direct(name, health) else try substitute(name, stand_ins, health)]
-    :only(name) => [try direct(name, health)]
+    :capability(name) => :single(direct(name, health) else try substitute(name, stand_ins, health))
+    :only(name) => :single(try direct(name, health))
     :all_of(parts) => cheapest_of(parts.size, parts, stand_ins, health)
     :any_of(parts) => cheapest_of(1, parts, stand_ins, health)
     :at_least(count, parts) => cheapest_of(count, parts, stand_ins, health)
   }
-}
-
-internal fn total_penalty(plan: [Use]) -> Int {
-  proved require plan.size <= max_extent
-
-  plan.sum(use => Int(use.penalty))
 }
 
 fn direct(name: Str, health: Health) -> Use? {
@@ -72,22 +93,24 @@ fn substitute(name: Str, stand_ins: StandIns, health: Health) -> Use? {
 
 // Each use pays its own penalty, so the parts can be priced separately. The sort is stable, which
 // gives a tie to the part that's written first.
-fn cheapest_of(count: Size, parts: [Need], stand_ins: StandIns, health: Health) -> List<Use>? {
+fn cheapest_of(count: Size, parts: [Need], stand_ins: StandIns, health: Health) -> Plan? {
   spec up = working(health)
 
   proved require every part in parts { extent(part, stand_ins.listed) <= max_extent }
+  proved require parts.sum(part => extent(part, stand_ins.listed)) <= max_extent
   claim (result is not none) == (parts.count(part => supports(up, stand_ins.listed, part)) >= count)
-  claim if result is some(plan) { parts.count(part => serves(plan, part)) >= count }
+  claim if result is some(plan) { parts.count(part => serves(plan.uses(), part)) >= count }
   claim if result is some(plan) {
-    every use in plan {
+    every use in plan.uses() {
       is_allowed(use, stand_ins.listed, health) and is_preferred(use, stand_ins.listed, health)
     }
   }
 
-  claim if result is some(plan) { fits_parts(plan, count, parts) }
+  claim if result is some(plan) { fits_parts(plan.uses(), count, parts) }
+  claim if result is some(plan) { plan.penalty() == cost(plan.uses()) }
   claim every other: List<Use> {
     if fits_parts(other, count, parts) and are_allowed(other, stand_ins.listed, health) {
-      result is some(plan) and cost(plan) <= cost(other)
+      result is some(plan) and cost(plan.uses()) <= cost(other)
     }
   }
 
@@ -96,17 +119,18 @@ fn cheapest_of(count: Size, parts: [Need], stand_ins: StandIns, health: Health) 
     invariant options.size == parts[..position].count(done => supports(up, stand_ins.listed, done))
     invariant options.all_distinct(option => option.position)
     invariant every option in options {
-      option.position < position and serves(option.plan, parts[option.position])
+      option.position < position and serves(option.plan.uses(), parts[option.position])
     }
 
     invariant every option in options {
-      every use in option.plan {
+      every use in option.plan.uses() {
         is_allowed(use, stand_ins.listed, health) and is_preferred(use, stand_ins.listed, health)
       }
     }
 
     invariant every option in options {
-      fits(option.plan, parts[option.position]) and option.penalty == cost(option.plan)
+      fits(option.plan.uses(), parts[option.position])
+        and option.penalty == cost(option.plan.uses())
     }
 
     // This is why no other plan costs less.
@@ -114,8 +138,7 @@ fn cheapest_of(count: Size, parts: [Need], stand_ins: StandIns, health: Health) 
 
     spec earlier = options
     if cheapest(part, stand_ins, health) is some(plan) {
-      proof a_plan_is_within_the_extent(plan, part, stand_ins.listed)
-      options.push(PartPlan { position, penalty: total_penalty(plan), plan })
+      options.push(PartPlan { position, penalty: plan.penalty(), plan })
     }
 
     proof one_more_part(earlier, options, parts[..position + 1], stand_ins.listed, health)
@@ -127,20 +150,34 @@ fn cheapest_of(count: Size, parts: [Need], stand_ins: StandIns, health: Health) 
   proof the_cheapest_are_unbeaten(in_order, options, count, parts, stand_ins.listed, health)
   options.truncate(count)
   options.sort_by(option => option.position)
-  joined = options.flat_map(option => copy option.plan)
+  spec joined = options.flat_map(option => option.plan.uses())
   proof joined_plans_fit(options, parts)
   proof penalties_add_up(options)
   prove every option in options {
     option.position < parts.size and serves(joined, parts[option.position])
   } by {
-    more_still_serves(option.plan, joined, parts[option.position])
+    more_still_serves(option.plan.uses(), joined, parts[option.position])
   }
 
   proof distinct_parts_are_counted(options, parts, joined)
-  joined
+  proof a_plan_is_within_its_parts(joined, count, parts, stand_ins.listed)
+  :group(total_penalty(options), options)
 }
 
-data PartPlan { position: Size, penalty: Int, plan: List<Use> }
+fn total_penalty(options: [PartPlan]) -> Int {
+  proved require options.all(option => option.penalty >= 0),
+    options.sum(option => option.penalty) <= Int.max_value()
+
+  options.sum(option => option.penalty)
+}
+
+// A plan's uses, in the order that they're written.
+pub spec fn Plan.uses(self) -> [Use] {
+  match self {
+    :single(use) => [use]
+    :group(_, parts) => parts.flat_map(part => part.plan.uses())
+  }
+}
 
 // Whether the provider is up, and is the capability itself or a stand-in for it at the stated
 // penalty.

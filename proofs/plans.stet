@@ -40,10 +40,10 @@ proof fn joined_plans_fit(options: [PartPlan], parts: [Need]) {
   }
 
   require every option in options {
-    option.position < parts.size and fits(option.plan, parts[option.position])
+    option.position < parts.size and fits(option.plan.uses(), parts[option.position])
   }
 
-  spec joined = options.flat_map(option => option.plan)
+  spec joined = options.flat_map(option => option.plan.uses())
 
   claim fits_parts(joined, options.size, parts)
 
@@ -54,8 +54,9 @@ proof fn joined_plans_fit(options: [PartPlan], parts: [Need]) {
   if options.last() is some(option) and option.position == last {
     earlier = options[..options.size - 1]
     joined_plans_fit(earlier, parts[..last])
-    start = earlier.flat_map(each => each.plan)
-    prove identical(joined[..start.size], start) and identical(joined[start.size..], option.plan)
+    start = earlier.flat_map(each => each.plan.uses())
+    prove identical(joined[..start.size], start)
+      and identical(joined[start.size..], option.plan.uses())
   } else {
     joined_plans_fit(options, parts[..last])
   }
@@ -141,13 +142,14 @@ proof fn savings_below_level(options: [PartPlan], level: Int) {
 }
 
 proof fn penalties_add_up(options: [PartPlan]) {
-  require every option in options { option.penalty == cost(option.plan) }
-  claim cost(options.flat_map(option => option.plan)) == options.sum(option => option.penalty)
+  require every option in options { option.penalty == cost(option.plan.uses()) }
+  claim cost(options.flat_map(option => option.plan.uses()))
+    == options.sum(option => option.penalty)
 
   if options.size > 0 { penalties_add_up(options[..options.size - 1]) }
 }
 
-pub proof fn a_plan_is_within_the_extent(plan: [Use], need: Need, stand_ins: [StandIn]) {
+proof fn a_plan_is_within_the_extent(plan: [Use], need: Need, stand_ins: [StandIn]) {
   claim if fits(plan, need) { plan.size <= extent(need, stand_ins) }
 
   match need {
