@@ -139,13 +139,13 @@ fn Sharing.most_shared(self, parts: [Goal]) -> SharedPart {
 
 // Estimates in how many places a goal appears, or for an any-of, its most shared alternative.
 fn Sharing.copies(self, goal: Goal) -> Size {
-  proved require @knows(goal)
+  proved require is_open(goal), @knows(goal)
 
   match goal {
     :item(item) => @places[item]
     :at_least(count, parts) => {
       counts = parts.map(part => @copies(part))
-      (if count == 1 { counts.max() } else { counts.min() }) else 0
+      (if count == 1 { counts.max() } else { counts.min() }) else never
     }
   }
 }
