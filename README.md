@@ -92,7 +92,8 @@ These hold for every policy and health. proved.stet and the claims in modes.stet
 - Every listed repair reaches the better mode that it names, and stops doing so if any part is left out.
 - Every listed failure forces the drop that it names, and forces none if any part is left out.
 - The lists have every such repair and failure up to `max_size`, and none that's larger. So if losing up
-  to that many capabilities forces a drop, some listed failure is among them.
+  to that many capabilities forces a drop, some listed failure is among them. And if gaining up to that
+  many leads to a better mode, some listed repair for that mode is among them.
 - No set is listed twice, even in another order, and no set has a name twice.
 - Repairs are in order of mode and then of size, and failures of size and then of how far they drop.
 

@@ -174,3 +174,34 @@ pub proof fn no_drop_is_a_surprise(
   modes.more_is_never_worse(policy, working(after), working(before))
   modes.a_drop_contains_a_failure(policy, before, lost)
 }
+
+// No repair is overlooked: if gaining a few capabilities leads to a better mode, a listed repair
+// for that mode is among them.
+pub proof fn no_repair_is_overlooked(
+  policy: Policy,
+  before: Health,
+  max_size: Size,
+  gained: List<Text>,
+  after: Health,
+  rank: Size,
+) {
+  require policy.is_in_scope(gained, max_size), every name in gained { not is_up(before, name) }
+  require every name: Text {
+    is_up(after, name) == (is_up(before, name) or gained.has(name))
+  }
+
+  require policy.choose(after) returns some(now) and now.rank == rank
+  require policy.choose(before) returns was and was?.rank != rank
+  claim if policy.repairs(before, max_size) returns listed {
+    any repair in listed {
+      repair.rank == rank and changes.is_within(repair.capabilities, gained)
+    }
+  }
+
+  modes.no_change_same_rank(policy, before)
+  modes.same_capabilities_same_rank(policy, working(after), working_after(before, gained))
+  modes.more_is_never_worse(policy, working(before), working(after))
+  if policy.repairs(before, max_size) returns listed {
+    modes.a_gain_contains_a_repair(policy, before, max_size, listed, gained)
+  }
+}

@@ -181,3 +181,44 @@ pub proof fn a_drop_contains_a_failure(policy: Policy, health: Health, lost: Lis
     prove changes.is_within(lost, lost) and policy.is_failure(health, lost)
   }
 }
+
+// Likewise, leaving them out for as long as the mode stays the same ends at a minimal repair.
+pub proof fn a_gain_contains_a_repair(
+  policy: Policy,
+  health: Health,
+  max_size: Size,
+  listed: [Repair],
+  gained: List<Text>,
+) {
+  spec rank = policy.rank_after(health, gained)
+
+  require every repair in listed { policy.is_repair(health, repair.capabilities, repair.rank) }
+  require every names: List<Text> {
+    if policy.is_in_scope(names, max_size)
+        and policy.is_repair(health, names, policy.rank_after(health, names)) {
+      any repair in listed { are_same(repair.capabilities, names) }
+    }
+  }
+
+  require policy.is_in_scope(gained, max_size),
+    every name in gained { not working(health).has(name) }
+  require rank < policy.rank_after(health, [])
+
+  claim any repair in listed {
+    repair.rank == rank and changes.is_within(repair.capabilities, gained)
+  }
+
+  decreases gained.size
+
+  up = working_after(health, gained)
+  if gained.first_where(name => policy.rank_with(up.without(name)) <= rank) is some(needless) {
+    others = gained.filter(name => name != needless)
+    one_change_is_undone(policy, health, gained, needless, others)
+    a_gain_contains_a_repair(policy, health, max_size, listed, others)
+  } else {
+    prove policy.is_repair(health, gained, rank)
+    if listed.first_where(repair => are_same(repair.capabilities, gained)) is some(same) {
+      order_is_ignored(policy, health, same.capabilities, gained)
+    }
+  }
+}
