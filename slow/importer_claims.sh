@@ -1,6 +1,7 @@
 #!/bin/sh
-# Proves, in a program that imports the package, that its own calls end and don't panic. The prover
-# knows less there than it does here, so a proof can pass in the package and fail for its users.
+# Proves, in a program that imports the package, that its own calls end and don't panic, and some
+# facts about what they return. The prover knows less there than it does here, so a proof can pass in
+# the package and fail for its users.
 # Run this from the package's folder.
 set -eu
 
@@ -13,7 +14,7 @@ cd "$work/app"
 stet add "$package" local/modes
 rm -f src/main.tests
 cat > src/main.stet <<'END'
-import local/modes { Choice, Failure, Health, Policy, Repair }
+import local/modes { Choice, Failure, Health, Mode, Policy, Repair }
 
 pub fn review(policy: Policy, health: Health) -> (Choice?, List<Repair>, List<Failure>) {
   claim terminates
@@ -23,6 +24,44 @@ pub fn review(policy: Policy, health: Health) -> (Choice?, List<Repair>, List<Fa
   (policy.choose(health), policy.repairs(health, 2), policy.failures(health, 2))
 }
 
-fn main() { _ = review(Policy([], []), Health()) }
+pub fn make(names: [Text], ranked: List<Mode>) -> Policy {
+  claim succeeds == modes.is_valid(names, ranked, [])
+
+  Policy(names, ranked)
+}
+
+pub fn database(policy: Policy, health: Health) -> Text? {
+  claim fails == not policy.knows(health)
+  claim if succeeds and result is some(name) { health.get(name) == :up }
+
+  choice = try policy.choose(health)
+  choice.provider_for("database")
+}
+
+pub fn quick_fixes(policy: Policy, health: Health) -> List<Repair> {
+  claim if succeeds {
+    every repair in result { policy.is_repair(health, repair.capabilities, repair.rank) }
+  }
+
+  policy.repairs(health, 1)
+}
+
+pub fn survives_any_two(policy: Policy, health: Health) -> Bool {
+  claim if succeeds and result {
+    every names: List<Text> {
+      if policy.is_in_scope(names, 2) { not policy.is_failure(health, names) }
+    }
+  }
+
+  policy.failures(health, 2).is_empty()
+}
+
+fn main() {
+  policy = make([], [])
+  _ = review(policy, Health())
+  _ = database(policy, Health())
+  _ = quick_fixes(policy, Health())
+  _ = survives_any_two(policy, Health())
+}
 END
 stet prove --thorough
