@@ -10,7 +10,18 @@
   best mode, since a rank is what the user said is better.
 - **Should one group's providers spare another's?** Here they don't. Each group picks its own parts, and
   each place pays its own penalty. So "a or b, and also b" lists a as well as b when they tie, though b
-  alone would do. The fewest providers overall would take an exponential search in `choose`.
+  alone would do. It does so too if a's stand-in costs 1 and b's costs 2, for a penalty of 3. The fewest
+  providers overall would take an exponential search in `choose`.
+- **Should a larger failure be listed if it drops further?** Here it isn't, since a failure is minimal
+  for any drop at all. If losing the database leaves read-only, the list doesn't show that losing the
+  replica too leaves offline. Failures could be listed for each mode, as repairs are, but such a one
+  would still force a drop with a part left out.
+- **Should a list be able to give up?** Here it can't, so it's always complete, but a large `max_size`
+  can keep a call busy for hours on 40 capabilities. The alternative is a limit on the search's steps,
+  with a new problem for a call that reaches it.
+- **Does the limit on nesting have to suit JavaScript?** Here it suits a native stack. As JavaScript, a
+  need that's nested 3,000 deep is accepted, and then a call runs out of stack. A limit of about 100
+  would prevent that, and would refuse needs that work natively.
 
 ## Rules that must always hold
 1. The chosen mode never relies on a capability that's down or unknown.
@@ -35,7 +46,6 @@
   of a `:capability`'s stand-ins, in every place that it's written.
 - A repair is listed once, under the mode that would really be chosen. It isn't listed if part of it
   reaches that mode or a better one, or if it only lowers the penalty.
-- A failure is minimal for any drop at all. A larger one that would drop further isn't listed.
 - With no supported mode, every mode is a better one to repair toward, and there are no failures. A
   failure that leaves no mode has the number of modes as its rank.
 - The names in a repair or a failure, and sets that otherwise tie, follow the order in which the

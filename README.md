@@ -64,9 +64,14 @@ chain. A capability that's left out of the health is unknown, which is no better
 
 The last three fail only if the health names an undeclared capability.
 
-`choose` handles a million capabilities in under a second. The lists can be exponentially long in
-`max_size`, and so can the search where many parts share capabilities, so start with 2 or 3. The 161,700
-failures of a 98-of-100 quorum take a second or two, and 1,000 services with stand-ins take about 0.1 s.
+`choose` handles a million capabilities in under a second. A list takes about one pass over the policy for
+each name in it. The 161,700 failures of a 98-of-100 quorum take a second or two. Those of 1,000 services
+with stand-ins take about 0.1 s, and those of 10,000 take 7 s. Two parts of the same shape that are each
+nested 10,000 deep or more can add several seconds.
+
+**Start with a `max_size` of 2 or 3.** The lists can be exponentially long in it. Where parts share
+capabilities, the search can be too, even if the list is short. "A majority of 25 nodes, and all of them"
+has 25 failures, which are found at once up to size 3, and in 13 s up to size 25.
 
 ## What's proved
 These hold for every policy and health. proved.stet and the claims in modes.stet state them.
@@ -97,10 +102,10 @@ These hold for every policy and health. proved.stet and the claims in modes.stet
 - No set is listed twice, even in another order, and no set has a name twice.
 - Repairs are in order of mode and then of size, and failures of size and then of how far they drop.
 
-`stet add` proves these claims again, which can take a minute. It still counts 15 guards and one loop.
-Those are the checks on the stack's depth, and a counter and a loop that the claims rule out. An importer
-can prove `claim terminates` of its own calls, as slow/importer_claims.sh does, but `must terminate`
-doesn't accept that loop.
+An importer's `stet prove deps` proves all of these claims again, and `stet add` may prove some. Either can
+take a minute. `stet add` still counts 15 guards and one loop. Those are the checks on the stack's depth,
+and a counter and a loop that the claims rule out. An importer can prove `claim terminates` of its own
+calls, as slow/importer_claims.sh does, but `must terminate` doesn't accept that loop.
 
 ## What's only tested
 - Which of a group's parts are used when they tie, and that names, and sets that tie, follow the order in
@@ -108,5 +113,5 @@ doesn't accept that loop.
   random policies, and `choose` on 2,000 more that are full of ties.
 - Which problem a refusal names, and its message.
 - That the deepest need fits on a native stack, and the speed. test/large.stet runs needs nested 20,000
-  deep, and large policies. The stack's depth is checked at run time, and a browser's holds only hundreds of
-  levels.
+  deep, and large policies, and test/growth.sh checks how each call's work grows. The stack's depth is
+  checked at run time, and a browser's holds only hundreds of levels.
