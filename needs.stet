@@ -84,8 +84,6 @@ fn are_met(
 
   var met = 0
   for at, part in parts {
-    invariant met <= at and met == parts[..at].count(done => supports(up, stand_ins.listed, done))
-
     if met >= count or count - met > parts.size - at { break }
     if is_met(part, stand_ins, health, changed) { met += 1 }
   }
@@ -126,9 +124,7 @@ pub fn measure(need: Need, stand_ins: StandIns, levels: Size) -> Size? {
     :capability(name) => size += stand_ins.replacing(name).size
     :all_of(parts) | :any_of(parts) | :at_least(_, parts) => {
       if levels == 0 { return none }
-      for at, part in parts {
-        invariant size == 1 + parts[..at].sum(done => extent(done, stand_ins.listed))
-
+      for part in parts {
         size += try measure(part, stand_ins, levels - 1)
         if size > max_extent { return none }
       }

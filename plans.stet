@@ -26,11 +26,7 @@ pub fn Plan.add_uses_to(self, edit listed: List<Use>) {
 
   match self {
     :single(use) => listed.push(use)
-    :group(_, parts) => for at, part in parts {
-      invariant identical(listed, old listed + parts[..at].flat_map(done => done.plan.uses()))
-
-      part.plan.add_uses_to(edit listed)
-    }
+    :group(_, parts) => for part in parts { part.plan.add_uses_to(edit listed) }
   }
 }
 

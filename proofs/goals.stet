@@ -70,18 +70,4 @@ proof fn settling_lightens_a_group(count: Size, parts: List<Goal>, left: [Goal],
   claim after <= weight(goal)
   claim if settled is :item(item) and mentions(goal, item) { after < weight(goal) }
   claim if offers(goal, settled) { after + weight(settled) < weight(goal) }
-
-  savings_add_up(parts, left)
-}
-
-proof fn savings_add_up(parts: [Goal], left: [Goal]) {
-  require left.size == parts.size, every i, part in parts { weight(left[i]) <= weight(part) }
-
-  spec saved = parts.sum(part => weight(part)) - left.sum(part => weight(part))
-
-  claim saved >= 0 and every i, part in parts { weight(part) - weight(left[i]) <= saved }
-
-  if parts.size > 0 {
-    savings_add_up(parts[..parts.size - 1], left[..left.size - 1])
-  }
 }

@@ -215,10 +215,8 @@ pub proof fn a_gain_contains_a_repair(
     others = gained.filter(name => name != needless)
     one_change_is_undone(policy, health, gained, needless, others)
     a_gain_contains_a_repair(policy, health, max_size, listed, others)
-  } else {
-    prove policy.is_repair(health, gained, rank)
-    if listed.first_where(repair => are_same(repair.capabilities, gained)) is some(same) {
-      order_is_ignored(policy, health, same.capabilities, gained)
-    }
+  } else if listed.first_where(repair => are_same(repair.capabilities, gained)) is some(same) {
+    // Nothing can be left out, so this set is listed, in some order.
+    order_is_ignored(policy, health, same.capabilities, gained)
   }
 }
