@@ -147,6 +147,12 @@ fn cheapest_of(count: Size, parts: [Need], stand_ins: StandIns, health: Health) 
   options.truncate(count)
   options.sort_by(option => option.position)
   spec joined = options.flat_map(option => option.plan.uses())
+
+  // Without this step, the claim on the uses takes a long search.
+  prove every use in joined {
+    is_allowed(use, stand_ins.listed, health) and is_preferred(use, stand_ins.listed, health)
+  }
+
   proof joined_plans_fit(options, parts)
   proof penalties_add_up(options)
   prove every option in options {
