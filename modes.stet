@@ -8,12 +8,14 @@ must only panic explicitly
 part proofs/modes
 
 import ./changes { are_same, are_tidy }
+import ./dependencies as depending
 import ./health as status { working, working_after }
 import ./needs { StandIns, max_extent, max_nesting }
 import ./plans
 
 pub type Need = needs.Need
 pub type StandIn = needs.StandIn
+pub type Dependency = depending.Dependency
 pub type Status = status.Status
 pub type Health = status.Health
 pub type Use = plans.Use
@@ -48,6 +50,7 @@ pub type Problem =
   | duplicate_mode(Text)
   | undeclared(Text)
   | too_large(Text)
+  | dependency_too_large(Text)
 
 Problem is Shown {
   fn text(self) -> Text {
@@ -56,6 +59,7 @@ Problem is Shown {
       :duplicate_mode(name) => "two modes are named \"{name}\""
       :undeclared(name) => "\"{name}\" isn't a declared capability"
       :too_large(name) => "the mode \"{name}\" has a need that's nested over {max_nesting.with_commas()} deep, or has over 2^31 parts"
+      :dependency_too_large(name) => "the capability \"{name}\" has a dependency that's nested over {max_nesting.with_commas()} deep, or has over 2^31 parts"
     }
   }
 }
@@ -78,11 +82,17 @@ pub type Policy { capabilities: Set<Text>, modes: List<Mode>, stand_ins: StandIn
 // Names have to be declared because a misspelled one would never be up, and would silently hold the
 // application in a worse mode. A need that's too large is refused here, when the application
 // starts, since it would otherwise overflow the stack or a sum during an outage.
-pub fn Policy.new(capabilities: [Text], take modes: List<Mode>, stand_ins: [StandIn] = []) -> Policy
-    fails Problem {
+pub fn Policy.new(
+  capabilities: [Text],
+  take modes: List<Mode>,
+  stand_ins: [StandIn] = [],
+  dependencies: [Dependency] = [],
+) -> Policy fails Problem {
   claim terminates
   claim never panics except ["deep recursion"]
-  claim succeeds == is_valid(capabilities, old modes, stand_ins)
+  claim succeeds
+    == (is_valid(capabilities, old modes, stand_ins)
+      and are_valid_dependencies(capabilities, stand_ins, dependencies))
   claim if succeeds {
     result.modes == old modes and result.stand_ins.listed == stand_ins
   }
@@ -127,7 +137,25 @@ pub fn Policy.new(capabilities: [Text], take modes: List<Mode>, stand_ins: [Stan
     if not declared.has(stand_in.replaces) { fail Problem.undeclared(stand_in.replaces) }
   }
 
+  for at, dependency in dependencies {
+    invariant every earlier in dependencies[..at] {
+      capabilities.has(earlier.capability) and is_acceptable(earlier.need, capabilities, stand_ins)
+    }
+
+    check_dependency(dependency, declared, indexed)
+  }
+
   Policy { capabilities: declared, modes, stand_ins: indexed }
+}
+
+fn check_dependency(dependency: Dependency, declared: Set<Text>, stand_ins: StandIns) {
+  Dependency { capability, need } = dependency
+  if not declared.has(capability) { fail Problem.undeclared(capability) }
+  if needs.measure(need, stand_ins, max_nesting) is none {
+    fail Problem.dependency_too_large(capability)
+  }
+
+  if needs.first_undeclared(need, declared) is some(name) { fail Problem.undeclared(name) }
 }
 
 // Returns the best mode whose needs are met, with the providers that meet them at the lowest
@@ -398,6 +426,18 @@ pub spec fn is_valid(capabilities: [Text], modes: [Mode], stand_ins: [StandIn]) 
     and every stand_in in stand_ins {
       capabilities.has(stand_in.provider) and capabilities.has(stand_in.replaces)
     }
+}
+
+// Whether each name in the dependencies is declared, and none of them is too large.
+pub spec fn are_valid_dependencies(
+  capabilities: [Text],
+  stand_ins: [StandIn],
+  dependencies: [Dependency],
+) -> Bool {
+  every dependency in dependencies {
+    capabilities.has(dependency.capability)
+      and is_acceptable(dependency.need, capabilities, stand_ins)
+  }
 }
 
 spec fn is_acceptable(need: Need, capabilities: [Text], stand_ins: [StandIn]) -> Bool {

@@ -1,4 +1,5 @@
-import modes { Mode, Policy, Problem, StandIn }
+import modes { Dependency, Mode, Policy, Problem, StandIn }
+import ./zones { zones }
 
 test "a name can't be used twice" {
   mode = Mode { name: "full", need: :capability("a") }
@@ -42,10 +43,36 @@ test "so is one with over 2^31 parts, counting the stand-ins at each place" {
   ) fails :too_large("wide")
 }
 
+test "a misspelled name is refused on either side of a dependency" {
+  (capability, needed) = each(("db", "rack"), ("rack", "db"))
+  expect zones([
+    Dependency { capability, need: :any_of([:only("west"), :capability(needed)]) },
+  ]) fails :undeclared("rack")
+}
+
+test "a dependency may be nested as deep as a mode's need" {
+  deepest = Dependency { capability: "b", need: nested(20_000).need }
+  expect Policy(["a", "b"], [], dependencies: [deepest, deepest]) succeeds
+  deeper = Dependency { capability: "b", need: nested(each(20_001, 300_000)).need }
+  expect Policy(["a", "b"], [], dependencies: [deeper]) fails :dependency_too_large("b")
+}
+
+test "and may have as many parts" {
+  stand_ins = List.filled(0xffff, StandIn { provider: "b", replaces: "a", penalty: 1 })
+  var parts = List.filled(0x7fff, modes.Need.capability("a"))
+  parts.grow_by(0xffff, :only("a"))
+  widest = Dependency { capability: "c", need: :any_of(parts) }
+  expect Policy(["a", "b", "c"], [], stand_ins, [widest]) succeeds
+  wider = Dependency { capability: "c", need: :any_of(parts + [modes.Need.only("a")]) }
+  expect Policy(["a", "b", "c"], [], stand_ins, [wider]) fails :dependency_too_large("c")
+}
+
 test "a problem's message names what's wrong" {
   expect "{Problem.duplicate_capability("db")}" == `the capability "db" is declared twice`
   expect "{Problem.duplicate_mode("full")}" == `two modes are named "full"`
   expect "{Problem.undeclared("db")}" == `"db" isn't a declared capability`
   expect "{Problem.too_large("full")}"
     == `the mode "full" has a need that's nested over 20,000 deep, or has over 2^31 parts`
+  expect "{Problem.dependency_too_large("db")}"
+    == `the capability "db" has a dependency that's nested over 20,000 deep, or has over 2^31 parts`
 }
