@@ -8,6 +8,7 @@ must only panic explicitly
 part proofs/modes
 
 import ./changes { are_same, are_tidy }
+import ./circles
 import ./dependencies as depending
 import ./health as status { working, working_after }
 import ./needs { StandIns, max_extent, max_nesting }
@@ -51,6 +52,7 @@ pub type Problem =
   | undeclared(Text)
   | too_large(Text)
   | dependency_too_large(Text)
+  | circle(List<Text>)  // Each of these depends on the next, and the last on the first.
 
 Problem is Shown {
   fn text(self) -> Text {
@@ -60,6 +62,10 @@ Problem is Shown {
       :undeclared(name) => "\"{name}\" isn't a declared capability"
       :too_large(name) => "the mode \"{name}\" has a need that's nested over {max_nesting.with_commas()} deep, or has over 2^31 parts"
       :dependency_too_large(name) => "the capability \"{name}\" has a dependency that's nested over {max_nesting.with_commas()} deep, or has over 2^31 parts"
+      :circle(names) => {
+        around = (names + names.first_items(1)).map(name => "\"{name}\"")
+        "a capability depends on itself: {around.join(" needs ")}"
+      }
     }
   }
 }
@@ -143,6 +149,12 @@ pub fn Policy.new(
     }
 
     check_dependency(dependency, declared, indexed)
+  }
+
+  if not dependencies.is_empty() {
+    _ = circles.in_order(depending.links(capabilities, dependencies, indexed)) catch circle {
+      fail Problem.circle(circle.names)
+    }
   }
 
   Policy { capabilities: declared, modes, stand_ins: indexed }

@@ -67,10 +67,34 @@ test "and may have as many parts" {
   expect Policy(["a", "b", "c"], [], stand_ins, [wider]) fails :dependency_too_large("c")
 }
 
+test "a circle is refused, even through one alternative" {
+  back = Dependency { capability: "east", need: :any_of([:capability("west"), :capability("db")]) }
+  expect zones([back]) fails :circle(["east", "db", "host"])
+}
+
+test "a stand-in makes a circle only where it would count" {
+  expect zones([Dependency { capability: "replica", need: :capability("db") }]) fails :circle([
+    "replica",
+  ])
+  expect zones([Dependency { capability: "replica", need: :only("db") }]) succeeds
+}
+
+test "a circle leaves out what only leads to it, and may pass through a group that's always met" {
+  dependencies: List<Dependency> = [
+    Dependency { capability: "a", need: :only("b") },
+    Dependency { capability: "b", need: :only("c") },
+    Dependency { capability: "c", need: :at_least(0, [:only("b")]) },
+  ]
+
+  expect Policy(["a", "b", "c"], [], [], dependencies) fails :circle(["b", "c"])
+}
+
 test "a problem's message names what's wrong" {
   expect "{Problem.duplicate_capability("db")}" == `the capability "db" is declared twice`
   expect "{Problem.duplicate_mode("full")}" == `two modes are named "full"`
   expect "{Problem.undeclared("db")}" == `"db" isn't a declared capability`
+  expect "{Problem.circle(["db", "host"])}"
+    == `a capability depends on itself: "db" needs "host" needs "db"`
   expect "{Problem.too_large("full")}"
     == `the mode "full" has a need that's nested over 20,000 deep, or has over 2^31 parts`
   expect "{Problem.dependency_too_large("db")}"
