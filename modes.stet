@@ -8,11 +8,11 @@ must only panic explicitly
 part proofs/modes
 
 import ./changes { are_same, are_tidy }
-import ./circles
 import ./dependencies as depending
 import ./health as status { working, working_after }
 import ./needs { StandIns, max_extent, max_nesting }
 import ./plans
+import ./wiring { Wiring }
 
 pub type Need = needs.Need
 pub type StandIn = needs.StandIn
@@ -70,8 +70,9 @@ Problem is Shown {
   }
 }
 
-// An application's capabilities, its modes from best to worst, and its stand-ins.
-pub type Policy { capabilities: Set<Text>, modes: List<Mode>, stand_ins: StandIns }
+// An application's capabilities, its modes from best to worst, and its stand-ins. It has `wiring`
+// only if it has dependencies.
+pub type Policy { capabilities: Set<Text>, modes: List<Mode>, stand_ins: StandIns, wiring: Wiring? }
   claim every mode in @modes { needs.extent(mode.need, @stand_ins.listed) <= max_extent }
 
   // Every name is declared.
@@ -151,13 +152,15 @@ pub fn Policy.new(
     check_dependency(dependency, declared, indexed)
   }
 
+  var wiring: Wiring? = none
   if not dependencies.is_empty() {
-    _ = circles.in_order(depending.links(capabilities, dependencies, indexed)) catch circle {
+    mode_needs = modes.map(mode => copy mode.need)
+    wiring = Wiring(declared, mode_needs, indexed, dependencies) catch circle {
       fail Problem.circle(circle.names)
     }
   }
 
-  Policy { capabilities: declared, modes, stand_ins: indexed }
+  Policy { capabilities: declared, modes, stand_ins: indexed, wiring }
 }
 
 fn check_dependency(dependency: Dependency, declared: Set<Text>, stand_ins: StandIns) {
@@ -210,7 +213,8 @@ pub fn Policy.choose(self, health: Health) -> Choice? fails Problem {
   rank = @best_rank(health, [])
   proof no_change_same_rank(self, health)
   mode = try @modes.get(rank)
-  plan = plans.cheapest(mode.need, @stand_ins, health) else never
+  in_effect = @wiring?.in_effect(health)
+  plan = plans.cheapest(mode.need, @stand_ins, in_effect else health) else never
   var providers = List<Use>()
   plan.add_uses_to(edit providers)
   Choice { mode: mode.name, rank, penalty: plan.penalty(), providers }
@@ -419,6 +423,7 @@ fn Policy.best_rank(self, health: Health, changed: [Text]) -> Size {
   claim result <= @modes.size
   claim result == @rank_after(health, changed)
 
+  if @wiring is some(wiring) { return wiring.best_rank(health, changed) }
   names = Set.of(changed)
   proof same_capabilities_same_rank(
     self,

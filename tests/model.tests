@@ -1,9 +1,15 @@
 // A slow, plain version of the spec, and small random policies to compare it on. It calls none of
 // the package's code.
-import modes { Health, Mode, Need, StandIn, Status, Use }
+import modes { Dependency, Health, Mode, Need, StandIn, Status, Use }
 import random { Rng }
 
-pub data World { names: List<Text>, modes: List<Mode>, stand_ins: List<StandIn>, health: Health }
+pub data World {
+  names: List<Text>,
+  modes: List<Mode>,
+  stand_ins: List<StandIn>,
+  health: Health,
+  dependencies: List<Dependency> = [],
+}
 
 // There are few names, so needs often share them. Some groups are empty or ask for too many parts,
 // and stand-ins may repeat, form cycles or replace themselves. The names are declared in an order
@@ -59,6 +65,32 @@ pub fn world_of_ties(seed: Int) -> World {
   world
 }
 
+// A random world with dependencies, which may form circles.
+pub fn tangled_world(seed: Int) -> World {
+  var world = random_world(seed), rng = random.new(seed + 1)
+  for _ in 0..rng.below(4) {
+    world.dependencies.push(random_dependency(edit rng, world.names))
+  }
+
+  world
+}
+
+// One with as many dependencies as could be added, in some tries, without forming a circle.
+pub fn layered_world(seed: Int) -> World {
+  var world = random_world(seed), rng = random.new(seed + 1)
+  for _ in 0..1 + rng.below(20) {
+    world.dependencies.push(random_dependency(edit rng, world.names))
+    if has_circle(world) { _ = world.dependencies.pop() }
+  }
+
+  world
+}
+
+fn random_dependency(edit rng: Rng, names: [Text]) -> Dependency {
+  depth = rng.below(3)
+  Dependency { capability: names[rng.below(names.size)], need: random_need(edit rng, names, depth) }
+}
+
 fn random_need(edit rng: Rng, names: [Text], depth: Int) -> Need {
   if rng.below(1 + 2 * depth) == 0 {
     name = names[rng.below(names.size)]
@@ -78,10 +110,48 @@ pub fn up_in(world: World) -> List<Text> {
   world.names.filter(name => world.health.get(name) == :up)
 }
 
+// Returns what works if just these are reported up. No chain is longer than the list of names.
+pub fn working(world: World, up: [Text]) -> List<Text> {
+  var found = List<Text>()
+  for _ in world.names {
+    found = up.filter(name => needs_of(world, name).all(need => holds(world, need, found)))
+  }
+
+  found
+}
+
+fn needs_of(world: World, name: Str) -> List<Need> {
+  world.dependencies.filter(each => each.capability == name).map(each => copy each.need)
+}
+
+pub fn depends_directly(world: World, name: Str, other: Str) -> Bool {
+  relies_on(world, :all_of(needs_of(world, name)), other)
+}
+
+fn relies_on(world: World, need: Need, other: Str) -> Bool {
+  match need {
+    :only(_) | :capability(_) => holds(world, need, [other])
+    :all_of(parts) | :any_of(parts) | :at_least(_, parts) =>
+      parts.any(part => relies_on(world, part, other))
+  }
+}
+
+// Whether any capabilities are left, once those that depend on none of the rest are taken away in
+// turn.
+pub fn has_circle(world: World) -> Bool {
+  var left = copy world.names
+  for _ in world.names {
+    left = left.filter(name => left.any(other => depends_directly(world, name, other)))
+  }
+
+  not left.is_empty()
+}
+
 // Returns the rank of the best mode with just these capabilities up, or the number of modes.
 pub fn rank_with(world: World, up: [Text]) -> Int {
+  usable = working(world, up)
   for rank, mode in world.modes {
-    if holds(world, mode.need, up) { return rank }
+    if holds(world, mode.need, usable) { return rank }
   }
 
   world.modes.size

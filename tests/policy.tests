@@ -1,4 +1,5 @@
 import modes { Dependency, Mode, Policy, Problem, StandIn }
+import ./model
 import ./zones { zones }
 
 test "a name can't be used twice" {
@@ -87,6 +88,26 @@ test "a circle leaves out what only leads to it, and may pass through a group th
   ]
 
   expect Policy(["a", "b", "c"], [], [], dependencies) fails :circle(["b", "c"])
+}
+
+test "a circle is named just when the model has one, and it's a real one" {
+  var sizes = Set<Int>()
+  for seed in 0..2000 {
+    world = model.tangled_world(seed)
+    _ = Policy(world.names, world.modes, world.stand_ins, world.dependencies) catch :circle(names) {
+      expect Set.of(names).size == names.size > 0
+      for at, name in names {
+        expect model.depends_directly(world, name, names[(at + 1) % names.size])
+      }
+
+      sizes.add(names.size)
+      continue
+    }
+
+    expect not model.has_circle(world)
+  }
+
+  expect sizes.has_all(Set.of([1, 2, 3]))  // The random worlds aren't all trivial.
 }
 
 test "a problem's message names what's wrong" {

@@ -1,5 +1,5 @@
 // The policy that the examples of dependencies share.
-import modes { Dependency, Mode, Policy, StandIn }
+import modes { Dependency, Health, Mode, Policy, StandIn }
 
 const names: List<Text> = ["east", "west", "host", "dns1", "dns2", "db", "replica", "payments"]
 
@@ -28,4 +28,12 @@ pub fn zones(extra: [Dependency] = []) -> Policy {
     ],
     dependencies + extra,
   )
+}
+
+// Everything is up but the capabilities in `down` and `unknown`.
+pub fn all_but(down: [Text], unknown: [Text] = []) -> Health {
+  var health = Map.of(names, name => (copy name, modes.Status.up))
+  for name in down { health[name] = :down }
+  for name in unknown { health[name] = :unknown }
+  health
 }
