@@ -45,10 +45,8 @@ internal fn candidates(
   question = Question { direction, stand_ins, items, health }
   goal = question.goal(need)
   found = search.small_sets(goal, max_size)
-  var sets = found.keys()
-  sets.sort()
-  sets.sort_by_int(set => set.size)
-  named = sets.map(set => names_of(set, names))
+  named = in_order(found, names)
+  spec sets = found.keys()
   prove question.is_numbered_by(names)
   prove every set in found { sets.has(set) }
   prove every at, set in sets { spells(names, set, named[at]) }
@@ -74,6 +72,14 @@ internal fn candidates(
 
   proof naming_is_tidy(names, sets, named)
   named
+}
+
+// Names the items of each set. Smaller sets come first, and the order of `names` settles the rest.
+internal fn in_order(found: Set<List<Size>>, names: [Text]) -> List<List<Text>> {
+  var sets = found.keys()
+  sets.sort()
+  sets.sort_by_int(set => set.size)
+  sets.map(set => names_of(set, names))
 }
 
 fn names_of(items: [Size], names: [Text]) -> List<Text> {

@@ -5,6 +5,8 @@
 // positions of its parts, which come before it.
 pub type Gate = item | at_least(Size, List<Size>)
 
+pub fn reached() -> Gate { :at_least(0, []) }
+
 // Returns whether each gate holds, given that for the first few, which include all of the items.
 internal fn evaluate(gates: [Gate], take values: List<Bool>) -> List<Bool> {
   for gate in gates[values.size..] {

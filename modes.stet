@@ -7,7 +7,7 @@ must only panic explicitly
 
 part proofs/modes
 
-import ./changes { are_same, are_tidy }
+import ./changes { Direction, are_same, are_tidy }
 import ./dependencies as depending
 import ./health as status { working, working_after }
 import ./needs { StandIns, max_extent, max_nesting }
@@ -290,14 +290,7 @@ fn Policy.repairs_to(self, rank: Size, health: Health, max_size: Size) -> List<L
     }
   }
 
-  var sets = changes.candidates(
-    :repair,
-    @modes[rank].need,
-    @stand_ins,
-    @capabilities.keys(),
-    health,
-    max_size,
-  )
+  var sets = @candidates(:repair, rank, health, max_size)
   prove every names: List<Text> {
     if @is_in_scope(names, max_size) and @is_repair(health, names, rank) {
       any set in sets { are_same(set, names) and @is_repair(health, set, rank) }
@@ -368,9 +361,8 @@ fn Policy.failing_sets(self, health: Health, max_size: Size) -> List<List<Text>>
   }
 
   current = @best_rank(health, [])
-  mode = @modes.get(current) else return []
-  var sets =
-    changes.candidates(:failure, mode.need, @stand_ins, @capabilities.keys(), health, max_size)
+  if current == @modes.size { return [] }
+  var sets = @candidates(:failure, current, health, max_size)
   prove every names: List<Text> {
     if @is_in_scope(names, max_size) and @is_failure(health, names) {
       any set in sets { are_same(set, names) and @is_failure(health, set) }
@@ -389,6 +381,25 @@ fn Policy.is_minimal_failure(self, health: Health, failed: [Text], current: Size
 
   @best_rank(health, failed) > current
     and failed.all(name => @rank_leaving_out(health, failed, name) == current)
+}
+
+// Returns small sets that would meet a mode's need, or break it. Every minimal one is among them.
+fn Policy.candidates(
+  self,
+  direction: Direction,
+  rank: Size,
+  health: Health,
+  max_size: Size,
+) -> List<List<Text>> {
+  if @wiring is some(wiring) { return wiring.candidates(direction, rank, health, max_size) }
+  changes.candidates(
+    direction,
+    @modes[rank].need,
+    @stand_ins,
+    @capabilities.keys(),
+    health,
+    max_size,
+  )
 }
 
 // Returns the rank if each of `changed` but one went the other way.

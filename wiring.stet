@@ -1,9 +1,11 @@
 // A policy that has dependencies, as one circuit.
 
+import ./changes { Direction }
 import ./circles { Circle }
+import ./circuit_search
 import ./circuits { Gate }
 import ./dependencies { Dependency }
-import ./health { Health, Status, is_up }
+import ./health { Health, is_up }
 import ./needs { Need, StandIns }
 
 // The first gates are an item for each of `names`, which holds if it's reported up. `works` has the
@@ -107,4 +109,32 @@ pub fn Wiring.in_effect(self, health: Health) -> Health {
   }
 
   actual
+}
+
+// Returns sets of at most `max_size` capabilities that meet a mode's need if they're repaired, or
+// break it if they fail, as `changes.candidates` does where there are no dependencies.
+internal fn Wiring.candidates(
+  self,
+  direction: Direction,
+  rank: Size,
+  health: Health,
+  max_size: Size,
+) -> List<List<Text>> {
+  goals = List.filled_by(@gates.size, at => @goal(at, direction, health))
+  changes.in_order(circuit_search.small_sets(goals, @modes[rank], max_size), @names.keys())
+}
+
+// Returns a gate that holds once repairs meet this one, or failures break it. Its items are the
+// capabilities that can change.
+fn Wiring.goal(self, at: Size, direction: Direction, health: Health) -> Gate {
+  match @gates[at] {
+    :item => if is_up(health, @names.key_at(at)) == (direction == :repair) {
+      circuits.reached()
+    } else {
+      :item
+    }
+    :at_least(count, parts) if direction == :repair => :at_least(count, parts)
+    :at_least(count, parts) if count > parts.size => circuits.reached()
+    :at_least(count, parts) => :at_least(parts.size - count + 1, parts)
+  }
 }

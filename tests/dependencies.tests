@@ -26,6 +26,34 @@ test "a stand-in that depends on what it replaces goes down with it" {
   expect policy.choose(all_but(["db"]))?.mode == "offline"
 }
 
+fn repairs(health: Health, max_size: Size = 3) -> List<Text> {
+  zones().repairs(health, max_size).map(repair => "{repair.capabilities.join("+")}: {repair.mode}")
+}
+
+test "a repair names what's down, and not what that holds back" {
+  expect repairs(all_but(["east"])) == ["east: full"]
+  expect repairs(all_but(["east", "west"])) == ["east: full", "west: read-only"]
+  expect repairs(all_but(["dns1", "dns2", "west"])) == ["dns1: full", "dns2: full"]
+}
+
+test "a down service on a down host takes both" {
+  expect repairs(all_but(["east"], unknown: ["host"])) == ["east+host: full"]
+  expect repairs(all_but(["east", "db"], unknown: ["host"])) == ["east+host+db: full"]
+  expect repairs(all_but(["east", "db"], unknown: ["host"]), 2).is_empty()
+}
+
+fn failures(health: Health, leaving: Str) -> List<Text> {
+  found = zones().failures(health, 3)
+  expect found.all(failure => failure.mode == leaving)
+  found.map(failure => failure.capabilities.join("+"))
+}
+
+test "a failure names what's lost directly, and leaves a mode that allows for the rest" {
+  expect failures(all_but([]), "read-only") == ["east", "host", "db", "payments", "dns1+dns2"]
+  expect failures(all_but(["east"]), "offline") == ["west", "replica"]
+  expect failures(all_but(["dns1"]), "read-only") == ["east", "host", "dns2", "db", "payments"]
+}
+
 fn policy_of(world: model.World) -> Policy {
   Policy(world.names, world.modes, world.stand_ins, world.dependencies)
 }
@@ -47,4 +75,30 @@ test "the mode and the providers are the model's" {
   }
 
   expect held_back > 300  // The worlds aren't all trivial.
+}
+
+test "the repairs are the ones that the model finds by trying every set" {
+  var sizes = Set<Int>()
+  for seed in 0..2000 {
+    world = model.layered_world(seed)
+    found = policy_of(world).repairs(world.health, seed % 6)
+    expect found.map(repair => (copy repair.capabilities, Int(repair.rank)))
+      == model.repairs(world, seed % 6)
+    for repair in found { sizes.add(repair.capabilities.size) }
+  }
+
+  expect sizes.has_all(Set.of([1, 2, 3, 4]))
+}
+
+test "so are the failures" {
+  var sizes = Set<Int>()
+  for seed in 0..2000 {
+    world = model.layered_world(seed)
+    found = policy_of(world).failures(world.health, seed % 6)
+    expect found.map(failure => (copy failure.capabilities, Int(failure.rank)))
+      == model.failures(world, seed % 6)
+    for failure in found { sizes.add(failure.capabilities.size) }
+  }
+
+  expect sizes.has_all(Set.of([1, 2, 3, 4]))
 }

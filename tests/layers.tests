@@ -1,0 +1,65 @@
+// Dependencies that are deep, or have far too many paths to follow each one.
+import modes { Dependency, Health, Mode, Need, Policy }
+import tasks
+import ./shop { just }
+
+// Each capability depends on `needed` of the next layer down, and the one mode needs the very
+// first.
+data Layers { depth: Size, width: Size, needed: Size }
+
+fn Layers.names(self) -> List<Text> { List.filled_by(@depth * @width, i => "c{i}") }
+
+fn Layers.layer(self, level: Size) -> List<Text> {
+  List.filled_by(@width, i => "c{level * @width + i}")
+}
+
+fn Layers.bottom(self) -> List<Text> { @layer(@depth - 1) }
+
+fn Layers.policy(self) -> Policy {
+  var dependencies = List<Dependency>()
+  for level in 1..@depth {
+    need = Need.at_least(@needed, @layer(level).map(name => Need.capability(name)))
+    for capability in @layer(level - 1) { dependencies.push(Dependency { capability, need }) }
+  }
+
+  Policy(@names(), [Mode { name: "on", need: :capability("c0") }], [], dependencies)
+}
+
+fn Layers.without_bottom(self) -> Health {
+  var health = just(@names())
+  for name in @bottom() { health[name] = :down }
+  health
+}
+
+// A test measures this in steps, so it doesn't depend on the machine.
+const a_second = tasks.Limits { cpu: :total(1s) }
+
+fn Layers.failures(self) -> List<List<Text>> {
+  found = tasks.isolated(limits: a_second, () => @policy().failures(just(@names()), 3))
+  found.map(failure => copy failure.capabilities)
+}
+
+fn Layers.repairs(self) -> List<List<Text>> {
+  found = tasks.isolated(limits: a_second, () => @policy().repairs(@without_bottom(), 3))
+  found.map(repair => copy repair.capabilities)
+}
+
+test "40 layers, where each capability depends on both of the layer below" {
+  layers = Layers { depth: 40, width: 2, needed: 2 }
+  expect layers.failures().map(set => set.join("+")) == layers.names().filter(name => name != "c1")
+  expect layers.repairs() == [layers.bottom()]
+}
+
+test "40 layers, where each depends on either" {
+  layers = Layers { depth: 40, width: 2, needed: 1 }
+  failures = layers.failures()
+  expect failures[0] == ["c0"] and failures[1..] == List.filled_by(39, i => layers.layer(i + 1))
+  expect layers.repairs() == [["c78"], ["c79"]]
+}
+
+test "a chain of 10,000 dependencies" {
+  chain = Layers { depth: 10_001, width: 1, needed: 1 }
+  expect chain.policy().choose(just(chain.names()))?.mode == "on"
+  expect chain.policy().choose(chain.without_bottom()) is none
+  expect chain.repairs() == [["c10000"]]
+}
