@@ -5,9 +5,10 @@
 // small set, however many paths lead to the same one.
 
 import ./circuits { Gate }
+import ./prices { Price }
 import ./progress { Progress, survey }
 
-// The items that have been taken, in that order, and the gates that aren't to hold.
+// The items that have been taken, in that order, and those that won't be.
 type Branch { taken: List<Size>, ruled_out: List<Size> }
 
 // Returns sets of at most `max_size` items that reach the goal, each in ascending order. Every
@@ -33,19 +34,34 @@ internal fn small_sets(gates: [Gate], goal: Size, max_size: Size) -> Set<List<Si
 fn Branch.fork(
   self,
   gates: [Gate],
-  states: [Progress],
+  take states: List<Progress>,
   goal: Size,
   max_size: Size,
 ) -> (Branch, Branch)? {
   if @taken.size >= max_size or not @is_promising(states[goal]) { return none }
-  item = progress.next_item(gates, states, goal)
-  (
-    Branch { taken: @taken + [item], ruled_out: @ruled_out },
-    Branch { taken: @taken, ruled_out: @ruled_out + [item] },
-  )
+  priced = prices.rule_out_dear(gates, edit states, goal, max_size - @taken.size)
+  if not @is_promising(states[goal]) { return none }
+  item = next_item(gates, states, priced, goal)
+  (Branch { ..self, taken: @taken + [item] }, Branch { ..self, ruled_out: @ruled_out + [item] })
 }
 
 // If the latest item is no help with the goal, then no set that has it is minimal.
 fn Branch.is_promising(self, goal: Progress) -> Bool {
   goal == :begun or (goal == :open and @taken.is_empty())
+}
+
+// Returns an unsettled item on the way to the goal. Any would give the right answer in the end. But
+// a part that's begun is finished first, or the search would try every mix of half-finished parts.
+fn next_item(gates: [Gate], states: [Progress], priced: [Price], goal: Size) -> Size {
+  var at = goal
+  while gates[at] is :at_least(_, parts) {
+    at = parts.filter(part => states[part].is_unsettled()).min_by(part => {
+      // A capability's own item waits for its dependencies, which could make it needless. And once
+      // a shared part is ruled out, it no longer makes everything around it look cheap.
+      is_lone_item = gates[part] is :item and priced[part].places == 1
+      (states[part] != :begun, is_lone_item, priced[part].share())
+    }) else never
+  }
+
+  at
 }

@@ -12,39 +12,22 @@ pub type Progress =
 pub fn Progress.is_reached(self) -> Bool { self is :reached | :just_reached }
 pub fn Progress.is_unsettled(self) -> Bool { self is :begun | :open }
 
-// Returns each gate's progress with these items, if the gates in `ruled_out` are never to hold.
+// Returns each gate's progress with these items, if those in `ruled_out` are never taken.
 internal fn survey(gates: [Gate], taken: [Size], ruled_out: [Size]) -> List<Progress> {
   var states = List.filled(gates.size, Progress.open)
   for item in taken { states[item] = :reached }
   if taken.last() is some(latest) { states[latest] = :just_reached }
-  for gate in ruled_out { states[gate] = :ruled_out }
+  for item in ruled_out { states[item] = :ruled_out }
   for at, gate in gates {
-    if gate is :at_least(count, parts) and states[at] != :ruled_out {
-      states[at] = of_group(count, parts, states)
-    }
+    if gate is :at_least(count, parts) { states[at] = of_group(count, parts, states) }
   }
 
   states
 }
 
-fn of_group(count: Size, parts: [Size], states: [Progress]) -> Progress {
+internal fn of_group(count: Size, parts: [Size], states: [Progress]) -> Progress {
   if parts.count(part => states[part] != :ruled_out) < count { return :ruled_out }
   if parts.count(part => states[part] == :reached) >= count { return :reached }
   if parts.count(part => states[part].is_reached()) >= count { return :just_reached }
   if parts.any(part => states[part] is :just_reached | :begun) { :begun } else { :open }
-}
-
-// Returns an unsettled item below an unsettled gate. Any would give the right answer in the end.
-// But a part that's begun is finished first, or the search would try every mix of half-finished
-// parts. And groups go before items, so that a capability is only taken once its dependencies are
-// settled, and they can't make it needless later.
-internal fn next_item(gates: [Gate], states: [Progress], goal: Size) -> Size {
-  var at = goal
-  while gates[at] is :at_least(_, parts) {
-    at = parts.max_by(part => {
-      (states[part].is_unsettled(), states[part] == :begun, gates[part] is not :item)
-    }) else never
-  }
-
-  at
 }

@@ -35,12 +35,14 @@ internal fn Wiring.new(
   Wiring { names, gates: take builder.gates, works, modes }
 }
 
-// `works` has each capability's gate, and `served` the one for it or any of its stand-ins.
+// `works` has each capability's gate, and `served` the one for it or any of its stand-ins. A group
+// that's written in several places gets one gate, so that the search can rule them all out at once.
 type Builder {
   stand_ins: read StandIns,
   gates: List<Gate>,
   works: Map<Text, Size> = Map(),
   served: Map<Text, Size> = Map(),
+  groups: Map<Gate, Size> = Map(),
 }
 
 fn Builder.add_capability(edit self, name: Str, item: Size, own: [Dependency]) {
@@ -78,7 +80,10 @@ fn Builder.add_with_stand_ins(edit self, name: Str) -> Size {
 
 fn Builder.add_group(edit self, count: Size, take parts: List<Size>) -> Size {
   if count == 1 and parts is [only] { return only }
-  @gates.push(:at_least(count, parts))
+  gate = Gate.at_least(count, parts)
+  if @groups.get(gate) is some(known) { return known }
+  @groups[gate] = @gates.size
+  @gates.push(gate)
   @gates.size - 1
 }
 

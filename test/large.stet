@@ -1,8 +1,14 @@
 // Times large policies of the shapes that real ones take, and checks how many sets each one has.
 // A search that tried every set of these sizes would never finish.
-import modes { Health, Mode, Need, Policy, StandIn }
+import modes { Dependency, Health, Mode, Need, Policy, StandIn }
 
-type Case { title: Text, names: Set<Text> = Set(), stand_ins: List<StandIn> = [] }
+type Case {
+  title: Text,
+  names: Set<Text> = Set(),
+  stand_ins: List<StandIn> = [],
+  dependencies: List<Dependency> = [],
+  outage: Health = Health(),
+}
 
 fn Case.capability(edit self, name: Str) -> Need {
   @names.add(name)
@@ -18,19 +24,34 @@ fn Case.stand_in(edit self, provider: Str, replaces: Str) {
   @stand_ins.push(StandIn { provider, replaces, penalty: 1 })
 }
 
+fn Case.depend(edit self, capability: Str, need: Need) {
+  @dependencies.push(Dependency { capability, need })
+}
+
 type WrongCount { title: Text, found: Int, expected: Int }
 
 WrongCount is Shown {
   fn text(self) -> Text { "{@title}: found {@found} sets, and expected {@expected}" }
 }
 
-// Counts the failures when everything is up, and the repairs when nothing is.
-fn Case.check(self, need: Need, max_size: Size, failures: Int?, repairs: Int?) {
-  policy = Policy(@names.keys(), [Mode { name: "on", need }], @stand_ins)
+// A policy with dependencies has a search of its own. So each case is checked again with everything
+// depending on the power, which is one more failure.
+fn Case.check(self, need: Need, max_size: Size, failures: Int, repairs: Int) {
+  @count_sets(need, max_size, failures, repairs)
+  var powered = Case { ..self, title: "{@title}, on one power supply" }
+  power = powered.capability("power")
+  powered.outage["power"] = :up
+  for name in @names { powered.depend(name, power) }
+  powered.count_sets(need, max_size, failures + 1, repairs)
+}
+
+// Counts the failures when everything is up, and the repairs in the outage.
+fn Case.count_sets(self, need: Need, max_size: Size, failures: Int, repairs: Int) {
+  policy = Policy(@names.keys(), [Mode { name: "on", need }], @stand_ins, @dependencies)
   all_up = Map.of(@names.keys(), name => (copy name, modes.Status.up))
   start = Clock.monotonic()
-  if failures is some(expected) { @compare(policy.failures(all_up, max_size).size, expected) }
-  if repairs is some(expected) { @compare(policy.repairs(Health(), max_size).size, expected) }
+  @compare(policy.failures(all_up, max_size).size, failures)
+  @compare(policy.repairs(@outage, max_size).size, repairs)
   Console.print("{(Clock.monotonic() - start).ms()} ms: {@title}, up to size {max_size}")
 }
 
@@ -129,6 +150,34 @@ fn deepest() {
   case.compare(policy.choose(all_but_b)?.providers.size else 0, 10_001)
 }
 
+fn chain() {
+  var case = Case { title: "a chain of 10,000 dependencies" }
+  links = case.pool("link", 10_001)
+  for i in 0..10_000 { case.depend("link{i}", links[i + 1]) }
+  case.count_sets(links[0], 3, failures: 10_001, repairs: 0)
+}
+
+fn hosted_quorum() {
+  var case = Case { title: "501 of 1,000, on 50 hosts in 5 zones" }
+  (nodes, hosts, zones) = (case.pool("node", 1000), case.pool("host", 50), case.pool("zone", 5))
+  for i in 0..1000 { case.depend("node{i}", hosts[i % 50]) }
+  for i in 0..50 { case.depend("host{i}", zones[i % 5]) }
+  case.count_sets(:at_least(501, nodes), 6, failures: 10, repairs: 0)
+}
+
+// Each capability depends on `needed` of the layer below, and the mode needs one that's in the top
+// layer.
+fn layers(depth: Size, width: Size, needed: Size, failures: Int) {
+  var case = Case { title: "{depth} layers, each on {needed} of {width}" }
+  var below = case.pool("0-", width)
+  for level in 1..depth {
+    for i in 0..width { case.depend("{level}-{i}", :at_least(needed, copy below)) }
+    below = case.pool("{level}-", width)
+  }
+
+  case.count_sets(below[0], 10, failures, repairs: 0)
+}
+
 fn main() {
   services()
   tight_quorum()
@@ -141,4 +190,9 @@ fn main() {
   redundant_dns()
   shared_backups()
   ring()
+  chain()
+  hosted_quorum()
+  layers(1000, 2, needed: 1, failures: 1000)
+  layers(1000, 2, needed: 2, failures: 1999)
+  layers(100, 3, needed: 2, failures: 298)
 }
