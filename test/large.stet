@@ -195,4 +195,6 @@ fn main() {
   layers(1000, 2, needed: 1, failures: 1000)
   layers(1000, 2, needed: 2, failures: 1999)
   layers(100, 3, needed: 2, failures: 298)
+  layers(40, 20, needed: 1, failures: 1)
+  layers(40, 20, needed: 10, failures: 1)
 }

@@ -57,6 +57,11 @@ test "40 layers, where each depends on either" {
   expect layers.repairs() == [["c78"], ["c79"]]
 }
 
+test "with every layer down, no repair is looked for along each path" {
+  policy = Layers { depth: 40, width: each(2, 5), needed: 1 }.policy()
+  expect tasks.isolated(limits: a_second, () => policy.repairs(Health(), 39)).is_empty()
+}
+
 test "a chain of 10,000 dependencies" {
   chain = Layers { depth: 10_001, width: 1, needed: 1 }
   expect chain.policy().choose(just(chain.names()))?.mode == "on"
