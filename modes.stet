@@ -12,7 +12,7 @@ import ./dependencies as depending
 import ./health as status { working, working_after }
 import ./needs { StandIns, max_extent, max_nesting }
 import ./plans
-import ./wiring { Wiring }
+import ./wiring as wired { Wiring }
 
 pub type Need = needs.Need
 pub type StandIn = needs.StandIn
@@ -20,6 +20,7 @@ pub type Dependency = depending.Dependency
 pub type Status = status.Status
 pub type Health = status.Health
 pub type Use = plans.Use
+pub type Blocked = wired.Blocked
 
 pub data Mode { name: Text, need: Need }
 
@@ -381,6 +382,13 @@ fn Policy.is_minimal_failure(self, health: Health, failed: [Text], current: Size
 
   @best_rank(health, failed) > current
     and failed.all(name => @rank_leaving_out(health, failed, name) == current)
+}
+
+// Lists each capability that's reported up but doesn't work, with its causes. Both are in the order
+// that they were declared.
+pub fn Policy.blocked(self, health: Health) -> List<Blocked> fails Problem {
+  @check_names(health)
+  @wiring?.blocked(health) else []
 }
 
 // Returns small sets that would meet a mode's need, or break it. Every minimal one is among them.

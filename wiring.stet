@@ -1,5 +1,6 @@
 // A policy that has dependencies, as one circuit.
 
+import ./causes
 import ./changes { Direction }
 import ./circles { Circle }
 import ./circuit_search
@@ -7,6 +8,10 @@ import ./circuits { Gate }
 import ./dependencies { Dependency }
 import ./health { Health, is_up }
 import ./needs { Need, StandIns }
+
+// A capability that's reported up but doesn't work, and the down or unknown ones that its unmet
+// dependencies lead to.
+pub data Blocked { capability: Text, causes: List<Text> }
 
 // The first gates are an item for each of `names`, which holds if it's reported up. `works` has the
 // gate that says whether each of them works, and `modes` the one for each mode's need.
@@ -114,6 +119,21 @@ pub fn Wiring.in_effect(self, health: Health) -> Health {
   }
 
   actual
+}
+
+pub fn Wiring.blocked(self, health: Health) -> List<Blocked> {
+  values = @evaluate(health, [])
+  var items = List<Size>()
+  for item, gate in @works {
+    if values[item] and not values[gate] { items.push(item) }
+  }
+
+  missing = causes.of_gates(@gates, values, items.map(item => @works[item]))
+  names = @names.keys()
+  items.map(item => Blocked {
+    capability: names[item],
+    causes: (missing.get(@works[item]) else never).map(cause => copy names[cause]),
+  })
 }
 
 // Returns sets of at most `max_size` capabilities that meet a mode's need if they're repaired, or

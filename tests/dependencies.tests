@@ -1,5 +1,6 @@
-import modes { Dependency, Health, Mode, Policy }
+import modes { Blocked, Dependency, Health, Mode, Policy }
 import ./model
+import ./shop { just, shop }
 import ./zones { all_but, zones }
 
 fn chosen(health: Health) -> Text {
@@ -54,6 +55,39 @@ test "a failure names what's lost directly, and leaves a mode that allows for th
   expect failures(all_but(["dns1"]), "read-only") == ["east", "host", "dns2", "db", "payments"]
 }
 
+fn blocked(health: Health) -> List<Text> {
+  zones().blocked(health).map(entry => "{entry.capability} ({entry.causes.join(", ")})")
+}
+
+test "nothing is blocked while every dependency is met, or if there are none" {
+  expect blocked(all_but([])).is_empty() and blocked(all_but(["dns1"])).is_empty()
+  expect shop().blocked(just(["card"])).is_empty()
+}
+
+test "what's blocked is traced to what's down, at any depth" {
+  expect blocked(all_but(["east"])) == ["host (east)", "db (east)"]
+  expect blocked(all_but(["east", "west"]))
+    == ["host (east)", "db (east)", "replica (west)", "payments (east, west)"]
+}
+
+test "what's down or unknown isn't blocked, and the trace goes on through it" {
+  expect blocked(all_but(["east"], unknown: ["host"])) == ["db (east, host)"]
+  expect blocked(all_but(["east", "db"], unknown: ["host"])).is_empty()
+}
+
+test "a stand-in can be a cause, but nothing in a part that's met is" {
+  expect blocked(all_but(["dns1", "dns2", "west"])) == ["replica (west)", "payments (dns1, dns2)"]
+}
+
+test "a dependency that can never be met blocks with no cause" {
+  policy = Policy(["a"], [], [], [Dependency { capability: "a", need: :any_of([]) }])
+  expect policy.blocked(just(["a"])) == [Blocked { capability: "a", causes: [] }]
+}
+
+test "a misspelled name is refused when asking what's blocked" {
+  expect each(zones(), shop()).blocked(just(["typo"])) fails :undeclared("typo")
+}
+
 fn policy_of(world: model.World) -> Policy {
   Policy(world.names, world.modes, world.stand_ins, world.dependencies)
 }
@@ -101,4 +135,16 @@ test "so are the failures" {
   }
 
   expect sizes.has_all(Set.of([1, 2, 3, 4]))
+}
+
+test "what's blocked is what the model finds by following every path" {
+  var sizes = Set<Int>()
+  for seed in 0..2000 {
+    world = model.layered_world(seed)
+    found = policy_of(world).blocked(world.health)
+    expect found == model.blocked(world)
+    for entry in found { sizes.add(entry.causes.size) }
+  }
+
+  expect sizes.has_all(Set.of([0, 1, 2, 3, 4]))
 }

@@ -44,10 +44,17 @@ fn Layers.repairs(self) -> List<List<Text>> {
   found.map(repair => copy repair.capabilities)
 }
 
+fn Layers.is_blocked_by_bottom(self) -> Bool {
+  found = tasks.isolated(limits: a_second, () => @policy().blocked(@without_bottom()))
+  found.map(entry => copy entry.capability) + @bottom() == @names()
+    and found.all(entry => entry.causes == @bottom())
+}
+
 test "40 layers, where each capability depends on both of the layer below" {
   layers = Layers { depth: 40, width: 2, needed: 2 }
   expect layers.failures().map(set => set.join("+")) == layers.names().filter(name => name != "c1")
   expect layers.repairs() == [layers.bottom()]
+  expect layers.is_blocked_by_bottom()
 }
 
 test "40 layers, where each depends on either" {
@@ -55,6 +62,7 @@ test "40 layers, where each depends on either" {
   failures = layers.failures()
   expect failures[0] == ["c0"] and failures[1..] == List.filled_by(39, i => layers.layer(i + 1))
   expect layers.repairs() == [["c78"], ["c79"]]
+  expect layers.is_blocked_by_bottom()
 }
 
 test "with every layer down, no repair is looked for along each path" {
@@ -67,4 +75,13 @@ test "a chain of 10,000 dependencies" {
   expect chain.policy().choose(just(chain.names()))?.mode == "on"
   expect chain.policy().choose(chain.without_bottom()) is none
   expect chain.repairs() == [["c10000"]]
+  expect chain.is_blocked_by_bottom()
+}
+
+test "a far longer chain needs no more stack, and is traced in good time" {
+  chain = Layers { depth: 100_000, width: 1, needed: 1 }
+  (policy, health) = (chain.policy(), chain.without_bottom())
+  expect tasks.isolated(limits: a_second, () => policy.blocked(health)).size == 99_999
+  expect tasks.isolated(limits: a_second, () => policy.blocked(just(["c0"])))[0].causes
+    == chain.names()[1..]
 }

@@ -1,6 +1,6 @@
 // A slow, plain version of the spec, and small random policies to compare it on. It calls none of
 // the package's code.
-import modes { Dependency, Health, Mode, Need, StandIn, Status, Use }
+import modes { Blocked, Dependency, Health, Mode, Need, StandIn, Status, Use }
 import random { Rng }
 
 pub data World {
@@ -254,6 +254,31 @@ pub fn failures(world: World, max_size: Int) -> List<(List<Text>, Int)> {
 
 fn rank_without(world: World, lost: [Text]) -> Int {
   rank_with(world, up_in(world).filter(name => not lost.has(name)))
+}
+
+pub fn blocked(world: World) -> List<Blocked> {
+  up = up_in(world)
+  usable = working(world, up)
+  up.filter(name => not usable.has(name)).map(capability => {
+    reached = follow(world, :only(capability), usable)
+    Blocked {
+      capability,
+      causes: world.names.filter(name => reached.has(name) and not up.has(name)),
+    }
+  })
+}
+
+// Returns each capability that a need leads to through unmet parts, once for each path.
+fn follow(world: World, need: Need, usable: [Text]) -> List<Text> {
+  if holds(world, need, usable) { return [] }
+  match need {
+    :only(name) => [copy name] + follow(world, :all_of(needs_of(world, name)), usable)
+    :capability(_) => world.names
+      .filter(other => relies_on(world, need, other))
+      .flat_map(other => follow(world, :only(other), usable))
+    :all_of(parts) | :any_of(parts) | :at_least(_, parts) =>
+      parts.flat_map(part => follow(world, part, usable))
+  }
 }
 
 // Where each of these names was declared.
