@@ -4,9 +4,12 @@
 // search divides on any part, this one only divides on items. So it can't do worse than to try each
 // small set, however many paths lead to the same one.
 
-import ./circuits { Gate }
+part proofs/circuit_search
+
+import ./circuits { Gate, holds, is_wired }
 import ./prices { Price }
-import ./progress { Progress, survey }
+import ./progress { Progress, Trial, survey }
+import ./search { halves_take_fewer_steps, has_subset, is_ascending, most_steps }
 import ./depths
 
 // The items that have been taken, in that order, and those that won't be.
@@ -15,17 +18,52 @@ type Branch { taken: List<Size>, ruled_out: List<Size> }
 // Returns sets of at most `max_size` items that reach the goal, each in ascending order. Every
 // minimal one is among them, and others may be too.
 internal fn small_sets(gates: [Gate], goal: Size, max_size: Size) -> Set<List<Size>> {
-  search = Search { gates, goal, max_size, layers: depths.layers(gates) }
+  proved require is_wired(gates), goal < gates.size
+  claim every set in result { set.size <= max_size and holds(gates, goal, set) }
+  claim every set in result {
+    is_ascending(set) and every item in set { gates.get(item) == :item }
+  }
+
+  claim every wanted: List<Size> {
+    if wanted.size <= max_size and holds(gates, goal, wanted) { has_subset(result, wanted) }
+  } by {
+    minimal_sets_are_enough(gates, goal, max_size, result, wanted)
+  }
+
+  question = Question { gates, goal, max_size, layers: depths.layers(gates) }
   var found = Set<List<Size>>()
   var pending: List<Branch> = [Branch { taken: [], ruled_out: [] }]
   while pending.pop() is some(branch) {
-    match search.next_step(branch) {
-      :done => found.add(branch.taken.sorted())
+    invariant every set in found { set.size <= max_size and holds(gates, goal, set) }
+    invariant every set in found {
+      is_ascending(set) and every item in set { gates.get(item) == :item }
+    }
+
+    invariant every waiting in pending { waiting.is_within(gates, max_size) }
+    invariant every wanted: List<Size> {
+      if wanted.size <= max_size and is_minimal(gates, goal, wanted) {
+        has_subset(found, wanted) or any waiting in pending { waiting.leads_to(wanted, max_size) }
+      }
+    }
+
+    decreases pending.sum(waiting => most_steps(waiting.undecided(gates)))
+
+    spec parent = branch
+    match question.next_step(branch) {
+      :done => {
+        set = branch.taken.sorted()
+        proof circuits.more_still_holds(gates, goal, parent.taken, set)
+        found.add(set)
+      }
       :dead_end => {}
       :fork(item) => {
+        with_item = Branch { ..branch, taken: branch.taken + [item] }
+        without_item = Branch { ..branch, ruled_out: branch.ruled_out + [item] }
+        proof a_fork_loses_nothing(gates, max_size, parent, item, with_item, without_item)
+
         // The branch that's nearer its end goes on top, which keeps few of them waiting.
-        pending.push(Branch { ..branch, ruled_out: branch.ruled_out + [item] })
-        pending.push(Branch { ..branch, taken: branch.taken + [item] })
+        pending.push(without_item)
+        pending.push(with_item)
       }
     }
   }
@@ -33,19 +71,46 @@ internal fn small_sets(gates: [Gate], goal: Size, max_size: Size) -> Set<List<Si
   found
 }
 
-type Search { gates: [Gate], goal: Size, max_size: Size, layers: List<Size> }
+type Question { gates: [Gate], goal: Size, max_size: Size, layers: List<Size> }
+  claim is_wired(@gates) and @goal < @gates.size
+  claim @layers.size == @gates.size and every layer in @layers { layer < @gates.size }
 
 // A branch is a dead end if no minimal set that's small enough can finish it.
 type Step = done | dead_end | fork(Size)
 
-fn Search.next_step(self, branch: Branch) -> Step {
+fn Question.next_step(self, branch: Branch) -> Step {
+  proved require branch.is_within(@gates, @max_size)
+  claim if result is :done { holds(@gates, @goal, branch.taken) }
+  claim if result is :fork(item) { branch.can_fork_on(item, @gates, @max_size) }
+  claim every wanted: List<Size> {
+    if result is :dead_end and branch.leads_to(wanted, @max_size) {
+      not is_minimal(@gates, @goal, wanted)
+    }
+  } by {
+    if branch.taken.size == @max_size {
+      circuits.more_still_holds(@gates, @goal, wanted, branch.taken)
+    }
+  }
+
   var states = survey(@gates, branch.taken, branch.ruled_out)
+  prove every wanted: List<Size> {
+    if branch.leads_to(wanted, @max_size) { branch.trial(wanted).fits(@gates, states) }
+  } by {
+    prove branch.trial(wanted).extends(branch.taken, branch.ruled_out)
+  }
+
   if states[@goal].is_reached() { return :done }
   budget = @max_size - branch.taken.size
   if budget == 0 or not branch.is_promising(states[@goal]) { return :dead_end }
 
+  spec surveyed = states
   depths.rule_out_deep(@gates, @layers, edit states, budget)
+  proof progress.ruling_out_reaches_nothing(@gates, surveyed, states)
   priced = prices.rule_out_dear(@gates, edit states, @goal, budget)
+  prove every wanted: List<Size> {
+    if branch.leads_to(wanted, @max_size) { branch.trial(wanted).fits(@gates, states) }
+  }
+
   if not branch.is_promising(states[@goal]) { return :dead_end }
   :fork(@next_item(states, priced))
 }
@@ -57,9 +122,19 @@ fn Branch.is_promising(self, goal: Progress) -> Bool {
 
 // Returns an unsettled item on the way to the goal. Any would give the right answer in the end. But
 // a part that's begun is finished first, or the search would try every mix of half-finished parts.
-fn Search.next_item(self, states: [Progress], priced: [Price]) -> Size {
+fn Question.next_item(self, states: [Progress], priced: [Price]) -> Size {
+  proved require states.size == priced.size == @gates.size, states[@goal].is_unsettled()
+  proved require every at, state in states {
+    if state.is_unsettled() { prices.leads_on(@gates[at], states) }
+  }
+
+  claim @gates.get(result) == :item and states[result].is_unsettled()
+
   var at = @goal
   while @gates[at] is :at_least(_, parts) {
+    invariant at < @gates.size and states[at].is_unsettled()
+    decreases at
+
     at = parts.filter(part => states[part].is_unsettled()).min_by(part => {
       // A capability's own item waits for its dependencies, which could make it needless. And once
       // a shared part is ruled out, it no longer makes everything around it look cheap.

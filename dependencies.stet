@@ -1,15 +1,25 @@
 // What capabilities need of each other.
 
+part proofs/dependencies
+
 import ./circles { Links }
-import ./needs { Need, StandIns }
+import ./needs { Need, StandIn, StandIns, mentions, supports }
 
 // Says that `capability` only works while `need` is met by capabilities that work.
 pub data Dependency { capability: Text, need: Need }
 
 // Links each capability to those that its dependencies name, and the stand-ins that count there.
 internal fn links(names: [Text], dependencies: [Dependency], stand_ins: StandIns) -> Links {
-  var linked = Map.of(names, name => (copy name, List<Text>()))
-  for dependency in dependencies {
+  proved require every dependency in dependencies { names.has(dependency.capability) }
+  claim every name: Text { result.has(name) == names.has(name) }
+  claim are_linked(result, dependencies, stand_ins.listed)
+
+  var linked = Links()
+  for name in names { linked[name] = [] }
+  for at, dependency in dependencies {
+    invariant every name: Text { linked.has(name) == names.has(name) }
+    invariant are_linked(linked, dependencies[..at], stand_ins.listed)
+
     edit others = linked.get(dependency.capability) else never
     others.append(providers(dependency.need, stand_ins).into_list())
   }
@@ -19,16 +29,33 @@ internal fn links(names: [Text], dependencies: [Dependency], stand_ins: StandIns
 
 // A name's stand-ins are only looked up once, however many places it's written in.
 fn providers(need: Need, stand_ins: StandIns) -> Set<Text> {
+  claim every name: Text { result.has(name) == relies_on(need, stand_ins.listed, name) }
+
   var found = Set<Text>(), replaceable = Set<Text>()
   add_names(need, edit found, edit replaceable)
-  for name in replaceable {
-    for stand_in in stand_ins.replacing(name) { found.add(stand_in.provider) }
+  for at, name in replaceable.keys() {
+    invariant every other: Text {
+      found.has(other)
+        == (mentions(need, other) or any each in stand_ins.listed {
+          each.provider == other and replaceable.keys()[..at].has(each.replaces)
+        })
+    }
+
+    found.extend(stand_ins.replacing(name).map(stand_in => copy stand_in.provider))
   }
 
   found
 }
 
 fn add_names(need: Need, edit named: Set<Text>, edit replaceable: Set<Text>) {
+  claim every name: Text {
+    named.has(name) == ((old named).has(name) or mentions(need, name))
+  }
+
+  claim every name: Text {
+    replaceable.has(name) == ((old replaceable).has(name) or allows_stand_in(need, name))
+  }
+
   match need {
     :only(name) => named.add(name)
     :capability(name) => {
@@ -37,6 +64,89 @@ fn add_names(need: Need, edit named: Set<Text>, edit replaceable: Set<Text>) {
     }
     :all_of(parts) | :any_of(parts) | :at_least(_, parts) => for part in parts {
       add_names(part, edit named, edit replaceable)
+    }
+  }
+}
+
+// The capabilities that work if these are reported up. They're what's left once each with an unmet
+// dependency has been taken away.
+pub spec fn working_among(
+  up: SpecSet<Text>,
+  dependencies: [Dependency],
+  stand_ins: [StandIn],
+) -> SpecSet<Text> {
+  claim up.has_all(result)
+  claim is_self_sufficient(result, dependencies, stand_ins)
+  claim if dependencies.size == 0 { identical(result, up) }
+  decreases up.size()
+
+  unmet = dependencies.first_where(
+    each => up.has(each.capability) and not supports(up, stand_ins, each.need)
+  ) else return up
+  working_among(up.without(unmet.capability), dependencies, stand_ins)
+}
+
+// Whether these capabilities meet all of their own dependencies.
+spec fn is_self_sufficient(
+  names: SpecSet<Text>,
+  dependencies: [Dependency],
+  stand_ins: [StandIn],
+) -> Bool {
+  every each in dependencies {
+    if names.has(each.capability) { supports(names, stand_ins, each.need) }
+  }
+}
+
+// Whether these capabilities meet each dependency of the one with this name.
+pub spec fn sustains(
+  working: SpecSet<Text>,
+  dependencies: [Dependency],
+  stand_ins: [StandIn],
+  name: Text,
+) -> Bool {
+  every each in dependencies {
+    if each.capability == name { supports(working, stand_ins, each.need) }
+  }
+}
+
+// Whether each of these depends on the next, and the last on the first.
+pub spec fn is_circle(dependencies: [Dependency], stand_ins: [StandIn], names: [Text]) -> Bool {
+  names.size > 0
+    and depends_on(dependencies, stand_ins, names[names.size - 1], names[0])
+    and every i in 1..names.size { depends_on(dependencies, stand_ins, names[i - 1], names[i]) }
+}
+
+pub spec fn depends_on(
+  dependencies: [Dependency],
+  stand_ins: [StandIn],
+  name: Text,
+  other: Text,
+) -> Bool {
+  any each in dependencies {
+    each.capability == name and relies_on(each.need, stand_ins, other)
+  }
+}
+
+// Whether a capability is named anywhere in a need, or is a stand-in that would count there.
+pub spec fn relies_on(need: Need, stand_ins: [StandIn], name: Text) -> Bool {
+  mentions(need, name) or any stand_in in stand_ins {
+    stand_in.provider == name and allows_stand_in(need, stand_in.replaces)
+  }
+}
+
+pub spec fn allows_stand_in(need: Need, name: Text) -> Bool {
+  match need {
+    :capability(other) => other == name
+    :only(_) => false
+    :all_of(parts) | :any_of(parts) | :at_least(_, parts) =>
+      parts.any(part => allows_stand_in(part, name))
+  }
+}
+
+pub spec fn are_linked(linked: Links, dependencies: [Dependency], stand_ins: [StandIn]) -> Bool {
+  every name: Text {
+    every other: Text {
+      circles.leads_to(linked, name, other) == depends_on(dependencies, stand_ins, name, other)
     }
   }
 }

@@ -1,7 +1,9 @@
 // Puts a lower bound on the items that each gate of a circuit still takes.
 
-import ./circuits { Gate }
-import ./progress { Progress }
+part proofs/prices
+
+import ./circuits { Gate, holds, is_wired }
+import ./progress { Progress, Trial }
 
 // The price of one item. Prices are whole numbers, and the longest list of these adds up to an Int.
 const item_price = 1 << 14
@@ -23,50 +25,163 @@ internal fn rule_out_dear(
   goal: Size,
   budget: Size,
 ) -> List<Price> {
+  proved require is_wired(gates), goal < gates.size == states.size
+  proved require progress.fall_short(gates, states)
+  claim result.size == states.size == gates.size
+  claim every at, state in states { state.is_reached() == (old states)[at].is_reached() }
+  claim every at, state in states {
+    if state.is_unsettled() {
+      (old states)[at].is_unsettled() and leads_on(gates[at], states)
+    }
+  }
+
+  claim every trial: Trial {
+    if trial.fits(gates, old states) and trial.missing.size <= budget { trial.fits(gates, states) }
+  }
+
   var prices = count_places(gates, states, goal)
   var unpaid = copy prices, shares = List<Int>()
   for at, gate in gates {
-    if not states[at].is_unsettled() { continue }
-    var total = item_price
-    if gate is :at_least(count, parts) {
-      states[at] = progress.of_group(count, parts, states)
-      collect_shares(parts, states, edit unpaid, edit shares)
-      total = cheapest(edit shares, count)
+    invariant prices.size == unpaid.size == states.size == gates.size
+    invariant every i, state in states { state.is_reached() == (old states)[i].is_reached() }
+    invariant every i, state in states {
+      if state.is_unsettled() { (old states)[i].is_unsettled() }
     }
 
-    if total.ceil_div(item_price) > budget { states[at] = :ruled_out }
+    invariant every i in 0..at {
+      if states[i].is_unsettled() { leads_on(gates[i], states) }
+    }
+
+    invariant every i, price in unpaid { price.total >= 0 and (i < at or price.total == 0) }
+    invariant unpaid.sum(price => price.total) <= at * item_price
+    invariant every trial: Trial {
+      if trial.fits(gates, old states) and trial.missing.size <= budget {
+        trial.fits(gates, states)
+          and owed(unpaid, reached_by(trial, gates))
+            <= item_price * trial.missing.count(item => item < at)
+      }
+    }
+
+    if not states[at].is_unsettled() { continue }
+    spec unpaid_before = unpaid
+    var total = item_price, state = states[at]
+    if gate is :at_least(count, parts) {
+      proof progress.a_group_follows_its_parts(gates, at, count, parts, states)
+      state = progress.of_group(count, parts, states)
+      total = pay_for(count, parts, states, edit unpaid, edit shares)
+    }
+
+    prove every trial: Trial {
+      if trial.fits(gates, states) {
+        owed(unpaid, reached_by(trial, gates))
+            + (if holds(gates, at, trial.wanted) { total } else { 0 })
+          <= owed(unpaid_before, reached_by(trial, gates))
+            + if trial.missing.has(at) { item_price } else { 0 }
+      }
+    } by {
+      circuits.a_group_counts_its_parts(gates, at, trial.wanted)
+    }
+
+    prove every trial: Trial {
+      trial.missing.count(item => item < at) + Int(trial.missing.has(at))
+        <= trial.missing.count(item => item < at + 1)
+        <= trial.missing.size
+    }
+
+    states[at] = if total.ceil_div(item_price) > budget { :ruled_out } else { state }
     prices[at].total = total
+    proof a_change_is_owed(unpaid, at, Price { ..unpaid[at], total })
     unpaid[at].total = total
   }
 
   prices
 }
 
-fn collect_shares(
+// Takes a share of each part's price, and returns the sum of the cheapest `count`. `shares` is
+// scratch space.
+fn pay_for(
+  count: Size,
   parts: [Size],
   states: [Progress],
   edit unpaid: List<Price>,
   edit shares: List<Int>,
-) {
-  shares.clear()
-  for part in parts {
-    if states[part] != :ruled_out { shares.push(unpaid[part].take_share()) }
+) -> Int {
+  proved require unpaid.size == states.size, every part in parts { part < states.size }
+  proved require unpaid.all(price => price.total >= 0), unpaid.sum(price => price.total) <= 1 << 62
+  claim unpaid.size == states.size
+  claim every at, price in unpaid { 0 <= price.total <= (old unpaid)[at].total }
+  claim 0 <= result <= (old unpaid).sum(price => price.total) - unpaid.sum(price => price.total)
+  claim every reached: SpecSet<Int> { owed(unpaid, reached) <= owed(old unpaid, reached) }
+  claim every reached: SpecSet<Int> {
+    if parts.count(part => reached.has(part) and states[part] != :ruled_out) >= count {
+      result <= owed(old unpaid, reached) - owed(unpaid, reached)
+    }
   }
+
+  shares.clear()
+  for at, part in parts {
+    invariant unpaid.size == states.size and shares.all(share => share >= 0)
+    invariant every i, price in unpaid { 0 <= price.total <= (old unpaid)[i].total }
+    invariant shares.sum()
+      == (old unpaid).sum(price => price.total) - unpaid.sum(price => price.total)
+    invariant every reached: SpecSet<Int> {
+      covers(
+        owed(old unpaid, reached) - owed(unpaid, reached),
+        parts[..at].count(each => reached.has(each) and states[each] != :ruled_out),
+        shares,
+      )
+    }
+
+    if states[part] == :ruled_out { continue }
+    share = unpaid[part].share()
+    rest = Price { total: unpaid[part].total - share, places: max(unpaid[part].places - 1, 0) }
+    proof a_change_is_owed(unpaid, part, rest)
+    prove every reached: SpecSet<Int> {
+      covers(
+        owed(old unpaid, reached) - owed(unpaid.with_item_at(part, rest), reached),
+        parts[..at + 1].count(each => reached.has(each) and states[each] != :ruled_out),
+        shares + [share],
+      )
+    } by {
+      one_more_share(
+        owed(old unpaid, reached) - owed(unpaid, reached),
+        parts[..at].count(each => reached.has(each) and states[each] != :ruled_out),
+        shares,
+        share,
+      )
+    }
+
+    unpaid[part] = rest
+    shares.push(share)
+  }
+
+  cheapest(edit shares, count)
 }
 
 fn cheapest(edit shares: List<Int>, count: Size) -> Int {
+  proved require shares.all(share => share >= 0), shares.sum() <= 1 << 62
+  claim 0 <= result <= (old shares).sum()
+  claim every paid: Int {
+    every taken: Int {
+      if taken >= count and covers(paid, taken, old shares) { result <= paid }
+    }
+  }
+
   if count < shares.size { shares.sort() }
-  shares.first_items(count).sum()
+  proof the_cheapest_are_covered(old shares, shares, count)
+  sum_of(shares.first_items(count))
 }
 
-fn Price.take_share(edit self) -> Int {
-  share = @share()
-  @total -= share
-  if @places > 0 { @places -= 1 }
-  share
+fn sum_of(shares: [Int]) -> Int {
+  proved require shares.all(share => share >= 0), shares.sum() <= 1 << 62
+
+  shares.sum()
 }
 
 fn count_places(gates: [Gate], states: [Progress], goal: Size) -> List<Price> {
+  proved require is_wired(gates), goal < gates.size == states.size
+  claim result.size == gates.size and every price in result { price.total == 0 }
+
   var prices = List.filled(gates.size, Price {})
   prices[goal].places = 1
   for at, gate in reverse gates {
@@ -78,4 +193,10 @@ fn count_places(gates: [Gate], states: [Progress], goal: Size) -> List<Price> {
   }
 
   prices
+}
+
+// Whether a gate is an item, or has an unsettled part.
+pub spec fn leads_on(gate: Gate, states: [Progress]) -> Bool {
+  :at_least(_, parts) = gate else return true
+  any part in parts { 0 <= part < states.size and states[part].is_unsettled() }
 }

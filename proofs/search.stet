@@ -58,13 +58,13 @@ spec fn Branch.is_simpler_than(self, other: Branch) -> Bool {
 }
 
 // The most branches that a goal of this weight can lead to, counting its own.
-spec fn most_steps(goal_weight: Int) -> Int {
+pub spec fn most_steps(goal_weight: Int) -> Int {
   claim result >= 1
 
   if goal_weight <= 0 { 1 } else { 1 + 2 * most_steps(goal_weight - 1) }
 }
 
-proof fn halves_take_fewer_steps(whole: Int, one: Int, other: Int) {
+pub proof fn halves_take_fewer_steps(whole: Int, one: Int, other: Int) {
   require 0 <= one < whole, 0 <= other < whole
   claim most_steps(one) + most_steps(other) < most_steps(whole)
 }

@@ -1,0 +1,112 @@
+part of circuit_search
+
+// Whether these items reach the goal, and wouldn't without any one of them.
+spec fn is_minimal(gates: [Gate], goal: Size, wanted: [Size]) -> Bool {
+  holds(gates, goal, wanted)
+    and every item in wanted { not holds(gates, goal, leaving_out(wanted, item)) }
+}
+
+spec fn leaving_out(items: [Size], left_out: Size) -> [Size] {
+  claim every item in items { item == left_out or result.has(item) }
+  claim every item in result { items.has(item) }
+  claim if items.has(left_out) { result.size < items.size }
+
+  items.filter(item => item != left_out)
+}
+
+proof fn minimal_sets_are_enough(
+  gates: [Gate],
+  goal: Size,
+  max_size: Size,
+  found: Set<List<Size>>,
+  wanted: List<Size>,
+) {
+  require every other: List<Size> {
+    if other.size <= max_size and is_minimal(gates, goal, other) { has_subset(found, other) }
+  }
+
+  require wanted.size <= Size.max_items(), every item in wanted { 0 <= item <= 1 << 56 }
+  claim if wanted.size <= max_size and holds(gates, goal, wanted) { has_subset(found, wanted) }
+  decreases wanted.size
+
+  if wanted.first_where(item => holds(gates, goal, leaving_out(wanted, item))) is some(needless) {
+    minimal_sets_are_enough(gates, goal, max_size, found, leaving_out(wanted, needless))
+  }
+}
+
+// Whether the branch has decided only items, and has taken few enough, and none twice.
+spec fn Branch.is_within(self, gates: [Gate], max_size: Size) -> Bool {
+  @taken.size <= max_size
+    and @taken.all_distinct(item => item)
+    and (every item in @taken { gates.get(item) == :item })
+    and every item in @ruled_out { gates.get(item) == :item and not @taken.has(item) }
+}
+
+spec fn Branch.has_decided(self, item: Int) -> Bool { @taken.has(item) or @ruled_out.has(item) }
+
+spec fn Branch.undecided(self, gates: [Gate]) -> Int {
+  range_list(0, gates.size).count(at => not @has_decided(at))
+}
+
+spec fn Branch.can_fork_on(self, item: Size, gates: [Gate], max_size: Size) -> Bool {
+  @taken.size < max_size and gates.get(item) == :item and not @has_decided(item)
+}
+
+// The wanted items that the branch hasn't taken.
+spec fn Branch.missing(self, wanted: [Size]) -> [Size] {
+  claim every item in wanted { @taken.has(item) or result.has(item) }
+
+  wanted.filter(item => not @taken.has(item))
+}
+
+// Whether the branch's decisions agree with the wanted items, and the rest of those fit.
+spec fn Branch.leads_to(self, wanted: [Size], max_size: Size) -> Bool {
+  (every item in @taken { wanted.has(item) })
+    and (every item in @ruled_out { not wanted.has(item) })
+    and @taken.size + @missing(wanted).size <= max_size
+}
+
+spec fn Branch.trial(self, wanted: [Size]) -> Trial {
+  without_latest = if @taken.last() is some(latest) { leaving_out(wanted, latest) } else { wanted }
+  Trial { wanted, without_latest, missing: @missing(wanted) }
+}
+
+proof fn a_fork_loses_nothing(
+  gates: [Gate],
+  max_size: Size,
+  branch: Branch,
+  item: Size,
+  with_item: Branch,
+  without_item: Branch,
+) {
+  require branch.is_within(gates, max_size), branch.can_fork_on(item, gates, max_size)
+  require with_item.taken == branch.taken + [item], with_item.ruled_out == branch.ruled_out
+  require without_item.taken == branch.taken, without_item.ruled_out == branch.ruled_out + [item]
+  claim with_item.is_within(gates, max_size) and without_item.is_within(gates, max_size)
+  claim most_steps(with_item.undecided(gates)) + most_steps(without_item.undecided(gates))
+      < most_steps(branch.undecided(gates)) by {
+    prove range_list(0, gates.size)[item] == item
+    halves_take_fewer_steps(
+      branch.undecided(gates),
+      with_item.undecided(gates),
+      without_item.undecided(gates),
+    )
+  }
+
+  claim every wanted: List<Size> {
+    if branch.leads_to(wanted, max_size) {
+      with_item.leads_to(wanted, max_size) or without_item.leads_to(wanted, max_size)
+    }
+  } by {
+    taking_leaves_fewer_missing(branch, with_item, item, wanted)
+  }
+}
+
+proof fn taking_leaves_fewer_missing(before: Branch, after: Branch, item: Size, wanted: [Size]) {
+  require after.taken == before.taken + [item], not before.taken.has(item)
+  claim after.missing(wanted).size + Int(wanted.has(item)) <= before.missing(wanted).size
+
+  if wanted.size > 0 {
+    taking_leaves_fewer_missing(before, after, item, wanted[..wanted.size - 1])
+  }
+}
