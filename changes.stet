@@ -48,8 +48,6 @@ internal fn candidates(
   named = in_order(found, names)
   spec sets = found.keys()
   prove question.is_numbered_by(names)
-  prove every set in found { sets.has(set) }
-  prove every at, set in sets { spells(names, set, named[at]) }
   prove every set in sets { items_fit(set) and holds(goal, set) }
   prove every set in named { names_fit(set) }
   prove every wanted: List<Text> {
@@ -70,19 +68,36 @@ internal fn candidates(
     a_subset_turns_too(question, names, need, goal, sets, named, wanted)
   }
 
-  proof naming_is_tidy(names, sets, named)
   named
 }
 
 // Names the items of each set. Smaller sets come first, and the order of `names` settles the rest.
 internal fn in_order(found: Set<List<Size>>, names: [Text]) -> List<List<Text>> {
+  proved require names.all_distinct(name => name)
+  proved require every set in found {
+    search.is_ascending(set) and every item in set { item < names.size }
+  }
+
+  claim are_tidy(result)
+  claim every named in result {
+    names_fit(named) and any set in found { spells(names, set, named) }
+  }
+
+  claim every set in found {
+    any named in result { spells(names, set, named) }
+  }
+
   var sets = found.keys()
   sets.sort()
   sets.sort_by_int(set => set.size)
-  sets.map(set => names_of(set, names))
+  named = sets.map(set => names_of(set, names))
+  prove every set in found { sets.has(set) }
+  prove every at, set in sets { spells(names, set, named[at]) }
+  proof naming_is_tidy(names, sets, named)
+  named
 }
 
-fn names_of(items: [Size], names: [Text]) -> List<Text> {
+internal fn names_of(items: [Size], names: [Text]) -> List<Text> {
   proved require every item in items { item < names.size }
   claim spells(names, items, result) and names_fit(result)
 

@@ -2,14 +2,63 @@
 
 part proofs/dependencies
 
-import ./circles { Links }
+import ./circles { Circle, Links }
 import ./needs { Need, StandIn, StandIns, mentions, supports }
 
 // Says that `capability` only works while `need` is met by capabilities that work.
 pub data Dependency { capability: Text, need: Need }
 
+// Returns the names, with each one after all that it depends on.
+internal fn in_order(names: [Text], dependencies: [Dependency], stand_ins: StandIns) -> List<Text>
+    fails Circle {
+  proved require every each in dependencies {
+    names.has(each.capability) and every other: Text {
+      if relies_on(each.need, stand_ins.listed, other) { names.has(other) }
+    }
+  }
+
+  claim if succeeds {
+    every name: Text { result.has(name) == names.has(name) }
+  }
+
+  claim if succeeds {
+    every at, name in result {
+      every each in dependencies {
+        every other: Text {
+          if each.capability == name and relies_on(each.need, stand_ins.listed, other) {
+            result[..at].has(other)
+          }
+        }
+      }
+    }
+  }
+
+  claim if succeeds {
+    every circle: List<Text> { not is_circle(dependencies, stand_ins.listed, circle) }
+  }
+
+  claim if fails Circle(circle) {
+    is_circle(dependencies, stand_ins.listed, circle.names)
+      and circle.names.all_distinct(name => name)
+  }
+
+  linked = links(names, dependencies, stand_ins)
+  prove every name, others in linked {
+    every other in others { circles.leads_to(linked, name, other) }
+  }
+
+  order = circles.in_order(linked)
+  prove every circle: List<Text> { not is_circle(dependencies, stand_ins.listed, circle) } by {
+    if is_circle(dependencies, stand_ins.listed, circle) {
+      an_order_has_no_circle(linked, order, circle)
+    }
+  }
+
+  order
+}
+
 // Links each capability to those that its dependencies name, and the stand-ins that count there.
-internal fn links(names: [Text], dependencies: [Dependency], stand_ins: StandIns) -> Links {
+fn links(names: [Text], dependencies: [Dependency], stand_ins: StandIns) -> Links {
   proved require every dependency in dependencies { names.has(dependency.capability) }
   claim every name: Text { result.has(name) == names.has(name) }
   claim are_linked(result, dependencies, stand_ins.listed)

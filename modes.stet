@@ -7,6 +7,7 @@ must only panic explicitly
 
 part proofs/modes
 
+import ./builder { Rules }
 import ./changes { Direction, are_same, are_tidy }
 import ./dependencies as depending
 import ./health as status { working, working_after }
@@ -73,7 +74,13 @@ Problem is Shown {
 
 // An application's capabilities, its modes from best to worst, and its stand-ins. It has `wiring`
 // only if it has dependencies.
-pub type Policy { capabilities: Set<Text>, modes: List<Mode>, stand_ins: StandIns, wiring: Wiring? }
+pub type Policy {
+  capabilities: Set<Text>,
+  modes: List<Mode>,
+  stand_ins: StandIns,
+  dependencies: ProofOnly<List<Dependency>>,
+  wiring: Wiring?,
+}
   claim every mode in @modes { needs.extent(mode.need, @stand_ins.listed) <= max_extent }
 
   // Every name is declared.
@@ -85,6 +92,17 @@ pub type Policy { capabilities: Set<Text>, modes: List<Mode>, stand_ins: StandIn
 
   claim every stand_in in @stand_ins.listed {
     @capabilities.has(stand_in.provider) and @capabilities.has(stand_in.replaces)
+  }
+
+  claim (@wiring is none) == (@dependencies.size == 0)
+  claim if @wiring is some(wiring) {
+    identical(wiring.rules, Rules {
+      names: @capabilities.keys(),
+      dependencies: @dependencies,
+      stand_ins: @stand_ins.listed,
+    })
+      and wiring.mode_needs.size == @modes.size
+      and every rank, mode in @modes { identical(wiring.mode_needs[rank], mode.need) }
   }
 
 // Names have to be declared because a misspelled one would never be up, and would silently hold the
@@ -102,11 +120,17 @@ pub fn Policy.new(
     == (is_valid(capabilities, old modes, stand_ins)
       and are_valid_dependencies(capabilities, stand_ins, dependencies))
   claim if succeeds {
-    result.modes == old modes and result.stand_ins.listed == stand_ins
+    result.modes == old modes
+      and result.stand_ins.listed == stand_ins
+      and identical(result.dependencies, dependencies)
   }
 
   claim if succeeds {
     every name: Text { result.capabilities.has(name) == capabilities.has(name) }
+  }
+
+  claim if fails :circle(names) {
+    depending.is_circle(dependencies, stand_ins, names) and names.all_distinct(name => name)
   }
 
   var declared = Set<Text>()
@@ -156,12 +180,18 @@ pub fn Policy.new(
   var wiring: Wiring? = none
   if not dependencies.is_empty() {
     mode_needs = modes.map(mode => copy mode.need)
-    wiring = Wiring(declared, mode_needs, indexed, dependencies) catch circle {
+    wiring = Wiring(declared.keys(), mode_needs, indexed, dependencies) catch circle {
       fail Problem.circle(circle.names)
     }
   }
 
-  Policy { capabilities: declared, modes, stand_ins: indexed, wiring }
+  Policy {
+    capabilities: declared,
+    modes,
+    stand_ins: indexed,
+    dependencies: proof_only(dependencies),
+    wiring,
+  }
 }
 
 fn check_dependency(dependency: Dependency, declared: Set<Text>, stand_ins: StandIns) {
@@ -178,6 +208,7 @@ fn check_dependency(dependency: Dependency, declared: Set<Text>, stand_ins: Stan
 // penalty, or none if no mode's are met. Fails if `health` has a name that wasn't declared.
 pub fn Policy.choose(self, health: Health) -> Choice? fails Problem {
   spec best = @rank_with(working(health))
+  spec usable = @working_with(working(health))
 
   claim terminates
   claim never panics except ["deep recursion"]
@@ -189,7 +220,7 @@ pub fn Policy.choose(self, health: Health) -> Choice? fails Problem {
 
   claim if succeeds and result is some(choice) {
     plans.serves(choice.providers, @modes[best].need)
-      and every use in choice.providers { plans.is_allowed(use, @stand_ins.listed, health) }
+      and every use in choice.providers { plans.is_allowed(use, @stand_ins.listed, usable) }
   }
 
   claim if succeeds and result is some(choice) {
@@ -197,14 +228,14 @@ pub fn Policy.choose(self, health: Health) -> Choice? fails Problem {
   }
 
   claim if succeeds and result is some(choice) {
-    every use in choice.providers { plans.is_preferred(use, @stand_ins.listed, health) }
+    every use in choice.providers { plans.is_preferred(use, @stand_ins.listed, usable) }
   }
 
   // It lists no more than one way to meet the need, and no other way costs less.
   claim if succeeds and result is some(choice) {
     plans.fits(choice.providers, @modes[best].need) and every other: List<Use> {
       if plans.fits(other, @modes[best].need)
-          and plans.are_allowed(other, @stand_ins.listed, health) {
+          and plans.are_allowed(other, @stand_ins.listed, usable) {
         choice.penalty <= plans.cost(other)
       }
     }
@@ -215,6 +246,13 @@ pub fn Policy.choose(self, health: Health) -> Choice? fails Problem {
   proof no_change_same_rank(self, health)
   mode = try @modes.get(rank)
   in_effect = @wiring?.in_effect(health)
+  proof plans.same_capabilities_same_uses(working(in_effect else health), usable, @stand_ins.listed)
+  proof needs.more_still_supports(
+    usable,
+    working(in_effect else health),
+    @stand_ins.listed,
+    mode.need,
+  )
   plan = plans.cheapest(mode.need, @stand_ins, in_effect else health) else never
   var providers = List<Use>()
   plan.add_uses_to(edit providers)
@@ -387,6 +425,22 @@ fn Policy.is_minimal_failure(self, health: Health, failed: [Text], current: Size
 // Lists each capability that's reported up but doesn't work, with its causes. Both are in the order
 // that they were declared.
 pub fn Policy.blocked(self, health: Health) -> List<Blocked> fails Problem {
+  claim terminates
+  claim never panics
+  claim fails == not @knows(health)
+  claim if succeeds {
+    every name: Text {
+      (any entry in result { entry.capability == name })
+        == (health.get(name) == :up and not @works(health, name))
+    }
+  }
+
+  claim if succeeds {
+    every entry in result {
+      every cause in entry.causes { @capabilities.has(cause) and health.get(cause) != :up }
+    }
+  }
+
   @check_names(health)
   @wiring?.blocked(health) else []
 }
@@ -399,6 +453,19 @@ fn Policy.candidates(
   health: Health,
   max_size: Size,
 ) -> List<List<Text>> {
+  proved require rank < @modes.size
+  claim every set in result { set.size <= max_size }
+  claim are_tidy(result)
+  claim every wanted: List<Text> {
+    if wanted.size <= max_size
+        and changes.can_change(direction, @capabilities.keys(), health, wanted)
+        and @turns(direction, rank, health, wanted) {
+      any set in result {
+        changes.is_within(set, wanted) and @turns(direction, rank, health, set)
+      }
+    }
+  }
+
   if @wiring is some(wiring) { return wiring.candidates(direction, rank, health, max_size) }
   changes.candidates(
     direction,
@@ -464,16 +531,18 @@ pub spec fn is_valid(capabilities: [Text], modes: [Mode], stand_ins: [StandIn]) 
     }
 }
 
-// Whether each name in the dependencies is declared, and none of them is too large.
+// Whether each name in the dependencies is declared, none of them is too large, and they form no
+// circle.
 pub spec fn are_valid_dependencies(
   capabilities: [Text],
   stand_ins: [StandIn],
   dependencies: [Dependency],
 ) -> Bool {
-  every dependency in dependencies {
-    capabilities.has(dependency.capability)
-      and is_acceptable(dependency.need, capabilities, stand_ins)
-  }
+  (every names: List<Text> { not depending.is_circle(dependencies, stand_ins, names) })
+    and every dependency in dependencies {
+      capabilities.has(dependency.capability)
+        and is_acceptable(dependency.need, capabilities, stand_ins)
+    }
 }
 
 spec fn is_acceptable(need: Need, capabilities: [Text], stand_ins: [StandIn]) -> Bool {
@@ -489,16 +558,28 @@ pub spec fn Policy.knows(self, health: Health) -> Bool {
   every name, _ in health { @capabilities.has(name) }
 }
 
-// The rank of the best mode that these capabilities support, or the number of modes if there's
-// none.
+// The capabilities that work if just these are reported up. A capability works if it's up, and its
+// dependencies are met by capabilities that work.
+pub spec fn Policy.working_with(self, up: SpecSet<Text>) -> SpecSet<Text> {
+  depending.working_among(up, @dependencies, @stand_ins.listed)
+}
+
+pub spec fn Policy.works(self, health: Health, name: Text) -> Bool {
+  @working_with(working(health)).has(name)
+}
+
+// Whether a mode's need is met by what works, if just these are reported up.
+pub spec fn Policy.supports(self, up: SpecSet<Text>, mode: Mode) -> Bool {
+  needs.supports(@working_with(up), @stand_ins.listed, mode.need)
+}
+
+// The rank of the best mode that's supported then, or the number of modes if there's none.
 pub spec fn Policy.rank_with(self, up: SpecSet<Text>) -> Int {
   claim 0 <= result <= @modes.size
-  claim if result < @modes.size { needs.supports(up, @stand_ins.listed, @modes[result].need) }
-  claim every better in 0..result {
-    not needs.supports(up, @stand_ins.listed, @modes[better].need)
-  }
+  claim if result < @modes.size { @supports(up, @modes[result]) }
+  claim every better in 0..result { not @supports(up, @modes[better]) }
 
-  @modes.find_where(mode => needs.supports(up, @stand_ins.listed, mode.need)) else @modes.size
+  @modes.find_where(mode => @supports(up, mode)) else @modes.size
 }
 
 // The rank if each of `changed` went the other way.

@@ -33,19 +33,21 @@ pub fn Plan.add_uses_to(self, edit listed: List<Use>) {
 // Returns a plan with a use for each capability in the parts of the need that it relies on, or none
 // if the need isn't met.
 internal fn cheapest(need: Need, stand_ins: StandIns, health: Health) -> Plan? {
+  spec up = working(health)
+
   proved require extent(need, stand_ins.listed) <= max_extent
-  claim (result is not none) == supports(working(health), stand_ins.listed, need)
+  claim (result is not none) == supports(up, stand_ins.listed, need)
   claim if result is some(plan) { serves(plan.uses(), need) }
   claim if result is some(plan) {
     every use in plan.uses() {
-      is_allowed(use, stand_ins.listed, health) and is_preferred(use, stand_ins.listed, health)
+      is_allowed(use, stand_ins.listed, up) and is_preferred(use, stand_ins.listed, up)
     }
   }
 
   claim if result is some(plan) { fits(plan.uses(), need) }
   claim if result is some(plan) { plan.penalty() == cost(plan.uses()) }
   claim every other: List<Use> {
-    if fits(other, need) and are_allowed(other, stand_ins.listed, health) {
+    if fits(other, need) and are_allowed(other, stand_ins.listed, up) {
       result is some(plan) and cost(plan.uses()) <= cost(other)
     }
   }
@@ -64,12 +66,14 @@ fn direct(name: Str, health: Health) -> Use? {
 }
 
 fn substitute(name: Str, stand_ins: StandIns, health: Health) -> Use? {
+  spec up = working(health)
+
   claim (result is not none) == any stand_in in stand_ins.listed {
     stand_in.replaces == name and working(health).has(stand_in.provider)
   }
 
   claim if result is some(use) {
-    use.capability == name and is_allowed(use, stand_ins.listed, health)
+    use.capability == name and is_allowed(use, stand_ins.listed, up)
   }
 
   claim every stand_in in stand_ins.listed {
@@ -79,7 +83,7 @@ fn substitute(name: Str, stand_ins: StandIns, health: Health) -> Use? {
   }
 
   claim if result is some(use) {
-    use.provider == best_stand_in(name, stand_ins.listed, health)?.provider
+    use.provider == best_stand_in(name, stand_ins.listed, up)?.provider
   }
 
   usable = stand_ins.replacing(name).filter(stand_in => is_up(health, stand_in.provider))
@@ -98,14 +102,14 @@ fn cheapest_of(count: Size, parts: [Need], stand_ins: StandIns, health: Health) 
   claim if result is some(plan) { parts.count(part => serves(plan.uses(), part)) >= count }
   claim if result is some(plan) {
     every use in plan.uses() {
-      is_allowed(use, stand_ins.listed, health) and is_preferred(use, stand_ins.listed, health)
+      is_allowed(use, stand_ins.listed, up) and is_preferred(use, stand_ins.listed, up)
     }
   }
 
   claim if result is some(plan) { fits_parts(plan.uses(), count, parts) }
   claim if result is some(plan) { plan.penalty() == cost(plan.uses()) }
   claim every other: List<Use> {
-    if fits_parts(other, count, parts) and are_allowed(other, stand_ins.listed, health) {
+    if fits_parts(other, count, parts) and are_allowed(other, stand_ins.listed, up) {
       result is some(plan) and cost(plan.uses()) <= cost(other)
     }
   }
@@ -120,7 +124,7 @@ fn cheapest_of(count: Size, parts: [Need], stand_ins: StandIns, health: Health) 
 
     invariant every option in options {
       every use in option.plan.uses() {
-        is_allowed(use, stand_ins.listed, health) and is_preferred(use, stand_ins.listed, health)
+        is_allowed(use, stand_ins.listed, up) and is_preferred(use, stand_ins.listed, up)
       }
     }
 
@@ -130,27 +134,27 @@ fn cheapest_of(count: Size, parts: [Need], stand_ins: StandIns, health: Health) 
     }
 
     // This is why no other plan costs less.
-    invariant are_unbeaten(options, parts[..position], stand_ins.listed, health)
+    invariant are_unbeaten(options, parts[..position], stand_ins.listed, up)
 
     spec earlier = options
     if cheapest(part, stand_ins, health) is some(plan) {
       options.push(PartPlan { position, penalty: plan.penalty(), plan })
     }
 
-    proof one_more_part(earlier, options, parts[..position + 1], stand_ins.listed, health)
+    proof one_more_part(earlier, options, parts[..position + 1], stand_ins.listed, up)
   }
 
   spec in_order = options
   if options.size < count { return none }
   options.sort_by(option => option.penalty)
-  proof the_cheapest_are_unbeaten(in_order, options, count, parts, stand_ins.listed, health)
+  proof the_cheapest_are_unbeaten(in_order, options, count, parts, stand_ins.listed, up)
   options.truncate(count)
   options.sort_by(option => option.position)
   spec joined = options.flat_map(option => option.plan.uses())
 
   // Without this step, the claim on the uses takes a long search.
   prove every use in joined {
-    is_allowed(use, stand_ins.listed, health) and is_preferred(use, stand_ins.listed, health)
+    is_allowed(use, stand_ins.listed, up) and is_preferred(use, stand_ins.listed, up)
   }
 
   proof joined_plans_fit(options, parts)
@@ -183,7 +187,7 @@ pub spec fn Plan.uses(self) -> [Use] {
 
 // Whether the provider is up, and is the capability itself or a stand-in for it at the stated
 // penalty.
-pub spec fn is_allowed(use: Use, stand_ins: [StandIn], health: Health) -> Bool {
+pub spec fn is_allowed(use: Use, stand_ins: [StandIn], up: SpecSet<Text>) -> Bool {
   is_itself = use.provider == use.capability and use.penalty == 0
   is_listed = any stand_in in stand_ins {
     stand_in.provider == use.provider
@@ -191,7 +195,7 @@ pub spec fn is_allowed(use: Use, stand_ins: [StandIn], health: Health) -> Bool {
       and stand_in.penalty == use.penalty
   }
 
-  health.get(use.provider) == :up and (is_itself or is_listed)
+  up.has(use.provider) and (is_itself or is_listed)
 }
 
 // Whether a plan meets a need with nothing but the uses that it lists.
@@ -206,21 +210,21 @@ pub spec fn serves(plan: [Use], need: Need) -> Bool {
 }
 
 // Whether the provider is the capability itself if that's up, and otherwise its best stand-in.
-pub spec fn is_preferred(use: Use, stand_ins: [StandIn], health: Health) -> Bool {
-  if health.get(use.capability) == :up { return use.provider == use.capability }
-  use.provider == best_stand_in(use.capability, stand_ins, health)?.provider
+pub spec fn is_preferred(use: Use, stand_ins: [StandIn], up: SpecSet<Text>) -> Bool {
+  if up.has(use.capability) { return use.provider == use.capability }
+  use.provider == best_stand_in(use.capability, stand_ins, up)?.provider
 }
 
 // The first of a capability's cheapest stand-ins that are up.
-spec fn best_stand_in(name: Str, stand_ins: [StandIn], health: Health) -> StandIn? {
+spec fn best_stand_in(name: Str, stand_ins: [StandIn], up: SpecSet<Text>) -> StandIn? {
   usable = stand_ins
     .filter(stand_in => stand_in.replaces == name)
-    .filter(stand_in => health.get(stand_in.provider) == :up)
+    .filter(stand_in => up.has(stand_in.provider))
   usable.first_where(one => usable.all(other => one.penalty <= other.penalty))
 }
 
-pub spec fn are_allowed(plan: [Use], stand_ins: [StandIn], health: Health) -> Bool {
-  every use in plan { is_allowed(use, stand_ins, health) }
+pub spec fn are_allowed(plan: [Use], stand_ins: [StandIn], up: SpecSet<Text>) -> Bool {
+  every use in plan { is_allowed(use, stand_ins, up) }
 }
 
 pub spec fn cost(plan: [Use]) -> Int { plan.sum(use => Int(use.penalty)) }

@@ -9,11 +9,14 @@ import ./progress { Progress, Trial }
 const item_price = 1 << 14
 
 // `places` counts the unsettled gates on the way to the goal that have this one as a part.
-pub data Price { total: Int = 0, places: Size = 0 }
+pub data Price { total: Int = 0, places: Places = 0 }
+
+// This has room for the most parts in each of the most gates.
+pub type Places = i128 where it >= 0
 
 // What one of its places pays. A gate that's already reached has none, and is free.
 pub fn Price.share(self) -> Int {
-  if @places == 0 { 0 } else { @total / @places }
+  if @places == 0 { 0 } else { Int(@total / @places) }
 }
 
 // Rules out each gate that would take more than `budget` further items, and returns the prices that
@@ -185,8 +188,19 @@ fn count_places(gates: [Gate], states: [Progress], goal: Size) -> List<Price> {
   var prices = List.filled(gates.size, Price {})
   prices[goal].places = 1
   for at, gate in reverse gates {
+    invariant prices.size == gates.size
+    invariant every price in prices {
+      price.total == 0 and 0 <= price.places <= 1 + (gates.size - at) * Size.max_items()
+    }
+
     if prices[at].places > 0 and gate is :at_least(_, parts) {
-      for part in parts {
+      for done, part in parts {
+        invariant prices.size == gates.size
+        invariant every price in prices {
+          price.total == 0
+            and 0 <= price.places <= 1 + (gates.size - at - 1) * Size.max_items() + done
+        }
+
         if states[part].is_unsettled() { prices[part].places += 1 }
       }
     }

@@ -20,18 +20,22 @@ pub proof fn gaining_is_never_worse(policy: Policy, before: Health, after: Healt
   modes.more_is_never_worse(policy, working(before), working(after))
 }
 
-// Nobody is told to use a capability that's down or unknown.
+// Nobody is told to use a capability that's down or unknown, or doesn't work.
 pub proof fn providers_are_up(policy: Policy, health: Health) {
   claim if policy.choose(health) returns some(choice) {
-    every use in choice.providers { is_up(health, use.provider) }
+    every use in choice.providers {
+      is_up(health, use.provider) and policy.works(health, use.provider)
+    }
   }
 }
 
-// Nor does `provider_for` ever name one, and it names the capability itself if that's up.
+// Nor does `provider_for` ever name one, and it names the capability itself if that works.
 pub proof fn the_provider_to_use_is_up(policy: Policy, health: Health, capability: Text) {
   claim if policy.choose(health) returns some(choice)
       and choice.provider_for(capability) is some(provider) {
-    is_up(health, provider) and (provider == capability) == is_up(health, capability)
+    is_up(health, provider)
+      and policy.works(health, provider)
+      and (provider == capability) == policy.works(health, capability)
   }
 }
 

@@ -170,15 +170,18 @@ proof fn a_subset_turns_too(
     every item in set { question.numbers(wanted).has(item) }
   }
 
-  require named.size == sets.size
-  require every at, set in sets { spells(names, set, named[at]) }
+  require every set in sets {
+    any each in named { spells(names, set, each) }
+  }
+
   claim any set in named {
     is_within(set, wanted)
       and turns(question.direction, need, question.stand_ins.listed, question.health, set)
   }
 
   if sets.find_where(set => set.all(item => question.numbers(wanted).has(item))) is some(at) {
-    names_match(question, names, wanted, sets[at], named[at])
+    spelled = named.find_where(each => spells(names, sets[at], each)) else return
+    names_match(question, names, wanted, sets[at], named[spelled])
   }
 }
 
@@ -199,7 +202,7 @@ proof fn naming_is_tidy(names: [Text], sets: [List<Size>], named: [List<Text>]) 
 }
 
 // Whether `named` has the name of each of the items.
-spec fn spells(names: [Text], items: [Size], named: [Text]) -> Bool {
+pub spec fn spells(names: [Text], items: [Size], named: [Text]) -> Bool {
   named.size == items.size
     and every i, item in items { item < names.size and named[i] == names[item] }
 }

@@ -1,11 +1,42 @@
 part of modes
 
+// Whether a repair meets a mode's need, or a failure breaks it.
+spec fn Policy.turns(
+  self,
+  direction: Direction,
+  rank: Int,
+  health: Health,
+  changed: [Text],
+) -> Bool {
+  @modes.get(rank) is some(mode)
+    and @supports(working_after(health, changed), mode) == (direction == :repair)
+}
+
+proof fn more_still_supports(
+  policy: Policy,
+  fewer: SpecSet<Text>,
+  more: SpecSet<Text>,
+  mode: Mode,
+) {
+  require more.has_all(fewer)
+  claim if policy.supports(fewer, mode) { policy.supports(more, mode) }
+
+  listed = policy.stand_ins.listed
+  depending.more_still_works(fewer, more, policy.dependencies, listed)
+  needs.more_still_supports(
+    policy.working_with(fewer),
+    policy.working_with(more),
+    listed,
+    mode.need,
+  )
+}
+
 pub proof fn more_is_never_worse(policy: Policy, fewer: SpecSet<Text>, more: SpecSet<Text>) {
   require more.has_all(fewer)
   claim policy.rank_with(more) <= policy.rank_with(fewer)
 
   if policy.modes.get(policy.rank_with(fewer)) is some(mode) {
-    needs.more_still_supports(fewer, more, policy.stand_ins.listed, mode.need)
+    more_still_supports(policy, fewer, more, mode)
   }
 }
 
@@ -62,20 +93,16 @@ proof fn a_repair_is_a_candidate(
   sets: [List<Text>],
 ) {
   require policy.is_repair(health, names, rank)
-
-  spec need = policy.modes[rank].need
-  spec listed = policy.stand_ins.listed
-
   require changes.names_fit(names)
   require sets.size <= Size.max_items(), every set in sets { changes.names_fit(set) }
   require any set in sets {
-    changes.is_within(set, names) and changes.turns(:repair, need, listed, health, set)
+    changes.is_within(set, names) and policy.turns(:repair, rank, health, set)
   }
 
   claim any set in sets { are_same(set, names) and policy.is_repair(health, set, rank) }
 
   at = sets.find_where(
-    each => changes.is_within(each, names) and changes.turns(:repair, need, listed, health, each)
+    each => changes.is_within(each, names) and policy.turns(:repair, rank, health, each)
   ) else return
   set = sets[at]
   prove every name in names { set.has(name) } by {
@@ -102,28 +129,26 @@ proof fn a_failure_is_a_candidate(
   require policy.is_failure(health, names)
 
   spec current = policy.rank_after(health, [])
-  spec need = policy.modes[current].need
-  spec listed = policy.stand_ins.listed
 
   require changes.names_fit(names)
   require sets.size <= Size.max_items(), every set in sets { changes.names_fit(set) }
   require any set in sets {
-    changes.is_within(set, names) and changes.turns(:failure, need, listed, health, set)
+    changes.is_within(set, names) and policy.turns(:failure, current, health, set)
   }
 
   claim any set in sets { are_same(set, names) and policy.is_failure(health, set) }
 
   at = sets.find_where(
-    each => changes.is_within(each, names) and changes.turns(:failure, need, listed, health, each)
+    each => changes.is_within(each, names) and policy.turns(:failure, current, health, each)
   ) else return
   set = sets[at]
   prove every name in names { set.has(name) } by {
     if not set.has(name) {
-      needs.more_still_supports(
+      more_still_supports(
+        policy,
         working_after(health, names).with_key(name),
         working_after(health, set),
-        listed,
-        need,
+        policy.modes[current],
       )
     }
   }

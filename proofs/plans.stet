@@ -73,11 +73,11 @@ spec fn are_unbeaten(
   options: [PartPlan],
   parts: [Need],
   stand_ins: [StandIn],
-  health: Health,
+  up: SpecSet<Text>,
 ) -> Bool {
   every other: List<Use> {
     every count: Int {
-      if fits_parts(other, count, parts) and are_allowed(other, stand_ins, health) {
+      if fits_parts(other, count, parts) and are_allowed(other, stand_ins, up) {
         pays_enough(other, count, options)
       }
     }
@@ -94,18 +94,18 @@ proof fn one_more_part(
   options: [PartPlan],
   parts: [Need],
   stand_ins: [StandIn],
-  health: Health,
+  up: SpecSet<Text>,
 ) {
-  require parts.size > 0, are_unbeaten(earlier, parts[..parts.size - 1], stand_ins, health)
+  require parts.size > 0, are_unbeaten(earlier, parts[..parts.size - 1], stand_ins, up)
   require identical(options, earlier)
     or (options.size == earlier.size + 1 and identical(options[..earlier.size], earlier))
   require every other: List<Use> {
-    if fits(other, parts[parts.size - 1]) and are_allowed(other, stand_ins, health) {
+    if fits(other, parts[parts.size - 1]) and are_allowed(other, stand_ins, up) {
       options.size > earlier.size and options[earlier.size].penalty <= cost(other)
     }
   }
 
-  claim are_unbeaten(options, parts, stand_ins, health)
+  claim are_unbeaten(options, parts, stand_ins, up)
 }
 
 // At the level of the dearest that's taken, the cheapest options pay exactly the bound.
@@ -115,16 +115,16 @@ proof fn the_cheapest_are_unbeaten(
   count: Size,
   parts: [Need],
   stand_ins: [StandIn],
-  health: Health,
+  up: SpecSet<Text>,
 ) {
-  require are_unbeaten(options, parts, stand_ins, health)
+  require are_unbeaten(options, parts, stand_ins, up)
   require is_permutation(sorted, options), count <= sorted.size
   require every i in 0..sorted.size {
     every j in 0..i { sorted[j].penalty <= sorted[i].penalty }
   }
 
   claim every other: List<Use> {
-    if fits_parts(other, count, parts) and are_allowed(other, stand_ins, health) {
+    if fits_parts(other, count, parts) and are_allowed(other, stand_ins, up) {
       sorted[..count].sum(option => option.penalty) <= cost(other)
     }
   }
@@ -175,5 +175,26 @@ proof fn a_plan_is_within_its_parts(plan: [Use], count: Int, parts: [Need], stan
   } by {
     a_plan_is_within_its_parts(plan[..cut], count - 1, parts[..last], stand_ins)
     a_plan_is_within_the_extent(plan[cut..], parts[last], stand_ins)
+  }
+}
+
+pub proof fn same_capabilities_same_uses(
+  one: SpecSet<Text>,
+  other: SpecSet<Text>,
+  stand_ins: [StandIn],
+) {
+  require every name: Text { one.has(name) == other.has(name) }
+  claim every use: Use {
+    is_preferred(use, stand_ins, one) == is_preferred(use, stand_ins, other)
+  } by {
+    filter_same(
+      stand_ins.filter(stand_in => stand_in.replaces == use.capability),
+      stand_in => one.has(stand_in.provider),
+      stand_in => other.has(stand_in.provider),
+    )
+    prove identical(
+      best_stand_in(use.capability, stand_ins, one),
+      best_stand_in(use.capability, stand_ins, other),
+    )
   }
 }

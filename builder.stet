@@ -1,0 +1,225 @@
+// Turns needs and dependencies into gates.
+
+import ./circuits { Gate, is_set, is_wired }
+import ./dependencies { Dependency, relies_on, working_among }
+import ./needs { Need, StandIn, StandIns, supports }
+
+// The first gates are an item for each capability, which holds if it's reported up. `works` has the
+// gate for whether a capability works, and `served` the one for it or any of its stand-ins. A group
+// that's written in several places gets one gate, so that the search can rule them all out at once.
+pub type Builder {
+  pub readonly rules: ProofOnly<Rules>,
+  stand_ins: read StandIns,
+  pub readonly gates: List<Gate>,
+  pub readonly works: Map<Text, Size> = Map(),
+  served: Map<Text, Size> = Map(),
+  groups: Map<Gate, Size> = Map(),
+}
+  claim identical(@rules.stand_ins, @stand_ins.listed) and @rules.suit(@gates)
+  claim every group, gate in @groups { gate < @gates.size and @gates[gate] == group }
+  claim every name, gate in @works { @rules.is_gate_for(@gates, gate, :only(name)) }
+  claim every name, gate in @served { @rules.is_gate_for(@gates, gate, :capability(name)) }
+  claim every method {
+    identical(@rules, old @rules) and (old @gates).is_prefix_of(@gates)
+  }
+
+internal fn Builder.new(names: [Text], listed: [Dependency], stand_ins: StandIns) -> Builder {
+  spec rules = Rules { names, dependencies: listed, stand_ins: stand_ins.listed }
+
+  claim identical(result.rules, rules)
+
+  Builder { rules: proof_only(rules), stand_ins, gates: List.filled(names.size, Gate.item) }
+}
+
+// `own` has the needs of all of this capability's dependencies.
+internal fn Builder.add_capability(edit self, name: Str, item: Size, own: [Need]) {
+  proved require item < @rules.names.size and @rules.names[item] == name
+  proved require every need in own { @can_add(need) }
+  proved require every need in own {
+    any each in @rules.dependencies { each.capability == name and identical(each.need, need) }
+  }
+
+  proved require every each in @rules.dependencies {
+    if each.capability == name {
+      any need in own { identical(each.need, need) }
+    }
+  }
+
+  claim @works.has(name) and every other, _ in old @works { @works.has(other) }
+
+  added = @add_each(own)
+  spec before = @gates
+  spec parts = added
+  gate = @add_group(own.size + 1, added + [item])
+  proof earlier_gates_are_settled(@rules, before, @gates)
+  prove every case: Case {
+    if @rules.settle(@gates, case) {
+      is_set(case.values, gate) == @rules.working(case.up).has(name)
+    }
+  } by {
+    dependencies.working_is_as_defined(case.up, @rules.dependencies, @rules.stand_ins, name)
+    prove every at, need in own { is_set(case.values, parts[at]) == @rules.meet(case.up, need) }
+    prove is_set(case.values, gate)
+      == (case.up.has(name) and parts.all(part => is_set(case.values, part)))
+  }
+
+  @works[name] = gate
+}
+
+internal fn Builder.add_each(edit self, parts: [Need]) -> List<Size> {
+  proved require every part in parts { @can_add(part) }
+  claim identical(@works, old @works) and result.size == parts.size
+  claim every at, gate in result { @rules.is_gate_for(@gates, gate, parts[at]) }
+
+  var added = List<Size>()
+  for at, part in parts {
+    invariant identical(@works, old @works) and added.size == at
+    invariant identical(@rules, old @rules) and (old @gates).is_prefix_of(@gates)
+    invariant every i, gate in added { @rules.is_gate_for(@gates, gate, parts[i]) }
+
+    spec before = @gates
+    added.push(@add(part))
+    proof earlier_gates_are_settled(@rules, before, @gates)
+  }
+
+  added
+}
+
+// Returns a gate that holds when the need is met by capabilities that work.
+fn Builder.add(edit self, need: Need) -> Size {
+  proved require @can_add(need)
+  claim identical(@works, old @works) and @rules.is_gate_for(@gates, result, need)
+
+  (count, parts) = match need {
+    :only(name) => return @gate_of(name)
+    :capability(name) => return @add_with_stand_ins(name)
+    :all_of(group) => (group.size, group[..])
+    :any_of(group) => (1, group[..])
+    :at_least(least, group) => (least, group[..])
+  }
+
+  added = @add_each(parts)
+  spec before = @gates
+  spec part_gates = added
+  gate = @add_group(count, added)
+  proof earlier_gates_are_settled(@rules, before, @gates)
+  prove every case: Case {
+    if @rules.settle(@gates, case) { is_set(case.values, gate) == @rules.meet(case.up, need) }
+  } by {
+    parts_are_met_together(@rules, case, parts, part_gates)
+  }
+
+  gate
+}
+
+fn Builder.add_with_stand_ins(edit self, name: Str) -> Size {
+  proved require @can_add(:capability(name))
+  claim identical(@works, old @works) and @rules.is_gate_for(@gates, result, :capability(name))
+
+  if @served.get(name) is some(known) { return known }
+  prove relies_on(:capability(name), @rules.stand_ins, name)
+  prove every each in @stand_ins.replacing(name) {
+    relies_on(:capability(name), @rules.stand_ins, each.provider)
+  }
+
+  others = @stand_ins.replacing(name).map(stand_in => @gate_of(stand_in.provider))
+  providers = [@gate_of(name)] + others
+  prove every case: Case {
+    if @rules.settle(@gates, case) {
+      providers.any(each => is_set(case.values, each)) == @rules.meet(case.up, :capability(name))
+    }
+  } by {
+    prove every at, each in @stand_ins.replacing(name) {
+      is_set(case.values, providers[at + 1]) == @rules.working(case.up).has(each.provider)
+    }
+  }
+
+  gate = @add_group(1, providers)
+  proof earlier_gates_are_settled(@rules, old @gates, @gates)
+  @served[name] = gate
+  gate
+}
+
+fn Builder.add_group(edit self, count: Size, take parts: List<Size>) -> Size {
+  proved require every part in parts { part < @gates.size }
+  claim identical(@works, old @works) and result < @gates.size
+  claim every case: Case {
+    if @rules.settle(@gates, case) {
+      is_set(case.values, result) == ((old parts).count(part => is_set(case.values, part)) >= count)
+    }
+  }
+
+  if count == 1 and parts is [only] { return only }
+  gate = Gate.at_least(count, parts)
+  if @groups.get(gate) is some(known) { return known }
+  @groups[gate] = @gates.size
+  @gates.push(gate)
+  proof earlier_gates_are_settled(@rules, old @gates, @gates)
+  @gates.size - 1
+}
+
+internal fn Builder.gate_of(self, name: Str) -> Size {
+  proved require @works.has(name)
+  claim @rules.is_gate_for(@gates, result, :only(name))
+
+  @works.get(name) else never
+}
+
+// Whether each capability that the need relies on already has its gate.
+pub spec fn Builder.can_add(self, need: Need) -> Bool {
+  every name: Text {
+    if relies_on(need, @rules.stand_ins, name) { @works.has(name) }
+  }
+}
+
+// What a circuit is built from.
+pub spec data Rules { names: List<Text>, dependencies: List<Dependency>, stand_ins: List<StandIn> }
+
+// The capabilities that are reported up, and whether each gate holds.
+pub spec data Case { up: SpecSet<Text>, values: List<Bool> }
+
+pub spec fn Rules.working(self, up: SpecSet<Text>) -> SpecSet<Text> {
+  working_among(up, @dependencies, @stand_ins)
+}
+
+pub spec fn Rules.meet(self, up: SpecSet<Text>, need: Need) -> Bool {
+  supports(@working(up), @stand_ins, need)
+}
+
+// Whether the gates are a circuit that starts with an item for each name, and has no others.
+pub spec fn Rules.suit(self, gates: [Gate]) -> Bool {
+  is_wired(gates)
+    and @names.size <= gates.size
+    and every at, gate in gates { (gate is :item) == (at < @names.size) }
+}
+
+// Whether the case has the values that these gates take.
+pub spec fn Rules.settle(self, gates: [Gate], case: Case) -> Bool {
+  circuits.agrees(gates, case.values)
+    and every item, name in @names { is_set(case.values, item) == case.up.has(name) }
+}
+
+// Whether a gate holds just when what works meets a need.
+pub spec fn Rules.is_gate_for(self, gates: [Gate], gate: Int, need: Need) -> Bool {
+  gate < gates.size and every case: Case {
+    if @settle(gates, case) { is_set(case.values, gate) == @meet(case.up, need) }
+  }
+}
+
+proof fn earlier_gates_are_settled(rules: Rules, earlier: [Gate], gates: [Gate]) {
+  require earlier.is_prefix_of(gates)
+  claim every case: Case {
+    if rules.settle(gates, case) { rules.settle(earlier, case) }
+  }
+}
+
+proof fn parts_are_met_together(rules: Rules, case: Case, parts: [Need], gates: [Size]) {
+  require gates.size == parts.size,
+    every at, part in parts { is_set(case.values, gates[at]) == rules.meet(case.up, part) }
+  claim gates.count(gate => is_set(case.values, gate))
+    == parts.count(part => supports(rules.working(case.up), rules.stand_ins, part))
+
+  if parts.size > 0 {
+    parts_are_met_together(rules, case, parts[..parts.size - 1], gates[..parts.size - 1])
+  }
+}
