@@ -558,14 +558,25 @@ pub spec fn Policy.knows(self, health: Health) -> Bool {
   every name, _ in health { @capabilities.has(name) }
 }
 
-// The capabilities that work if just these are reported up. A capability works if it's up, and its
-// dependencies are met by capabilities that work.
+// The capabilities that work if just these are reported up.
 pub spec fn Policy.working_with(self, up: SpecSet<Text>) -> SpecSet<Text> {
   depending.working_among(up, @dependencies, @stand_ins.listed)
 }
 
 pub spec fn Policy.works(self, health: Health, name: Text) -> Bool {
   @working_with(working(health)).has(name)
+}
+
+// A capability works just if it's reported up, and each of its dependencies is met by capabilities
+// that work.
+pub proof fn what_it_means_to_work(policy: Policy, health: Health, name: Text) {
+  spec listed = policy.stand_ins.listed
+  spec usable = policy.working_with(working(health))
+
+  claim policy.works(health, name)
+    == (health.get(name) == :up and depending.sustains(usable, policy.dependencies, listed, name))
+
+  depending.working_is_as_defined(working(health), policy.dependencies, listed, name)
 }
 
 // Whether a mode's need is met by what works, if just these are reported up.

@@ -7,6 +7,17 @@ import ./modes { Failure, Health, Policy, Repair }
 
 fn is_up(health: Health, name: Str) -> Bool { health.get(name) == :up }
 
+// Nobody is told to use a capability that's listed as blocked, or as the cause of that.
+pub proof fn no_provider_is_blocked(policy: Policy, health: Health) {
+  claim if policy.choose(health) returns some(choice) and policy.blocked(health) returns listed {
+    every use in choice.providers {
+      every entry in listed {
+        entry.capability != use.provider and not entry.causes.has(use.provider)
+      }
+    }
+  }
+}
+
 // Gaining a capability never leads to a worse mode, or to none.
 pub proof fn gaining_is_never_worse(policy: Policy, before: Health, after: Health) {
   require every name: Text {
