@@ -52,7 +52,7 @@ pub spec fn holds(gates: [Gate], at: Int, taken: [Size]) -> Bool {
 
   if at < 0 or at >= gates.size { return false }
   match gates[at] {
-    :item => taken.has(at)
+    :item => any item in taken { item == at }
     :at_least(count, parts) => held_below(gates, at, parts, taken) >= count
   }
 }

@@ -2,7 +2,7 @@
 
 part proofs/prices
 
-import ./circuits { Gate, holds, is_wired }
+import ./circuits { Gate, holds, is_set, is_wired }
 import ./progress { Progress, Trial }
 
 // The price of one item. Prices are whole numbers, and the longest list of these adds up to an Int.
@@ -114,9 +114,9 @@ fn pay_for(
   claim unpaid.size == states.size
   claim every at, price in unpaid { 0 <= price.total <= (old unpaid)[at].total }
   claim 0 <= result <= (old unpaid).sum(price => price.total) - unpaid.sum(price => price.total)
-  claim every reached: SpecSet<Int> { owed(unpaid, reached) <= owed(old unpaid, reached) }
-  claim every reached: SpecSet<Int> {
-    if parts.count(part => reached.has(part) and states[part] != :ruled_out) >= count {
+  claim every reached: List<Bool> { owed(unpaid, reached) <= owed(old unpaid, reached) }
+  claim every reached: List<Bool> {
+    if parts.count(part => is_set(reached, part) and states[part] != :ruled_out) >= count {
       result <= owed(old unpaid, reached) - owed(unpaid, reached)
     }
   }
@@ -127,10 +127,10 @@ fn pay_for(
     invariant every i, price in unpaid { 0 <= price.total <= (old unpaid)[i].total }
     invariant shares.sum()
       == (old unpaid).sum(price => price.total) - unpaid.sum(price => price.total)
-    invariant every reached: SpecSet<Int> {
+    invariant every reached: List<Bool> {
       covers(
         owed(old unpaid, reached) - owed(unpaid, reached),
-        parts[..at].count(each => reached.has(each) and states[each] != :ruled_out),
+        parts[..at].count(each => is_set(reached, each) and states[each] != :ruled_out),
         shares,
       )
     }
@@ -139,16 +139,16 @@ fn pay_for(
     share = unpaid[part].share()
     rest = Price { total: unpaid[part].total - share, places: max(unpaid[part].places - 1, 0) }
     proof a_change_is_owed(unpaid, part, rest)
-    prove every reached: SpecSet<Int> {
+    prove every reached: List<Bool> {
       covers(
         owed(old unpaid, reached) - owed(unpaid.with_item_at(part, rest), reached),
-        parts[..at + 1].count(each => reached.has(each) and states[each] != :ruled_out),
+        parts[..at + 1].count(each => is_set(reached, each) and states[each] != :ruled_out),
         shares + [share],
       )
     } by {
       one_more_share(
         owed(old unpaid, reached) - owed(unpaid, reached),
-        parts[..at].count(each => reached.has(each) and states[each] != :ruled_out),
+        parts[..at].count(each => is_set(reached, each) and states[each] != :ruled_out),
         shares,
         share,
       )

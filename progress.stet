@@ -111,7 +111,7 @@ pub spec fn Trial.fits(self, gates: [Gate], states: [Progress]) -> Bool {
   every at, state in states { @allows(gates, at, state) }
 }
 
-pub spec fn Trial.allows(self, gates: [Gate], at: Int, state: Progress) -> Bool {
+pub spec fn Trial.allows(self, gates: [Gate], at: Size, state: Progress) -> Bool {
   is_held = holds(gates, at, @wanted)
   if is_held and state is :begun | :open and gates[at] is :item and not @missing.has(at) {
     return false
@@ -133,6 +133,9 @@ pub proof fn a_group_follows_its_parts(
   states: [Progress],
 ) {
   require is_wired(gates), at < gates.size == states.size, gates[at] == :at_least(count, parts)
+
+  // Any real lists meet these limits, which an importer's proof has to be told.
+  require states.size <= Size.max_items(), parts.size <= Size.max_items()
   claim every trial: Trial {
     if every part in parts { trial.allows(gates, part, states[part]) } {
       trial.allows(gates, at, of_group(count, parts, states))

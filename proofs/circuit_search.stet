@@ -42,7 +42,9 @@ spec fn Branch.is_within(self, gates: [Gate], max_size: Size) -> Bool {
     and every item in @ruled_out { gates.get(item) == :item and not @taken.has(item) }
 }
 
-spec fn Branch.has_decided(self, item: Int) -> Bool { @taken.has(item) or @ruled_out.has(item) }
+spec fn Branch.has_decided(self, at: Int) -> Bool {
+  (any item in @taken { item == at }) or any item in @ruled_out { item == at }
+}
 
 spec fn Branch.undecided(self, gates: [Gate]) -> Int {
   range_list(0, gates.size).count(at => not @has_decided(at))

@@ -1,20 +1,21 @@
 part of prices
 
-spec fn reached_by(trial: Trial, gates: [Gate]) -> SpecSet<Int> {
-  claim every at in 0..gates.size { result.has(at) == holds(gates, at, trial.wanted) }
+spec fn reached_by(trial: Trial, gates: [Gate]) -> [Bool] {
+  claim result.size == gates.size
+  claim every at in 0..gates.size { is_set(result, at) == holds(gates, at, trial.wanted) }
 
-  SpecSet.of(range_list(0, gates.size)).filter(at => holds(gates, at, trial.wanted))
+  range_list(0, gates.size).map(at => holds(gates, at, trial.wanted))
 }
 
 // What's still unpaid for the gates that some set reaches. This is why a price is a bound: only
 // that set's own items add to it.
-spec fn owed(unpaid: [Price], reached: SpecSet<Int>) -> Int {
+spec fn owed(unpaid: [Price], reached: [Bool]) -> Int {
   last = unpaid.last() else return 0
   owed(unpaid[..unpaid.size - 1], reached)
-    + if reached.has(unpaid.size - 1) { last.total } else { 0 }
+    + if is_set(reached, unpaid.size - 1) { last.total } else { 0 }
 }
 
-proof fn nothing_is_overpaid(unpaid: [Price], reached: SpecSet<Int>) {
+proof fn nothing_is_overpaid(unpaid: [Price], reached: [Bool]) {
   about owed(unpaid, reached)
   claim if unpaid.all(price => price.total >= 0) {
     0 <= owed(unpaid, reached) <= unpaid.sum(price => price.total)
@@ -23,9 +24,10 @@ proof fn nothing_is_overpaid(unpaid: [Price], reached: SpecSet<Int>) {
 
 proof fn a_change_is_owed(unpaid: [Price], at: Size, price: Price) {
   require at < unpaid.size
-  claim every reached: SpecSet<Int> {
+  claim every reached: List<Bool> {
     owed(unpaid.with_item_at(at, price), reached)
-      == owed(unpaid, reached) + if reached.has(at) { price.total - unpaid[at].total } else { 0 }
+      == owed(unpaid, reached)
+        + if is_set(reached, at) { price.total - unpaid[at].total } else { 0 }
   }
 
   last = unpaid.size - 1

@@ -95,6 +95,7 @@ proof fn a_subset_turns_too(
 ) {
   require wiring.are_goals(goals, direction, health), rank < wiring.modes.size
   require can_change(direction, wiring.names, health, wanted)
+  require every set in named { changes.names_fit(set) }
   require every set in sets { holds(goals, wiring.modes[rank], set) }
   require every set in sets {
     any each in named { changes.spells(wiring.names, set, each) }

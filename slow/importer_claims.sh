@@ -14,7 +14,7 @@ cd "$work/app"
 stet add "$package" local/modes
 rm -f src/main.tests
 cat > src/main.stet <<'END'
-import local/modes { Choice, Failure, Health, Mode, Policy, Repair }
+import local/modes { Blocked, Choice, Dependency, Failure, Health, Mode, Policy, Repair }
 
 pub fn review(policy: Policy, health: Health) -> (Choice?, List<Repair>, List<Failure>) {
   claim terminates
@@ -28,6 +28,23 @@ pub fn make(names: [Text], ranked: List<Mode>) -> Policy {
   claim succeeds == modes.is_valid(names, ranked, [])
 
   Policy(names, ranked)
+}
+
+pub fn make_layered(names: [Text], dependencies: [Dependency]) -> Policy {
+  claim terminates
+  claim if succeeds { modes.are_valid_dependencies(names, [], dependencies) }
+
+  Policy(names, [], [], dependencies)
+}
+
+pub fn held_back(policy: Policy, health: Health) -> List<Blocked> {
+  claim terminates
+  claim never panics
+  claim if succeeds {
+    every entry in result { not policy.works(health, entry.capability) }
+  }
+
+  policy.blocked(health)
 }
 
 pub fn database(policy: Policy, health: Health) -> Text? {
@@ -59,6 +76,7 @@ pub fn survives_any_two(policy: Policy, health: Health) -> Bool {
 fn main() {
   policy = make([], [])
   _ = review(policy, Health())
+  _ = held_back(make_layered([], []), Health())
   _ = database(policy, Health())
   _ = quick_fixes(policy, Health())
   _ = survives_any_two(policy, Health())
