@@ -150,6 +150,18 @@ fn deepest() {
   case.compare(policy.choose(all_but_b)?.providers.size else 0, 10_001)
 }
 
+fn deepest_dependency() {
+  var case = Case { title: "a dependency nested 20,000 deep" }
+  var need = case.capability("core")
+  for _ in 0..10_000 {
+    need = :any_of([:all_of([need, case.capability("a")]), case.capability("b")])
+  }
+
+  service = case.capability("service")
+  case.depend("service", need)
+  case.count_sets(service, 3, failures: 3, repairs: 2)
+}
+
 fn chain() {
   var case = Case { title: "a chain of 10,000 dependencies" }
   links = case.pool("link", 10_001)
@@ -190,6 +202,7 @@ fn main() {
   redundant_dns()
   shared_backups()
   ring()
+  deepest_dependency()
   chain()
   hosted_quorum()
   layers(1000, 2, needed: 1, failures: 1000)
