@@ -1,12 +1,13 @@
 # modes
 
 A Stet package that picks the best operating mode that the working capabilities support. It also says
-what would restore a better mode, and finds the small failures that would force a drop.
+what would restore a better mode, finds the small failures that would force a drop, and traces what's
+blocked by something that it depends on.
 
 Add it with `stet add DIR local/modes`, where DIR is this folder.
 
 ```stet
-import local/modes { Health, Mode, Policy, StandIn }
+import local/modes { Dependency, Health, Mode, Policy, StandIn }
 
 fn main() {
   ranked: List<Mode> = [
@@ -16,15 +17,21 @@ fn main() {
   ]
 
   replica = StandIn { provider: "replica", replaces: "database", penalty: 5 }
-  policy = Policy(["database", "replica", "payments"], ranked, [replica])
+  hosted = Dependency { capability: "database", need: :capability("host") }
+  policy = Policy(["host", "database", "replica", "payments"], ranked, [replica], [hosted])
 
   var health = Health()
-  health["database"] = :down
+  health["host"] = :down
+  health["database"] = :up
   health["replica"] = :up
   health["payments"] = :unknown
 
   if policy.choose(health) is some(choice) {
     Console.print("run {choice.mode} on {choice.provider_for("database") else "nothing"}")
+  }
+
+  for entry in policy.blocked(health) {
+    Console.print("{entry.capability} is blocked by {entry.causes.join(" and ")}")
   }
 
   for repair in policy.repairs(health, 2) {
@@ -38,7 +45,8 @@ fn main() {
 ```
 ```text
 run read-only on replica
-repairing database and payments gives full
+database is blocked by host
+repairing host and payments gives full
 losing replica leaves offline
 ```
 
@@ -47,49 +55,60 @@ demo/main.stet follows a larger shop through an outage.
 ## Using it
 | A need | Is met when |
 |-|-|
-| `:capability(name)` | that capability is up, or one of its stand-ins is |
-| `:only(name)` | that very capability is up |
+| `:capability(name)` | that capability works, or one of its stand-ins does |
+| `:only(name)` | that very capability works |
 | `:all_of(parts)`, `:any_of(parts)` | all of the parts are met, or at least one |
 | `:at_least(n, parts)` | n of the parts are met |
 
 One stand-in can meet several parts, so **write the members of a quorum with `:only`**. Stand-ins don't
 chain. A capability that's left out of the health is unknown, which is no better than down.
 
+A capability *works* if the health reports it up, and the need of each of its dependencies is met. Whatever
+meets a dependency adds no provider and no penalty. A chain of dependencies can be of any length.
+
 | Call | Returns |
 |-|-|
-| `Policy(capabilities, modes, stand_ins)` | A policy, whose modes are given best first. It fails on a repeated capability or mode name, an undeclared capability, or a need that's nested over 20,000 deep or has over 2^31 parts. |
+| `Policy(capabilities, modes, stand_ins, dependencies)` | A policy, whose modes are given best first. The last two may be left out. It fails on a repeated capability or mode name, an undeclared capability, a need that's nested over 20,000 deep or has over 2^31 parts, or a circle of dependencies, even through one alternative or a stand-in that would count. |
 | `choose(health)` | The best supported mode, its providers and their total penalty, or none. Penalties choose among providers, and never among modes. |
 | `repairs(health, max_size)` | The minimal sets of down or unknown capabilities that lead to a better mode, each with the mode that would then be chosen. The best mode's come first, and then the smallest. |
-| `failures(health, max_size)` | The minimal sets of working capabilities whose loss forces a drop, each with the mode that would be left. The smallest come first, and then those that drop furthest. |
+| `failures(health, max_size)` | The minimal sets of capabilities whose loss forces a drop, naming only what's lost directly, each with the mode that would be left. The smallest come first, and then those that drop furthest. |
+| `blocked(health)` | Each capability that's reported up but doesn't work, with its causes: the down or unknown capabilities that its unmet dependencies lead to, through unmet parts only. |
 
-The last three fail only if the health names an undeclared capability.
+The last four fail only if the health names an undeclared capability.
 
 `choose` handles a million capabilities in under a second. A list takes about one pass over the policy for
 each name in it. The 161,700 failures of a 98-of-100 quorum take a second or two. Those of 1,000 services
 with stand-ins take about 0.1 s, and those of 10,000 take 7 s. Two parts of the same shape that are each
 nested 10,000 deep or more can add several seconds.
 
+A dependency that many capabilities share is worked out once in each pass, however many paths lead to it.
+The failures of 1,000 layers of two take 0.3 s, and the 10,001 of a chain of 10,000 take 7 s. That chain's
+choice, its repair and what it blocks take milliseconds.
+
 **Start with a `max_size` of 2 or 3.** The lists can be exponentially long in it. Where parts share
 capabilities, the search can be too, even if the list is short. "A majority of 25 nodes, and all of them"
-has 25 failures, which are found at once up to size 3, and in 13 s up to size 25.
+has 25 failures, which are found at once up to size 3, and in 13 s up to size 25. Dependencies are shared
+parts too. Where each capability depends on three at random from the layer below, the failures of 40 layers
+up to size 3 take about a second if they're 10 wide, and can take over a minute if they're 25 wide.
 
 ## What's proved
 These hold for every policy and health. proved.stet and the claims in modes.stet state them.
 
 **Finishing**
-- `Policy(…)`, `choose`, `repairs`, `failures` and `provider_for` always end, and never panic unless they
-  run out of stack or memory. The proof doesn't say how long they take.
-- A policy is refused for just the reasons above, and so is a health.
+- `Policy(…)`, `choose`, `repairs`, `failures`, `blocked` and `provider_for` always end, and never panic
+  unless they run out of stack or memory. The proof doesn't say how long they take.
+- A policy is refused for just the reasons above, and so is a health. A circle that's named is a real one,
+  in order, with no name twice.
 
 **The choice**
-- The chosen mode is the best one whose needs are met by what's up. There's none only if no mode's are.
-- Every provider is up. It's the capability itself if that's up, and otherwise the first of its cheapest
-  stand-ins that are, at its declared penalty.
+- The chosen mode is the best one whose needs are met by what works. There's none only if no mode's are.
+- Every provider works. It's the capability itself if that works, and otherwise the first of its cheapest
+  stand-ins that do, at its declared penalty.
 - The providers meet the mode's needs, with nothing added: they take just as many parts of each group as it
   asks for, and are listed once for each place in those parts, in the order that they're written.
 - The total penalty is their sum, and no other such way to meet the mode costs less. A capability pays in
   each place that relies on it.
-- `provider_for` returns the provider that's listed for a capability, so never one that's down or unknown.
+- `provider_for` returns the provider that's listed for a capability, so never one that doesn't work.
   It returns none only if the capability isn't listed.
 - Gaining a capability never leads to a worse mode.
 
@@ -102,16 +121,22 @@ These hold for every policy and health. proved.stet and the claims in modes.stet
 - No set is listed twice, even in another order, and no set has a name twice.
 - Repairs are in order of mode and then of size, and failures of size and then of how far they drop.
 
+**What's blocked**
+- A capability is listed exactly when it's reported up and doesn't work.
+- Each of its causes is declared, and is down or unknown. That they're the right ones is only tested.
+
 An importer's `stet prove deps` proves all of these claims again, and `stet add` may prove some. Either can
-take a minute. `stet add` still counts 15 guards and one loop. Those are the checks on the stack's depth,
-and a counter and a loop that the claims rule out. An importer can prove `claim terminates` of its own
-calls, as slow/importer_claims.sh does, but `must terminate` doesn't accept that loop.
+take a minute or two. `stet add` still counts 18 guards and five loops. The claims rule out all but the
+checks on the stack's depth. An importer can prove `claim terminates` of its own calls, as
+slow/importer_claims.sh does, but `must terminate` doesn't accept those loops.
 
 ## What's only tested
 - Which of a group's parts are used when they tie, and that names, and sets that tie, follow the order in
-  which the capabilities were declared. Tests compare all three calls with a brute-force model on 2,000
-  random policies, and `choose` on 2,000 more that are full of ties.
+  which the capabilities were declared. Tests compare the calls with a brute-force model on 2,000 random
+  policies with dependencies and 2,000 without, and `choose` on 2,000 more that are full of ties.
+- Which causes `blocked` finds, and that capabilities and causes come once each, in declared order.
 - Which problem a refusal names, and its message.
 - That the deepest need fits on a native stack, and the speed. test/large.stet runs needs nested 20,000
-  deep, and large policies, and test/growth.sh checks how each call's work grows. The stack's depth is
+  deep, and large policies with and without dependencies. tests/layers.tests runs layers and long chains,
+  and test/growth.sh checks how the work grows without dependencies. The stack's depth is
   checked at run time, and a browser's holds only hundreds of levels.

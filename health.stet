@@ -1,4 +1,4 @@
-// What's working, and what would be if some capabilities changed.
+// What's reported up, and what would be if some capabilities changed.
 
 pub type Status = up | down | unknown
 

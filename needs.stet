@@ -1,10 +1,10 @@
-// What a mode needs, and which capabilities can stand in for which.
+// What a mode or a capability needs, and which capabilities can stand in for which.
 
 import ./health { Health, is_up_after, working_after }
 
 // A condition over capabilities.
-// - `:capability(name)` is met if that capability is up, or one of its stand-ins is.
-// - `:only(name)` is met if that very capability is up.
+// - `:capability(name)` is met if that capability works, or one of its stand-ins does.
+// - `:only(name)` is met if that very capability works.
 // - The others count how many of their parts are met.
 pub type Need =
   | capability(Text)
