@@ -58,7 +58,6 @@ internal fn Builder.add_capability(edit self, name: Str, item: Size, own: [Need]
     }
   } by {
     dependencies.working_is_as_defined(case.up, @rules.dependencies, @rules.stand_ins, name)
-    prove every at, need in own { is_set(case.values, parts[at]) == @rules.meet(case.up, need) }
     prove is_set(case.values, gate)
       == (case.up.has(name) and parts.all(part => is_set(case.values, part)))
   }
@@ -74,12 +73,8 @@ internal fn Builder.add_each(edit self, parts: [Need]) -> List<Size> {
   var added = List<Size>()
   for at, part in parts {
     invariant identical(@works, old @works) and added.size == at
-    invariant identical(@rules, old @rules) and (old @gates).is_prefix_of(@gates)
-    invariant every i, gate in added { @rules.is_gate_for(@gates, gate, parts[i]) }
 
-    spec before = @gates
     added.push(@add(part))
-    proof earlier_gates_are_settled(@rules, before, @gates)
   }
 
   added
@@ -99,10 +94,8 @@ fn Builder.add(edit self, need: Need) -> Size {
   }
 
   added = @add_each(parts)
-  spec before = @gates
   spec part_gates = added
   gate = @add_group(count, added)
-  proof earlier_gates_are_settled(@rules, before, @gates)
   prove every case: Case {
     if @rules.settle(@gates, case) { is_set(case.values, gate) == @rules.meet(case.up, need) }
   } by {
@@ -154,7 +147,6 @@ fn Builder.add_group(edit self, count: Size, take parts: List<Size>) -> Size {
   if @groups.get(gate) is some(known) { return known }
   @groups[gate] = @gates.size
   @gates.push(gate)
-  proof earlier_gates_are_settled(@rules, old @gates, @gates)
   @gates.size - 1
 }
 

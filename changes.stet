@@ -47,9 +47,6 @@ internal fn candidates(
   found = search.small_sets(goal, max_size)
   named = in_order(found, names)
   spec sets = found.keys()
-  prove question.is_numbered_by(names)
-  prove every set in sets { items_fit(set) and holds(goal, set) }
-  prove every set in named { names_fit(set) }
   prove every wanted: List<Text> {
     if wanted.size <= max_size
         and can_change(direction, names, health, wanted)
@@ -61,10 +58,6 @@ internal fn candidates(
   } by {
     numbers_match(question, names, wanted)
     prove search.has_subset(found, question.numbers(wanted))
-    prove any set in sets {
-      every item in set { question.numbers(wanted).has(item) }
-    }
-
     a_subset_turns_too(question, names, need, goal, sets, named, wanted)
   }
 

@@ -95,22 +95,14 @@ fn Question.next_step(self, branch: Branch) -> Step {
   var states = survey(@gates, branch.taken, branch.ruled_out)
   prove every wanted: List<Size> {
     if branch.leads_to(wanted, @max_size) { branch.trial(wanted).fits(@gates, states) }
-  } by {
-    prove branch.trial(wanted).extends(branch.taken, branch.ruled_out)
   }
 
   if states[@goal].is_reached() { return :done }
   budget = @max_size - branch.taken.size
   if budget == 0 or not branch.is_promising(states[@goal]) { return :dead_end }
 
-  spec surveyed = states
   depths.rule_out_deep(@gates, @layers, edit states, budget)
-  proof progress.ruling_out_reaches_nothing(@gates, surveyed, states)
   priced = prices.rule_out_dear(@gates, edit states, @goal, budget)
-  prove every wanted: List<Size> {
-    if branch.leads_to(wanted, @max_size) { branch.trial(wanted).fits(@gates, states) }
-  }
-
   if not branch.is_promising(states[@goal]) { return :dead_end }
   :fork(@next_item(states, priced))
 }

@@ -14,8 +14,6 @@ internal fn evaluate(gates: [Gate], take values: List<Bool>) -> List<Bool> {
   claim agrees(gates, result) and (old values).is_prefix_of(result)
 
   while gates.get(values.size) is some(gate) {
-    invariant values.size <= gates.size and (old values).is_prefix_of(values)
-    invariant every at in 0..values.size { agrees_at(gates, values, at) }
     decreases gates.size - values.size
 
     :at_least(count, parts) = gate else never
@@ -65,15 +63,6 @@ spec fn held_below(gates: [Gate], at: Int, parts: [Size], taken: [Size]) -> Int 
     + Int(0 <= last < at and holds(gates, last, taken))
 }
 
-proof fn lower_parts_are_counted(gates: [Gate], at: Size, parts: [Size], taken: [Size]) {
-  require every part in parts { part < at }
-  claim held_below(gates, at, parts, taken) == parts.count(part => holds(gates, part, taken))
-
-  if parts.size > 0 {
-    lower_parts_are_counted(gates, at, parts[..parts.size - 1], taken)
-  }
-}
-
 pub proof fn more_still_holds(gates: [Gate], at: Size, fewer: [Size], more: [Size]) {
   require is_wired(gates), at < gates.size, every item in fewer { more.has(item) }
   claim if holds(gates, at, fewer) { holds(gates, at, more) }
@@ -85,9 +74,6 @@ pub proof fn more_still_holds(gates: [Gate], at: Size, fewer: [Size], more: [Siz
   } by {
     more_still_holds(gates, part, fewer, more)
   }
-
-  a_group_counts_its_parts(gates, at, fewer)
-  a_group_counts_its_parts(gates, at, more)
 }
 
 pub proof fn a_group_counts_its_parts(gates: [Gate], at: Size, taken: [Size]) {
@@ -95,6 +81,4 @@ pub proof fn a_group_counts_its_parts(gates: [Gate], at: Size, taken: [Size]) {
   claim if gates[at] is :at_least(count, parts) {
     holds(gates, at, taken) == (parts.count(part => holds(gates, part, taken)) >= count)
   }
-
-  if gates[at] is :at_least(_, parts) { lower_parts_are_counted(gates, at, parts, taken) }
 }

@@ -43,10 +43,6 @@ internal fn in_order(names: [Text], dependencies: [Dependency], stand_ins: Stand
   }
 
   linked = links(names, dependencies, stand_ins)
-  prove every name, others in linked {
-    every other in others { circles.leads_to(linked, name, other) }
-  }
-
   order = circles.in_order(linked)
   prove every circle: List<Text> { not is_circle(dependencies, stand_ins.listed, circle) } by {
     if is_circle(dependencies, stand_ins.listed, circle) {

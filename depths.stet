@@ -45,11 +45,6 @@ internal fn rule_out_deep(
 
   var depths = List.filled(gates.size, Depth {})
   for at, gate in gates {
-    invariant states.size == gates.size and are_in_range(gates, depths)
-    invariant every i, state in states {
-      state == (old states)[i] or (state == :ruled_out and (old states)[i].is_unsettled())
-    }
-
     invariant every trial: Trial {
       if trial.fits(gates, old states) and trial.missing.size <= budget {
         trial.fits(gates, states) and are_bounds(depths, gates, layer_of, trial)
@@ -93,14 +88,6 @@ fn of_all(gates: [Gate], parts: [Size], depths: [Depth]) -> Depth {
   var whole = Depth {}
   for part in parts {
     invariant whole.items <= whole.top + 1 <= max(gates.size, 1)
-    invariant every layer_of: List<Size> {
-      every trial: Trial {
-        if are_bounds(depths, gates, layer_of, trial)
-            and parts.all(each => holds(gates, each, trial.wanted)) {
-          whole.items <= missing_up_to(whole.top, layer_of, trial)
-        }
-      }
-    }
 
     Depth { items, top } = depths[part]
     is_new_layer = gates[part] is :item and top > whole.top

@@ -45,16 +45,6 @@ internal fn rule_out_dear(
   var prices = count_places(gates, states, goal)
   var unpaid = copy prices, shares = List<Int>()
   for at, gate in gates {
-    invariant prices.size == unpaid.size == states.size == gates.size
-    invariant every i, state in states { state.is_reached() == (old states)[i].is_reached() }
-    invariant every i, state in states {
-      if state.is_unsettled() { (old states)[i].is_unsettled() }
-    }
-
-    invariant every i in 0..at {
-      if states[i].is_unsettled() { leads_on(gates[i], states) }
-    }
-
     invariant every i, price in unpaid { price.total >= 0 and (i < at or price.total == 0) }
     invariant unpaid.sum(price => price.total) <= at * item_price
     invariant every trial: Trial {
@@ -123,7 +113,6 @@ fn pay_for(
 
   shares.clear()
   for at, part in parts {
-    invariant unpaid.size == states.size and shares.all(share => share >= 0)
     invariant every i, price in unpaid { 0 <= price.total <= (old unpaid)[i].total }
     invariant shares.sum()
       == (old unpaid).sum(price => price.total) - unpaid.sum(price => price.total)
@@ -188,14 +177,8 @@ fn count_places(gates: [Gate], states: [Progress], goal: Size) -> List<Price> {
   var prices = List.filled(gates.size, Price {})
   prices[goal].places = 1
   for at, gate in reverse gates {
-    invariant prices.size == gates.size
-    invariant every price in prices {
-      price.total == 0 and 0 <= price.places <= 1 + (gates.size - at) * Size.max_items()
-    }
-
     if prices[at].places > 0 and gate is :at_least(_, parts) {
       for done, part in parts {
-        invariant prices.size == gates.size
         invariant every price in prices {
           price.total == 0
             and 0 <= price.places <= 1 + (gates.size - at - 1) * Size.max_items() + done

@@ -33,13 +33,8 @@ internal fn survey(gates: [Gate], taken: [Size], ruled_out: [Size]) -> List<Prog
   if taken.last() is some(latest) { states[latest] = :just_reached }
   for item in ruled_out { states[item] = :ruled_out }
   for at, gate in gates {
-    invariant states.size == gates.size and fall_short(gates[..at], states)
     invariant every i, state in states {
       if i < at or gates[i] is :item { state.is_reached() == holds(gates, i, taken) }
-    }
-
-    invariant every i, state in states {
-      if state.is_unsettled() { not taken.has(i) and not ruled_out.has(i) }
     }
 
     invariant every trial: Trial {
@@ -52,7 +47,6 @@ internal fn survey(gates: [Gate], taken: [Size], ruled_out: [Size]) -> List<Prog
 
     if gate is :at_least(count, parts) {
       proof a_group_follows_its_parts(gates, at, count, parts, states)
-      proof circuits.a_group_counts_its_parts(gates, at, taken)
       states[at] = of_group(count, parts, states)
     }
   }
@@ -84,15 +78,6 @@ pub spec fn fall_short(gates: [Gate], states: [Progress]) -> Bool {
 
 pub spec fn reached_count(parts: [Size], states: [Progress]) -> Int {
   parts.count(part => 0 <= part < states.size and states[part].is_reached())
-}
-
-pub proof fn ruling_out_reaches_nothing(gates: [Gate], before: [Progress], after: [Progress]) {
-  require fall_short(gates, before), after.size == before.size
-  require every at, state in after {
-    state == before[at] or (before[at].is_unsettled() and not state.is_reached())
-  }
-
-  claim fall_short(gates, after)
 }
 
 // A set of items that the search mustn't lose: all of them, all but the latest to be taken, and
@@ -142,6 +127,5 @@ pub proof fn a_group_follows_its_parts(
     }
   } by {
     circuits.a_group_counts_its_parts(gates, at, trial.wanted)
-    circuits.a_group_counts_its_parts(gates, at, trial.without_latest)
   }
 }

@@ -11,7 +11,6 @@ import ./circuits { Gate, holds, is_set }
 import ./dependencies { Dependency, is_circle }
 import ./health { Health, is_up, working, working_after }
 import ./needs { Need, StandIns }
-import ./search
 
 // A capability that's reported up but doesn't work, and the down or unknown ones that its unmet
 // dependencies lead to.
@@ -108,7 +107,6 @@ fn Wiring.evaluate(self, health: Health, changed: [Text]) -> List<Bool> {
 
   var reported = @names.map(name => is_up(health, name))
   for at, name in changed {
-    invariant reported.size == @names.size
     invariant every item, each in @names {
       reported[item] == (is_up(health, each) != changed[..at].has(each))
     }
@@ -220,7 +218,6 @@ internal fn Wiring.candidates(
     }
   } by {
     goals_hold_when_needs_turn(self, goals, direction, rank, health, wanted, @numbers(wanted))
-    prove search.has_subset(found, @numbers(wanted))
     a_subset_turns_too(self, goals, direction, rank, health, found.keys(), named, wanted)
   }
 

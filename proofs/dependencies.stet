@@ -55,6 +55,7 @@ pub proof fn working_is_as_defined(
       needs.more_still_supports(working, more, stand_ins, each.need)
     }
 
+    // With this capability, what works still meets its own dependencies. So it wasn't taken away.
     the_self_sufficient_work(up, more, dependencies, stand_ins)
   }
 }

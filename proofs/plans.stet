@@ -192,9 +192,5 @@ pub proof fn same_capabilities_same_uses(
       stand_in => one.has(stand_in.provider),
       stand_in => other.has(stand_in.provider),
     )
-    prove identical(
-      best_stand_in(use.capability, stand_ins, one),
-      best_stand_in(use.capability, stand_ins, other),
-    )
   }
 }

@@ -31,12 +31,7 @@ proof fn a_change_is_owed(unpaid: [Price], at: Size, price: Price) {
   }
 
   last = unpaid.size - 1
-  if at < last {
-    a_change_is_owed(unpaid[..last], at, price)
-    prove identical(unpaid.with_item_at(at, price)[..last], unpaid[..last].with_item_at(at, price))
-  } else {
-    prove identical(unpaid.with_item_at(at, price)[..last], unpaid[..last])
-  }
+  if at < last { a_change_is_owed(unpaid[..last], at, price) }
 }
 
 // How far the shares fall below a level, in all.
@@ -78,10 +73,7 @@ proof fn the_cheapest_are_covered(shares: [Int], sorted: [Int], count: Size) {
 
   if count == 0 or count > sorted.size { return }
   level = if count < sorted.size { sorted[count - 1] } else { sorted.sum() }
-  prove 0 <= level <= 1 << 62
-  prove savings(sorted[count..], level) == 0
   savings_below_level(sorted[..count], level)
-  prove sorted[..count].sum() + savings(shares, level) == count * level
 }
 
 proof fn savings_below_level(shares: [Int], level: Int) {

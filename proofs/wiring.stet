@@ -47,40 +47,9 @@ proof fn goals_hold_when_needs_turn(
   values = range_list(0, goals.size).map(at => holds(goals, at, taken) == (direction == :repair))
   prove every at in 0..goals.size { circuits.agrees_at(wiring.gates, values, at) } by {
     circuits.a_group_counts_its_parts(goals, at, taken)
-    prove wiring.is_goal(goals[at], at, direction, health)
-    if wiring.gates[at] is :at_least(_, parts) {
-      parts_turn_together(goals, direction, taken, values, parts)
-    }
-  }
-
-  prove every item, name in wiring.names {
-    is_set(values, item) == working_after(health, changed).has(name)
-  } by {
-    prove wiring.is_goal(goals[item], item, direction, health)
   }
 
   prove wiring.rules.settle(wiring.gates, Case { up: working_after(health, changed), values })
-}
-
-proof fn parts_turn_together(
-  goals: [Gate],
-  direction: Direction,
-  taken: [Size],
-  values: [Bool],
-  parts: [Size],
-) {
-  require every part in parts {
-    is_set(values, part) == (holds(goals, part, taken) == (direction == :repair))
-  }
-
-  spec met = parts.count(part => is_set(values, part))
-
-  claim parts.count(part => holds(goals, part, taken))
-    == if direction == :repair { met } else { parts.size - met }
-
-  if parts.size > 0 {
-    parts_turn_together(goals, direction, taken, values, parts[..parts.size - 1])
-  }
 }
 
 proof fn a_subset_turns_too(
