@@ -88,8 +88,9 @@ choice, its repair and what it blocks take milliseconds.
 **Start with a `max_size` of 2 or 3.** The lists can be exponentially long in it. Where parts share
 capabilities, the search can be too, even if the list is short. "A majority of 25 nodes, and all of them"
 has 25 failures, which are found at once up to size 3, and in 13 s up to size 25. Dependencies are shared
-parts too. Where each capability depends on three at random from the layer below, the failures of 40 layers
-up to size 3 take about a second if they're 10 wide, and can take over a minute if they're 25 wide.
+parts too. Where each capability needs some of three that are picked at random from the layer below, the
+failures of 40 layers up to size 3 take about a second if they're 10 wide. They can take over a minute if
+they're 25 wide.
 
 ## What's proved
 These hold for every policy and health. proved.stet and the claims in modes.stet state them.

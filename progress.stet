@@ -1,4 +1,4 @@
-// Works out how far some items get with each gate of a circuit, and which item to try next.
+// Works out how far some items get with each gate of a circuit.
 
 import ./circuits { Gate, holds, is_wired }
 
