@@ -1,14 +1,21 @@
 # Notes
 
 ## Open questions
-None.
+- **What should draining do when the best mode can't run without something that's leaving?** The ticket
+  says that the choice lists no leaving provider. But a leaving capability still works, and rule 2 gives
+  the best mode that what works can support. The ticket gives up penalty, and says nothing of giving up a
+  mode. So the mode stays, and the choice then lists leaving providers, as "Other rules" says. Should it
+  drop to a worse mode instead, or say which of its providers are leaving?
 
 ## Rules that must always hold
-A capability *works* if it's reported up and its dependencies are met by capabilities that work.
+A capability *works* if it's reported up and its dependencies are met by capabilities that work. It's
+*leaving* if it works, but wouldn't if all that I'm draining were down.
 
-1. I'm never told to use a provider that doesn't work, so never one that's down or unknown.
+1. I'm never told to use a provider that doesn't work, so never one that's down or unknown, whatever I'm
+   draining.
 2. I get the best mode that what works can support, and the providers that I'm told to use are enough
-   to run it, at the lowest penalty. No group is given more parts than it asks for.
+   to run it, at the lowest penalty, except that I pay more to keep off what's leaving. No group is given
+   more parts than it asks for.
 3. Gaining a capability never leads to a worse mode.
 4. Every listed repair reaches the better mode that it names, and stops doing so if any part is left
    out. It names only capabilities that are reported down or unknown.
@@ -20,6 +27,9 @@ A capability *works* if it's reported up and its dependencies are met by capabil
 8. A capability is listed as blocked exactly when it's reported up and doesn't work, and each of its
    causes is down or unknown.
 9. In a policy that's accepted, no capability depends on itself, however indirectly.
+10. If my mode can run without what's leaving, no provider is leaving, and no other such way costs less.
+11. If none of the providers that I'd get without draining is leaving, draining doesn't change the choice.
+12. A choice has one provider for each capability that it lists, so asking for it agrees with the list.
 
 ## Other rules
 - One stand-in may meet several parts of an at-least.
@@ -30,8 +40,12 @@ A capability *works* if it's reported up and its dependencies are met by capabil
 - The list of failures is minimal for any drop. A larger failure isn't listed for dropping further.
 - A list never gives up, however long it takes.
 - The limits suit a native stack, and not JavaScript's.
-- A capability that works is used itself, even if a stand-in has no penalty. Other ties go to the part or
-  the stand-in that's written first.
+- A capability that works and isn't leaving is used itself, even if a stand-in has no penalty. So is one
+  that's leaving, if all of its working stand-ins are too. Other ties go to the part or the stand-in that's
+  written first.
+- If the mode can't run without what's leaving, the way with a leaving provider in the fewest places wins,
+  and then the lowest penalty. If that keeps a leaving capability for an `:only`, it's also its own
+  provider wherever else it's listed, at no penalty, because of rule 12.
 - Providers are listed in the order that the need is written, once for each place that relies on one.
 - A group that asks for no parts is always met. One that asks for more than it has, such as an empty
   any-of, is accepted and never met. So a capability that depends on one can be blocked with no causes.
