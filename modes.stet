@@ -205,8 +205,12 @@ fn check_dependency(dependency: Dependency, declared: Set<Text>, stand_ins: Stan
 }
 
 // Returns the best mode whose needs are met, with the providers that meet them at the lowest
-// penalty, or none if no mode's are met. Fails if `health` has a name that wasn't declared.
-pub fn Policy.choose(self, health: Health) -> Choice? fails Problem {
+// penalty, or none if no mode's are met. Fails if `health` or `draining` has a name that wasn't
+// declared.
+//
+// A capability is leaving if it works, but wouldn't if all of `draining` were down. No provider is
+// leaving, whatever that adds to the penalty, unless the mode can't run without one.
+pub fn Policy.choose(self, health: Health, draining: [Text] = []) -> Choice? fails Problem {
   spec best = @rank_with(working(health))
   spec usable = @working_with(working(health))
 
@@ -242,6 +246,10 @@ pub fn Policy.choose(self, health: Health) -> Choice? fails Problem {
   }
 
   @check_names(health)
+  if draining.first_where(name => not @capabilities.has(name)) is some(name) {
+    fail Problem.undeclared(name)
+  }
+
   rank = @best_rank(health, [])
   proof no_change_same_rank(self, health)
   mode = try @modes.get(rank)
@@ -253,10 +261,15 @@ pub fn Policy.choose(self, health: Health) -> Choice? fails Problem {
     @stand_ins.listed,
     mode.need,
   )
-  plan = plans.cheapest(mode.need, @stand_ins, in_effect else health) else never
-  var providers = List<Use>()
-  plan.add_uses_to(edit providers)
-  Choice { mode: mode.name, rank, penalty: plan.penalty(), providers }
+  leaving = @leaving(health, draining)
+  providers = plans.providers(mode.need, @stand_ins, in_effect else health, leaving)
+  Choice { mode: mode.name, rank, penalty: providers.sum(use => Int(use.penalty)), providers }
+}
+
+fn Policy.leaving(self, health: Health, draining: [Text]) -> Set<Text> {
+  drained = draining.filter(name => status.is_up(health, name))
+  if drained.is_empty() { return Set() }
+  @wiring?.lost_after(health, drained) else Set.of(drained)
 }
 
 // Lists every repair of at most `max_size` capabilities that leads to a better mode, and would lead

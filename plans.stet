@@ -1,4 +1,4 @@
-// Chooses the providers that meet a need at the lowest penalty.
+// Chooses the providers that meet a need at the lowest penalty, keeping off those that are leaving.
 
 part proofs/plans
 
@@ -8,20 +8,28 @@ import ./needs { Need, Penalty, StandIn, StandIns, extent, max_extent, supports 
 // Says to use `provider` for `capability`. They're the same, at no penalty, unless it's a stand-in.
 pub data Use { capability: Text, provider: Text, penalty: Penalty }
 
-// One way to meet a need. A group has its total penalty, and the plans of the parts that it relies
+// A use weighs its penalty, and this much more if its provider is leaving. It's above any total of
+// penalties, so the lightest plan has the fewest leaving providers, and then the lowest penalty.
+const surcharge: i128 = 1 << 63
+
+fn weigh(provider: Str, penalty: Penalty, leaving: Set<Text>) -> i128 {
+  if leaving.has(provider) { surcharge + penalty } else { penalty }
+}
+
+// One way to meet a need. A group has its total weight, and the plans of the parts that it relies
 // on. It's a tree so that nested groups don't copy and add up the same uses at each level.
-pub type Plan = single(Use) | group(Int, List<PartPlan>)
+pub type Plan = single(Use) | group(i128, List<PartPlan>)
 
-pub type PartPlan { position: Size, penalty: Int, plan: Plan }
+pub type PartPlan { position: Size, weight: i128, plan: Plan }
 
-pub fn Plan.penalty(self) -> Int {
+fn Plan.weight(self, leaving: Set<Text>) -> i128 {
   match self {
-    :single(use) => use.penalty
+    :single(use) => weigh(use.provider, use.penalty, leaving)
     :group(total, _) => total
   }
 }
 
-pub fn Plan.add_uses_to(self, edit listed: List<Use>) {
+fn Plan.add_uses_to(self, edit listed: List<Use>) {
   claim identical(listed, old listed + @uses())
 
   match self {
@@ -30,9 +38,35 @@ pub fn Plan.add_uses_to(self, edit listed: List<Use>) {
   }
 }
 
+// Returns the uses that meet a need. They only change for what's leaving if they'd rely on it.
+internal fn providers(
+  need: Need,
+  stand_ins: StandIns,
+  health: Health,
+  leaving: Set<Text>,
+) -> List<Use> {
+  usual = cheapest_uses(need, stand_ins, health, Set())
+  if not usual.any(use => leaving.has(use.provider)) { return usual }
+  with_one_provider_each(cheapest_uses(need, stand_ins, health, leaving))
+}
+
+// An `:only` may keep a leaving capability that gave way to a stand-in in another place. A choice
+// has one provider for each capability, so it's then used itself in both.
+fn with_one_provider_each(uses: [Use]) -> List<Use> {
+  kept = Set.of(uses.filter(use => use.provider == use.capability).map(use => copy use.capability))
+  uses.map(use => if kept.has(use.capability) { itself(use.capability) } else { copy use })
+}
+
+fn cheapest_uses(need: Need, stand_ins: StandIns, health: Health, leaving: Set<Text>) -> List<Use> {
+  plan = cheapest(need, stand_ins, health, leaving) else never
+  var listed = List<Use>()
+  plan.add_uses_to(edit listed)
+  listed
+}
+
 // Returns a plan with a use for each capability in the parts of the need that it relies on, or none
 // if the need isn't met.
-internal fn cheapest(need: Need, stand_ins: StandIns, health: Health) -> Plan? {
+fn cheapest(need: Need, stand_ins: StandIns, health: Health, leaving: Set<Text>) -> Plan? {
   spec up = working(health)
 
   proved require extent(need, stand_ins.listed) <= max_extent
@@ -45,27 +79,41 @@ internal fn cheapest(need: Need, stand_ins: StandIns, health: Health) -> Plan? {
   }
 
   claim if result is some(plan) { fits(plan.uses(), need) }
-  claim if result is some(plan) { plan.penalty() == cost(plan.uses()) }
+  claim if result is some(plan) { plan.weight(leaving) == burden(plan.uses(), leaving) }
   claim every other: List<Use> {
     if fits(other, need) and are_allowed(other, stand_ins.listed, up) {
-      result is some(plan) and cost(plan.uses()) <= cost(other)
+      result is some(plan) and burden(plan.uses(), leaving) <= burden(other, leaving)
     }
   }
 
   match need {
-    :capability(name) => :single(direct(name, health) else try substitute(name, stand_ins, health))
+    :capability(name) => :single(try provide(name, stand_ins, health, leaving))
     :only(name) => :single(try direct(name, health))
-    :all_of(parts) => cheapest_of(parts.size, parts, stand_ins, health)
-    :any_of(parts) => cheapest_of(1, parts, stand_ins, health)
-    :at_least(count, parts) => cheapest_of(count, parts, stand_ins, health)
+    :all_of(parts) => cheapest_of(parts.size, parts, stand_ins, health, leaving)
+    :any_of(parts) => cheapest_of(1, parts, stand_ins, health, leaving)
+    :at_least(count, parts) => cheapest_of(count, parts, stand_ins, health, leaving)
   }
 }
 
-fn direct(name: Str, health: Health) -> Use? {
-  if is_up(health, name) { Use { capability: name, provider: name, penalty: 0 } } else { none }
+// A capability that's leaving only gives way to a stand-in that isn't.
+fn provide(name: Str, stand_ins: StandIns, health: Health, leaving: Set<Text>) -> Use? {
+  own = direct(name, health) else return substitute(name, stand_ins, health, leaving)
+  if leaving.has(name)
+      and substitute(name, stand_ins, health, leaving) is some(other)
+      and not leaving.has(other.provider) {
+    return other
+  }
+
+  own
 }
 
-fn substitute(name: Str, stand_ins: StandIns, health: Health) -> Use? {
+fn direct(name: Str, health: Health) -> Use? {
+  if is_up(health, name) { itself(name) } else { none }
+}
+
+fn itself(name: Str) -> Use { Use { capability: name, provider: name, penalty: 0 } }
+
+fn substitute(name: Str, stand_ins: StandIns, health: Health, leaving: Set<Text>) -> Use? {
   spec up = working(health)
 
   claim (result is not none) == any stand_in in stand_ins.listed {
@@ -87,13 +135,19 @@ fn substitute(name: Str, stand_ins: StandIns, health: Health) -> Use? {
   }
 
   usable = stand_ins.replacing(name).filter(stand_in => is_up(health, stand_in.provider))
-  best = try usable.min_by(stand_in => stand_in.penalty)
+  best = try usable.min_by(stand_in => weigh(stand_in.provider, stand_in.penalty, leaving))
   Use { capability: name, provider: best.provider, penalty: best.penalty }
 }
 
-// Each use pays its own penalty, so the parts can be priced separately. The sort is stable, which
+// Each use pays its own penalty, so the parts can be weighed separately. The sort is stable, which
 // gives a tie to the part that's written first.
-fn cheapest_of(count: Size, parts: [Need], stand_ins: StandIns, health: Health) -> Plan? {
+fn cheapest_of(
+  count: Size,
+  parts: [Need],
+  stand_ins: StandIns,
+  health: Health,
+  leaving: Set<Text>,
+) -> Plan? {
   spec up = working(health)
 
   proved require every part in parts { extent(part, stand_ins.listed) <= max_extent }
@@ -107,10 +161,10 @@ fn cheapest_of(count: Size, parts: [Need], stand_ins: StandIns, health: Health) 
   }
 
   claim if result is some(plan) { fits_parts(plan.uses(), count, parts) }
-  claim if result is some(plan) { plan.penalty() == cost(plan.uses()) }
+  claim if result is some(plan) { plan.weight(leaving) == burden(plan.uses(), leaving) }
   claim every other: List<Use> {
     if fits_parts(other, count, parts) and are_allowed(other, stand_ins.listed, up) {
-      result is some(plan) and cost(plan.uses()) <= cost(other)
+      result is some(plan) and burden(plan.uses(), leaving) <= burden(other, leaving)
     }
   }
 
@@ -130,15 +184,15 @@ fn cheapest_of(count: Size, parts: [Need], stand_ins: StandIns, health: Health) 
 
     invariant every option in options {
       fits(option.plan.uses(), parts[option.position])
-        and option.penalty == cost(option.plan.uses())
+        and option.weight == burden(option.plan.uses(), leaving)
     }
 
     // This is why no other plan costs less.
     invariant are_unbeaten(options, parts[..position], stand_ins.listed, up)
 
     spec earlier = options
-    if cheapest(part, stand_ins, health) is some(plan) {
-      options.push(PartPlan { position, penalty: plan.penalty(), plan })
+    if cheapest(part, stand_ins, health, leaving) is some(plan) {
+      options.push(PartPlan { position, weight: plan.weight(leaving), plan })
     }
 
     proof one_more_part(earlier, options, parts[..position + 1], stand_ins.listed, up)
@@ -146,7 +200,7 @@ fn cheapest_of(count: Size, parts: [Need], stand_ins: StandIns, health: Health) 
 
   spec in_order = options
   if options.size < count { return none }
-  options.sort_by(option => option.penalty)
+  options.sort_by(option => option.weight)
   proof the_cheapest_are_unbeaten(in_order, options, count, parts, stand_ins.listed, up)
   options.truncate(count)
   options.sort_by(option => option.position)
@@ -167,14 +221,14 @@ fn cheapest_of(count: Size, parts: [Need], stand_ins: StandIns, health: Health) 
 
   proof distinct_parts_are_counted(options, parts, joined)
   proof a_plan_is_within_its_parts(joined, count, parts, stand_ins.listed)
-  :group(total_penalty(options), options)
+  :group(total_weight(options), options)
 }
 
-fn total_penalty(options: [PartPlan]) -> Int {
-  proved require options.all(option => option.penalty >= 0),
-    options.sum(option => option.penalty) <= Int.max_value()
+fn total_weight(options: [PartPlan]) -> i128 {
+  proved require options.all(option => option.weight >= 0),
+    options.sum(option => option.weight) <= i128.max_value()
 
-  options.sum(option => option.penalty)
+  options.sum(option => option.weight)
 }
 
 // A plan's uses, in the order that they're written.
@@ -228,6 +282,10 @@ pub spec fn are_allowed(plan: [Use], stand_ins: [StandIn], up: SpecSet<Text>) ->
 }
 
 pub spec fn cost(plan: [Use]) -> Int { plan.sum(use => Int(use.penalty)) }
+
+spec fn burden(plan: [Use], leaving: Set<Text>) -> Int {
+  plan.sum(use => use.penalty + if leaving.has(use.provider) { 1 << 63 } else { 0 })
+}
 
 // Whether a plan is one way to meet a need, with nothing added. It takes just as many parts of each
 // group as that asks for, and has one use for each capability in those, in the order that they're

@@ -152,6 +152,18 @@ pub fn Wiring.in_effect(self, health: Health) -> Health {
   actual
 }
 
+// Returns the capabilities that work, and wouldn't if those in `changed` went the other way.
+pub fn Wiring.lost_after(self, health: Health, changed: [Text]) -> Set<Text> {
+  before = @evaluate(health, [])
+  after = @evaluate(health, changed)
+  var lost = Set<Text>()
+  for item, name in @names {
+    if before[@works[item]] and not after[@works[item]] { lost.add(name) }
+  }
+
+  lost
+}
+
 pub fn Wiring.blocked(self, health: Health) -> List<Blocked> {
   spec usable = @rules.working(working(health))
 

@@ -62,9 +62,9 @@ proof fn joined_plans_fit(options: [PartPlan], parts: [Need]) {
   }
 }
 
-// How far the options' penalties fall below a level, in all.
+// How far the options' weights fall below a level, in all.
 spec fn savings(options: [PartPlan], level: Int) -> Int {
-  options.sum(option => max(level - option.penalty, 0))
+  options.sum(option => max(level - option.weight, 0))
 }
 
 // Whether any way to meet some of the parts pays at least a level for each, less what the options
@@ -101,7 +101,7 @@ proof fn one_more_part(
     or (options.size == earlier.size + 1 and identical(options[..earlier.size], earlier))
   require every other: List<Use> {
     if fits(other, parts[parts.size - 1]) and are_allowed(other, stand_ins, up) {
-      options.size > earlier.size and options[earlier.size].penalty <= cost(other)
+      options.size > earlier.size and options[earlier.size].weight <= cost(other)
     }
   }
 
@@ -120,31 +120,30 @@ proof fn the_cheapest_are_unbeaten(
   require are_unbeaten(options, parts, stand_ins, up)
   require is_permutation(sorted, options), count <= sorted.size
   require every i in 0..sorted.size {
-    every j in 0..i { sorted[j].penalty <= sorted[i].penalty }
+    every j in 0..i { sorted[j].weight <= sorted[i].weight }
   }
 
   claim every other: List<Use> {
     if fits_parts(other, count, parts) and are_allowed(other, stand_ins, up) {
-      sorted[..count].sum(option => option.penalty) <= cost(other)
+      sorted[..count].sum(option => option.weight) <= cost(other)
     }
   }
 
   if count == 0 { return }
-  level = sorted[count - 1].penalty
+  level = sorted[count - 1].weight
   savings_below_level(sorted[..count], level)
 }
 
 proof fn savings_below_level(options: [PartPlan], level: Int) {
-  require every option in options { option.penalty <= level }
-  claim options.sum(option => option.penalty) + savings(options, level) == level * options.size
+  require every option in options { option.weight <= level }
+  claim options.sum(option => option.weight) + savings(options, level) == level * options.size
 
   if options.size > 0 { savings_below_level(options[..options.size - 1], level) }
 }
 
 proof fn penalties_add_up(options: [PartPlan]) {
-  require every option in options { option.penalty == cost(option.plan.uses()) }
-  claim cost(options.flat_map(option => option.plan.uses()))
-    == options.sum(option => option.penalty)
+  require every option in options { option.weight == cost(option.plan.uses()) }
+  claim cost(options.flat_map(option => option.plan.uses())) == options.sum(option => option.weight)
 
   if options.size > 0 { penalties_add_up(options[..options.size - 1]) }
 }

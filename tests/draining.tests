@@ -1,0 +1,122 @@
+import modes { Dependency, Health, Mode, Need, Policy, StandIn }
+import ./shop { just, shop }
+
+const names: List<Text> = [
+  "east", "west", "db", "replica", "archive", "k1", "k2", "k3", "card", "invoice",
+]
+
+fn store() -> Policy {
+  keys = Need.at_least(2, [:only("k1"), :only("k2"), :only("k3")])
+  payment = Need.any_of([:only("card"), :only("invoice")])
+  Policy(
+    names,
+    [
+      Mode { name: "full", need: :all_of([:capability("db"), keys, payment]) },
+      Mode { name: "read-only", need: :capability("db") },
+    ],
+    [
+      StandIn { provider: "replica", replaces: "db", penalty: 5 },
+      StandIn { provider: "archive", replaces: "db", penalty: 9 },
+    ],
+    [
+      Dependency { capability: "db", need: :only("east") },
+      Dependency { capability: "k1", need: :only("east") },
+      Dependency { capability: "replica", need: :only("west") },
+      Dependency { capability: "card", need: :any_of([:only("east"), :only("west")]) },
+    ],
+  )
+}
+
+fn all_but(down: [Text]) -> Health {
+  var health = just(names)
+  for name in down { health[name] = :down }
+  health
+}
+
+fn describe(choice: modes.Choice?) -> Text {
+  made = choice else return "no mode"
+  "{made.mode} on [{made.providers.map(use => copy use.provider).join(" ")}] at {made.penalty}"
+}
+
+fn chosen(draining: [Text], down: [Text] = []) -> Text {
+  describe(store().choose(all_but(down), draining))
+}
+
+test "draining what the choice doesn't rely on changes nothing" {
+  expect chosen([]) == "full on [db k1 k2 card] at 0"
+  expect store().choose(all_but([]), ["west", "k3", "invoice"]) == store().choose(all_but([]))
+}
+
+test "a leaving capability gives way to a stand-in, however often it's named" {
+  expect chosen(["db"]) == "full on [replica k1 k2 card] at 5"
+  expect store().choose(all_but([]), ["db"])?.provider_for("db") == "replica"
+  expect chosen(["db", "db"]) == chosen(["db"])
+}
+
+test "a group uses its other parts" {
+  choice = store().choose(all_but([]), ["k1", "card"])
+  expect describe(choice) == "full on [db k2 k3 invoice] at 0"
+  expect choice?.provider_for(each("k1", "card")) is none
+}
+
+test "draining a zone covers just what can't work without it" {
+  expect chosen(["east"]) == "full on [replica k2 k3 card] at 5"
+  expect chosen(["east"], down: ["west"]) == "full on [archive k2 k3 invoice] at 9"
+  expect chosen(["east", "west"]) == "full on [archive k2 k3 invoice] at 9"
+  expect chosen(["west", "east"]) == chosen(["east", "west"])
+}
+
+test "a leaving stand-in gives way to the next, and draining what's down changes nothing" {
+  down: List<Text> = ["db", "k2", "k3"]
+  expect chosen([], down) == "read-only on [replica] at 5"
+  expect chosen(["db"], down) == "read-only on [replica] at 5"
+  expect chosen(["replica"], down) == "read-only on [archive] at 9"
+  expect chosen(["db", "replica"], down) == "read-only on [archive] at 9"
+}
+
+test "an undeclared name is refused, even when everything is down" {
+  expect store().choose(each(all_but([]), all_but(names)), ["rack"]) fails :undeclared("rack")
+  expect shop().choose(just([]), ["card", "rack"]) fails :undeclared("rack")
+}
+
+test "a mode that can't do without what's leaving stays, and moves off the rest" {
+  expect chosen(["db", "k1", "k2", "card"]) == "full on [replica k1 k3 invoice] at 5"
+  expect chosen(["east"], down: ["k3"]) == "full on [replica k1 k2 card] at 5"
+  expect chosen(["replica", "archive"], down: ["db", "k2", "k3"]) == "read-only on [replica] at 5"
+  expect chosen(names) == chosen([])
+}
+
+// One mode and no dependencies, with a replica for db at the largest penalty.
+fn one_mode(need: Need) -> Policy {
+  replica = StandIn { provider: "replica", replaces: "db", penalty: 0xffff_ffff }
+  Policy(names, [Mode { name: "open", need }], [replica])
+}
+
+test "no penalty is too high a price for keeping off what's leaving" {
+  policy = one_mode(:any_of([:only("db"), :all_of(List.filled(1000, Need.capability("db")))]))
+  expect policy.choose(just(names), ["db"])?.penalty == 1000 * 0xffff_ffff
+}
+
+test "of two ways that rely on what's leaving, the one that does in fewer places wins" {
+  policy = one_mode(:any_of([
+    :all_of([:only("k1"), :only("k2")]),
+    :all_of([:only("k3"), :capability("db")]),
+  ]))
+  expect describe(policy.choose(just(names), ["k1", "k2", "k3", "db"]))
+    == "open on [k3 replica] at 4294967295"
+}
+
+test "a leaving capability that's kept in one place is its own provider in the others" {
+  var parts: List<Need> = [:only("db"), :capability("db")]
+  if each(false, true) { parts.reverse() }
+  choice = one_mode(:all_of(parts)).choose(just(names), ["db"])
+  expect describe(choice) == "open on [db db] at 0"
+  expect choice?.provider_for("db") == "db"
+}
+
+test "it isn't kept for a part that the mode can do without" {
+  policy =
+    one_mode(:all_of([:any_of([:only("db"), :only("card")]), :capability("db"), :only("k1")]))
+  expect describe(policy.choose(just(names), ["db", "k1"]))
+    == "open on [card replica k1] at 4294967295"
+}
