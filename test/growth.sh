@@ -12,6 +12,7 @@ cases() {
   for group in all_of any_of two_of alternating; do
     for layout in flat nested_first nested_last; do
       both_sizes 1024 "passes(:choose, :$group, :$layout, SIZE, 0)"
+      both_sizes 1024 "passes(:drain, :$group, :$layout, SIZE, 0)"
       for call in repairs failures; do
         both_sizes 64 "passes(:$call, :$group, :$layout, SIZE, 2)"
 

@@ -148,6 +148,7 @@ fn deepest() {
   policy = Policy(case.names.keys(), [Mode { name: "on", need }])
   all_but_b = Map.of(["core", "a"], name => (Text(name), modes.Status.up))
   case.compare(policy.choose(all_but_b)?.providers.size else 0, 10_001)
+  case.compare(policy.choose(all_but_b, ["core"])?.providers.size else 0, 10_001)
 }
 
 fn deepest_dependency() {

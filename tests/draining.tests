@@ -1,4 +1,5 @@
 import modes { Dependency, Health, Mode, Need, Policy, StandIn }
+import ./model
 import ./shop { just, shop }
 
 const names: List<Text> = [
@@ -119,4 +120,34 @@ test "it isn't kept for a part that the mode can do without" {
     one_mode(:all_of([:any_of([:only("db"), :only("card")]), :capability("db"), :only("k1")]))
   expect describe(policy.choose(just(names), ["db", "k1"]))
     == "open on [card replica k1] at 4294967295"
+}
+
+test "the mode never changes, and the providers are the model's" {
+  var moved = 0, partly_moved = 0
+  for seed in 0..2000 {
+    for world in [model.layered_world(seed), model.world_of_ties(seed)] {
+      policy = Policy(world.names, world.modes, world.stand_ins, world.dependencies)
+      draining = model.random_draining(world, seed)
+      (usual, steered) = (policy.choose(world.health), policy.choose(world.health, draining))
+      expect steered?.mode == usual?.mode
+      choice = steered else continue
+
+      need = world.modes[choice.rank].need
+      working = model.working(world, model.up_in(world))
+      leaving = model.leaving(world, draining)
+      staying = working.filter(name => not leaving.has(name))
+      if model.providers(world, need, staying) is some(expected) {
+        expect choice.providers == expected
+        if choice != usual { moved += 1 }
+      } else {
+        expect choice.providers == model.providers_keeping(world, need, working, leaving)
+        if choice != usual { partly_moved += 1 }
+      }
+
+      // Order, repeats and names that don't work make no difference.
+      expect policy.choose(world.health, working.filter(name => draining.has(name))) == choice
+    }
+  }
+
+  expect moved > 300 and partly_moved > 30  // The worlds aren't all trivial.
 }

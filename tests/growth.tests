@@ -31,7 +31,7 @@ fn policy(group: Group, layout: Layout, size: Size) -> Policy {
   Policy(names(size), [Mode { name: "on", need: group.of(parts, size / 2) }])
 }
 
-type Call = choose | repairs | failures
+type Call = choose | drain | repairs | failures
 
 // Returns how many passes over the policy a call may take: one, and one for each name in each set
 // that it lists.
@@ -40,6 +40,10 @@ fn passes(call: Call, group: Group, layout: Layout, size: Size, max_size: Size) 
   1 + match call {
     :choose => {
       _ = made.choose(just(names(size))) else panic("everything is up")
+      0
+    }
+    :drain => {
+      _ = made.choose(just(names(size)), names(size)) else panic("what's leaving still works")
       0
     }
     :repairs => made.repairs(Health(), max_size).sum(repair => repair.capabilities.size)

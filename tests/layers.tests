@@ -1,5 +1,5 @@
 // Dependencies that are deep, or have far too many paths to follow each one.
-import modes { Dependency, Health, Mode, Need, Policy }
+import modes { Dependency, Health, Mode, Need, Policy, StandIn, Use }
 import tasks
 import ./shop { just }
 
@@ -15,14 +15,18 @@ fn Layers.layer(self, level: Size) -> List<Text> {
 
 fn Layers.bottom(self) -> List<Text> { @layer(@depth - 1) }
 
-fn Layers.policy(self) -> Policy {
+fn Layers.dependencies(self) -> List<Dependency> {
   var dependencies = List<Dependency>()
   for level in 1..@depth {
     need = Need.at_least(@needed, @layer(level).map(name => Need.capability(name)))
     for capability in @layer(level - 1) { dependencies.push(Dependency { capability, need }) }
   }
 
-  Policy(@names(), [Mode { name: "on", need: :capability("c0") }], [], dependencies)
+  dependencies
+}
+
+fn Layers.policy(self) -> Policy {
+  Policy(@names(), [Mode { name: "on", need: :capability("c0") }], [], @dependencies())
 }
 
 fn Layers.without_bottom(self) -> Health {
@@ -76,6 +80,17 @@ test "a chain of 10,000 dependencies" {
   expect chain.policy().choose(chain.without_bottom()) is none
   expect chain.repairs() == [["c10000"]]
   expect chain.is_blocked_by_bottom()
+}
+
+test "draining the end of a chain of 10,000 moves its start onto a stand-in" {
+  chain = Layers { depth: 10_001, width: 1, needed: 1 }
+  names = chain.names() + ["spare"]
+  spare = StandIn { provider: "spare", replaces: "c0", penalty: 1 }
+  policy =
+    Policy(names, [Mode { name: "on", need: :capability("c0") }], [spare], chain.dependencies())
+  choice = tasks.isolated(limits: a_second, () => policy.choose(just(names), chain.bottom()))
+  expect choice?.mode == "on" and choice?.penalty == 1
+  expect choice?.providers == [Use { capability: "c0", provider: "spare", penalty: 1 }]
 }
 
 test "a far longer chain needs no more stack, and is traced in good time" {

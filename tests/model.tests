@@ -86,6 +86,12 @@ pub fn layered_world(seed: Int) -> World {
   world
 }
 
+// A few names to drain, which may repeat or be down.
+pub fn random_draining(world: World, seed: Int) -> List<Text> {
+  var rng = random.new(seed + 2)
+  List.filled_by(1 + rng.below(3), _ => copy world.names[rng.below(world.names.size)])
+}
+
 fn random_dependency(edit rng: Rng, names: [Text]) -> Dependency {
   depth = rng.below(3)
   Dependency { capability: names[rng.below(names.size)], need: random_need(edit rng, names, depth) }
@@ -118,6 +124,13 @@ pub fn working(world: World, up: [Text]) -> List<Text> {
   }
 
   found
+}
+
+// Returns what works now, but wouldn't if all of `draining` were down.
+pub fn leaving(world: World, draining: [Text]) -> List<Text> {
+  up = up_in(world)
+  staying = working(world, up.filter(name => not draining.has(name)))
+  working(world, up).filter(name => not staying.has(name))
 }
 
 fn needs_of(world: World, name: Str) -> List<Need> {
@@ -186,9 +199,15 @@ pub fn lowest_penalty(world: World, need: Need, up: [Text]) -> Int? {
   subsets(prices).filter(picked => picked.size >= count).map(picked => picked.sum()).min()
 }
 
-// Returns the uses that meet a need, in the order that they're written. Of the ways that cost the
-// least, it's the one whose parts and stand-ins are written first.
-pub fn providers(world: World, need: Need, up: [Text]) -> List<Use>? {
+// Returns the uses that meet a need, in the order that they're written. Of the ways that rely on
+// `going` in the fewest places and then cost the least, it's the one whose parts and stand-ins are
+// written first.
+pub fn providers(world: World, need: Need, up: [Text], going: [Text] = []) -> List<Use>? {
+  if not going.is_empty()
+      and providers(world, need, up.filter(name => not going.has(name))) is some(uses) {
+    return uses
+  }
+
   (count, parts) = match need {
     :only(name) => return if up.has(name) { [itself(name)] } else { none }
     :capability(name) =>
@@ -198,10 +217,20 @@ pub fn providers(world: World, need: Need, up: [Text]) -> List<Use>? {
     :at_least(least, group) => (Int(least), group)
   }
 
-  plans = parts.filter_map(part => providers(world, part, up))
+  plans = parts.filter_map(part => providers(world, part, up, going))
   ways = subsets(List.filled_by(plans.size, at => at)).filter(picked => picked.size == count)
-  best = try ways.min_by(picked => (picked.sum(at => cost(plans[at])), picked[..]))
+  best = try ways.min_by(picked => {
+    uses = picked.flat_map(at => copy plans[at])
+    (uses.count(use => going.has(use.provider)), cost(uses), picked[..])
+  })
+
   best.flat_map(at => copy plans[at])
+}
+
+// Returns the uses for a need that can't do without what's leaving, as NOTES.md words them.
+pub fn providers_keeping(world: World, need: Need, up: [Text], going: [Text]) -> List<Use>? {
+  uses = try providers(world, need, up, going)
+  uses.map(use => if uses.has(itself(use.capability)) { itself(use.capability) } else { copy use })
 }
 
 fn itself(name: Str) -> Use { Use { capability: name, provider: name, penalty: 0 } }
