@@ -13,7 +13,12 @@ pub data Use { capability: Text, provider: Text, penalty: Penalty }
 const surcharge: i128 = 1 << 63
 
 fn weigh(provider: Str, penalty: Penalty, leaving: Set<Text>) -> i128 {
-  if leaving.has(provider) { surcharge + penalty } else { penalty }
+  if is_leaving(provider, leaving) { surcharge + penalty } else { penalty }
+}
+
+// Testing for an empty set saves a call for each name when nothing is being drained.
+fn is_leaving(name: Str, leaving: Set<Text>) -> Bool {
+  not leaving.is_empty() and leaving.has(name)
 }
 
 // One way to meet a need. A group has its total weight, and the plans of the parts that it relies
@@ -46,7 +51,7 @@ internal fn providers(
   leaving: Set<Text>,
 ) -> List<Use> {
   usual = cheapest_uses(need, stand_ins, health, Set())
-  if not usual.any(use => leaving.has(use.provider)) { return usual }
+  if leaving.is_empty() or not usual.any(use => leaving.has(use.provider)) { return usual }
   with_one_provider_each(cheapest_uses(need, stand_ins, health, leaving))
 }
 
@@ -88,7 +93,7 @@ fn cheapest(need: Need, stand_ins: StandIns, health: Health, leaving: Set<Text>)
 
   match need {
     :capability(name) => :single(try provide(name, stand_ins, health, leaving))
-    :only(name) => :single(try direct(name, health))
+    :only(name) => if is_up(health, name) { :single(itself(name)) } else { none }
     :all_of(parts) => cheapest_of(parts.size, parts, stand_ins, health, leaving)
     :any_of(parts) => cheapest_of(1, parts, stand_ins, health, leaving)
     :at_least(count, parts) => cheapest_of(count, parts, stand_ins, health, leaving)
@@ -97,18 +102,14 @@ fn cheapest(need: Need, stand_ins: StandIns, health: Health, leaving: Set<Text>)
 
 // A capability that's leaving only gives way to a stand-in that isn't.
 fn provide(name: Str, stand_ins: StandIns, health: Health, leaving: Set<Text>) -> Use? {
-  own = direct(name, health) else return substitute(name, stand_ins, health, leaving)
-  if leaving.has(name)
+  if not is_up(health, name) { return substitute(name, stand_ins, health, leaving) }
+  if is_leaving(name, leaving)
       and substitute(name, stand_ins, health, leaving) is some(other)
       and not leaving.has(other.provider) {
     return other
   }
 
-  own
-}
-
-fn direct(name: Str, health: Health) -> Use? {
-  if is_up(health, name) { itself(name) } else { none }
+  itself(name)
 }
 
 fn itself(name: Str) -> Use { Use { capability: name, provider: name, penalty: 0 } }
