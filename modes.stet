@@ -213,10 +213,11 @@ fn check_dependency(dependency: Dependency, declared: Set<Text>, stand_ins: Stan
 pub fn Policy.choose(self, health: Health, draining: [Text] = []) -> Choice? fails Problem {
   spec best = @rank_with(working(health))
   spec usable = @working_with(working(health))
+  spec staying = @staying(health, draining)
 
   claim terminates
   claim never panics except ["deep recursion"]
-  claim fails == not @knows(health)
+  claim succeeds == (@knows(health) and @declares(draining))
   claim if succeeds { (result is none) == (best == @modes.size) }
   claim if succeeds and result is some(choice) {
     choice.rank == best and choice.mode == @modes[best].name
@@ -232,16 +233,30 @@ pub fn Policy.choose(self, health: Health, draining: [Text] = []) -> Choice? fai
   }
 
   claim if succeeds and result is some(choice) {
-    every use in choice.providers { plans.is_preferred(use, @stand_ins.listed, usable) }
+    plans.has_one_provider_each(choice.providers) and every use in choice.providers {
+      plans.is_steered(use, @stand_ins.listed, usable, staying)
+    }
   }
 
-  // It lists no more than one way to meet the need, and no other way costs less.
+  // It lists no more than one way to meet the need.
+  claim if succeeds and result is some(choice) { plans.fits(choice.providers, @modes[best].need) }
+
+  // If the mode can run on what's staying, it does, and no other such way costs less.
+  claim if succeeds and result is some(choice) and @can_spare(health, draining) {
+    plans.is_cheapest(choice.providers, @modes[best].need, @stand_ins.listed, staying)
+      and every use in choice.providers { plans.is_preferred(use, @stand_ins.listed, staying) }
+  }
+
+  // It always can if nothing is being drained.
+  claim if succeeds and result is not none and draining.size == 0 {
+    @can_spare(health, draining) and identical(staying, usable)
+  }
+
+  // In any case, its uses all come from a way that relies the least on what's leaving.
   claim if succeeds and result is some(choice) {
-    plans.fits(choice.providers, @modes[best].need) and every other: List<Use> {
-      if plans.fits(other, @modes[best].need)
-          and plans.are_allowed(other, @stand_ins.listed, usable) {
-        choice.penalty <= plans.cost(other)
-      }
+    any way: List<Use> {
+      plans.is_lightest(way, @modes[best].need, @stand_ins.listed, usable, staying)
+        and every use in choice.providers { way.has(use) }
     }
   }
 
@@ -262,12 +277,42 @@ pub fn Policy.choose(self, health: Health, draining: [Text] = []) -> Choice? fai
     mode.need,
   )
   leaving = @leaving(health, draining)
+  spec rest = plans.apart_from(working(in_effect else health), leaving)
+  prove every name: Text { rest.has(name) == staying.has(name) }
+  proof plans.same_capabilities_same_uses(rest, staying, @stand_ins.listed)
+  proof needs.more_still_supports(staying, rest, @stand_ins.listed, mode.need)
+  proof plans.same_capabilities_same_lightest(
+    mode.need,
+    @stand_ins.listed,
+    working(in_effect else health),
+    rest,
+    usable,
+    staying,
+  )
   providers = plans.providers(mode.need, @stand_ins, in_effect else health, leaving)
   Choice { mode: mode.name, rank, penalty: providers.sum(use => Int(use.penalty)), providers }
 }
 
 fn Policy.leaving(self, health: Health, draining: [Text]) -> Set<Text> {
+  proved require @knows(health)
+  claim every name: Text { result.has(name) == @is_leaving(health, draining, name) }
+
   drained = draining.filter(name => status.is_up(health, name))
+  prove every name: Text {
+    drained.has(name) == (draining.has(name) and working(health).has(name))
+  }
+
+  prove every name: Text {
+    working_after(health, drained).has(name)
+      == (working(health).has(name) and not draining.has(name))
+  }
+
+  prove every name: Text {
+    if @works(health, name) { @capabilities.keys().has(name) }
+  }
+
+  proof what_stays(self, health, draining, working_after(health, drained))
+  proof what_stays(self, health, draining, working(health))
   if drained.is_empty() { return Set() }
   @wiring?.lost_after(health, drained) else Set.of(drained)
 }
@@ -571,6 +616,10 @@ pub spec fn Policy.knows(self, health: Health) -> Bool {
   every name, _ in health { @capabilities.has(name) }
 }
 
+pub spec fn Policy.declares(self, names: [Text]) -> Bool {
+  every name in names { @capabilities.has(name) }
+}
+
 // The capabilities that work if just these are reported up.
 pub spec fn Policy.working_with(self, up: SpecSet<Text>) -> SpecSet<Text> {
   depending.working_among(up, @dependencies, @stand_ins.listed)
@@ -590,6 +639,26 @@ pub proof fn what_it_means_to_work(policy: Policy, health: Health, name: Text) {
     == (health.get(name) == :up and depending.sustains(usable, policy.dependencies, listed, name))
 
   depending.working_is_as_defined(working(health), policy.dependencies, listed, name)
+}
+
+// The capabilities that would work if all of `draining` were down.
+pub spec fn Policy.staying(self, health: Health, draining: [Text]) -> SpecSet<Text> {
+  claim @working_with(working(health)).has_all(result)
+
+  up = working(health)
+  rest = if draining.size == 0 { up } else { up.filter(name => not draining.has(name)) }
+  proof depending.more_still_works(rest, up, @dependencies, @stand_ins.listed)
+  @working_with(rest)
+}
+
+pub spec fn Policy.is_leaving(self, health: Health, draining: [Text], name: Text) -> Bool {
+  @works(health, name) and not @staying(health, draining).has(name)
+}
+
+// Whether the best mode that's supported now could run without what's leaving.
+pub spec fn Policy.can_spare(self, health: Health, draining: [Text]) -> Bool {
+  @modes.get(@rank_with(working(health))) is some(mode)
+    and needs.supports(@staying(health, draining), @stand_ins.listed, mode.need)
 }
 
 // Whether a mode's need is met by what works, if just these are reported up.

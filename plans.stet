@@ -50,20 +50,67 @@ internal fn providers(
   health: Health,
   leaving: Set<Text>,
 ) -> List<Use> {
+  spec up = working(health)
+  spec staying = apart_from(up, leaving)
+  spec listed = stand_ins.listed
+
+  proved require extent(need, listed) <= max_extent, supports(up, listed, need)
+  claim serves(result, need) and fits(result, need) and cost(result) <= Int.max_value()
+  claim every use in result {
+    is_allowed(use, listed, up) and is_steered(use, listed, up, staying)
+  }
+
+  claim has_one_provider_each(result)
+  claim if supports(staying, listed, need) { is_cheapest(result, need, listed, staying) }
+  claim any way: List<Use> {
+    is_lightest(way, need, listed, up, staying) and every use in result { way.has(use) }
+  }
+
   usual = cheapest_uses(need, stand_ins, health, Set())
-  if leaving.is_empty() or not usual.any(use => leaving.has(use.provider)) { return usual }
-  with_one_provider_each(cheapest_uses(need, stand_ins, health, leaving))
+  if leaving.is_empty() or not usual.any(use => leaving.has(use.provider)) {
+    proof a_plan_that_stays_is_lightest(usual, need, listed, up, apart_from(up, Set()), staying)
+    proof the_lightest_stays_if_it_can(usual, need, listed, up, staying)
+    proof a_plan_is_within_the_extent(usual, need, listed)
+    return usual
+  }
+
+  steered = cheapest_uses(need, stand_ins, health, leaving)
+  proof the_lightest_stays_if_it_can(steered, need, listed, up, staying)
+  agreed = with_one_provider_each(steered)
+  prove every use in agreed { steered.has(use) }
+  prove if supports(staying, listed, need) { identical(agreed, steered) }
+  proof own_providers_still_fit(steered, agreed, need)
+  proof own_providers_still_serve(steered, agreed, need)
+  proof a_plan_is_within_the_extent(agreed, need, listed)
+  agreed
 }
 
 // An `:only` may keep a leaving capability that gave way to a stand-in in another place. A choice
 // has one provider for each capability, so it's then used itself in both.
 fn with_one_provider_each(uses: [Use]) -> List<Use> {
+  claim keeps_or_reverts(uses, result)
+  claim every at, use in result {
+    if uses.any(other => other.capability == use.capability and other.provider == use.capability) {
+      use.provider == use.capability and use.penalty == 0
+    } else {
+      identical(use, uses[at])
+    }
+  }
+
   kept = Set.of(uses.filter(use => use.provider == use.capability).map(use => copy use.capability))
   uses.map(use => if kept.has(use.capability) { itself(use.capability) } else { copy use })
 }
 
 fn cheapest_uses(need: Need, stand_ins: StandIns, health: Health, leaving: Set<Text>) -> List<Use> {
+  spec up = working(health)
+  spec staying = apart_from(up, leaving)
+
+  proved require extent(need, stand_ins.listed) <= max_extent, supports(up, stand_ins.listed, need)
+  claim serves(result, need) and is_lightest(result, need, stand_ins.listed, up, staying)
+  claim every use in result { is_steered(use, stand_ins.listed, up, staying) }
+
   plan = cheapest(need, stand_ins, health, leaving) else never
+  proof the_surcharge_outweighs_penalties(plan.uses(), need, stand_ins.listed, up, staying)
   var listed = List<Use>()
   plan.add_uses_to(edit listed)
   listed
@@ -73,21 +120,22 @@ fn cheapest_uses(need: Need, stand_ins: StandIns, health: Health, leaving: Set<T
 // if the need isn't met.
 fn cheapest(need: Need, stand_ins: StandIns, health: Health, leaving: Set<Text>) -> Plan? {
   spec up = working(health)
+  spec staying = apart_from(up, leaving)
 
   proved require extent(need, stand_ins.listed) <= max_extent
   claim (result is not none) == supports(up, stand_ins.listed, need)
   claim if result is some(plan) { serves(plan.uses(), need) }
   claim if result is some(plan) {
     every use in plan.uses() {
-      is_allowed(use, stand_ins.listed, up) and is_preferred(use, stand_ins.listed, up)
+      is_allowed(use, stand_ins.listed, up) and is_steered(use, stand_ins.listed, up, staying)
     }
   }
 
   claim if result is some(plan) { fits(plan.uses(), need) }
-  claim if result is some(plan) { plan.weight(leaving) == burden(plan.uses(), leaving) }
+  claim if result is some(plan) { plan.weight(leaving) == burden(plan.uses(), staying) }
   claim every other: List<Use> {
     if fits(other, need) and are_allowed(other, stand_ins.listed, up) {
-      result is some(plan) and burden(plan.uses(), leaving) <= burden(other, leaving)
+      result is some(plan) and burden(plan.uses(), staying) <= burden(other, staying)
     }
   }
 
@@ -116,6 +164,7 @@ fn itself(name: Str) -> Use { Use { capability: name, provider: name, penalty: 0
 
 fn substitute(name: Str, stand_ins: StandIns, health: Health, leaving: Set<Text>) -> Use? {
   spec up = working(health)
+  spec staying = apart_from(up, leaving)
 
   claim (result is not none) == any stand_in in stand_ins.listed {
     stand_in.replaces == name and working(health).has(stand_in.provider)
@@ -127,16 +176,21 @@ fn substitute(name: Str, stand_ins: StandIns, health: Health, leaving: Set<Text>
 
   claim every stand_in in stand_ins.listed {
     if stand_in.replaces == name and working(health).has(stand_in.provider) {
-      result is some(use) and use.penalty <= stand_in.penalty
+      result is some(use)
+        and weigh(use.provider, use.penalty, leaving)
+          <= weigh(stand_in.provider, stand_in.penalty, leaving)
     }
   }
 
   claim if result is some(use) {
-    use.provider == best_stand_in(name, stand_ins.listed, up)?.provider
+    use.provider == steered_stand_in(name, stand_ins.listed, up, staying)?.provider
   }
 
   usable = stand_ins.replacing(name).filter(stand_in => is_up(health, stand_in.provider))
   best = try usable.min_by(stand_in => weigh(stand_in.provider, stand_in.penalty, leaving))
+  spec at =
+    usable.find_min_by(stand_in => weigh(stand_in.provider, stand_in.penalty, leaving)) else 0
+  proof the_lightest_stand_in_is_best(name, stand_ins.listed, up, staying, usable, at)
   Use { capability: name, provider: best.provider, penalty: best.penalty }
 }
 
@@ -150,6 +204,7 @@ fn cheapest_of(
   leaving: Set<Text>,
 ) -> Plan? {
   spec up = working(health)
+  spec staying = apart_from(up, leaving)
 
   proved require every part in parts { extent(part, stand_ins.listed) <= max_extent }
   proved require parts.sum(part => extent(part, stand_ins.listed)) <= max_extent
@@ -157,15 +212,15 @@ fn cheapest_of(
   claim if result is some(plan) { parts.count(part => serves(plan.uses(), part)) >= count }
   claim if result is some(plan) {
     every use in plan.uses() {
-      is_allowed(use, stand_ins.listed, up) and is_preferred(use, stand_ins.listed, up)
+      is_allowed(use, stand_ins.listed, up) and is_steered(use, stand_ins.listed, up, staying)
     }
   }
 
   claim if result is some(plan) { fits_parts(plan.uses(), count, parts) }
-  claim if result is some(plan) { plan.weight(leaving) == burden(plan.uses(), leaving) }
+  claim if result is some(plan) { plan.weight(leaving) == burden(plan.uses(), staying) }
   claim every other: List<Use> {
     if fits_parts(other, count, parts) and are_allowed(other, stand_ins.listed, up) {
-      result is some(plan) and burden(plan.uses(), leaving) <= burden(other, leaving)
+      result is some(plan) and burden(plan.uses(), staying) <= burden(other, staying)
     }
   }
 
@@ -179,41 +234,41 @@ fn cheapest_of(
 
     invariant every option in options {
       every use in option.plan.uses() {
-        is_allowed(use, stand_ins.listed, up) and is_preferred(use, stand_ins.listed, up)
+        is_allowed(use, stand_ins.listed, up) and is_steered(use, stand_ins.listed, up, staying)
       }
     }
 
     invariant every option in options {
       fits(option.plan.uses(), parts[option.position])
-        and option.weight == burden(option.plan.uses(), leaving)
+        and option.weight == burden(option.plan.uses(), staying)
     }
 
     // This is why no other plan costs less.
-    invariant are_unbeaten(options, parts[..position], stand_ins.listed, up)
+    invariant are_unbeaten(options, parts[..position], stand_ins.listed, up, staying)
 
     spec earlier = options
     if cheapest(part, stand_ins, health, leaving) is some(plan) {
       options.push(PartPlan { position, weight: plan.weight(leaving), plan })
     }
 
-    proof one_more_part(earlier, options, parts[..position + 1], stand_ins.listed, up)
+    proof one_more_part(earlier, options, parts[..position + 1], stand_ins.listed, up, staying)
   }
 
   spec in_order = options
   if options.size < count { return none }
   options.sort_by(option => option.weight)
-  proof the_cheapest_are_unbeaten(in_order, options, count, parts, stand_ins.listed, up)
+  proof the_cheapest_are_unbeaten(in_order, options, count, parts, stand_ins.listed, up, staying)
   options.truncate(count)
   options.sort_by(option => option.position)
   spec joined = options.flat_map(option => option.plan.uses())
 
   // Without this step, the claim on the uses takes a long search.
   prove every use in joined {
-    is_allowed(use, stand_ins.listed, up) and is_preferred(use, stand_ins.listed, up)
+    is_allowed(use, stand_ins.listed, up) and is_steered(use, stand_ins.listed, up, staying)
   }
 
   proof joined_plans_fit(options, parts)
-  proof penalties_add_up(options)
+  proof weights_add_up(options, staying)
   prove every option in options {
     option.position < parts.size and serves(joined, parts[option.position])
   } by {
@@ -270,11 +325,38 @@ pub spec fn is_preferred(use: Use, stand_ins: [StandIn], up: SpecSet<Text>) -> B
   use.provider == best_stand_in(use.capability, stand_ins, up)?.provider
 }
 
+// Whether the provider is the capability itself, or else the best stand-in for one that isn't
+// staying.
+pub spec fn is_steered(
+  use: Use,
+  stand_ins: [StandIn],
+  up: SpecSet<Text>,
+  staying: SpecSet<Text>,
+) -> Bool {
+  if use.provider == use.capability { return use.penalty == 0 }
+  not staying.has(use.capability)
+    and (staying.has(use.provider) or not up.has(use.capability))
+    and use.provider == steered_stand_in(use.capability, stand_ins, up, staying)?.provider
+}
+
+spec fn steered_stand_in(
+  name: Str,
+  stand_ins: [StandIn],
+  up: SpecSet<Text>,
+  staying: SpecSet<Text>,
+) -> StandIn? {
+  best_stand_in(name, stand_ins, staying) else best_stand_in(name, stand_ins, up)
+}
+
 // The first of a capability's cheapest stand-ins that are up.
 spec fn best_stand_in(name: Str, stand_ins: [StandIn], up: SpecSet<Text>) -> StandIn? {
+  claim (result is not none)
+    == any each in stand_ins { each.replaces == name and up.has(each.provider) }
+
   usable = stand_ins
     .filter(stand_in => stand_in.replaces == name)
     .filter(stand_in => up.has(stand_in.provider))
+  proof one_is_cheapest(usable)
   usable.first_where(one => usable.all(other => one.penalty <= other.penalty))
 }
 
@@ -284,8 +366,39 @@ pub spec fn are_allowed(plan: [Use], stand_ins: [StandIn], up: SpecSet<Text>) ->
 
 pub spec fn cost(plan: [Use]) -> Int { plan.sum(use => Int(use.penalty)) }
 
-spec fn burden(plan: [Use], leaving: Set<Text>) -> Int {
-  plan.sum(use => use.penalty + if leaving.has(use.provider) { 1 << 63 } else { 0 })
+// Whether a plan is one way to meet a need with these capabilities, and no other costs less.
+pub spec fn is_cheapest(plan: [Use], need: Need, stand_ins: [StandIn], up: SpecSet<Text>) -> Bool {
+  fits(plan, need) and are_allowed(plan, stand_ins, up) and every other: List<Use> {
+    if fits(other, need) and are_allowed(other, stand_ins, up) { cost(plan) <= cost(other) }
+  }
+}
+
+// Whether a plan is one way to meet a need, no other has a leaving provider in fewer places, and
+// none that has as few costs less.
+pub spec fn is_lightest(
+  plan: [Use],
+  need: Need,
+  stand_ins: [StandIn],
+  up: SpecSet<Text>,
+  staying: SpecSet<Text>,
+) -> Bool {
+  fits(plan, need) and are_allowed(plan, stand_ins, up) and every other: List<Use> {
+    if fits(other, need) and are_allowed(other, stand_ins, up) {
+      (leaving_in(plan, staying), cost(plan)) <= (leaving_in(other, staying), cost(other))
+    }
+  }
+}
+
+pub spec fn leaving_in(plan: [Use], staying: SpecSet<Text>) -> Int {
+  plan.count(use => not staying.has(use.provider))
+}
+
+pub spec fn has_one_provider_each(plan: [Use]) -> Bool {
+  every one in plan {
+    every other in plan {
+      if one.capability == other.capability { one.provider == other.provider }
+    }
+  }
 }
 
 // Whether a plan is one way to meet a need, with nothing added. It takes just as many parts of each

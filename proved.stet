@@ -8,8 +8,9 @@ import ./modes { Failure, Health, Policy, Repair }
 fn is_up(health: Health, name: Str) -> Bool { health.get(name) == :up }
 
 // Nobody is told to use a capability that's listed as blocked, or as the cause of that.
-pub proof fn no_provider_is_blocked(policy: Policy, health: Health) {
-  claim if policy.choose(health) returns some(choice) and policy.blocked(health) returns listed {
+pub proof fn no_provider_is_blocked(policy: Policy, health: Health, draining: [Text]) {
+  claim if policy.choose(health, draining) returns some(choice)
+      and policy.blocked(health) returns listed {
     every use in choice.providers {
       every entry in listed {
         entry.capability != use.provider and not entry.causes.has(use.provider)
@@ -19,12 +20,18 @@ pub proof fn no_provider_is_blocked(policy: Policy, health: Health) {
 }
 
 // Gaining a capability never leads to a worse mode, or to none.
-pub proof fn gaining_is_never_worse(policy: Policy, before: Health, after: Health) {
+pub proof fn gaining_is_never_worse(
+  policy: Policy,
+  before: Health,
+  after: Health,
+  draining: [Text],
+) {
   require every name: Text {
     if is_up(before, name) { is_up(after, name) }
   }
 
-  claim if policy.choose(before) returns some(was) and policy.choose(after) returns choice {
+  claim if policy.choose(before, draining) returns some(was)
+      and policy.choose(after, draining) returns choice {
     choice is some(now) and now.rank <= was.rank
   }
 
@@ -32,29 +39,76 @@ pub proof fn gaining_is_never_worse(policy: Policy, before: Health, after: Healt
 }
 
 // Nobody is told to use a capability that's down or unknown, or doesn't work.
-pub proof fn providers_are_up(policy: Policy, health: Health) {
-  claim if policy.choose(health) returns some(choice) {
+pub proof fn providers_are_up(policy: Policy, health: Health, draining: [Text]) {
+  claim if policy.choose(health, draining) returns some(choice) {
     every use in choice.providers {
       is_up(health, use.provider) and policy.works(health, use.provider)
     }
   }
 }
 
-// Nor does `provider_for` ever name one, and it names the capability itself if that works.
-pub proof fn the_provider_to_use_is_up(policy: Policy, health: Health, capability: Text) {
-  claim if policy.choose(health) returns some(choice)
+// Nor does `provider_for` ever name one, and it names the capability itself if that works and
+// isn't leaving.
+pub proof fn the_provider_to_use_is_up(
+  policy: Policy,
+  health: Health,
+  draining: [Text],
+  capability: Text,
+) {
+  claim if policy.choose(health, draining) returns some(choice)
       and choice.provider_for(capability) is some(provider) {
     is_up(health, provider)
       and policy.works(health, provider)
-      and (provider == capability) == policy.works(health, capability)
+      and if policy.is_leaving(health, draining, capability) {
+        provider != capability or not policy.can_spare(health, draining)
+      } else {
+        (provider == capability) == policy.works(health, capability)
+      }
   }
 }
 
 // Asking `provider_for` is as good as reading the list, even if a capability is in it twice.
-pub proof fn provider_for_agrees_with_the_list(policy: Policy, health: Health) {
-  claim if policy.choose(health) returns some(choice) {
+pub proof fn provider_for_agrees_with_the_list(policy: Policy, health: Health, draining: [Text]) {
+  claim if policy.choose(health, draining) returns some(choice) {
     every use in choice.providers { choice.provider_for(use.capability) == use.provider }
   }
+}
+
+// Draining never costs a mode, since what's leaving still works.
+pub proof fn draining_keeps_the_mode(policy: Policy, health: Health, draining: [Text]) {
+  claim if policy.choose(health) returns usual and policy.choose(health, draining) returns steered {
+    steered?.mode == usual?.mode and steered?.rank == usual?.rank
+  }
+}
+
+// If no provider would be leaving, draining doesn't change the choice at all.
+pub proof fn draining_moves_nothing_needlessly(policy: Policy, health: Health, draining: [Text]) {
+  claim if policy.choose(health) returns some(usual)
+      and policy.choose(health, draining) returns steered
+      and usual.providers.all(use => not policy.is_leaving(health, draining, use.provider)) {
+    steered is some(same) and identical(same, usual)
+  }
+}
+
+// If the mode survives the maintenance, so does every provider that I was moved onto beforehand.
+pub proof fn providers_outlast_the_maintenance(
+  policy: Policy,
+  before: Health,
+  draining: [Text],
+  after: Health,
+) {
+  require every name: Text {
+    is_up(after, name) == (is_up(before, name) and not draining.has(name))
+  }
+
+  claim if policy.choose(before, draining) returns some(steered)
+      and policy.choose(after) returns some(now)
+      and now.rank == steered.rank {
+    every use in steered.providers { policy.works(after, use.provider) }
+  }
+
+  modes.what_stays(policy, before, draining, working(after))
+  modes.a_surviving_mode_can_spare(policy, before, draining, working(after))
 }
 
 // Once a listed repair is made, the mode that it names is chosen, and that's a better one.

@@ -154,10 +154,23 @@ pub fn Wiring.in_effect(self, health: Health) -> Health {
 
 // Returns the capabilities that work, and wouldn't if those in `changed` went the other way.
 pub fn Wiring.lost_after(self, health: Health, changed: [Text]) -> Set<Text> {
+  spec usable = @rules.working(working(health))
+  spec left = @rules.working(working_after(health, changed))
+
+  claim every name: Text {
+    result.has(name) == (@rules.names.has(name) and usable.has(name) and not left.has(name))
+  }
+
   before = @evaluate(health, [])
+  prove @rules.settle(@gates, Case { up: working(health), values: before })
   after = @evaluate(health, changed)
+  prove @rules.settle(@gates, Case { up: working_after(health, changed), values: after })
   var lost = Set<Text>()
   for item, name in @names {
+    invariant every other: Text {
+      lost.has(other) == (@names[..item].has(other) and usable.has(other) and not left.has(other))
+    }
+
     if before[@works[item]] and not after[@works[item]] { lost.add(name) }
   }
 

@@ -55,6 +55,41 @@ pub proof fn no_change_same_rank(policy: Policy, health: Health) {
   same_capabilities_same_rank(policy, working(health), working_after(health, []))
 }
 
+// Any set of what's up and isn't being drained leads to the same capabilities that stay.
+pub proof fn what_stays(policy: Policy, health: Health, draining: [Text], up: SpecSet<Text>) {
+  spec is_rest = every name: Text {
+    up.has(name) == (working(health).has(name) and not draining.has(name))
+  }
+
+  claim if is_rest {
+    every name: Text {
+      policy.staying(health, draining).has(name) == policy.working_with(up).has(name)
+    }
+  }
+
+  if not is_rest { return }
+  all = working(health)
+  rest = if draining.size == 0 { all } else { all.filter(name => not draining.has(name)) }
+  depending.more_still_works(up, rest, policy.dependencies, policy.stand_ins.listed)
+  depending.more_still_works(rest, up, policy.dependencies, policy.stand_ins.listed)
+}
+
+pub proof fn a_surviving_mode_can_spare(
+  policy: Policy,
+  health: Health,
+  draining: [Text],
+  up: SpecSet<Text>,
+) {
+  require policy.staying(health, draining).has_all(policy.working_with(up))
+  claim if policy.rank_with(up) == policy.rank_with(working(health)) < policy.modes.size {
+    policy.can_spare(health, draining)
+  }
+
+  mode = policy.modes.get(policy.rank_with(up)) else return
+  staying = policy.staying(health, draining)
+  needs.more_still_supports(policy.working_with(up), staying, policy.stand_ins.listed, mode.need)
+}
+
 proof fn one_change_is_undone(
   policy: Policy,
   health: Health,

@@ -1,5 +1,16 @@
 part of plans
 
+pub spec fn apart_from(up: SpecSet<Text>, leaving: Set<Text>) -> SpecSet<Text> {
+  claim every name: Text { result.has(name) == (up.has(name) and not leaving.has(name)) }
+
+  up.filter(name => not leaving.has(name))
+}
+
+// What a plan's uses weigh in all.
+spec fn burden(plan: [Use], staying: SpecSet<Text>) -> Int {
+  cost(plan) + leaving_in(plan, staying) * (1 << 63)
+}
+
 proof fn more_still_serves(fewer: [Use], more: [Use], need: Need) {
   require every use in fewer { more.has(use) }
   claim if serves(fewer, need) { serves(more, need) }
@@ -74,19 +85,21 @@ spec fn are_unbeaten(
   parts: [Need],
   stand_ins: [StandIn],
   up: SpecSet<Text>,
+  staying: SpecSet<Text>,
 ) -> Bool {
   every other: List<Use> {
     every count: Int {
       if fits_parts(other, count, parts) and are_allowed(other, stand_ins, up) {
-        pays_enough(other, count, options)
+        pays_enough(other, count, options, staying)
       }
     }
   }
 }
 
-spec fn pays_enough(plan: [Use], count: Int, options: [PartPlan]) -> Bool {
-  0 <= count <= options.size
-    and every level: Int { cost(plan) + savings(options, level) >= count * level }
+spec fn pays_enough(plan: [Use], count: Int, options: [PartPlan], staying: SpecSet<Text>) -> Bool {
+  0 <= count <= options.size and every level: i128 {
+    burden(plan, staying) + savings(options, level) >= count * level
+  }
 }
 
 proof fn one_more_part(
@@ -95,17 +108,18 @@ proof fn one_more_part(
   parts: [Need],
   stand_ins: [StandIn],
   up: SpecSet<Text>,
+  staying: SpecSet<Text>,
 ) {
-  require parts.size > 0, are_unbeaten(earlier, parts[..parts.size - 1], stand_ins, up)
+  require parts.size > 0, are_unbeaten(earlier, parts[..parts.size - 1], stand_ins, up, staying)
   require identical(options, earlier)
     or (options.size == earlier.size + 1 and identical(options[..earlier.size], earlier))
   require every other: List<Use> {
     if fits(other, parts[parts.size - 1]) and are_allowed(other, stand_ins, up) {
-      options.size > earlier.size and options[earlier.size].weight <= cost(other)
+      options.size > earlier.size and options[earlier.size].weight <= burden(other, staying)
     }
   }
 
-  claim are_unbeaten(options, parts, stand_ins, up)
+  claim are_unbeaten(options, parts, stand_ins, up, staying)
 }
 
 // At the level of the dearest that's taken, the cheapest options pay exactly the bound.
@@ -116,8 +130,9 @@ proof fn the_cheapest_are_unbeaten(
   parts: [Need],
   stand_ins: [StandIn],
   up: SpecSet<Text>,
+  staying: SpecSet<Text>,
 ) {
-  require are_unbeaten(options, parts, stand_ins, up)
+  require are_unbeaten(options, parts, stand_ins, up, staying)
   require is_permutation(sorted, options), count <= sorted.size
   require every i in 0..sorted.size {
     every j in 0..i { sorted[j].weight <= sorted[i].weight }
@@ -125,7 +140,7 @@ proof fn the_cheapest_are_unbeaten(
 
   claim every other: List<Use> {
     if fits_parts(other, count, parts) and are_allowed(other, stand_ins, up) {
-      sorted[..count].sum(option => option.weight) <= cost(other)
+      sorted[..count].sum(option => option.weight) <= burden(other, staying)
     }
   }
 
@@ -141,11 +156,12 @@ proof fn savings_below_level(options: [PartPlan], level: Int) {
   if options.size > 0 { savings_below_level(options[..options.size - 1], level) }
 }
 
-proof fn penalties_add_up(options: [PartPlan]) {
-  require every option in options { option.weight == cost(option.plan.uses()) }
-  claim cost(options.flat_map(option => option.plan.uses())) == options.sum(option => option.weight)
+proof fn weights_add_up(options: [PartPlan], staying: SpecSet<Text>) {
+  require every option in options { option.weight == burden(option.plan.uses(), staying) }
+  claim burden(options.flat_map(option => option.plan.uses()), staying)
+    == options.sum(option => option.weight)
 
-  if options.size > 0 { penalties_add_up(options[..options.size - 1]) }
+  if options.size > 0 { weights_add_up(options[..options.size - 1], staying) }
 }
 
 proof fn a_plan_is_within_the_extent(plan: [Use], need: Need, stand_ins: [StandIn]) {
@@ -184,7 +200,10 @@ pub proof fn same_capabilities_same_uses(
 ) {
   require every name: Text { one.has(name) == other.has(name) }
   claim every use: Use {
-    is_preferred(use, stand_ins, one) == is_preferred(use, stand_ins, other)
+    identical(
+      best_stand_in(use.capability, stand_ins, one),
+      best_stand_in(use.capability, stand_ins, other),
+    )
   } by {
     filter_same(
       stand_ins.filter(stand_in => stand_in.replaces == use.capability),
@@ -192,4 +211,255 @@ pub proof fn same_capabilities_same_uses(
       stand_in => other.has(stand_in.provider),
     )
   }
+}
+
+proof fn the_surcharge_outweighs_penalties(
+  plan: [Use],
+  need: Need,
+  stand_ins: [StandIn],
+  up: SpecSet<Text>,
+  staying: SpecSet<Text>,
+) {
+  require fits(plan, need), are_allowed(plan, stand_ins, up)
+  require every other: List<Use> {
+    if fits(other, need) and are_allowed(other, stand_ins, up) {
+      burden(plan, staying) <= burden(other, staying)
+    }
+  }
+
+  require extent(need, stand_ins) <= max_extent
+  claim is_lightest(plan, need, stand_ins, up, staying)
+
+  prove every other: List<Use> {
+    if fits(other, need) { 0 <= cost(other) < 1 << 63 }
+  } by {
+    a_plan_is_within_the_extent(other, need, stand_ins)
+  }
+}
+
+// `all` is what's staying when nothing is leaving.
+proof fn a_plan_that_stays_is_lightest(
+  plan: [Use],
+  need: Need,
+  stand_ins: [StandIn],
+  up: SpecSet<Text>,
+  all: SpecSet<Text>,
+  staying: SpecSet<Text>,
+) {
+  require every name: Text { all.has(name) == up.has(name) }
+  require is_lightest(plan, need, stand_ins, up, all), up.has_all(staying)
+  require every use in plan {
+    staying.has(use.provider) and is_steered(use, stand_ins, up, all)
+  }
+
+  claim is_lightest(plan, need, stand_ins, up, staying)
+  claim every use in plan { is_steered(use, stand_ins, up, staying) } by {
+    same_capabilities_same_uses(all, up, stand_ins)
+    the_best_stand_in_stays_best(use.capability, stand_ins, up, staying)
+  }
+}
+
+proof fn the_best_stand_in_stays_best(
+  name: Str,
+  stand_ins: [StandIn],
+  up: SpecSet<Text>,
+  staying: SpecSet<Text>,
+) {
+  require up.has_all(staying)
+  claim if best_stand_in(name, stand_ins, up) is some(best) and staying.has(best.provider) {
+    best_stand_in(name, stand_ins, staying)?.provider == best.provider
+  }
+}
+
+proof fn the_lightest_stand_in_is_best(
+  name: Str,
+  stand_ins: [StandIn],
+  up: SpecSet<Text>,
+  staying: SpecSet<Text>,
+  usable: [StandIn],
+  at: Int,
+) {
+  spec replacing = stand_ins.filter(each => each.replaces == name)
+
+  require up.has_all(staying), identical(usable, replacing.filter(each => up.has(each.provider)))
+  require 0 <= at < usable.size
+  require every i, other in usable {
+    (not staying.has(usable[at].provider), usable[at].penalty, at)
+      <= (not staying.has(other.provider), other.penalty, i)
+  }
+
+  claim steered_stand_in(name, stand_ins, up, staying)?.provider == usable[at].provider
+
+  those_staying_are_up(replacing, up, staying)
+  if staying.has(usable[at].provider) {
+    earlier = usable[..at].filter(each => staying.has(each.provider))
+    later = usable[at..].filter(each => staying.has(each.provider))
+    prove identical(usable.filter(each => staying.has(each.provider)), earlier + later)
+    prove identical((earlier + later)[earlier.size], usable[at])
+    prove every each in earlier { each.penalty > usable[at].penalty }
+    the_first_cheapest_is_best(name, stand_ins, staying, earlier + later, earlier.size)
+  }
+}
+
+proof fn one_is_cheapest(usable: [StandIn]) {
+  claim usable.size == 0 or any one in usable { usable.all(other => one.penalty <= other.penalty) }
+
+  if usable.size > 0 { one_is_cheapest(usable[..usable.size - 1]) }
+}
+
+proof fn the_first_cheapest_is_best(
+  name: Str,
+  stand_ins: [StandIn],
+  up: SpecSet<Text>,
+  usable: [StandIn],
+  at: Int,
+) {
+  require identical(
+    usable,
+    stand_ins.filter(each => each.replaces == name).filter(each => up.has(each.provider)),
+  )
+  require 0 <= at < usable.size, every other in usable { usable[at].penalty <= other.penalty }
+  require every other in usable[..at] { usable[at].penalty < other.penalty }
+  claim best_stand_in(name, stand_ins, up)?.provider == usable[at].provider
+}
+
+proof fn those_staying_are_up(stand_ins: [StandIn], up: SpecSet<Text>, staying: SpecSet<Text>) {
+  require up.has_all(staying)
+  claim identical(
+    stand_ins.filter(each => up.has(each.provider)).filter(each => staying.has(each.provider)),
+    stand_ins.filter(each => staying.has(each.provider)),
+  )
+
+  if stand_ins.size > 0 {
+    those_staying_are_up(stand_ins[..stand_ins.size - 1], up, staying)
+  }
+}
+
+proof fn the_lightest_stays_if_it_can(
+  plan: [Use],
+  need: Need,
+  stand_ins: [StandIn],
+  up: SpecSet<Text>,
+  staying: SpecSet<Text>,
+) {
+  require is_lightest(plan, need, stand_ins, up, staying), up.has_all(staying)
+  require extent(need, stand_ins) <= max_extent
+  claim if supports(staying, stand_ins, need) { is_cheapest(plan, need, stand_ins, staying) }
+
+  if not supports(staying, stand_ins, need) { return }
+  other = some_plan(need, stand_ins, staying)
+  a_plan_is_within_the_extent(other, need, stand_ins)
+  prove fits(other, need) and are_allowed(other, stand_ins, up) and leaving_in(other, staying) == 0
+  prove leaving_in(plan, staying) == 0
+}
+
+// One way to meet a need, which shows that there is one.
+spec fn some_plan(need: Need, stand_ins: [StandIn], up: SpecSet<Text>) -> [Use] {
+  claim if supports(up, stand_ins, need) {
+    fits(result, need) and are_allowed(result, stand_ins, up)
+  }
+
+  match need {
+    :capability(name) if not up.has(name) => {
+      other = stand_ins.first_where(each => each.replaces == name and up.has(each.provider))
+        else return []
+      [Use { capability: name, provider: other.provider, penalty: other.penalty }]
+    }
+    :capability(name) | :only(name) => [Use { capability: name, provider: name, penalty: 0 }]
+    :all_of(parts) => some_plan_of(parts.size, parts, stand_ins, up)
+    :any_of(parts) => some_plan_of(1, parts, stand_ins, up)
+    :at_least(count, parts) => some_plan_of(count, parts, stand_ins, up)
+  }
+}
+
+spec fn some_plan_of(count: Int, parts: [Need], stand_ins: [StandIn], up: SpecSet<Text>) -> [Use] {
+  claim if 0 <= count <= parts.count(part => supports(up, stand_ins, part)) {
+    fits_parts(result, count, parts) and are_allowed(result, stand_ins, up)
+  }
+
+  if parts.size == 0 { return [] }
+  last = parts.size - 1
+  if count == 0 or not supports(up, stand_ins, parts[last]) {
+    return some_plan_of(count, parts[..last], stand_ins, up)
+  }
+
+  start = some_plan_of(count - 1, parts[..last], stand_ins, up)
+  end = some_plan(parts[last], stand_ins, up)
+  prove identical((start + end)[..start.size], start)
+    and identical((start + end)[start.size..], end)
+  start + end
+}
+
+// Whether each place has the same use as before, or else its capability itself.
+spec fn keeps_or_reverts(before: [Use], after: [Use]) -> Bool {
+  after.size == before.size and every at, use in after {
+    use.capability == before[at].capability
+      and (use.provider == use.capability or identical(use, before[at]))
+  }
+}
+
+proof fn own_providers_still_serve(before: [Use], after: [Use], need: Need) {
+  require keeps_or_reverts(before, after)
+  claim if serves(before, need) { serves(after, need) }
+
+  match need {
+    :capability(_) | :only(_) => {}
+    :all_of(parts) | :any_of(parts) | :at_least(_, parts) => {
+      prove every part in parts {
+        if serves(before, part) { serves(after, part) }
+      } by {
+        own_providers_still_serve(before, after, part)
+      }
+    }
+  }
+}
+
+proof fn own_providers_still_fit(before: [Use], after: [Use], need: Need) {
+  require keeps_or_reverts(before, after)
+  claim if fits(before, need) { fits(after, need) }
+
+  match need {
+    :capability(_) | :only(_) => {}
+    :all_of(parts) => own_providers_still_fit_parts(before, after, parts.size, parts)
+    :any_of(parts) => own_providers_still_fit_parts(before, after, 1, parts)
+    :at_least(count, parts) => own_providers_still_fit_parts(before, after, count, parts)
+  }
+}
+
+proof fn own_providers_still_fit_parts(before: [Use], after: [Use], count: Int, parts: [Need]) {
+  require keeps_or_reverts(before, after)
+  claim if fits_parts(before, count, parts) { fits_parts(after, count, parts) }
+
+  if parts.size == 0 { return }
+  last = parts.size - 1
+  own_providers_still_fit_parts(before, after, count, parts[..last])
+  prove every cut in 0..=before.size {
+    if fits_parts(before[..cut], count - 1, parts[..last]) and fits(before[cut..], parts[last]) {
+      fits_parts(after[..cut], count - 1, parts[..last]) and fits(after[cut..], parts[last])
+    }
+  } by {
+    own_providers_still_fit_parts(before[..cut], after[..cut], count - 1, parts[..last])
+    own_providers_still_fit(before[cut..], after[cut..], parts[last])
+  }
+}
+
+pub proof fn same_capabilities_same_lightest(
+  need: Need,
+  stand_ins: [StandIn],
+  up: SpecSet<Text>,
+  staying: SpecSet<Text>,
+  other_up: SpecSet<Text>,
+  other_staying: SpecSet<Text>,
+) {
+  require every name: Text {
+    up.has(name) == other_up.has(name) and staying.has(name) == other_staying.has(name)
+  }
+
+  claim every plan: List<Use> {
+    if is_lightest(plan, need, stand_ins, up, staying) {
+      is_lightest(plan, need, stand_ins, other_up, other_staying)
+    }
+  }
+
+  prove every plan: List<Use> { leaving_in(plan, staying) == leaving_in(plan, other_staying) }
 }
