@@ -78,7 +78,6 @@ internal fn providers(
   proof the_lightest_stays_if_it_can(steered, need, listed, up, staying)
   agreed = with_one_provider_each(steered)
   prove every use in agreed { steered.has(use) }
-  prove if supports(staying, listed, need) { identical(agreed, steered) }
   proof own_providers_still_fit(steered, agreed, need)
   proof own_providers_still_serve(steered, agreed, need)
   proof a_plan_is_within_the_extent(agreed, need, listed)

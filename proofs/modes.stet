@@ -70,6 +70,8 @@ pub proof fn what_stays(policy: Policy, health: Health, draining: [Text], up: Sp
   if not is_rest { return }
   all = working(health)
   rest = if draining.size == 0 { all } else { all.filter(name => not draining.has(name)) }
+
+  // Each set includes the other.
   depending.more_still_works(up, rest, policy.dependencies, policy.stand_ins.listed)
   depending.more_still_works(rest, up, policy.dependencies, policy.stand_ins.listed)
 }

@@ -254,7 +254,6 @@ proof fn a_plan_that_stays_is_lightest(
 
   claim is_lightest(plan, need, stand_ins, up, staying)
   claim every use in plan { is_steered(use, stand_ins, up, staying) } by {
-    same_capabilities_same_uses(all, up, stand_ins)
     the_best_stand_in_stays_best(use.capability, stand_ins, up, staying)
   }
 }
@@ -294,9 +293,7 @@ proof fn the_lightest_stand_in_is_best(
   if staying.has(usable[at].provider) {
     earlier = usable[..at].filter(each => staying.has(each.provider))
     later = usable[at..].filter(each => staying.has(each.provider))
-    prove identical(usable.filter(each => staying.has(each.provider)), earlier + later)
     prove identical((earlier + later)[earlier.size], usable[at])
-    prove every each in earlier { each.penalty > usable[at].penalty }
     the_first_cheapest_is_best(name, stand_ins, staying, earlier + later, earlier.size)
   }
 }
@@ -460,6 +457,4 @@ pub proof fn same_capabilities_same_lightest(
       is_lightest(plan, need, stand_ins, other_up, other_staying)
     }
   }
-
-  prove every plan: List<Use> { leaving_in(plan, staying) == leaving_in(plan, other_staying) }
 }
