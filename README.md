@@ -41,6 +41,12 @@ fn main() {
   for failure in policy.failures(health, 2) {
     Console.print("losing {failure.capabilities.join(" and ")} leaves {failure.mode else "no mode"}")
   }
+
+  // The host is back, and is being drained before maintenance.
+  health["host"] = :up
+  if policy.choose(health, draining: ["host"]) is some(choice) {
+    Console.print("while draining the host, use {choice.provider_for("database") else "nothing"}")
+  }
 }
 ```
 ```text
@@ -48,6 +54,7 @@ run read-only on replica
 database is blocked by host
 repairing host and payments gives full
 losing replica leaves offline
+while draining the host, use replica
 ```
 
 demo/main.stet follows a larger shop through an outage.
@@ -69,17 +76,23 @@ meets a dependency adds no provider and no penalty. A chain of dependencies can 
 | Call | Returns |
 |-|-|
 | `Policy(capabilities, modes, stand_ins, dependencies)` | A policy, whose modes are given best first. The last two may be left out. It fails on a repeated capability or mode name, an undeclared capability, a need that's nested over 20,000 deep or has over 2^31 parts, or a circle of dependencies, even through one alternative or a stand-in that would count. |
-| `choose(health)` | The best supported mode, its providers and their total penalty, or none. Penalties choose among providers, and never among modes. |
+| `choose(health, draining)` | The best supported mode, its providers and their total penalty, or none. Penalties choose among providers, and never among modes. `draining` may be left out. |
 | `repairs(health, max_size)` | The minimal sets of down or unknown capabilities that lead to a better mode, each with the mode that would then be chosen. The best mode's come first, and then the smallest. |
 | `failures(health, max_size)` | The minimal sets of capabilities whose loss forces a drop, naming only what's lost directly, each with the mode that would be left. The smallest come first, and then those that drop furthest. |
 | `blocked(health)` | Each capability that's reported up but doesn't work, with its causes: the down or unknown capabilities that its unmet dependencies lead to, through unmet parts only. |
 
-The last four fail only if the health names an undeclared capability.
+The last four fail only if the health, or `draining`, names an undeclared capability.
 
-`choose` handles a million capabilities in under a second. A list takes about one pass over the policy for
-each name in it. The 161,700 failures of a 98-of-100 quorum take a second or two. Those of 1,000 services
-with stand-ins take about 0.1 s, and those of 10,000 take 7 s. Two parts of the same shape that are each
-nested 10,000 deep or more can add several seconds.
+`draining` names what you're moving traffic off, for that one call. A capability is *leaving* if it works,
+but wouldn't if all of those were down. It gives way to a stand-in or to a group's other parts, whatever the
+penalty. **Draining never changes the mode, so a mode that can't run without leaving providers keeps some.**
+To see whether it would, ask for the choice with the drained capabilities down: it does if the mode drops.
+
+`choose` handles a million capabilities in under a second, and takes three or four times as long if draining
+moves them all. A list takes about one pass over the policy for each name in it. The 161,700 failures of a
+98-of-100 quorum take a second or two. Those of 1,000 services with stand-ins take about 0.1 s, and those of
+10,000 take 7 s. Two parts of the same shape that are each nested 10,000 deep or more can add several
+seconds.
 
 A dependency that many capabilities share is worked out once in each pass, however many paths lead to it.
 The failures of 1,000 layers of two take 0.3 s, and the 10,001 of a chain of 10,000 take 7 s. That chain's
@@ -93,22 +106,27 @@ failures of 40 layers up to size 3 take about a second if they're 10 wide. They 
 they're 25 wide.
 
 ## What's proved
-These hold for every policy and health. proved.stet and the claims in modes.stet state them.
+These hold for every policy and health, whatever is being drained. proved.stet and the claims in modes.stet
+state them.
 
 **Finishing**
 - `Policy(…)`, `choose`, `repairs`, `failures`, `blocked` and `provider_for` always end, and never panic
   unless they run out of stack or memory. The proof doesn't say how long they take.
-- A policy is refused for just the reasons above, and so is a health. A circle that's named is a real one,
-  in order, with no name twice.
+- A policy is refused for just the reasons above, and so is a health or a list to drain. A circle that's
+  named is a real one, in order, with no name twice.
 
 **The choice**
 - The chosen mode is the best one whose needs are met by what works. There's none only if no mode's are.
-- Every provider works. It's the capability itself if that works, and otherwise the first of its cheapest
-  stand-ins that do, at its declared penalty.
+- Every provider works. It's the capability itself, or a stand-in at its declared penalty.
 - The providers meet the mode's needs, with nothing added: they take just as many parts of each group as it
   asks for, and are listed once for each place in those parts, in the order that they're written.
-- The total penalty is their sum, and no other such way to meet the mode costs less. A capability pays in
-  each place that relies on it.
+- The total penalty is their sum. A capability pays in each place that relies on it.
+- If the mode can run without what's leaving, as it can if you drain nothing, no provider is leaving, and no
+  other such way costs less. Each is the capability itself if that works and isn't leaving, and otherwise the
+  first of its cheapest stand-ins that work and aren't.
+- If it can't, the providers all come from a way that has a leaving one in the fewest places, and the lowest
+  penalty among those. A capability that's kept in one place is then its own provider in the others too.
+- If none of the providers that you'd get without draining is leaving, draining doesn't change the choice.
 - `provider_for` returns the provider that's listed for a capability, so never one that doesn't work.
   It returns none only if the capability isn't listed.
 - Gaining a capability never leads to a worse mode.
@@ -134,7 +152,8 @@ slow/importer_claims.sh does, but `must terminate` doesn't accept those loops.
 ## What's only tested
 - Which of a group's parts are used when they tie, and that names, and sets that tie, follow the order in
   which the capabilities were declared. Tests compare the calls with a brute-force model on 2,000 random
-  policies with dependencies and 2,000 without, and `choose` on 2,000 more that are full of ties.
+  policies with dependencies and 2,000 without, and `choose` on 2,000 more that are full of ties. They compare
+  draining on 4,000, and check that order, repeats and names that don't work make no difference to it.
 - Which causes `blocked` finds, and that capabilities and causes come once each, in declared order.
 - Which problem a refusal names, and its message.
 - That the deepest need fits on a native stack, and the speed. test/large.stet runs needs nested 20,000

@@ -55,6 +55,18 @@ pub fn database(policy: Policy, health: Health) -> Text? {
   choice.provider_for("database")
 }
 
+pub fn steered(policy: Policy, health: Health, draining: [Text]) -> Text? {
+  claim terminates
+  claim succeeds == (policy.knows(health) and policy.declares(draining))
+  claim if succeeds and result is some(name) { policy.works(health, name) }
+  claim if succeeds and result is some(name) and policy.can_spare(health, draining) {
+    not policy.is_leaving(health, draining, name)
+  }
+
+  choice = try policy.choose(health, draining)
+  choice.provider_for("database")
+}
+
 pub fn quick_fixes(policy: Policy, health: Health) -> List<Repair> {
   claim if succeeds {
     every repair in result { policy.is_repair(health, repair.capabilities, repair.rank) }
@@ -78,6 +90,7 @@ fn main() {
   _ = review(policy, Health())
   _ = held_back(make_layered([], []), Health())
   _ = database(policy, Health())
+  _ = steered(policy, Health(), [])
   _ = quick_fixes(policy, Health())
   _ = survives_any_two(policy, Health())
 }
