@@ -118,18 +118,25 @@ state them.
 **The choice**
 - The chosen mode is the best one whose needs are met by what works. There's none only if no mode's are.
 - Every provider works. It's the capability itself, or a stand-in at its declared penalty.
-- The providers meet the mode's needs, with nothing added: they take just as many parts of each group as it
-  asks for, and are listed once for each place in those parts, in the order that they're written.
-- The total penalty is their sum. A capability pays in each place that relies on it.
-- If the mode can run without what's leaving, as it can if you drain nothing, no provider is leaving, and no
-  other such way costs less. Each is the capability itself if that works and isn't leaving, and otherwise the
-  first of its cheapest stand-ins that work and aren't.
-- If it can't, the providers all come from a way that has a leaving one in the fewest places, and the lowest
-  penalty among those. A capability that's kept in one place is then its own provider in the others too.
-- If none of the providers that you'd get without draining is leaving, draining doesn't change the choice.
+- The providers meet the mode's needs, and take just as many parts of each group as it asks for. Each group
+  picks its own, so "a or b, and also b" may list a, though b alone would do.
+- A provider is listed, and pays its penalty, once for each place that relies on it, in the order that the
+  need is written. The total penalty is the sum.
+- If you drain nothing, no other way to meet the needs has a lower total. A capability that works is its own
+  provider, and one that doesn't gets the first of its cheapest stand-ins that work.
 - `provider_for` returns the provider that's listed for a capability, so never one that doesn't work.
   It returns none only if the capability isn't listed.
 - Gaining a capability never leads to a worse mode.
+
+**Draining**
+- It never changes the mode. If none of the providers that you'd get without it is leaving, it doesn't change
+  the choice at all.
+- If the mode can run without what's leaving, no provider is leaving. The providers are the cheapest of what
+  remains, as above.
+- If it can't, the choice starts from a way that has a leaving provider in the fewest places, and the lowest
+  penalty among those. But a leaving capability that's kept for an `:only` then takes over from its stand-in
+  everywhere else. So the list that you get can have leaving providers in more places than it has to
+  (bug 2 in REVIEWS.md).
 
 **The lists**
 - Every listed repair reaches the better mode that it names, and stops doing so if any part is left out.
