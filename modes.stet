@@ -26,8 +26,15 @@ pub type Blocked = wired.Blocked
 pub data Mode { name: Text, need: Need }
 
 // The mode to run in, and how. Its rank is its position among the policy's modes, so 0 is the best.
-// `penalty` is the sum of the providers' penalties.
-pub data Choice { mode: Text, rank: Size, providers: List<Use>, penalty: Int }
+// `penalty` is the sum of the providers' penalties. `kept` names the providers that are leaving,
+// once each, in the order that they were declared.
+pub data Choice {
+  mode: Text,
+  rank: Size,
+  providers: List<Use>,
+  penalty: Int,
+  kept: List<Text> = [],
+}
 
 // Returns what to use for a capability, or none if this choice doesn't rely on it.
 pub fn Choice.provider_for(self, capability: Str) -> Str? {

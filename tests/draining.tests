@@ -87,6 +87,27 @@ test "a mode that can't do without what's leaving stays, and moves off the rest"
   expect chosen(names) == chosen([])
 }
 
+test "a choice names the leaving providers that it keeps, in declared order" {
+  expect chosen(["east"], down: ["k3"]) == "full on [replica k1 k2 card] at 5"
+  expect store().choose(all_but(["k3"]), ["east"])?.kept == ["k1"]
+  expect chosen(["k2", "east"], down: ["k3"]) == "full on [replica k1 k2 card] at 5"
+  expect store().choose(all_but(["k3"]), ["k2", "east"])?.kept == ["k1", "k2"]
+  expect store().choose(all_but(["k3"]))?.kept == []
+  expect store().choose(all_but([]), ["east"])?.kept == []
+}
+
+test "what's kept is the provider, and not what it stands in for or depends on" {
+  policy = Policy(
+    ["power", "a", "b", "c", "d"],
+    [Mode { name: "open", need: :any_of([:all_of([:only("a"), :only("b")]), :capability("c")]) }],
+    [StandIn { provider: "d", replaces: "c", penalty: 1000 }],
+    ["a", "b", "d"].map(capability => Dependency { capability, need: :only("power") }),
+  )
+  choice = policy.choose(just(["power", "a", "b", "d"]), ["power"])
+  expect describe(choice) == "open on [d] at 1000"
+  expect choice?.provider_for("c") == "d" and choice?.kept == ["d"]
+}
+
 // One mode and no dependencies, with a replica for db at the largest penalty.
 fn one_mode(need: Need) -> Policy {
   replica = StandIn { provider: "replica", replaces: "db", penalty: 0xffff_ffff }
