@@ -267,6 +267,20 @@ pub fn Policy.choose(self, health: Health, draining: [Text] = []) -> Choice? fai
     }
   }
 
+  // It names as kept just its providers that are leaving, once each, in declared order.
+  claim if succeeds and result is some(choice) {
+    every name: Text {
+      choice.kept.has(name)
+        == (@is_leaving(health, draining, name)
+          and any use in choice.providers { use.provider == name })
+    }
+  }
+
+  claim if succeeds and result is some(choice) { @are_in_declared_order(choice.kept) }
+  claim if succeeds and result is some(choice) {
+    choice.kept.is_empty() == @can_spare(health, draining)
+  }
+
   @check_names(health)
   if draining.first_where(name => not @capabilities.has(name)) is some(name) {
     fail Problem.undeclared(name)
@@ -625,6 +639,18 @@ pub spec fn Policy.knows(self, health: Health) -> Bool {
 
 pub spec fn Policy.declares(self, names: [Text]) -> Bool {
   every name in names { @capabilities.has(name) }
+}
+
+// Whether each of these names was declared after all those before it, so that none is repeated.
+pub spec fn Policy.are_in_declared_order(self, names: [Text]) -> Bool {
+  declared = @capabilities.keys()
+  every i, later in names {
+    every earlier in names[..i] {
+      declared.find(earlier) is some(first)
+        and declared.find(later) is some(second)
+        and first < second
+    }
+  }
 }
 
 // The capabilities that work if just these are reported up.

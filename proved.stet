@@ -108,7 +108,28 @@ pub proof fn providers_outlast_the_maintenance(
   }
 
   modes.what_stays(policy, before, draining, working(after))
-  modes.a_surviving_mode_can_spare(policy, before, draining, working(after))
+  modes.a_mode_survives_if_it_can_spare(policy, before, draining, working(after))
+}
+
+// The maintenance never brings a drop without warning, and there's no false alarm: a choice keeps
+// nothing just if taking down all that I'm draining leaves me in the same mode.
+pub proof fn keeping_nothing_means_no_drop(
+  policy: Policy,
+  before: Health,
+  draining: [Text],
+  after: Health,
+) {
+  require every name: Text {
+    is_up(after, name) == (is_up(before, name) and not draining.has(name))
+  }
+
+  claim if policy.choose(before, draining) returns some(steered)
+      and policy.choose(after) returns now {
+    steered.kept.is_empty() == (now?.rank == steered.rank)
+  }
+
+  modes.what_stays(policy, before, draining, working(after))
+  modes.a_mode_survives_if_it_can_spare(policy, before, draining, working(after))
 }
 
 // Once a listed repair is made, the mode that it names is chosen, and that's a better one.

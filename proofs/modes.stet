@@ -76,20 +76,24 @@ pub proof fn what_stays(policy: Policy, health: Health, draining: [Text], up: Sp
   depending.more_still_works(rest, up, policy.dependencies, policy.stand_ins.listed)
 }
 
-pub proof fn a_surviving_mode_can_spare(
+pub proof fn a_mode_survives_if_it_can_spare(
   policy: Policy,
   health: Health,
   draining: [Text],
   up: SpecSet<Text>,
 ) {
-  require policy.staying(health, draining).has_all(policy.working_with(up))
-  claim if policy.rank_with(up) == policy.rank_with(working(health)) < policy.modes.size {
-    policy.can_spare(health, draining)
-  }
+  spec staying = policy.staying(health, draining)
+  spec best = policy.rank_with(working(health))
 
-  mode = policy.modes.get(policy.rank_with(up)) else return
-  staying = policy.staying(health, draining)
+  require working(health).has_all(up)
+  require every name: Text { staying.has(name) == policy.working_with(up).has(name) }
+
+  claim policy.can_spare(health, draining) == (policy.rank_with(up) == best < policy.modes.size)
+
+  mode = policy.modes.get(best) else return
+  more_is_never_worse(policy, up, working(health))
   needs.more_still_supports(policy.working_with(up), staying, policy.stand_ins.listed, mode.need)
+  needs.more_still_supports(staying, policy.working_with(up), policy.stand_ins.listed, mode.need)
 }
 
 proof fn one_change_is_undone(

@@ -165,6 +165,11 @@ test "the mode never changes, and the providers are the model's" {
         if choice != usual { partly_moved += 1 }
       }
 
+      used = choice.providers.map(use => copy use.provider)
+      expect choice.kept == world.names.filter(name => used.has(name) and leaving.has(name))
+      left_up = model.up_in(world).filter(name => not draining.has(name))
+      expect choice.kept.is_empty() == (model.rank_with(world, left_up) == choice.rank)
+
       // Order, repeats and names that don't work make no difference.
       expect policy.choose(world.health, working.filter(name => draining.has(name))) == choice
     }
