@@ -1,11 +1,7 @@
 # Notes
 
 ## Open questions
-- **What should draining do when the best mode can't run without something that's leaving?** The ticket
-  says that the choice lists no leaving provider. But a leaving capability still works, and rule 2 gives
-  the best mode that what works can support. The ticket gives up penalty, and says nothing of giving up a
-  mode. So the mode stays, and the choice then lists leaving providers, as "Other rules" says. Should it
-  drop to a worse mode instead, or say which of its providers are leaving?
+None.
 
 ## Rules that must always hold
 A capability *works* if it's reported up and its dependencies are met by capabilities that work. It's
@@ -30,6 +26,8 @@ A capability *works* if it's reported up and its dependencies are met by capabil
 10. If my mode can run without what's leaving, no provider is leaving, and no other such way costs less.
 11. If none of the providers that I'd get without draining is leaving, draining doesn't change the choice.
 12. A choice has one provider for each capability that it lists, so asking for it agrees with the list.
+13. A choice names as *kept* exactly its providers that are leaving. So it names none exactly when taking
+    down all that I'm draining would leave me in the same mode.
 
 ## Other rules
 - One stand-in may meet several parts of an at-least.

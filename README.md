@@ -46,6 +46,7 @@ fn main() {
   health["host"] = :up
   if policy.choose(health, draining: ["host"]) is some(choice) {
     Console.print("while draining the host, use {choice.provider_for("database") else "nothing"}")
+    if choice.kept.is_empty() { Console.print("the host can go down without a drop") }
   }
 }
 ```
@@ -55,6 +56,7 @@ database is blocked by host
 repairing host and payments gives full
 losing replica leaves offline
 while draining the host, use replica
+the host can go down without a drop
 ```
 
 demo/main.stet follows a larger shop through an outage.
@@ -76,7 +78,7 @@ meets a dependency adds no provider and no penalty. A chain of dependencies can 
 | Call | Returns |
 |-|-|
 | `Policy(capabilities, modes, stand_ins, dependencies)` | A policy, whose modes are given best first. The last two may be left out. It fails on a repeated capability or mode name, an undeclared capability, a need that's nested over 20,000 deep or has over 2^31 parts, or a circle of dependencies, even through one alternative or a stand-in that would count. |
-| `choose(health, draining)` | The best supported mode, its providers and their total penalty, or none. Penalties choose among providers, and never among modes. `draining` may be left out. |
+| `choose(health, draining)` | The best supported mode, its providers, their total penalty and those that are `kept` though they're leaving, or none. Penalties choose among providers, and never among modes. `draining` may be left out. |
 | `repairs(health, max_size)` | The minimal sets of down or unknown capabilities that lead to a better mode, each with the mode that would then be chosen. The best mode's come first, and then the smallest. |
 | `failures(health, max_size)` | The minimal sets of capabilities whose loss forces a drop, naming only what's lost directly, each with the mode that would be left. The smallest come first, and then those that drop furthest. |
 | `blocked(health)` | Each capability that's reported up but doesn't work, with its causes: the down or unknown capabilities that its unmet dependencies lead to, through unmet parts only. |
@@ -86,7 +88,8 @@ The last four fail only if the health, or `draining`, names an undeclared capabi
 `draining` names what you're moving traffic off, for that one call. A capability is *leaving* if it works,
 but wouldn't if all of those were down. It gives way to a stand-in or to a group's other parts, whatever the
 penalty. **Draining never changes the mode, so a mode that can't run without leaving providers keeps some.**
-To see whether it would, ask for the choice with the drained capabilities down: it does if the mode drops.
+The choice names them in `kept`, once each, in declared order. **Check that it's empty before you take down
+what you're draining.** If it is, you'll stay in the same mode, and if it isn't, you'll drop.
 
 `choose` handles a million capabilities in under a second, and takes three or four times as long if draining
 moves them all. A list takes about one pass over the policy for each name in it. The 161,700 failures of a
@@ -131,6 +134,8 @@ state them.
 **Draining**
 - It never changes the mode. If none of the providers that you'd get without it is leaving, it doesn't change
   the choice at all.
+- `kept` has just the providers that are leaving, once each, in declared order. It's empty exactly when taking
+  down all that's being drained would leave the mode as it is.
 - If the mode can run without what's leaving, no provider is leaving. The providers are the cheapest of what
   remains, as above.
 - If it can't, the choice starts from a way that has a leaving provider in the fewest places, and the lowest

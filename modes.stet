@@ -216,7 +216,8 @@ fn check_dependency(dependency: Dependency, declared: Set<Text>, stand_ins: Stan
 // declared.
 //
 // A capability is leaving if it works, but wouldn't if all of `draining` were down. No provider is
-// leaving, whatever that adds to the penalty, unless the mode can't run without one.
+// leaving, whatever that adds to the penalty, unless the mode can't run without one. The choice
+// then names them as kept.
 pub fn Policy.choose(self, health: Health, draining: [Text] = []) -> Choice? fails Problem {
   spec best = @rank_with(working(health))
   spec usable = @working_with(working(health))
@@ -311,7 +312,24 @@ pub fn Policy.choose(self, health: Health, draining: [Text] = []) -> Choice? fai
     staying,
   )
   providers = plans.providers(mode.need, @stand_ins, in_effect else health, leaving)
-  Choice { mode: mode.name, rank, penalty: providers.sum(use => Int(use.penalty)), providers }
+  proof plans.a_plan_supports_its_need(providers, mode.need, @stand_ins.listed, staying)
+  kept = @kept(providers, leaving)
+  prove every use in providers { kept.has(use.provider) == not staying.has(use.provider) }
+  prove if kept.size > 0 { kept.has(kept[0]) }
+  Choice { mode: mode.name, rank, penalty: providers.sum(use => Int(use.penalty)), providers, kept }
+}
+
+fn Policy.kept(self, providers: [Use], leaving: Set<Text>) -> List<Text> {
+  proved require every name in leaving { @capabilities.has(name) }
+  claim every name: Text {
+    result.has(name) == (leaving.has(name) and any use in providers { use.provider == name })
+  }
+
+  claim @are_in_declared_order(result)
+
+  used = Set.of(providers.filter(use => leaving.has(use.provider)).map(use => copy use.provider))
+  if used.is_empty() { return [] }
+  @capabilities.keys().filter(name => used.has(name))
 }
 
 fn Policy.leaving(self, health: Health, draining: [Text]) -> Set<Text> {

@@ -27,6 +27,26 @@ proof fn more_still_serves(fewer: [Use], more: [Use], need: Need) {
   }
 }
 
+pub proof fn a_plan_supports_its_need(
+  plan: [Use],
+  need: Need,
+  stand_ins: [StandIn],
+  up: SpecSet<Text>,
+) {
+  claim if serves(plan, need) and are_allowed(plan, stand_ins, up) { supports(up, stand_ins, need) }
+
+  match need {
+    :capability(_) | :only(_) => {}
+    :all_of(parts) | :any_of(parts) | :at_least(_, parts) => {
+      prove every part in parts {
+        if serves(plan, part) and are_allowed(plan, stand_ins, up) { supports(up, stand_ins, part) }
+      } by {
+        a_plan_supports_its_need(plan, part, stand_ins, up)
+      }
+    }
+  }
+}
+
 proof fn distinct_parts_are_counted(options: [PartPlan], parts: [Need], plan: [Use]) {
   require options.all_distinct(option => option.position)
   require every option in options {

@@ -67,6 +67,12 @@ pub fn steered(policy: Policy, health: Health, draining: [Text]) -> Text? {
   choice.provider_for("database")
 }
 
+pub fn can_take_down(policy: Policy, health: Health, draining: [Text]) -> Bool {
+  claim if succeeds { result == policy.can_spare(health, draining) }
+
+  policy.choose(health, draining) is some(choice) and choice.kept.is_empty()
+}
+
 pub fn quick_fixes(policy: Policy, health: Health) -> List<Repair> {
   claim if succeeds {
     every repair in result { policy.is_repair(health, repair.capabilities, repair.rank) }
@@ -91,6 +97,7 @@ fn main() {
   _ = held_back(make_layered([], []), Health())
   _ = database(policy, Health())
   _ = steered(policy, Health(), [])
+  _ = can_take_down(policy, Health(), [])
   _ = quick_fixes(policy, Health())
   _ = survives_any_two(policy, Health())
 }
