@@ -143,6 +143,33 @@ test "it isn't kept for a part that the mode can do without" {
     == "open on [card replica k1] at 4294967295"
 }
 
+// Spare can stand in for k1, but not in the quorum.
+fn quorum_choice(draining: [Text], down: [Text] = []) -> modes.Choice? {
+  members: List<Text> = ["k1", "k2", "k3", "spare"]
+  keys = Need.at_least(2, [:only("k1"), :only("k2"), :only("k3")])
+  policy = Policy(
+    members,
+    [Mode { name: "open", need: :all_of([keys, :capability("k1")]) }],
+    [StandIn { provider: "spare", replaces: "k1", penalty: 5 }],
+  )
+  policy.choose(just(members.filter(name => not down.has(name))), draining)
+}
+
+test "draining one more capability doesn't move traffic back onto a replaceable one" {
+  (draining, kept): (List<Text>, List<Text>) =
+    each((["k1"], []), (["k1", "k2"], ["k2"]), (["k1", "k2", "k3"], ["k2", "k3"]))
+  choice = quorum_choice(draining)
+  expect describe(choice) == "open on [k2 k3 spare] at 5"
+  expect choice?.kept == kept and choice?.provider_for("k1") == "spare"
+}
+
+test "a capability is kept, and named once, if its stand-in is leaving or the quorum needs it" {
+  no_spare = quorum_choice(["k1", "k2", "spare"])
+  expect describe(no_spare) == "open on [k1 k3 k1] at 0" and no_spare?.kept == ["k1"]
+  no_k3 = quorum_choice(["k1"], down: ["k3"])
+  expect describe(no_k3) == "open on [k1 k2 k1] at 0" and no_k3?.kept == ["k1"]
+}
+
 test "the mode never changes, and the providers are the model's" {
   var moved = 0, partly_moved = 0
   for seed in 0..2000 {
