@@ -98,7 +98,7 @@ fn add_names(need: Need, edit named: Set<Text>, edit replaceable: Set<Text>) {
   }
 
   claim every name: Text {
-    replaceable.has(name) == ((old replaceable).has(name) or allows_stand_in(need, name))
+    replaceable.has(name) == ((old replaceable).has(name) or needs.allows_stand_in(need, name))
   }
 
   match need {
@@ -175,16 +175,7 @@ pub spec fn depends_on(
 // Whether a capability is named anywhere in a need, or is a stand-in that would count there.
 pub spec fn relies_on(need: Need, stand_ins: [StandIn], name: Text) -> Bool {
   mentions(need, name) or any stand_in in stand_ins {
-    stand_in.provider == name and allows_stand_in(need, stand_in.replaces)
-  }
-}
-
-pub spec fn allows_stand_in(need: Need, name: Text) -> Bool {
-  match need {
-    :capability(other) => other == name
-    :only(_) => false
-    :all_of(parts) | :any_of(parts) | :at_least(_, parts) =>
-      parts.any(part => allows_stand_in(part, name))
+    stand_in.provider == name and needs.allows_stand_in(need, stand_in.replaces)
   }
 }
 

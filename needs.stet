@@ -194,3 +194,12 @@ pub proof fn more_still_supports(
     }
   }
 }
+
+pub spec fn allows_stand_in(need: Need, name: Text) -> Bool {
+  match need {
+    :capability(other) => other == name
+    :only(_) => false
+    :all_of(parts) | :any_of(parts) | :at_least(_, parts) =>
+      parts.any(part => allows_stand_in(part, name))
+  }
+}

@@ -372,8 +372,8 @@ pub spec fn is_cheapest(plan: [Use], need: Need, stand_ins: [StandIn], up: SpecS
   }
 }
 
-// Whether a plan is one way to meet a need, no other has a leaving provider in fewer places, and
-// none that has as few costs less.
+// Whether a plan is one way to meet a need, and no other beats it: first by having a leaving
+// provider in fewer places, then by costing less, and then by having a replaceable one in fewer.
 pub spec fn is_lightest(
   plan: [Use],
   need: Need,
@@ -383,13 +383,42 @@ pub spec fn is_lightest(
 ) -> Bool {
   fits(plan, need) and are_allowed(plan, stand_ins, up) and every other: List<Use> {
     if fits(other, need) and are_allowed(other, stand_ins, up) {
-      (leaving_in(plan, staying), cost(plan)) <= (leaving_in(other, staying), cost(other))
+      (leaving_in(plan, staying), cost(plan), replaceable_in(plan, need, stand_ins, staying))
+        <= (
+          leaving_in(other, staying),
+          cost(other),
+          replaceable_in(other, need, stand_ins, staying),
+        )
     }
   }
 }
 
 pub spec fn leaving_in(plan: [Use], staying: SpecSet<Text>) -> Int {
   plan.count(use => not staying.has(use.provider))
+}
+
+// In how many places a replaceable capability is its own provider.
+spec fn replaceable_in(
+  plan: [Use],
+  need: Need,
+  stand_ins: [StandIn],
+  staying: SpecSet<Text>,
+) -> Int {
+  plan.count(
+    use => use.provider == use.capability and is_replaceable(use.provider, need, stand_ins, staying)
+  )
+}
+
+// Whether a capability isn't staying, but has a stand-in that is, which the need allows somewhere.
+spec fn is_replaceable(
+  name: Text,
+  need: Need,
+  stand_ins: [StandIn],
+  staying: SpecSet<Text>,
+) -> Bool {
+  not staying.has(name)
+    and needs.allows_stand_in(need, name)
+    and any stand_in in stand_ins { stand_in.replaces == name and staying.has(stand_in.provider) }
 }
 
 pub spec fn has_one_provider_each(plan: [Use]) -> Bool {

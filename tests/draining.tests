@@ -173,7 +173,11 @@ test "a capability is kept, and named once, if its stand-in is leaving or the qu
 test "the mode never changes, and the providers are the model's" {
   var moved = 0, partly_moved = 0
   for seed in 0..2000 {
-    for world in [model.layered_world(seed), model.world_of_ties(seed)] {
+    for world in [
+      model.layered_world(seed),
+      model.world_of_ties(seed),
+      model.world_of_quorums(seed),
+    ] {
       policy = Policy(world.names, world.modes, world.stand_ins, world.dependencies)
       draining = model.random_draining(world, seed)
       (usual, steered) = (policy.choose(world.health), policy.choose(world.health, draining))

@@ -65,6 +65,17 @@ pub fn world_of_ties(seed: Int) -> World {
   world
 }
 
+// Everything is up, and the one mode has a quorum whose members it also needs where a stand-in
+// would do. So which members a drain keeps often decides whether those stand-ins are used.
+pub fn world_of_quorums(seed: Int) -> World {
+  var world = world_of_ties(seed), rng = random.new(seed + 3)
+  members = world.names.filter(name => name.starts_with("c"))
+  quorum = Need.at_least(members.size - 1, members.map(name => Need.only(name)))
+  world.modes = [Mode { name: "m", need: :all_of([quorum, random_need(edit rng, members, 2)]) }]
+  for name in world.names { world.health[name] = :up }
+  world
+}
+
 // A random world with dependencies, which may form circles.
 pub fn tangled_world(seed: Int) -> World {
   var world = random_world(seed), rng = random.new(seed + 1)
@@ -200,9 +211,15 @@ pub fn lowest_penalty(world: World, need: Need, up: [Text]) -> Int? {
 }
 
 // Returns the uses that meet a need, in the order that they're written. Of the ways that rely on
-// `going` in the fewest places and then cost the least, it's the one whose parts and stand-ins are
-// written first.
-pub fn providers(world: World, need: Need, up: [Text], going: [Text] = []) -> List<Use>? {
+// `going` in the fewest places, then cost the least, and then use one of `replaceable` for itself
+// in the fewest, it's the one whose parts and stand-ins are written first.
+pub fn providers(
+  world: World,
+  need: Need,
+  up: [Text],
+  going: [Text] = [],
+  replaceable: [Text] = [],
+) -> List<Use>? {
   if not going.is_empty()
       and providers(world, need, up.filter(name => not going.has(name))) is some(uses) {
     return uses
@@ -217,11 +234,13 @@ pub fn providers(world: World, need: Need, up: [Text], going: [Text] = []) -> Li
     :at_least(least, group) => (Int(least), group)
   }
 
-  plans = parts.filter_map(part => providers(world, part, up, going))
+  plans = parts.filter_map(part => providers(world, part, up, going, replaceable))
   ways = subsets(List.filled_by(plans.size, at => at)).filter(picked => picked.size == count)
   best = try ways.min_by(picked => {
     uses = picked.flat_map(at => copy plans[at])
-    (uses.count(use => going.has(use.provider)), cost(uses), picked[..])
+    unreplaced =
+      uses.count(use => use == itself(use.capability) and replaceable.has(use.capability))
+    (uses.count(use => going.has(use.provider)), cost(uses), unreplaced, picked[..])
   })
 
   best.flat_map(at => copy plans[at])
@@ -229,8 +248,19 @@ pub fn providers(world: World, need: Need, up: [Text], going: [Text] = []) -> Li
 
 // Returns the uses for a need that can't do without what's leaving, as NOTES.md words them.
 pub fn providers_keeping(world: World, need: Need, up: [Text], going: [Text]) -> List<Use>? {
-  uses = try providers(world, need, up, going)
+  staying = up.filter(name => not going.has(name))
+  replaceable =
+    going.filter(name => takes_stand_in(need, name) and spare(world, name, staying) is not none)
+  uses = try providers(world, need, up, going, replaceable)
   uses.map(use => if uses.has(itself(use.capability)) { itself(use.capability) } else { copy use })
+}
+
+fn takes_stand_in(need: Need, name: Str) -> Bool {
+  match need {
+    :only(_) | :capability(_) => need == :capability(name)
+    :all_of(parts) | :any_of(parts) | :at_least(_, parts) =>
+      parts.any(part => takes_stand_in(part, name))
+  }
 }
 
 fn itself(name: Str) -> Use { Use { capability: name, provider: name, penalty: 0 } }
