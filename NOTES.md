@@ -42,8 +42,10 @@ A capability *works* if it's reported up and its dependencies are met by capabil
   that's leaving, if all of its working stand-ins are too. Other ties go to the part or the stand-in that's
   written first.
 - If the mode can't run without what's leaving, the way with a leaving provider in the fewest places wins,
-  and then the lowest penalty. If that keeps a leaving capability for an `:only`, it's also its own
-  provider wherever else it's listed, at no penalty, because of rule 12.
+  then the lowest penalty, and then the one with the fewest places where a *replaceable* capability is its
+  own provider. That's a leaving one with a stand-in that works and isn't leaving, if the mode's need allows
+  a stand-in for it anywhere, even in a part that isn't used. A leaving capability that's kept for an
+  `:only` is also its own provider wherever else it's listed, at no penalty, because of rule 12.
 - Providers are listed in the order that the need is written, once for each place that relies on one.
 - A group that asks for no parts is always met. One that asks for more than it has, such as an empty
   any-of, is accepted and never met. So a capability that depends on one can be blocked with no causes.

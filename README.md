@@ -91,6 +91,14 @@ penalty. **Draining never changes the mode, so a mode that can't run without lea
 The choice names them in `kept`, once each, in declared order. **Check that it's empty before you take down
 what you're draining.** If it is, you'll stay in the same mode, and if it isn't, you'll drop.
 
+When some have to be kept, the way with a leaving provider in the fewest places wins, and then the lowest
+penalty. Next comes the one with the fewest places where a *replaceable* capability is its own provider, and
+then written order. A leaving capability is replaceable if the mode's need allows a stand-in for it anywhere,
+and one of its stand-ins works and isn't leaving. **This won't always give the best list.** A capability that's
+kept for an `:only` becomes its own provider everywhere, and the rule doesn't count how many places that is.
+So if a quorum has to keep one of two replaceable members, it keeps the first, even if that takes more places
+back from a stand-in than the second would.
+
 `choose` handles a million capabilities in under a second, and takes three or four times as long if draining
 moves them all. A list takes about one pass over the policy for each name in it. The 161,700 failures of a
 98-of-100 quorum take a second or two. Those of 1,000 services with stand-ins take about 0.1 s, and those of
@@ -138,10 +146,9 @@ state them.
   down all that's being drained would leave the mode as it is.
 - If the mode can run without what's leaving, no provider is leaving. The providers are the cheapest of what
   remains, as above.
-- If it can't, the choice starts from a way that has a leaving provider in the fewest places, and the lowest
-  penalty among those. But a leaving capability that's kept for an `:only` then takes over from its stand-in
-  everywhere else. So the list that you get can have leaving providers in more places than it has to
-  (bug 2 in REVIEWS.md).
+- If it can't, the choice starts from a way that has a leaving provider in the fewest places, then the lowest
+  penalty, and then the fewest places where a replaceable capability is its own provider. Each of its providers
+  comes from that way, but may be in more places, as above.
 
 **The lists**
 - Every listed repair reaches the better mode that it names, and stops doing so if any part is left out.
@@ -165,7 +172,7 @@ slow/importer_claims.sh does, but `must terminate` doesn't accept those loops.
 - Which of a group's parts are used when they tie, and that names, and sets that tie, follow the order in
   which the capabilities were declared. Tests compare the calls with a brute-force model on 2,000 random
   policies with dependencies and 2,000 without, and `choose` on 2,000 more that are full of ties. They compare
-  draining on 4,000, and check that order, repeats and names that don't work make no difference to it.
+  draining on 6,000, and check that order, repeats and names that don't work make no difference to it.
 - Which causes `blocked` finds, and that capabilities and causes come once each, in declared order.
 - Which problem a refusal names, and its message.
 - That the deepest need fits on a native stack, and the speed. test/large.stet runs needs nested 20,000

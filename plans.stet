@@ -8,18 +8,24 @@ import ./needs { Need, Penalty, StandIn, StandIns, extent, max_extent, supports 
 // Says to use `provider` for `capability`. They're the same, at no penalty, unless it's a stand-in.
 pub data Use { capability: Text, provider: Text, penalty: Penalty }
 
-// A use weighs its penalty, and this much more if its provider is leaving. It's above any total of
-// penalties, so the lightest plan has the fewest leaving providers, and then the lowest penalty.
-const surcharge: i128 = 1 << 63
+// The capabilities that are leaving, and those of them that could give way to a stand-in somewhere
+// in the need.
+type Drain { leaving: Set<Text> = Set(), replaceable: Set<Text> = Set() }
 
-fn weigh(provider: Str, penalty: Penalty, leaving: Set<Text>) -> i128 {
-  if is_leaving(provider, leaving) { surcharge + penalty } else { penalty }
+// Each of these is above any total of what comes after it. So the lightest plan has the fewest
+// leaving providers, then the lowest penalty, and then the fewest replaceable ones, which weigh 1
+// more each.
+const surcharge: i128 = 1 << 95
+const penalty_weight: i128 = 1 << 32
+
+fn Drain.weigh(self, use: Use) -> i128 {
+  weight = penalty_weight * use.penalty
+  if not @is_leaving(use.provider) { return weight }
+  surcharge + weight + Int(use.provider == use.capability and @replaceable.has(use.provider))
 }
 
 // Testing for an empty set saves a call for each name when nothing is being drained.
-fn is_leaving(name: Str, leaving: Set<Text>) -> Bool {
-  not leaving.is_empty() and leaving.has(name)
-}
+fn Drain.is_leaving(self, name: Str) -> Bool { not @leaving.is_empty() and @leaving.has(name) }
 
 // One way to meet a need. A group has its total weight, and the plans of the parts that it relies
 // on. It's a tree so that nested groups don't copy and add up the same uses at each level.
@@ -27,9 +33,9 @@ pub type Plan = single(Use) | group(i128, List<PartPlan>)
 
 pub type PartPlan { position: Size, weight: i128, plan: Plan }
 
-fn Plan.weight(self, leaving: Set<Text>) -> i128 {
+fn Plan.weight(self, drain: Drain) -> i128 {
   match self {
-    :single(use) => weigh(use.provider, use.penalty, leaving)
+    :single(use) => drain.weigh(use)
     :group(total, _) => total
   }
 }
@@ -61,12 +67,17 @@ internal fn providers(
   }
 
   claim has_one_provider_each(result)
+  claim if cheapest_uses(need, stand_ins, health, Drain {}) returns usual
+      and usual.all(use => not leaving.has(use.provider)) {
+    identical(result, usual)
+  }
+
   claim if supports(staying, listed, need) { is_cheapest(result, need, listed, staying) }
   claim any way: List<Use> {
     is_lightest(way, need, listed, up, staying) and every use in result { way.has(use) }
   }
 
-  usual = cheapest_uses(need, stand_ins, health, Set())
+  usual = cheapest_uses(need, stand_ins, health, Drain {})
   if leaving.is_empty() or not usual.any(use => leaving.has(use.provider)) {
     proof a_plan_that_stays_is_lightest(usual, need, listed, up, apart_from(up, Set()), staying)
     proof the_lightest_stays_if_it_can(usual, need, listed, up, staying)
@@ -74,7 +85,9 @@ internal fn providers(
     return usual
   }
 
-  steered = cheapest_uses(need, stand_ins, health, leaving)
+  var replaceable = Set<Text>()
+  add_replaceable(need, stand_ins, health, leaving, edit replaceable)
+  steered = cheapest_uses(need, stand_ins, health, Drain { leaving, replaceable })
   proof the_lightest_stays_if_it_can(steered, need, listed, up, staying)
   agreed = with_one_provider_each(steered)
   prove every use in agreed { steered.has(use) }
@@ -82,6 +95,35 @@ internal fn providers(
   proof own_providers_still_serve(steered, agreed, need)
   proof a_plan_is_within_the_extent(agreed, need, listed)
   agreed
+}
+
+fn add_replaceable(
+  need: Need,
+  stand_ins: StandIns,
+  health: Health,
+  leaving: Set<Text>,
+  edit found: Set<Text>,
+) {
+  spec staying = apart_from(working(health), leaving)
+
+  claim every name: Text {
+    found.has(name)
+      == ((old found).has(name)
+        or (leaving.has(name) and is_replaceable(name, need, stand_ins.listed, staying)))
+  }
+
+  match need {
+    :capability(name) if leaving.has(name) => {
+      others = stand_ins.replacing(name)
+      if others.any(other => is_up(health, other.provider) and not leaving.has(other.provider)) {
+        found.add(name)
+      }
+    }
+    :capability(_) | :only(_) => {}
+    :all_of(parts) | :any_of(parts) | :at_least(_, parts) => for part in parts {
+      add_replaceable(part, stand_ins, health, leaving, edit found)
+    }
+  }
 }
 
 // An `:only` may keep a leaving capability that gave way to a stand-in in another place. A choice
@@ -100,28 +142,34 @@ fn with_one_provider_each(uses: [Use]) -> List<Use> {
   uses.map(use => if kept.has(use.capability) { itself(use.capability) } else { copy use })
 }
 
-fn cheapest_uses(need: Need, stand_ins: StandIns, health: Health, leaving: Set<Text>) -> List<Use> {
+fn cheapest_uses(need: Need, stand_ins: StandIns, health: Health, drain: Drain) -> List<Use> {
   spec up = working(health)
-  spec staying = apart_from(up, leaving)
+  spec staying = apart_from(up, drain.leaving)
 
   proved require extent(need, stand_ins.listed) <= max_extent, supports(up, stand_ins.listed, need)
+  proved require drain.has_stand_ins(stand_ins.listed, up)
+  proved require every name in drain.leaving {
+    drain.replaceable.has(name) == is_replaceable(name, need, stand_ins.listed, staying)
+  }
+
   claim serves(result, need) and is_lightest(result, need, stand_ins.listed, up, staying)
   claim every use in result { is_steered(use, stand_ins.listed, up, staying) }
 
-  plan = cheapest(need, stand_ins, health, leaving) else never
-  proof the_surcharge_outweighs_penalties(plan.uses(), need, stand_ins.listed, up, staying)
+  plan = cheapest(need, stand_ins, health, drain) else never
   var listed = List<Use>()
   plan.add_uses_to(edit listed)
+  proof each_weight_outweighs_the_next(listed, need, stand_ins.listed, up, drain)
   listed
 }
 
 // Returns a plan with a use for each capability in the parts of the need that it relies on, or none
 // if the need isn't met.
-fn cheapest(need: Need, stand_ins: StandIns, health: Health, leaving: Set<Text>) -> Plan? {
+fn cheapest(need: Need, stand_ins: StandIns, health: Health, drain: Drain) -> Plan? {
   spec up = working(health)
-  spec staying = apart_from(up, leaving)
+  spec staying = apart_from(up, drain.leaving)
 
   proved require extent(need, stand_ins.listed) <= max_extent
+  proved require drain.has_stand_ins(stand_ins.listed, up)
   claim (result is not none) == supports(up, stand_ins.listed, need)
   claim if result is some(plan) { serves(plan.uses(), need) }
   claim if result is some(plan) {
@@ -131,28 +179,28 @@ fn cheapest(need: Need, stand_ins: StandIns, health: Health, leaving: Set<Text>)
   }
 
   claim if result is some(plan) { fits(plan.uses(), need) }
-  claim if result is some(plan) { plan.weight(leaving) == burden(plan.uses(), staying) }
+  claim if result is some(plan) { plan.weight(drain) == burden(plan.uses(), drain) }
   claim every other: List<Use> {
     if fits(other, need) and are_allowed(other, stand_ins.listed, up) {
-      result is some(plan) and burden(plan.uses(), staying) <= burden(other, staying)
+      result is some(plan) and burden(plan.uses(), drain) <= burden(other, drain)
     }
   }
 
   match need {
-    :capability(name) => :single(try provide(name, stand_ins, health, leaving))
+    :capability(name) => :single(try provide(name, stand_ins, health, drain))
     :only(name) => if is_up(health, name) { :single(itself(name)) } else { none }
-    :all_of(parts) => cheapest_of(parts.size, parts, stand_ins, health, leaving)
-    :any_of(parts) => cheapest_of(1, parts, stand_ins, health, leaving)
-    :at_least(count, parts) => cheapest_of(count, parts, stand_ins, health, leaving)
+    :all_of(parts) => cheapest_of(parts.size, parts, stand_ins, health, drain)
+    :any_of(parts) => cheapest_of(1, parts, stand_ins, health, drain)
+    :at_least(count, parts) => cheapest_of(count, parts, stand_ins, health, drain)
   }
 }
 
 // A capability that's leaving only gives way to a stand-in that isn't.
-fn provide(name: Str, stand_ins: StandIns, health: Health, leaving: Set<Text>) -> Use? {
-  if not is_up(health, name) { return substitute(name, stand_ins, health, leaving) }
-  if is_leaving(name, leaving)
-      and substitute(name, stand_ins, health, leaving) is some(other)
-      and not leaving.has(other.provider) {
+fn provide(name: Str, stand_ins: StandIns, health: Health, drain: Drain) -> Use? {
+  if not is_up(health, name) { return substitute(name, stand_ins, health, drain) }
+  if drain.is_leaving(name)
+      and substitute(name, stand_ins, health, drain) is some(other)
+      and not drain.is_leaving(other.provider) {
     return other
   }
 
@@ -161,9 +209,9 @@ fn provide(name: Str, stand_ins: StandIns, health: Health, leaving: Set<Text>) -
 
 fn itself(name: Str) -> Use { Use { capability: name, provider: name, penalty: 0 } }
 
-fn substitute(name: Str, stand_ins: StandIns, health: Health, leaving: Set<Text>) -> Use? {
+fn substitute(name: Str, stand_ins: StandIns, health: Health, drain: Drain) -> Use? {
   spec up = working(health)
-  spec staying = apart_from(up, leaving)
+  spec staying = apart_from(up, drain.leaving)
 
   claim (result is not none) == any stand_in in stand_ins.listed {
     stand_in.replaces == name and working(health).has(stand_in.provider)
@@ -176,8 +224,8 @@ fn substitute(name: Str, stand_ins: StandIns, health: Health, leaving: Set<Text>
   claim every stand_in in stand_ins.listed {
     if stand_in.replaces == name and working(health).has(stand_in.provider) {
       result is some(use)
-        and weigh(use.provider, use.penalty, leaving)
-          <= weigh(stand_in.provider, stand_in.penalty, leaving)
+        and (drain.is_leaving(use.provider), use.penalty)
+          <= (drain.is_leaving(stand_in.provider), stand_in.penalty)
     }
   }
 
@@ -186,9 +234,9 @@ fn substitute(name: Str, stand_ins: StandIns, health: Health, leaving: Set<Text>
   }
 
   usable = stand_ins.replacing(name).filter(stand_in => is_up(health, stand_in.provider))
-  best = try usable.min_by(stand_in => weigh(stand_in.provider, stand_in.penalty, leaving))
+  best = try usable.min_by(stand_in => (drain.is_leaving(stand_in.provider), stand_in.penalty))
   spec at =
-    usable.find_min_by(stand_in => weigh(stand_in.provider, stand_in.penalty, leaving)) else 0
+    usable.find_min_by(stand_in => (drain.is_leaving(stand_in.provider), stand_in.penalty)) else 0
   proof the_lightest_stand_in_is_best(name, stand_ins.listed, up, staying, usable, at)
   Use { capability: name, provider: best.provider, penalty: best.penalty }
 }
@@ -200,13 +248,14 @@ fn cheapest_of(
   parts: [Need],
   stand_ins: StandIns,
   health: Health,
-  leaving: Set<Text>,
+  drain: Drain,
 ) -> Plan? {
   spec up = working(health)
-  spec staying = apart_from(up, leaving)
+  spec staying = apart_from(up, drain.leaving)
 
   proved require every part in parts { extent(part, stand_ins.listed) <= max_extent }
   proved require parts.sum(part => extent(part, stand_ins.listed)) <= max_extent
+  proved require drain.has_stand_ins(stand_ins.listed, up)
   claim (result is not none) == (parts.count(part => supports(up, stand_ins.listed, part)) >= count)
   claim if result is some(plan) { parts.count(part => serves(plan.uses(), part)) >= count }
   claim if result is some(plan) {
@@ -216,10 +265,10 @@ fn cheapest_of(
   }
 
   claim if result is some(plan) { fits_parts(plan.uses(), count, parts) }
-  claim if result is some(plan) { plan.weight(leaving) == burden(plan.uses(), staying) }
+  claim if result is some(plan) { plan.weight(drain) == burden(plan.uses(), drain) }
   claim every other: List<Use> {
     if fits_parts(other, count, parts) and are_allowed(other, stand_ins.listed, up) {
-      result is some(plan) and burden(plan.uses(), staying) <= burden(other, staying)
+      result is some(plan) and burden(plan.uses(), drain) <= burden(other, drain)
     }
   }
 
@@ -239,24 +288,24 @@ fn cheapest_of(
 
     invariant every option in options {
       fits(option.plan.uses(), parts[option.position])
-        and option.weight == burden(option.plan.uses(), staying)
+        and option.weight == burden(option.plan.uses(), drain)
     }
 
     // This is why no other plan costs less.
-    invariant are_unbeaten(options, parts[..position], stand_ins.listed, up, staying)
+    invariant are_unbeaten(options, parts[..position], stand_ins.listed, up, drain)
 
     spec earlier = options
-    if cheapest(part, stand_ins, health, leaving) is some(plan) {
-      options.push(PartPlan { position, weight: plan.weight(leaving), plan })
+    if cheapest(part, stand_ins, health, drain) is some(plan) {
+      options.push(PartPlan { position, weight: plan.weight(drain), plan })
     }
 
-    proof one_more_part(earlier, options, parts[..position + 1], stand_ins.listed, up, staying)
+    proof one_more_part(earlier, options, parts[..position + 1], stand_ins.listed, up, drain)
   }
 
   spec in_order = options
   if options.size < count { return none }
   options.sort_by(option => option.weight)
-  proof the_cheapest_are_unbeaten(in_order, options, count, parts, stand_ins.listed, up, staying)
+  proof the_cheapest_are_unbeaten(in_order, options, count, parts, stand_ins.listed, up, drain)
   options.truncate(count)
   options.sort_by(option => option.position)
   spec joined = options.flat_map(option => option.plan.uses())
@@ -267,7 +316,7 @@ fn cheapest_of(
   }
 
   proof joined_plans_fit(options, parts)
-  proof weights_add_up(options, staying)
+  proof weights_add_up(options, drain)
   prove every option in options {
     option.position < parts.size and serves(joined, parts[option.position])
   } by {

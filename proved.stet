@@ -88,6 +88,13 @@ pub proof fn draining_moves_nothing_needlessly(policy: Policy, health: Health, d
       and usual.providers.all(use => not policy.is_leaving(health, draining, use.provider)) {
     steered is some(same) and identical(same, usual)
   }
+
+  if policy.choose(health) returns some(usual)
+      and policy.choose(health, draining) returns some(same)
+      and usual.providers.all(use => not policy.is_leaving(health, draining, use.provider)) {
+    prove identical(same.providers, usual.providers)
+    prove same.kept.size == 0 and usual.kept.size == 0
+  }
 }
 
 // If the mode survives the maintenance, so does every provider that I was moved onto beforehand.

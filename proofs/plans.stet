@@ -6,9 +6,28 @@ pub spec fn apart_from(up: SpecSet<Text>, leaving: Set<Text>) -> SpecSet<Text> {
   up.filter(name => not leaving.has(name))
 }
 
+// Whether each capability that's taken for replaceable has a stand-in that's staying.
+spec fn Drain.has_stand_ins(self, stand_ins: [StandIn], up: SpecSet<Text>) -> Bool {
+  every name in @replaceable {
+    any each in stand_ins {
+      each.replaces == name and up.has(each.provider) and not @leaving.has(each.provider)
+    }
+  }
+}
+
 // What a plan's uses weigh in all.
-spec fn burden(plan: [Use], staying: SpecSet<Text>) -> Int {
-  cost(plan) + leaving_in(plan, staying) * (1 << 63)
+spec fn burden(plan: [Use], drain: Drain) -> Int {
+  plan.count(use => drain.leaving.has(use.provider)) * (1 << 95)
+    + cost(plan) * (1 << 32)
+    + unreplaced(plan, drain)
+}
+
+spec fn unreplaced(plan: [Use], drain: Drain) -> Int {
+  plan.count(
+    use => drain.leaving.has(use.provider)
+      and use.provider == use.capability
+      and drain.replaceable.has(use.provider)
+  )
 }
 
 proof fn more_still_serves(fewer: [Use], more: [Use], need: Need) {
@@ -105,20 +124,20 @@ spec fn are_unbeaten(
   parts: [Need],
   stand_ins: [StandIn],
   up: SpecSet<Text>,
-  staying: SpecSet<Text>,
+  drain: Drain,
 ) -> Bool {
   every other: List<Use> {
     every count: Int {
       if fits_parts(other, count, parts) and are_allowed(other, stand_ins, up) {
-        pays_enough(other, count, options, staying)
+        pays_enough(other, count, options, drain)
       }
     }
   }
 }
 
-spec fn pays_enough(plan: [Use], count: Int, options: [PartPlan], staying: SpecSet<Text>) -> Bool {
+spec fn pays_enough(plan: [Use], count: Int, options: [PartPlan], drain: Drain) -> Bool {
   0 <= count <= options.size and every level: i128 {
-    burden(plan, staying) + savings(options, level) >= count * level
+    burden(plan, drain) + savings(options, level) >= count * level
   }
 }
 
@@ -128,18 +147,18 @@ proof fn one_more_part(
   parts: [Need],
   stand_ins: [StandIn],
   up: SpecSet<Text>,
-  staying: SpecSet<Text>,
+  drain: Drain,
 ) {
-  require parts.size > 0, are_unbeaten(earlier, parts[..parts.size - 1], stand_ins, up, staying)
+  require parts.size > 0, are_unbeaten(earlier, parts[..parts.size - 1], stand_ins, up, drain)
   require identical(options, earlier)
     or (options.size == earlier.size + 1 and identical(options[..earlier.size], earlier))
   require every other: List<Use> {
     if fits(other, parts[parts.size - 1]) and are_allowed(other, stand_ins, up) {
-      options.size > earlier.size and options[earlier.size].weight <= burden(other, staying)
+      options.size > earlier.size and options[earlier.size].weight <= burden(other, drain)
     }
   }
 
-  claim are_unbeaten(options, parts, stand_ins, up, staying)
+  claim are_unbeaten(options, parts, stand_ins, up, drain)
 }
 
 // At the level of the dearest that's taken, the cheapest options pay exactly the bound.
@@ -150,9 +169,9 @@ proof fn the_cheapest_are_unbeaten(
   parts: [Need],
   stand_ins: [StandIn],
   up: SpecSet<Text>,
-  staying: SpecSet<Text>,
+  drain: Drain,
 ) {
-  require are_unbeaten(options, parts, stand_ins, up, staying)
+  require are_unbeaten(options, parts, stand_ins, up, drain)
   require is_permutation(sorted, options), count <= sorted.size
   require every i in 0..sorted.size {
     every j in 0..i { sorted[j].weight <= sorted[i].weight }
@@ -160,7 +179,7 @@ proof fn the_cheapest_are_unbeaten(
 
   claim every other: List<Use> {
     if fits_parts(other, count, parts) and are_allowed(other, stand_ins, up) {
-      sorted[..count].sum(option => option.weight) <= burden(other, staying)
+      sorted[..count].sum(option => option.weight) <= burden(other, drain)
     }
   }
 
@@ -176,12 +195,12 @@ proof fn savings_below_level(options: [PartPlan], level: Int) {
   if options.size > 0 { savings_below_level(options[..options.size - 1], level) }
 }
 
-proof fn weights_add_up(options: [PartPlan], staying: SpecSet<Text>) {
-  require every option in options { option.weight == burden(option.plan.uses(), staying) }
-  claim burden(options.flat_map(option => option.plan.uses()), staying)
+proof fn weights_add_up(options: [PartPlan], drain: Drain) {
+  require every option in options { option.weight == burden(option.plan.uses(), drain) }
+  claim burden(options.flat_map(option => option.plan.uses()), drain)
     == options.sum(option => option.weight)
 
-  if options.size > 0 { weights_add_up(options[..options.size - 1], staying) }
+  if options.size > 0 { weights_add_up(options[..options.size - 1], drain) }
 }
 
 proof fn a_plan_is_within_the_extent(plan: [Use], need: Need, stand_ins: [StandIn]) {
@@ -233,27 +252,43 @@ pub proof fn same_capabilities_same_uses(
   }
 }
 
-proof fn the_surcharge_outweighs_penalties(
+proof fn each_weight_outweighs_the_next(
   plan: [Use],
   need: Need,
   stand_ins: [StandIn],
   up: SpecSet<Text>,
-  staying: SpecSet<Text>,
+  drain: Drain,
 ) {
+  spec staying = apart_from(up, drain.leaving)
+
   require fits(plan, need), are_allowed(plan, stand_ins, up)
   require every other: List<Use> {
     if fits(other, need) and are_allowed(other, stand_ins, up) {
-      burden(plan, staying) <= burden(other, staying)
+      burden(plan, drain) <= burden(other, drain)
     }
   }
 
+  require every name in drain.leaving {
+    drain.replaceable.has(name) == is_replaceable(name, need, stand_ins, staying)
+  }
+
   require extent(need, stand_ins) <= max_extent
+
   claim is_lightest(plan, need, stand_ins, up, staying)
 
   prove every other: List<Use> {
-    if fits(other, need) { 0 <= cost(other) < 1 << 63 }
+    if fits(other, need) {
+      0 <= cost(other) < 1 << 63 and unreplaced(other, drain) < 1 << 32
+    }
   } by {
     a_plan_is_within_the_extent(other, need, stand_ins)
+  }
+
+  prove every other: List<Use> {
+    if are_allowed(other, stand_ins, up) {
+      other.count(use => drain.leaving.has(use.provider)) == leaving_in(other, staying)
+        and unreplaced(other, drain) == replaceable_in(other, need, stand_ins, staying)
+    }
   }
 }
 

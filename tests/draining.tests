@@ -170,6 +170,21 @@ test "a capability is kept, and named once, if its stand-in is leaving or the qu
   expect describe(no_k3) == "open on [k1 k2 k1] at 0" and no_k3?.kept == ["k1"]
 }
 
+test "of two replaceable members, the first is kept, even if that takes back more places" {
+  members = Need.any_of([:only("k1"), :only("k2")])
+  policy = Policy(
+    names,
+    [
+      Mode {
+        name: "open",
+        need: :all_of([members, :capability("k1"), :capability("k1"), :capability("k2")]),
+      },
+    ],
+    ["k1", "k2"].map(replaces => StandIn { provider: "k3", replaces, penalty: 1 }),
+  )
+  expect describe(policy.choose(just(names), ["k1", "k2"])) == "open on [k1 k1 k1 k3] at 1"
+}
+
 test "the mode never changes, and the providers are the model's" {
   var moved = 0, partly_moved = 0
   for seed in 0..2000 {
