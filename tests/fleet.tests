@@ -1,0 +1,53 @@
+// Builds large policies, and asks for their lists under a limit on the time.
+import modes { Dependency, Failure, Health, Mode, Need, Policy, Repair }
+import tasks
+
+// Everything is reported up but what's in `down`.
+pub data Fleet {
+  names: Set<Text> = Set(),
+  modes: List<Mode> = [],
+  dependencies: List<Dependency> = [],
+  down: Set<Text> = Set(),
+}
+
+pub fn Fleet.pool(edit self, prefix: Str, size: Size) -> List<Text> {
+  members = List.filled_by(size, i => "{prefix}{i}")
+  @names.extend(members)
+  members
+}
+
+pub fn Fleet.depend(edit self, capability: Str, need: Need) {
+  @names.add(capability)
+  @dependencies.push(Dependency { capability, need })
+}
+
+pub fn Fleet.add_power(edit self, members: [Text]) {
+  @names.add("power")
+  for member in members { @depend(member, :only("power")) }
+}
+
+pub fn Fleet.add_mode(edit self, need: Need) { @modes.push(Mode { name: "m{@modes.size}", need }) }
+
+pub fn at_least(count: Size, members: [Text]) -> Need {
+  :at_least(count, members.map(name => Need.only(name)))
+}
+
+pub fn Fleet.policy(self) -> Policy { Policy(@names.keys(), @modes, [], @dependencies) }
+
+pub fn Fleet.health(self) -> Health {
+  Map.of(@names.keys(), name => (copy name, if @down.has(name) { modes.Status.down } else { :up }))
+}
+
+// A test measures the time in steps, so it doesn't depend on the machine.
+pub fn Fleet.failures(self, max_size: Size = 3, time: Duration = 2s) -> List<Failure> {
+  (policy, health) = (@policy(), @health())
+  tasks.isolated(
+    limits: tasks.Limits { cpu: :total(time) },
+    () => policy.failures(health, max_size),
+  )
+}
+
+pub fn Fleet.repairs(self, max_size: Size = 3, time: Duration = 2s) -> List<Repair> {
+  (policy, health) = (@policy(), @health())
+  tasks.isolated(limits: tasks.Limits { cpu: :total(time) }, () => policy.repairs(health, max_size))
+}
