@@ -21,6 +21,13 @@ pub fn Fleet.depend(edit self, capability: Str, need: Need) {
   @dependencies.push(Dependency { capability, need })
 }
 
+// Returns a pool whose members are dealt out to its own hosts, and depend on them.
+pub fn Fleet.hosted(edit self, prefix: Str, size: Size, per_host: Size) -> List<Text> {
+  (members, hosts) = (@pool(prefix, size), @pool("{prefix} host", size / per_host))
+  for i, member in members { @depend(member, :only(hosts[i % hosts.size])) }
+  members
+}
+
 pub fn Fleet.add_power(edit self, members: [Text]) {
   @names.add("power")
   for member in members { @depend(member, :only("power")) }

@@ -27,3 +27,30 @@ test "a threshold that no mode needs doesn't hold up the failures" {
   made.depend("batch", at_least(750, nodes))
   expect made.failures() == []
 }
+
+// Each pool is four hosts away from the nearest mode's threshold, so a list up to size 3 is just
+// empty. The other thresholds are those of better or worse modes, or of capabilities that no mode
+// needs.
+test "no number of other thresholds on a pool holds up a list" {
+  per_host = each(1, 2, 10)
+  others = each(1, 12)
+  are_modes = each(true, false)
+  for is_outage in [true, false] {
+    var made = Fleet {}
+    nodes = made.hosted("node", 600, per_host)
+    made.down.extend(List.filled_by(300 / per_host, i => "node host{i}"))
+    nearest = if is_outage { 301 + 3 * per_host } else { 300 - 3 * per_host }
+    counts =
+      List.filled_by(others + 1, i => if is_outage { nearest + others - i } else { nearest - i })
+    for count in counts {
+      need = at_least(count, nodes)
+      if are_modes or count == nearest {
+        made.add_mode(need)
+      } else {
+        made.depend("job{count}", need)
+      }
+    }
+
+    expect if is_outage { made.repairs() == [] } else { made.failures() == [] }
+  }
+}
