@@ -61,7 +61,14 @@ internal fn rule_out_dear(
     if gate is :at_least(count, parts) {
       proof progress.a_group_follows_its_parts(gates, at, count, parts, states)
       state = progress.of_group(count, parts, states)
-      total = pay_for(count, parts, states, edit unpaid, edit shares)
+
+      // A group that's no use to the goal isn't among its parts' places. If it took a share, it
+      // would leave them free for the groups that are.
+      total = if prices[at].places == 0 {
+        0
+      } else {
+        pay_for(count, parts, states, edit unpaid, edit shares)
+      }
     }
 
     prove every trial: Trial {
