@@ -108,8 +108,8 @@ pub type Policy {
       dependencies: @dependencies,
       stand_ins: @stand_ins.listed,
     })
-      and wiring.mode_needs.size == @modes.size
-      and every rank, mode in @modes { identical(wiring.mode_needs[rank], mode.need) }
+      and wiring.ranking.mode_needs.size == @modes.size
+      and every rank, mode in @modes { identical(wiring.ranking.mode_needs[rank], mode.need) }
   }
 
 // Names have to be declared because a misspelled one would never be up, and would silently hold the
@@ -563,7 +563,10 @@ fn Policy.candidates(
     }
   }
 
-  if @wiring is some(wiring) { return wiring.candidates(direction, rank, health, max_size) }
+  if @wiring is some(wiring) {
+    return wiring.ranking.candidates(direction, rank, health, max_size)
+  }
+
   changes.candidates(
     direction,
     @modes[rank].need,
@@ -606,7 +609,7 @@ fn Policy.best_rank(self, health: Health, changed: [Text]) -> Size {
   claim result <= @modes.size
   claim result == @rank_after(health, changed)
 
-  if @wiring is some(wiring) { return wiring.best_rank(health, changed) }
+  if @wiring is some(wiring) { return wiring.ranking.best_rank(health, changed) }
   names = Set.of(changed)
   proof same_capabilities_same_rank(
     self,
