@@ -31,7 +31,7 @@ internal fn candidates(
   claim are_tidy(result)
   claim every wanted: List<Text> {
     if wanted.size <= max_size
-        and can_change(direction, names, health, wanted)
+        and can_change(direction, health, wanted)
         and turns(direction, need, stand_ins.listed, health, wanted) {
       any set in result {
         is_within(set, wanted) and turns(direction, need, stand_ins.listed, health, set)
@@ -49,7 +49,7 @@ internal fn candidates(
   spec sets = found.keys()
   prove every wanted: List<Text> {
     if wanted.size <= max_size
-        and can_change(direction, names, health, wanted)
+        and can_change(direction, health, wanted)
         and turns(direction, need, stand_ins.listed, health, wanted) {
       any set in named {
         is_within(set, wanted) and turns(direction, need, stand_ins.listed, health, set)
@@ -186,16 +186,9 @@ fn Question.capability(self, name: Str) -> Goal {
   :item(@items.get(name) else never)
 }
 
-// Whether these are all declared, and are all up for a failure, or none of them is for a repair.
-pub spec fn can_change(
-  direction: Direction,
-  names: [Text],
-  health: Health,
-  changed: [Text],
-) -> Bool {
-  every name in changed {
-    names.has(name) and working(health).has(name) == (direction == :failure)
-  }
+// Whether these are all up for a failure, or none of them is for a repair.
+pub spec fn can_change(direction: Direction, health: Health, changed: [Text]) -> Bool {
+  every name in changed { working(health).has(name) == (direction == :failure) }
 }
 
 // Whether a repair meets the need, or a failure breaks it.

@@ -316,7 +316,7 @@ pub fn Policy.choose(self, health: Health, draining: [Text] = []) -> Choice? fai
   kept = @kept(providers, leaving)
   prove every use in providers { kept.has(use.provider) == not staying.has(use.provider) }
   prove if kept.size > 0 { kept.has(kept[0]) }
-  Choice { mode: mode.name, rank, penalty: providers.sum(use => Int(use.penalty)), providers, kept }
+  Choice { mode: mode.name, rank, penalty: plans.total_penalty(providers), providers, kept }
 }
 
 fn Policy.kept(self, providers: [Use], leaving: Set<Text>) -> List<Text> {
@@ -432,7 +432,7 @@ fn Policy.repairs_to(self, rank: Size, health: Health, max_size: Size) -> List<L
       any set in sets { are_same(set, names) and @is_repair(health, set, rank) }
     }
   } by {
-    prove changes.can_change(:repair, @capabilities.keys(), health, names)
+    prove changes.can_change(:repair, health, names)
     a_repair_is_a_candidate(self, health, rank, names, sets)
   }
 
@@ -504,7 +504,7 @@ fn Policy.failing_sets(self, health: Health, max_size: Size) -> List<List<Text>>
       any set in sets { are_same(set, names) and @is_failure(health, set) }
     }
   } by {
-    prove changes.can_change(:failure, @capabilities.keys(), health, names)
+    prove changes.can_change(:failure, health, names)
     a_failure_is_a_candidate(self, health, names, sets)
   }
 
@@ -555,7 +555,7 @@ fn Policy.candidates(
   claim are_tidy(result)
   claim every wanted: List<Text> {
     if wanted.size <= max_size
-        and changes.can_change(direction, @capabilities.keys(), health, wanted)
+        and changes.can_change(direction, health, wanted)
         and @turns(direction, rank, health, wanted) {
       any set in result {
         changes.is_within(set, wanted) and @turns(direction, rank, health, set)

@@ -97,6 +97,12 @@ internal fn providers(
   agreed
 }
 
+internal fn total_penalty(uses: [Use]) -> Int {
+  proved require cost(uses) <= Int.max_value()
+
+  uses.sum(use => Int(use.penalty))
+}
+
 fn add_replaceable(
   need: Need,
   stand_ins: StandIns,

@@ -7,11 +7,13 @@ import ./builder { Case, Rules }
 import ./changes { Direction, are_tidy, can_change, is_within }
 import ./circuit_search
 import ./circuits { Gate, holds }
+import ./excerpts { Excerpt }
 import ./health { Health, is_up, working, working_after }
 import ./needs { Need }
 
-// The first gates are an item for each of `names`, which holds if it's reported up. `modes` has the
-// gate for each mode's need.
+// It has just the capabilities and gates that some mode relies on, since a list works it out again
+// for each set. The first gates are an item for each of `names`, which holds if it's reported up.
+// `modes` has the gate for each mode's need.
 pub type Ranking {
   pub readonly rules: ProofOnly<Rules>,
   pub readonly mode_needs: ProofOnly<List<Need>>,
@@ -35,9 +37,27 @@ internal fn Ranking.new(
   proved require identical(names, rules.names), names.all_distinct(name => name), rules.suit(gates)
   proved require modes.size == mode_needs.size,
     every rank, gate in modes { rules.is_gate_for(gates, gate, mode_needs[rank]) }
-  claim identical(result.rules, rules) and identical(result.mode_needs, mode_needs)
+  claim result.follows(rules) and identical(result.mode_needs, mode_needs)
 
-  Ranking { rules, mode_needs: proof_only(mode_needs), names, items: number(names), gates, modes }
+  excerpt = Excerpt(gates, modes)
+  item_count = excerpt.origins.find_where(at => at >= names.size) else excerpt.origins.size
+  relied_on = changes.names_of(excerpt.origins[..item_count], names)
+  spec narrowed = Rules { ..rules, names: relied_on }
+  prove narrowed.suit(excerpt.gates)
+  prove every rank, gate in excerpt.roots {
+    narrowed.is_gate_for(excerpt.gates, gate, mode_needs[rank])
+  } by {
+    a_copy_is_for_the_same_need(rules, gates, narrowed, excerpt, gate, mode_needs[rank])
+  }
+
+  Ranking {
+    rules: proof_only(narrowed),
+    mode_needs: proof_only(mode_needs),
+    items: number(relied_on),
+    names: relied_on,
+    gates: excerpt.gates,
+    modes: excerpt.roots,
+  }
 }
 
 internal fn number(names: [Text]) -> Map<Text, Size> {
@@ -94,7 +114,7 @@ internal fn Ranking.candidates(
   claim are_tidy(result)
   claim every wanted: List<Text> {
     if wanted.size <= max_size
-        and can_change(direction, @rules.names, health, wanted)
+        and can_change(direction, health, wanted)
         and @turns(direction, rank, health, wanted) {
       any set in result {
         is_within(set, wanted) and @turns(direction, rank, health, set)
@@ -108,7 +128,7 @@ internal fn Ranking.candidates(
   named = changes.in_order(found, @names)
   prove every wanted: List<Text> {
     if wanted.size <= max_size
-        and can_change(direction, @rules.names, health, wanted)
+        and can_change(direction, health, wanted)
         and @turns(direction, rank, health, wanted) {
       any set in named {
         is_within(set, wanted) and @turns(direction, rank, health, set)
@@ -148,4 +168,9 @@ pub spec fn Ranking.turns(
 ) -> Bool {
   0 <= rank < @mode_needs.size
     and @rules.meet(working_after(health, changed), @mode_needs[rank]) == (direction == :repair)
+}
+
+pub spec fn Ranking.follows(self, rules: Rules) -> Bool {
+  identical(@rules.dependencies, rules.dependencies)
+    and identical(@rules.stand_ins, rules.stand_ins)
 }

@@ -26,7 +26,7 @@ pub type Wiring {
   claim identical(@names, @rules.names) and @rules.suit(@gates)
   claim @works.size == @names.size
     and every item, gate in @works { @rules.is_gate_for(@gates, gate, :only(@names[item])) }
-  claim identical(@ranking.rules, @rules)
+  claim @ranking.follows(@rules)
 
 internal fn Wiring.new(
   names: [Text],

@@ -33,7 +33,12 @@ spec fn Question.group_holds(self, count: Int, parts: [Goal], taken: [Size]) -> 
 }
 
 spec fn Question.numbers(self, changed: [Text]) -> [Size] {
-  changed.map(name => @items.get(name) else 0)
+  claim result.size <= changed.size
+  claim every item: Size {
+    result.has(item) == any name in changed { @items.get(name) == item }
+  }
+
+  changed.filter_map(name => @items.get(name))
 }
 
 spec fn Question.is_numbered_by(self, names: [Text]) -> Bool {
@@ -65,8 +70,7 @@ spec fn items_fit(items: [Size]) -> Bool {
 }
 
 proof fn numbers_match(question: Question, names: [Text], wanted: [Text]) {
-  require question.is_numbered_by(names),
-    can_change(question.direction, names, question.health, wanted)
+  require question.is_numbered_by(names), can_change(question.direction, question.health, wanted)
   claim question.matches(wanted, question.numbers(wanted))
 }
 
@@ -77,8 +81,7 @@ proof fn names_match(
   set: [Size],
   named: [Text],
 ) {
-  require question.is_numbered_by(names),
-    can_change(question.direction, names, question.health, wanted)
+  require question.is_numbered_by(names), can_change(question.direction, question.health, wanted)
   require every item in set { question.numbers(wanted).has(item) }
   require named.size == set.size,
     every i, item in set { item < names.size and named[i] == names[item] }
@@ -163,8 +166,7 @@ proof fn a_subset_turns_too(
 ) {
   require every set in sets { items_fit(set) }
   require every set in named { names_fit(set) }
-  require question.is_numbered_by(names),
-    can_change(question.direction, names, question.health, wanted)
+  require question.is_numbered_by(names), can_change(question.direction, question.health, wanted)
   require question.expresses(goal, need), every set in sets { holds(goal, set) }
   require any set in sets {
     every item in set { question.numbers(wanted).has(item) }

@@ -6,7 +6,12 @@ pub spec fn are_numbered(names: [Text], items: Map<Text, Size>) -> Bool {
 }
 
 spec fn Ranking.numbers(self, changed: [Text]) -> [Size] {
-  changed.map(name => @items.get(name) else 0)
+  claim result.size <= changed.size
+  claim every item: Size {
+    result.has(item) == any name in changed { @items.get(name) == item }
+  }
+
+  changed.filter_map(name => @items.get(name))
 }
 
 spec fn Ranking.is_goal(self, goal: Gate, at: Int, direction: Direction, health: Health) -> Bool {
@@ -29,6 +34,48 @@ spec fn Ranking.are_goals(self, goals: [Gate], direction: Direction, health: Hea
     and every at, goal in goals { @is_goal(goal, at, direction, health) }
 }
 
+proof fn a_copy_is_for_the_same_need(
+  rules: Rules,
+  gates: [Gate],
+  narrowed: Rules,
+  excerpt: Excerpt,
+  at: Size,
+  need: Need,
+) {
+  require rules.suit(gates),
+    narrowed.suit(excerpt.gates),
+    identical(narrowed, Rules { ..rules, names: narrowed.names })
+  require excerpts.is_drawn_from(gates, excerpt.gates, excerpt.origins), at < excerpt.gates.size
+  require every item, name in narrowed.names { rules.names.get(excerpt.origins[item]) == name }
+  require rules.is_gate_for(gates, excerpt.origins[at], need)
+  claim every case: Case {
+    if narrowed.settle(excerpt.gates, case) { case.values[at] == narrowed.meet(case.up, need) }
+  } by {
+    values = values_with(rules, gates, case.up, gates.size)
+    prove rules.settle(gates, Case { up: case.up, values })
+    excerpts.a_copy_has_the_same_value(gates, values, excerpt, case.values, at)
+  }
+}
+
+// The values of the first `count` gates if just these capabilities are up.
+spec fn values_with(rules: Rules, gates: [Gate], up: SpecSet<Text>, count: Int) -> [Bool] {
+  claim result.size == max(count, 0)
+  claim if rules.suit(gates) {
+    every at in 0..count {
+      circuits.agrees_at(gates, result, at)
+        and (at >= rules.names.size or result[at] == up.has(rules.names[at]))
+    }
+  }
+
+  if count <= 0 { return [] }
+  earlier = values_with(rules, gates, up, count - 1)
+  if gates.get(count - 1) is some(:at_least(least, parts)) {
+    return earlier + [parts.count(part => circuits.is_set(earlier, part)) >= least]
+  }
+
+  earlier + [rules.names.get(count - 1) is some(name) and up.has(name)]
+}
+
 proof fn goals_hold_when_needs_turn(
   ranking: Ranking,
   goals: [Gate],
@@ -39,7 +86,7 @@ proof fn goals_hold_when_needs_turn(
   taken: [Size],
 ) {
   require ranking.are_goals(goals, direction, health), rank < ranking.modes.size
-  require can_change(direction, ranking.names, health, changed)
+  require can_change(direction, health, changed)
   require every item, name in ranking.names { changed.has(name) == taken.has(item) }
   claim holds(goals, ranking.modes[rank], taken) == ranking.turns(direction, rank, health, changed)
 
@@ -63,7 +110,7 @@ proof fn a_subset_turns_too(
   wanted: [Text],
 ) {
   require ranking.are_goals(goals, direction, health), rank < ranking.modes.size
-  require can_change(direction, ranking.names, health, wanted)
+  require can_change(direction, health, wanted)
   require every set in named { changes.names_fit(set) }
   require every set in sets { holds(goals, ranking.modes[rank], set) }
   require every set in sets {
