@@ -2,6 +2,7 @@
 
 part proofs/changes
 
+import ./dependencies { relies_on }
 import ./goals { Goal, holds, is_simplified, weight }
 import ./health { Health, is_up, working, working_after }
 import ./needs { Need, StandIn, StandIns, extent, max_extent, supports }
@@ -23,10 +24,9 @@ internal fn candidates(
 ) -> List<List<Text>> {
   proved require names.all_distinct(name => name), extent(need, stand_ins.listed) <= max_extent
   proved require every name: Text {
-    if needs.mentions(need, name) { names.has(name) }
+    if relies_on(need, stand_ins.listed, name) { names.has(name) }
   }
 
-  proved require every stand_in in stand_ins.listed { names.has(stand_in.provider) }
   claim every set in result { set.size <= max_size }
   claim are_tidy(result)
   claim every wanted: List<Text> {
@@ -109,11 +109,7 @@ type Question {
 }
 
 fn Question.goal(self, need: Need) -> Goal {
-  proved require @numbers_providers(),
-    every name: Text {
-      if needs.mentions(need, name) { @items.has(name) }
-    }
-
+  proved require @numbers_providers(need)
   claim @expresses(result, need)
   claim @is_well_formed(result) and weight(result) < 3 * extent(need, @stand_ins.listed)
 
@@ -141,7 +137,7 @@ fn Question.goal(self, need: Need) -> Goal {
 }
 
 fn Question.with_stand_ins(self, name: Str) -> Goal {
-  proved require @numbers_providers(), @items.has(name)
+  proved require @numbers_providers(:capability(name))
   claim @expresses(result, :capability(name))
   claim @is_well_formed(result)
     and weight(result) <= 2 * extent(:capability(name), @stand_ins.listed)

@@ -72,8 +72,17 @@ fn links(names: [Text], dependencies: [Dependency], stand_ins: StandIns) -> Link
   linked
 }
 
-// A name's stand-ins are only looked up once, however many places it's written in.
-fn providers(need: Need, stand_ins: StandIns) -> Set<Text> {
+// Whether any of these needs relies on a capability that has a dependency.
+internal fn matter_to(dependencies: [Dependency], wanted: [Need], stand_ins: StandIns) -> Bool {
+  claim result == any need in wanted { not are_unrelated(dependencies, stand_ins.listed, need) }
+
+  dependents = Set.of(dependencies.map(dependency => copy dependency.capability))
+  wanted.any(need => providers(need, stand_ins).any(name => dependents.has(name)))
+}
+
+// Returns the capabilities that a need relies on. A name's stand-ins are only looked up once,
+// however many places it's written in.
+internal fn providers(need: Need, stand_ins: StandIns) -> Set<Text> {
   claim every name: Text { result.has(name) == relies_on(need, stand_ins.listed, name) }
 
   var found = Set<Text>(), replaceable = Set<Text>()
@@ -177,6 +186,10 @@ pub spec fn relies_on(need: Need, stand_ins: [StandIn], name: Text) -> Bool {
   mentions(need, name) or any stand_in in stand_ins {
     stand_in.provider == name and needs.allows_stand_in(need, stand_in.replaces)
   }
+}
+
+pub spec fn are_unrelated(dependencies: [Dependency], stand_ins: [StandIn], need: Need) -> Bool {
+  every each in dependencies { not relies_on(need, stand_ins, each.capability) }
 }
 
 pub spec fn are_linked(linked: Links, dependencies: [Dependency], stand_ins: [StandIn]) -> Bool {

@@ -87,6 +87,7 @@ pub type Policy {
   stand_ins: StandIns,
   dependencies: ProofOnly<List<Dependency>>,
   wiring: Wiring?,
+  modes_rely_on_dependencies: Bool,
 }
   claim every mode in @modes { needs.extent(mode.need, @stand_ins.listed) <= max_extent }
 
@@ -102,6 +103,10 @@ pub type Policy {
   }
 
   claim (@wiring is none) == (@dependencies.size == 0)
+  claim @modes_rely_on_dependencies or every mode in @modes {
+    depending.are_unrelated(@dependencies, @stand_ins.listed, mode.need)
+  }
+
   claim if @wiring is some(wiring) {
     identical(wiring.rules, Rules {
       names: @capabilities.keys(),
@@ -184,9 +189,10 @@ pub fn Policy.new(
     check_dependency(dependency, declared, indexed)
   }
 
-  var wiring: Wiring? = none
+  var wiring: Wiring? = none, modes_rely_on_dependencies = false
   if not dependencies.is_empty() {
     mode_needs = modes.map(mode => copy mode.need)
+    modes_rely_on_dependencies = depending.matter_to(dependencies, mode_needs, indexed)
     wiring = Wiring(declared.keys(), mode_needs, indexed, dependencies) catch circle {
       fail Problem.circle(circle.names)
     }
@@ -198,6 +204,7 @@ pub fn Policy.new(
     stand_ins: indexed,
     dependencies: proof_only(dependencies),
     wiring,
+    modes_rely_on_dependencies,
   }
 }
 
@@ -563,18 +570,15 @@ fn Policy.candidates(
     }
   }
 
-  if @wiring is some(wiring) {
+  if @modes_rely_on_dependencies and @wiring is some(wiring) {
     return wiring.ranking.candidates(direction, rank, health, max_size)
   }
 
-  changes.candidates(
-    direction,
-    @modes[rank].need,
-    @stand_ins,
-    @capabilities.keys(),
-    health,
-    max_size,
-  )
+  proof what_is_up_decides(self)
+  need = @modes[rank].need
+  relied_on = depending.providers(need, @stand_ins)
+  names = @capabilities.keys().filter(name => relied_on.has(name))
+  changes.candidates(direction, need, @stand_ins, names, health, max_size)
 }
 
 // Returns the rank if each of `changed` but one went the other way.
@@ -609,7 +613,11 @@ fn Policy.best_rank(self, health: Health, changed: [Text]) -> Size {
   claim result <= @modes.size
   claim result == @rank_after(health, changed)
 
-  if @wiring is some(wiring) { return wiring.ranking.best_rank(health, changed) }
+  if @modes_rely_on_dependencies and @wiring is some(wiring) {
+    return wiring.ranking.best_rank(health, changed)
+  }
+
+  proof what_is_up_decides(self)
   names = Set.of(changed)
   proof same_capabilities_same_rank(
     self,

@@ -46,8 +46,10 @@ spec fn Question.is_numbered_by(self, names: [Text]) -> Bool {
     and every name in names { @items.has(name) }
 }
 
-spec fn Question.numbers_providers(self) -> Bool {
-  every stand_in in @stand_ins.listed { @items.has(stand_in.provider) }
+spec fn Question.numbers_providers(self, need: Need) -> Bool {
+  every name: Text {
+    if relies_on(need, @stand_ins.listed, name) { @items.has(name) }
+  }
 }
 
 // Whether the goal is simplified, and each of its items is the number of some name.

@@ -60,6 +60,36 @@ pub proof fn working_is_as_defined(
   }
 }
 
+pub proof fn unrelated_ones_are_ignored(
+  up: SpecSet<Text>,
+  dependencies: [Dependency],
+  stand_ins: [StandIn],
+  need: Need,
+) {
+  spec working = working_among(up, dependencies, stand_ins)
+
+  require are_unrelated(dependencies, stand_ins, need)
+
+  claim supports(working, stand_ins, need) == supports(up, stand_ins, need)
+
+  match need {
+    :capability(_) | :only(_) => {
+      prove every name: Text {
+        if relies_on(need, stand_ins, name) { working.has(name) == up.has(name) }
+      } by {
+        working_is_as_defined(up, dependencies, stand_ins, name)
+      }
+    }
+    :all_of(parts) | :any_of(parts) | :at_least(_, parts) => {
+      prove every part in parts {
+        supports(working, stand_ins, part) == supports(up, stand_ins, part)
+      } by {
+        unrelated_ones_are_ignored(up, dependencies, stand_ins, part)
+      }
+    }
+  }
+}
+
 // None of a circle can be the first of it to be placed.
 pub proof fn an_order_has_no_circle(linked: Links, order: [Text], names: [Text]) {
   require circles.is_ordered(linked, order), circles.is_circle(linked, names)

@@ -12,6 +12,20 @@ spec fn Policy.turns(
     and @supports(working_after(health, changed), mode) == (direction == :repair)
 }
 
+proof fn what_is_up_decides(policy: Policy) {
+  spec listed = policy.stand_ins.listed
+
+  require not policy.modes_rely_on_dependencies or policy.wiring is none
+
+  claim every mode in policy.modes {
+    every up: SpecSet<Text> {
+      policy.supports(up, mode) == needs.supports(up, listed, mode.need)
+    }
+  } by {
+    depending.unrelated_ones_are_ignored(up, policy.dependencies, listed, mode.need)
+  }
+}
+
 proof fn more_still_supports(
   policy: Policy,
   fewer: SpecSet<Text>,
