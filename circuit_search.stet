@@ -11,6 +11,8 @@ import ./prices { Price }
 import ./progress { Progress, Trial, survey }
 import ./search { halves_take_fewer_steps, has_subset, is_ascending, most_steps }
 import ./depths
+import ./estimates
+import ./overlaps { Overlap }
 
 // The items that have been taken, in that order, and those that won't be.
 type Branch { taken: List<Size>, ruled_out: List<Size> }
@@ -104,7 +106,21 @@ fn Question.next_step(self, branch: Branch) -> Step {
   depths.rule_out_deep(@gates, @layers, edit states, budget)
   priced = prices.rule_out_dear(@gates, edit states, @goal, budget)
   if not branch.is_promising(states[@goal]) { return :dead_end }
-  :fork(@next_item(states, priced))
+
+  // Where nothing is shared, the prices are exact.
+  var guide = Guide { priced }
+  if priced.any(price => price.places > 1) {
+    measured = overlaps.measure(@gates, states, priced)
+    guide.fewest = estimates.rule_out_far(@gates, edit states, measured, budget)
+    guide.overlaps = measured
+    prove every wanted: List<Size> {
+      if branch.leads_to(wanted, @max_size) { branch.trial(wanted).fits(@gates, states) }
+    }
+
+    if not branch.is_promising(states[@goal]) { return :dead_end }
+  }
+
+  :fork(@next_item(states, guide))
 }
 
 // If the latest item is no help with the goal, then no set that has it is minimal.
@@ -112,27 +128,51 @@ fn Branch.is_promising(self, goal: Progress) -> Bool {
   goal == :begun or (goal == :open and @taken.is_empty())
 }
 
+// What's known of how many items each gate takes, and of what its parts share. The last two are
+// left out if no gate is shared.
+type Guide { priced: [Price], fewest: List<Size> = [], overlaps: Map<Size, Overlap>? = none }
+
 // Returns an unsettled item on the way to the goal. Any would give the right answer in the end. But
 // a part that's begun is finished first, or the search would try every mix of half-finished parts.
-fn Question.next_item(self, states: [Progress], priced: [Price]) -> Size {
-  proved require states.size == priced.size == @gates.size, states[@goal].is_unsettled()
+// Next comes what several parts share, since once that's settled, their bounds add up.
+fn Question.next_item(self, states: [Progress], guide: Guide) -> Size {
+  proved require states.size == guide.priced.size == @gates.size, states[@goal].is_unsettled()
   proved require every at, state in states {
     if state.is_unsettled() { prices.leads_on(@gates[at], states) }
   }
 
   claim @gates.get(result) == :item and states[result].is_unsettled()
 
-  var at = @goal
-  while @gates[at] is :at_least(_, parts) {
+  var at = @goal, is_measured = true
+  while @gates[at] is :at_least(count, parts) {
     invariant at < @gates.size and states[at].is_unsettled()
     decreases at
 
-    at = parts.filter(part => states[part].is_unsettled()).min_by(part => {
-      // A capability's own item waits for its dependencies, which could make it needless. And once
-      // a shared part is ruled out, it no longer makes everything around it look cheap.
-      is_lone_item = @gates[part] is :item and priced[part].places == 1
-      (states[part] != :begun, is_lone_item, priced[part].share())
+    var shared: Size? = none
+    if guide.overlaps is some(measured) and progress.shortfall(count, parts, states) > 1 {
+      is_measured = is_measured and measured.has(at)
+      shared = measured.get(at)?.most_shared
+    }
+
+    best = parts.filter(part => states[part].is_unsettled()).min_by(part => {
+      price = guide.priced[part]
+
+      // The nearest part goes first. But where there was no time to measure what's shared, a
+      // capability's own item always waits for its dependencies, which could make it needless. And
+      // once a shared part is ruled out, it no longer makes everything around it look cheap.
+      items = if is_measured { max(price.items(), guide.fewest.get(part) else 0) } else { 0 }
+      is_lone_item = @gates[part] is :item and price.places == 1
+      (states[part] != :begun, items, is_lone_item, price.share())
     }) else never
+
+    at = if states[best] != :begun
+        and shared is some(gate)
+        and gate < at
+        and states[gate].is_unsettled() {
+      gate
+    } else {
+      best
+    }
   }
 
   at

@@ -7,6 +7,11 @@ pub type Gate = item | at_least(Size, List<Size>)
 
 pub fn reached() -> Gate { :at_least(0, []) }
 
+// The number of steps that it takes to work a gate out.
+pub fn Gate.size(self) -> Size {
+  if self is :at_least(_, parts) { 1 + parts.size } else { 1 }
+}
+
 // Returns whether each gate holds, given that for the items, which come first.
 internal fn evaluate(gates: [Gate], take values: List<Bool>) -> List<Bool> {
   proved require is_wired(gates), values.size <= gates.size

@@ -19,6 +19,8 @@ pub fn Price.share(self) -> Int {
   if @places == 0 { 0 } else { Int(@total / @places) }
 }
 
+pub fn Price.items(self) -> Int { @total.ceil_div(item_price) }
+
 // Rules out each gate that would take more than `budget` further items, and returns the prices that
 // show it. A gate's price is split among its places, so that the parts of a group can be priced
 // separately and no item is paid for more than once.

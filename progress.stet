@@ -67,6 +67,14 @@ internal fn of_group(count: Size, parts: [Size], states: [Progress]) -> Progress
   if parts.any(part => states[part] is :just_reached | :begun) { :begun } else { :open }
 }
 
+// Returns how many more of its parts a group has to reach.
+internal fn shortfall(count: Size, parts: [Size], states: [Progress]) -> Int {
+  proved require every part in parts { part < states.size }
+  claim result == count - reached_count(parts, states)
+
+  count - parts.count(part => states[part].is_reached())
+}
+
 // Whether no unsettled group has reached as many parts as it asks for.
 pub spec fn fall_short(gates: [Gate], states: [Progress]) -> Bool {
   states.size >= gates.size and every at, gate in gates {

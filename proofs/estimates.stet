@@ -1,0 +1,166 @@
+part of estimates
+
+// How many of these items help a gate.
+spec fn helpers(at: Int, items: [Size], gates: [Gate], states: [Progress]) -> Int {
+  items.count(item => helps(item, at, gates, states))
+}
+
+// Whether each gate that the trial reaches is helped by as many of its missing items as `fewest`
+// says.
+spec fn are_bounds(fewest: [Size], trial: Trial, gates: [Gate], states: [Progress]) -> Bool {
+  every at, least in fewest {
+    if holds(gates, at, trial.wanted) { least <= helpers(at, trial.missing, gates, states) }
+  }
+}
+
+proof fn the_hardest_part_is_a_bound(
+  least: Int,
+  at: Size,
+  fewest: [Size],
+  gates: [Gate],
+  before: [Progress],
+  states: [Progress],
+) {
+  require is_wired(gates),
+    at < gates.size,
+    gates.size == before.size == states.size == fewest.size,
+    before[at].is_unsettled()
+  require gates[at] is :at_least(count, parts)
+    and (least == 0
+      or parts.count(part => states[part] != :ruled_out and fewest[part] < least) < count)
+  claim every trial: Trial {
+    if trial.fits(gates, states)
+        and are_bounds(fewest, trial, gates, before)
+        and holds(gates, at, trial.wanted) {
+      least <= helpers(at, trial.missing, gates, before)
+    }
+  } by {
+    circuits.a_group_counts_its_parts(gates, at, trial.wanted)
+    if least > 0 and gates[at] is :at_least(_, parts) {
+      prove any part in parts { holds(gates, part, trial.wanted) and fewest[part] >= least }
+      prove every part in parts {
+        helpers(part, trial.missing, gates, before) <= helpers(at, trial.missing, gates, before)
+      }
+    }
+  }
+}
+
+spec fn shares_of(stakes: [Stake], states: [Progress], fewest: [Size]) -> [Share] {
+  stakes
+    .filter(stake => states.get(stake.part) != :ruled_out)
+    .map(stake => share_of(fewest.get(stake.part) else 0, stake.rate))
+}
+
+// How far the shares fall below a level, in all.
+spec fn savings(shares: [Share], level: Int) -> Int { shares.sum(share => max(level - share, 0)) }
+
+// Whether a sum is no more than some level for each of `count` shares, less all the savings on that
+// level. Any `count` of the shares come to at least that much.
+spec fn is_cheapest_sum(sum: Int, count: Int, shares: [Share]) -> Bool {
+  count > shares.size or any level: Share { sum + savings(shares, level) <= count * level }
+}
+
+proof fn the_first_are_cheapest(shares: [Share], sorted: [Share], count: Size) {
+  require is_permutation(sorted, shares), shares.all(share => share >= 0)
+  require every i in 0..sorted.size {
+    every j in 0..i { sorted[j] <= sorted[i] }
+  }
+
+  claim is_cheapest_sum(sorted[..min(count, sorted.size)].sum(), count, shares)
+
+  if count > sorted.size { return }
+  level = if count == 0 { 0 } else { sorted[count - 1] }
+  prove sorted[..count].sum() + savings(sorted[..count], level) == level * count
+  prove savings(sorted[count..], level) == 0
+  prove sorted[..count].sum() + savings(shares, level) <= count * level
+}
+
+proof fn the_parts_together_are_a_bound(
+  together: Int,
+  at: Size,
+  stakes: [Stake],
+  fewest: [Size],
+  gates: [Gate],
+  before: [Progress],
+  states: [Progress],
+) {
+  require is_wired(gates),
+    at < gates.size,
+    gates.size == before.size == states.size == fewest.size,
+    before[at].is_unsettled()
+  require gates[at] is :at_least(count, parts)
+    and are_fair(stakes, parts, gates, before)
+    and is_cheapest_sum(together, count, shares_of(stakes, states, fewest))
+  claim every trial: Trial {
+    if trial.fits(gates, states)
+        and are_bounds(fewest, trial, gates, before)
+        and holds(gates, at, trial.wanted) {
+      together <= full_rate * helpers(at, trial.missing, gates, before)
+    }
+  } by {
+    circuits.a_group_counts_its_parts(gates, at, trial.wanted)
+    no_item_counts_twice(at, stakes, trial.missing, gates, before)
+    reached_parts_are_paid_for(stakes, trial, fewest, gates, before, states)
+  }
+}
+
+// What some items count for, over all the parts that they help.
+spec fn paid(stakes: [Stake], items: [Size], gates: [Gate], states: [Progress]) -> Int {
+  stakes.sum(stake => stake.rate * helpers(stake.part, items, gates, states))
+}
+
+proof fn no_item_counts_twice(
+  at: Size,
+  stakes: [Stake],
+  items: [Size],
+  gates: [Gate],
+  states: [Progress],
+) {
+  require is_wired(gates), at < gates.size == states.size, states[at].is_unsettled()
+  require gates[at] is :at_least(_, parts) and are_fair(stakes, parts, gates, states)
+  claim paid(stakes, items, gates, states) <= full_rate * helpers(at, items, gates, states)
+
+  last = items.last() else return
+  no_item_counts_twice(at, stakes, items[..items.size - 1], gates, states)
+  one_more_item(stakes, items, gates, states)
+  prove helps(last, at, gates, states)
+    or every stake in stakes { not helps(last, stake.part, gates, states) }
+}
+
+proof fn one_more_item(stakes: [Stake], items: [Size], gates: [Gate], states: [Progress]) {
+  require items.size > 0
+  claim paid(stakes, items, gates, states)
+    == paid(stakes, items[..items.size - 1], gates, states)
+      + total_rate(items[items.size - 1], stakes, gates, states)
+
+  if stakes.size > 0 {
+    one_more_item(stakes[..stakes.size - 1], items, gates, states)
+  }
+}
+
+proof fn reached_parts_are_paid_for(
+  stakes: [Stake],
+  trial: Trial,
+  fewest: [Size],
+  gates: [Gate],
+  before: [Progress],
+  states: [Progress],
+) {
+  spec reached = stakes.count(stake => holds(gates, stake.part, trial.wanted))
+  spec shares = shares_of(stakes, states, fewest)
+
+  require gates.size == states.size == fewest.size,
+    every stake in stakes { stake.part < gates.size }
+  require trial.fits(gates, states), are_bounds(fewest, trial, gates, before)
+
+  claim reached <= shares.size
+  claim every level: Share {
+    paid(stakes, trial.missing, gates, before) + savings(shares, level) >= reached * level
+  }
+
+  last = stakes.last() else return
+  reached_parts_are_paid_for(stakes[..stakes.size - 1], trial, fewest, gates, before, states)
+  prove if holds(gates, last.part, trial.wanted) {
+    fewest[last.part] * last.rate <= last.rate * helpers(last.part, trial.missing, gates, before)
+  }
+}
