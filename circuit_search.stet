@@ -28,49 +28,84 @@ internal fn small_sets(gates: [Gate], goal: Size, max_size: Size) -> Set<List<Si
 
   claim every wanted: List<Size> {
     if wanted.size <= max_size and holds(gates, goal, wanted) { has_subset(result, wanted) }
+  }
+
+  var running = Search(gates, goal, max_size)
+  while not running.is_done() {
+    invariant running.is_for(gates, goal, max_size)
+    decreases running.steps_left()
+
+    running.step()
+  }
+
+  running.into_sets()
+}
+
+// A search that goes a step at a time.
+pub type Search { question: Question, pub readonly found: Set<List<Size>>, pending: List<Branch> }
+  claim every set in @found { @question.accepts(set) }
+  claim every waiting in @pending { waiting.is_within(@question.gates, @question.max_size) }
+  claim every wanted: List<Size> {
+    if wanted.size <= @question.max_size and is_minimal(@question.gates, @question.goal, wanted) {
+      has_subset(@found, wanted)
+        or any waiting in @pending { waiting.leads_to(wanted, @question.max_size) }
+    }
+  }
+
+internal fn Search.new(gates: [Gate], goal: Size, max_size: Size) -> Search {
+  proved require is_wired(gates), goal < gates.size
+  claim result.is_for(gates, goal, max_size)
+
+  Search {
+    question: Question { gates, goal, max_size, layers: depths.layers(gates) },
+    found: Set(),
+    pending: [Branch { taken: [], ruled_out: [] }],
+  }
+}
+
+pub fn Search.is_done(self) -> Bool { @pending.is_empty() }
+
+internal fn Search.step(edit self) {
+  proved require not @is_done()
+  claim identical(@question, old @question) and @steps_left() < (old self).steps_left()
+
+  branch = @pending.pop() else never
+  spec parent = branch
+  match @question.next_step(branch) {
+    :done => {
+      set = branch.taken.sorted()
+      proof circuits.more_still_holds(@question.gates, @question.goal, parent.taken, set)
+      @found.add(set)
+    }
+    :dead_end => {}
+    :fork(item) => {
+      with_item = Branch { ..branch, taken: branch.taken + [item] }
+      without_item = Branch { ..branch, ruled_out: branch.ruled_out + [item] }
+      proof a_fork_loses_nothing(
+        @question.gates, @question.max_size, parent, item, with_item, without_item,
+      )
+
+      // The branch that's nearer its end goes on top, which keeps few of them waiting.
+      @pending.push(without_item)
+      @pending.push(with_item)
+    }
+  }
+}
+
+internal fn Search.into_sets(take self) -> Set<List<Size>> {
+  spec question = old @question
+
+  proved require @is_done()
+  claim every set in result { question.accepts(set) }
+  claim every wanted: List<Size> {
+    if wanted.size <= question.max_size and holds(question.gates, question.goal, wanted) {
+      has_subset(result, wanted)
+    }
   } by {
-    minimal_sets_are_enough(gates, goal, max_size, result, wanted)
+    minimal_sets_are_enough(question.gates, question.goal, question.max_size, result, wanted)
   }
 
-  question = Question { gates, goal, max_size, layers: depths.layers(gates) }
-  var found = Set<List<Size>>()
-  var pending: List<Branch> = [Branch { taken: [], ruled_out: [] }]
-  while pending.pop() is some(branch) {
-    invariant every set in found { set.size <= max_size and holds(gates, goal, set) }
-    invariant every set in found {
-      is_ascending(set) and every item in set { gates.get(item) == :item }
-    }
-
-    invariant every waiting in pending { waiting.is_within(gates, max_size) }
-    invariant every wanted: List<Size> {
-      if wanted.size <= max_size and is_minimal(gates, goal, wanted) {
-        has_subset(found, wanted) or any waiting in pending { waiting.leads_to(wanted, max_size) }
-      }
-    }
-
-    decreases pending.sum(waiting => most_steps(waiting.undecided(gates)))
-
-    spec parent = branch
-    match question.next_step(branch) {
-      :done => {
-        set = branch.taken.sorted()
-        proof circuits.more_still_holds(gates, goal, parent.taken, set)
-        found.add(set)
-      }
-      :dead_end => {}
-      :fork(item) => {
-        with_item = Branch { ..branch, taken: branch.taken + [item] }
-        without_item = Branch { ..branch, ruled_out: branch.ruled_out + [item] }
-        proof a_fork_loses_nothing(gates, max_size, parent, item, with_item, without_item)
-
-        // The branch that's nearer its end goes on top, which keeps few of them waiting.
-        pending.push(without_item)
-        pending.push(with_item)
-      }
-    }
-  }
-
-  found
+  @found
 }
 
 type Question { gates: [Gate], goal: Size, max_size: Size, layers: List<Size> }

@@ -14,54 +14,79 @@ type Branch { taken: List<Size>, goal: Goal }
 // minimal one is among them. Where an item appears in several parts of the goal, others may be too.
 internal fn small_sets(goal: Goal, max_size: Size) -> Set<List<Size>> {
   proved require is_simplified(goal), is_small(goal)
-  claim every set in result { set.size <= max_size and holds(goal, set) }
+  claim are_small_sets(result, goal, max_size)
+
+  var running = Search(goal, max_size)
+  while not running.is_done() {
+    invariant running.is_for(goal, max_size)
+    decreases running.steps_left()
+
+    running.step()
+  }
+
+  running.into_sets()
+}
+
+// A search that goes a step at a time.
+pub type Search {
+  goal: ProofOnly<Goal>,
+  max_size: Size,
+  found: Set<List<Size>>,
+  pending: List<Branch>,
+}
+  claim is_small(@goal)
+  claim every set in @found { set.size <= @max_size and holds(@goal, set) }
+  claim every set in @found {
+    is_ascending(set) and every item in set { mentions(@goal, item) }
+  }
+
+  claim every waiting in @pending { waiting.narrows(Branch { taken: [], goal: @goal }) }
+  claim every waiting in @pending { waiting.draws_on(@goal) }
+  claim every waiting in @pending {
+    is_simplified(waiting.goal) and weight(waiting.goal) <= weight(@goal)
+  }
+
   claim every wanted: List<Size> {
-    if wanted.size <= max_size and holds(goal, wanted) { has_subset(result, wanted) }
-  }
-
-  claim every set in result {
-    is_ascending(set) and every item in set { mentions(goal, item) }
-  }
-
-  var found = Set<List<Size>>()
-  var pending: List<Branch> = [Branch { taken: [], goal }]
-  while pending.pop() is some(branch) {
-    invariant every set in found { set.size <= max_size and holds(goal, set) }
-    invariant every waiting in pending { waiting.narrows(Branch { taken: [], goal }) }
-    invariant every wanted: List<Size> {
-      if wanted.size <= max_size and holds(goal, wanted) {
-        has_subset(found, wanted) or any waiting in pending { waiting.leads_to(wanted, max_size) }
-      }
-    }
-
-    invariant every set in found {
-      is_ascending(set) and every item in set { mentions(goal, item) }
-    }
-
-    invariant every waiting in pending { waiting.draws_on(goal) }
-    invariant every waiting in pending {
-      is_simplified(waiting.goal) and weight(waiting.goal) <= weight(goal)
-    }
-
-    decreases pending.sum(waiting => most_steps(weight(waiting.goal)))
-
-    if branch.taken.size > max_size { continue }
-    if branch.goal.is_reached() {
-      found.add(branch.taken.sorted())
-    } else if branch.fork(max_size) is some((with_part, without_part)) {
-      proof halves_take_fewer_steps(
-        weight(branch.goal),
-        weight(with_part.goal),
-        weight(without_part.goal),
-      )
-
-      // The branch that's nearer its end goes on top, which keeps few of them waiting.
-      pending.push(without_part)
-      pending.push(with_part)
+    if wanted.size <= @max_size and holds(@goal, wanted) {
+      has_subset(@found, wanted) or any waiting in @pending { waiting.leads_to(wanted, @max_size) }
     }
   }
 
-  found
+internal fn Search.new(goal: Goal, max_size: Size) -> Search {
+  proved require is_simplified(goal), is_small(goal)
+  claim result.is_for(goal, max_size)
+
+  Search { goal: proof_only(goal), max_size, found: Set(), pending: [Branch { taken: [], goal }] }
+}
+
+pub fn Search.is_done(self) -> Bool { @pending.is_empty() }
+
+internal fn Search.step(edit self) {
+  proved require not @is_done()
+  claim @is_for(old @goal, old @max_size) and @steps_left() < (old self).steps_left()
+
+  branch = @pending.pop() else never
+  if branch.taken.size > @max_size { return }
+  if branch.goal.is_reached() {
+    @found.add(branch.taken.sorted())
+  } else if branch.fork(@max_size) is some((with_part, without_part)) {
+    proof halves_take_fewer_steps(
+      weight(branch.goal),
+      weight(with_part.goal),
+      weight(without_part.goal),
+    )
+
+    // The branch that's nearer its end goes on top, which keeps few of them waiting.
+    @pending.push(without_part)
+    @pending.push(with_part)
+  }
+}
+
+internal fn Search.into_sets(take self) -> Set<List<Size>> {
+  proved require @is_done()
+  claim are_small_sets(result, old @goal, old @max_size)
+
+  @found
 }
 
 // Divides a branch by whether one part of its goal is reached. Returns none if no set that's small
@@ -164,6 +189,20 @@ fn Branch.ruling_out(self, part: Goal) -> Branch {
   }
 
   Branch { taken: @taken, goal: @goal.given(part, false) }
+}
+
+// Whether each set is small enough and reaches the goal, and every set that does contains one of
+// them.
+pub spec fn are_small_sets(sets: Set<List<Size>>, goal: Goal, max_size: Size) -> Bool {
+  (every set in sets {
+    set.size <= max_size
+      and holds(goal, set)
+      and is_ascending(set)
+      and every item in set { mentions(goal, item) }
+  })
+    and every wanted: List<Size> {
+      if wanted.size <= max_size and holds(goal, wanted) { has_subset(sets, wanted) }
+    }
 }
 
 pub spec fn has_subset(sets: Set<List<Size>>, wanted: [Size]) -> Bool {

@@ -1,5 +1,22 @@
 part of circuit_search
 
+pub spec fn Search.is_for(self, gates: [Gate], goal: Size, max_size: Size) -> Bool {
+  identical(@question.gates, gates) and @question.goal == goal and @question.max_size == max_size
+}
+
+pub spec fn Search.steps_left(self) -> Int {
+  claim result >= 0
+
+  @pending.sum(waiting => most_steps(waiting.undecided(@question.gates)))
+}
+
+spec fn Question.accepts(self, set: [Size]) -> Bool {
+  set.size <= @max_size
+    and holds(@gates, @goal, set)
+    and is_ascending(set)
+    and every item in set { @gates.get(item) == :item }
+}
+
 // Whether these items reach the goal, and wouldn't without any one of them.
 spec fn is_minimal(gates: [Gate], goal: Size, wanted: [Size]) -> Bool {
   holds(gates, goal, wanted)

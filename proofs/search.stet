@@ -1,5 +1,15 @@
 part of search
 
+pub spec fn Search.is_for(self, goal: Goal, max_size: Size) -> Bool {
+  identical(@goal, goal) and @max_size == max_size
+}
+
+pub spec fn Search.steps_left(self) -> Int {
+  claim result >= 0
+
+  @pending.sum(waiting => most_steps(weight(waiting.goal)))
+}
+
 // Whether these items include the branch's, and reach its goal.
 spec fn Branch.is_finished_by(self, items: [Size]) -> Bool {
   (every item in @taken { items.has(item) }) and holds(@goal, items)
