@@ -78,6 +78,25 @@ internal fn Search.step(edit self) {
       @found.add(set)
     }
     :dead_end => {}
+    :finish(items) => {
+      add_each(@question, branch, items, edit @found)
+      spec finishing = items
+      rest = Branch { ..branch, ruled_out: branch.ruled_out + items }
+      proof ruling_out_takes_fewer_steps(
+        @question.gates, @question.max_size, parent, finishing, rest,
+      )
+      prove every wanted: List<Size> {
+        if parent.leads_to(wanted, @question.max_size) {
+          has_subset(@found, wanted) or rest.leads_to(wanted, @question.max_size)
+        }
+      } by {
+        if finishing.first_where(item => wanted.has(item)) is some(item) {
+          prove has_subset(@found, parent.taken + [item])
+        }
+      }
+
+      @pending.push(rest)
+    }
     :fork(item) => {
       with_item = Branch { ..branch, taken: branch.taken + [item] }
       without_item = Branch { ..branch, ruled_out: branch.ruled_out + [item] }
@@ -89,6 +108,25 @@ internal fn Search.step(edit self) {
       @pending.push(without_item)
       @pending.push(with_item)
     }
+  }
+}
+
+fn add_each(question: Question, branch: Branch, items: [Size], edit found: Set<List<Size>>) {
+  proved require branch.is_within(question.gates, question.max_size),
+    question.can_finish(branch, items)
+  proved require every set in found { question.accepts(set) }
+  claim every set in found { question.accepts(set) }
+  claim every set in old found { found.has(set) }
+  claim every item in items { has_subset(found, branch.taken + [item]) }
+
+  for at, item in items {
+    invariant every set in found { question.accepts(set) }
+    invariant every set in old found { found.has(set) }
+    invariant every earlier in items[..at] { has_subset(found, branch.taken + [earlier]) }
+
+    set = (copy branch.taken + [item]).sorted()
+    proof circuits.more_still_holds(question.gates, question.goal, branch.taken + [item], set)
+    found.add(set)
   }
 }
 
@@ -112,12 +150,14 @@ type Question { gates: [Gate], goal: Size, max_size: Size, layers: List<Size> }
   claim is_wired(@gates) and @goal < @gates.size
   claim @layers.size == @gates.size and every layer in @layers { layer < @gates.size }
 
-// A branch is a dead end if no minimal set that's small enough can finish it.
-type Step = done | dead_end | fork(Size)
+// A branch is a dead end if no minimal set that's small enough can finish it. `finish` has items
+// that would each finish it.
+type Step = done | dead_end | finish(List<Size>) | fork(Size)
 
 fn Question.next_step(self, branch: Branch) -> Step {
   proved require branch.is_within(@gates, @max_size)
   claim if result is :done { holds(@gates, @goal, branch.taken) }
+  claim if result is :finish(items) { @can_finish(branch, items) }
   claim if result is :fork(item) { branch.can_fork_on(item, @gates, @max_size) }
   claim every wanted: List<Size> {
     if result is :dead_end and branch.leads_to(wanted, @max_size) {
@@ -137,6 +177,13 @@ fn Question.next_step(self, branch: Branch) -> Step {
   if states[@goal].is_reached() { return :done }
   budget = @max_size - branch.taken.size
   if budget == 0 or not branch.is_promising(states[@goal]) { return :dead_end }
+
+  last_items = progress.last_items(@gates, states, @goal)
+  prove every item in last_items { holds(@gates, @goal, branch.taken + [item]) } by {
+    a_last_item_reaches_the_goal(@gates, @goal, states, branch.taken, item)
+  }
+
+  if not last_items.is_empty() { return :finish(last_items) }
 
   depths.rule_out_deep(@gates, @layers, edit states, budget)
   priced = prices.rule_out_dear(@gates, edit states, @goal, budget)

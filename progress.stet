@@ -75,6 +75,71 @@ internal fn shortfall(count: Size, parts: [Size], states: [Progress]) -> Int {
   count - parts.count(part => states[part].is_reached())
 }
 
+// Returns items that would each be enough to reach the goal, since they're beneath it through
+// groups that are each one part short.
+internal fn last_items(gates: [Gate], states: [Progress], goal: Size) -> List<Size> {
+  proved require is_wired(gates), goal < gates.size == states.size
+  claim every item in result {
+    gates.get(item) == :item
+      and states[item].is_unsettled()
+      and is_enough(item, goal, gates, states)
+  }
+
+  var suffices = List.filled(gates.size, false), found = List<Size>()
+  suffices[goal] = true
+  for at, gate in reverse gates {
+    invariant suffices.size == gates.size
+      and every i, flag in suffices { not flag or is_enough(i, goal, gates, states) }
+    invariant every item in found {
+      gates.get(item) == :item
+        and states[item].is_unsettled()
+        and is_enough(item, goal, gates, states)
+    }
+
+    if not suffices[at] or not states[at].is_unsettled() { continue }
+    match gate {
+      :item => found.push(at)
+      :at_least(count, parts) => if shortfall(count, parts, states) == 1 {
+        proof a_last_part_is_enough(at, goal, gates, states)
+        for part in parts {
+          invariant suffices.size == gates.size
+            and every i, flag in suffices { not flag or is_enough(i, goal, gates, states) }
+
+          if states[part].is_unsettled() { suffices[part] = true }
+        }
+      }
+    }
+  }
+
+  found
+}
+
+// Whether the goal holds whenever this gate does, along with those that are already reached.
+pub spec fn is_enough(at: Int, goal: Size, gates: [Gate], states: [Progress]) -> Bool {
+  every taken: List<Size> {
+    if holds(gates, at, taken)
+        and every i, state in states { not state.is_reached() or holds(gates, i, taken) } {
+      holds(gates, goal, taken)
+    }
+  }
+}
+
+proof fn a_last_part_is_enough(at: Size, goal: Size, gates: [Gate], states: [Progress]) {
+  require is_wired(gates), at < gates.size == states.size, is_enough(at, goal, gates, states)
+  claim if gates[at] is :at_least(count, parts) and reached_count(parts, states) + 1 == count {
+    every part in parts {
+      if states[part].is_unsettled() { is_enough(part, goal, gates, states) }
+    }
+  }
+
+  :at_least(count, parts) = gates[at] else return
+  prove every taken: List<Size> {
+    holds(gates, at, taken) == (parts.count(part => holds(gates, part, taken)) >= count)
+  } by {
+    circuits.a_group_counts_its_parts(gates, at, taken)
+  }
+}
+
 // Whether no unsettled group has reached as many parts as it asks for.
 pub spec fn fall_short(gates: [Gate], states: [Progress]) -> Bool {
   states.size >= gates.size and every at, gate in gates {

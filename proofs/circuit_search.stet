@@ -71,6 +71,12 @@ spec fn Branch.can_fork_on(self, item: Size, gates: [Gate], max_size: Size) -> B
   @taken.size < max_size and gates.get(item) == :item and not @has_decided(item)
 }
 
+spec fn Question.can_finish(self, branch: Branch, items: [Size]) -> Bool {
+  items.size > 0 and every item in items {
+    branch.can_fork_on(item, @gates, @max_size) and holds(@gates, @goal, branch.taken + [item])
+  }
+}
+
 // The wanted items that the branch hasn't taken.
 spec fn Branch.missing(self, wanted: [Size]) -> [Size] {
   claim every item in wanted { @taken.has(item) or result.has(item) }
@@ -119,6 +125,44 @@ proof fn a_fork_loses_nothing(
   } by {
     taking_leaves_fewer_missing(branch, with_item, item, wanted)
   }
+}
+
+proof fn a_last_item_reaches_the_goal(
+  gates: [Gate],
+  goal: Size,
+  states: [Progress],
+  taken: [Size],
+  item: Size,
+) {
+  require is_wired(gates), states.size == gates.size <= Size.max_items()
+  require (taken + [item]).all_distinct(each => each),
+    every each in taken + [item] { gates.get(each) == :item }
+  require every at, state in states { state.is_reached() == holds(gates, at, taken) }
+  require progress.is_enough(item, goal, gates, states)
+  claim holds(gates, goal, taken + [item])
+
+  more = taken + [item]
+  pigeonhole_in_range(more, each => each, 0, gates.size)
+  prove holds(gates, item, more)
+  prove every at, state in states { not state.is_reached() or holds(gates, at, more) } by {
+    circuits.more_still_holds(gates, at, taken, more)
+  }
+}
+
+proof fn ruling_out_takes_fewer_steps(
+  gates: [Gate],
+  max_size: Size,
+  branch: Branch,
+  items: [Size],
+  rest: Branch,
+) {
+  require items.size > 0, branch.can_fork_on(items[0], gates, max_size)
+  require rest.taken == branch.taken, rest.ruled_out == branch.ruled_out + items
+  claim most_steps(rest.undecided(gates)) < most_steps(branch.undecided(gates))
+
+  prove range_list(0, gates.size)[items[0]] == items[0]
+
+  halves_take_fewer_steps(branch.undecided(gates), rest.undecided(gates), 0)
 }
 
 proof fn taking_leaves_fewer_missing(before: Branch, after: Branch, item: Size, wanted: [Size]) {
