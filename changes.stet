@@ -6,6 +6,7 @@ import ./dependencies { relies_on }
 import ./goals { Goal, holds, is_simplified, weight }
 import ./health { Health, is_up, working, working_after }
 import ./needs { Need, StandIn, StandIns, extent, max_extent, supports }
+import ./race
 import ./search
 
 // Repairs meet a need by bringing capabilities up, and failures break it by taking them down.
@@ -44,7 +45,7 @@ internal fn candidates(
 
   question = Question { direction, stand_ins, items, health }
   goal = question.goal(need)
-  found = search.small_sets(goal, max_size)
+  found = race.small_sets(goal, names.size, max_size)
   named = in_order(found, names)
   spec sets = found.keys()
   prove every wanted: List<Text> {

@@ -11,6 +11,22 @@ pub fn impossible() -> Goal { :at_least(1, []) }
 pub fn Goal.is_reached(self) -> Bool { self is :at_least(0, _) }
 pub fn Goal.is_impossible(self) -> Bool { self is :at_least(count, parts) and count > parts.size }
 
+// Returns in how many places the goal has an item.
+internal fn Goal.places(self) -> Size {
+  proved require weight(self) <= 1 << 33
+  claim result <= weight(self)
+
+  :at_least(_, parts) = self else return 1
+  var total = 0
+  for at, part in parts {
+    invariant 0 <= total <= parts[..at].sum(done => weight(done))
+
+    total += part.places()
+  }
+
+  total
+}
+
 // Returns the goal of reaching `count` of the parts, without those that are already settled.
 internal fn at_least(count: Int, take parts: List<Goal>) -> Goal {
   proved require count >= -(1 << 56)

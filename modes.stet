@@ -576,9 +576,23 @@ fn Policy.candidates(
 
   proof what_is_up_decides(self)
   need = @modes[rank].need
+  changes.candidates(direction, need, @stand_ins, @names_for(need), health, max_size)
+}
+
+// Returns the capabilities that a need relies on, in declared order. The others are left in if
+// they're too few to slow its search down.
+fn Policy.names_for(self, need: Need) -> List<Text> {
+  claim result.all_distinct(name => name)
+  claim every name in @capabilities {
+    if depending.relies_on(need, @stand_ins.listed, name) { result.has(name) }
+  }
+
+  if needs.measure(need, @stand_ins, max_nesting) is some(size) and @capabilities.size <= 2 * size {
+    return @capabilities.keys()
+  }
+
   relied_on = depending.providers(need, @stand_ins)
-  names = @capabilities.keys().filter(name => relied_on.has(name))
-  changes.candidates(direction, need, @stand_ins, names, health, max_size)
+  @capabilities.keys().filter(name => relied_on.has(name))
 }
 
 // Returns the rank if each of `changed` but one went the other way.

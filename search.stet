@@ -82,6 +82,26 @@ internal fn Search.step(edit self) {
   }
 }
 
+// Takes steps until it's done, or has done this much work. A step costs as much as its goal has
+// places, or `item_cost` for each item of a set that it finds.
+internal fn Search.run_for(edit self, work: i128, item_cost: Size) {
+  claim @is_for(old @goal, old @max_size)
+
+  var left = work
+  while left > 0 and @pending.last() is some(branch) {
+    invariant @is_for(old @goal, old @max_size)
+    decreases @steps_left()
+
+    left -= if branch.goal.is_reached() {
+      i128(item_cost) * branch.taken.size
+    } else {
+      i128(branch.goal.places())
+    }
+
+    @step()
+  }
+}
+
 internal fn Search.into_sets(take self) -> Set<List<Size>> {
   proved require @is_done()
   claim are_small_sets(result, old @goal, old @max_size)

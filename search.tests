@@ -1,4 +1,5 @@
 import random { Rng }
+import ./race
 
 fn any_of(items: [Size]) -> Goal { at_least(1, items.map(item => Goal.item(item))) }
 
@@ -49,5 +50,16 @@ test "every set that's found works, and every small set that works contains one"
         expect found.any(set => set.all(item => taken.has(item)))
       }
     }
+  }
+}
+
+test "the race's sets work too, and every small set that works contains one" {
+  for seed in 0..300 {
+    var rng = random.new(seed)
+    goal = random_goal(edit rng, 3)
+    max_size = rng.below(7)
+    found = race.small_sets(goal, 8, max_size)
+    expect found.all(set => set.size <= max_size and works(goal, set))
+    for taken in sets(goal, max_size) { expect found.any(set => set.all(item => taken.has(item))) }
   }
 }

@@ -52,6 +52,8 @@ fn count_places(goal: Goal, edit places: List<Size>) {
   }
 }
 
+pub fn Sharing.has_shared_item(self) -> Bool { @places.any(count => count > 1) }
+
 // Returns a number of items below which the goal can't be reached. It's exact if none is shared.
 internal fn Sharing.fewest_items(self, goal: Goal) -> Int {
   proved require @knows(goal), weight(goal) <= 1 << 33

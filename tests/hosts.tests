@@ -33,6 +33,14 @@ test "398 of 400 nodes, and also all of them, fails with any one" {
   expect made.failures() == nodes.map(name => Failure { capabilities: [name], mode: none, rank: 1 })
 }
 
+test "a majority of 25 nodes, and also all of them, is listed up to any size" {
+  var made = Fleet {}
+  nodes = made.pool("node", 25)
+  pairs = List.filled_by(each(0, 200), i => at_least(1, made.pool("pair {i} side ", 2)))
+  made.add_mode(:all_of([at_least(13, nodes), at_least(25, nodes)] + pairs))
+  expect made.failures(max_size: 25).size == 25 + pairs.size
+}
+
 // A fleet that's built for one of the lists: all up for its failures, or all down for its repairs.
 // Its hosts are either dependencies, or written out in the mode's need.
 data Trial { is_outage: Bool, has_dependencies: Bool, fleet: Fleet = Fleet {} }

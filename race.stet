@@ -1,0 +1,127 @@
+// Finds a goal's small sets by whichever of the two searches gets there first.
+//
+// Where parts share items, each can take minutes on a goal that the other answers at once. Dividing
+// on whole parts suits large sets, since none is left half finished. But it can't see that one
+// threshold makes another needless, or that a group takes a whole host, as dividing on items can.
+
+import ./circuit_search
+import ./circuits { Gate, is_wired }
+import ./goals { Goal, holds, is_simplified, is_small, mentions }
+import ./search { has_subset, is_ascending }
+import ./sharing { Sharing }
+
+// The search by parts gets this many passes over the goal for each step of the other, which is
+// about what that step costs.
+const handicap = 6
+
+// Returns sets of at most `max_size` items that reach the goal, each in ascending order. Every
+// minimal one is among them, and others may be too.
+internal fn small_sets(goal: Goal, item_count: Size, max_size: Size) -> Set<List<Size>> {
+  proved require is_simplified(goal), is_small(goal), is_within(goal, item_count)
+  claim every set in result { set.size <= max_size and holds(goal, set) }
+  claim every set in result {
+    is_ascending(set) and every item in set { item < item_count }
+  }
+
+  claim every wanted: List<Size> {
+    if wanted.size <= max_size and holds(goal, wanted) { has_subset(result, wanted) }
+  }
+
+  if not Sharing(goal).has_shared_item() { return search.small_sets(goal, max_size) }
+
+  var circuit = Circuit(item_count)
+  top = circuit.add(goal)
+  var by_parts = search.Search(goal, max_size)
+  var by_items = circuit_search.Search(circuit.gates, top, max_size)
+  pass = goal.places()
+  while not by_items.is_done() {
+    invariant by_parts.is_for(goal, max_size) and by_items.is_for(circuit.gates, top, max_size)
+    decreases by_items.steps_left()
+
+    // The sets that each finds count as work too, since they'll have to be checked.
+    known = by_items.found.size
+    by_items.step()
+    by_parts.run_for(i128(pass) * (handicap + by_items.found.size - known), item_cost: pass)
+    if by_parts.is_done() { return by_parts.into_sets() }
+  }
+
+  by_items.into_sets()
+}
+
+// The first gates are the items. A group that's in several places gets one gate.
+type Circuit { item_count: Size, gates: List<Gate>, groups: Map<Gate, Size> = Map() }
+  claim is_wired(@gates) and @item_count <= @gates.size
+  claim every at, gate in @gates { (gate is :item) == (at < @item_count) }
+  claim every group, at in @groups { at < @gates.size and @gates[at] == group }
+
+fn Circuit.new(item_count: Size) -> Circuit {
+  Circuit { item_count, gates: List.filled(item_count, Gate.item) }
+}
+
+fn Circuit.add(edit self, goal: Goal) -> Size {
+  proved require is_within(goal, @item_count)
+  claim @item_count == old @item_count and (old @gates).is_prefix_of(@gates)
+  claim is_gate_for(@gates, result, goal)
+
+  (count, parts) = match goal {
+    :item(item) => return item
+    :at_least(least, group) => (least, group[..])
+  }
+
+  var added = List<Size>()
+  for at, part in parts {
+    invariant @item_count == old @item_count and (old @gates).is_prefix_of(@gates)
+    invariant added.size == at and every i, gate in added { is_gate_for(@gates, gate, parts[i]) }
+
+    added.push(@add(part))
+  }
+
+  spec part_gates = added
+  gate = @add_group(count, added)
+  prove every longer: List<Gate> {
+    every taken: List<Size> {
+      if @gates.is_prefix_of(longer) and is_wired(longer) {
+        circuits.holds(longer, gate, taken) == holds(goal, taken)
+      }
+    }
+  } by {
+    circuits.a_group_counts_its_parts(longer, gate, taken)
+    prove every i, part in parts {
+      circuits.holds(longer, part_gates[i], taken) == holds(part, taken)
+    }
+
+    prove part_gates.count(part => circuits.holds(longer, part, taken))
+      == parts.count(part => holds(part, taken))
+  }
+
+  gate
+}
+
+fn Circuit.add_group(edit self, count: Size, take parts: List<Size>) -> Size {
+  proved require every part in parts { part < @gates.size }
+  claim @item_count == old @item_count and (old @gates).is_prefix_of(@gates)
+  claim @gates.get(result) == :at_least(count, old parts)
+
+  group = Gate.at_least(count, parts)
+  if @groups.get(group) is some(known) { return known }
+  @groups[group] = @gates.size
+  @gates.push(group)
+  @gates.size - 1
+}
+
+pub spec fn is_within(goal: Goal, item_count: Size) -> Bool {
+  every item: Size {
+    if mentions(goal, item) { item < item_count }
+  }
+}
+
+// Whether a gate holds just when the goal does, whatever gates are added later.
+spec fn is_gate_for(gates: [Gate], gate: Size, goal: Goal) -> Bool {
+  gate < gates.size and every longer: List<Gate> {
+    every taken: List<Size> {
+      if gates.is_prefix_of(longer) and is_wired(longer) {
+        circuits.holds(longer, gate, taken) == holds(goal, taken)
+      }
+    }
+  }
+}
