@@ -214,6 +214,12 @@ fn Branch.is_promising(self, goal: Progress) -> Bool {
 // left out if no gate is shared.
 type Guide { priced: [Price], fewest: List<Size> = [], overlaps: Map<Size, Overlap>? = none }
 
+fn Guide.items(self, at: Size) -> Int {
+  proved require at < @priced.size
+
+  max(@priced[at].items(), @fewest.get(at) else 0)
+}
+
 // Returns an unsettled item on the way to the goal. Any would give the right answer in the end. But
 // a part that's begun is finished first, or the search would try every mix of half-finished parts.
 // Next comes what several parts share, since once that's settled, their bounds add up.
@@ -223,6 +229,7 @@ fn Question.next_item(self, states: [Progress], guide: Guide) -> Size {
     if state.is_unsettled() { prices.leads_on(@gates[at], states) }
   }
 
+  proved require if guide.overlaps is some(measured) { overlaps.lead_down(measured) }
   claim @gates.get(result) == :item and states[result].is_unsettled()
 
   var at = @goal, is_measured = true
@@ -230,31 +237,27 @@ fn Question.next_item(self, states: [Progress], guide: Guide) -> Size {
     invariant at < @gates.size and states[at].is_unsettled()
     decreases at
 
-    var shared: Size? = none
-    if guide.overlaps is some(measured) and progress.shortfall(count, parts, states) > 1 {
-      is_measured = is_measured and measured.has(at)
-      shared = measured.get(at)?.most_shared
+    short = progress.shortfall(count, parts, states)
+    if short > 1 and guide.overlaps is some(measured) and not measured.has(at) {
+      is_measured = false
     }
 
-    best = parts.filter(part => states[part].is_unsettled()).min_by(part => {
-      price = guide.priced[part]
+    left = parts.filter(part => states[part].is_unsettled())
+    best = left.min_by(part => {
+      // The nearest part goes first, or the farthest if they're all needed, since a dead end there
+      // is then found just once.
+      items = if is_measured { guide.items(part) } else { 0 }
+      turn = if short == left.size { -items } else { items }
 
-      // The nearest part goes first. But where there was no time to measure what's shared, a
-      // capability's own item always waits for its dependencies, which could make it needless. And
-      // once a shared part is ruled out, it no longer makes everything around it look cheap.
-      items = if is_measured { max(price.items(), guide.fewest.get(part) else 0) } else { 0 }
-      is_lone_item = @gates[part] is :item and price.places == 1
-      (states[part] != :begun, items, is_lone_item, price.share())
+      // A capability's own item waits for its dependencies, which could make it needless. That
+      // matters more than distance where there was no time to measure what's shared. And once
+      // a shared part is ruled out, it no longer makes everything around it look cheap.
+      is_lone_item = @gates[part] is :item and guide.priced[part].places == 1
+      (states[part] != :begun, turn, is_lone_item, guide.priced[part].share())
     }) else never
 
-    at = if states[best] != :begun
-        and shared is some(gate)
-        and gate < at
-        and states[gate].is_unsettled() {
-      gate
-    } else {
-      best
-    }
+    shared = guide.overlaps?.get(at)?.most_shared else best
+    at = if states[best] != :begun and states[shared].is_unsettled() { shared } else { best }
   }
 
   at

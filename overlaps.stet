@@ -28,9 +28,7 @@ internal fn measure(gates: [Gate], states: [Progress], priced: [Price]) -> Map<S
     gates.get(at) is some(:at_least(_, parts)) and are_fair(overlap.stakes, parts, gates, states)
   }
 
-  claim every at, overlap in result {
-    if overlap.most_shared is some(gate) { gate < at }
-  }
+  claim lead_down(result)
 
   var found = Map<Size, Overlap>()
   var is_seen = List.filled(gates.size, false), visits = List.filled(gates.size, Size(0))
@@ -204,6 +202,12 @@ fn most_visits(cone: [Size], visits: [Size]) -> Size {
   var most: Size = 1
   for at in cone { most = max(most, visits[at]) }
   most
+}
+
+pub spec fn lead_down(measured: Map<Size, Overlap>) -> Bool {
+  every at, overlap in measured {
+    if overlap.most_shared is some(gate) { gate < at }
+  }
 }
 
 // Whether there's a path from one gate up to another, all through unsettled gates.

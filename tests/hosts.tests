@@ -106,6 +106,17 @@ test "a few capabilities that several groups share don't hide that" {
   expect trial.sets(trial.turned_by(5, parts)) == [["dns0", "dns1"]]
 }
 
+test "a part that's out of reach isn't tried again with each way to turn an easy one" {
+  var trial = each_trial()
+  easy = trial.turned_by(1, trial.services("service", per_host: 10))
+  hosts = trial.changeable("host", 150)
+  shards = List.filled_by(300, i => {
+    trial.turned_by(2, [copy hosts[i % 150], copy hosts[(i + 1 + 4 * (i / 150)) % 150]])
+  })
+
+  expect trial.sets(trial.turned_by(2, [easy, trial.turned_by(4, shards)])) == []
+}
+
 test "several thresholds in one need are ruled out if each would take four hosts" {
   var trial = each_trial()
   per_host = each(1, 2)
