@@ -32,18 +32,16 @@ internal fn measure(gates: [Gate], states: [Progress], priced: [Price]) -> Map<S
 
   var found = Map<Size, Overlap>()
   var is_seen = List.filled(gates.size, false), visits = List.filled(gates.size, Size(0))
-  var steps_left = most_passes * gates.sum(gate => i128(gate.size()))
-  for at, gate in reverse gates {
+  live = List
+    .filled_by(gates.size, at => Size(at))
+    .filter(at => priced[at].places > 0 and states[at].is_unsettled())
+  var steps_left = most_passes * live.sum(at => i128(gates[at].size()))
+  for at in reverse live {
     invariant is_seen.size == gates.size and every flag in is_seen { not flag }
     invariant visits.size == gates.size and every count in visits { count == 0 }
 
-    :at_least(count, parts) = gate else continue
-    if priced[at].places == 0
-        or not states[at].is_unsettled()
-        or progress.shortfall(count, parts, states) < 2 {
-      continue
-    }
-
+    :at_least(count, parts) = gates[at] else continue
+    if progress.shortfall(count, parts, states) < 2 { continue }
     cones = cones_of(parts, gates, states, edit is_seen, edit steps_left) else break
     overlap = overlap_of(parts, cones, priced, edit visits)
     proof fair_to_cones_is_fair(overlap.stakes, parts, cones, gates, states)

@@ -16,6 +16,8 @@ pub type Places = i128 where it >= 0
 
 // What one of its places pays. A gate that's already reached has none, and is free.
 pub fn Price.share(self) -> Int {
+  // Most gates have one place, and dividing by an i128 is slow.
+  if @places == 1 { return @total }
   if @places == 0 { 0 } else { Int(@total / @places) }
 }
 
