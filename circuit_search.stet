@@ -186,23 +186,58 @@ fn Question.next_step(self, branch: Branch) -> Step {
   if not last_items.is_empty() { return :finish(last_items) }
 
   depths.rule_out_deep(@gates, @layers, edit states, budget)
-  priced = prices.rule_out_dear(@gates, edit states, @goal, budget)
+  guide = @rule_out(edit states, budget)
   if not branch.is_promising(states[@goal]) { return :dead_end }
+  :fork(@next_item(states, guide))
+}
 
-  // Where nothing is shared, the prices are exact.
-  var guide = Guide { priced }
-  if priced.any(price => price.places > 1) {
-    measured = overlaps.measure(@gates, states, priced)
-    guide.fewest = estimates.rule_out_far(@gates, edit states, measured, budget)
-    guide.overlaps = measured
-    prove every wanted: List<Size> {
-      if branch.leads_to(wanted, @max_size) { branch.trial(wanted).fits(@gates, states) }
+// Rules out the gates that would take more than `budget` further items. Each one that the estimates
+// rule out leaves less that's shared, so it then starts again.
+fn Question.rule_out(self, edit states: List<Progress>, budget: Size) -> Guide {
+  proved require states.size == @gates.size, progress.fall_short(@gates, states)
+  claim result.priced.size == states.size == @gates.size
+  claim states[@goal].is_reached() == (old states)[@goal].is_reached()
+  claim if result.overlaps is some(measured) { overlaps.lead_down(measured) }
+  claim every at, state in states {
+    if state.is_unsettled() {
+      (old states)[at].is_unsettled() and prices.leads_on(@gates[at], states)
     }
-
-    if not branch.is_promising(states[@goal]) { return :dead_end }
   }
 
-  :fork(@next_item(states, guide))
+  claim every trial: Trial {
+    if trial.fits(@gates, old states) and trial.missing.size <= budget {
+      trial.fits(@gates, states)
+    }
+  }
+
+  loop {
+    invariant states.size == @gates.size and progress.fall_short(@gates, states)
+    invariant every at, state in states {
+      state.is_reached() == (old states)[at].is_reached()
+        and (not state.is_unsettled() or (old states)[at].is_unsettled())
+    }
+
+    invariant every trial: Trial {
+      if trial.fits(@gates, old states) and trial.missing.size <= budget {
+        trial.fits(@gates, states)
+      }
+    }
+
+    decreases states.count(state => state.is_unsettled())
+
+    // Where nothing is shared, the prices are exact.
+    priced = prices.rule_out_dear(@gates, edit states, @goal, budget)
+    if states[@goal] == :ruled_out or priced.all(price => price.places <= 1) {
+      return Guide { priced }
+    }
+
+    unsettled = states.count(state => state.is_unsettled())
+    measured = overlaps.measure(@gates, states, priced)
+    fewest = estimates.rule_out_far(@gates, edit states, measured, budget)
+    if states.count(state => state.is_unsettled()) == unsettled {
+      return Guide { priced, fewest, overlaps: measured }
+    }
+  }
 }
 
 // If the latest item is no help with the goal, then no set that has it is minimal.
@@ -212,7 +247,7 @@ fn Branch.is_promising(self, goal: Progress) -> Bool {
 
 // What's known of how many items each gate takes, and of what its parts share. The last two are
 // left out if no gate is shared.
-type Guide { priced: [Price], fewest: List<Size> = [], overlaps: Map<Size, Overlap>? = none }
+type Guide { priced: List<Price>, fewest: List<Size> = [], overlaps: Map<Size, Overlap>? = none }
 
 fn Guide.items(self, at: Size) -> Int {
   proved require at < @priced.size

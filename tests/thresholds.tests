@@ -28,6 +28,14 @@ test "a threshold that no mode needs doesn't hold up the failures" {
   expect made.failures() == []
 }
 
+test "a mode that can spare one of many services, which each have a threshold on one pool" {
+  var made = Fleet {}
+  (nodes, services) = (made.hosted("node", 1000, per_host: 2), made.pool("service", 16))
+  for i, service in services { made.depend(service, at_least(994 - i, nodes[i..])) }
+  made.add_mode(at_least(15, services))
+  expect made.failures().size == 16 * 15 / 2
+}
+
 // Each pool is four hosts away from the nearest mode's threshold, so a list up to size 3 is just
 // empty. The other thresholds are those of better or worse modes, or of capabilities that no mode
 // needs.
