@@ -1,7 +1,7 @@
 # Notes
 
 ## Open questions
-None.
+None that's new. The owner has left the reviews' other questions, in REVIEWS.md, as they are.
 
 ## Rules that must always hold
 A capability *works* if it's reported up and its dependencies are met by capabilities that work. It's
@@ -11,7 +11,7 @@ A capability *works* if it's reported up and its dependencies are met by capabil
    draining.
 2. I get the best mode that what works can support, and the providers that I'm told to use are enough
    to run it, at the lowest penalty, except that I pay more to keep off what's leaving. No group is given
-   more parts than it asks for.
+   more parts than it asks for. Draining never drops the mode.
 3. Gaining a capability never leads to a worse mode.
 4. Every listed repair reaches the better mode that it names, and stops doing so if any part is left
    out. It names only capabilities that are reported down or unknown.

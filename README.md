@@ -69,8 +69,9 @@ demo/main.stet follows a larger shop through an outage.
 | `:all_of(parts)`, `:any_of(parts)` | all of the parts are met, or at least one |
 | `:at_least(n, parts)` | n of the parts are met |
 
-One stand-in can meet several parts, so **write the members of a quorum with `:only`**. Stand-ins don't
-chain. A capability that's left out of the health is unknown, which is no better than down.
+One stand-in can meet several parts, so **write the members of a quorum with `:only`**. Even then,
+**a name that's written twice in a quorum votes twice.** Stand-ins don't chain. A capability that's left out
+of the health is unknown, which is no better than down.
 
 A capability *works* if the health reports it up, and the need of each of its dependencies is met. Whatever
 meets a dependency adds no provider and no penalty. A chain of dependencies can be of any length.
@@ -83,7 +84,8 @@ meets a dependency adds no provider and no penalty. A chain of dependencies can 
 | `failures(health, max_size)` | The minimal sets of capabilities whose loss forces a drop, naming only what's lost directly, each with the mode that would be left. The smallest come first, and then those that drop furthest. |
 | `blocked(health)` | Each capability that's reported up but doesn't work, with its causes: the down or unknown capabilities that its unmet dependencies lead to, through unmet parts only. |
 
-The last four fail only if the health, or `draining`, names an undeclared capability.
+The last four fail only if the health, or `draining`, names an undeclared capability. But a choice's
+**`provider_for` gives none for a misspelled name,** just as for one that the choice doesn't use.
 
 `draining` names what you're moving traffic off, for that one call. A capability is *leaving* if it works,
 but wouldn't if all of those were down. It gives way to a stand-in or to a group's other parts, whatever the
@@ -99,22 +101,36 @@ kept for an `:only` becomes its own provider everywhere, and the rule doesn't co
 So if a quorum has to keep one of two replaceable members, it keeps the first, even if that takes more places
 back from a stand-in than the second would.
 
-`choose` handles a million capabilities in under a second, and takes three or four times as long if draining
-moves them all. A list takes about one pass over the policy for each name in it. The 161,700 failures of a
-98-of-100 quorum take a second or two. Those of 1,000 services with stand-ins take about 0.1 s, and those of
-10,000 take 7 s. Two parts of the same shape that are each nested 10,000 deep or more can add several
-seconds.
+## Speed and limits
+`choose` handles a million capabilities in under a second, and takes about five times as long if draining
+moves them all. A list takes about one pass over what the modes rely on for each name in it. Capabilities and
+dependencies that no mode relies on add nothing to that. The 161,700 failures of a 98-of-100 quorum take a
+second or two. Those of 1,000 services with stand-ins take about 0.1 s, and those of 10,000 take 7 s. Two parts
+of the same shape that are each nested 10,000 deep or more can add several seconds.
 
 A dependency that many capabilities share is worked out once in each pass, however many paths lead to it.
-The failures of 1,000 layers of two take 0.3 s, and the 10,001 of a chain of 10,000 take 7 s. That chain's
+The failures of 1,000 layers of two take 0.7 s, and the 10,001 of a chain of 10,000 take 3 s. That chain's
 choice, its repair and what it blocks take milliseconds.
 
-**Start with a `max_size` of 2 or 3.** The lists can be exponentially long in it. Where parts share
-capabilities, the search can be too, even if the list is short. "A majority of 25 nodes, and all of them"
-has 25 failures, which are found at once up to size 3, and in 13 s up to size 25. Dependencies are shared
-parts too. Where each capability needs some of three that are picked at random from the layer below, the
-failures of 40 layers up to size 3 take about a second if they're 10 wide. They can take over a minute if
-they're 25 wide.
+Short lists take milliseconds when several thresholds share a pool of 1,000, in one mode or in several. So they
+do when groups of services share hosts within each group, and a few capabilities between groups.
+
+**Start with a `max_size` of 2 or 3.** The lists can be exponentially long in it. In a tangled policy, the
+search can be too, even if the list is short, and it never gives up. These stay hard:
+- **Layers whose dependencies cross.** Where each capability needs some of three that are picked at random from
+  the layer below, the failures of 40 layers up to size 3 take a second or two if they're 10 wide. They can take
+  over a minute if they're 25 wide.
+- **Dozens of nested thresholds on overlapping parts of one pool.** With 600 services on shared hosts, a list up
+  to size 3 can take over a minute.
+- **Many all-ofs that overlap,** with a `max_size` in the tens, above all if the modes rely on dependencies.
+
+Three more limits only show in very large policies:
+- `Policy(…)` takes memory for each dependency times each stand-in that counts in it. 10,000 services that depend
+  on one capability with 1,000 stand-ins take 400 MB. With 10,000 stand-ins, they take 3.9 GB and 7 s.
+- `provider_for` reads through the providers, so asking it about each of 100,000 services takes 14 s. Loop over
+  `providers` instead.
+- `blocked` can take 12 to 19 s for 100,000 services. That's when each depends on a cluster that isn't reported
+  up, and which needs any of 5,000 hosts in a zone that's down.
 
 ## What's proved
 These hold for every policy and health, whatever is being drained. proved.stet and the claims in modes.stet
@@ -177,5 +193,6 @@ slow/importer_claims.sh does, but `must terminate` doesn't accept those loops.
 - Which problem a refusal names, and its message.
 - That the deepest need fits on a native stack, and the speed. test/large.stet runs needs nested 20,000
   deep, and large policies with and without dependencies. tests/layers.tests runs layers and long chains,
-  and test/growth.sh checks how the work grows without dependencies. The stack's depth is
+  and test/growth.sh checks how the work grows without dependencies. tests/thresholds.tests, hosts.tests and
+  unrelated.tests limit the time for shared pools, shared hosts and what no mode relies on. The stack's depth is
   checked at run time, and a browser's holds only hundreds of levels.

@@ -1,4 +1,5 @@
 # Reviews
+Bugs 1 to 4 have since been fixed, and a choice now names the leaving providers that it keeps.
 
 ## After draining was added (01023b7)
 Tried through an optimized caller that isn't committed:
