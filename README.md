@@ -120,8 +120,8 @@ search can be too, even if the list is short, and it never gives up. These stay 
 - **Layers whose dependencies cross.** Where each capability needs some of three that are picked at random from
   the layer below, the failures of 40 layers up to size 3 take a second or two if they're 10 wide. They can take
   over a minute if they're 25 wide.
-- **Dozens of nested thresholds on overlapping parts of one pool.** With 600 services on shared hosts, a list up
-  to size 3 can take over a minute.
+- **Dozens of nested thresholds on overlapping parts of one pool.** With 600 services on shared hosts, a list of
+  2,000 failures up to size 3 took 10 s, and others took over a minute.
 - **Many all-ofs that overlap,** with a `max_size` in the tens, above all if the modes rely on dependencies.
 
 Three more limits only show in very large policies:

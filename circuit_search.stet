@@ -225,8 +225,11 @@ fn Question.rule_out(self, edit states: List<Progress>, budget: Size) -> Guide {
 
     decreases states.count(state => state.is_unsettled())
 
-    // Where nothing is shared, the prices are exact.
+    spec before = states
     priced = prices.rule_out_dear(@gates, edit states, @goal, budget)
+    proof no_more_are_unsettled(before, states)
+
+    // Where nothing is shared, the prices are exact.
     if states[@goal] == :ruled_out or priced.all(price => price.places <= 1) {
       return Guide { priced }
     }
@@ -234,7 +237,7 @@ fn Question.rule_out(self, edit states: List<Progress>, budget: Size) -> Guide {
     unsettled = states.count(state => state.is_unsettled())
     measured = overlaps.measure(@gates, states, priced)
     fewest = estimates.rule_out_far(@gates, edit states, measured, budget)
-    if states.count(state => state.is_unsettled()) == unsettled {
+    if states.count(state => state.is_unsettled()) >= unsettled {
       return Guide { priced, fewest, overlaps: measured }
     }
   }

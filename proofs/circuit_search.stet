@@ -173,3 +173,12 @@ proof fn taking_leaves_fewer_missing(before: Branch, after: Branch, item: Size, 
     taking_leaves_fewer_missing(before, after, item, wanted[..wanted.size - 1])
   }
 }
+
+proof fn no_more_are_unsettled(before: [Progress], after: [Progress]) {
+  require after.size == before.size
+  require every at, state in after { not state.is_unsettled() or before[at].is_unsettled() }
+  claim after.count(state => state.is_unsettled()) <= before.count(state => state.is_unsettled())
+
+  last = before.size - 1
+  if last >= 0 { no_more_are_unsettled(before[..last], after[..last]) }
+}
