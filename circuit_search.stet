@@ -32,7 +32,6 @@ internal fn small_sets(gates: [Gate], goal: Size, max_size: Size) -> Set<List<Si
 
   var running = Search(gates, goal, max_size)
   while not running.is_done() {
-    invariant running.is_for(gates, goal, max_size)
     decreases running.steps_left()
 
     running.step()
@@ -121,7 +120,6 @@ fn add_each(question: Question, branch: Branch, items: [Size], edit found: Set<L
 
   for at, item in items {
     invariant every set in found { question.accepts(set) }
-    invariant every set in old found { found.has(set) }
     invariant every earlier in items[..at] { has_subset(found, branch.taken + [earlier]) }
 
     set = (copy branch.taken + [item]).sorted()
@@ -211,7 +209,6 @@ fn Question.rule_out(self, edit states: List<Progress>, budget: Size) -> Guide {
   }
 
   loop {
-    invariant states.size == @gates.size and progress.fall_short(@gates, states)
     invariant every at, state in states {
       state.is_reached() == (old states)[at].is_reached()
         and (not state.is_unsettled() or (old states)[at].is_unsettled())

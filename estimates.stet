@@ -37,17 +37,6 @@ internal fn rule_out_far(
 
   var fewest = List.filled(gates.size, Size(0))
   for at, gate in gates {
-    invariant fewest.size == states.size == gates.size
-    invariant every i, state in states {
-      state.is_reached() == (old states)[i].is_reached() and (i < at or state == (old states)[i])
-    }
-
-    invariant every i, state in states[..at] {
-      if state.is_unsettled() {
-        (old states)[i].is_unsettled() and prices.leads_on(gates[i], states)
-      }
-    }
-
     invariant every trial: Trial {
       if trial.fits(gates, old states) and trial.missing.size <= budget {
         trial.fits(gates, states) and are_bounds(fewest, trial, gates, old states)
@@ -76,14 +65,6 @@ internal fn rule_out_far(
       }
     }
 
-    prove every trial: Trial {
-      if trial.fits(gates, states)
-          and are_bounds(fewest, trial, gates, old states)
-          and holds(gates, at, trial.wanted) {
-        least <= helpers(at, trial.missing, gates, old states)
-      }
-    }
-
     if least > budget {
       states[at] = :ruled_out
     } else {
@@ -103,8 +84,6 @@ fn of_hardest_part(count: Size, parts: [Size], states: [Progress], fewest: [Size
 
   var level: Size = 0
   loop {
-    invariant level == 0
-      or parts.count(part => states[part] != :ruled_out and fewest[part] < level) < count
     decreases (1 << 56) - level
 
     if parts.count(part => states[part] != :ruled_out and fewest[part] <= level) >= count {
@@ -131,7 +110,6 @@ fn of_parts_together(count: Size, stakes: [Stake], states: [Progress], fewest: [
     .filter(stake => states[stake.part] != :ruled_out)
     .map(stake => share_of(fewest[stake.part], stake.rate))
   spec unsorted = shares
-  prove identical(unsorted, shares_of(stakes, states, fewest))
   shares.sort()
   proof the_first_are_cheapest(unsorted, shares, count)
   total(shares.first_items(count))

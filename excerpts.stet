@@ -96,9 +96,4 @@ pub proof fn a_copy_has_the_same_value(
   prove every i, part in parts { is_set(values, part) == is_set(all_values, originals[i]) } by {
     a_copy_has_the_same_value(whole, all_values, excerpt, values, part)
   }
-
-  prove circuits.agrees_at(excerpt.gates, values, at)
-    and circuits.agrees_at(whole, all_values, excerpt.origins[at])
-  prove parts.count(part => is_set(values, part))
-    == originals.count(part => is_set(all_values, part))
 }

@@ -172,11 +172,7 @@ pub fn Policy.new(
     if needs.first_undeclared(mode.need, declared) is some(name) { fail Problem.undeclared(name) }
   }
 
-  for at, stand_in in stand_ins {
-    invariant every earlier in stand_ins[..at] {
-      declared.has(earlier.provider) and declared.has(earlier.replaces)
-    }
-
+  for stand_in in stand_ins {
     if not declared.has(stand_in.provider) { fail Problem.undeclared(stand_in.provider) }
     if not declared.has(stand_in.replaces) { fail Problem.undeclared(stand_in.replaces) }
   }
@@ -349,11 +345,6 @@ fn Policy.leaving(self, health: Health, draining: [Text]) -> Set<Text> {
   }
 
   prove every name: Text {
-    working_after(health, drained).has(name)
-      == (working(health).has(name) and not draining.has(name))
-  }
-
-  prove every name: Text {
     if @works(health, name) { @capabilities.keys().has(name) }
   }
 
@@ -439,7 +430,6 @@ fn Policy.repairs_to(self, rank: Size, health: Health, max_size: Size) -> List<L
       any set in sets { are_same(set, names) and @is_repair(health, set, rank) }
     }
   } by {
-    prove changes.can_change(:repair, health, names)
     a_repair_is_a_candidate(self, health, rank, names, sets)
   }
 
@@ -511,7 +501,6 @@ fn Policy.failing_sets(self, health: Health, max_size: Size) -> List<List<Text>>
       any set in sets { are_same(set, names) and @is_failure(health, set) }
     }
   } by {
-    prove changes.can_change(:failure, health, names)
     a_failure_is_a_candidate(self, health, names, sets)
   }
 

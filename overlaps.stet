@@ -37,9 +37,6 @@ internal fn measure(gates: [Gate], states: [Progress], priced: [Price]) -> Map<S
     .filter(at => priced[at].places > 0 and states[at].is_unsettled())
   var steps_left = most_passes * live.sum(at => i128(gates[at].size()))
   for at in reverse live {
-    invariant is_seen.size == gates.size and every flag in is_seen { not flag }
-    invariant visits.size == gates.size and every count in visits { count == 0 }
-
     :at_least(count, parts) = gates[at] else continue
     if progress.shortfall(count, parts, states) < 2 { continue }
     cones = cones_of(parts, gates, states, edit is_seen, edit steps_left) else break
@@ -98,9 +95,7 @@ fn cone_of(
   var cone: List<Size> = [top], done = 0
   is_seen[top] = true
   while done < cone.size {
-    invariant 0 <= done <= cone.size
-      and is_marked(cone, top, is_seen)
-      and is_seen.size == gates.size
+    // This is why nothing is missed: each gate that's done has its parts in the cone.
     invariant every at in cone[..done] { has_parts_in(cone, at, gates, states) }
     decreases steps_left
 

@@ -80,7 +80,6 @@ internal fn providers(
   usual = cheapest_uses(need, stand_ins, health, Drain {})
   if leaving.is_empty() or not usual.any(use => leaving.has(use.provider)) {
     proof a_plan_that_stays_is_lightest(usual, need, listed, up, apart_from(up, Set()), staying)
-    proof the_lightest_stays_if_it_can(usual, need, listed, up, staying)
     proof a_plan_is_within_the_extent(usual, need, listed)
     return usual
   }

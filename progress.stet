@@ -90,11 +90,6 @@ internal fn last_items(gates: [Gate], states: [Progress], goal: Size) -> List<Si
   for at, gate in reverse gates {
     invariant suffices.size == gates.size
       and every i, flag in suffices { not flag or is_enough(i, goal, gates, states) }
-    invariant every item in found {
-      gates.get(item) == :item
-        and states[item].is_unsettled()
-        and is_enough(item, goal, gates, states)
-    }
 
     if not suffices[at] or not states[at].is_unsettled() { continue }
     match gate {
@@ -102,9 +97,6 @@ internal fn last_items(gates: [Gate], states: [Progress], goal: Size) -> List<Si
       :at_least(count, parts) => if shortfall(count, parts, states) == 1 {
         proof a_last_part_is_enough(at, goal, gates, states)
         for part in parts {
-          invariant suffices.size == gates.size
-            and every i, flag in suffices { not flag or is_enough(i, goal, gates, states) }
-
           if states[part].is_unsettled() { suffices[part] = true }
         }
       }
@@ -130,13 +122,6 @@ proof fn a_last_part_is_enough(at: Size, goal: Size, gates: [Gate], states: [Pro
     every part in parts {
       if states[part].is_unsettled() { is_enough(part, goal, gates, states) }
     }
-  }
-
-  :at_least(count, parts) = gates[at] else return
-  prove every taken: List<Size> {
-    holds(gates, at, taken) == (parts.count(part => holds(gates, part, taken)) >= count)
-  } by {
-    circuits.a_group_counts_its_parts(gates, at, taken)
   }
 }
 

@@ -35,7 +35,6 @@ internal fn small_sets(goal: Goal, item_count: Size, max_size: Size) -> Set<List
   var by_items = circuit_search.Search(circuit.gates, top, max_size)
   pass = goal.places()
   while not by_items.is_done() {
-    invariant by_parts.is_for(goal, max_size) and by_items.is_for(circuit.gates, top, max_size)
     decreases by_items.steps_left()
 
     // The sets that each finds count as work too, since they'll have to be checked.
@@ -70,13 +69,11 @@ fn Circuit.add(edit self, goal: Goal) -> Size {
 
   var added = List<Size>()
   for at, part in parts {
-    invariant @item_count == old @item_count and (old @gates).is_prefix_of(@gates)
     invariant added.size == at and every i, gate in added { is_gate_for(@gates, gate, parts[i]) }
 
     added.push(@add(part))
   }
 
-  spec part_gates = added
   gate = @add_group(count, added)
   prove every longer: List<Gate> {
     every taken: List<Size> {
@@ -86,12 +83,6 @@ fn Circuit.add(edit self, goal: Goal) -> Size {
     }
   } by {
     circuits.a_group_counts_its_parts(longer, gate, taken)
-    prove every i, part in parts {
-      circuits.holds(longer, part_gates[i], taken) == holds(part, taken)
-    }
-
-    prove part_gates.count(part => circuits.holds(longer, part, taken))
-      == parts.count(part => holds(part, taken))
   }
 
   gate

@@ -43,7 +43,6 @@ internal fn Ranking.new(
   item_count = excerpt.origins.find_where(at => at >= names.size) else excerpt.origins.size
   relied_on = changes.names_of(excerpt.origins[..item_count], names)
   spec narrowed = Rules { ..rules, names: relied_on }
-  prove narrowed.suit(excerpt.gates)
   prove every rank, gate in excerpt.roots {
     narrowed.is_gate_for(excerpt.gates, gate, mode_needs[rank])
   } by {
@@ -123,7 +122,6 @@ internal fn Ranking.candidates(
   }
 
   goals = List.filled_by(@gates.size, at => @goal(at, direction, health))
-  prove @are_goals(goals, direction, health)
   found = circuit_search.small_sets(goals, @modes[rank], max_size)
   named = changes.in_order(found, @names)
   prove every wanted: List<Text> {

@@ -18,7 +18,6 @@ internal fn small_sets(goal: Goal, max_size: Size) -> Set<List<Size>> {
 
   var running = Search(goal, max_size)
   while not running.is_done() {
-    invariant running.is_for(goal, max_size)
     decreases running.steps_left()
 
     running.step()
@@ -89,7 +88,6 @@ internal fn Search.run_for(edit self, work: i128, item_cost: Size) {
 
   var left = work
   while left > 0 and @pending.last() is some(branch) {
-    invariant @is_for(old @goal, old @max_size)
     decreases @steps_left()
 
     left -= if branch.goal.is_reached() {

@@ -143,7 +143,6 @@ proof fn a_last_item_reaches_the_goal(
 
   more = taken + [item]
   pigeonhole_in_range(more, each => each, 0, gates.size)
-  prove holds(gates, item, more)
   prove every at, state in states { not state.is_reached() or holds(gates, at, more) } by {
     circuits.more_still_holds(gates, at, taken, more)
   }

@@ -35,12 +35,8 @@ proof fn the_hardest_part_is_a_bound(
       least <= helpers(at, trial.missing, gates, before)
     }
   } by {
-    circuits.a_group_counts_its_parts(gates, at, trial.wanted)
     if least > 0 and gates[at] is :at_least(_, parts) {
       prove any part in parts { holds(gates, part, trial.wanted) and fewest[part] >= least }
-      prove every part in parts {
-        helpers(part, trial.missing, gates, before) <= helpers(at, trial.missing, gates, before)
-      }
     }
   }
 }
@@ -71,8 +67,6 @@ proof fn the_first_are_cheapest(shares: [Share], sorted: [Share], count: Size) {
   if count > sorted.size { return }
   level = if count == 0 { 0 } else { sorted[count - 1] }
   prove sorted[..count].sum() + savings(sorted[..count], level) == level * count
-  prove savings(sorted[count..], level) == 0
-  prove sorted[..count].sum() + savings(shares, level) <= count * level
 }
 
 proof fn the_parts_together_are_a_bound(

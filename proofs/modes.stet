@@ -105,9 +105,7 @@ pub proof fn a_mode_survives_if_it_can_spare(
   claim policy.can_spare(health, draining) == (policy.rank_with(up) == best < policy.modes.size)
 
   mode = policy.modes.get(best) else return
-  more_is_never_worse(policy, up, working(health))
   needs.more_still_supports(policy.working_with(up), staying, policy.stand_ins.listed, mode.need)
-  needs.more_still_supports(staying, policy.working_with(up), policy.stand_ins.listed, mode.need)
 }
 
 proof fn one_change_is_undone(
