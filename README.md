@@ -180,7 +180,7 @@ state them.
 - Each of its causes is declared, and is down or unknown. That they're the right ones is only tested.
 
 An importer's `stet prove deps` proves all of these claims again, and `stet add` may prove some. Either can
-take a minute or two. `stet add` still counts 18 guards and five loops. The claims rule out all but the
+take a minute or two. `stet add` still counts 22 guards and eight loops. The claims rule out all but the
 checks on the stack's depth. An importer can prove `claim terminates` of its own calls, as
 slow/importer_claims.sh does, but `must terminate` doesn't accept those loops.
 

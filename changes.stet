@@ -122,7 +122,19 @@ fn Question.goal(self, need: Need) -> Goal {
     :at_least(least, group) => (least, group[..])
   }
 
-  part_goals = parts.map(part => @goal(part))
+  // An importer can't prove this if it's a `map`.
+  var part_goals = List<Goal>()
+  part_goals.reserve(parts.size)
+  for at, part in parts {
+    invariant part_goals.size == at and every i, goal in part_goals {
+      @expresses(goal, parts[i])
+        and @is_well_formed(goal)
+        and weight(goal) < 3 * extent(parts[i], @stand_ins.listed)
+    }
+
+    part_goals.push(@goal(part))
+  }
+
   prove every changed: List<Text> {
     every taken: List<Size> {
       if @matches(changed, taken) {

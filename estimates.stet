@@ -96,9 +96,8 @@ fn of_hardest_part(count: Size, parts: [Size], states: [Progress], fewest: [Size
   }
 }
 
+// A part's items, at its rate.
 type Share = i128 where 0 <= it <= 1 << 72
-
-fn share_of(items: Size, rate: Rate) -> Share { i128(items) * rate }
 
 // Returns the sum of the `count` lowest shares.
 fn of_parts_together(count: Size, stakes: [Stake], states: [Progress], fewest: [Size]) -> i128 {
@@ -108,7 +107,7 @@ fn of_parts_together(count: Size, stakes: [Stake], states: [Progress], fewest: [
 
   var shares = stakes
     .filter(stake => states[stake.part] != :ruled_out)
-    .map(stake => share_of(fewest[stake.part], stake.rate))
+    .map(stake => Share(i128(fewest[stake.part]) * stake.rate))
   spec unsorted = shares
   shares.sort()
   proof the_first_are_cheapest(unsorted, shares, count)
@@ -116,7 +115,14 @@ fn of_parts_together(count: Size, stakes: [Stake], states: [Progress], fewest: [
 }
 
 fn total(shares: [Share]) -> i128 {
-  claim 0 <= result <= shares.size * (1 << 72)
+  claim result == shares.sum() and 0 <= result <= shares.size * (1 << 72)
 
-  shares.sum()
+  var sum: i128 = 0
+  for at, share in shares {
+    invariant 0 <= sum <= at * (1 << 72)
+
+    sum += share
+  }
+
+  sum
 }

@@ -25,6 +25,9 @@ proof fn the_hardest_part_is_a_bound(
     at < gates.size,
     gates.size == before.size == states.size == fewest.size,
     before[at].is_unsettled()
+
+  // Any real list meets this limit, which an importer's proof has to be told.
+  require states.size <= Size.max_items()
   require gates[at] is :at_least(count, parts)
     and (least == 0
       or parts.count(part => states[part] != :ruled_out and fewest[part] < least) < count)
@@ -44,7 +47,7 @@ proof fn the_hardest_part_is_a_bound(
 spec fn shares_of(stakes: [Stake], states: [Progress], fewest: [Size]) -> [Share] {
   stakes
     .filter(stake => states.get(stake.part) != :ruled_out)
-    .map(stake => share_of(fewest.get(stake.part) else 0, stake.rate))
+    .map(stake => Share(i128(fewest.get(stake.part) else 0) * stake.rate))
 }
 
 // How far the shares fall below a level, in all.
@@ -82,6 +85,9 @@ proof fn the_parts_together_are_a_bound(
     at < gates.size,
     gates.size == before.size == states.size == fewest.size,
     before[at].is_unsettled()
+
+  // Any real list meets this limit, which an importer's proof has to be told.
+  require states.size <= Size.max_items()
   require gates[at] is :at_least(count, parts)
     and are_fair(stakes, parts, gates, before)
     and is_cheapest_sum(together, count, shares_of(stakes, states, fewest))
@@ -145,7 +151,9 @@ proof fn reached_parts_are_paid_for(
 
   require gates.size == states.size == fewest.size,
     every stake in stakes { stake.part < gates.size }
-  require trial.fits(gates, states), are_bounds(fewest, trial, gates, before)
+  require states.size <= Size.max_items(),
+    trial.fits(gates, states),
+    are_bounds(fewest, trial, gates, before)
 
   claim reached <= shares.size
   claim every level: Share {

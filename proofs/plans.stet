@@ -290,6 +290,11 @@ proof fn each_weight_outweighs_the_next(
         and unreplaced(other, drain) == replaceable_in(other, need, stand_ins, staying)
     }
   }
+
+  // An importer's proof doesn't take those steps to cover this plan too.
+  a_plan_is_within_the_extent(plan, need, stand_ins)
+  prove plan.count(use => drain.leaving.has(use.provider)) == leaving_in(plan, staying)
+    and unreplaced(plan, drain) == replaceable_in(plan, need, stand_ins, staying)
 }
 
 // `all` is what's staying when nothing is leaving.
