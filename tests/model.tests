@@ -246,7 +246,7 @@ pub fn providers(
   best.flat_map(at => copy plans[at])
 }
 
-// Returns the uses for a need that can't do without what's leaving, as NOTES.md words them.
+// Returns the uses for a need that can't do without what's leaving, as README.md words them.
 pub fn providers_keeping(world: World, need: Need, up: [Text], going: [Text]) -> List<Use>? {
   staying = up.filter(name => not going.has(name))
   replaceable =
