@@ -1,17 +1,18 @@
 import modes { Mode, Policy, StandIn }
+import ./helpers { all_but, just, one_mode }
 import ./model
-import ./shop { all_but, just, shop }
+import ./shop { shop }
 
 test "the best mode that's supported is chosen" {
-  expect shop().choose(all_but([]))?.mode == "full"
-  expect shop().choose(all_but(["card", "b", "replica"]))?.mode == "full"
-  expect shop().choose(all_but(["card", "invoice"]))?.mode == "read-only"
-  expect shop().choose(all_but(["a", "c"]))?.mode == "read-only"
+  expect shop().choose(just(shop.names))?.mode == "full"
+  expect shop().choose(all_but(shop.names, ["card", "b", "replica"]))?.mode == "full"
+  expect shop().choose(all_but(shop.names, ["card", "invoice"]))?.mode == "read-only"
+  expect shop().choose(all_but(shop.names, ["a", "c"]))?.mode == "read-only"
   expect shop().choose(just([]))?.mode == "offline"
 }
 
 test "a stand-in meets a need, unless the need is for that capability only" {
-  expect shop().choose(all_but(["primary"]))?.mode == "read-only"
+  expect shop().choose(all_but(shop.names, ["primary"]))?.mode == "read-only"
 }
 
 test "a capability that's unknown or left out is no better than one that's down" {
@@ -22,7 +23,7 @@ test "a capability that's unknown or left out is no better than one that's down"
 }
 
 test "there may be no mode to run in" {
-  expect Policy(["a"], [Mode { name: "on", need: :capability("a") }]).choose(just([])) is none
+  expect one_mode(["a"], :capability("a")).choose(just([])) is none
   expect Policy(["a"], []).choose(just(["a"])) is none
 }
 
@@ -31,14 +32,10 @@ test "a misspelled name in the health is refused" {
 }
 
 test "stand-ins don't chain" {
-  policy = Policy(
-    ["a", "b", "c"],
-    [Mode { name: "on", need: :capability("a") }],
-    [
-      StandIn { provider: "b", replaces: "a", penalty: 1 },
-      StandIn { provider: "c", replaces: "b", penalty: 1 },
-    ],
-  )
+  policy = one_mode(["a", "b", "c"], :capability("a"), [
+    StandIn { provider: "b", replaces: "a", penalty: 1 },
+    StandIn { provider: "c", replaces: "b", penalty: 1 },
+  ])
 
   expect policy.choose(just(["c"])) is none
 }

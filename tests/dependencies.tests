@@ -1,46 +1,44 @@
-import modes { Blocked, Dependency, Health, Mode, Policy }
+import modes { Blocked, Dependency, Health, Policy }
+import ./helpers { all_but, describe, describe_repairs, just }
 import ./model
-import ./shop { just, shop }
-import ./zones { all_but, zones }
+import ./shop { shop }
+import ./zones { zones }
 
-fn chosen(health: Health) -> Text {
-  choice = zones().choose(health) else panic("offline needs nothing")
-  "{choice.mode} on [{choice.providers.map(use => copy use.provider).join(" ")}] at {choice.penalty}"
-}
+fn chosen(health: Health) -> Text { describe(zones().choose(health)) }
 
 test "whatever meets a dependency adds no provider and no penalty" {
-  expect chosen(all_but([])) == "full on [db payments] at 0"
-  expect chosen(all_but(["dns1"])) == "full on [db payments] at 0"
+  expect chosen(just(zones.names)) == "full: [db payments] at 0"
+  expect chosen(all_but(zones.names, ["dns1"])) == "full: [db payments] at 0"
 }
 
 test "a capability that's up but doesn't work gives way to a stand-in that does" {
-  expect chosen(all_but(["east"])) == "read-only on [replica] at 5"
-  expect chosen(all_but(["east", "west"])) == "offline on [] at 0"
+  expect chosen(all_but(zones.names, ["east"])) == "read-only: [replica] at 5"
+  expect chosen(all_but(zones.names, ["east", "west"])) == "offline: [] at 0"
 }
 
 test "a capability needs all of its dependencies" {
-  expect chosen(all_but(["dns1", "dns2", "west"])) == "read-only on [db] at 0"
+  expect chosen(all_but(zones.names, ["dns1", "dns2", "west"])) == "read-only: [db] at 0"
 }
 
 test "a stand-in that depends on what it replaces goes down with it" {
   policy = zones([Dependency { capability: "replica", need: :only("db") }])
-  expect policy.choose(all_but(["db"]))?.mode == "offline"
+  expect policy.choose(all_but(zones.names, ["db"]))?.mode == "offline"
 }
 
 fn repairs(health: Health, max_size: Size = 3) -> List<Text> {
-  zones().repairs(health, max_size).map(repair => "{repair.capabilities.join("+")}: {repair.mode}")
+  describe_repairs(zones().repairs(health, max_size))
 }
 
 test "a repair names what's down, and not what that holds back" {
-  expect repairs(all_but(["east"])) == ["east: full"]
-  expect repairs(all_but(["east", "west"])) == ["east: full", "west: read-only"]
-  expect repairs(all_but(["dns1", "dns2", "west"])) == ["dns1: full", "dns2: full"]
+  expect repairs(all_but(zones.names, ["east"])) == ["east: full"]
+  expect repairs(all_but(zones.names, ["east", "west"])) == ["east: full", "west: read-only"]
+  expect repairs(all_but(zones.names, ["dns1", "dns2", "west"])) == ["dns1: full", "dns2: full"]
 }
 
 test "a down service on a down host takes both" {
-  expect repairs(all_but(["east"], unknown: ["host"])) == ["east+host: full"]
-  expect repairs(all_but(["east", "db"], unknown: ["host"])) == ["east+host+db: full"]
-  expect repairs(all_but(["east", "db"], unknown: ["host"]), 2).is_empty()
+  expect repairs(all_but(zones.names, ["east"], unknown: ["host"])) == ["east+host: full"]
+  expect repairs(all_but(zones.names, ["east", "db"], unknown: ["host"])) == ["east+host+db: full"]
+  expect repairs(all_but(zones.names, ["east", "db"], unknown: ["host"]), 2).is_empty()
 }
 
 fn failures(health: Health, leaving: Str) -> List<Text> {
@@ -50,9 +48,10 @@ fn failures(health: Health, leaving: Str) -> List<Text> {
 }
 
 test "a failure names what's lost directly, and leaves a mode that allows for the rest" {
-  expect failures(all_but([]), "read-only") == ["east", "host", "db", "payments", "dns1+dns2"]
-  expect failures(all_but(["east"]), "offline") == ["west", "replica"]
-  expect failures(all_but(["dns1"]), "read-only") == ["east", "host", "dns2", "db", "payments"]
+  expect failures(just(zones.names), "read-only") == ["east", "host", "db", "payments", "dns1+dns2"]
+  expect failures(all_but(zones.names, ["east"]), "offline") == ["west", "replica"]
+  expect failures(all_but(zones.names, ["dns1"]), "read-only")
+    == ["east", "host", "dns2", "db", "payments"]
 }
 
 fn blocked(health: Health) -> List<Text> {
@@ -60,23 +59,25 @@ fn blocked(health: Health) -> List<Text> {
 }
 
 test "nothing is blocked while every dependency is met, or if there are none" {
-  expect blocked(all_but([])).is_empty() and blocked(all_but(["dns1"])).is_empty()
+  expect blocked(just(zones.names)).is_empty()
+    and blocked(all_but(zones.names, ["dns1"])).is_empty()
   expect shop().blocked(just(["card"])).is_empty()
 }
 
 test "what's blocked is traced to what's down, at any depth" {
-  expect blocked(all_but(["east"])) == ["host (east)", "db (east)"]
-  expect blocked(all_but(["east", "west"]))
+  expect blocked(all_but(zones.names, ["east"])) == ["host (east)", "db (east)"]
+  expect blocked(all_but(zones.names, ["east", "west"]))
     == ["host (east)", "db (east)", "replica (west)", "payments (east, west)"]
 }
 
 test "what's down or unknown isn't blocked, and the trace goes on through it" {
-  expect blocked(all_but(["east"], unknown: ["host"])) == ["db (east, host)"]
-  expect blocked(all_but(["east", "db"], unknown: ["host"])).is_empty()
+  expect blocked(all_but(zones.names, ["east"], unknown: ["host"])) == ["db (east, host)"]
+  expect blocked(all_but(zones.names, ["east", "db"], unknown: ["host"])).is_empty()
 }
 
 test "a stand-in can be a cause, but nothing in a part that's met is" {
-  expect blocked(all_but(["dns1", "dns2", "west"])) == ["replica (west)", "payments (dns1, dns2)"]
+  expect blocked(all_but(zones.names, ["dns1", "dns2", "west"]))
+    == ["replica (west)", "payments (dns1, dns2)"]
 }
 
 test "a dependency that can never be met blocks with no cause" {

@@ -1,17 +1,16 @@
 import modes { Failure, Health, Mode, Policy }
+import ./helpers { all_but, describe_failures, just, one_mode }
 import ./model
-import ./shop { all_but, just, shop }
+import ./shop { shop }
 
 fn listed(health: Health, max_size: Size) -> List<Text> {
-  shop().failures(health, max_size).map(failure => {
-    "{failure.capabilities.join("+")}: {failure.mode else "nothing"}"
-  })
+  describe_failures(shop().failures(health, max_size))
 }
 
 test "failures are listed smallest first, up to the size that's asked for" {
-  expect listed(all_but([]), 0).is_empty()
-  expect listed(all_but([]), 1) == ["primary: read-only"]
-  expect listed(all_but([]), each(2, 1 << 56)) == [
+  expect listed(just(shop.names), 0).is_empty()
+  expect listed(just(shop.names), 1) == ["primary: read-only"]
+  expect listed(just(shop.names), each(2, 1 << 56)) == [
     "primary: read-only",
     "card+invoice: read-only",
     "a+b: read-only",
@@ -42,7 +41,7 @@ test "a stand-in has to fail too, if it's up" {
 
 test "nothing can force a drop from a mode that needs nothing, or from no mode" {
   expect listed(just(["card"]), 9).is_empty()
-  policy = Policy(["a", "b"], [Mode { name: "on", need: :only("a") }])
+  policy = one_mode(["a", "b"], :only("a"))
   expect policy.failures(just(["b"]), 9).is_empty()
 }
 

@@ -1,8 +1,8 @@
 // Policies of any size in which no capability is shared, so that no call should be slow.
 // test/growth.sh measures how the work grows with their size.
-import modes { Health, Mode, Need, Policy }
+import modes { Health, Need, Policy }
 import tasks
-import ./shop { just }
+import ./helpers { just, one_mode }
 
 type Group = all_of | any_of | two_of | alternating
 
@@ -28,7 +28,7 @@ fn policy(group: Group, layout: Layout, size: Size) -> Policy {
     parts.insert(if layout == :nested_last { 0 } else { parts.size }, :capability(name))
   }
 
-  Policy(names(size), [Mode { name: "on", need: group.of(parts, size / 2) }])
+  one_mode(names(size), group.of(parts, size / 2))
 }
 
 type Call = choose | drain | repairs | failures

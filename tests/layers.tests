@@ -1,7 +1,7 @@
 // Dependencies that are deep, or have far too many paths to follow each one.
-import modes { Dependency, Health, Mode, Need, Policy, StandIn, Use }
+import modes { Dependency, Health, Need, Policy, StandIn, Use }
 import tasks
-import ./shop { just }
+import ./helpers { just, one_mode }
 
 // Each capability depends on `needed` of the next layer down, and the one mode needs the very
 // first.
@@ -25,9 +25,7 @@ fn Layers.dependencies(self) -> List<Dependency> {
   dependencies
 }
 
-fn Layers.policy(self) -> Policy {
-  Policy(@names(), [Mode { name: "on", need: :capability("c0") }], [], @dependencies())
-}
+fn Layers.policy(self) -> Policy { one_mode(@names(), :capability("c0"), [], @dependencies()) }
 
 fn Layers.without_bottom(self) -> Health {
   var health = just(@names())
@@ -86,8 +84,7 @@ test "draining the end of a chain of 10,000 moves its start onto a stand-in" {
   chain = Layers { depth: 10_001, width: 1, needed: 1 }
   names = chain.names() + ["spare"]
   spare = StandIn { provider: "spare", replaces: "c0", penalty: 1 }
-  policy =
-    Policy(names, [Mode { name: "on", need: :capability("c0") }], [spare], chain.dependencies())
+  policy = one_mode(names, :capability("c0"), [spare], chain.dependencies())
   choice = tasks.isolated(limits: a_second, () => policy.choose(just(names), chain.bottom()))
   expect choice?.mode == "on" and choice?.penalty == 1
   expect choice?.providers == [Use { capability: "c0", provider: "spare", penalty: 1 }]

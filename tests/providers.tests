@@ -1,6 +1,7 @@
-import modes { Mode, Need, Policy, StandIn, Use }
+import modes { Need, Policy, StandIn, Use }
+import ./helpers { all_but, just, one_mode }
 import ./model
-import ./shop { all_but, just, shop }
+import ./shop { shop }
 
 // A policy with one mode, in which "spare" stands in for a, b and c at these penalties.
 fn with_spare(need: Need, penalties: [u32; 3]) -> Policy {
@@ -9,22 +10,22 @@ fn with_spare(need: Need, penalties: [u32; 3]) -> Policy {
     StandIn { provider: "spare", replaces: names[i], penalty: penalties[i] }
   })
 
-  Policy(names, [Mode { name: "on", need }], stand_ins)
+  one_mode(names, need, stand_ins)
 }
 
 fn abc() -> List<Need> { [:capability("a"), :capability("b"), :capability("c")] }
 
 test "only as many providers are used as the mode needs" {
-  choice = shop().choose(all_but(["a"])) else panic("there's a mode")
+  choice = shop().choose(all_but(shop.names, ["a"])) else panic("there's a mode")
   expect choice.providers.map(use => copy use.provider) == ["primary", "card", "b", "c"]
   expect choice.penalty == 0
   expect choice.provider_for("card") == "card" and choice.provider_for("invoice") is none
 }
 
 test "the cheapest stand-in that's up is used" {
-  expect shop().choose(all_but(["primary"]))?.providers
+  expect shop().choose(all_but(shop.names, ["primary"]))?.providers
     == [Use { capability: "primary", provider: "replica", penalty: 2 }]
-  expect shop().choose(all_but(["primary", "replica"]))?.providers
+  expect shop().choose(all_but(shop.names, ["primary", "replica"]))?.providers
     == [Use { capability: "primary", provider: "snapshot", penalty: 9 }]
 }
 

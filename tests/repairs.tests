@@ -1,13 +1,14 @@
 import modes { Health, Mode, Policy }
+import ./helpers { all_but, describe_repairs, just }
 import ./model
-import ./shop { all_but, just, shop }
+import ./shop { shop }
 
 fn listed(policy: Policy, health: Health, max_size: Size) -> List<Text> {
-  policy.repairs(health, max_size).map(repair => "{repair.capabilities.join("+")}: {repair.mode}")
+  describe_repairs(policy.repairs(health, max_size))
 }
 
 test "the best mode has nothing to repair" {
-  expect listed(shop(), all_but(["card"]), 9).is_empty()
+  expect listed(shop(), all_but(shop.names, ["card"]), 9).is_empty()
 }
 
 test "repairs are listed for each better mode, best first, up to the size that's asked for" {

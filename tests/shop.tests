@@ -1,7 +1,7 @@
 // The policy that the example tests share.
 import modes { Health, Mode, Policy, StandIn }
 
-const names: List<Text> = ["primary", "replica", "snapshot", "card", "invoice", "a", "b", "c"]
+pub const names: List<Text> = ["primary", "replica", "snapshot", "card", "invoice", "a", "b", "c"]
 
 pub fn shop() -> Policy {
   quorum: modes.Need = :at_least(2, [:only("a"), :only("b"), :only("c")])
@@ -19,11 +19,3 @@ pub fn shop() -> Policy {
     ],
   )
 }
-
-// Everything is up but the capabilities in `down`.
-pub fn all_but(down: [Text]) -> Health {
-  Map.of(names, name => (copy name, if down.has(name) { modes.Status.down } else { :up }))
-}
-
-// Only these capabilities are up, and the rest are unknown.
-pub fn just(up: [Text]) -> Health { Map.of(up, name => (copy name, modes.Status.up)) }

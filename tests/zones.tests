@@ -1,7 +1,7 @@
 // The policy that the examples of dependencies share.
 import modes { Dependency, Health, Mode, Policy, StandIn }
 
-const names: List<Text> = ["east", "west", "host", "dns1", "dns2", "db", "replica", "payments"]
+pub const names: List<Text> = ["east", "west", "host", "dns1", "dns2", "db", "replica", "payments"]
 
 pub fn zones(extra: [Dependency] = []) -> Policy {
   dependencies: List<Dependency> = [
@@ -28,12 +28,4 @@ pub fn zones(extra: [Dependency] = []) -> Policy {
     ],
     dependencies + extra,
   )
-}
-
-// Everything is up but the capabilities in `down` and `unknown`.
-pub fn all_but(down: [Text], unknown: [Text] = []) -> Health {
-  var health = Map.of(names, name => (copy name, modes.Status.up))
-  for name in down { health[name] = :down }
-  for name in unknown { health[name] = :unknown }
-  health
 }
