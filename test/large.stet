@@ -1,32 +1,8 @@
 // Times large policies of the shapes that real ones take, and checks how many sets each one has.
 // A search that tried every set of these sizes would never finish.
-import modes { Dependency, Health, Mode, Need, Policy, StandIn }
-
-type Case {
-  title: Text,
-  names: Set<Text> = Set(),
-  stand_ins: List<StandIn> = [],
-  dependencies: List<Dependency> = [],
-  outage: Health = Health(),
-}
-
-fn Case.capability(edit self, name: Str) -> Need {
-  @names.add(name)
-  :capability(name)
-}
-
-fn Case.pool(edit self, prefix: Str, size: Size) -> List<Need> {
-  List.filled_by(size, i => @capability("{prefix}{i}"))
-}
-
-fn Case.stand_in(edit self, provider: Str, replaces: Str) {
-  @names.add(provider)
-  @stand_ins.push(StandIn { provider, replaces, penalty: 1 })
-}
-
-fn Case.depend(edit self, capability: Str, need: Need) {
-  @dependencies.push(Dependency { capability, need })
-}
+import modes { Need }
+import ../tests/fleet { Fleet }
+import ../tests/helpers { just }
 
 type WrongCount { title: Text, found: Int, expected: Int }
 
@@ -36,159 +12,191 @@ WrongCount is Shown {
 
 // A policy with dependencies has a search of its own. So each case is checked again with everything
 // depending on the power, which is one more failure.
-fn Case.check(self, need: Need, max_size: Size, failures: Int, repairs: Int) {
-  @count_sets(need, max_size, failures, repairs)
-  var powered = Case { ..self, title: "{@title}, on one power supply" }
-  power = powered.capability("power")
-  powered.outage["power"] = :up
-  for name in @names { powered.depend(name, power) }
-  powered.count_sets(need, max_size, failures + 1, repairs)
+fn check(title: Str, made: Fleet, max_size: Size, failures: Int, repairs: Int) {
+  count_sets(title, made, max_size, failures, repairs)
+  var powered = copy made
+  powered.add_power(made.names.keys())
+  count_sets("{title}, on one power supply", powered, max_size, failures + 1, repairs)
 }
 
-// Counts the failures when everything is up, and the repairs in the outage.
-fn Case.count_sets(self, need: Need, max_size: Size, failures: Int, repairs: Int) {
-  policy = Policy(@names.keys(), [Mode { name: "on", need }], @stand_ins, @dependencies)
-  all_up = Map.of(@names.keys(), name => (copy name, modes.Status.up))
+// Counts the failures when everything is up, and the repairs when nothing is but any power.
+fn count_sets(title: Str, made: Fleet, max_size: Size, failures: Int, repairs: Int) {
+  (policy, all_up) = (made.policy(), made.health())
+  outage = just(made.names.keys().filter(name => name == "power"))
   start = Clock.monotonic()
-  @compare(policy.failures(all_up, max_size).size, failures)
-  @compare(policy.repairs(@outage, max_size).size, repairs)
-  Console.print("{(Clock.monotonic() - start).ms()} ms: {@title}, up to size {max_size}")
+  compare(title, policy.failures(all_up, max_size).size, failures)
+  compare(title, policy.repairs(outage, max_size).size, repairs)
+  Console.print("{(Clock.monotonic() - start).ms()} ms: {title}, up to size {max_size}")
 }
 
-fn Case.compare(self, found: Int, expected: Int) {
-  if found != expected { fail WrongCount { title: @title, found, expected } }
+fn compare(title: Str, found: Int, expected: Int) {
+  if found != expected { fail WrongCount { title, found, expected } }
 }
 
 fn services() {
-  var case = Case { title: "1,000 services, each with a stand-in" }
-  parts = case.pool("service", 1000)
-  for i in 0..1000 { case.stand_in("backup{i}", "service{i}") }
-  case.check(:all_of(parts), 10, failures: 1000, repairs: 0)
+  title = "1,000 services, each with a stand-in"
+  var made = Fleet {}
+  parts = made.capabilities("service", 1000)
+  for i in 0..1000 { made.stand_in("backup{i}", "service{i}") }
+  made.add_mode(:all_of(parts))
+  check(title, made, 10, failures: 1000, repairs: 0)
 }
 
 fn large_quorum() {
-  var case = Case { title: "501 of 1,000" }
-  parts = case.pool("node", 1000)
-  case.check(:at_least(501, parts), 10, failures: 0, repairs: 0)
+  title = "501 of 1,000"
+  var made = Fleet {}
+  parts = made.capabilities("node", 1000)
+  made.add_mode(:at_least(501, parts))
+  check(title, made, 10, failures: 0, repairs: 0)
 }
 
 fn tight_quorum() {
-  var case = Case { title: "98 of 100" }
-  parts = case.pool("node", 100)
-  case.check(:at_least(98, parts), 10, failures: 161_700, repairs: 0)
+  title = "98 of 100"
+  var made = Fleet {}
+  parts = made.capabilities("node", 100)
+  made.add_mode(:at_least(98, parts))
+  check(title, made, 10, failures: 161_700, repairs: 0)
 }
 
 fn shared_spare() {
-  var case = Case { title: "100 of 200, with a spare for them all" }
-  parts = case.pool("node", 200)
-  for i in 0..200 { case.stand_in("spare", "node{i}") }
-  case.check(:at_least(100, parts), 10, failures: 0, repairs: 1)
+  title = "100 of 200, with a spare for them all"
+  var made = Fleet {}
+  parts = made.capabilities("node", 200)
+  for i in 0..200 { made.stand_in("spare", "node{i}") }
+  made.add_mode(:at_least(100, parts))
+  check(title, made, 10, failures: 0, repairs: 1)
 }
 
 fn shared_fallback() {
-  var case = Case { title: "100 of 200, with a fallback that takes two things" }
-  fallback = Need.all_of(case.pool("cloud", 2))
-  parts = case.pool("node", 200).map(node => Need.any_of([node, fallback]))
-  case.check(:at_least(100, parts), 10, failures: 0, repairs: 1)
+  title = "100 of 200, with a fallback that takes two things"
+  var made = Fleet {}
+  fallback = Need.all_of(made.capabilities("cloud", 2))
+  parts = made.capabilities("node", 200).map(node => Need.any_of([node, fallback]))
+  made.add_mode(:at_least(100, parts))
+  check(title, made, 10, failures: 0, repairs: 1)
 }
 
 fn regions() {
-  var case = Case { title: "any of 8 regions, with 100 services each and 5 in common" }
-  parts = List.filled_by(8, i => Need.all_of(case.pool("r{i}-", 100) + case.pool("global", 5)))
-  case.check(:any_of(parts), 7, failures: 5, repairs: 0)
+  title = "any of 8 regions, with 100 services each and 5 in common"
+  var made = Fleet {}
+  parts = List.filled_by(
+    8,
+    i => Need.all_of(made.capabilities("r{i}-", 100) + made.capabilities("global", 5)),
+  )
+  made.add_mode(:any_of(parts))
+  check(title, made, 7, failures: 5, repairs: 0)
 }
 
 fn redundant_dns() {
-  var case = Case { title: "any of 8 regions, which share a DNS that has a stand-in" }
+  title = "any of 8 regions, which share a DNS that has a stand-in"
+  var made = Fleet {}
   parts = List.filled_by(8, i => {
-    network = Need.all_of(case.pool("n{i}-", 50) + [case.capability("dns")])
-    Need.all_of([:all_of(case.pool("r{i}-", 50)), network])
+    network = Need.all_of(made.capabilities("n{i}-", 50) + [made.capability("dns")])
+    Need.all_of([:all_of(made.capabilities("r{i}-", 50)), network])
   })
 
-  case.stand_in("other dns", "dns")
-  case.check(:any_of(parts), 7, failures: 1, repairs: 0)
+  made.stand_in("other dns", "dns")
+  made.add_mode(:any_of(parts))
+  check(title, made, 7, failures: 1, repairs: 0)
 }
 
 fn shared_backups() {
-  var case = Case { title: "either of 2 regions, whose 100 services share their stand-ins" }
-  parts = List.filled_by(2, i => Need.all_of(case.pool("r{i}-", 100)))
+  title = "either of 2 regions, whose 100 services share their stand-ins"
+  var made = Fleet {}
+  parts = List.filled_by(2, i => Need.all_of(made.capabilities("r{i}-", 100)))
   for region in 0..2 {
-    for i in 0..100 { case.stand_in("backup{i}", "r{region}-{i}") }
+    for i in 0..100 { made.stand_in("backup{i}", "r{region}-{i}") }
   }
 
-  case.check(:any_of(parts), 6, failures: 10_000, repairs: 0)
+  made.add_mode(:any_of(parts))
+  check(title, made, 6, failures: 10_000, repairs: 0)
 }
 
 fn ring() {
-  var case = Case { title: "a ring of 300 shards, each on 3 neighboring nodes" }
-  nodes = case.pool("node", 300)
+  title = "a ring of 300 shards, each on 3 neighboring nodes"
+  var made = Fleet {}
+  nodes = made.capabilities("node", 300)
   shards = List.filled_by(300, i => Need.any_of(List.filled_by(3, j => copy nodes[(i + j) % 300])))
-  case.check(:all_of(shards), 10, failures: 300, repairs: 0)
+  made.add_mode(:all_of(shards))
+  check(title, made, 10, failures: 300, repairs: 0)
 }
 
 fn deep() {
-  var case = Case { title: "needs nested 1,000 deep" }
-  var need = case.capability("core")
+  title = "needs nested 1,000 deep"
+  var made = Fleet {}
+  var need = made.capability("core")
   for i in 0..500 {
-    need = :any_of([:all_of([need, case.capability("a{i}")]), case.capability("b{i}")])
+    need = :any_of([:all_of([need, made.capability("a{i}")]), made.capability("b{i}")])
   }
 
-  case.check(need, 10, failures: 9, repairs: 10)
+  made.add_mode(need)
+  check(title, made, 10, failures: 9, repairs: 10)
 }
 
 // Each call has to fit on the stack for the deepest need that a policy accepts.
 fn deepest() {
-  var case = Case { title: "needs nested 20,000 deep" }
-  var need = case.capability("core")
+  title = "needs nested 20,000 deep"
+  var made = Fleet {}
+  var need = made.capability("core")
   for _ in 0..10_000 {
-    need = :any_of([:all_of([need, case.capability("a")]), case.capability("b")])
+    need = :any_of([:all_of([need, made.capability("a")]), made.capability("b")])
   }
 
-  case.check(need, 2, failures: 2, repairs: 2)
-  policy = Policy(case.names.keys(), [Mode { name: "on", need }])
-  all_but_b = Map.of(["core", "a"], name => (Text(name), modes.Status.up))
-  case.compare(policy.choose(all_but_b)?.providers.size else 0, 10_001)
-  case.compare(policy.choose(all_but_b, ["core"])?.providers.size else 0, 10_001)
+  made.add_mode(need)
+  check(title, made, 2, failures: 2, repairs: 2)
+  policy = made.policy()
+  all_but_b = just(["core", "a"])
+  compare(title, policy.choose(all_but_b)?.providers.size else 0, 10_001)
+  compare(title, policy.choose(all_but_b, ["core"])?.providers.size else 0, 10_001)
 }
 
 fn deepest_dependency() {
-  var case = Case { title: "a dependency nested 20,000 deep" }
-  var need = case.capability("core")
+  title = "a dependency nested 20,000 deep"
+  var made = Fleet {}
+  var need = made.capability("core")
   for _ in 0..10_000 {
-    need = :any_of([:all_of([need, case.capability("a")]), case.capability("b")])
+    need = :any_of([:all_of([need, made.capability("a")]), made.capability("b")])
   }
 
-  service = case.capability("service")
-  case.depend("service", need)
-  case.count_sets(service, 3, failures: 3, repairs: 2)
+  service = made.capability("service")
+  made.depend("service", need)
+  made.add_mode(service)
+  count_sets(title, made, 3, failures: 3, repairs: 2)
 }
 
 fn chain() {
-  var case = Case { title: "a chain of 10,000 dependencies" }
-  links = case.pool("link", 10_001)
-  for i in 0..10_000 { case.depend("link{i}", links[i + 1]) }
-  case.count_sets(links[0], 3, failures: 10_001, repairs: 0)
+  title = "a chain of 10,000 dependencies"
+  var made = Fleet {}
+  links = made.capabilities("link", 10_001)
+  for i in 0..10_000 { made.depend("link{i}", links[i + 1]) }
+  made.add_mode(links[0])
+  count_sets(title, made, 3, failures: 10_001, repairs: 0)
 }
 
 fn hosted_quorum() {
-  var case = Case { title: "501 of 1,000, on 50 hosts in 5 zones" }
-  (nodes, hosts, zones) = (case.pool("node", 1000), case.pool("host", 50), case.pool("zone", 5))
-  for i in 0..1000 { case.depend("node{i}", hosts[i % 50]) }
-  for i in 0..50 { case.depend("host{i}", zones[i % 5]) }
-  case.count_sets(:at_least(501, nodes), 6, failures: 10, repairs: 0)
+  title = "501 of 1,000, on 50 hosts in 5 zones"
+  var made = Fleet {}
+  nodes = made.capabilities("node", 1000)
+  (hosts, zones) = (made.capabilities("host", 50), made.capabilities("zone", 5))
+  for i in 0..1000 { made.depend("node{i}", hosts[i % 50]) }
+  for i in 0..50 { made.depend("host{i}", zones[i % 5]) }
+  made.add_mode(:at_least(501, nodes))
+  count_sets(title, made, 6, failures: 10, repairs: 0)
 }
 
 // Each capability depends on `needed` of the layer below, and the mode needs one that's in the top
 // layer.
 fn layers(depth: Size, width: Size, needed: Size, failures: Int) {
-  var case = Case { title: "{depth} layers, each on {needed} of {width}" }
-  var below = case.pool("0-", width)
+  title = "{depth} layers, each on {needed} of {width}"
+  var made = Fleet {}
+  var below = made.capabilities("0-", width)
   for level in 1..depth {
-    for i in 0..width { case.depend("{level}-{i}", :at_least(needed, copy below)) }
-    below = case.pool("{level}-", width)
+    for i in 0..width { made.depend("{level}-{i}", :at_least(needed, copy below)) }
+    below = made.capabilities("{level}-", width)
   }
 
-  case.count_sets(below[0], 10, failures, repairs: 0)
+  made.add_mode(below[0])
+  count_sets(title, made, 10, failures, repairs: 0)
 }
 
 fn main() {

@@ -1,8 +1,7 @@
 // Policies of any size in which no capability is shared, so that no call should be slow.
 // test/growth.sh measures how the work grows with their size.
 import modes { Health, Need, Policy }
-import tasks
-import ./helpers { just, one_mode }
+import ./helpers { in_time, just, one_mode }
 
 type Group = all_of | any_of | two_of | alternating
 
@@ -52,23 +51,20 @@ fn passes(call: Call, group: Group, layout: Layout, size: Size, max_size: Size) 
   }
 }
 
-// A test measures this in steps, so it doesn't depend on the machine.
-const good_time = tasks.Limits { cpu: :total(3s) }
-
 test "the single failures of a deeply nested all-of are found in good time" {
   deep = policy(:all_of, :nested_first, 2000)
-  found = tasks.isolated(limits: good_time, () => deep.failures(just(names(2000)), 1))
+  found = in_time(3s, () => deep.failures(just(names(2000)), 1))
   expect found.flat_map(failure => copy failure.capabilities) == names(2000)
 }
 
 test "a repair of thousands of capabilities is found in good time" {
   wide = policy(:all_of, :flat, 2000)
-  found = tasks.isolated(limits: good_time, () => wide.repairs(Health(), 2000))
+  found = in_time(3s, () => wide.repairs(Health(), 2000))
   expect found.map(repair => copy repair.capabilities) == [names(2000)]
 }
 
 test "the providers of a deeply nested need are chosen in good time" {
   deep = policy(:all_of, each(:nested_first, :nested_last), 40_000)
-  choice = tasks.isolated(limits: good_time, () => deep.choose(just(names(40_000))))
+  choice = in_time(3s, () => deep.choose(just(names(40_000))))
   expect choice?.providers.map(use => copy use.provider).sorted() == names(40_000)
 }

@@ -1,5 +1,6 @@
 // What the tests share. This isn't a .tests file, so that test/large.stet can use it too.
 import modes { Choice, Dependency, Failure, Health, Mode, Need, Policy, Repair, StandIn }
+import tasks
 
 // Only these capabilities are up, and the rest are left out.
 pub fn just(up: [Text]) -> Health { Map.of(up, name => (copy name, modes.Status.up)) }
@@ -33,4 +34,10 @@ pub fn describe_repairs(repairs: [Repair]) -> List<Text> {
 
 pub fn describe_failures(failures: [Failure]) -> List<Text> {
   failures.map(failure => "{failure.capabilities.join("+")}: {failure.mode else "no mode"}")
+}
+
+// Fails if the call computes for longer than this. A test measures that in steps, so it doesn't
+// depend on the machine.
+pub fn in_time<R: Copy + Owned, E: Copy>(limit: Duration, call: concurrent fn() -> R fails E) -> R {
+  tasks.isolated(limits: tasks.Limits { cpu: :total(limit) }, call)
 }

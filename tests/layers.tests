@@ -1,7 +1,6 @@
 // Dependencies that are deep, or have far too many paths to follow each one.
 import modes { Dependency, Health, Need, Policy, StandIn, Use }
-import tasks
-import ./helpers { just, one_mode }
+import ./helpers { all_but, in_time, just, one_mode }
 
 // Each capability depends on `needed` of the next layer down, and the one mode needs the very
 // first.
@@ -27,27 +26,20 @@ fn Layers.dependencies(self) -> List<Dependency> {
 
 fn Layers.policy(self) -> Policy { one_mode(@names(), :capability("c0"), [], @dependencies()) }
 
-fn Layers.without_bottom(self) -> Health {
-  var health = just(@names())
-  for name in @bottom() { health[name] = :down }
-  health
-}
-
-// A test measures this in steps, so it doesn't depend on the machine.
-const a_second = tasks.Limits { cpu: :total(1s) }
+fn Layers.without_bottom(self) -> Health { all_but(@names(), @bottom()) }
 
 fn Layers.failures(self) -> List<List<Text>> {
-  found = tasks.isolated(limits: a_second, () => @policy().failures(just(@names()), 3))
+  found = in_time(1s, () => @policy().failures(just(@names()), 3))
   found.map(failure => copy failure.capabilities)
 }
 
 fn Layers.repairs(self) -> List<List<Text>> {
-  found = tasks.isolated(limits: a_second, () => @policy().repairs(@without_bottom(), 3))
+  found = in_time(1s, () => @policy().repairs(@without_bottom(), 3))
   found.map(repair => copy repair.capabilities)
 }
 
 fn Layers.is_blocked_by_bottom(self) -> Bool {
-  found = tasks.isolated(limits: a_second, () => @policy().blocked(@without_bottom()))
+  found = in_time(1s, () => @policy().blocked(@without_bottom()))
   found.map(entry => copy entry.capability) + @bottom() == @names()
     and found.all(entry => entry.causes == @bottom())
 }
@@ -69,7 +61,7 @@ test "40 layers, where each depends on either" {
 
 test "with every layer down, no repair is looked for along each path" {
   policy = Layers { depth: 40, width: each(2, 5), needed: 1 }.policy()
-  expect tasks.isolated(limits: a_second, () => policy.repairs(Health(), 39)).is_empty()
+  expect in_time(1s, () => policy.repairs(Health(), 39)).is_empty()
 }
 
 test "a chain of 10,000 dependencies" {
@@ -85,7 +77,7 @@ test "draining the end of a chain of 10,000 moves its start onto a stand-in" {
   names = chain.names() + ["spare"]
   spare = StandIn { provider: "spare", replaces: "c0", penalty: 1 }
   policy = one_mode(names, :capability("c0"), [spare], chain.dependencies())
-  choice = tasks.isolated(limits: a_second, () => policy.choose(just(names), chain.bottom()))
+  choice = in_time(1s, () => policy.choose(just(names), chain.bottom()))
   expect choice?.mode == "on" and choice?.penalty == 1
   expect choice?.providers == [Use { capability: "c0", provider: "spare", penalty: 1 }]
 }
@@ -93,7 +85,6 @@ test "draining the end of a chain of 10,000 moves its start onto a stand-in" {
 test "a far longer chain needs no more stack, and is traced in good time" {
   chain = Layers { depth: 100_000, width: 1, needed: 1 }
   (policy, health) = (chain.policy(), chain.without_bottom())
-  expect tasks.isolated(limits: a_second, () => policy.blocked(health)).size == 99_999
-  expect tasks.isolated(limits: a_second, () => policy.blocked(just(["c0"])))[0].causes
-    == chain.names()[1..]
+  expect in_time(1s, () => policy.blocked(health)).size == 99_999
+  expect in_time(1s, () => policy.blocked(just(["c0"])))[0].causes == chain.names()[1..]
 }

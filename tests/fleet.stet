@@ -1,11 +1,12 @@
 // Builds large policies, and asks for their lists under a limit on the time.
-import modes { Dependency, Failure, Health, Mode, Need, Policy, Repair }
-import tasks
+import modes { Dependency, Failure, Health, Mode, Need, Policy, Repair, StandIn }
+import ./helpers { all_but, in_time }
 
 // Everything is reported up but what's in `down`.
 pub data Fleet {
   names: Set<Text> = Set(),
   modes: List<Mode> = [],
+  stand_ins: List<StandIn> = [],
   dependencies: List<Dependency> = [],
   down: Set<Text> = Set(),
 }
@@ -14,6 +15,21 @@ pub fn Fleet.pool(edit self, prefix: Str, size: Size) -> List<Text> {
   members = List.filled_by(size, i => "{prefix}{i}")
   @names.extend(members)
   members
+}
+
+// Declares a capability, and returns a need for it or a stand-in.
+pub fn Fleet.capability(edit self, name: Str) -> Need {
+  @names.add(name)
+  :capability(name)
+}
+
+pub fn Fleet.capabilities(edit self, prefix: Str, size: Size) -> List<Need> {
+  @pool(prefix, size).map(name => Need.capability(name))
+}
+
+pub fn Fleet.stand_in(edit self, provider: Str, replaces: Str) {
+  @names.add(provider)
+  @stand_ins.push(StandIn { provider, replaces, penalty: 1 })
 }
 
 pub fn Fleet.depend(edit self, capability: Str, need: Need) {
@@ -39,22 +55,16 @@ pub fn at_least(count: Size, members: [Text]) -> Need {
   :at_least(count, members.map(name => Need.only(name)))
 }
 
-pub fn Fleet.policy(self) -> Policy { Policy(@names.keys(), @modes, [], @dependencies) }
+pub fn Fleet.policy(self) -> Policy { Policy(@names.keys(), @modes, @stand_ins, @dependencies) }
 
-pub fn Fleet.health(self) -> Health {
-  Map.of(@names.keys(), name => (copy name, if @down.has(name) { modes.Status.down } else { :up }))
-}
+pub fn Fleet.health(self) -> Health { all_but(@names.keys(), @down.keys()) }
 
-// A test measures the time in steps, so it doesn't depend on the machine.
 pub fn Fleet.failures(self, max_size: Size = 3, time: Duration = 2s) -> List<Failure> {
   (policy, health) = (@policy(), @health())
-  tasks.isolated(
-    limits: tasks.Limits { cpu: :total(time) },
-    () => policy.failures(health, max_size),
-  )
+  in_time(time, () => policy.failures(health, max_size))
 }
 
 pub fn Fleet.repairs(self, max_size: Size = 3, time: Duration = 2s) -> List<Repair> {
   (policy, health) = (@policy(), @health())
-  tasks.isolated(limits: tasks.Limits { cpu: :total(time) }, () => policy.repairs(health, max_size))
+  in_time(time, () => policy.repairs(health, max_size))
 }
