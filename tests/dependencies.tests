@@ -112,32 +112,6 @@ test "the mode and the providers are the model's" {
   expect held_back > 300  // The worlds aren't all trivial.
 }
 
-test "the repairs are the ones that the model finds by trying every set" {
-  var sizes = Set<Int>()
-  for seed in 0..2000 {
-    world = model.layered_world(seed)
-    found = policy_of(world).repairs(world.health, seed % 6)
-    expect found.map(repair => (copy repair.capabilities, Int(repair.rank)))
-      == model.repairs(world, seed % 6)
-    for repair in found { sizes.add(repair.capabilities.size) }
-  }
-
-  expect sizes.has_all(Set.of([1, 2, 3, 4]))
-}
-
-test "so are the failures" {
-  var sizes = Set<Int>()
-  for seed in 0..2000 {
-    world = model.layered_world(seed)
-    found = policy_of(world).failures(world.health, seed % 6)
-    expect found.map(failure => (copy failure.capabilities, Int(failure.rank)))
-      == model.failures(world, seed % 6)
-    for failure in found { sizes.add(failure.capabilities.size) }
-  }
-
-  expect sizes.has_all(Set.of([1, 2, 3, 4]))
-}
-
 test "what's blocked is what the model finds by following every path" {
   var sizes = Set<Int>()
   for seed in 0..2000 {

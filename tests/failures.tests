@@ -50,11 +50,13 @@ test "a misspelled name is refused" {
 }
 
 test "the failures are the ones that the model finds by trying every set" {
+  has_dependencies = each(false, true)
   var sizes = Set<Int>()
   for seed in 0..2000 {
-    world = model.random_world(seed)
+    world = if has_dependencies { model.layered_world(seed) } else { model.random_world(seed) }
     max_size = seed % 6
-    found = Policy(world.names, world.modes, world.stand_ins).failures(world.health, max_size)
+    policy = Policy(world.names, world.modes, world.stand_ins, world.dependencies)
+    found = policy.failures(world.health, max_size)
     expect found.map(failure => (copy failure.capabilities, Int(failure.rank)))
       == model.failures(world, max_size)
     expect found.all(failure => failure.mode == world.modes.get(failure.rank)?.name)

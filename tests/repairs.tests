@@ -46,11 +46,13 @@ test "a misspelled name is refused" {
 }
 
 test "the repairs are the ones that the model finds by trying every set" {
+  has_dependencies = each(false, true)
   var sizes = Set<Int>()
   for seed in 0..2000 {
-    world = model.random_world(seed)
+    world = if has_dependencies { model.layered_world(seed) } else { model.random_world(seed) }
     max_size = seed % 6
-    found = Policy(world.names, world.modes, world.stand_ins).repairs(world.health, max_size)
+    policy = Policy(world.names, world.modes, world.stand_ins, world.dependencies)
+    found = policy.repairs(world.health, max_size)
     expect found.map(repair => (copy repair.capabilities, Int(repair.rank)))
       == model.repairs(world, max_size)
     expect found.all(repair => repair.mode == world.modes[repair.rank].name)
