@@ -1,5 +1,5 @@
-import modes { Blocked, Dependency, Health, Policy }
-import ./helpers { all_but, describe, describe_repairs, just }
+import modes { Blocked, Dependency, Failure, Health, Mode, Policy, StandIn }
+import ./helpers { all_but, describe, describe_failures, describe_repairs, just, one_mode }
 import ./model
 import ./shop { shop }
 import ./zones { zones }
@@ -87,6 +87,53 @@ test "a dependency that can never be met blocks with no cause" {
 
 test "a misspelled name is refused when asking what's blocked" {
   expect each(zones(), shop()).blocked(just(["typo"])) fails :undeclared("typo")
+}
+
+test "a dependency that no mode relies on only shows in what's blocked" {
+  names: List<Text> = ["db", "host", "batch"]
+  hosted = Dependency { capability: "batch", need: :only("host") }
+  policy = one_mode(names, :only("db"), dependencies: [hosted])
+  outage = all_but(names, ["host"])
+  expect describe(policy.choose(outage)) == "on: [db] at 0"
+  expect policy.blocked(outage) == [Blocked { capability: "batch", causes: ["host"] }]
+  expect policy.repairs(outage, 3).is_empty()
+  expect describe_failures(policy.failures(outage, 3)) == ["db: no mode"]
+
+  drained = policy.choose(just(names), ["host"])
+  expect describe(drained) == "on: [db] at 0" and drained?.kept == []
+}
+
+test "a mode relies on a stand-in's dependency only if it allows the stand-in" {
+  names: List<Text> = ["west", "db", "replica"]
+  replica = StandIn { provider: "replica", replaces: "db", penalty: 5 }
+  hosted = Dependency { capability: "replica", need: :only("west") }
+  outage = all_but(names, ["west", "db"])
+
+  lenient = one_mode(names, :capability("db"), [replica], [hosted])
+  expect describe_failures(lenient.failures(just(names), 2))
+    == ["west+db: no mode", "db+replica: no mode"]
+  expect describe_repairs(lenient.repairs(outage, 2)) == ["west: on", "db: on"]
+
+  strict = one_mode(names, :only("db"), [replica], [hosted])
+  expect describe_failures(strict.failures(just(names), 2)) == ["db: no mode"]
+  expect describe_repairs(strict.repairs(outage, 2)) == ["db: on"]
+}
+
+test "the mode that's left allows for a dependency that only a worse mode relies on" {
+  names: List<Text> = ["db", "card", "cache"]
+  policy = Policy(
+    names,
+    [
+      Mode { name: "full", need: :all_of([:only("card"), :only("db")]) },
+      Mode { name: "cached", need: :only("cache") },
+    ],
+    dependencies: [Dependency { capability: "cache", need: :only("db") }],
+  )
+
+  expect policy.failures(just(names), 2) == [
+    Failure { capabilities: ["db"], mode: none, rank: 2 },
+    Failure { capabilities: ["card"], mode: "cached", rank: 1 },
+  ]
 }
 
 fn policy_of(world: model.World) -> Policy {

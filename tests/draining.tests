@@ -173,6 +173,28 @@ test "of two replaceable members, the first is kept, even if that takes back mor
   expect describe(policy.choose(just(names), ["k1", "k2"])) == "on: [k1 k1 k1 k3] at 1"
 }
 
+test "providers follow the order of the need, and what's kept the order of the names" {
+  policy = one_mode(["b", "a"], :all_of([:any_of([:only("a"), :only("b")]), :only("b")]))
+  health = just(["a", "b"])
+  expect describe(policy.choose(health)) == "on: [a b] at 0"
+  off_a = policy.choose(health, ["a"])
+  expect describe(off_a) == "on: [b b] at 0" and off_a?.kept == []
+  off_both = policy.choose(health, ["a", "b"])
+  expect describe(off_both) == "on: [a b] at 0" and off_both?.kept == ["b", "a"]
+}
+
+test "a capability is replaceable even if the part that allows its stand-in isn't used" {
+  (last, kept): (Need, Text) = each((:capability("k1"), "k2"), (:only("k1"), "k1"))
+  members: List<Text> = ["k1", "k2", "card", "spare"]
+  policy = one_mode(
+    members,
+    :all_of([:any_of([:only("k1"), :only("k2")]), :any_of([:only("card"), last])]),
+    [StandIn { provider: "spare", replaces: "k1", penalty: 5 }],
+  )
+  choice = policy.choose(just(members), ["k1", "k2"])
+  expect describe(choice) == "on: [{kept} card] at 0" and choice?.kept == [kept]
+}
+
 test "the mode never changes, and the providers are the model's" {
   var moved = 0, partly_moved = 0
   for seed in 0..2000 {

@@ -34,6 +34,18 @@ test "of one size, the failure that drops furthest comes first" {
   ]
 }
 
+test "a larger failure isn't listed for dropping further" {
+  policy = Policy(
+    ["a", "b"],
+    [
+      Mode { name: "full", need: :all_of([:only("a"), :only("b")]) },
+      Mode { name: "read-only", need: :any_of([:only("a"), :only("b")]) },
+    ],
+  )
+
+  expect describe_failures(policy.failures(just(["a", "b"]), 2)) == ["a: read-only", "b: read-only"]
+}
+
 test "a stand-in has to fail too, if it's up" {
   expect listed(just(["primary", "snapshot"]), 3) == ["primary+snapshot: offline"]
   expect listed(just(["snapshot"]), 3) == ["snapshot: offline"]

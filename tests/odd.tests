@@ -1,5 +1,5 @@
 import modes { Failure, Health, Need, Policy, Repair, StandIn }
-import ./helpers { just, one_mode }
+import ./helpers { all_but, describe, just, one_mode }
 
 test "a group that asks for nothing is always met" {
   policy = one_mode(
@@ -40,4 +40,12 @@ test "of stand-ins that tie, the first is used" {
   stand_ins = ["c", "b"].map(provider => StandIn { provider, replaces: "a", penalty: 1 })
   policy = one_mode(["a", "b", "c"], :capability("a"), stand_ins)
   expect policy.choose(just(["b", "c"]))?.provider_for("a") == "c"
+}
+
+test "names that differ only in case are two capabilities" {
+  names: List<Text> = ["db", "DB"]
+  policy = one_mode(names, :only("db"))
+  choice = policy.choose(just(names), ["DB"])
+  expect describe(choice) == "on: [db] at 0" and choice?.kept == []
+  expect policy.choose(all_but(names, ["db"]), ["DB"]) is none
 }
