@@ -116,18 +116,18 @@ fn Builder.add_with_stand_ins(edit self, name: Str) -> Size {
   }
 
   others = @stand_ins.replacing(name).map(stand_in => @gate_of(stand_in.provider))
-  providers = [@gate_of(name)] + others
+  alternatives = [@gate_of(name)] + others
   prove every case: Case {
     if @rules.settle(@gates, case) {
-      providers.any(each => is_set(case.values, each)) == @rules.meet(case.up, :capability(name))
+      alternatives.any(each => is_set(case.values, each)) == @rules.meet(case.up, :capability(name))
     }
   } by {
     prove every at, each in @stand_ins.replacing(name) {
-      is_set(case.values, providers[at + 1]) == @rules.working(case.up).has(each.provider)
+      is_set(case.values, alternatives[at + 1]) == @rules.working(case.up).has(each.provider)
     }
   }
 
-  gate = @add_group(1, providers)
+  gate = @add_group(1, alternatives)
   proof earlier_gates_are_settled(@rules, old @gates, @gates)
   @served[name] = gate
   gate

@@ -4,7 +4,7 @@ part proofs/changes
 
 import ./dependencies { relies_on }
 import ./goals { Goal, holds, is_simplified, weight }
-import ./health { Health, is_up, working, working_after }
+import ./health { Health, is_up, reported_up, up_after }
 import ./needs { Need, StandIn, StandIns, extent, max_extent, supports }
 import ./race
 import ./search
@@ -110,7 +110,7 @@ type Question {
 }
 
 fn Question.goal(self, need: Need) -> Goal {
-  proved require @numbers_providers(need)
+  proved require @has_items_for(need)
   claim @expresses(result, need)
   claim @is_well_formed(result) and weight(result) < 3 * extent(need, @stand_ins.listed)
 
@@ -150,25 +150,25 @@ fn Question.goal(self, need: Need) -> Goal {
 }
 
 fn Question.with_stand_ins(self, name: Str) -> Goal {
-  proved require @numbers_providers(:capability(name))
+  proved require @has_items_for(:capability(name))
   claim @expresses(result, :capability(name))
   claim @is_well_formed(result)
     and weight(result) <= 2 * extent(:capability(name), @stand_ins.listed)
 
   others = @stand_ins.replacing(name).map(stand_in => @capability(stand_in.provider))
-  providers = [@capability(name)] + others
+  alternatives = [@capability(name)] + others
   prove every changed: List<Text> {
     every taken: List<Size> {
       if @matches(changed, taken) {
-        @group_holds(1, providers, taken)
+        @group_holds(1, alternatives, taken)
           == turns(@direction, :capability(name), @stand_ins.listed, @health, changed)
       }
     }
   } by {
-    providers_turn_together(self, name, @stand_ins.replacing(name), providers, changed, taken)
+    alternatives_turn_together(self, name, @stand_ins.replacing(name), alternatives, changed, taken)
   }
 
-  @group(1, providers)
+  @group(1, alternatives)
 }
 
 // A group that needs `count` parts breaks when it loses one more than it can spare.
@@ -197,7 +197,7 @@ fn Question.capability(self, name: Str) -> Goal {
 
 // Whether these are all up for a failure, or none of them is for a repair.
 pub spec fn can_change(direction: Direction, health: Health, changed: [Text]) -> Bool {
-  every name in changed { working(health).has(name) == (direction == :failure) }
+  every name in changed { reported_up(health).has(name) == (direction == :failure) }
 }
 
 // Whether a repair meets the need, or a failure breaks it.
@@ -208,7 +208,7 @@ pub spec fn turns(
   health: Health,
   changed: [Text],
 ) -> Bool {
-  supports(working_after(health, changed), stand_ins, need) == (direction == :repair)
+  supports(up_after(health, changed), stand_ins, need) == (direction == :repair)
 }
 
 pub spec fn is_within(part: [Text], whole: [Text]) -> Bool {

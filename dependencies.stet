@@ -66,7 +66,7 @@ fn links(names: [Text], dependencies: [Dependency], stand_ins: StandIns) -> Link
     invariant are_linked(linked, dependencies[..at], stand_ins.listed)
 
     edit others = linked.get(dependency.capability) else never
-    others.append(providers(dependency.need, stand_ins).into_list())
+    others.append(relied_on_by(dependency.need, stand_ins).into_list())
   }
 
   linked
@@ -77,21 +77,21 @@ internal fn matter_to(dependencies: [Dependency], wanted: [Need], stand_ins: Sta
   claim result == any need in wanted { not are_unrelated(dependencies, stand_ins.listed, need) }
 
   dependents = Set.of(dependencies.map(dependency => copy dependency.capability))
-  wanted.any(need => providers(need, stand_ins).any(name => dependents.has(name)))
+  wanted.any(need => relied_on_by(need, stand_ins).any(name => dependents.has(name)))
 }
 
 // Returns the capabilities that a need relies on. A name's stand-ins are only looked up once,
 // however many places it's written in.
-internal fn providers(need: Need, stand_ins: StandIns) -> Set<Text> {
+internal fn relied_on_by(need: Need, stand_ins: StandIns) -> Set<Text> {
   claim every name: Text { result.has(name) == relies_on(need, stand_ins.listed, name) }
 
-  var found = Set<Text>(), replaceable = Set<Text>()
-  add_names(need, edit found, edit replaceable)
-  for at, name in replaceable.keys() {
+  var found = Set<Text>(), with_stand_ins = Set<Text>()
+  add_names(need, edit found, edit with_stand_ins)
+  for at, name in with_stand_ins.keys() {
     invariant every other: Text {
       found.has(other)
         == (mentions(need, other) or any each in stand_ins.listed {
-          each.provider == other and replaceable.keys()[..at].has(each.replaces)
+          each.provider == other and with_stand_ins.keys()[..at].has(each.replaces)
         })
     }
 
@@ -101,23 +101,24 @@ internal fn providers(need: Need, stand_ins: StandIns) -> Set<Text> {
   found
 }
 
-fn add_names(need: Need, edit named: Set<Text>, edit replaceable: Set<Text>) {
+fn add_names(need: Need, edit named: Set<Text>, edit with_stand_ins: Set<Text>) {
   claim every name: Text {
     named.has(name) == ((old named).has(name) or mentions(need, name))
   }
 
   claim every name: Text {
-    replaceable.has(name) == ((old replaceable).has(name) or needs.allows_stand_in(need, name))
+    with_stand_ins.has(name)
+      == ((old with_stand_ins).has(name) or needs.allows_stand_in(need, name))
   }
 
   match need {
     :only(name) => named.add(name)
     :capability(name) => {
       named.add(name)
-      replaceable.add(name)
+      with_stand_ins.add(name)
     }
     :all_of(parts) | :any_of(parts) | :at_least(_, parts) => for part in parts {
-      add_names(part, edit named, edit replaceable)
+      add_names(part, edit named, edit with_stand_ins)
     }
   }
 }

@@ -12,16 +12,16 @@ internal fn Excerpt.new(whole: [Gate], roots: [Size]) -> Excerpt {
   claim is_drawn_from(whole, result.gates, result.origins)
   claim lead_back(result.roots, roots, result.origins)
 
-  is_kept = relied_on(whole, roots)
+  is_needed = relied_on(whole, roots)
   var gates = List<Gate>(), origins = List<Size>(), positions = List<Size>()
   for at, gate in whole {
     invariant is_drawn_from(whole, gates, origins) and every origin in origins { origin < at }
     invariant positions.size == at and every i, position in positions {
-      if is_kept[i] { origins.get(position) == i }
+      if is_needed[i] { origins.get(position) == i }
     }
 
     positions.push(gates.size)
-    if not is_kept[at] { continue }
+    if not is_needed[at] { continue }
     gates.push(match gate {
       :item => :item
       :at_least(count, parts) => :at_least(count, parts.map(part => positions[part]))
@@ -42,15 +42,15 @@ fn relied_on(gates: [Gate], roots: [Size]) -> List<Bool> {
     }
   }
 
-  var is_kept = List.filled(gates.size, false)
-  for root in roots { is_kept[root] = true }
+  var is_needed = List.filled(gates.size, false)
+  for root in roots { is_needed[root] = true }
   for at, gate in reverse gates {
-    if is_kept[at] and gate is :at_least(_, parts) {
-      for part in parts { is_kept[part] = true }
+    if is_needed[at] and gate is :at_least(_, parts) {
+      for part in parts { is_needed[part] = true }
     }
   }
 
-  is_kept
+  is_needed
 }
 
 // Whether each gate is a copy of the one at its origin, and they're in the same order.

@@ -10,26 +10,26 @@ pub fn is_up(health: Health, name: Str) -> Bool { health.get(name) == :up }
 // Whether a capability would be up if each of `changed` went the other way, so that those which are
 // up failed, and the rest were repaired.
 pub fn is_up_after(health: Health, changed: Set<Text>, name: Str) -> Bool {
-  claim result == working_after(health, changed.keys()).has(name)
+  claim result == up_after(health, changed.keys()).has(name)
 
   is_up(health, name) != changed.has(name)
 }
 
-// The capabilities that are up. Those that are down, unknown or left out aren't among them.
-pub spec fn working(health: Health) -> SpecSet<Text> {
+// The capabilities that are reported up, whether or not their dependencies let them work.
+pub spec fn reported_up(health: Health) -> SpecSet<Text> {
   claim every name: Text { result.has(name) == (health.get(name) == :up) }
 
   SpecSet.of(health.keys()).filter(name => health.get(name) == :up)
 }
 
 // The capabilities that would be up if each of `changed` went the other way.
-pub spec fn working_after(health: Health, changed: [Text]) -> SpecSet<Text> {
+pub spec fn up_after(health: Health, changed: [Text]) -> SpecSet<Text> {
   claim every name: Text {
-    result.has(name) == (working(health).has(name) != changed.has(name))
+    result.has(name) == (reported_up(health).has(name) != changed.has(name))
   }
 
   // Every real name passes the filter on its size, which an importer's proof has to be told.
-  up = working(health)
+  up = reported_up(health)
   up.union(SpecSet.of(changed.filter(name => name.size <= Size.max_items())))
     .filter(name => up.has(name) != changed.has(name))
 }

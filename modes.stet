@@ -10,7 +10,7 @@ part proofs/modes
 import ./builder { Rules }
 import ./changes { Direction, are_same, are_tidy }
 import ./dependencies as depending
-import ./health as status { working, working_after }
+import ./health as status { reported_up, up_after }
 import ./needs { StandIns, max_extent, max_nesting }
 import ./plans
 import ./wiring as wired { Wiring }
@@ -222,8 +222,8 @@ fn check_dependency(dependency: Dependency, declared: Set<Text>, stand_ins: Stan
 // leaving, whatever that adds to the penalty, unless the mode can't run without one. The choice
 // then names them as kept.
 pub fn Policy.choose(self, health: Health, draining: [Text] = []) -> Choice? fails Problem {
-  spec best = @rank_with(working(health))
-  spec usable = @working_with(working(health))
+  spec best = @rank_with(reported_up(health))
+  spec usable = @working_with(reported_up(health))
   spec staying = @staying(health, draining)
 
   claim terminates
@@ -294,22 +294,26 @@ pub fn Policy.choose(self, health: Health, draining: [Text] = []) -> Choice? fai
   proof no_change_same_rank(self, health)
   mode = try @modes.get(rank)
   in_effect = @wiring?.in_effect(health)
-  proof plans.same_capabilities_same_uses(working(in_effect else health), usable, @stand_ins.listed)
+  proof plans.same_capabilities_same_uses(
+    reported_up(in_effect else health),
+    usable,
+    @stand_ins.listed,
+  )
   proof needs.more_still_supports(
     usable,
-    working(in_effect else health),
+    reported_up(in_effect else health),
     @stand_ins.listed,
     mode.need,
   )
   leaving = @leaving(health, draining)
-  spec rest = plans.apart_from(working(in_effect else health), leaving)
+  spec rest = plans.apart_from(reported_up(in_effect else health), leaving)
   prove every name: Text { rest.has(name) == staying.has(name) }
   proof plans.same_capabilities_same_uses(rest, staying, @stand_ins.listed)
   proof needs.more_still_supports(staying, rest, @stand_ins.listed, mode.need)
   proof plans.same_capabilities_same_lightest(
     mode.need,
     @stand_ins.listed,
-    working(in_effect else health),
+    reported_up(in_effect else health),
     rest,
     usable,
     staying,
@@ -341,15 +345,15 @@ fn Policy.leaving(self, health: Health, draining: [Text]) -> Set<Text> {
 
   drained = draining.filter(name => status.is_up(health, name))
   prove every name: Text {
-    drained.has(name) == (draining.has(name) and working(health).has(name))
+    drained.has(name) == (draining.has(name) and reported_up(health).has(name))
   }
 
   prove every name: Text {
     if @works(health, name) { @capabilities.keys().has(name) }
   }
 
-  proof what_stays(self, health, draining, working_after(health, drained))
-  proof what_stays(self, health, draining, working(health))
+  proof what_stays(self, health, draining, up_after(health, drained))
+  proof what_stays(self, health, draining, reported_up(health))
   if drained.is_empty() { return Set() }
   @wiring?.lost_after(health, drained) else Set.of(drained)
 }
@@ -580,16 +584,16 @@ fn Policy.names_for(self, need: Need) -> List<Text> {
     return @capabilities.keys()
   }
 
-  relied_on = depending.providers(need, @stand_ins)
+  relied_on = depending.relied_on_by(need, @stand_ins)
   @capabilities.keys().filter(name => relied_on.has(name))
 }
 
 // Returns the rank if each of `changed` but one went the other way.
 fn Policy.rank_leaving_out(self, health: Health, changed: [Text], left_out: Str) -> Size {
-  spec up = working_after(health, changed)
+  spec up = up_after(health, changed)
 
   claim if changed.has(left_out) {
-    if working(health).has(left_out) {
+    if reported_up(health).has(left_out) {
       result == @rank_with(up.with_key(left_out)) and result <= @rank_with(up)
     } else {
       result == @rank_with(up.without(left_out)) and result >= @rank_with(up)
@@ -622,11 +626,7 @@ fn Policy.best_rank(self, health: Health, changed: [Text]) -> Size {
 
   proof what_is_up_decides(self)
   names = Set.of(changed)
-  proof same_capabilities_same_rank(
-    self,
-    working_after(health, names.keys()),
-    working_after(health, changed),
-  )
+  proof same_capabilities_same_rank(self, up_after(health, names.keys()), up_after(health, changed))
   @modes.find_where(mode => needs.is_met(mode.need, @stand_ins, health, names)) else @modes.size
 }
 
@@ -691,26 +691,26 @@ pub spec fn Policy.working_with(self, up: SpecSet<Text>) -> SpecSet<Text> {
 }
 
 pub spec fn Policy.works(self, health: Health, name: Text) -> Bool {
-  @working_with(working(health)).has(name)
+  @working_with(reported_up(health)).has(name)
 }
 
 // A capability works just if it's reported up, and each of its dependencies is met by capabilities
 // that work.
 pub proof fn what_it_means_to_work(policy: Policy, health: Health, name: Text) {
   spec listed = policy.stand_ins.listed
-  spec usable = policy.working_with(working(health))
+  spec usable = policy.working_with(reported_up(health))
 
   claim policy.works(health, name)
     == (health.get(name) == :up and depending.sustains(usable, policy.dependencies, listed, name))
 
-  depending.working_is_as_defined(working(health), policy.dependencies, listed, name)
+  depending.working_is_as_defined(reported_up(health), policy.dependencies, listed, name)
 }
 
 // The capabilities that would work if all of `draining` were down.
 pub spec fn Policy.staying(self, health: Health, draining: [Text]) -> SpecSet<Text> {
-  claim @working_with(working(health)).has_all(result)
+  claim @working_with(reported_up(health)).has_all(result)
 
-  up = working(health)
+  up = reported_up(health)
   rest = if draining.size == 0 { up } else { up.filter(name => not draining.has(name)) }
   proof depending.more_still_works(rest, up, @dependencies, @stand_ins.listed)
   @working_with(rest)
@@ -722,7 +722,7 @@ pub spec fn Policy.is_leaving(self, health: Health, draining: [Text], name: Text
 
 // Whether the best mode that's supported now could run without what's leaving.
 pub spec fn Policy.can_spare(self, health: Health, draining: [Text]) -> Bool {
-  @modes.get(@rank_with(working(health))) is some(mode)
+  @modes.get(@rank_with(reported_up(health))) is some(mode)
     and needs.supports(@staying(health, draining), @stand_ins.listed, mode.need)
 }
 
@@ -742,24 +742,24 @@ pub spec fn Policy.rank_with(self, up: SpecSet<Text>) -> Int {
 
 // The rank if each of `changed` went the other way.
 pub spec fn Policy.rank_after(self, health: Health, changed: [Text]) -> Int {
-  @rank_with(working_after(health, changed))
+  @rank_with(up_after(health, changed))
 }
 
 // None of these is up. With them all, the mode is the better one at `rank`, and without any one
 // it's worse than that.
 pub spec fn Policy.is_repair(self, health: Health, names: [Text], rank: Int) -> Bool {
-  up = working_after(health, names)
+  up = up_after(health, names)
   @rank_with(up) == rank < @rank_after(health, []) and every name in names {
-    not working(health).has(name) and @rank_with(up.without(name)) > rank
+    not reported_up(health).has(name) and @rank_with(up.without(name)) > rank
   }
 }
 
 // These are all up. Losing them all forces a drop, and it doesn't if any one is spared.
 pub spec fn Policy.is_failure(self, health: Health, names: [Text]) -> Bool {
-  up = working_after(health, names)
+  up = up_after(health, names)
   current = @rank_after(health, [])
   @rank_with(up) > current and every name in names {
-    working(health).has(name) and @rank_with(up.with_key(name)) == current
+    reported_up(health).has(name) and @rank_with(up.with_key(name)) == current
   }
 }
 

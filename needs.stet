@@ -1,6 +1,6 @@
 // What a mode or a capability needs, and which capabilities can stand in for which.
 
-import ./health { Health, is_up_after, working_after }
+import ./health { Health, is_up_after, up_after }
 
 // A condition over capabilities.
 // - `:capability(name)` is met if that capability works, or one of its stand-ins does.
@@ -58,7 +58,7 @@ pub fn StandIns.replacing(self, name: Str) -> [StandIn] {
 
 // Whether a need would be met if the capabilities in `changed` went the other way.
 pub fn is_met(need: Need, stand_ins: StandIns, health: Health, changed: Set<Text>) -> Bool {
-  claim result == supports(working_after(health, changed.keys()), stand_ins.listed, need)
+  claim result == supports(up_after(health, changed.keys()), stand_ins.listed, need)
 
   match need {
     :capability(name) => is_up_after(health, changed, name)
@@ -78,7 +78,7 @@ fn are_met(
   health: Health,
   changed: Set<Text>,
 ) -> Bool {
-  spec up = working_after(health, changed.keys())
+  spec up = up_after(health, changed.keys())
 
   claim result == (parts.count(part => supports(up, stand_ins.listed, part)) >= count)
 

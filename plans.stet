@@ -2,7 +2,7 @@
 
 part proofs/plans
 
-import ./health { Health, is_up, working }
+import ./health { Health, is_up, reported_up }
 import ./needs { Need, Penalty, StandIn, StandIns, extent, max_extent, supports }
 
 // Says to use `provider` for `capability`. They're the same, at no penalty, unless it's a stand-in.
@@ -56,7 +56,7 @@ internal fn providers(
   health: Health,
   leaving: Set<Text>,
 ) -> List<Use> {
-  spec up = working(health)
+  spec up = reported_up(health)
   spec staying = apart_from(up, leaving)
   spec listed = stand_ins.listed
 
@@ -67,7 +67,7 @@ internal fn providers(
   }
 
   claim has_one_provider_each(result)
-  claim if cheapest_uses(need, stand_ins, health, Drain {}) returns usual
+  claim if lightest_uses(need, stand_ins, health, Drain {}) returns usual
       and usual.all(use => not leaving.has(use.provider)) {
     identical(result, usual)
   }
@@ -77,7 +77,7 @@ internal fn providers(
     is_lightest(way, need, listed, up, staying) and every use in result { way.has(use) }
   }
 
-  usual = cheapest_uses(need, stand_ins, health, Drain {})
+  usual = lightest_uses(need, stand_ins, health, Drain {})
   if leaving.is_empty() or not usual.any(use => leaving.has(use.provider)) {
     proof a_plan_that_stays_is_lightest(usual, need, listed, up, apart_from(up, Set()), staying)
     proof a_plan_is_within_the_extent(usual, need, listed)
@@ -86,7 +86,7 @@ internal fn providers(
 
   var replaceable = Set<Text>()
   add_replaceable(need, stand_ins, health, leaving, edit replaceable)
-  steered = cheapest_uses(need, stand_ins, health, Drain { leaving, replaceable })
+  steered = lightest_uses(need, stand_ins, health, Drain { leaving, replaceable })
   proof the_lightest_stays_if_it_can(steered, need, listed, up, staying)
   agreed = with_one_provider_each(steered)
   prove every use in agreed { steered.has(use) }
@@ -109,7 +109,7 @@ fn add_replaceable(
   leaving: Set<Text>,
   edit found: Set<Text>,
 ) {
-  spec staying = apart_from(working(health), leaving)
+  spec staying = apart_from(reported_up(health), leaving)
 
   claim every name: Text {
     found.has(name)
@@ -143,12 +143,13 @@ fn with_one_provider_each(uses: [Use]) -> List<Use> {
     }
   }
 
-  kept = Set.of(uses.filter(use => use.provider == use.capability).map(use => copy use.capability))
-  uses.map(use => if kept.has(use.capability) { itself(use.capability) } else { copy use })
+  own_providers =
+    Set.of(uses.filter(use => use.provider == use.capability).map(use => copy use.capability))
+  uses.map(use => if own_providers.has(use.capability) { itself(use.capability) } else { copy use })
 }
 
-fn cheapest_uses(need: Need, stand_ins: StandIns, health: Health, drain: Drain) -> List<Use> {
-  spec up = working(health)
+fn lightest_uses(need: Need, stand_ins: StandIns, health: Health, drain: Drain) -> List<Use> {
+  spec up = reported_up(health)
   spec staying = apart_from(up, drain.leaving)
 
   proved require extent(need, stand_ins.listed) <= max_extent, supports(up, stand_ins.listed, need)
@@ -160,17 +161,17 @@ fn cheapest_uses(need: Need, stand_ins: StandIns, health: Health, drain: Drain) 
   claim serves(result, need) and is_lightest(result, need, stand_ins.listed, up, staying)
   claim every use in result { is_steered(use, stand_ins.listed, up, staying) }
 
-  plan = cheapest(need, stand_ins, health, drain) else never
+  plan = lightest(need, stand_ins, health, drain) else never
   var listed = List<Use>()
   plan.add_uses_to(edit listed)
   proof each_weight_outweighs_the_next(listed, need, stand_ins.listed, up, drain)
   listed
 }
 
-// Returns a plan with a use for each capability in the parts of the need that it relies on, or none
-// if the need isn't met.
-fn cheapest(need: Need, stand_ins: StandIns, health: Health, drain: Drain) -> Plan? {
-  spec up = working(health)
+// Returns the plan that weighs the least, or none if the need isn't met. That's only sure to be the
+// cheapest if nothing is leaving.
+fn lightest(need: Need, stand_ins: StandIns, health: Health, drain: Drain) -> Plan? {
+  spec up = reported_up(health)
   spec staying = apart_from(up, drain.leaving)
 
   proved require extent(need, stand_ins.listed) <= max_extent
@@ -194,9 +195,9 @@ fn cheapest(need: Need, stand_ins: StandIns, health: Health, drain: Drain) -> Pl
   match need {
     :capability(name) => :single(try provide(name, stand_ins, health, drain))
     :only(name) => if is_up(health, name) { :single(itself(name)) } else { none }
-    :all_of(parts) => cheapest_of(parts.size, parts, stand_ins, health, drain)
-    :any_of(parts) => cheapest_of(1, parts, stand_ins, health, drain)
-    :at_least(count, parts) => cheapest_of(count, parts, stand_ins, health, drain)
+    :all_of(parts) => lightest_of(parts.size, parts, stand_ins, health, drain)
+    :any_of(parts) => lightest_of(1, parts, stand_ins, health, drain)
+    :at_least(count, parts) => lightest_of(count, parts, stand_ins, health, drain)
   }
 }
 
@@ -215,11 +216,11 @@ fn provide(name: Str, stand_ins: StandIns, health: Health, drain: Drain) -> Use?
 fn itself(name: Str) -> Use { Use { capability: name, provider: name, penalty: 0 } }
 
 fn substitute(name: Str, stand_ins: StandIns, health: Health, drain: Drain) -> Use? {
-  spec up = working(health)
+  spec up = reported_up(health)
   spec staying = apart_from(up, drain.leaving)
 
   claim (result is not none) == any stand_in in stand_ins.listed {
-    stand_in.replaces == name and working(health).has(stand_in.provider)
+    stand_in.replaces == name and reported_up(health).has(stand_in.provider)
   }
 
   claim if result is some(use) {
@@ -227,7 +228,7 @@ fn substitute(name: Str, stand_ins: StandIns, health: Health, drain: Drain) -> U
   }
 
   claim every stand_in in stand_ins.listed {
-    if stand_in.replaces == name and working(health).has(stand_in.provider) {
+    if stand_in.replaces == name and reported_up(health).has(stand_in.provider) {
       result is some(use)
         and (drain.is_leaving(use.provider), use.penalty)
           <= (drain.is_leaving(stand_in.provider), stand_in.penalty)
@@ -248,14 +249,14 @@ fn substitute(name: Str, stand_ins: StandIns, health: Health, drain: Drain) -> U
 
 // Each use pays its own penalty, so the parts can be weighed separately. The sort is stable, which
 // gives a tie to the part that's written first.
-fn cheapest_of(
+fn lightest_of(
   count: Size,
   parts: [Need],
   stand_ins: StandIns,
   health: Health,
   drain: Drain,
 ) -> Plan? {
-  spec up = working(health)
+  spec up = reported_up(health)
   spec staying = apart_from(up, drain.leaving)
 
   proved require every part in parts { extent(part, stand_ins.listed) <= max_extent }
@@ -296,11 +297,11 @@ fn cheapest_of(
         and option.weight == burden(option.plan.uses(), drain)
     }
 
-    // This is why no other plan costs less.
+    // This is why no other plan weighs less.
     invariant are_unbeaten(options, parts[..position], stand_ins.listed, up, drain)
 
     spec earlier = options
-    if cheapest(part, stand_ins, health, drain) is some(plan) {
+    if lightest(part, stand_ins, health, drain) is some(plan) {
       options.push(PartPlan { position, weight: plan.weight(drain), plan })
     }
 
@@ -310,7 +311,7 @@ fn cheapest_of(
   spec in_order = options
   if options.size < count { return none }
   options.sort_by(option => option.weight)
-  proof the_cheapest_are_unbeaten(in_order, options, count, parts, stand_ins.listed, up, drain)
+  proof the_lightest_are_unbeaten(in_order, options, count, parts, stand_ins.listed, up, drain)
   options.truncate(count)
   options.sort_by(option => option.position)
   spec joined = options.flat_map(option => option.plan.uses())

@@ -2,7 +2,7 @@
 // proofs.
 
 import ./changes
-import ./health { working, working_after }
+import ./health { reported_up, up_after }
 import ./modes { Failure, Health, Policy, Repair }
 
 fn is_up(health: Health, name: Str) -> Bool { health.get(name) == :up }
@@ -35,7 +35,7 @@ pub proof fn gaining_is_never_worse(
     choice is some(now) and now.rank <= was.rank
   }
 
-  modes.more_is_never_worse(policy, working(before), working(after))
+  modes.more_is_never_worse(policy, reported_up(before), reported_up(after))
 }
 
 // Nobody is told to use a capability that's down or unknown, or doesn't work.
@@ -114,8 +114,8 @@ pub proof fn providers_outlast_the_maintenance(
     every use in steered.providers { policy.works(after, use.provider) }
   }
 
-  modes.what_stays(policy, before, draining, working(after))
-  modes.a_mode_survives_if_it_can_spare(policy, before, draining, working(after))
+  modes.what_stays(policy, before, draining, reported_up(after))
+  modes.a_mode_survives_if_it_can_spare(policy, before, draining, reported_up(after))
 }
 
 // The maintenance never brings a drop without warning, and there's no false alarm: a choice keeps
@@ -135,8 +135,8 @@ pub proof fn keeping_nothing_means_no_drop(
     steered.kept.is_empty() == (now?.rank == steered.rank)
   }
 
-  modes.what_stays(policy, before, draining, working(after))
-  modes.a_mode_survives_if_it_can_spare(policy, before, draining, working(after))
+  modes.what_stays(policy, before, draining, reported_up(after))
+  modes.a_mode_survives_if_it_can_spare(policy, before, draining, reported_up(after))
 }
 
 // Once a listed repair is made, the mode that it names is chosen, and that's a better one.
@@ -161,8 +161,8 @@ pub proof fn a_repair_reaches_its_mode(
   modes.no_change_same_rank(policy, before)
   modes.same_capabilities_same_rank(
     policy,
-    working(after),
-    working_after(before, repair.capabilities),
+    reported_up(after),
+    up_after(before, repair.capabilities),
   )
 }
 
@@ -185,8 +185,8 @@ pub proof fn part_of_a_repair_falls_short(
 
   modes.more_is_never_worse(
     policy,
-    working(after),
-    working_after(before, repair.capabilities).without(left_out),
+    reported_up(after),
+    up_after(before, repair.capabilities).without(left_out),
   )
 }
 
@@ -212,8 +212,8 @@ pub proof fn a_failure_forces_its_drop(
 
   modes.same_capabilities_same_rank(
     policy,
-    working(after),
-    working_after(before, failure.capabilities),
+    reported_up(after),
+    up_after(before, failure.capabilities),
   )
 }
 
@@ -239,8 +239,8 @@ pub proof fn part_of_a_failure_is_survived(
   modes.no_change_same_rank(policy, before)
   modes.more_is_never_worse(
     policy,
-    working_after(before, failure.capabilities).with_key(spared),
-    working(after),
+    up_after(before, failure.capabilities).with_key(spared),
+    reported_up(after),
   )
 }
 
@@ -267,8 +267,8 @@ pub proof fn no_drop_is_a_surprise(
 
   // Both choices are put in terms of changes to `before`, as the claims on `failures` are.
   modes.no_change_same_rank(policy, before)
-  modes.same_capabilities_same_rank(policy, working(after), working_after(before, lost))
-  modes.more_is_never_worse(policy, working(after), working(before))
+  modes.same_capabilities_same_rank(policy, reported_up(after), up_after(before, lost))
+  modes.more_is_never_worse(policy, reported_up(after), reported_up(before))
   modes.a_drop_contains_a_failure(policy, before, lost)
 }
 
@@ -296,8 +296,8 @@ pub proof fn no_repair_is_overlooked(
   }
 
   modes.no_change_same_rank(policy, before)
-  modes.same_capabilities_same_rank(policy, working(after), working_after(before, gained))
-  modes.more_is_never_worse(policy, working(before), working(after))
+  modes.same_capabilities_same_rank(policy, reported_up(after), up_after(before, gained))
+  modes.more_is_never_worse(policy, reported_up(before), reported_up(after))
   if policy.repairs(before, max_size) returns listed {
     modes.a_gain_contains_a_repair(policy, before, max_size, listed, gained)
   }

@@ -8,7 +8,7 @@ import ./changes { Direction, are_tidy, can_change, is_within }
 import ./circuit_search
 import ./circuits { Gate, holds }
 import ./excerpts { Excerpt }
-import ./health { Health, is_up, working, working_after }
+import ./health { Health, is_up, reported_up, up_after }
 import ./needs { Need }
 
 // It has just the capabilities and gates that some mode relies on, since a list works it out again
@@ -69,7 +69,7 @@ internal fn number(names: [Text]) -> Map<Text, Size> {
 
 // Returns whether each gate would hold if the capabilities in `changed` went the other way.
 fn Ranking.evaluate(self, health: Health, changed: [Text]) -> List<Bool> {
-  spec up = working_after(health, changed)
+  spec up = up_after(health, changed)
 
   claim result.size >= @gates.size and circuits.agrees(@gates, result)
   claim every item, name in @names { result[item] == up.has(name) }
@@ -88,7 +88,7 @@ fn Ranking.evaluate(self, health: Health, changed: [Text]) -> List<Bool> {
 
 // Returns the rank of the best mode that would be supported then, or the number of modes.
 pub fn Ranking.best_rank(self, health: Health, changed: [Text]) -> Size {
-  spec up = working_after(health, changed)
+  spec up = up_after(health, changed)
 
   claim result <= @mode_needs.size
   claim if result < @mode_needs.size { @rules.meet(up, @mode_needs[result]) }
@@ -165,7 +165,7 @@ pub spec fn Ranking.turns(
   changed: [Text],
 ) -> Bool {
   0 <= rank < @mode_needs.size
-    and @rules.meet(working_after(health, changed), @mode_needs[rank]) == (direction == :repair)
+    and @rules.meet(up_after(health, changed), @mode_needs[rank]) == (direction == :repair)
 }
 
 pub spec fn Ranking.follows(self, rules: Rules) -> Bool {

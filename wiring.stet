@@ -6,7 +6,7 @@ import ./changes
 import ./circles { Circle }
 import ./circuits { Gate }
 import ./dependencies { Dependency, is_circle }
-import ./health { Health, is_up, is_up_after, working, working_after }
+import ./health { Health, is_up, is_up_after, reported_up, up_after }
 import ./needs { Need, StandIns }
 import ./rankings { Ranking }
 
@@ -79,7 +79,7 @@ internal fn Wiring.new(
 
 // Returns whether each gate would hold if the capabilities in `changed` went the other way.
 fn Wiring.evaluate(self, health: Health, changed: [Text]) -> List<Bool> {
-  spec up = working_after(health, changed)
+  spec up = up_after(health, changed)
 
   claim result.size >= @gates.size and circuits.agrees(@gates, result)
   claim every item, name in @names { result[item] == up.has(name) }
@@ -90,14 +90,14 @@ fn Wiring.evaluate(self, health: Health, changed: [Text]) -> List<Bool> {
 
 // Returns a health in which just the capabilities that work are up.
 pub fn Wiring.in_effect(self, health: Health) -> Health {
-  spec usable = @rules.working(working(health))
+  spec usable = @rules.working(reported_up(health))
 
   claim every name: Text {
     is_up(result, name) == (@rules.names.has(name) and usable.has(name))
   }
 
   values = @evaluate(health, [])
-  prove @rules.settle(@gates, Case { up: working(health), values })
+  prove @rules.settle(@gates, Case { up: reported_up(health), values })
   var actual = Health()
   for item, name in @names {
     invariant every other: Text {
@@ -112,17 +112,17 @@ pub fn Wiring.in_effect(self, health: Health) -> Health {
 
 // Returns the capabilities that work, and wouldn't if those in `changed` went the other way.
 pub fn Wiring.lost_after(self, health: Health, changed: [Text]) -> Set<Text> {
-  spec usable = @rules.working(working(health))
-  spec left = @rules.working(working_after(health, changed))
+  spec usable = @rules.working(reported_up(health))
+  spec left = @rules.working(up_after(health, changed))
 
   claim every name: Text {
     result.has(name) == (@rules.names.has(name) and usable.has(name) and not left.has(name))
   }
 
   before = @evaluate(health, [])
-  prove @rules.settle(@gates, Case { up: working(health), values: before })
+  prove @rules.settle(@gates, Case { up: reported_up(health), values: before })
   after = @evaluate(health, changed)
-  prove @rules.settle(@gates, Case { up: working_after(health, changed), values: after })
+  prove @rules.settle(@gates, Case { up: up_after(health, changed), values: after })
   var lost = Set<Text>()
   for item, name in @names {
     invariant every other: Text {
@@ -136,7 +136,7 @@ pub fn Wiring.lost_after(self, health: Health, changed: [Text]) -> Set<Text> {
 }
 
 pub fn Wiring.blocked(self, health: Health) -> List<Blocked> {
-  spec usable = @rules.working(working(health))
+  spec usable = @rules.working(reported_up(health))
 
   claim every entry in result {
     is_up(health, entry.capability) and not usable.has(entry.capability)
@@ -153,7 +153,7 @@ pub fn Wiring.blocked(self, health: Health) -> List<Blocked> {
   }
 
   values = @evaluate(health, [])
-  prove @rules.settle(@gates, Case { up: working(health), values })
+  prove @rules.settle(@gates, Case { up: reported_up(health), values })
   prove every item, name in @names { values[@works[item]] == usable.has(name) }
   held = List
     .filled_by(@names.size, item => Size(item))

@@ -2,7 +2,7 @@ part of changes
 
 // Whether the names and the items stand for the same capabilities, all of which can change.
 spec fn Question.matches(self, changed: [Text], taken: [Size]) -> Bool {
-  (every name in changed { working(@health).has(name) == (@direction == :failure) })
+  (every name in changed { reported_up(@health).has(name) == (@direction == :failure) })
     and every name, item in @items { changed.has(name) == taken.has(item) }
 }
 
@@ -21,7 +21,7 @@ spec fn Question.expresses_name(self, goal: Goal, name: Str) -> Bool {
   every changed: List<Text> {
     every taken: List<Size> {
       if @matches(changed, taken) {
-        holds(goal, taken) == (working_after(@health, changed).has(name) == (@direction == :repair))
+        holds(goal, taken) == (up_after(@health, changed).has(name) == (@direction == :repair))
       }
     }
   }
@@ -46,7 +46,7 @@ spec fn Question.is_numbered_by(self, names: [Text]) -> Bool {
     and every name in names { @items.has(name) }
 }
 
-spec fn Question.numbers_providers(self, need: Need) -> Bool {
+spec fn Question.has_items_for(self, need: Need) -> Bool {
   every name: Text {
     if relies_on(need, @stand_ins.listed, name) { @items.has(name) }
   }
@@ -91,7 +91,7 @@ proof fn names_match(
 }
 
 spec fn Question.met_count(self, parts: [Need], changed: [Text]) -> Int {
-  parts.count(part => supports(working_after(@health, changed), @stand_ins.listed, part))
+  parts.count(part => supports(up_after(@health, changed), @stand_ins.listed, part))
 }
 
 proof fn parts_turn_together(
@@ -122,11 +122,11 @@ proof fn parts_turn_together(
   }
 }
 
-proof fn providers_turn_together(
+proof fn alternatives_turn_together(
   question: Question,
   name: Text,
   others: [StandIn],
-  providers: [Goal],
+  alternatives: [Goal],
   changed: List<Text>,
   taken: List<Size>,
 ) {
@@ -139,10 +139,10 @@ proof fn providers_turn_together(
   }
 
   require name.size <= Size.max_items()
-  require providers.size == others.size + 1, question.expresses_name(providers[0], name)
-  require every i, other in others { question.expresses_name(providers[i + 1], other.provider) }
+  require alternatives.size == others.size + 1, question.expresses_name(alternatives[0], name)
+  require every i, other in others { question.expresses_name(alternatives[i + 1], other.provider) }
   require question.matches(changed, taken), names_fit(changed), items_fit(taken)
-  claim question.group_holds(1, providers, taken) == turns(
+  claim question.group_holds(1, alternatives, taken) == turns(
     question.direction,
     :capability(name),
     question.stand_ins.listed,
@@ -150,11 +150,11 @@ proof fn providers_turn_together(
     changed,
   )
 
-  up = working_after(question.health, changed)
+  up = up_after(question.health, changed)
   is_repair = question.direction == :repair
 
   prove supports(up, question.stand_ins.listed, :capability(name))
-    == any provider in providers { holds(provider, taken) == is_repair }
+    == any each in alternatives { holds(each, taken) == is_repair }
 }
 
 proof fn a_subset_turns_too(

@@ -9,7 +9,7 @@ spec fn Policy.turns(
   changed: [Text],
 ) -> Bool {
   @modes.get(rank) is some(mode)
-    and @supports(working_after(health, changed), mode) == (direction == :repair)
+    and @supports(up_after(health, changed), mode) == (direction == :repair)
 }
 
 proof fn what_is_up_decides(policy: Policy) {
@@ -64,15 +64,15 @@ pub proof fn same_capabilities_same_rank(policy: Policy, one: SpecSet<Text>, oth
 }
 
 pub proof fn no_change_same_rank(policy: Policy, health: Health) {
-  claim policy.rank_after(health, []) == policy.rank_with(working(health))
+  claim policy.rank_after(health, []) == policy.rank_with(reported_up(health))
 
-  same_capabilities_same_rank(policy, working(health), working_after(health, []))
+  same_capabilities_same_rank(policy, reported_up(health), up_after(health, []))
 }
 
 // Any set of what's up and isn't being drained leads to the same capabilities that stay.
 pub proof fn what_stays(policy: Policy, health: Health, draining: [Text], up: SpecSet<Text>) {
   spec is_rest = every name: Text {
-    up.has(name) == (working(health).has(name) and not draining.has(name))
+    up.has(name) == (reported_up(health).has(name) and not draining.has(name))
   }
 
   claim if is_rest {
@@ -82,7 +82,7 @@ pub proof fn what_stays(policy: Policy, health: Health, draining: [Text], up: Sp
   }
 
   if not is_rest { return }
-  all = working(health)
+  all = reported_up(health)
   rest = if draining.size == 0 { all } else { all.filter(name => not draining.has(name)) }
 
   // Each set includes the other.
@@ -97,9 +97,9 @@ pub proof fn a_mode_survives_if_it_can_spare(
   up: SpecSet<Text>,
 ) {
   spec staying = policy.staying(health, draining)
-  spec best = policy.rank_with(working(health))
+  spec best = policy.rank_with(reported_up(health))
 
-  require working(health).has_all(up)
+  require reported_up(health).has_all(up)
   require every name: Text { staying.has(name) == policy.working_with(up).has(name) }
 
   claim policy.can_spare(health, draining) == (policy.rank_with(up) == best < policy.modes.size)
@@ -117,11 +117,11 @@ proof fn one_change_is_undone(
 ) {
   require every name: Text { others.has(name) == (changed.has(name) and name != undone) }
 
-  spec up = working_after(health, changed)
+  spec up = up_after(health, changed)
   spec rank = policy.rank_after(health, others)
 
   claim if changed.has(undone) {
-    if working(health).has(undone) {
+    if reported_up(health).has(undone) {
       rank == policy.rank_with(up.with_key(undone)) and rank <= policy.rank_with(up)
     } else {
       rank == policy.rank_with(up.without(undone)) and rank >= policy.rank_with(up)
@@ -129,11 +129,11 @@ proof fn one_change_is_undone(
   }
 
   if not changed.has(undone) { return }
-  if working(health).has(undone) {
-    same_capabilities_same_rank(policy, working_after(health, others), up.with_key(undone))
+  if reported_up(health).has(undone) {
+    same_capabilities_same_rank(policy, up_after(health, others), up.with_key(undone))
     more_is_never_worse(policy, up, up.with_key(undone))
   } else {
-    same_capabilities_same_rank(policy, working_after(health, others), up.without(undone))
+    same_capabilities_same_rank(policy, up_after(health, others), up.without(undone))
   }
 }
 
@@ -160,11 +160,7 @@ proof fn a_repair_is_a_candidate(
   set = sets[at]
   prove every name in names { set.has(name) } by {
     if not set.has(name) {
-      more_is_never_worse(
-        policy,
-        working_after(health, set),
-        working_after(health, names).without(name),
-      )
+      more_is_never_worse(policy, up_after(health, set), up_after(health, names).without(name))
     }
   }
 
@@ -199,8 +195,8 @@ proof fn a_failure_is_a_candidate(
     if not set.has(name) {
       more_still_supports(
         policy,
-        working_after(health, names).with_key(name),
-        working_after(health, set),
+        up_after(health, names).with_key(name),
+        up_after(health, set),
         policy.modes[current],
       )
     }
@@ -213,8 +209,8 @@ proof fn a_failure_is_a_candidate(
 proof fn order_is_ignored(policy: Policy, health: Health, one: [Text], other: [Text]) {
   require are_same(one, other), changes.names_fit(one), changes.names_fit(other)
 
-  spec first = working_after(health, one)
-  spec second = working_after(health, other)
+  spec first = up_after(health, one)
+  spec second = up_after(health, other)
 
   claim policy.rank_with(first) == policy.rank_with(second) by {
     same_capabilities_same_rank(policy, first, second)
@@ -236,7 +232,7 @@ proof fn order_is_ignored(policy: Policy, health: Health, one: [Text], other: [T
 // Sparing capabilities one at a time, for as long as there's still a drop, ends at a minimal
 // failure.
 pub proof fn a_drop_contains_a_failure(policy: Policy, health: Health, lost: List<Text>) {
-  require every name in lost { working(health).has(name) }
+  require every name in lost { reported_up(health).has(name) }
   require policy.rank_after(health, lost) > policy.rank_after(health, [])
   claim any names: List<Text> {
     names.size <= lost.size and changes.is_within(names, lost) and policy.is_failure(health, names)
@@ -244,7 +240,7 @@ pub proof fn a_drop_contains_a_failure(policy: Policy, health: Health, lost: Lis
 
   decreases lost.size
 
-  up = working_after(health, lost)
+  up = up_after(health, lost)
   current = policy.rank_after(health, [])
   if lost.first_where(name => policy.rank_with(up.with_key(name)) > current) is some(spared) {
     others = lost.filter(name => name != spared)
@@ -252,7 +248,7 @@ pub proof fn a_drop_contains_a_failure(policy: Policy, health: Health, lost: Lis
     a_drop_contains_a_failure(policy, health, others)
   } else {
     prove every name in lost { policy.rank_with(up.with_key(name)) >= current } by {
-      more_is_never_worse(policy, up.with_key(name), working_after(health, []))
+      more_is_never_worse(policy, up.with_key(name), up_after(health, []))
     }
 
     // Nothing can be spared, so this set is the one.
@@ -279,7 +275,7 @@ pub proof fn a_gain_contains_a_repair(
   }
 
   require policy.is_in_scope(gained, max_size),
-    every name in gained { not working(health).has(name) }
+    every name in gained { not reported_up(health).has(name) }
   require rank < policy.rank_after(health, [])
 
   claim any repair in listed {
@@ -288,7 +284,7 @@ pub proof fn a_gain_contains_a_repair(
 
   decreases gained.size
 
-  up = working_after(health, gained)
+  up = up_after(health, gained)
   if gained.first_where(name => policy.rank_with(up.without(name)) <= rank) is some(needless) {
     others = gained.filter(name => name != needless)
     one_change_is_undone(policy, health, gained, needless, others)

@@ -118,7 +118,7 @@ spec fn savings(options: [PartPlan], level: Int) -> Int {
 }
 
 // Whether any way to meet some of the parts pays at least a level for each, less what the options
-// save on that level. Unlike "these are the cheapest", this can be shown a part at a time.
+// save on that level. Unlike "these are the lightest", this can be shown a part at a time.
 spec fn are_unbeaten(
   options: [PartPlan],
   parts: [Need],
@@ -161,8 +161,8 @@ proof fn one_more_part(
   claim are_unbeaten(options, parts, stand_ins, up, drain)
 }
 
-// At the level of the dearest that's taken, the cheapest options pay exactly the bound.
-proof fn the_cheapest_are_unbeaten(
+// At the level of the heaviest that's taken, the lightest options pay exactly the bound.
+proof fn the_lightest_are_unbeaten(
   options: [PartPlan],
   sorted: [PartPlan],
   count: Size,

@@ -21,7 +21,7 @@ spec fn Ranking.is_goal(self, goal: Gate, at: Int, direction: Direction, health:
   }
 
   name = @names.get(at) else return false
-  if working(health).has(name) == (direction == :repair) {
+  if reported_up(health).has(name) == (direction == :repair) {
     goal is :at_least(0, [])
   } else {
     goal is :item
@@ -96,7 +96,7 @@ proof fn goals_hold_when_needs_turn(
     circuits.a_group_counts_its_parts(goals, at, taken)
   }
 
-  prove ranking.rules.settle(ranking.gates, Case { up: working_after(health, changed), values })
+  prove ranking.rules.settle(ranking.gates, Case { up: up_after(health, changed), values })
 }
 
 proof fn a_subset_turns_too(
