@@ -1,4 +1,4 @@
-// What's reported up, and what would be if some capabilities changed.
+// What's reported up, what would be if some capabilities changed, and what works.
 
 pub type Status = up | down | unknown
 
@@ -13,6 +13,26 @@ pub fn is_up_after(health: Health, changed: Set<Text>, name: Str) -> Bool {
   claim result == up_after(health, changed.keys()).has(name)
 
   is_up(health, name) != changed.has(name)
+}
+
+// The capabilities that work. Without dependencies that's all that's reported up, and the health
+// needn't be copied.
+pub type Working = as_reported(read Health) | just(Set<Text>)
+
+pub fn Working.has(self, name: Str) -> Bool {
+  claim result == @names().has(name)
+
+  match self {
+    :as_reported(health) => is_up(health, name)
+    :just(names) => names.has(name)
+  }
+}
+
+pub spec fn Working.names(self) -> SpecSet<Text> {
+  match self {
+    :as_reported(health) => reported_up(health)
+    :just(names) => SpecSet.of(names.keys())
+  }
 }
 
 // The capabilities that are reported up, whether or not their dependencies let them work.

@@ -10,7 +10,7 @@ part proofs/modes
 import ./builder { Rules }
 import ./changes { Direction, are_same, are_tidy }
 import ./dependencies as depending
-import ./health as status { reported_up, up_after }
+import ./health as status { Working, reported_up, up_after }
 import ./needs { StandIns, max_extent, max_nesting }
 import ./plans
 import ./wiring as wired { Wiring }
@@ -293,32 +293,23 @@ pub fn Policy.choose(self, health: Health, draining: [Text] = []) -> Choice? fai
   rank = @best_rank(health, [])
   proof no_change_same_rank(self, health)
   mode = try @modes.get(rank)
-  in_effect = @wiring?.in_effect(health)
-  proof plans.same_capabilities_same_uses(
-    reported_up(in_effect else health),
-    usable,
-    @stand_ins.listed,
-  )
-  proof needs.more_still_supports(
-    usable,
-    reported_up(in_effect else health),
-    @stand_ins.listed,
-    mode.need,
-  )
+  working = @working(health)
+  proof plans.same_capabilities_same_uses(working.names(), usable, @stand_ins.listed)
+  proof needs.more_still_supports(usable, working.names(), @stand_ins.listed, mode.need)
   leaving = @leaving(health, draining)
-  spec rest = plans.apart_from(reported_up(in_effect else health), leaving)
+  spec rest = plans.apart_from(working.names(), leaving)
   prove every name: Text { rest.has(name) == staying.has(name) }
   proof plans.same_capabilities_same_uses(rest, staying, @stand_ins.listed)
   proof needs.more_still_supports(staying, rest, @stand_ins.listed, mode.need)
   proof plans.same_capabilities_same_lightest(
     mode.need,
     @stand_ins.listed,
-    reported_up(in_effect else health),
+    working.names(),
     rest,
     usable,
     staying,
   )
-  providers = plans.providers(mode.need, @stand_ins, in_effect else health, leaving)
+  providers = plans.providers(mode.need, @stand_ins, working, leaving)
   proof plans.a_plan_supports_its_need(providers, mode.need, @stand_ins.listed, staying)
   kept = @kept(providers, leaving)
   prove every use in providers { kept.has(use.provider) == not staying.has(use.provider) }
@@ -337,6 +328,13 @@ fn Policy.kept(self, providers: [Use], leaving: Set<Text>) -> List<Text> {
   used = Set.of(providers.filter(use => leaving.has(use.provider)).map(use => copy use.provider))
   if used.is_empty() { return [] }
   @capabilities.keys().filter(name => used.has(name))
+}
+
+fn Policy.working(self, health: Health) -> Working {
+  proved require @knows(health)
+  claim every name: Text { result.names().has(name) == @works(health, name) }
+
+  if @wiring is some(wiring) { :just(wiring.working(health)) } else { :as_reported(health) }
 }
 
 fn Policy.leaving(self, health: Health, draining: [Text]) -> Set<Text> {

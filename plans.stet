@@ -1,8 +1,9 @@
 // Chooses the providers that meet a need at the lowest penalty, keeping off those that are leaving.
+// In the claims, `usable` is what works, and `staying` is the part of that which isn't leaving.
 
 part proofs/plans
 
-import ./health { Health, is_up, reported_up }
+import ./health { Working }
 import ./needs { Need, Penalty, StandIn, StandIns, extent, max_extent, supports }
 
 // Says to use `provider` for `capability`. They're the same, at no penalty, unless it's a stand-in.
@@ -53,41 +54,48 @@ fn Plan.add_uses_to(self, edit listed: List<Use>) {
 internal fn providers(
   need: Need,
   stand_ins: StandIns,
-  health: Health,
+  working: Working,
   leaving: Set<Text>,
 ) -> List<Use> {
-  spec up = reported_up(health)
-  spec staying = apart_from(up, leaving)
+  spec usable = working.names()
+  spec staying = apart_from(usable, leaving)
   spec listed = stand_ins.listed
 
-  proved require extent(need, listed) <= max_extent, supports(up, listed, need)
+  proved require extent(need, listed) <= max_extent, supports(usable, listed, need)
   claim serves(result, need) and fits(result, need) and cost(result) <= Int.max_value()
   claim every use in result {
-    is_allowed(use, listed, up) and is_steered(use, listed, up, staying)
+    is_allowed(use, listed, usable) and is_steered(use, listed, usable, staying)
   }
 
   claim has_one_provider_each(result)
-  claim if lightest_uses(need, stand_ins, health, Drain {}) returns usual
+  claim if lightest_uses(need, stand_ins, working, Drain {}) returns usual
       and usual.all(use => not leaving.has(use.provider)) {
     identical(result, usual)
   }
 
   claim if supports(staying, listed, need) { is_cheapest(result, need, listed, staying) }
   claim any way: List<Use> {
-    is_lightest(way, need, listed, up, staying) and every use in result { way.has(use) }
+    is_lightest(way, need, listed, usable, staying) and every use in result { way.has(use) }
   }
 
-  usual = lightest_uses(need, stand_ins, health, Drain {})
+  usual = lightest_uses(need, stand_ins, working, Drain {})
   if leaving.is_empty() or not usual.any(use => leaving.has(use.provider)) {
-    proof a_plan_that_stays_is_lightest(usual, need, listed, up, apart_from(up, Set()), staying)
+    proof a_plan_that_stays_is_lightest(
+      usual,
+      need,
+      listed,
+      usable,
+      apart_from(usable, Set()),
+      staying,
+    )
     proof a_plan_is_within_the_extent(usual, need, listed)
     return usual
   }
 
   var replaceable = Set<Text>()
-  add_replaceable(need, stand_ins, health, leaving, edit replaceable)
-  steered = lightest_uses(need, stand_ins, health, Drain { leaving, replaceable })
-  proof the_lightest_stays_if_it_can(steered, need, listed, up, staying)
+  add_replaceable(need, stand_ins, working, leaving, edit replaceable)
+  steered = lightest_uses(need, stand_ins, working, Drain { leaving, replaceable })
+  proof the_lightest_stays_if_it_can(steered, need, listed, usable, staying)
   agreed = with_one_provider_each(steered)
   prove every use in agreed { steered.has(use) }
   proof own_providers_still_fit(steered, agreed, need)
@@ -105,11 +113,11 @@ internal fn total_penalty(uses: [Use]) -> Int {
 fn add_replaceable(
   need: Need,
   stand_ins: StandIns,
-  health: Health,
+  working: Working,
   leaving: Set<Text>,
   edit found: Set<Text>,
 ) {
-  spec staying = apart_from(reported_up(health), leaving)
+  spec staying = apart_from(working.names(), leaving)
 
   claim every name: Text {
     found.has(name)
@@ -120,13 +128,13 @@ fn add_replaceable(
   match need {
     :capability(name) if leaving.has(name) => {
       others = stand_ins.replacing(name)
-      if others.any(other => is_up(health, other.provider) and not leaving.has(other.provider)) {
+      if others.any(other => working.has(other.provider) and not leaving.has(other.provider)) {
         found.add(name)
       }
     }
     :capability(_) | :only(_) => {}
     :all_of(parts) | :any_of(parts) | :at_least(_, parts) => for part in parts {
-      add_replaceable(part, stand_ins, health, leaving, edit found)
+      add_replaceable(part, stand_ins, working, leaving, edit found)
     }
   }
 }
@@ -148,64 +156,66 @@ fn with_one_provider_each(uses: [Use]) -> List<Use> {
   uses.map(use => if own_providers.has(use.capability) { itself(use.capability) } else { copy use })
 }
 
-fn lightest_uses(need: Need, stand_ins: StandIns, health: Health, drain: Drain) -> List<Use> {
-  spec up = reported_up(health)
-  spec staying = apart_from(up, drain.leaving)
+fn lightest_uses(need: Need, stand_ins: StandIns, working: Working, drain: Drain) -> List<Use> {
+  spec usable = working.names()
+  spec staying = apart_from(usable, drain.leaving)
 
-  proved require extent(need, stand_ins.listed) <= max_extent, supports(up, stand_ins.listed, need)
-  proved require drain.has_stand_ins(stand_ins.listed, up)
+  proved require extent(need, stand_ins.listed) <= max_extent,
+    supports(usable, stand_ins.listed, need)
+  proved require drain.has_stand_ins(stand_ins.listed, usable)
   proved require every name in drain.leaving {
     drain.replaceable.has(name) == is_replaceable(name, need, stand_ins.listed, staying)
   }
 
-  claim serves(result, need) and is_lightest(result, need, stand_ins.listed, up, staying)
-  claim every use in result { is_steered(use, stand_ins.listed, up, staying) }
+  claim serves(result, need) and is_lightest(result, need, stand_ins.listed, usable, staying)
+  claim every use in result { is_steered(use, stand_ins.listed, usable, staying) }
 
-  plan = lightest(need, stand_ins, health, drain) else never
+  plan = lightest(need, stand_ins, working, drain) else never
   var listed = List<Use>()
   plan.add_uses_to(edit listed)
-  proof each_weight_outweighs_the_next(listed, need, stand_ins.listed, up, drain)
+  proof each_weight_outweighs_the_next(listed, need, stand_ins.listed, usable, drain)
   listed
 }
 
 // Returns the plan that weighs the least, or none if the need isn't met. That's only sure to be the
 // cheapest if nothing is leaving.
-fn lightest(need: Need, stand_ins: StandIns, health: Health, drain: Drain) -> Plan? {
-  spec up = reported_up(health)
-  spec staying = apart_from(up, drain.leaving)
+fn lightest(need: Need, stand_ins: StandIns, working: Working, drain: Drain) -> Plan? {
+  spec usable = working.names()
+  spec staying = apart_from(usable, drain.leaving)
 
   proved require extent(need, stand_ins.listed) <= max_extent
-  proved require drain.has_stand_ins(stand_ins.listed, up)
-  claim (result is not none) == supports(up, stand_ins.listed, need)
+  proved require drain.has_stand_ins(stand_ins.listed, usable)
+  claim (result is not none) == supports(usable, stand_ins.listed, need)
   claim if result is some(plan) { serves(plan.uses(), need) }
   claim if result is some(plan) {
     every use in plan.uses() {
-      is_allowed(use, stand_ins.listed, up) and is_steered(use, stand_ins.listed, up, staying)
+      is_allowed(use, stand_ins.listed, usable)
+        and is_steered(use, stand_ins.listed, usable, staying)
     }
   }
 
   claim if result is some(plan) { fits(plan.uses(), need) }
   claim if result is some(plan) { plan.weight(drain) == burden(plan.uses(), drain) }
   claim every other: List<Use> {
-    if fits(other, need) and are_allowed(other, stand_ins.listed, up) {
+    if fits(other, need) and are_allowed(other, stand_ins.listed, usable) {
       result is some(plan) and burden(plan.uses(), drain) <= burden(other, drain)
     }
   }
 
   match need {
-    :capability(name) => :single(try provide(name, stand_ins, health, drain))
-    :only(name) => if is_up(health, name) { :single(itself(name)) } else { none }
-    :all_of(parts) => lightest_of(parts.size, parts, stand_ins, health, drain)
-    :any_of(parts) => lightest_of(1, parts, stand_ins, health, drain)
-    :at_least(count, parts) => lightest_of(count, parts, stand_ins, health, drain)
+    :capability(name) => :single(try provide(name, stand_ins, working, drain))
+    :only(name) => if working.has(name) { :single(itself(name)) } else { none }
+    :all_of(parts) => lightest_of(parts.size, parts, stand_ins, working, drain)
+    :any_of(parts) => lightest_of(1, parts, stand_ins, working, drain)
+    :at_least(count, parts) => lightest_of(count, parts, stand_ins, working, drain)
   }
 }
 
 // A capability that's leaving only gives way to a stand-in that isn't.
-fn provide(name: Str, stand_ins: StandIns, health: Health, drain: Drain) -> Use? {
-  if not is_up(health, name) { return substitute(name, stand_ins, health, drain) }
+fn provide(name: Str, stand_ins: StandIns, working: Working, drain: Drain) -> Use? {
+  if not working.has(name) { return substitute(name, stand_ins, working, drain) }
   if drain.is_leaving(name)
-      and substitute(name, stand_ins, health, drain) is some(other)
+      and substitute(name, stand_ins, working, drain) is some(other)
       and not drain.is_leaving(other.provider) {
     return other
   }
@@ -215,20 +225,20 @@ fn provide(name: Str, stand_ins: StandIns, health: Health, drain: Drain) -> Use?
 
 fn itself(name: Str) -> Use { Use { capability: name, provider: name, penalty: 0 } }
 
-fn substitute(name: Str, stand_ins: StandIns, health: Health, drain: Drain) -> Use? {
-  spec up = reported_up(health)
-  spec staying = apart_from(up, drain.leaving)
+fn substitute(name: Str, stand_ins: StandIns, working: Working, drain: Drain) -> Use? {
+  spec usable = working.names()
+  spec staying = apart_from(usable, drain.leaving)
 
   claim (result is not none) == any stand_in in stand_ins.listed {
-    stand_in.replaces == name and reported_up(health).has(stand_in.provider)
+    stand_in.replaces == name and usable.has(stand_in.provider)
   }
 
   claim if result is some(use) {
-    use.capability == name and is_allowed(use, stand_ins.listed, up)
+    use.capability == name and is_allowed(use, stand_ins.listed, usable)
   }
 
   claim every stand_in in stand_ins.listed {
-    if stand_in.replaces == name and reported_up(health).has(stand_in.provider) {
+    if stand_in.replaces == name and usable.has(stand_in.provider) {
       result is some(use)
         and (drain.is_leaving(use.provider), use.penalty)
           <= (drain.is_leaving(stand_in.provider), stand_in.penalty)
@@ -236,14 +246,14 @@ fn substitute(name: Str, stand_ins: StandIns, health: Health, drain: Drain) -> U
   }
 
   claim if result is some(use) {
-    use.provider == steered_stand_in(name, stand_ins.listed, up, staying)?.provider
+    use.provider == steered_stand_in(name, stand_ins.listed, usable, staying)?.provider
   }
 
-  usable = stand_ins.replacing(name).filter(stand_in => is_up(health, stand_in.provider))
-  best = try usable.min_by(stand_in => (drain.is_leaving(stand_in.provider), stand_in.penalty))
+  offered = stand_ins.replacing(name).filter(stand_in => working.has(stand_in.provider))
+  best = try offered.min_by(stand_in => (drain.is_leaving(stand_in.provider), stand_in.penalty))
   spec at =
-    usable.find_min_by(stand_in => (drain.is_leaving(stand_in.provider), stand_in.penalty)) else 0
-  proof the_lightest_stand_in_is_best(name, stand_ins.listed, up, staying, usable, at)
+    offered.find_min_by(stand_in => (drain.is_leaving(stand_in.provider), stand_in.penalty)) else 0
+  proof the_lightest_stand_in_is_best(name, stand_ins.listed, usable, staying, offered, at)
   Use { capability: name, provider: best.provider, penalty: best.penalty }
 }
 
@@ -253,34 +263,37 @@ fn lightest_of(
   count: Size,
   parts: [Need],
   stand_ins: StandIns,
-  health: Health,
+  working: Working,
   drain: Drain,
 ) -> Plan? {
-  spec up = reported_up(health)
-  spec staying = apart_from(up, drain.leaving)
+  spec usable = working.names()
+  spec staying = apart_from(usable, drain.leaving)
 
   proved require every part in parts { extent(part, stand_ins.listed) <= max_extent }
   proved require parts.sum(part => extent(part, stand_ins.listed)) <= max_extent
-  proved require drain.has_stand_ins(stand_ins.listed, up)
-  claim (result is not none) == (parts.count(part => supports(up, stand_ins.listed, part)) >= count)
+  proved require drain.has_stand_ins(stand_ins.listed, usable)
+  claim (result is not none)
+    == (parts.count(part => supports(usable, stand_ins.listed, part)) >= count)
   claim if result is some(plan) { parts.count(part => serves(plan.uses(), part)) >= count }
   claim if result is some(plan) {
     every use in plan.uses() {
-      is_allowed(use, stand_ins.listed, up) and is_steered(use, stand_ins.listed, up, staying)
+      is_allowed(use, stand_ins.listed, usable)
+        and is_steered(use, stand_ins.listed, usable, staying)
     }
   }
 
   claim if result is some(plan) { fits_parts(plan.uses(), count, parts) }
   claim if result is some(plan) { plan.weight(drain) == burden(plan.uses(), drain) }
   claim every other: List<Use> {
-    if fits_parts(other, count, parts) and are_allowed(other, stand_ins.listed, up) {
+    if fits_parts(other, count, parts) and are_allowed(other, stand_ins.listed, usable) {
       result is some(plan) and burden(plan.uses(), drain) <= burden(other, drain)
     }
   }
 
   var options = List<PartPlan>()
   for position, part in parts {
-    invariant options.size == parts[..position].count(done => supports(up, stand_ins.listed, done))
+    invariant options.size
+      == parts[..position].count(done => supports(usable, stand_ins.listed, done))
     invariant options.all_distinct(option => option.position)
     invariant every option in options {
       option.position < position and serves(option.plan.uses(), parts[option.position])
@@ -288,7 +301,8 @@ fn lightest_of(
 
     invariant every option in options {
       every use in option.plan.uses() {
-        is_allowed(use, stand_ins.listed, up) and is_steered(use, stand_ins.listed, up, staying)
+        is_allowed(use, stand_ins.listed, usable)
+          and is_steered(use, stand_ins.listed, usable, staying)
       }
     }
 
@@ -298,27 +312,27 @@ fn lightest_of(
     }
 
     // This is why no other plan weighs less.
-    invariant are_unbeaten(options, parts[..position], stand_ins.listed, up, drain)
+    invariant are_unbeaten(options, parts[..position], stand_ins.listed, usable, drain)
 
     spec earlier = options
-    if lightest(part, stand_ins, health, drain) is some(plan) {
+    if lightest(part, stand_ins, working, drain) is some(plan) {
       options.push(PartPlan { position, weight: plan.weight(drain), plan })
     }
 
-    proof one_more_part(earlier, options, parts[..position + 1], stand_ins.listed, up, drain)
+    proof one_more_part(earlier, options, parts[..position + 1], stand_ins.listed, usable, drain)
   }
 
   spec in_order = options
   if options.size < count { return none }
   options.sort_by(option => option.weight)
-  proof the_lightest_are_unbeaten(in_order, options, count, parts, stand_ins.listed, up, drain)
+  proof the_lightest_are_unbeaten(in_order, options, count, parts, stand_ins.listed, usable, drain)
   options.truncate(count)
   options.sort_by(option => option.position)
   spec joined = options.flat_map(option => option.plan.uses())
 
   // Without this step, the claim on the uses takes a long search.
   prove every use in joined {
-    is_allowed(use, stand_ins.listed, up) and is_steered(use, stand_ins.listed, up, staying)
+    is_allowed(use, stand_ins.listed, usable) and is_steered(use, stand_ins.listed, usable, staying)
   }
 
   proof joined_plans_fit(options, parts)
@@ -349,9 +363,9 @@ pub spec fn Plan.uses(self) -> [Use] {
   }
 }
 
-// Whether the provider is up, and is the capability itself or a stand-in for it at the stated
+// Whether the provider works, and is the capability itself or a stand-in for it at the stated
 // penalty.
-pub spec fn is_allowed(use: Use, stand_ins: [StandIn], up: SpecSet<Text>) -> Bool {
+pub spec fn is_allowed(use: Use, stand_ins: [StandIn], usable: SpecSet<Text>) -> Bool {
   is_itself = use.provider == use.capability and use.penalty == 0
   is_listed = any stand_in in stand_ins {
     stand_in.provider == use.provider
@@ -359,7 +373,7 @@ pub spec fn is_allowed(use: Use, stand_ins: [StandIn], up: SpecSet<Text>) -> Boo
       and stand_in.penalty == use.penalty
   }
 
-  up.has(use.provider) and (is_itself or is_listed)
+  usable.has(use.provider) and (is_itself or is_listed)
 }
 
 // Whether a plan meets a need with nothing but the uses that it lists.
@@ -373,10 +387,10 @@ pub spec fn serves(plan: [Use], need: Need) -> Bool {
   }
 }
 
-// Whether the provider is the capability itself if that's up, and otherwise its best stand-in.
-pub spec fn is_preferred(use: Use, stand_ins: [StandIn], up: SpecSet<Text>) -> Bool {
-  if up.has(use.capability) { return use.provider == use.capability }
-  use.provider == best_stand_in(use.capability, stand_ins, up)?.provider
+// Whether the provider is the capability itself if that's usable, and otherwise its best stand-in.
+pub spec fn is_preferred(use: Use, stand_ins: [StandIn], usable: SpecSet<Text>) -> Bool {
+  if usable.has(use.capability) { return use.provider == use.capability }
+  use.provider == best_stand_in(use.capability, stand_ins, usable)?.provider
 }
 
 // Whether the provider is the capability itself, or else the best stand-in for one that isn't
@@ -384,46 +398,51 @@ pub spec fn is_preferred(use: Use, stand_ins: [StandIn], up: SpecSet<Text>) -> B
 pub spec fn is_steered(
   use: Use,
   stand_ins: [StandIn],
-  up: SpecSet<Text>,
+  usable: SpecSet<Text>,
   staying: SpecSet<Text>,
 ) -> Bool {
   if use.provider == use.capability { return use.penalty == 0 }
   not staying.has(use.capability)
-    and (staying.has(use.provider) or not up.has(use.capability))
-    and use.provider == steered_stand_in(use.capability, stand_ins, up, staying)?.provider
+    and (staying.has(use.provider) or not usable.has(use.capability))
+    and use.provider == steered_stand_in(use.capability, stand_ins, usable, staying)?.provider
 }
 
 spec fn steered_stand_in(
   name: Str,
   stand_ins: [StandIn],
-  up: SpecSet<Text>,
+  usable: SpecSet<Text>,
   staying: SpecSet<Text>,
 ) -> StandIn? {
-  best_stand_in(name, stand_ins, staying) else best_stand_in(name, stand_ins, up)
+  best_stand_in(name, stand_ins, staying) else best_stand_in(name, stand_ins, usable)
 }
 
-// The first of a capability's cheapest stand-ins that are up.
-spec fn best_stand_in(name: Str, stand_ins: [StandIn], up: SpecSet<Text>) -> StandIn? {
+// The first of a capability's cheapest stand-ins that are usable.
+spec fn best_stand_in(name: Str, stand_ins: [StandIn], usable: SpecSet<Text>) -> StandIn? {
   claim (result is not none)
-    == any each in stand_ins { each.replaces == name and up.has(each.provider) }
+    == any each in stand_ins { each.replaces == name and usable.has(each.provider) }
 
-  usable = stand_ins
+  offered = stand_ins
     .filter(stand_in => stand_in.replaces == name)
-    .filter(stand_in => up.has(stand_in.provider))
-  proof one_is_cheapest(usable)
-  usable.first_where(one => usable.all(other => one.penalty <= other.penalty))
+    .filter(stand_in => usable.has(stand_in.provider))
+  proof one_is_cheapest(offered)
+  offered.first_where(one => offered.all(other => one.penalty <= other.penalty))
 }
 
-pub spec fn are_allowed(plan: [Use], stand_ins: [StandIn], up: SpecSet<Text>) -> Bool {
-  every use in plan { is_allowed(use, stand_ins, up) }
+pub spec fn are_allowed(plan: [Use], stand_ins: [StandIn], usable: SpecSet<Text>) -> Bool {
+  every use in plan { is_allowed(use, stand_ins, usable) }
 }
 
 pub spec fn cost(plan: [Use]) -> Int { plan.sum(use => Int(use.penalty)) }
 
 // Whether a plan is one way to meet a need with these capabilities, and no other costs less.
-pub spec fn is_cheapest(plan: [Use], need: Need, stand_ins: [StandIn], up: SpecSet<Text>) -> Bool {
-  fits(plan, need) and are_allowed(plan, stand_ins, up) and every other: List<Use> {
-    if fits(other, need) and are_allowed(other, stand_ins, up) { cost(plan) <= cost(other) }
+pub spec fn is_cheapest(
+  plan: [Use],
+  need: Need,
+  stand_ins: [StandIn],
+  usable: SpecSet<Text>,
+) -> Bool {
+  fits(plan, need) and are_allowed(plan, stand_ins, usable) and every other: List<Use> {
+    if fits(other, need) and are_allowed(other, stand_ins, usable) { cost(plan) <= cost(other) }
   }
 }
 
@@ -433,11 +452,11 @@ pub spec fn is_lightest(
   plan: [Use],
   need: Need,
   stand_ins: [StandIn],
-  up: SpecSet<Text>,
+  usable: SpecSet<Text>,
   staying: SpecSet<Text>,
 ) -> Bool {
-  fits(plan, need) and are_allowed(plan, stand_ins, up) and every other: List<Use> {
-    if fits(other, need) and are_allowed(other, stand_ins, up) {
+  fits(plan, need) and are_allowed(plan, stand_ins, usable) and every other: List<Use> {
+    if fits(other, need) and are_allowed(other, stand_ins, usable) {
       (leaving_in(plan, staying), cost(plan), replaceable_in(plan, need, stand_ins, staying))
         <= (
           leaving_in(other, staying),

@@ -88,26 +88,26 @@ fn Wiring.evaluate(self, health: Health, changed: [Text]) -> List<Bool> {
   circuits.evaluate(@gates, @names.map(name => is_up_after(health, turned, name)))
 }
 
-// Returns a health in which just the capabilities that work are up.
-pub fn Wiring.in_effect(self, health: Health) -> Health {
+// Returns the capabilities that work.
+pub fn Wiring.working(self, health: Health) -> Set<Text> {
   spec usable = @rules.working(reported_up(health))
 
   claim every name: Text {
-    is_up(result, name) == (@rules.names.has(name) and usable.has(name))
+    result.has(name) == (@rules.names.has(name) and usable.has(name))
   }
 
   values = @evaluate(health, [])
   prove @rules.settle(@gates, Case { up: reported_up(health), values })
-  var actual = Health()
+  var found = Set<Text>()
   for item, name in @names {
     invariant every other: Text {
-      is_up(actual, other) == (@names[..item].has(other) and usable.has(other))
+      found.has(other) == (@names[..item].has(other) and usable.has(other))
     }
 
-    if values[@works[item]] { actual[name] = :up }
+    if values[@works[item]] { found.add(name) }
   }
 
-  actual
+  found
 }
 
 // Returns the capabilities that work, and wouldn't if those in `changed` went the other way.

@@ -1,16 +1,18 @@
 part of plans
 
-pub spec fn apart_from(up: SpecSet<Text>, leaving: Set<Text>) -> SpecSet<Text> {
-  claim every name: Text { result.has(name) == (up.has(name) and not leaving.has(name)) }
+pub spec fn apart_from(usable: SpecSet<Text>, leaving: Set<Text>) -> SpecSet<Text> {
+  claim every name: Text {
+    result.has(name) == (usable.has(name) and not leaving.has(name))
+  }
 
-  up.filter(name => not leaving.has(name))
+  usable.filter(name => not leaving.has(name))
 }
 
 // Whether each capability that's taken for replaceable has a stand-in that's staying.
-spec fn Drain.has_stand_ins(self, stand_ins: [StandIn], up: SpecSet<Text>) -> Bool {
+spec fn Drain.has_stand_ins(self, stand_ins: [StandIn], usable: SpecSet<Text>) -> Bool {
   every name in @replaceable {
     any each in stand_ins {
-      each.replaces == name and up.has(each.provider) and not @leaving.has(each.provider)
+      each.replaces == name and usable.has(each.provider) and not @leaving.has(each.provider)
     }
   }
 }
@@ -50,17 +52,21 @@ pub proof fn a_plan_supports_its_need(
   plan: [Use],
   need: Need,
   stand_ins: [StandIn],
-  up: SpecSet<Text>,
+  usable: SpecSet<Text>,
 ) {
-  claim if serves(plan, need) and are_allowed(plan, stand_ins, up) { supports(up, stand_ins, need) }
+  claim if serves(plan, need) and are_allowed(plan, stand_ins, usable) {
+    supports(usable, stand_ins, need)
+  }
 
   match need {
     :capability(_) | :only(_) => {}
     :all_of(parts) | :any_of(parts) | :at_least(_, parts) => {
       prove every part in parts {
-        if serves(plan, part) and are_allowed(plan, stand_ins, up) { supports(up, stand_ins, part) }
+        if serves(plan, part) and are_allowed(plan, stand_ins, usable) {
+          supports(usable, stand_ins, part)
+        }
       } by {
-        a_plan_supports_its_need(plan, part, stand_ins, up)
+        a_plan_supports_its_need(plan, part, stand_ins, usable)
       }
     }
   }
@@ -123,12 +129,12 @@ spec fn are_unbeaten(
   options: [PartPlan],
   parts: [Need],
   stand_ins: [StandIn],
-  up: SpecSet<Text>,
+  usable: SpecSet<Text>,
   drain: Drain,
 ) -> Bool {
   every other: List<Use> {
     every count: Int {
-      if fits_parts(other, count, parts) and are_allowed(other, stand_ins, up) {
+      if fits_parts(other, count, parts) and are_allowed(other, stand_ins, usable) {
         pays_enough(other, count, options, drain)
       }
     }
@@ -146,19 +152,19 @@ proof fn one_more_part(
   options: [PartPlan],
   parts: [Need],
   stand_ins: [StandIn],
-  up: SpecSet<Text>,
+  usable: SpecSet<Text>,
   drain: Drain,
 ) {
-  require parts.size > 0, are_unbeaten(earlier, parts[..parts.size - 1], stand_ins, up, drain)
+  require parts.size > 0, are_unbeaten(earlier, parts[..parts.size - 1], stand_ins, usable, drain)
   require identical(options, earlier)
     or (options.size == earlier.size + 1 and identical(options[..earlier.size], earlier))
   require every other: List<Use> {
-    if fits(other, parts[parts.size - 1]) and are_allowed(other, stand_ins, up) {
+    if fits(other, parts[parts.size - 1]) and are_allowed(other, stand_ins, usable) {
       options.size > earlier.size and options[earlier.size].weight <= burden(other, drain)
     }
   }
 
-  claim are_unbeaten(options, parts, stand_ins, up, drain)
+  claim are_unbeaten(options, parts, stand_ins, usable, drain)
 }
 
 // At the level of the heaviest that's taken, the lightest options pay exactly the bound.
@@ -168,17 +174,17 @@ proof fn the_lightest_are_unbeaten(
   count: Size,
   parts: [Need],
   stand_ins: [StandIn],
-  up: SpecSet<Text>,
+  usable: SpecSet<Text>,
   drain: Drain,
 ) {
-  require are_unbeaten(options, parts, stand_ins, up, drain)
+  require are_unbeaten(options, parts, stand_ins, usable, drain)
   require is_permutation(sorted, options), count <= sorted.size
   require every i in 0..sorted.size {
     every j in 0..i { sorted[j].weight <= sorted[i].weight }
   }
 
   claim every other: List<Use> {
-    if fits_parts(other, count, parts) and are_allowed(other, stand_ins, up) {
+    if fits_parts(other, count, parts) and are_allowed(other, stand_ins, usable) {
       sorted[..count].sum(option => option.weight) <= burden(other, drain)
     }
   }
@@ -256,14 +262,14 @@ proof fn each_weight_outweighs_the_next(
   plan: [Use],
   need: Need,
   stand_ins: [StandIn],
-  up: SpecSet<Text>,
+  usable: SpecSet<Text>,
   drain: Drain,
 ) {
-  spec staying = apart_from(up, drain.leaving)
+  spec staying = apart_from(usable, drain.leaving)
 
-  require fits(plan, need), are_allowed(plan, stand_ins, up)
+  require fits(plan, need), are_allowed(plan, stand_ins, usable)
   require every other: List<Use> {
-    if fits(other, need) and are_allowed(other, stand_ins, up) {
+    if fits(other, need) and are_allowed(other, stand_ins, usable) {
       burden(plan, drain) <= burden(other, drain)
     }
   }
@@ -274,7 +280,7 @@ proof fn each_weight_outweighs_the_next(
 
   require extent(need, stand_ins) <= max_extent
 
-  claim is_lightest(plan, need, stand_ins, up, staying)
+  claim is_lightest(plan, need, stand_ins, usable, staying)
 
   prove every other: List<Use> {
     if fits(other, need) {
@@ -285,7 +291,7 @@ proof fn each_weight_outweighs_the_next(
   }
 
   prove every other: List<Use> {
-    if are_allowed(other, stand_ins, up) {
+    if are_allowed(other, stand_ins, usable) {
       other.count(use => drain.leaving.has(use.provider)) == leaving_in(other, staying)
         and unreplaced(other, drain) == replaceable_in(other, need, stand_ins, staying)
     }
@@ -302,30 +308,30 @@ proof fn a_plan_that_stays_is_lightest(
   plan: [Use],
   need: Need,
   stand_ins: [StandIn],
-  up: SpecSet<Text>,
+  usable: SpecSet<Text>,
   all: SpecSet<Text>,
   staying: SpecSet<Text>,
 ) {
-  require every name: Text { all.has(name) == up.has(name) }
-  require is_lightest(plan, need, stand_ins, up, all), up.has_all(staying)
+  require every name: Text { all.has(name) == usable.has(name) }
+  require is_lightest(plan, need, stand_ins, usable, all), usable.has_all(staying)
   require every use in plan {
-    staying.has(use.provider) and is_steered(use, stand_ins, up, all)
+    staying.has(use.provider) and is_steered(use, stand_ins, usable, all)
   }
 
-  claim is_lightest(plan, need, stand_ins, up, staying)
-  claim every use in plan { is_steered(use, stand_ins, up, staying) } by {
-    the_best_stand_in_stays_best(use.capability, stand_ins, up, staying)
+  claim is_lightest(plan, need, stand_ins, usable, staying)
+  claim every use in plan { is_steered(use, stand_ins, usable, staying) } by {
+    the_best_stand_in_stays_best(use.capability, stand_ins, usable, staying)
   }
 }
 
 proof fn the_best_stand_in_stays_best(
   name: Str,
   stand_ins: [StandIn],
-  up: SpecSet<Text>,
+  usable: SpecSet<Text>,
   staying: SpecSet<Text>,
 ) {
-  require up.has_all(staying)
-  claim if best_stand_in(name, stand_ins, up) is some(best) and staying.has(best.provider) {
+  require usable.has_all(staying)
+  claim if best_stand_in(name, stand_ins, usable) is some(best) and staying.has(best.provider) {
     best_stand_in(name, stand_ins, staying)?.provider == best.provider
   }
 }
@@ -333,62 +339,64 @@ proof fn the_best_stand_in_stays_best(
 proof fn the_lightest_stand_in_is_best(
   name: Str,
   stand_ins: [StandIn],
-  up: SpecSet<Text>,
+  usable: SpecSet<Text>,
   staying: SpecSet<Text>,
-  usable: [StandIn],
+  offered: [StandIn],
   at: Int,
 ) {
   spec replacing = stand_ins.filter(each => each.replaces == name)
 
-  require up.has_all(staying), identical(usable, replacing.filter(each => up.has(each.provider)))
-  require 0 <= at < usable.size
-  require every i, other in usable {
-    (not staying.has(usable[at].provider), usable[at].penalty, at)
+  require usable.has_all(staying),
+    identical(offered, replacing.filter(each => usable.has(each.provider)))
+  require 0 <= at < offered.size
+  require every i, other in offered {
+    (not staying.has(offered[at].provider), offered[at].penalty, at)
       <= (not staying.has(other.provider), other.penalty, i)
   }
 
-  claim steered_stand_in(name, stand_ins, up, staying)?.provider == usable[at].provider
+  claim steered_stand_in(name, stand_ins, usable, staying)?.provider == offered[at].provider
 
-  those_staying_are_up(replacing, up, staying)
-  if staying.has(usable[at].provider) {
-    earlier = usable[..at].filter(each => staying.has(each.provider))
-    later = usable[at..].filter(each => staying.has(each.provider))
-    prove identical((earlier + later)[earlier.size], usable[at])
+  those_staying_work(replacing, usable, staying)
+  if staying.has(offered[at].provider) {
+    earlier = offered[..at].filter(each => staying.has(each.provider))
+    later = offered[at..].filter(each => staying.has(each.provider))
+    prove identical((earlier + later)[earlier.size], offered[at])
     the_first_cheapest_is_best(name, stand_ins, staying, earlier + later, earlier.size)
   }
 }
 
-proof fn one_is_cheapest(usable: [StandIn]) {
-  claim usable.size == 0 or any one in usable { usable.all(other => one.penalty <= other.penalty) }
+proof fn one_is_cheapest(offered: [StandIn]) {
+  claim offered.size == 0
+    or any one in offered { offered.all(other => one.penalty <= other.penalty) }
 
-  if usable.size > 0 { one_is_cheapest(usable[..usable.size - 1]) }
+  if offered.size > 0 { one_is_cheapest(offered[..offered.size - 1]) }
 }
 
 proof fn the_first_cheapest_is_best(
   name: Str,
   stand_ins: [StandIn],
-  up: SpecSet<Text>,
-  usable: [StandIn],
+  usable: SpecSet<Text>,
+  offered: [StandIn],
   at: Int,
 ) {
   require identical(
-    usable,
-    stand_ins.filter(each => each.replaces == name).filter(each => up.has(each.provider)),
+    offered,
+    stand_ins.filter(each => each.replaces == name).filter(each => usable.has(each.provider)),
   )
-  require 0 <= at < usable.size, every other in usable { usable[at].penalty <= other.penalty }
-  require every other in usable[..at] { usable[at].penalty < other.penalty }
-  claim best_stand_in(name, stand_ins, up)?.provider == usable[at].provider
+  require 0 <= at < offered.size, every other in offered { offered[at].penalty <= other.penalty }
+  require every other in offered[..at] { offered[at].penalty < other.penalty }
+  claim best_stand_in(name, stand_ins, usable)?.provider == offered[at].provider
 }
 
-proof fn those_staying_are_up(stand_ins: [StandIn], up: SpecSet<Text>, staying: SpecSet<Text>) {
-  require up.has_all(staying)
+proof fn those_staying_work(stand_ins: [StandIn], usable: SpecSet<Text>, staying: SpecSet<Text>) {
+  require usable.has_all(staying)
   claim identical(
-    stand_ins.filter(each => up.has(each.provider)).filter(each => staying.has(each.provider)),
+    stand_ins.filter(each => usable.has(each.provider)).filter(each => staying.has(each.provider)),
     stand_ins.filter(each => staying.has(each.provider)),
   )
 
   if stand_ins.size > 0 {
-    those_staying_are_up(stand_ins[..stand_ins.size - 1], up, staying)
+    those_staying_work(stand_ins[..stand_ins.size - 1], usable, staying)
   }
 }
 
@@ -396,52 +404,59 @@ proof fn the_lightest_stays_if_it_can(
   plan: [Use],
   need: Need,
   stand_ins: [StandIn],
-  up: SpecSet<Text>,
+  usable: SpecSet<Text>,
   staying: SpecSet<Text>,
 ) {
-  require is_lightest(plan, need, stand_ins, up, staying), up.has_all(staying)
+  require is_lightest(plan, need, stand_ins, usable, staying), usable.has_all(staying)
   require extent(need, stand_ins) <= max_extent
   claim if supports(staying, stand_ins, need) { is_cheapest(plan, need, stand_ins, staying) }
 
   if not supports(staying, stand_ins, need) { return }
   other = some_plan(need, stand_ins, staying)
   a_plan_is_within_the_extent(other, need, stand_ins)
-  prove fits(other, need) and are_allowed(other, stand_ins, up) and leaving_in(other, staying) == 0
+  prove fits(other, need)
+    and are_allowed(other, stand_ins, usable)
+    and leaving_in(other, staying) == 0
   prove leaving_in(plan, staying) == 0
 }
 
 // One way to meet a need, which shows that there is one.
-spec fn some_plan(need: Need, stand_ins: [StandIn], up: SpecSet<Text>) -> [Use] {
-  claim if supports(up, stand_ins, need) {
-    fits(result, need) and are_allowed(result, stand_ins, up)
+spec fn some_plan(need: Need, stand_ins: [StandIn], usable: SpecSet<Text>) -> [Use] {
+  claim if supports(usable, stand_ins, need) {
+    fits(result, need) and are_allowed(result, stand_ins, usable)
   }
 
   match need {
-    :capability(name) if not up.has(name) => {
-      other = stand_ins.first_where(each => each.replaces == name and up.has(each.provider))
+    :capability(name) if not usable.has(name) => {
+      other = stand_ins.first_where(each => each.replaces == name and usable.has(each.provider))
         else return []
       [Use { capability: name, provider: other.provider, penalty: other.penalty }]
     }
     :capability(name) | :only(name) => [Use { capability: name, provider: name, penalty: 0 }]
-    :all_of(parts) => some_plan_of(parts.size, parts, stand_ins, up)
-    :any_of(parts) => some_plan_of(1, parts, stand_ins, up)
-    :at_least(count, parts) => some_plan_of(count, parts, stand_ins, up)
+    :all_of(parts) => some_plan_of(parts.size, parts, stand_ins, usable)
+    :any_of(parts) => some_plan_of(1, parts, stand_ins, usable)
+    :at_least(count, parts) => some_plan_of(count, parts, stand_ins, usable)
   }
 }
 
-spec fn some_plan_of(count: Int, parts: [Need], stand_ins: [StandIn], up: SpecSet<Text>) -> [Use] {
-  claim if 0 <= count <= parts.count(part => supports(up, stand_ins, part)) {
-    fits_parts(result, count, parts) and are_allowed(result, stand_ins, up)
+spec fn some_plan_of(
+  count: Int,
+  parts: [Need],
+  stand_ins: [StandIn],
+  usable: SpecSet<Text>,
+) -> [Use] {
+  claim if 0 <= count <= parts.count(part => supports(usable, stand_ins, part)) {
+    fits_parts(result, count, parts) and are_allowed(result, stand_ins, usable)
   }
 
   if parts.size == 0 { return [] }
   last = parts.size - 1
-  if count == 0 or not supports(up, stand_ins, parts[last]) {
-    return some_plan_of(count, parts[..last], stand_ins, up)
+  if count == 0 or not supports(usable, stand_ins, parts[last]) {
+    return some_plan_of(count, parts[..last], stand_ins, usable)
   }
 
-  start = some_plan_of(count - 1, parts[..last], stand_ins, up)
-  end = some_plan(parts[last], stand_ins, up)
+  start = some_plan_of(count - 1, parts[..last], stand_ins, usable)
+  end = some_plan(parts[last], stand_ins, usable)
   prove identical((start + end)[..start.size], start)
     and identical((start + end)[start.size..], end)
   start + end
@@ -503,17 +518,17 @@ proof fn own_providers_still_fit_parts(before: [Use], after: [Use], count: Int, 
 pub proof fn same_capabilities_same_lightest(
   need: Need,
   stand_ins: [StandIn],
-  up: SpecSet<Text>,
+  usable: SpecSet<Text>,
   staying: SpecSet<Text>,
   other_up: SpecSet<Text>,
   other_staying: SpecSet<Text>,
 ) {
   require every name: Text {
-    up.has(name) == other_up.has(name) and staying.has(name) == other_staying.has(name)
+    usable.has(name) == other_up.has(name) and staying.has(name) == other_staying.has(name)
   }
 
   claim every plan: List<Use> {
-    if is_lightest(plan, need, stand_ins, up, staying) {
+    if is_lightest(plan, need, stand_ins, usable, staying) {
       is_lightest(plan, need, stand_ins, other_up, other_staying)
     }
   }
