@@ -79,15 +79,13 @@ Problem is Shown {
   }
 }
 
-// An application's capabilities, its modes from best to worst, and its stand-ins. It has `wiring`
-// only if it has dependencies.
+// An application's capabilities, its modes from best to worst, its stand-ins and its dependencies.
 pub type Policy {
   capabilities: Set<Text>,
   modes: List<Mode>,
   stand_ins: StandIns,
   dependencies: ProofOnly<List<Dependency>>,
-  wiring: Wiring?,
-  modes_rely_on_dependencies: Bool,
+  reliance: Reliance,
 }
   claim every mode in @modes { needs.extent(mode.need, @stand_ins.listed) <= max_extent }
 
@@ -102,12 +100,12 @@ pub type Policy {
     @capabilities.has(stand_in.provider) and @capabilities.has(stand_in.replaces)
   }
 
-  claim (@wiring is none) == (@dependencies.size == 0)
-  claim @modes_rely_on_dependencies or every mode in @modes {
+  claim (@reliance is :no_dependencies) == (@dependencies.size == 0)
+  claim @reliance is :relied_on(_) or every mode in @modes {
     depending.are_unrelated(@dependencies, @stand_ins.listed, mode.need)
   }
 
-  claim if @wiring is some(wiring) {
+  claim if @reliance is :unrelated(wiring) | :relied_on(wiring) {
     identical(wiring.rules, Rules {
       names: @capabilities.keys(),
       dependencies: @dependencies,
@@ -116,6 +114,11 @@ pub type Policy {
       and wiring.ranking.mode_needs.size == @modes.size
       and every rank, mode in @modes { identical(wiring.ranking.mode_needs[rank], mode.need) }
   }
+
+// Whether a policy has dependencies, and whether its modes rely on any. If they don't, what's
+// reported up decides the mode. The wiring then only says what's blocked or leaving, and the lists
+// are found as if there were no dependencies.
+type Reliance = no_dependencies | unrelated(Wiring) | relied_on(Wiring)
 
 // Names have to be declared because a misspelled one would never be up, and would silently hold the
 // application in a worse mode. A need that's too large is refused here, when the application
@@ -185,22 +188,13 @@ pub fn Policy.new(
     check_dependency(dependency, declared, indexed)
   }
 
-  var wiring: Wiring? = none, modes_rely_on_dependencies = false
-  if not dependencies.is_empty() {
-    mode_needs = modes.map(mode => copy mode.need)
-    modes_rely_on_dependencies = depending.matter_to(dependencies, mode_needs, indexed)
-    wiring = Wiring(declared.keys(), mode_needs, indexed, dependencies) catch circle {
-      fail Problem.circle(circle.names)
-    }
-  }
-
+  reliance = reliance_of(declared, modes, indexed, dependencies)
   Policy {
     capabilities: declared,
     modes,
     stand_ins: indexed,
     dependencies: proof_only(dependencies),
-    wiring,
-    modes_rely_on_dependencies,
+    reliance,
   }
 }
 
@@ -212,6 +206,31 @@ fn check_dependency(dependency: Dependency, declared: Set<Text>, stand_ins: Stan
   }
 
   if needs.first_undeclared(need, declared) is some(name) { fail Problem.undeclared(name) }
+}
+
+fn reliance_of(
+  declared: Set<Text>,
+  modes: [Mode],
+  stand_ins: StandIns,
+  dependencies: [Dependency],
+) -> Reliance {
+  spec names = declared.keys()
+  spec listed = stand_ins.listed
+
+  proved require every each in listed { names.has(each.provider) }
+  proved require every mode in modes { wired.is_declared(mode.need, names) }
+  proved require every each in dependencies {
+    names.has(each.capability) and wired.is_declared(each.need, names)
+  }
+
+  if dependencies.is_empty() { return :no_dependencies }
+  mode_needs = modes.map(mode => copy mode.need)
+  is_relied_on = depending.matter_to(dependencies, mode_needs, stand_ins)
+  wiring = Wiring(declared.keys(), mode_needs, stand_ins, dependencies) catch circle {
+    fail Problem.circle(circle.names)
+  }
+
+  if is_relied_on { :relied_on(wiring) } else { :unrelated(wiring) }
 }
 
 // Returns the best mode whose needs are met, with the providers that meet them at the lowest
@@ -334,7 +353,10 @@ fn Policy.working(self, health: Health) -> Working {
   proved require @knows(health)
   claim every name: Text { result.names().has(name) == @works(health, name) }
 
-  if @wiring is some(wiring) { :just(wiring.working(health)) } else { :as_reported(health) }
+  match @reliance {
+    :no_dependencies => :as_reported(health)
+    :unrelated(wiring) | :relied_on(wiring) => :just(wiring.working(health))
+  }
 }
 
 fn Policy.leaving(self, health: Health, draining: [Text]) -> Set<Text> {
@@ -353,7 +375,10 @@ fn Policy.leaving(self, health: Health, draining: [Text]) -> Set<Text> {
   proof what_stays(self, health, draining, up_after(health, drained))
   proof what_stays(self, health, draining, reported_up(health))
   if drained.is_empty() { return Set() }
-  @wiring?.lost_after(health, drained) else Set.of(drained)
+  match @reliance {
+    :no_dependencies => Set.of(drained)
+    :unrelated(wiring) | :relied_on(wiring) => wiring.lost_after(health, drained)
+  }
 }
 
 // Lists every repair of at most `max_size` capabilities that leads to a better mode, and would lead
@@ -537,7 +562,10 @@ pub fn Policy.blocked(self, health: Health) -> List<Blocked> fails Problem {
   }
 
   @check_names(health)
-  @wiring?.blocked(health) else []
+  match @reliance {
+    :no_dependencies => []
+    :unrelated(wiring) | :relied_on(wiring) => wiring.blocked(health)
+  }
 }
 
 // Returns small sets that would meet a mode's need, or break it. Every minimal one is among them.
@@ -561,7 +589,7 @@ fn Policy.candidates(
     }
   }
 
-  if @modes_rely_on_dependencies and @wiring is some(wiring) {
+  if @reliance is :relied_on(wiring) {
     return wiring.ranking.candidates(direction, rank, health, max_size)
   }
 
@@ -618,9 +646,7 @@ fn Policy.best_rank(self, health: Health, changed: [Text]) -> Size {
   claim result <= @modes.size
   claim result == @rank_after(health, changed)
 
-  if @modes_rely_on_dependencies and @wiring is some(wiring) {
-    return wiring.ranking.best_rank(health, changed)
-  }
+  if @reliance is :relied_on(wiring) { return wiring.ranking.best_rank(health, changed) }
 
   proof what_is_up_decides(self)
   names = Set.of(changed)

@@ -15,7 +15,7 @@ spec fn Policy.turns(
 proof fn what_is_up_decides(policy: Policy) {
   spec listed = policy.stand_ins.listed
 
-  require not policy.modes_rely_on_dependencies or policy.wiring is none
+  require policy.reliance is not :relied_on(_)
 
   claim every mode in policy.modes {
     every up: SpecSet<Text> {
