@@ -148,46 +148,11 @@ pub fn Policy.new(
     depending.is_circle(dependencies, stand_ins, names) and names.all_distinct(name => name)
   }
 
-  var declared = Set<Text>()
-  for at, name in capabilities {
-    invariant capabilities[..at].all_distinct(earlier => earlier)
-    invariant every other: Text { declared.has(other) == capabilities[..at].has(other) }
-
-    if declared.has(name) { fail Problem.duplicate_capability(name) }
-    declared.add(name)
-  }
-
+  declared = check_capabilities(capabilities)
   indexed = StandIns(stand_ins)
-  var mode_names = Set<Text>()
-  for at, mode in modes {
-    invariant every name in mode_names {
-      any earlier in modes[..at] { earlier.name == name }
-    }
-
-    invariant modes[..at].all_distinct(earlier => earlier.name)
-    invariant every earlier in modes[..at] {
-      mode_names.has(earlier.name) and is_acceptable(earlier.need, capabilities, stand_ins)
-    }
-
-    if mode_names.has(mode.name) { fail Problem.duplicate_mode(mode.name) }
-    mode_names.add(mode.name)
-    if needs.measure(mode.need, indexed, max_nesting) is none { fail Problem.too_large(mode.name) }
-    if needs.first_undeclared(mode.need, declared) is some(name) { fail Problem.undeclared(name) }
-  }
-
-  for stand_in in stand_ins {
-    if not declared.has(stand_in.provider) { fail Problem.undeclared(stand_in.provider) }
-    if not declared.has(stand_in.replaces) { fail Problem.undeclared(stand_in.replaces) }
-  }
-
-  for at, dependency in dependencies {
-    invariant every earlier in dependencies[..at] {
-      capabilities.has(earlier.capability) and is_acceptable(earlier.need, capabilities, stand_ins)
-    }
-
-    check_dependency(dependency, declared, indexed)
-  }
-
+  check_modes(modes, declared, indexed)
+  check_stand_ins(stand_ins, declared)
+  check_dependencies(dependencies, declared, indexed)
   reliance = reliance_of(declared, modes, indexed, dependencies)
   Policy {
     capabilities: declared,
@@ -198,14 +163,75 @@ pub fn Policy.new(
   }
 }
 
-fn check_dependency(dependency: Dependency, declared: Set<Text>, stand_ins: StandIns) {
-  Dependency { capability, need } = dependency
-  if not declared.has(capability) { fail Problem.undeclared(capability) }
-  if needs.measure(need, stand_ins, max_nesting) is none {
-    fail Problem.dependency_too_large(capability)
+fn check_capabilities(capabilities: [Text]) -> Set<Text> {
+  claim succeeds == capabilities.all_distinct(name => name)
+  claim if succeeds {
+    every name: Text { result.has(name) == capabilities.has(name) }
   }
 
-  if needs.first_undeclared(need, declared) is some(name) { fail Problem.undeclared(name) }
+  var declared = Set<Text>()
+  for at, name in capabilities {
+    invariant capabilities[..at].all_distinct(earlier => earlier)
+    invariant every other: Text { declared.has(other) == capabilities[..at].has(other) }
+
+    if declared.has(name) { fail Problem.duplicate_capability(name) }
+    declared.add(name)
+  }
+
+  declared
+}
+
+fn check_modes(modes: [Mode], declared: Set<Text>, stand_ins: StandIns) {
+  claim succeeds
+    == (modes.all_distinct(mode => mode.name)
+      and every mode in modes { is_acceptable(mode.need, declared.keys(), stand_ins.listed) })
+
+  var mode_names = Set<Text>()
+  for at, mode in modes {
+    invariant every name in mode_names {
+      any earlier in modes[..at] { earlier.name == name }
+    }
+
+    invariant modes[..at].all_distinct(earlier => earlier.name)
+    invariant every earlier in modes[..at] {
+      mode_names.has(earlier.name)
+        and is_acceptable(earlier.need, declared.keys(), stand_ins.listed)
+    }
+
+    Mode { name, need } = mode
+    if mode_names.has(name) { fail Problem.duplicate_mode(name) }
+    mode_names.add(name)
+    if needs.measure(need, stand_ins, max_nesting) is none { fail Problem.too_large(name) }
+    if needs.first_undeclared(need, declared) is some(other) { fail Problem.undeclared(other) }
+  }
+}
+
+fn check_stand_ins(stand_ins: [StandIn], declared: Set<Text>) {
+  for stand_in in stand_ins {
+    if not declared.has(stand_in.provider) { fail Problem.undeclared(stand_in.provider) }
+    if not declared.has(stand_in.replaces) { fail Problem.undeclared(stand_in.replaces) }
+  }
+}
+
+// A circle is found later, when the dependencies are wired.
+fn check_dependencies(dependencies: [Dependency], declared: Set<Text>, stand_ins: StandIns) {
+  claim succeeds == every each in dependencies {
+    declared.has(each.capability) and is_acceptable(each.need, declared.keys(), stand_ins.listed)
+  }
+
+  for at, dependency in dependencies {
+    invariant every each in dependencies[..at] {
+      declared.has(each.capability) and is_acceptable(each.need, declared.keys(), stand_ins.listed)
+    }
+
+    Dependency { capability, need } = dependency
+    if not declared.has(capability) { fail Problem.undeclared(capability) }
+    if needs.measure(need, stand_ins, max_nesting) is none {
+      fail Problem.dependency_too_large(capability)
+    }
+
+    if needs.first_undeclared(need, declared) is some(name) { fail Problem.undeclared(name) }
+  }
 }
 
 fn reliance_of(
@@ -244,6 +270,7 @@ pub fn Policy.choose(self, health: Health, draining: [Text] = []) -> Choice? fai
   spec best = @rank_with(reported_up(health))
   spec usable = @working_with(reported_up(health))
   spec staying = @staying(health, draining)
+  spec listed = @stand_ins.listed
 
   claim terminates
   claim never panics except ["deep recursion"]
@@ -255,7 +282,7 @@ pub fn Policy.choose(self, health: Health, draining: [Text] = []) -> Choice? fai
 
   claim if succeeds and result is some(choice) {
     plans.serves(choice.providers, @modes[best].need)
-      and every use in choice.providers { plans.is_allowed(use, @stand_ins.listed, usable) }
+      and every use in choice.providers { plans.is_allowed(use, listed, usable) }
   }
 
   claim if succeeds and result is some(choice) {
@@ -263,9 +290,8 @@ pub fn Policy.choose(self, health: Health, draining: [Text] = []) -> Choice? fai
   }
 
   claim if succeeds and result is some(choice) {
-    plans.has_one_provider_each(choice.providers) and every use in choice.providers {
-      plans.is_steered(use, @stand_ins.listed, usable, staying)
-    }
+    plans.has_one_provider_each(choice.providers)
+      and every use in choice.providers { plans.is_steered(use, listed, usable, staying) }
   }
 
   // It lists no more than one way to meet the need.
@@ -273,8 +299,8 @@ pub fn Policy.choose(self, health: Health, draining: [Text] = []) -> Choice? fai
 
   // If the mode can run on what's staying, it does, and no other such way costs less.
   claim if succeeds and result is some(choice) and @can_spare(health, draining) {
-    plans.is_cheapest(choice.providers, @modes[best].need, @stand_ins.listed, staying)
-      and every use in choice.providers { plans.is_preferred(use, @stand_ins.listed, staying) }
+    plans.is_cheapest(choice.providers, @modes[best].need, listed, staying)
+      and every use in choice.providers { plans.is_preferred(use, listed, staying) }
   }
 
   // It always can if nothing is being drained.
@@ -285,7 +311,7 @@ pub fn Policy.choose(self, health: Health, draining: [Text] = []) -> Choice? fai
   // In any case, its uses all come from a way that relies the least on what's leaving.
   claim if succeeds and result is some(choice) {
     any way: List<Use> {
-      plans.is_lightest(way, @modes[best].need, @stand_ins.listed, usable, staying)
+      plans.is_lightest(way, @modes[best].need, listed, usable, staying)
         and every use in choice.providers { way.has(use) }
     }
   }
@@ -304,35 +330,19 @@ pub fn Policy.choose(self, health: Health, draining: [Text] = []) -> Choice? fai
     choice.kept.is_empty() == @can_spare(health, draining)
   }
 
-  @check_names(health)
-  if draining.first_where(name => not @capabilities.has(name)) is some(name) {
-    fail Problem.undeclared(name)
-  }
-
+  @check_health(health)
+  @check_declared(draining)
   rank = @best_rank(health, [])
   proof no_change_same_rank(self, health)
   mode = try @modes.get(rank)
+
   working = @working(health)
-  proof plans.same_capabilities_same_uses(working.names(), usable, @stand_ins.listed)
-  proof needs.more_still_supports(usable, working.names(), @stand_ins.listed, mode.need)
   leaving = @leaving(health, draining)
-  spec rest = plans.apart_from(working.names(), leaving)
-  prove every name: Text { rest.has(name) == staying.has(name) }
-  proof plans.same_capabilities_same_uses(rest, staying, @stand_ins.listed)
-  proof needs.more_still_supports(staying, rest, @stand_ins.listed, mode.need)
-  proof plans.same_capabilities_same_lightest(
-    mode.need,
-    @stand_ins.listed,
-    working.names(),
-    rest,
-    usable,
-    staying,
-  )
+  proof plans.same_capabilities_same_plans(mode.need, listed, working, leaving, usable, staying)
   providers = plans.providers(mode.need, @stand_ins, working, leaving)
-  proof plans.a_plan_supports_its_need(providers, mode.need, @stand_ins.listed, staying)
+  proof plans.a_plan_supports_its_need(providers, mode.need, listed, staying)
+
   kept = @kept(providers, leaving)
-  prove every use in providers { kept.has(use.provider) == not staying.has(use.provider) }
-  prove if kept.size > 0 { kept.has(kept[0]) }
   Choice { mode: mode.name, rank, penalty: plans.total_penalty(providers), providers, kept }
 }
 
@@ -343,10 +353,22 @@ fn Policy.kept(self, providers: [Use], leaving: Set<Text>) -> List<Text> {
   }
 
   claim @are_in_declared_order(result)
+  claim result.is_empty() == providers.all(use => not leaving.has(use.provider)) by {
+    prove if result.size > 0 { result.has(result[0]) }
+  }
 
   used = Set.of(providers.filter(use => leaving.has(use.provider)).map(use => copy use.provider))
-  if used.is_empty() { return [] }
-  @capabilities.keys().filter(name => used.has(name))
+  if used.is_empty() { [] } else { @in_declared_order(used) }
+}
+
+fn Policy.in_declared_order(self, names: Set<Text>) -> List<Text> {
+  claim every name: Text {
+    result.has(name) == (names.has(name) and @capabilities.has(name))
+  }
+
+  claim @are_in_declared_order(result)
+
+  @capabilities.keys().filter(name => names.has(name))
 }
 
 fn Policy.working(self, health: Health) -> Working {
@@ -408,7 +430,7 @@ pub fn Policy.repairs(self, health: Health, max_size: Size) -> List<Repair> fail
 
   claim if succeeds { are_tidy_repairs(result) }
 
-  @check_names(health)
+  @check_health(health)
   var found = List<Repair>()
   for rank in 0..@best_rank(health, []) {
     invariant every names: List<Text> {
@@ -501,7 +523,7 @@ pub fn Policy.failures(self, health: Health, max_size: Size) -> List<Failure> fa
 
   claim if succeeds { are_tidy_failures(result) }
 
-  @check_names(health)
+  @check_health(health)
   var found = @failing_sets(health, max_size).map(capabilities => {
     rank = @best_rank(health, capabilities)
     Failure { capabilities, mode: @modes.get(rank)?.name, rank }
@@ -561,7 +583,7 @@ pub fn Policy.blocked(self, health: Health) -> List<Blocked> fails Problem {
     }
   }
 
-  @check_names(health)
+  @check_health(health)
   match @reliance {
     :no_dependencies => []
     :unrelated(wiring) | :relied_on(wiring) => wiring.blocked(health)
@@ -610,8 +632,7 @@ fn Policy.names_for(self, need: Need) -> List<Text> {
     return @capabilities.keys()
   }
 
-  relied_on = depending.relied_on_by(need, @stand_ins)
-  @capabilities.keys().filter(name => relied_on.has(name))
+  @in_declared_order(depending.relied_on_by(need, @stand_ins))
 }
 
 // Returns the rank if each of `changed` but one went the other way.
@@ -632,10 +653,18 @@ fn Policy.rank_leaving_out(self, health: Health, changed: [Text], left_out: Str)
 }
 
 // A misspelled name would leave the real capability unknown, with nothing to show why.
-fn Policy.check_names(self, health: Health) {
+fn Policy.check_health(self, health: Health) {
   claim fails == not @knows(health)
 
   for name, _ in health {
+    if not @capabilities.has(name) { fail Problem.undeclared(name) }
+  }
+}
+
+fn Policy.check_declared(self, names: [Text]) {
+  claim fails == not @declares(names)
+
+  for name in names {
     if not @capabilities.has(name) { fail Problem.undeclared(name) }
   }
 }

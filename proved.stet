@@ -93,6 +93,7 @@ pub proof fn draining_moves_nothing_needlessly(policy: Policy, health: Health, d
       and policy.choose(health, draining) returns some(same)
       and usual.providers.all(use => not policy.is_leaving(health, draining, use.provider)) {
     prove identical(same.providers, usual.providers)
+    prove if same.kept.size > 0 { same.kept.has(same.kept[0]) }
     prove same.kept.size == 0 and usual.kept.size == 0
   }
 }

@@ -238,7 +238,7 @@ proof fn a_plan_is_within_its_parts(plan: [Use], count: Int, parts: [Need], stan
   }
 }
 
-pub proof fn same_capabilities_same_uses(
+proof fn same_capabilities_same_uses(
   one: SpecSet<Text>,
   other: SpecSet<Text>,
   stand_ins: [StandIn],
@@ -515,7 +515,7 @@ proof fn own_providers_still_fit_parts(before: [Use], after: [Use], count: Int, 
   }
 }
 
-pub proof fn same_capabilities_same_lightest(
+proof fn same_capabilities_same_lightest(
   need: Need,
   stand_ins: [StandIn],
   usable: SpecSet<Text>,
@@ -532,4 +532,40 @@ pub proof fn same_capabilities_same_lightest(
       is_lightest(plan, need, stand_ins, other_up, other_staying)
     }
   }
+}
+
+// What `providers` claims holds for any sets that have the same members as its own.
+pub proof fn same_capabilities_same_plans(
+  need: Need,
+  stand_ins: [StandIn],
+  working: Working,
+  leaving: Set<Text>,
+  usable: SpecSet<Text>,
+  staying: SpecSet<Text>,
+) {
+  spec all = working.names()
+  spec rest = apart_from(all, leaving)
+
+  require every name: Text { all.has(name) == usable.has(name) }
+  require every name: Text {
+    staying.has(name) == (usable.has(name) and not leaving.has(name))
+  }
+
+  claim if supports(usable, stand_ins, need) { supports(all, stand_ins, need) }
+  claim if supports(staying, stand_ins, need) { supports(rest, stand_ins, need) }
+  claim every use: Use {
+    if is_steered(use, stand_ins, all, rest) { is_steered(use, stand_ins, usable, staying) }
+  }
+
+  claim every plan: List<Use> {
+    if is_lightest(plan, need, stand_ins, all, rest) {
+      is_lightest(plan, need, stand_ins, usable, staying)
+    }
+  }
+
+  needs.more_still_supports(usable, all, stand_ins, need)
+  needs.more_still_supports(staying, rest, stand_ins, need)
+  same_capabilities_same_uses(all, usable, stand_ins)
+  same_capabilities_same_uses(rest, staying, stand_ins)
+  same_capabilities_same_lightest(need, stand_ins, all, rest, usable, staying)
 }
