@@ -1,7 +1,7 @@
 // Traces gates that don't hold to the items that they're missing.
 
 import ./circuits { Gate, is_wired }
-import ./search { is_ascending }
+import ./item_sets { is_ascending }
 
 // Returns, for each of `starts`, the items that can be reached from it through gates that don't
 // hold, in ascending order. Lower gates go first, so that a walk can stop where an earlier one

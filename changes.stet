@@ -5,9 +5,9 @@ part proofs/changes
 import ./dependencies { relies_on }
 import ./goals { Goal, holds, is_simplified, weight }
 import ./health { Health, is_up, reported_up, up_after }
+import ./item_sets { are_numbered, are_tidy, is_within, names_fit, spells }
 import ./needs { Need, StandIn, StandIns, extent, max_extent, supports }
 import ./race
-import ./search
 
 // Repairs meet a need by bringing capabilities up, and failures break it by taking them down.
 pub type Direction = repair | failure
@@ -40,13 +40,10 @@ internal fn candidates(
     }
   }
 
-  var items = Map<Text, Size>()
-  for item, name in names { items[name] = item }
-
-  question = Question { direction, stand_ins, items, health }
+  question = Question { direction, stand_ins, items: item_sets.number(names), health }
   goal = question.goal(need)
   found = race.small_sets(goal, names.size, max_size)
-  named = in_order(found, names)
+  named = item_sets.in_order(found, names)
   spec sets = found.keys()
   prove every wanted: List<Text> {
     if wanted.size <= max_size
@@ -58,46 +55,10 @@ internal fn candidates(
     }
   } by {
     numbers_match(question, names, wanted)
-    prove search.has_subset(found, question.numbers(wanted))
+    prove item_sets.has_subset(found, question.numbers(wanted))
     a_subset_turns_too(question, names, need, goal, sets, named, wanted)
   }
 
-  named
-}
-
-// Names the items of each set. Smaller sets come first, and the order of `names` settles the rest.
-internal fn in_order(found: Set<List<Size>>, names: [Text]) -> List<List<Text>> {
-  proved require names.all_distinct(name => name)
-  proved require every set in found {
-    search.is_ascending(set) and every item in set { item < names.size }
-  }
-
-  claim are_tidy(result)
-  claim every named in result {
-    names_fit(named) and any set in found { spells(names, set, named) }
-  }
-
-  claim every set in found {
-    any named in result { spells(names, set, named) }
-  }
-
-  var sets = found.keys()
-  sets.sort()
-  sets.sort_by_int(set => set.size)
-  named = sets.map(set => names_of(set, names))
-  prove every set in found { sets.has(set) }
-  prove every at, set in sets { spells(names, set, named[at]) }
-  proof naming_is_tidy(names, sets, named)
-  named
-}
-
-internal fn names_of(items: [Size], names: [Text]) -> List<Text> {
-  proved require every item in items { item < names.size }
-  claim spells(names, items, result) and names_fit(result)
-
-  var named = List<Text>()
-  named.reserve(items.size)
-  for item in items { named.push(names[item]) }
   named
 }
 
@@ -209,21 +170,4 @@ pub spec fn turns(
   changed: [Text],
 ) -> Bool {
   supports(up_after(health, changed), stand_ins, need) == (direction == :repair)
-}
-
-pub spec fn is_within(part: [Text], whole: [Text]) -> Bool {
-  every name in part { whole.has(name) }
-}
-
-pub spec fn are_same(one: [Text], other: [Text]) -> Bool {
-  is_within(one, other) and is_within(other, one)
-}
-
-// Whether no set has a name twice, no two have the same names, and smaller ones come first.
-pub spec fn are_tidy(sets: [List<Text>]) -> Bool {
-  (every set in sets { set.all_distinct(name => name) }) and every i in 0..sets.size {
-    every j in 0..i {
-      not are_same(sets[j], sets[i]) and sets[j].size <= sets[i].size
-    }
-  }
 }

@@ -7,9 +7,10 @@
 part proofs/circuit_search
 
 import ./circuits { Gate, holds, is_wired }
+import ./item_sets { has_subset, is_ascending }
 import ./prices { Price }
 import ./progress { Progress, Trial, survey }
-import ./search { halves_take_fewer_steps, has_subset, is_ascending, most_steps }
+import ./search { halves_take_fewer_steps, most_steps }
 import ./depths
 import ./estimates
 import ./overlaps { Overlap }

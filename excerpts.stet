@@ -1,7 +1,7 @@
 // Copies just the part of a circuit that some of its gates rely on.
 
 import ./circuits { Gate, agrees, is_set, is_wired }
-import ./search
+import ./item_sets
 
 // `origins` has each gate's position in the whole circuit, and `roots` the new position of each
 // gate that was asked for.
@@ -57,7 +57,7 @@ fn relied_on(gates: [Gate], roots: [Size]) -> List<Bool> {
 pub spec fn is_drawn_from(whole: [Gate], gates: [Gate], origins: [Size]) -> Bool {
   is_wired(gates)
     and origins.size == gates.size
-    and search.is_ascending(origins)
+    and item_sets.is_ascending(origins)
     and every at, origin in origins {
       origin < whole.size and is_copy(gates[at], whole[origin], origins)
     }

@@ -8,9 +8,10 @@ must only panic explicitly
 part proofs/modes
 
 import ./builder { Rules }
-import ./changes { Direction, are_same, are_tidy }
+import ./changes { Direction }
 import ./dependencies as depending
 import ./health as status { Working, reported_up, up_after }
+import ./item_sets { are_same, are_tidy }
 import ./needs { StandIns, max_extent, max_nesting }
 import ./plans
 import ./wiring as wired { Wiring }
@@ -606,7 +607,7 @@ fn Policy.candidates(
         and changes.can_change(direction, health, wanted)
         and @turns(direction, rank, health, wanted) {
       any set in result {
-        changes.is_within(set, wanted) and @turns(direction, rank, health, set)
+        item_sets.is_within(set, wanted) and @turns(direction, rank, health, set)
       }
     }
   }

@@ -1,8 +1,8 @@
 // The spec's rules, stated about the calls that a user makes. This file is only here for its
 // proofs.
 
-import ./changes
 import ./health { reported_up, up_after }
+import ./item_sets
 import ./modes { Failure, Health, Policy, Repair }
 
 fn is_up(health: Health, name: Str) -> Bool { health.get(name) == :up }
@@ -263,7 +263,7 @@ pub proof fn no_drop_is_a_surprise(
     and policy.choose(after) returns choice
     and choice?.rank != was.rank
   claim if policy.failures(before, max_size) returns listed {
-    any failure in listed { changes.is_within(failure.capabilities, lost) }
+    any failure in listed { item_sets.is_within(failure.capabilities, lost) }
   }
 
   // Both choices are put in terms of changes to `before`, as the claims on `failures` are.
@@ -292,7 +292,7 @@ pub proof fn no_repair_is_overlooked(
   require policy.choose(before) returns was and was?.rank != rank
   claim if policy.repairs(before, max_size) returns listed {
     any repair in listed {
-      repair.rank == rank and changes.is_within(repair.capabilities, gained)
+      repair.rank == rank and item_sets.is_within(repair.capabilities, gained)
     }
   }
 

@@ -7,7 +7,8 @@
 import ./circuit_search
 import ./circuits { Gate, is_wired }
 import ./goals { Goal, holds, is_simplified, is_small, mentions }
-import ./search { has_subset, is_ascending }
+import ./item_sets { has_subset, is_ascending }
+import ./search
 import ./sharing { Sharing }
 
 // The search by parts gets this many passes over the goal for each step of the other, which is

@@ -4,11 +4,12 @@
 part proofs/rankings
 
 import ./builder { Case, Rules }
-import ./changes { Direction, are_tidy, can_change, is_within }
+import ./changes { Direction, can_change }
 import ./circuit_search
 import ./circuits { Gate, holds }
 import ./excerpts { Excerpt }
 import ./health { Health, is_up, reported_up, up_after }
+import ./item_sets { are_numbered, are_tidy, is_within }
 import ./needs { Need }
 
 // It has just the capabilities and gates that some mode relies on, since a list works it out again
@@ -41,7 +42,7 @@ internal fn Ranking.new(
 
   excerpt = Excerpt(gates, modes)
   item_count = excerpt.origins.find_where(at => at >= names.size) else excerpt.origins.size
-  relied_on = changes.names_of(excerpt.origins[..item_count], names)
+  relied_on = item_sets.names_of(excerpt.origins[..item_count], names)
   spec narrowed = Rules { ..rules, names: relied_on }
   prove every rank, gate in excerpt.roots {
     narrowed.is_gate_for(excerpt.gates, gate, mode_needs[rank])
@@ -52,19 +53,11 @@ internal fn Ranking.new(
   Ranking {
     rules: proof_only(narrowed),
     mode_needs: proof_only(mode_needs),
-    items: number(relied_on),
+    items: item_sets.number(relied_on),
     names: relied_on,
     gates: excerpt.gates,
     modes: excerpt.roots,
   }
-}
-
-internal fn number(names: [Text]) -> Map<Text, Size> {
-  claim if names.all_distinct(name => name) { are_numbered(names, result) }
-
-  var items = Map<Text, Size>()
-  for item, name in names { items[name] = item }
-  items
 }
 
 // Returns whether each gate would hold if the capabilities in `changed` went the other way.
@@ -123,7 +116,7 @@ internal fn Ranking.candidates(
 
   goals = List.filled_by(@gates.size, at => @goal(at, direction, health))
   found = circuit_search.small_sets(goals, @modes[rank], max_size)
-  named = changes.in_order(found, @names)
+  named = item_sets.in_order(found, @names)
   prove every wanted: List<Text> {
     if wanted.size <= max_size
         and can_change(direction, health, wanted)

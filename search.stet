@@ -5,6 +5,7 @@ part proofs/search
 import ./goals {
   Goal, at_least, holds, holds_if, is_open, is_simplified, is_small, mentions, offers, weight,
 }
+import ./item_sets { has_subset, is_ascending }
 import ./sharing { Sharing }
 
 // The items that have been taken, and what's left to reach.
@@ -221,16 +222,4 @@ pub spec fn are_small_sets(sets: Set<List<Size>>, goal: Goal, max_size: Size) ->
     and every wanted: List<Size> {
       if wanted.size <= max_size and holds(goal, wanted) { has_subset(sets, wanted) }
     }
-}
-
-pub spec fn has_subset(sets: Set<List<Size>>, wanted: [Size]) -> Bool {
-  any set in sets {
-    every item in set { wanted.has(item) }
-  }
-}
-
-pub spec fn is_ascending(items: [Size]) -> Bool {
-  every i in 0..items.size {
-    every j in 0..i { items[j] < items[i] }
-  }
 }

@@ -2,11 +2,11 @@
 
 import ./builder { Builder, Case, Rules }
 import ./causes
-import ./changes
 import ./circles { Circle }
 import ./circuits { Gate }
 import ./dependencies { Dependency, is_circle }
 import ./health { Health, is_up, is_up_after, reported_up, up_after }
+import ./item_sets
 import ./needs { Need, StandIns }
 import ./rankings { Ranking }
 
@@ -56,7 +56,7 @@ internal fn Wiring.new(
 
   order = dependencies.in_order(names, listed, stand_ins)
   by_capability = listed.group_by(dependency => copy dependency.capability)
-  items = rankings.number(names)
+  items = item_sets.number(names)
   var built = Builder(names, listed, stand_ins)
   for at, name in order {
     invariant identical(built.rules, Rules {
@@ -161,7 +161,7 @@ pub fn Wiring.blocked(self, health: Health) -> List<Blocked> {
   missing = causes.of_gates(@gates, values, held.map(item => @works[item]))
   held.map(item => Blocked {
     capability: @names[item],
-    causes: changes.names_of(missing.get(@works[item]) else never, @names),
+    causes: item_sets.names_of(missing.get(@works[item]) else never, @names),
   })
 }
 

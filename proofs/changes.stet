@@ -41,11 +41,6 @@ spec fn Question.numbers(self, changed: [Text]) -> [Size] {
   changed.filter_map(name => @items.get(name))
 }
 
-spec fn Question.is_numbered_by(self, names: [Text]) -> Bool {
-  (every name, item in @items { item < names.size and names[item] == name })
-    and every name in names { @items.has(name) }
-}
-
 spec fn Question.has_items_for(self, need: Need) -> Bool {
   every name: Text {
     if relies_on(need, @stand_ins.listed, name) { @items.has(name) }
@@ -61,18 +56,13 @@ spec fn Question.is_well_formed(self, goal: Goal) -> Bool {
   }
 }
 
-// Whether a proof's list is one that a program could hold. The prover infers that here, but not
-// when it checks these lemmas again for an importer.
-pub spec fn names_fit(names: [Text]) -> Bool {
-  names.size <= Size.max_items() and every name in names { name.size <= Size.max_items() }
-}
-
 spec fn items_fit(items: [Size]) -> Bool {
   items.size <= Size.max_items() and every item in items { 0 <= item <= 1 << 56 }
 }
 
 proof fn numbers_match(question: Question, names: [Text], wanted: [Text]) {
-  require question.is_numbered_by(names), can_change(question.direction, question.health, wanted)
+  require are_numbered(names, question.items),
+    can_change(question.direction, question.health, wanted)
   claim question.matches(wanted, question.numbers(wanted))
 }
 
@@ -83,7 +73,8 @@ proof fn names_match(
   set: [Size],
   named: [Text],
 ) {
-  require question.is_numbered_by(names), can_change(question.direction, question.health, wanted)
+  require are_numbered(names, question.items),
+    can_change(question.direction, question.health, wanted)
   require every item in set { question.numbers(wanted).has(item) }
   require named.size == set.size,
     every i, item in set { item < names.size and named[i] == names[item] }
@@ -168,7 +159,8 @@ proof fn a_subset_turns_too(
 ) {
   require every set in sets { items_fit(set) }
   require every set in named { names_fit(set) }
-  require question.is_numbered_by(names), can_change(question.direction, question.health, wanted)
+  require are_numbered(names, question.items),
+    can_change(question.direction, question.health, wanted)
   require question.expresses(goal, need), every set in sets { holds(goal, set) }
   require any set in sets {
     every item in set { question.numbers(wanted).has(item) }
@@ -187,26 +179,4 @@ proof fn a_subset_turns_too(
     spelled = named.find_where(each => spells(names, sets[at], each)) else return
     names_match(question, names, wanted, sets[at], named[spelled])
   }
-}
-
-proof fn naming_is_tidy(names: [Text], sets: [List<Size>], named: [List<Text>]) {
-  require names.all_distinct(name => name), every set in sets { search.is_ascending(set) }
-  require every i in 0..sets.size {
-    every j in 0..i { sets[j] != sets[i] and sets[j].size <= sets[i].size }
-  }
-
-  require named.size == sets.size, every at, set in sets { spells(names, set, named[at]) }
-  claim are_tidy(named)
-
-  prove every i in 0..sets.size {
-    every j in 0..i { not are_same(named[j], named[i]) }
-  } by {
-    if are_same(named[j], named[i]) { same_members_sorted(sets[j], sets[i], (a, b) => a < b) }
-  }
-}
-
-// Whether `named` has the name of each of the items.
-pub spec fn spells(names: [Text], items: [Size], named: [Text]) -> Bool {
-  named.size == items.size
-    and every i, item in items { item < names.size and named[i] == names[item] }
 }

@@ -146,16 +146,16 @@ proof fn a_repair_is_a_candidate(
   sets: [List<Text>],
 ) {
   require policy.is_repair(health, names, rank)
-  require changes.names_fit(names)
-  require sets.size <= Size.max_items(), every set in sets { changes.names_fit(set) }
+  require item_sets.names_fit(names)
+  require sets.size <= Size.max_items(), every set in sets { item_sets.names_fit(set) }
   require any set in sets {
-    changes.is_within(set, names) and policy.turns(:repair, rank, health, set)
+    item_sets.is_within(set, names) and policy.turns(:repair, rank, health, set)
   }
 
   claim any set in sets { are_same(set, names) and policy.is_repair(health, set, rank) }
 
   at = sets.find_where(
-    each => changes.is_within(each, names) and policy.turns(:repair, rank, health, each)
+    each => item_sets.is_within(each, names) and policy.turns(:repair, rank, health, each)
   ) else return
   set = sets[at]
   prove every name in names { set.has(name) } by {
@@ -179,16 +179,16 @@ proof fn a_failure_is_a_candidate(
 
   spec current = policy.rank_after(health, [])
 
-  require changes.names_fit(names)
-  require sets.size <= Size.max_items(), every set in sets { changes.names_fit(set) }
+  require item_sets.names_fit(names)
+  require sets.size <= Size.max_items(), every set in sets { item_sets.names_fit(set) }
   require any set in sets {
-    changes.is_within(set, names) and policy.turns(:failure, current, health, set)
+    item_sets.is_within(set, names) and policy.turns(:failure, current, health, set)
   }
 
   claim any set in sets { are_same(set, names) and policy.is_failure(health, set) }
 
   at = sets.find_where(
-    each => changes.is_within(each, names) and policy.turns(:failure, current, health, each)
+    each => item_sets.is_within(each, names) and policy.turns(:failure, current, health, each)
   ) else return
   set = sets[at]
   prove every name in names { set.has(name) } by {
@@ -207,7 +207,7 @@ proof fn a_failure_is_a_candidate(
 }
 
 proof fn order_is_ignored(policy: Policy, health: Health, one: [Text], other: [Text]) {
-  require are_same(one, other), changes.names_fit(one), changes.names_fit(other)
+  require are_same(one, other), item_sets.names_fit(one), item_sets.names_fit(other)
 
   spec first = up_after(health, one)
   spec second = up_after(health, other)
@@ -235,7 +235,9 @@ pub proof fn a_drop_contains_a_failure(policy: Policy, health: Health, lost: Lis
   require every name in lost { reported_up(health).has(name) }
   require policy.rank_after(health, lost) > policy.rank_after(health, [])
   claim any names: List<Text> {
-    names.size <= lost.size and changes.is_within(names, lost) and policy.is_failure(health, names)
+    names.size <= lost.size
+      and item_sets.is_within(names, lost)
+      and policy.is_failure(health, names)
   }
 
   decreases lost.size
@@ -252,7 +254,7 @@ pub proof fn a_drop_contains_a_failure(policy: Policy, health: Health, lost: Lis
     }
 
     // Nothing can be spared, so this set is the one.
-    prove changes.is_within(lost, lost) and policy.is_failure(health, lost)
+    prove item_sets.is_within(lost, lost) and policy.is_failure(health, lost)
   }
 }
 
@@ -279,7 +281,7 @@ pub proof fn a_gain_contains_a_repair(
   require rank < policy.rank_after(health, [])
 
   claim any repair in listed {
-    repair.rank == rank and changes.is_within(repair.capabilities, gained)
+    repair.rank == rank and item_sets.is_within(repair.capabilities, gained)
   }
 
   decreases gained.size

@@ -1,10 +1,5 @@
 part of rankings
 
-pub spec fn are_numbered(names: [Text], items: Map<Text, Size>) -> Bool {
-  (every name, item in items { item < names.size and names[item] == name })
-    and every item, name in names { items.get(name) == item }
-}
-
 spec fn Ranking.numbers(self, changed: [Text]) -> [Size] {
   claim result.size <= changed.size
   claim every item: Size {
@@ -111,10 +106,10 @@ proof fn a_subset_turns_too(
 ) {
   require ranking.are_goals(goals, direction, health), rank < ranking.modes.size
   require can_change(direction, health, wanted)
-  require every set in named { changes.names_fit(set) }
+  require every set in named { item_sets.names_fit(set) }
   require every set in sets { holds(goals, ranking.modes[rank], set) }
   require every set in sets {
-    any each in named { changes.spells(ranking.names, set, each) }
+    any each in named { item_sets.spells(ranking.names, set, each) }
   }
 
   require any set in sets {
@@ -126,7 +121,7 @@ proof fn a_subset_turns_too(
   }
 
   at = sets.find_where(set => set.all(item => ranking.numbers(wanted).has(item))) else return
-  spelled = named.find_where(each => changes.spells(ranking.names, sets[at], each)) else return
+  spelled = named.find_where(each => item_sets.spells(ranking.names, sets[at], each)) else return
   prove is_within(named[spelled], wanted)
   goals_hold_when_needs_turn(ranking, goals, direction, rank, health, named[spelled], sets[at])
 }
