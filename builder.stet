@@ -1,26 +1,23 @@
 // Turns needs and dependencies into gates.
 
-import ./circuits { Gate, is_set, is_wired }
+import ./circuits { Circuit, Gate, is_set, is_wired }
 import ./dependencies { Dependency, relies_on, working_among }
 import ./needs { Need, StandIn, StandIns, supports }
 
 // The first gates are an item for each capability, which holds if it's reported up. `works` has the
-// gate for whether a capability works, and `served` the one for it or any of its stand-ins. A group
-// that's written in several places gets one gate, so that the search can rule them all out at once.
+// gate for whether a capability works, and `served` the one for it or any of its stand-ins.
 pub type Builder {
   pub readonly rules: ProofOnly<Rules>,
   stand_ins: read StandIns,
-  pub readonly gates: List<Gate>,
+  pub readonly circuit: Circuit,
   pub readonly works: Map<Text, Size> = Map(),
   served: Map<Text, Size> = Map(),
-  groups: Map<Gate, Size> = Map(),
 }
-  claim identical(@rules.stand_ins, @stand_ins.listed) and @rules.suit(@gates)
-  claim every group, gate in @groups { gate < @gates.size and @gates[gate] == group }
-  claim every name, gate in @works { @rules.is_gate_for(@gates, gate, :only(name)) }
-  claim every name, gate in @served { @rules.is_gate_for(@gates, gate, :capability(name)) }
+  claim identical(@rules.stand_ins, @stand_ins.listed) and @rules.suit(@circuit.gates)
+  claim every name, gate in @works { @rules.is_gate_for(@circuit.gates, gate, :only(name)) }
+  claim every name, gate in @served { @rules.is_gate_for(@circuit.gates, gate, :capability(name)) }
   claim every method {
-    identical(@rules, old @rules) and (old @gates).is_prefix_of(@gates)
+    identical(@rules, old @rules) and (old @circuit.gates).is_prefix_of(@circuit.gates)
   }
 
 internal fn Builder.new(names: [Text], listed: [Dependency], stand_ins: StandIns) -> Builder {
@@ -28,7 +25,7 @@ internal fn Builder.new(names: [Text], listed: [Dependency], stand_ins: StandIns
 
   claim identical(result.rules, rules)
 
-  Builder { rules: proof_only(rules), stand_ins, gates: List.filled(names.size, Gate.item) }
+  Builder { rules: proof_only(rules), stand_ins, circuit: Circuit(names.size) }
 }
 
 // `own` has the needs of all of this capability's dependencies.
@@ -48,12 +45,12 @@ internal fn Builder.add_capability(edit self, name: Str, item: Size, own: [Need]
   claim @works.has(name) and every other, _ in old @works { @works.has(other) }
 
   added = @add_each(own)
-  spec before = @gates
+  spec before = @circuit.gates
   spec parts = added
   gate = @add_group(own.size + 1, added + [item])
-  proof earlier_gates_are_settled(@rules, before, @gates)
+  proof earlier_gates_are_settled(@rules, before, @circuit.gates)
   prove every case: Case {
-    if @rules.settle(@gates, case) {
+    if @rules.settle(@circuit.gates, case) {
       is_set(case.values, gate) == @rules.working(case.up).has(name)
     }
   } by {
@@ -68,7 +65,7 @@ internal fn Builder.add_capability(edit self, name: Str, item: Size, own: [Need]
 internal fn Builder.add_each(edit self, parts: [Need]) -> List<Size> {
   proved require every part in parts { @can_add(part) }
   claim identical(@works, old @works) and result.size == parts.size
-  claim every at, gate in result { @rules.is_gate_for(@gates, gate, parts[at]) }
+  claim every at, gate in result { @rules.is_gate_for(@circuit.gates, gate, parts[at]) }
 
   var added = List<Size>()
   for at, part in parts {
@@ -83,7 +80,7 @@ internal fn Builder.add_each(edit self, parts: [Need]) -> List<Size> {
 // Returns a gate that holds when the need is met by capabilities that work.
 fn Builder.add(edit self, need: Need) -> Size {
   proved require @can_add(need)
-  claim identical(@works, old @works) and @rules.is_gate_for(@gates, result, need)
+  claim identical(@works, old @works) and @rules.is_gate_for(@circuit.gates, result, need)
 
   (count, parts) = match need {
     :only(name) => return @gate_of(name)
@@ -97,7 +94,9 @@ fn Builder.add(edit self, need: Need) -> Size {
   spec part_gates = added
   gate = @add_group(count, added)
   prove every case: Case {
-    if @rules.settle(@gates, case) { is_set(case.values, gate) == @rules.meet(case.up, need) }
+    if @rules.settle(@circuit.gates, case) {
+      is_set(case.values, gate) == @rules.meet(case.up, need)
+    }
   } by {
     parts_are_met_together(@rules, case, parts, part_gates)
   }
@@ -107,7 +106,8 @@ fn Builder.add(edit self, need: Need) -> Size {
 
 fn Builder.add_with_stand_ins(edit self, name: Str) -> Size {
   proved require @can_add(:capability(name))
-  claim identical(@works, old @works) and @rules.is_gate_for(@gates, result, :capability(name))
+  claim identical(@works, old @works)
+    and @rules.is_gate_for(@circuit.gates, result, :capability(name))
 
   if @served.get(name) is some(known) { return known }
   prove relies_on(:capability(name), @rules.stand_ins, name)
@@ -118,7 +118,7 @@ fn Builder.add_with_stand_ins(edit self, name: Str) -> Size {
   others = @stand_ins.replacing(name).map(stand_in => @gate_of(stand_in.provider))
   alternatives = [@gate_of(name)] + others
   prove every case: Case {
-    if @rules.settle(@gates, case) {
+    if @rules.settle(@circuit.gates, case) {
       alternatives.any(each => is_set(case.values, each)) == @rules.meet(case.up, :capability(name))
     }
   } by {
@@ -128,31 +128,27 @@ fn Builder.add_with_stand_ins(edit self, name: Str) -> Size {
   }
 
   gate = @add_group(1, alternatives)
-  proof earlier_gates_are_settled(@rules, old @gates, @gates)
+  proof earlier_gates_are_settled(@rules, old @circuit.gates, @circuit.gates)
   @served[name] = gate
   gate
 }
 
 fn Builder.add_group(edit self, count: Size, take parts: List<Size>) -> Size {
-  proved require every part in parts { part < @gates.size }
-  claim identical(@works, old @works) and result < @gates.size
+  proved require every part in parts { part < @circuit.gates.size }
+  claim identical(@works, old @works) and result < @circuit.gates.size
   claim every case: Case {
-    if @rules.settle(@gates, case) {
+    if @rules.settle(@circuit.gates, case) {
       is_set(case.values, result) == ((old parts).count(part => is_set(case.values, part)) >= count)
     }
   }
 
   if count == 1 and parts is [only] { return only }
-  gate = Gate.at_least(count, parts)
-  if @groups.get(gate) is some(known) { return known }
-  @groups[gate] = @gates.size
-  @gates.push(gate)
-  @gates.size - 1
+  @circuit.add_group(count, parts)
 }
 
 internal fn Builder.gate_of(self, name: Str) -> Size {
   proved require @works.has(name)
-  claim @rules.is_gate_for(@gates, result, :only(name))
+  claim @rules.is_gate_for(@circuit.gates, result, :only(name))
 
   @works.get(name) else never
 }

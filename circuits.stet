@@ -12,6 +12,33 @@ pub fn Gate.size(self) -> Size {
   if self is :at_least(_, parts) { 1 + parts.size } else { 1 }
 }
 
+// A circuit that's being built. The first gates are the items. A group that's added several times
+// gets one gate, so that the search can rule them all out at once.
+pub type Circuit {
+  pub readonly item_count: Size,
+  pub readonly gates: List<Gate>,
+  groups: Map<Gate, Size> = Map(),
+}
+  claim is_wired(@gates) and @item_count <= @gates.size
+  claim every at, gate in @gates { (gate is :item) == (at < @item_count) }
+  claim every group, at in @groups { at < @gates.size and @gates[at] == group }
+
+pub fn Circuit.new(item_count: Size) -> Circuit {
+  Circuit { item_count, gates: List.filled(item_count, Gate.item) }
+}
+
+internal fn Circuit.add_group(edit self, count: Size, take parts: List<Size>) -> Size {
+  proved require every part in parts { part < @gates.size }
+  claim @item_count == old @item_count and (old @gates).is_prefix_of(@gates)
+  claim @gates.get(result) == :at_least(count, old parts)
+
+  group = Gate.at_least(count, parts)
+  if @groups.get(group) is some(known) { return known }
+  @groups[group] = @gates.size
+  @gates.push(group)
+  @gates.size - 1
+}
+
 // Returns whether each gate holds, given that for the items, which come first.
 internal fn evaluate(gates: [Gate], take values: List<Bool>) -> List<Bool> {
   proved require is_wired(gates), values.size <= gates.size

@@ -5,7 +5,7 @@
 // threshold makes another needless, or that a group takes a whole host, as dividing on items can.
 
 import ./circuit_search
-import ./circuits { Gate, is_wired }
+import ./circuits { Circuit, Gate, is_wired }
 import ./goals { Goal, holds, is_simplified, is_small, mentions }
 import ./item_sets { has_subset, is_ascending }
 import ./search
@@ -31,7 +31,7 @@ internal fn small_sets(goal: Goal, item_count: Size, max_size: Size) -> Set<List
   if not Sharing(goal).has_shared_item() { return search.small_sets(goal, max_size) }
 
   var circuit = Circuit(item_count)
-  top = circuit.add(goal)
+  top = add_goal(edit circuit, goal)
   var by_parts = search.Search(goal, max_size)
   var by_items = circuit_search.Search(circuit.gates, top, max_size)
   pass = goal.places()
@@ -48,20 +48,11 @@ internal fn small_sets(goal: Goal, item_count: Size, max_size: Size) -> Set<List
   by_items.into_sets()
 }
 
-// The first gates are the items. A group that's in several places gets one gate.
-type Circuit { item_count: Size, gates: List<Gate>, groups: Map<Gate, Size> = Map() }
-  claim is_wired(@gates) and @item_count <= @gates.size
-  claim every at, gate in @gates { (gate is :item) == (at < @item_count) }
-  claim every group, at in @groups { at < @gates.size and @gates[at] == group }
-
-fn Circuit.new(item_count: Size) -> Circuit {
-  Circuit { item_count, gates: List.filled(item_count, Gate.item) }
-}
-
-fn Circuit.add(edit self, goal: Goal) -> Size {
-  proved require is_within(goal, @item_count)
-  claim @item_count == old @item_count and (old @gates).is_prefix_of(@gates)
-  claim is_gate_for(@gates, result, goal)
+fn add_goal(edit circuit: Circuit, goal: Goal) -> Size {
+  proved require is_within(goal, circuit.item_count)
+  claim circuit.item_count == old circuit.item_count
+    and (old circuit.gates).is_prefix_of(circuit.gates)
+  claim is_gate_for(circuit.gates, result, goal)
 
   (count, parts) = match goal {
     :item(item) => return item
@@ -70,15 +61,16 @@ fn Circuit.add(edit self, goal: Goal) -> Size {
 
   var added = List<Size>()
   for at, part in parts {
-    invariant added.size == at and every i, gate in added { is_gate_for(@gates, gate, parts[i]) }
+    invariant added.size == at
+      and every i, gate in added { is_gate_for(circuit.gates, gate, parts[i]) }
 
-    added.push(@add(part))
+    added.push(add_goal(edit circuit, part))
   }
 
-  gate = @add_group(count, added)
+  gate = circuit.add_group(count, added)
   prove every longer: List<Gate> {
     every taken: List<Size> {
-      if @gates.is_prefix_of(longer) and is_wired(longer) {
+      if circuit.gates.is_prefix_of(longer) and is_wired(longer) {
         circuits.holds(longer, gate, taken) == holds(goal, taken)
       }
     }
@@ -87,18 +79,6 @@ fn Circuit.add(edit self, goal: Goal) -> Size {
   }
 
   gate
-}
-
-fn Circuit.add_group(edit self, count: Size, take parts: List<Size>) -> Size {
-  proved require every part in parts { part < @gates.size }
-  claim @item_count == old @item_count and (old @gates).is_prefix_of(@gates)
-  claim @gates.get(result) == :at_least(count, old parts)
-
-  group = Gate.at_least(count, parts)
-  if @groups.get(group) is some(known) { return known }
-  @groups[group] = @gates.size
-  @gates.push(group)
-  @gates.size - 1
 }
 
 pub spec fn is_within(goal: Goal, item_count: Size) -> Bool {

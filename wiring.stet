@@ -73,8 +73,8 @@ internal fn Wiring.new(
 
   modes = built.add_each(mode_needs)
   works = names.map(name => built.gate_of(name))
-  ranking = Ranking(built.rules, names, built.gates, mode_needs, modes)
-  Wiring { rules: built.rules, ranking, names, gates: built.gates, works }
+  ranking = Ranking(built.rules, names, built.circuit.gates, mode_needs, modes)
+  Wiring { rules: built.rules, ranking, names, gates: built.circuit.gates, works }
 }
 
 // Returns whether each gate would hold if the capabilities in `changed` went the other way.
