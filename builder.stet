@@ -1,8 +1,9 @@
 // Turns needs and dependencies into gates.
 
 import ./circuits { Circuit, Gate, is_set, is_wired }
-import ./dependencies { Dependency, relies_on, working_among }
-import ./needs { Need, StandIn, StandIns, supports }
+import ./dependencies { Dependency, relies_on }
+import ./needs { Need, StandIns, supports }
+import ./networks { Case, Rules }
 
 // The first gates are an item for each capability, which holds if it's reported up. `works` has the
 // gate for whether a capability works, and `served` the one for it or any of its stand-ins.
@@ -157,40 +158,6 @@ internal fn Builder.gate_of(self, name: Str) -> Size {
 pub spec fn Builder.can_add(self, need: Need) -> Bool {
   every name: Text {
     if relies_on(need, @rules.stand_ins, name) { @works.has(name) }
-  }
-}
-
-// What a circuit is built from.
-pub spec data Rules { names: List<Text>, dependencies: List<Dependency>, stand_ins: List<StandIn> }
-
-// The capabilities that are reported up, and whether each gate holds.
-pub spec data Case { up: SpecSet<Text>, values: List<Bool> }
-
-pub spec fn Rules.working(self, up: SpecSet<Text>) -> SpecSet<Text> {
-  working_among(up, @dependencies, @stand_ins)
-}
-
-pub spec fn Rules.meet(self, up: SpecSet<Text>, need: Need) -> Bool {
-  supports(@working(up), @stand_ins, need)
-}
-
-// Whether the gates are a circuit that starts with an item for each name, and has no others.
-pub spec fn Rules.suit(self, gates: [Gate]) -> Bool {
-  is_wired(gates)
-    and @names.size <= gates.size
-    and every at, gate in gates { (gate is :item) == (at < @names.size) }
-}
-
-// Whether the case has the values that these gates take.
-pub spec fn Rules.settle(self, gates: [Gate], case: Case) -> Bool {
-  circuits.agrees(gates, case.values)
-    and every item, name in @names { is_set(case.values, item) == case.up.has(name) }
-}
-
-// Whether a gate holds just when what works meets a need.
-pub spec fn Rules.is_gate_for(self, gates: [Gate], gate: Int, need: Need) -> Bool {
-  gate < gates.size and every case: Case {
-    if @settle(gates, case) { is_set(case.values, gate) == @meet(case.up, need) }
   }
 }
 

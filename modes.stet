@@ -7,12 +7,12 @@ must only panic explicitly
 
 part proofs/modes
 
-import ./builder { Rules }
 import ./changes { Direction }
 import ./dependencies as depending
 import ./health as status { Working, reported_up, up_after }
 import ./item_sets { are_same, are_tidy }
 import ./needs { StandIns, max_extent, max_nesting }
+import ./networks { Rules }
 import ./plans
 import ./wiring as wired { Wiring }
 
@@ -107,7 +107,7 @@ pub type Policy {
   }
 
   claim if @reliance is :unrelated(wiring) | :relied_on(wiring) {
-    identical(wiring.rules, Rules {
+    identical(wiring.network.rules, Rules {
       names: @capabilities.keys(),
       dependencies: @dependencies,
       stand_ins: @stand_ins.listed,

@@ -3,7 +3,6 @@
 
 part proofs/rankings
 
-import ./builder { Case, Rules }
 import ./changes { Direction, can_change }
 import ./circuit_search
 import ./circuits { Gate, holds }
@@ -11,22 +10,17 @@ import ./excerpts { Excerpt }
 import ./health { Health, is_up, reported_up, up_after }
 import ./item_sets { are_numbered, are_tidy, is_within }
 import ./needs { Need }
+import ./networks { Case, Network, Rules }
 
 // It has just the capabilities and gates that some mode relies on, since a list works it out again
-// for each set. The first gates are an item for each of `names`, which holds if it's reported up.
-// `modes` has the gate for each mode's need.
+// for each set. `modes` has the gate for each mode's need.
 pub type Ranking {
-  pub readonly rules: ProofOnly<Rules>,
+  pub readonly network: Network,
   pub readonly mode_needs: ProofOnly<List<Need>>,
-  names: List<Text>,
-  items: Map<Text, Size>,
-  gates: List<Gate>,
   modes: List<Size>,
 }
-  claim identical(@names, @rules.names) and @rules.suit(@gates)
-  claim are_numbered(@names, @items)
   claim @modes.size == @mode_needs.size
-    and every rank, gate in @modes { @rules.is_gate_for(@gates, gate, @mode_needs[rank]) }
+    and every rank, gate in @modes { @network.is_gate_for(gate, @mode_needs[rank]) }
 
 internal fn Ranking.new(
   rules: ProofOnly<Rules>,
@@ -50,33 +44,9 @@ internal fn Ranking.new(
     a_copy_is_for_the_same_need(rules, gates, narrowed, excerpt, gate, mode_needs[rank])
   }
 
-  Ranking {
-    rules: proof_only(narrowed),
-    mode_needs: proof_only(mode_needs),
-    items: item_sets.number(relied_on),
-    names: relied_on,
-    gates: excerpt.gates,
-    modes: excerpt.roots,
-  }
-}
-
-// Returns whether each gate would hold if the capabilities in `changed` went the other way.
-fn Ranking.evaluate(self, health: Health, changed: [Text]) -> List<Bool> {
-  spec up = up_after(health, changed)
-
-  claim result.size >= @gates.size and circuits.agrees(@gates, result)
-  claim every item, name in @names { result[item] == up.has(name) }
-
-  var reported = @names.map(name => is_up(health, name))
-  for at, name in changed {
-    invariant every item, each in @names {
-      reported[item] == (is_up(health, each) != changed[..at].has(each))
-    }
-
-    if @items.get(name) is some(item) { reported[item] = not is_up(health, name) }
-  }
-
-  circuits.evaluate(@gates, reported)
+  items = item_sets.number(relied_on)
+  network = Network(proof_only(narrowed), relied_on, items, excerpt.gates)
+  Ranking { network, mode_needs: proof_only(mode_needs), modes: excerpt.roots }
 }
 
 // Returns the rank of the best mode that would be supported then, or the number of modes.
@@ -84,11 +54,11 @@ pub fn Ranking.best_rank(self, health: Health, changed: [Text]) -> Size {
   spec up = up_after(health, changed)
 
   claim result <= @mode_needs.size
-  claim if result < @mode_needs.size { @rules.meet(up, @mode_needs[result]) }
-  claim every better in 0..result { not @rules.meet(up, @mode_needs[better]) }
+  claim if result < @mode_needs.size { @network.rules.meet(up, @mode_needs[result]) }
+  claim every better in 0..result { not @network.rules.meet(up, @mode_needs[better]) }
 
-  values = @evaluate(health, changed)
-  prove @rules.settle(@gates, Case { up, values })
+  values = @network.evaluate(health, changed)
+  prove @network.settles(Case { up, values })
   @modes.find_where(gate => values[gate]) else @modes.size
 }
 
@@ -114,9 +84,9 @@ internal fn Ranking.candidates(
     }
   }
 
-  goals = List.filled_by(@gates.size, at => @goal(at, direction, health))
+  goals = List.filled_by(@network.gates.size, at => @goal(at, direction, health))
   found = circuit_search.small_sets(goals, @modes[rank], max_size)
-  named = item_sets.in_order(found, @names)
+  named = item_sets.in_order(found, @network.names)
   prove every wanted: List<Text> {
     if wanted.size <= max_size
         and can_change(direction, health, wanted)
@@ -136,11 +106,11 @@ internal fn Ranking.candidates(
 // Returns a gate that holds once repairs meet this one, or failures break it. Its items are the
 // capabilities that can change.
 fn Ranking.goal(self, at: Size, direction: Direction, health: Health) -> Gate {
-  proved require at < @gates.size
+  proved require at < @network.gates.size
   claim @is_goal(result, at, direction, health)
 
-  match @gates[at] {
-    :item if is_up(health, @names[at]) == (direction == :repair) => circuits.reached()
+  match @network.gates[at] {
+    :item if is_up(health, @network.names[at]) == (direction == :repair) => circuits.reached()
     :item => :item
     :at_least(count, parts) if direction == :repair => :at_least(count, parts)
 
@@ -158,10 +128,10 @@ pub spec fn Ranking.turns(
   changed: [Text],
 ) -> Bool {
   0 <= rank < @mode_needs.size
-    and @rules.meet(up_after(health, changed), @mode_needs[rank]) == (direction == :repair)
+    and @network.rules.meet(up_after(health, changed), @mode_needs[rank]) == (direction == :repair)
 }
 
 pub spec fn Ranking.follows(self, rules: Rules) -> Bool {
-  identical(@rules.dependencies, rules.dependencies)
-    and identical(@rules.stand_ins, rules.stand_ins)
+  identical(@network.rules.dependencies, rules.dependencies)
+    and identical(@network.rules.stand_ins, rules.stand_ins)
 }

@@ -1,32 +1,25 @@
-// A policy that has dependencies, as one circuit.
+// A policy that has dependencies, as one circuit. It says what works, what would stop working, and
+// what's blocked.
 
-import ./builder { Builder, Case, Rules }
+import ./builder { Builder }
 import ./causes
 import ./circles { Circle }
-import ./circuits { Gate }
 import ./dependencies { Dependency, is_circle }
-import ./health { Health, is_up, is_up_after, reported_up, up_after }
+import ./health { Health, is_up, reported_up, up_after }
 import ./item_sets
 import ./needs { Need, StandIns }
+import ./networks { Case, Network, Rules }
 import ./rankings { Ranking }
 
 // A capability that's reported up but doesn't work, and the down or unknown ones that its unmet
 // dependencies lead to.
 pub data Blocked { capability: Text, causes: List<Text> }
 
-// The first gates are an item for each of `names`, which holds if it's reported up. `works` has the
-// gate that says whether each of them works.
-pub type Wiring {
-  pub readonly rules: ProofOnly<Rules>,
-  pub readonly ranking: Ranking,
-  names: List<Text>,
-  gates: List<Gate>,
-  works: List<Size>,
-}
-  claim identical(@names, @rules.names) and @rules.suit(@gates)
-  claim @works.size == @names.size
-    and every item, gate in @works { @rules.is_gate_for(@gates, gate, :only(@names[item])) }
-  claim @ranking.follows(@rules)
+// `works` has the gate that says whether each capability works.
+pub type Wiring { pub readonly network: Network, pub readonly ranking: Ranking, works: List<Size> }
+  claim @works.size == @network.names.size
+    and every item, gate in @works { @network.is_gate_for(gate, :only(@network.names[item])) }
+  claim @ranking.follows(@network.rules)
 
 internal fn Wiring.new(
   names: [Text],
@@ -42,8 +35,11 @@ internal fn Wiring.new(
   }
 
   claim if succeeds {
-    identical(result.rules, Rules { names, dependencies: listed, stand_ins: stand_ins.listed })
-      and identical(result.ranking.mode_needs, mode_needs)
+    identical(result.network.rules, Rules {
+      names,
+      dependencies: listed,
+      stand_ins: stand_ins.listed,
+    }) and identical(result.ranking.mode_needs, mode_needs)
   }
 
   claim if succeeds {
@@ -74,34 +70,23 @@ internal fn Wiring.new(
   modes = built.add_each(mode_needs)
   works = names.map(name => built.gate_of(name))
   ranking = Ranking(built.rules, names, built.circuit.gates, mode_needs, modes)
-  Wiring { rules: built.rules, ranking, names, gates: built.circuit.gates, works }
-}
-
-// Returns whether each gate would hold if the capabilities in `changed` went the other way.
-fn Wiring.evaluate(self, health: Health, changed: [Text]) -> List<Bool> {
-  spec up = up_after(health, changed)
-
-  claim result.size >= @gates.size and circuits.agrees(@gates, result)
-  claim every item, name in @names { result[item] == up.has(name) }
-
-  turned = Set.of(changed)
-  circuits.evaluate(@gates, @names.map(name => is_up_after(health, turned, name)))
+  Wiring { network: Network(built.rules, names, items, built.circuit.gates), ranking, works }
 }
 
 // Returns the capabilities that work.
 pub fn Wiring.working(self, health: Health) -> Set<Text> {
-  spec usable = @rules.working(reported_up(health))
+  spec usable = @network.rules.working(reported_up(health))
 
   claim every name: Text {
-    result.has(name) == (@rules.names.has(name) and usable.has(name))
+    result.has(name) == (@network.names.has(name) and usable.has(name))
   }
 
-  values = @evaluate(health, [])
-  prove @rules.settle(@gates, Case { up: reported_up(health), values })
+  values = @network.evaluate(health, [])
+  prove @network.settles(Case { up: reported_up(health), values })
   var found = Set<Text>()
-  for item, name in @names {
+  for item, name in @network.names {
     invariant every other: Text {
-      found.has(other) == (@names[..item].has(other) and usable.has(other))
+      found.has(other) == (@network.names[..item].has(other) and usable.has(other))
     }
 
     if values[@works[item]] { found.add(name) }
@@ -112,21 +97,22 @@ pub fn Wiring.working(self, health: Health) -> Set<Text> {
 
 // Returns the capabilities that work, and wouldn't if those in `changed` went the other way.
 pub fn Wiring.lost_after(self, health: Health, changed: [Text]) -> Set<Text> {
-  spec usable = @rules.working(reported_up(health))
-  spec left = @rules.working(up_after(health, changed))
+  spec usable = @network.rules.working(reported_up(health))
+  spec left = @network.rules.working(up_after(health, changed))
 
   claim every name: Text {
-    result.has(name) == (@rules.names.has(name) and usable.has(name) and not left.has(name))
+    result.has(name) == (@network.names.has(name) and usable.has(name) and not left.has(name))
   }
 
-  before = @evaluate(health, [])
-  prove @rules.settle(@gates, Case { up: reported_up(health), values: before })
-  after = @evaluate(health, changed)
-  prove @rules.settle(@gates, Case { up: up_after(health, changed), values: after })
+  before = @network.evaluate(health, [])
+  prove @network.settles(Case { up: reported_up(health), values: before })
+  after = @network.evaluate(health, changed)
+  prove @network.settles(Case { up: up_after(health, changed), values: after })
   var lost = Set<Text>()
-  for item, name in @names {
+  for item, name in @network.names {
     invariant every other: Text {
-      lost.has(other) == (@names[..item].has(other) and usable.has(other) and not left.has(other))
+      lost.has(other)
+        == (@network.names[..item].has(other) and usable.has(other) and not left.has(other))
     }
 
     if before[@works[item]] and not after[@works[item]] { lost.add(name) }
@@ -136,32 +122,32 @@ pub fn Wiring.lost_after(self, health: Health, changed: [Text]) -> Set<Text> {
 }
 
 pub fn Wiring.blocked(self, health: Health) -> List<Blocked> {
-  spec usable = @rules.working(reported_up(health))
+  spec usable = @network.rules.working(reported_up(health))
 
   claim every entry in result {
     is_up(health, entry.capability) and not usable.has(entry.capability)
   }
 
-  claim every name in @rules.names {
+  claim every name in @network.names {
     if is_up(health, name) and not usable.has(name) {
       any entry in result { entry.capability == name }
     }
   }
 
   claim every entry in result {
-    every cause in entry.causes { @rules.names.has(cause) and not is_up(health, cause) }
+    every cause in entry.causes { @network.names.has(cause) and not is_up(health, cause) }
   }
 
-  values = @evaluate(health, [])
-  prove @rules.settle(@gates, Case { up: reported_up(health), values })
-  prove every item, name in @names { values[@works[item]] == usable.has(name) }
+  values = @network.evaluate(health, [])
+  prove @network.settles(Case { up: reported_up(health), values })
+  prove every item, name in @network.names { values[@works[item]] == usable.has(name) }
   held = List
-    .filled_by(@names.size, item => Size(item))
+    .filled_by(@network.names.size, item => Size(item))
     .filter(item => values[item] and not values[@works[item]])
-  missing = causes.of_gates(@gates, values, held.map(item => @works[item]))
+  missing = causes.of_gates(@network.gates, values, held.map(item => @works[item]))
   held.map(item => Blocked {
-    capability: @names[item],
-    causes: item_sets.names_of(missing.get(@works[item]) else never, @names),
+    capability: @network.names[item],
+    causes: item_sets.names_of(missing.get(@works[item]) else never, @network.names),
   })
 }
 

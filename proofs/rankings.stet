@@ -3,19 +3,19 @@ part of rankings
 spec fn Ranking.numbers(self, changed: [Text]) -> [Size] {
   claim result.size <= changed.size
   claim every item: Size {
-    result.has(item) == any name in changed { @items.get(name) == item }
+    result.has(item) == any name in changed { @network.items.get(name) == item }
   }
 
-  changed.filter_map(name => @items.get(name))
+  changed.filter_map(name => @network.items.get(name))
 }
 
 spec fn Ranking.is_goal(self, goal: Gate, at: Int, direction: Direction, health: Health) -> Bool {
-  if @gates.get(at) is some(:at_least(count, parts)) {
+  if @network.gates.get(at) is some(:at_least(count, parts)) {
     needed = if direction == :repair { count } else { max(parts.size - count + 1, 0) }
     return goal is :at_least(least, same) and least == needed and identical(same, parts)
   }
 
-  name = @names.get(at) else return false
+  name = @network.names.get(at) else return false
   if reported_up(health).has(name) == (direction == :repair) {
     goal is :at_least(0, [])
   } else {
@@ -24,7 +24,7 @@ spec fn Ranking.is_goal(self, goal: Gate, at: Int, direction: Direction, health:
 }
 
 spec fn Ranking.are_goals(self, goals: [Gate], direction: Direction, health: Health) -> Bool {
-  goals.size == @gates.size
+  goals.size == @network.gates.size
     and circuits.is_wired(goals)
     and every at, goal in goals { @is_goal(goal, at, direction, health) }
 }
@@ -82,16 +82,19 @@ proof fn goals_hold_when_needs_turn(
 ) {
   require ranking.are_goals(goals, direction, health), rank < ranking.modes.size
   require can_change(direction, health, changed)
-  require every item, name in ranking.names { changed.has(name) == taken.has(item) }
+  require every item, name in ranking.network.names { changed.has(name) == taken.has(item) }
   claim holds(goals, ranking.modes[rank], taken) == ranking.turns(direction, rank, health, changed)
 
   // Which goals hold tells the value of each gate after the change.
   values = range_list(0, goals.size).map(at => holds(goals, at, taken) == (direction == :repair))
-  prove every at in 0..goals.size { circuits.agrees_at(ranking.gates, values, at) } by {
+  prove every at in 0..goals.size { circuits.agrees_at(ranking.network.gates, values, at) } by {
     circuits.a_group_counts_its_parts(goals, at, taken)
   }
 
-  prove ranking.rules.settle(ranking.gates, Case { up: up_after(health, changed), values })
+  prove ranking.network.rules.settle(ranking.network.gates, Case {
+    up: up_after(health, changed),
+    values,
+  })
 }
 
 proof fn a_subset_turns_too(
@@ -109,7 +112,7 @@ proof fn a_subset_turns_too(
   require every set in named { item_sets.names_fit(set) }
   require every set in sets { holds(goals, ranking.modes[rank], set) }
   require every set in sets {
-    any each in named { item_sets.spells(ranking.names, set, each) }
+    any each in named { item_sets.spells(ranking.network.names, set, each) }
   }
 
   require any set in sets {
@@ -121,7 +124,8 @@ proof fn a_subset_turns_too(
   }
 
   at = sets.find_where(set => set.all(item => ranking.numbers(wanted).has(item))) else return
-  spelled = named.find_where(each => item_sets.spells(ranking.names, sets[at], each)) else return
+  spelled =
+    named.find_where(each => item_sets.spells(ranking.network.names, sets[at], each)) else return
   prove is_within(named[spelled], wanted)
   goals_hold_when_needs_turn(ranking, goals, direction, rank, health, named[spelled], sets[at])
 }
