@@ -6,6 +6,7 @@
 part proofs/estimates
 
 import ./circuits { Gate, holds, is_wired }
+import ./lowest_sums { covers, is_lowest_sum, sum_of_lowest }
 import ./overlaps { Overlap, Rate, Stake, are_fair, full_rate, helps, total_rate }
 import ./prices
 import ./progress { Progress, Trial }
@@ -96,33 +97,14 @@ fn of_hardest_part(count: Size, parts: [Size], states: [Progress], fewest: [Size
   }
 }
 
-// A part's items, at its rate.
-type Share = i128 where 0 <= it <= 1 << 72
-
-// Returns the sum of the `count` lowest shares.
+// Returns the sum of the `count` lowest shares. A part's share is its items, at its rate.
 fn of_parts_together(count: Size, stakes: [Stake], states: [Progress], fewest: [Size]) -> i128 {
   proved require fewest.size == states.size, every stake in stakes { stake.part < states.size }
   claim 0 <= result <= 1 << 120
-  claim is_cheapest_sum(result, count, shares_of(stakes, states, fewest))
+  claim is_lowest_sum(result, count, shares_of(stakes, states, fewest))
 
   var shares = stakes
     .filter(stake => states[stake.part] != :ruled_out)
-    .map(stake => Share(i128(fewest[stake.part]) * stake.rate))
-  spec unsorted = shares
-  shares.sort()
-  proof the_first_are_cheapest(unsorted, shares, count)
-  total(shares.first_items(count))
-}
-
-fn total(shares: [Share]) -> i128 {
-  claim result == shares.sum() and 0 <= result <= shares.size * (1 << 72)
-
-  var sum: i128 = 0
-  for at, share in shares {
-    invariant 0 <= sum <= at * (1 << 72)
-
-    sum += share
-  }
-
-  sum
+    .map(stake => i128(fewest[stake.part]) * stake.rate)
+  sum_of_lowest(edit shares, count)
 }

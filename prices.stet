@@ -3,6 +3,7 @@
 part proofs/prices
 
 import ./circuits { Gate, holds, is_set, is_wired }
+import ./lowest_sums { covers, one_more_share, sum_of_lowest }
 import ./progress { Progress, Trial }
 
 // The price of one item. Prices are whole numbers, and the longest list of these adds up to an Int.
@@ -151,6 +152,7 @@ fn pay_for(
         parts[..at].count(each => is_set(reached, each) and states[each] != :ruled_out),
         shares,
         share,
+        if is_set(reached, part) { share } else { 0 },
       )
     }
 
@@ -158,27 +160,19 @@ fn pay_for(
     shares.push(share)
   }
 
-  cheapest(edit shares, count)
-}
-
-fn cheapest(edit shares: List<Int>, count: Size) -> Int {
-  proved require shares.all(share => share >= 0), shares.sum() <= 1 << 62
-  claim 0 <= result <= (old shares).sum()
-  claim every paid: Int {
-    every taken: Int {
-      if taken >= count and covers(paid, taken, old shares) { result <= paid }
+  spec unsorted = shares
+  total = Int(sum_of_lowest(edit shares, count))
+  prove every reached: List<Bool> {
+    if parts.count(part => is_set(reached, part) and states[part] != :ruled_out) >= count {
+      total <= owed(old unpaid, reached) - owed(unpaid, reached)
     }
+  } by {
+    taken = parts.count(part => is_set(reached, part) and states[part] != :ruled_out)
+    paid = owed(old unpaid, reached) - owed(unpaid, reached)
+    lowest_sums.the_lowest_sum_is_covered(total, count, unsorted, paid, taken)
   }
 
-  if count < shares.size { shares.sort() }
-  proof the_cheapest_are_covered(old shares, shares, count)
-  sum_of(shares.first_items(count))
-}
-
-fn sum_of(shares: [Int]) -> Int {
-  proved require shares.all(share => share >= 0), shares.sum() <= 1 << 62
-
-  shares.sum()
+  total
 }
 
 fn count_places(gates: [Gate], states: [Progress], goal: Size) -> List<Price> {

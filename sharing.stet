@@ -4,6 +4,7 @@
 part proofs/sharing
 
 import ./goals { Goal, holds, is_open, is_small, mentions, offers, weight }
+import ./lowest_sums { sum_of_lowest }
 
 // The price of one item. Prices are whole numbers, so that rounding can only lower a bound.
 const item_price = 1 << 20
@@ -81,25 +82,21 @@ fn Sharing.lowest_price(self, goal: Goal) -> Int {
     :item(item) => item_price / @places[item]
     :at_least(count, parts) => {
       var prices = parts.map(part => @lowest_price(part))
-      spec in_order = prices
-      if count < prices.size { prices.sort() }
+      spec unsorted = prices
+      proof prices_add_up(parts, prices)
+      total = Int(sum_of_lowest(edit prices, count))
       prove every taken: List<Size> {
-        if holds(goal, taken) { prices.first_items(count).sum() <= @paid(goal, taken) }
+        if holds(goal, taken) { total <= @paid(goal, taken) }
       } by {
         payments_add_up(self, count, parts, taken)
-        cheapest_parts_cost_least(self, parts, in_order, prices, count, taken)
+        reached_parts_are_paid_for(self, parts, unsorted, taken)
+        reached = goals.reached_count(parts, taken)
+        lowest_sums.the_lowest_sum_is_covered(total, count, unsorted, @paid(goal, taken), reached)
       }
 
-      proof prices_are_bounded(parts, in_order, prices, min(count, prices.size))
-      total(prices.first_items(count))
+      total
     }
   }
-}
-
-fn total(prices: [Int]) -> Int {
-  proved require prices.all(price => price >= 0), prices.sum() <= item_price << 33
-
-  prices.sum()
 }
 
 // Returns the part of a goal to settle next. Any part would give the right answer in the end. But

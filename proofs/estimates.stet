@@ -44,32 +44,10 @@ proof fn the_hardest_part_is_a_bound(
   }
 }
 
-spec fn shares_of(stakes: [Stake], states: [Progress], fewest: [Size]) -> [Share] {
+spec fn shares_of(stakes: [Stake], states: [Progress], fewest: [Size]) -> [Int] {
   stakes
     .filter(stake => states.get(stake.part) != :ruled_out)
-    .map(stake => Share(i128(fewest.get(stake.part) else 0) * stake.rate))
-}
-
-// How far the shares fall below a level, in all.
-spec fn savings(shares: [Share], level: Int) -> Int { shares.sum(share => max(level - share, 0)) }
-
-// Whether a sum is no more than some level for each of `count` shares, less all the savings on that
-// level. Any `count` of the shares come to at least that much.
-spec fn is_cheapest_sum(sum: Int, count: Int, shares: [Share]) -> Bool {
-  count > shares.size or any level: Share { sum + savings(shares, level) <= count * level }
-}
-
-proof fn the_first_are_cheapest(shares: [Share], sorted: [Share], count: Size) {
-  require is_permutation(sorted, shares), shares.all(share => share >= 0)
-  require every i in 0..sorted.size {
-    every j in 0..i { sorted[j] <= sorted[i] }
-  }
-
-  claim is_cheapest_sum(sorted[..min(count, sorted.size)].sum(), count, shares)
-
-  if count > sorted.size { return }
-  level = if count == 0 { 0 } else { sorted[count - 1] }
-  prove sorted[..count].sum() + savings(sorted[..count], level) == level * count
+    .map(stake => (fewest.get(stake.part) else 0) * stake.rate)
 }
 
 proof fn the_parts_together_are_a_bound(
@@ -90,7 +68,7 @@ proof fn the_parts_together_are_a_bound(
   require states.size <= Size.max_items()
   require gates[at] is :at_least(count, parts)
     and are_fair(stakes, parts, gates, before)
-    and is_cheapest_sum(together, count, shares_of(stakes, states, fewest))
+    and is_lowest_sum(together, count, shares_of(stakes, states, fewest))
   claim every trial: Trial {
     if trial.fits(gates, states)
         and are_bounds(fewest, trial, gates, before)
@@ -101,6 +79,15 @@ proof fn the_parts_together_are_a_bound(
     circuits.a_group_counts_its_parts(gates, at, trial.wanted)
     no_item_counts_twice(at, stakes, trial.missing, gates, before)
     reached_parts_are_paid_for(stakes, trial, fewest, gates, before, states)
+    if gates[at] is :at_least(count, _) {
+      lowest_sums.the_lowest_sum_is_covered(
+        together,
+        count,
+        shares_of(stakes, states, fewest),
+        paid(stakes, trial.missing, gates, before),
+        stakes.count(stake => holds(gates, stake.part, trial.wanted)),
+      )
+    }
   }
 }
 
@@ -155,14 +142,19 @@ proof fn reached_parts_are_paid_for(
     trial.fits(gates, states),
     are_bounds(fewest, trial, gates, before)
 
-  claim reached <= shares.size
-  claim every level: Share {
-    paid(stakes, trial.missing, gates, before) + savings(shares, level) >= reached * level
-  }
+  claim covers(paid(stakes, trial.missing, gates, before), reached, shares)
 
   last = stakes.last() else return
-  reached_parts_are_paid_for(stakes[..stakes.size - 1], trial, fewest, gates, before, states)
-  prove if holds(gates, last.part, trial.wanted) {
-    fewest[last.part] * last.rate <= last.rate * helpers(last.part, trial.missing, gates, before)
-  }
+  earlier = stakes[..stakes.size - 1]
+  reached_parts_are_paid_for(earlier, trial, fewest, gates, before, states)
+  share = fewest[last.part] * last.rate
+  payment = last.rate * helpers(last.part, trial.missing, gates, before)
+  prove if holds(gates, last.part, trial.wanted) { share <= payment }
+  lowest_sums.one_more_share(
+    paid(earlier, trial.missing, gates, before),
+    earlier.count(stake => holds(gates, stake.part, trial.wanted)),
+    shares_of(earlier, states, fewest),
+    share,
+    payment,
+  )
 }

@@ -33,52 +33,3 @@ proof fn a_change_is_owed(unpaid: [Price], at: Size, price: Price) {
   last = unpaid.size - 1
   if at < last { a_change_is_owed(unpaid[..last], at, price) }
 }
-
-// How far the shares fall below a level, in all.
-spec fn savings(shares: [Int], level: Int) -> Int { shares.sum(share => max(level - share, 0)) }
-
-// Whether a payment comes to any level for each of `count` shares, less their savings on that
-// level. Unlike "it's enough for the cheapest", this can be shown a share at a time.
-spec fn covers(paid: Int, count: Int, shares: [Int]) -> Bool {
-  opaque
-
-  paid >= 0
-    and count <= shares.size
-    and every level: Int { paid + savings(shares, level) >= count * level }
-}
-
-proof fn one_more_share(paid: Int, count: Int, shares: [Int], share: Int) {
-  require covers(paid, count, shares), share >= 0
-  claim covers(paid, count, shares + [share]) and covers(paid + share, count + 1, shares + [share])
-}
-
-// At the level of the dearest that's taken, the cheapest shares come to exactly the bound.
-proof fn the_cheapest_are_covered(shares: [Int], sorted: [Int], count: Size) {
-  require is_permutation(sorted, shares), shares.all(share => share >= 0), shares.sum() <= 1 << 62
-  require if count < sorted.size {
-    every i in 0..sorted.size {
-      every j in 0..i { sorted[j] <= sorted[i] }
-    }
-  }
-
-  claim sorted.all(share => share >= 0)
-  claim 0 <= sorted[..min(count, sorted.size)].sum() <= shares.sum()
-  claim every paid: Int {
-    every taken: Int {
-      if taken >= count and covers(paid, taken, shares) {
-        sorted[..min(count, sorted.size)].sum() <= paid
-      }
-    }
-  }
-
-  if count == 0 or count > sorted.size { return }
-  level = if count < sorted.size { sorted[count - 1] } else { sorted.sum() }
-  savings_below_level(sorted[..count], level)
-}
-
-proof fn savings_below_level(shares: [Int], level: Int) {
-  require every share in shares { share <= level }
-  claim shares.sum() + savings(shares, level) == level * shares.size
-
-  if shares.size > 0 { savings_below_level(shares[..shares.size - 1], level) }
-}

@@ -52,63 +52,28 @@ proof fn payments_add_up(sharing: Sharing, count: Size, parts: List<Goal>, taken
   }
 }
 
-// How far the prices fall below a level, in all.
-spec fn savings(prices: [Int], level: Int) -> Int { prices.sum(price => max(level - price, 0)) }
-
-// The cheapest `count` prices come to `count` times the dearest of them, less the savings below
-// that level, and no other choice of as many parts can save more.
-proof fn cheapest_parts_cost_least(
-  sharing: Sharing,
-  parts: [Goal],
-  prices: [Int],
-  sorted: [Int],
-  count: Size,
-  taken: [Size],
-) {
-  require prices.size == parts.size, is_permutation(sorted, prices)
-  require every i in 0..parts.size {
-    prices[i] >= 0 and (not holds(parts[i], taken) or prices[i] <= sharing.paid(parts[i], taken))
-  }
-
-  require if count < sorted.size {
-    every i in 0..sorted.size {
-      every j in 0..i { sorted[j] <= sorted[i] }
-    }
-  }
-
-  require parts.count(part => holds(part, taken)) >= count
-  claim sorted[..count].sum() <= parts.sum(part => sharing.paid(part, taken))
-
-  if count == 0 { return }
-  level = if count < sorted.size { sorted[count - 1] } else { sorted.sum() }
-  prove savings(sorted[count..], level) == 0
-  reached_parts_pay_level(sharing, parts, prices, level, taken)
-}
-
-proof fn reached_parts_pay_level(
-  sharing: Sharing,
-  parts: [Goal],
-  prices: [Int],
-  level: Int,
-  taken: [Size],
-) {
+proof fn reached_parts_are_paid_for(sharing: Sharing, parts: [Goal], prices: [Int], taken: [Size]) {
   require prices.size == parts.size
   require every i in 0..parts.size {
     not holds(parts[i], taken) or prices[i] <= sharing.paid(parts[i], taken)
   }
 
-  claim parts.sum(part => sharing.paid(part, taken)) + savings(prices, level)
-    >= level * parts.count(part => holds(part, taken))
+  claim lowest_sums.covers(
+    parts.sum(part => sharing.paid(part, taken)),
+    goals.reached_count(parts, taken),
+    prices,
+  )
 
-  if parts.size > 0 {
-    reached_parts_pay_level(
-      sharing,
-      parts[..parts.size - 1],
-      prices[..parts.size - 1],
-      level,
-      taken,
-    )
-  }
+  if parts.size == 0 { return }
+  last = parts.size - 1
+  reached_parts_are_paid_for(sharing, parts[..last], prices[..last], taken)
+  lowest_sums.one_more_share(
+    parts[..last].sum(part => sharing.paid(part, taken)),
+    goals.reached_count(parts[..last], taken),
+    prices[..last],
+    prices[last],
+    sharing.paid(parts[last], taken),
+  )
 }
 
 proof fn appearances_are_mentions(goal: Goal, item: Size) {
@@ -123,15 +88,6 @@ proof fn appearances_are_mentions(goal: Goal, item: Size) {
       appearances_are_mentions(part, item)
     }
   }
-}
-
-proof fn prices_are_bounded(parts: [Goal], prices: [Int], sorted: [Int], count: Int) {
-  require prices.size == parts.size, is_permutation(sorted, prices), 0 <= count <= sorted.size
-  require every i, part in parts { 0 <= prices[i] <= weight(part) * item_price }
-  claim every price in sorted { price >= 0 }
-  claim sorted[..count].sum() <= parts.sum(part => weight(part)) * item_price
-
-  prices_add_up(parts, prices)
 }
 
 proof fn prices_add_up(parts: [Goal], prices: [Int]) {
