@@ -7,8 +7,9 @@
 part proofs/circuit_search
 
 import ./circuits { Gate, holds, is_wired }
+import ./guides { Guide, Shared }
 import ./item_sets { has_subset, is_ascending }
-import ./prices { Price }
+import ./prices
 import ./progress { Progress, Trial, survey }
 import ./search { halves_take_fewer_steps, most_steps }
 import ./depths
@@ -187,7 +188,7 @@ fn Question.next_step(self, branch: Branch) -> Step {
   depths.rule_out_deep(@gates, @layers, edit states, budget)
   guide = @rule_out(edit states, budget)
   if not branch.is_promising(states[@goal]) { return :dead_end }
-  :fork(@next_item(states, guide))
+  :fork(guide.next_item(@gates, states, @goal))
 }
 
 // Rules out the gates that would take more than `budget` further items. Each one that the estimates
@@ -196,10 +197,10 @@ fn Question.rule_out(self, edit states: List<Progress>, budget: Size) -> Guide {
   proved require states.size == @gates.size, progress.fall_short(@gates, states)
   claim result.priced.size == states.size == @gates.size
   claim states[@goal].is_reached() == (old states)[@goal].is_reached()
-  claim if result.overlaps is some(measured) { overlaps.lead_down(measured) }
+  claim result.leads_down()
   claim every at, state in states {
     if state.is_unsettled() {
-      (old states)[at].is_unsettled() and prices.leads_on(@gates[at], states)
+      (old states)[at].is_unsettled() and progress.leads_on(@gates[at], states)
     }
   }
 
@@ -236,7 +237,7 @@ fn Question.rule_out(self, edit states: List<Progress>, budget: Size) -> Guide {
     measured = overlaps.measure(@gates, states, priced)
     fewest = estimates.rule_out_far(@gates, edit states, measured, budget)
     if states.count(state => state.is_unsettled()) >= unsettled {
-      return Guide { priced, fewest, overlaps: measured }
+      return Guide { priced, shared: Shared { overlaps: measured, fewest } }
     }
   }
 }
@@ -244,57 +245,4 @@ fn Question.rule_out(self, edit states: List<Progress>, budget: Size) -> Guide {
 // If the latest item is no help with the goal, then no set that has it is minimal.
 fn Branch.is_promising(self, goal: Progress) -> Bool {
   goal == :begun or (goal == :open and @taken.is_empty())
-}
-
-// What's known of how many items each gate takes, and of what its parts share. The last two are
-// left out if no gate is shared.
-type Guide { priced: List<Price>, fewest: List<Size> = [], overlaps: Map<Size, Overlap>? = none }
-
-fn Guide.items(self, at: Size) -> Int {
-  proved require at < @priced.size
-
-  max(@priced[at].items(), @fewest.get(at) else 0)
-}
-
-// Returns an unsettled item on the way to the goal. Any would give the right answer in the end. But
-// a part that's begun is finished first, or the search would try every mix of half-finished parts.
-// Next comes what several parts share, since once that's settled, their bounds add up.
-fn Question.next_item(self, states: [Progress], guide: Guide) -> Size {
-  proved require states.size == guide.priced.size == @gates.size, states[@goal].is_unsettled()
-  proved require every at, state in states {
-    if state.is_unsettled() { prices.leads_on(@gates[at], states) }
-  }
-
-  proved require if guide.overlaps is some(measured) { overlaps.lead_down(measured) }
-  claim @gates.get(result) == :item and states[result].is_unsettled()
-
-  var at = @goal, is_measured = true
-  while @gates[at] is :at_least(count, parts) {
-    invariant at < @gates.size and states[at].is_unsettled()
-    decreases at
-
-    short = progress.shortfall(count, parts, states)
-    if short > 1 and guide.overlaps is some(measured) and not measured.has(at) {
-      is_measured = false
-    }
-
-    left = parts.filter(part => states[part].is_unsettled())
-    best = left.min_by(part => {
-      // The nearest part goes first, or the farthest if they're all needed, since a dead end there
-      // is then found just once.
-      items = if is_measured { guide.items(part) } else { 0 }
-      turn = if short == left.size { -items } else { items }
-
-      // A capability's own item waits for its dependencies, which could make it needless. That
-      // matters more than distance where there was no time to measure what's shared. And once
-      // a shared part is ruled out, it no longer makes everything around it look cheap.
-      is_lone_item = @gates[part] is :item and guide.priced[part].places == 1
-      (states[part] != :begun, turn, is_lone_item, guide.priced[part].share())
-    }) else never
-
-    shared = guide.overlaps?.get(at)?.most_shared else best
-    at = if states[best] != :begun and states[shared].is_unsettled() { shared } else { best }
-  }
-
-  at
 }

@@ -8,7 +8,6 @@ part proofs/estimates
 import ./circuits { Gate, holds, is_wired }
 import ./lowest_sums { covers, is_lowest_sum, sum_of_lowest }
 import ./overlaps { Overlap, Rate, Stake, are_fair, full_rate, helps, total_rate }
-import ./prices
 import ./progress { Progress, Trial }
 
 // Rules out each gate that would take more than `budget` further items, and returns how many each
@@ -28,7 +27,7 @@ internal fn rule_out_far(
   claim every at, state in states { state.is_reached() == (old states)[at].is_reached() }
   claim every at, state in states {
     if state.is_unsettled() {
-      (old states)[at].is_unsettled() and prices.leads_on(gates[at], states)
+      (old states)[at].is_unsettled() and progress.leads_on(gates[at], states)
     }
   }
 

@@ -39,7 +39,7 @@ internal fn rule_out_dear(
   claim every at, state in states { state.is_reached() == (old states)[at].is_reached() }
   claim every at, state in states {
     if state.is_unsettled() {
-      (old states)[at].is_unsettled() and leads_on(gates[at], states)
+      (old states)[at].is_unsettled() and progress.leads_on(gates[at], states)
     }
   }
 
@@ -195,10 +195,4 @@ fn count_places(gates: [Gate], states: [Progress], goal: Size) -> List<Price> {
   }
 
   prices
-}
-
-// Whether a gate is an item, or has an unsettled part.
-pub spec fn leads_on(gate: Gate, states: [Progress]) -> Bool {
-  :at_least(_, parts) = gate else return true
-  any part in parts { 0 <= part < states.size and states[part].is_unsettled() }
 }

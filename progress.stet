@@ -134,6 +134,12 @@ pub spec fn fall_short(gates: [Gate], states: [Progress]) -> Bool {
   }
 }
 
+// Whether a gate is an item, or has an unsettled part.
+pub spec fn leads_on(gate: Gate, states: [Progress]) -> Bool {
+  :at_least(_, parts) = gate else return true
+  any part in parts { 0 <= part < states.size and states[part].is_unsettled() }
+}
+
 pub spec fn reached_count(parts: [Size], states: [Progress]) -> Int {
   parts.count(part => 0 <= part < states.size and states[part].is_reached())
 }
