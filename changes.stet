@@ -7,7 +7,8 @@ import ./goals { Goal, holds, is_simplified, weight }
 import ./health { Health, is_up, reported_up, up_after }
 import ./item_sets { are_numbered, are_tidy, is_within, names_fit, spells }
 import ./needs { Need, StandIn, StandIns, extent, max_extent, supports }
-import ./race
+import ./queries { GoalQuery }
+import ./search/race
 
 // Repairs meet a need by bringing capabilities up, and failures break it by taking them down.
 pub type Direction = repair | failure
@@ -42,7 +43,7 @@ internal fn candidates(
 
   question = Question { direction, stand_ins, items: item_sets.number(names), health }
   goal = question.goal(need)
-  found = race.small_sets(goal, names.size, max_size)
+  found = race.small_sets(GoalQuery(goal, names.size, max_size))
   named = item_sets.in_order(found, names)
   spec sets = found.keys()
   prove every wanted: List<Text> {

@@ -112,6 +112,12 @@ pub spec fn mentions(goal: Goal, item: Size) -> Bool {
   }
 }
 
+pub spec fn has_items_below(goal: Goal, item_count: Size) -> Bool {
+  every item: Size {
+    if mentions(goal, item) { item < item_count }
+  }
+}
+
 pub spec fn reached_count(parts: [Goal], taken: [Size]) -> Int {
   parts.count(part => holds(part, taken))
 }

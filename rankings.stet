@@ -4,13 +4,14 @@
 part proofs/rankings
 
 import ./changes { Direction, can_change }
-import ./circuit_search
 import ./circuits { Gate, holds }
 import ./excerpts { Excerpt }
 import ./health { Health, is_up, reported_up, up_after }
 import ./item_sets { are_numbered, are_tidy, is_within }
 import ./needs { Need }
 import ./networks { Case, Network, Rules }
+import ./queries { CircuitQuery }
+import ./search/by_items
 
 // It has just the capabilities and gates that some mode relies on, since a list works it out again
 // for each set. `modes` has the gate for each mode's need.
@@ -85,7 +86,7 @@ internal fn Ranking.candidates(
   }
 
   goals = List.filled_by(@network.gates.size, at => @goal(at, direction, health))
-  found = circuit_search.small_sets(goals, @modes[rank], max_size)
+  found = by_items.small_sets(CircuitQuery(goals, @modes[rank], max_size))
   named = item_sets.in_order(found, @network.names)
   prove every wanted: List<Text> {
     if wanted.size <= max_size

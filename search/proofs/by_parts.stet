@@ -1,4 +1,4 @@
-part of search
+part of by_parts
 
 pub spec fn Search.is_for(self, goal: Goal, max_size: Size) -> Bool {
   identical(@goal, goal) and @max_size == max_size
@@ -65,16 +65,4 @@ spec fn Branch.can_fork_on(self, part: Goal) -> Bool {
 
 spec fn Branch.is_simpler_than(self, other: Branch) -> Bool {
   is_simplified(@goal) and weight(@goal) < weight(other.goal)
-}
-
-// The most branches that a goal of this weight can lead to, counting its own.
-pub spec fn most_steps(goal_weight: Int) -> Int {
-  claim result >= 1
-
-  if goal_weight <= 0 { 1 } else { 1 + 2 * most_steps(goal_weight - 1) }
-}
-
-pub proof fn halves_take_fewer_steps(whole: Int, one: Int, other: Int) {
-  require 0 <= one < whole, 0 <= other < whole
-  claim most_steps(one) + most_steps(other) < most_steps(whole)
 }

@@ -1,9 +1,9 @@
 // Picks the item that the search by items divides on next. Any would give the right answer in the
 // end, so all of this is only for speed.
 
-import ./circuits { Gate, is_wired }
+import ../circuits { Gate, is_wired }
 import ./overlaps { Overlap }
-import ./prices { Price }
+import ./price_bound { Price }
 import ./progress { Progress }
 
 // What the bounds found out. Nothing is `shared` if each gate has just one place.

@@ -1,12 +1,13 @@
 // Finds the small sets of items that reach a goal.
 
-part proofs/search
+part proofs/by_parts
 
-import ./goals {
+import ../goals {
   Goal, at_least, holds, holds_if, is_open, is_simplified, is_small, mentions, offers, weight,
 }
-import ./item_sets { has_subset, is_ascending }
+import ../item_sets { has_subset, is_ascending }
 import ./sharing { Sharing }
+import ./steps { halves_take_fewer_steps, most_steps }
 
 // The items that have been taken, and what's left to reach.
 type Branch { taken: List<Size>, goal: Goal }

@@ -2,8 +2,8 @@
 
 part proofs/overlaps
 
-import ./circuits { Gate, is_wired }
-import ./prices { Price }
+import ../circuits { Gate, is_wired }
+import ./price_bound { Price }
 import ./progress { Progress }
 
 // Rates are whole numbers, so that rounding can only lower a bound.

@@ -1,4 +1,4 @@
-part of prices
+part of price_bound
 
 spec fn reached_by(trial: Trial, gates: [Gate]) -> [Bool] {
   claim result.size == gates.size

@@ -1,4 +1,4 @@
-part of circuit_search
+part of by_items
 
 pub spec fn Search.is_for(self, gates: [Gate], goal: Size, max_size: Size) -> Bool {
   identical(@question.gates, gates) and @question.goal == goal and @question.max_size == max_size

@@ -3,16 +3,16 @@
 // where it's beneath several parts of the same group, and each group's bound is a whole number of
 // items.
 
-part proofs/estimates
+part proofs/overlap_bound
 
-import ./circuits { Gate, holds, is_wired }
+import ../circuits { Gate, holds, is_wired }
 import ./lowest_sums { covers, is_lowest_sum, sum_of_lowest }
 import ./overlaps { Overlap, Rate, Stake, are_fair, full_rate, helps, total_rate }
 import ./progress { Progress, Trial }
 
 // Rules out each gate that would take more than `budget` further items, and returns how many each
 // one takes at least.
-internal fn rule_out_far(
+internal fn rule_out(
   gates: [Gate],
   edit states: List<Progress>,
   measured: Map<Size, Overlap>,

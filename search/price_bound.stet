@@ -1,8 +1,8 @@
 // Puts a lower bound on the items that each gate of a circuit still takes.
 
-part proofs/prices
+part proofs/price_bound
 
-import ./circuits { Gate, holds, is_set, is_wired }
+import ../circuits { Gate, holds, is_set, is_wired }
 import ./lowest_sums { covers, one_more_share, sum_of_lowest }
 import ./progress { Progress, Trial }
 
@@ -27,7 +27,7 @@ pub fn Price.items(self) -> Int { @total.ceil_div(item_price) }
 // Rules out each gate that would take more than `budget` further items, and returns the prices that
 // show it. A gate's price is split among its places, so that the parts of a group can be priced
 // separately and no item is paid for more than once.
-internal fn rule_out_dear(
+internal fn rule_out(
   gates: [Gate],
   edit states: List<Progress>,
   goal: Size,

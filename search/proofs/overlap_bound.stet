@@ -1,4 +1,4 @@
-part of estimates
+part of overlap_bound
 
 // How many of these items help a gate.
 spec fn helpers(at: Int, items: [Size], gates: [Gate], states: [Progress]) -> Int {

@@ -4,11 +4,12 @@
 // on whole parts suits large sets, since none is left half finished. But it can't see that one
 // threshold makes another needless, or that a group takes a whole host, as dividing on items can.
 
-import ./circuit_search
-import ./circuits { Circuit, Gate, is_wired }
-import ./goals { Goal, holds, is_simplified, is_small, mentions }
-import ./item_sets { has_subset, is_ascending }
-import ./search
+import ../circuits { Circuit, Gate, is_wired }
+import ../goals { Goal, has_items_below, holds }
+import ../item_sets { has_subset, is_ascending }
+import ../queries { GoalQuery }
+import ./by_items
+import ./by_parts
 import ./sharing { Sharing }
 
 // The search by parts gets this many passes over the goal for each step of the other, which is
@@ -17,39 +18,39 @@ const handicap = 6
 
 // Returns sets of at most `max_size` items that reach the goal, each in ascending order. Every
 // minimal one is among them, and others may be too.
-internal fn small_sets(goal: Goal, item_count: Size, max_size: Size) -> Set<List<Size>> {
-  proved require is_simplified(goal), is_small(goal), is_within(goal, item_count)
-  claim every set in result { set.size <= max_size and holds(goal, set) }
+pub fn small_sets(query: GoalQuery) -> Set<List<Size>> {
+  claim every set in result { set.size <= query.max_size and holds(query.goal, set) }
   claim every set in result {
-    is_ascending(set) and every item in set { item < item_count }
+    is_ascending(set) and every item in set { item < query.item_count }
   }
 
   claim every wanted: List<Size> {
-    if wanted.size <= max_size and holds(goal, wanted) { has_subset(result, wanted) }
+    if wanted.size <= query.max_size and holds(query.goal, wanted) { has_subset(result, wanted) }
   }
 
-  if not Sharing(goal).has_shared_item() { return search.small_sets(goal, max_size) }
+  GoalQuery { goal, item_count, max_size } = query
+  if not Sharing(goal).has_shared_item() { return by_parts.small_sets(goal, max_size) }
 
   var circuit = Circuit(item_count)
   top = add_goal(edit circuit, goal)
-  var by_parts = search.Search(goal, max_size)
-  var by_items = circuit_search.Search(circuit.gates, top, max_size)
+  var parts_search = by_parts.Search(goal, max_size)
+  var items_search = by_items.Search(circuit.gates, top, max_size)
   pass = goal.places()
-  while not by_items.is_done() {
-    decreases by_items.steps_left()
+  while not items_search.is_done() {
+    decreases items_search.steps_left()
 
     // The sets that each finds count as work too, since they'll have to be checked.
-    known = by_items.found.size
-    by_items.step()
-    by_parts.run_for(i128(pass) * (handicap + by_items.found.size - known), item_cost: pass)
-    if by_parts.is_done() { return by_parts.into_sets() }
+    known = items_search.found.size
+    items_search.step()
+    parts_search.run_for(i128(pass) * (handicap + items_search.found.size - known), item_cost: pass)
+    if parts_search.is_done() { return parts_search.into_sets() }
   }
 
-  by_items.into_sets()
+  items_search.into_sets()
 }
 
 fn add_goal(edit circuit: Circuit, goal: Goal) -> Size {
-  proved require is_within(goal, circuit.item_count)
+  proved require has_items_below(goal, circuit.item_count)
   claim circuit.item_count == old circuit.item_count
     and (old circuit.gates).is_prefix_of(circuit.gates)
   claim is_gate_for(circuit.gates, result, goal)
@@ -79,12 +80,6 @@ fn add_goal(edit circuit: Circuit, goal: Goal) -> Size {
   }
 
   gate
-}
-
-pub spec fn is_within(goal: Goal, item_count: Size) -> Bool {
-  every item: Size {
-    if mentions(goal, item) { item < item_count }
-  }
 }
 
 // Whether a gate holds just when the goal does, whatever gates are added later.

@@ -2,7 +2,7 @@
 // that's all down takes an item from each layer, whichever path is followed. Prices can't show
 // that, since they're split among the paths.
 
-import ./circuits { Gate, holds, is_wired }
+import ../circuits { Gate, holds, is_wired }
 import ./progress { Progress, Trial }
 
 // A gate takes at least this many `items`, from layers that are no higher than `top`.
@@ -25,12 +25,7 @@ internal fn layers(gates: [Gate]) -> List<Size> {
 }
 
 // Rules out gates that would take more than `budget` further items.
-internal fn rule_out_deep(
-  gates: [Gate],
-  layer_of: [Size],
-  edit states: List<Progress>,
-  budget: Size,
-) {
+internal fn rule_out(gates: [Gate], layer_of: [Size], edit states: List<Progress>, budget: Size) {
   proved require is_wired(gates), states.size == gates.size, layer_of.size == gates.size
   proved require progress.fall_short(gates, states)
   proved require every layer in layer_of { layer < gates.size }

@@ -4,35 +4,40 @@
 // search divides on any part, this one only divides on items. So it can't do worse than to try each
 // small set, however many paths lead to the same one.
 
-part proofs/circuit_search
+part proofs/by_items
 
-import ./circuits { Gate, holds, is_wired }
+import ../circuits { Gate, holds, is_wired }
+import ../item_sets { has_subset, is_ascending }
+import ../queries { CircuitQuery }
 import ./guides { Guide, Shared }
-import ./item_sets { has_subset, is_ascending }
-import ./prices
+import ./layer_bound
+import ./overlap_bound
+import ./overlaps
+import ./price_bound
 import ./progress { Progress, Trial, survey }
-import ./search { halves_take_fewer_steps, most_steps }
-import ./depths
-import ./estimates
-import ./overlaps { Overlap }
+import ./steps { halves_take_fewer_steps, most_steps }
 
 // The items that have been taken, in that order, and those that won't be.
 type Branch { taken: List<Size>, ruled_out: List<Size> }
 
 // Returns sets of at most `max_size` items that reach the goal, each in ascending order. Every
 // minimal one is among them, and others may be too.
-internal fn small_sets(gates: [Gate], goal: Size, max_size: Size) -> Set<List<Size>> {
-  proved require is_wired(gates), goal < gates.size
-  claim every set in result { set.size <= max_size and holds(gates, goal, set) }
+pub fn small_sets(query: CircuitQuery) -> Set<List<Size>> {
   claim every set in result {
-    is_ascending(set) and every item in set { gates.get(item) == :item }
+    set.size <= query.max_size and holds(query.gates, query.goal, set)
+  }
+
+  claim every set in result {
+    is_ascending(set) and every item in set { query.gates.get(item) == :item }
   }
 
   claim every wanted: List<Size> {
-    if wanted.size <= max_size and holds(gates, goal, wanted) { has_subset(result, wanted) }
+    if wanted.size <= query.max_size and holds(query.gates, query.goal, wanted) {
+      has_subset(result, wanted)
+    }
   }
 
-  var running = Search(gates, goal, max_size)
+  var running = Search(query.gates, query.goal, query.max_size)
   while not running.is_done() {
     decreases running.steps_left()
 
@@ -58,7 +63,7 @@ internal fn Search.new(gates: [Gate], goal: Size, max_size: Size) -> Search {
   claim result.is_for(gates, goal, max_size)
 
   Search {
-    question: Question { gates, goal, max_size, layers: depths.layers(gates) },
+    question: Question { gates, goal, max_size, layers: layer_bound.layers(gates) },
     found: Set(),
     pending: [Branch { taken: [], ruled_out: [] }],
   }
@@ -185,7 +190,7 @@ fn Question.next_step(self, branch: Branch) -> Step {
 
   if not last_items.is_empty() { return :finish(last_items) }
 
-  depths.rule_out_deep(@gates, @layers, edit states, budget)
+  layer_bound.rule_out(@gates, @layers, edit states, budget)
   guide = @rule_out(edit states, budget)
   if not branch.is_promising(states[@goal]) { return :dead_end }
   :fork(guide.next_item(@gates, states, @goal))
@@ -225,7 +230,7 @@ fn Question.rule_out(self, edit states: List<Progress>, budget: Size) -> Guide {
     decreases states.count(state => state.is_unsettled())
 
     spec before = states
-    priced = prices.rule_out_dear(@gates, edit states, @goal, budget)
+    priced = price_bound.rule_out(@gates, edit states, @goal, budget)
     proof no_more_are_unsettled(before, states)
 
     // Where nothing is shared, the prices are exact.
@@ -235,7 +240,7 @@ fn Question.rule_out(self, edit states: List<Progress>, budget: Size) -> Guide {
 
     unsettled = states.count(state => state.is_unsettled())
     measured = overlaps.measure(@gates, states, priced)
-    fewest = estimates.rule_out_far(@gates, edit states, measured, budget)
+    fewest = overlap_bound.rule_out(@gates, edit states, measured, budget)
     if states.count(state => state.is_unsettled()) >= unsettled {
       return Guide { priced, shared: Shared { overlaps: measured, fewest } }
     }

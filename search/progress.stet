@@ -1,6 +1,6 @@
 // Works out how far some items get with each gate of a circuit.
 
-import ./circuits { Gate, holds, is_wired }
+import ../circuits { Gate, holds, is_wired }
 
 pub type Progress =
   | reached       // It holds, and would without the latest item.

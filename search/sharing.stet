@@ -3,7 +3,7 @@
 
 part proofs/sharing
 
-import ./goals { Goal, holds, is_open, is_small, mentions, offers, weight }
+import ../goals { Goal, holds, is_open, is_small, mentions, offers, weight }
 import ./lowest_sums { sum_of_lowest }
 
 // The price of one item. Prices are whole numbers, so that rounding can only lower a bound.
