@@ -196,3 +196,25 @@ slow/importer_claims.sh does, but `must terminate` doesn't accept those loops.
   and test/growth.sh checks how the work grows without dependencies. tests/thresholds.tests, hosts.tests and
   unrelated.tests limit the time for shared pools, shared hosts and what no mode relies on. The stack's depth is
   checked at run time, and a browser's holds only hundreds of levels.
+
+## Finding your way around the code
+modes.stet has the public calls and their claims, and proved.stet has the rules that relate several calls.
+Every call builds on health.stet and needs.stet. Lemmas are in the two folders named proofs.
+
+| Call | Where its work is done |
+|-|-|
+| `Policy(…)` | dependencies.stet and circles.stet put any dependencies in order. builder.stet turns them into gates (circuits.stet, networks.stet), which wiring.stet keeps. excerpts.stet copies the part that the modes rely on, for rankings.stet. |
+| `choose` | wiring.stet says what works and what's leaving, and plans.stet picks the providers. |
+| `blocked` | wiring.stet finds what's blocked, and causes.stet finds why. |
+| `repairs`, `failures` | A search in search/ is given a query (queries.stet), and proposes sets of numbered capabilities, which are called *items*. item_sets.stet names them, and modes.stet keeps those that are minimal. |
+
+The `Reliance` in modes.stet decides how a policy's mode is found, and which search it gets.
+
+| The policy has | Its mode is found by | Its search |
+|-|-|-|
+| no dependencies, or none that a mode relies on | needs.stet | changes.stet turns a need into a tree (goals.stet), for search/race.stet. That runs by_parts.stet, and races it against by_items.stet if an item is in several places. |
+| a dependency that some mode relies on | rankings.stet | rankings.stet gives its circuit to search/by_items.stet. |
+
+The tests in tests/ use only the public calls. They share helpers.stet, fleet.stet for large policies, and the
+brute-force model in model.tests. Run `stet prove --thorough` and `stet test --thorough --scripts` after a change.
+If it touched a proof, run slow/importer_claims.sh too, since a proof can pass here and fail for an importer.

@@ -1,4 +1,5 @@
-// Proposes the small sets of capabilities that would change whether a need is met.
+// Proposes the small sets of capabilities that would change whether a need is met, for a policy
+// whose modes rely on no dependency. rankings.stet does that for the others.
 
 part proofs/changes
 

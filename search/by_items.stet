@@ -1,8 +1,13 @@
-// Finds the small sets of items that make one gate of a circuit hold.
+// The search by items finds the small sets of items that make one gate of a circuit hold. At each
+// step, it divides on whether one item is taken. So it can't do worse than to try each small set,
+// however many paths lead to the same one.
 //
-// search.stet can't do this, since a goal has a copy of a part for each path to it. And where that
-// search divides on any part, this one only divides on items. So it can't do worse than to try each
-// small set, however many paths lead to the same one.
+// It's the only search for a policy whose modes rely on dependencies. For any other, race.stet runs
+// it against the search by parts, if a need has some capability in several places.
+//
+// It rules out a gate that would take too many more items, by three lower bounds on that number.
+// They're in layer_bound.stet, price_bound.stet and overlap_bound.stet, and are tried in that
+// order.
 
 part proofs/by_items
 
@@ -196,8 +201,8 @@ fn Question.next_step(self, branch: Branch) -> Step {
   :fork(guide.next_item(@gates, states, @goal))
 }
 
-// Rules out the gates that would take more than `budget` further items. Each one that the estimates
-// rule out leaves less that's shared, so it then starts again.
+// Rules out the gates that would take more than `budget` further items. Each one that the overlap
+// bound rules out leaves less that's shared, so it then starts again.
 fn Question.rule_out(self, edit states: List<Progress>, budget: Size) -> Guide {
   proved require states.size == @gates.size, progress.fall_short(@gates, states)
   claim result.priced.size == states.size == @gates.size

@@ -1,4 +1,8 @@
-// Finds the small sets of items that reach a goal.
+// The search by parts finds the small sets of items that reach a goal. At each step, it divides on
+// whether one part of the goal is reached, which may be a whole group.
+//
+// race.stet runs it, for a policy whose modes rely on no dependency. It can't serve the others,
+// since a goal would have a copy of a dependency for each path to it.
 
 part proofs/by_parts
 

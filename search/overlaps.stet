@@ -1,4 +1,5 @@
-// Measures how much the parts of each group share with each other.
+// Measures how much the parts of each group share with each other, for overlap_bound.stet and
+// guides.stet.
 
 part proofs/overlaps
 

@@ -1,4 +1,5 @@
-// Puts a lower bound on the items that each gate of a circuit still takes.
+// Puts a lower bound on the items that each gate still takes, by giving each item a price and
+// splitting that among all the places that it's in.
 
 part proofs/price_bound
 

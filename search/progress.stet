@@ -1,4 +1,4 @@
-// Works out how far some items get with each gate of a circuit.
+// Works out how far some items get with each gate of a circuit, for the search by items.
 
 import ../circuits { Gate, holds, is_wired }
 

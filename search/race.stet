@@ -1,4 +1,6 @@
-// Finds a goal's small sets by whichever of the two searches gets there first.
+// Finds a goal's small sets, for a policy whose modes rely on no dependency. If no item is in two
+// places, the search in by_parts.stet does that alone. Otherwise it takes turns with the one in
+// by_items.stet, until either is done.
 //
 // Where parts share items, each can take minutes on a goal that the other answers at once. Dividing
 // on whole parts suits large sets, since none is left half finished. But it can't see that one

@@ -1,5 +1,5 @@
-// Counts the places where each item appears in a goal, which tells the search what's out of reach
-// and which part to settle next.
+// Counts the places where each item appears in a goal, which tells the search by parts what's out
+// of reach and which part to settle next.
 
 part proofs/sharing
 

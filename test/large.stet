@@ -10,8 +10,8 @@ WrongCount is Shown {
   fn text(self) -> Text { "{@title}: found {@found} sets, and expected {@expected}" }
 }
 
-// A policy with dependencies has a search of its own. So each case is checked again with everything
-// depending on the power, which is one more failure.
+// A policy whose modes rely on dependencies is searched in another way. So each case is checked
+// again with everything depending on the power, which is one more failure.
 fn check(title: Str, made: Fleet, max_size: Size, failures: Int, repairs: Int) {
   count_sets(title, made, max_size, failures, repairs)
   var powered = copy made
