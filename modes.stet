@@ -172,7 +172,6 @@ fn check_capabilities(capabilities: [Text]) -> Set<Text> {
 
   var declared = Set<Text>()
   for at, name in capabilities {
-    invariant capabilities[..at].all_distinct(earlier => earlier)
     invariant every other: Text { declared.has(other) == capabilities[..at].has(other) }
 
     if declared.has(name) { fail Problem.duplicate_capability(name) }
@@ -220,11 +219,7 @@ fn check_dependencies(dependencies: [Dependency], declared: Set<Text>, stand_ins
     declared.has(each.capability) and is_acceptable(each.need, declared.keys(), stand_ins.listed)
   }
 
-  for at, dependency in dependencies {
-    invariant every each in dependencies[..at] {
-      declared.has(each.capability) and is_acceptable(each.need, declared.keys(), stand_ins.listed)
-    }
-
+  for dependency in dependencies {
     Dependency { capability, need } = dependency
     if not declared.has(capability) { fail Problem.undeclared(capability) }
     if needs.measure(need, stand_ins, max_nesting) is none {
@@ -354,9 +349,7 @@ fn Policy.kept(self, providers: [Use], leaving: Set<Text>) -> List<Text> {
   }
 
   claim @are_in_declared_order(result)
-  claim result.is_empty() == providers.all(use => not leaving.has(use.provider)) by {
-    prove if result.size > 0 { result.has(result[0]) }
-  }
+  claim result.is_empty() == providers.all(use => not leaving.has(use.provider))
 
   used = Set.of(providers.filter(use => leaving.has(use.provider)).map(use => copy use.provider))
   if used.is_empty() { [] } else { @in_declared_order(used) }

@@ -299,6 +299,8 @@ proof fn each_weight_outweighs_the_next(
 
   // An importer's proof doesn't take those steps to cover this plan too.
   a_plan_is_within_the_extent(plan, need, stand_ins)
+
+  // It needs this step for the same reason.
   prove plan.count(use => drain.leaving.has(use.provider)) == leaving_in(plan, staying)
     and unreplaced(plan, drain) == replaceable_in(plan, need, stand_ins, staying)
 }
@@ -563,8 +565,6 @@ pub proof fn same_capabilities_same_plans(
     }
   }
 
-  needs.more_still_supports(usable, all, stand_ins, need)
-  needs.more_still_supports(staying, rest, stand_ins, need)
   same_capabilities_same_uses(all, usable, stand_ins)
   same_capabilities_same_uses(rest, staying, stand_ins)
   same_capabilities_same_lightest(need, stand_ins, all, rest, usable, staying)

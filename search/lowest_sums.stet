@@ -56,7 +56,8 @@ pub spec fn covers(paid: Int, count: Int, shares: [Int]) -> Bool {
     and every level: i128 { paid + savings(shares, level) >= count * level }
 }
 
-// Whether there's a level at which a sum is no more than that.
+// Whether there's a level at which a sum is no more than that. It's then no more than any payment
+// that covers `count` shares or more.
 pub spec fn is_lowest_sum(sum: Int, count: Int, shares: [Int]) -> Bool {
   opaque
 
@@ -69,11 +70,6 @@ pub proof fn one_more_share(paid: Int, count: Int, shares: [Int], share: Int, pa
   require covers(paid, count, shares), payment >= 0
   claim covers(paid + payment, count, shares + [share])
   claim if payment >= share { covers(paid + payment, count + 1, shares + [share]) }
-}
-
-pub proof fn the_lowest_sum_is_covered(sum: Int, count: Int, shares: [Int], paid: Int, taken: Int) {
-  require is_lowest_sum(sum, count, shares), covers(paid, taken, shares)
-  claim if taken >= count { sum <= paid }
 }
 
 // At the level of the highest that's taken, the lowest shares come to exactly the bound.
@@ -89,10 +85,8 @@ proof fn the_first_are_lowest(shares: [Int], sorted: [Int], count: Size) {
   if count > sorted.size { return }
   level = if count == sorted.size { max_share } else if count == 0 { 0 } else { sorted[count - 1] }
 
-  prove 0 <= level <= max_share
   prove savings(sorted[count..], level) == 0
   savings_below_level(sorted[..count], level)
-  prove sorted[..count].sum() + savings(shares, level) == count * level
 }
 
 proof fn savings_below_level(shares: [Int], level: Int) {

@@ -161,19 +161,7 @@ fn pay_for(
     shares.push(share)
   }
 
-  spec unsorted = shares
-  total = Int(sum_of_lowest(edit shares, count))
-  prove every reached: List<Bool> {
-    if parts.count(part => is_set(reached, part) and states[part] != :ruled_out) >= count {
-      total <= owed(old unpaid, reached) - owed(unpaid, reached)
-    }
-  } by {
-    taken = parts.count(part => is_set(reached, part) and states[part] != :ruled_out)
-    paid = owed(old unpaid, reached) - owed(unpaid, reached)
-    lowest_sums.the_lowest_sum_is_covered(total, count, unsorted, paid, taken)
-  }
-
-  total
+  Int(sum_of_lowest(edit shares, count))
 }
 
 fn count_places(gates: [Gate], states: [Progress], goal: Size) -> List<Price> {

@@ -90,8 +90,6 @@ fn Sharing.lowest_price(self, goal: Goal) -> Int {
       } by {
         payments_add_up(self, count, parts, taken)
         reached_parts_are_paid_for(self, parts, unsorted, taken)
-        reached = goals.reached_count(parts, taken)
-        lowest_sums.the_lowest_sum_is_covered(total, count, unsorted, @paid(goal, taken), reached)
       }
 
       total

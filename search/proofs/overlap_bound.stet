@@ -79,15 +79,6 @@ proof fn the_parts_together_are_a_bound(
     circuits.a_group_counts_its_parts(gates, at, trial.wanted)
     no_item_counts_twice(at, stakes, trial.missing, gates, before)
     reached_parts_are_paid_for(stakes, trial, fewest, gates, before, states)
-    if gates[at] is :at_least(count, _) {
-      lowest_sums.the_lowest_sum_is_covered(
-        together,
-        count,
-        shares_of(stakes, states, fewest),
-        paid(stakes, trial.missing, gates, before),
-        stakes.count(stake => holds(gates, stake.part, trial.wanted)),
-      )
-    }
   }
 }
 

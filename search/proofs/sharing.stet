@@ -67,13 +67,6 @@ proof fn reached_parts_are_paid_for(sharing: Sharing, parts: [Goal], prices: [In
   if parts.size == 0 { return }
   last = parts.size - 1
   reached_parts_are_paid_for(sharing, parts[..last], prices[..last], taken)
-  lowest_sums.one_more_share(
-    parts[..last].sum(part => sharing.paid(part, taken)),
-    goals.reached_count(parts[..last], taken),
-    prices[..last],
-    prices[last],
-    sharing.paid(parts[last], taken),
-  )
 }
 
 proof fn appearances_are_mentions(goal: Goal, item: Size) {
