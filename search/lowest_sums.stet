@@ -12,15 +12,17 @@ pub i128 is Share {
   fn widened(self) -> i128 { self }
 }
 
-// The longest list of these adds up to an i128.
+// The longest list of these adds up to a Sum.
 pub const max_share: i128 = 1 << 72
 
+pub type Sum = i128 where 0 <= it <= 1 << 120
+
 // Returns the sum of the `count` lowest shares, which it may reorder.
-internal fn sum_of_lowest<S: Share + Number>(edit shares: List<S>, count: Size) -> i128 {
+internal fn sum_of_lowest<S: Share + Number>(edit shares: List<S>, count: Size) -> Sum {
   spec given = (old shares).map(share => share.widened())
 
   proved require every share in shares { 0 <= share.widened() <= max_share }
-  claim 0 <= result <= given.sum() and result <= 1 << 120
+  claim result <= given.sum()
   claim is_lowest_sum(result, count, given)
 
   if count < shares.size { shares.sort() }
@@ -28,14 +30,13 @@ internal fn sum_of_lowest<S: Share + Number>(edit shares: List<S>, count: Size) 
   total(shares.first_items(count))
 }
 
-fn total<S: Share>(shares: [S]) -> i128 {
+fn total<S: Share>(shares: [S]) -> Sum {
   proved require every share in shares { 0 <= share.widened() <= max_share }
   claim result == shares.map(share => share.widened()).sum()
-    and 0 <= result <= shares.size * max_share
 
-  var sum: i128 = 0
+  var sum: Sum = 0
   for at, share in shares {
-    invariant 0 <= sum <= at * max_share
+    invariant sum <= at * max_share
 
     sum += share.widened()
   }

@@ -6,7 +6,7 @@
 part proofs/overlap_bound
 
 import ../circuits { Gate, holds, is_wired }
-import ./lowest_sums { covers, is_lowest_sum, sum_of_lowest }
+import ./lowest_sums { Sum, covers, is_lowest_sum, sum_of_lowest }
 import ./overlaps { Overlap, Rate, Stake, are_fair, full_rate, helps, total_rate }
 import ./progress { Progress, Trial }
 
@@ -97,9 +97,8 @@ fn of_hardest_part(count: Size, parts: [Size], states: [Progress], fewest: [Size
 }
 
 // Returns the sum of the `count` lowest shares. A part's share is its items, at its rate.
-fn of_parts_together(count: Size, stakes: [Stake], states: [Progress], fewest: [Size]) -> i128 {
+fn of_parts_together(count: Size, stakes: [Stake], states: [Progress], fewest: [Size]) -> Sum {
   proved require fewest.size == states.size, every stake in stakes { stake.part < states.size }
-  claim 0 <= result <= 1 << 120
   claim is_lowest_sum(result, count, shares_of(stakes, states, fewest))
 
   var shares = stakes
