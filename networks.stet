@@ -3,45 +3,40 @@
 
 import ./circuits { Gate, is_set, is_wired }
 import ./dependencies { Dependency, working_among }
-import ./health { Health, is_up, up_after }
-import ./item_sets { are_numbered }
+import ./health { Health, is_up }
 import ./needs { Need, StandIn, supports }
 
 // The first gates are an item for each of `names`, which holds if it's reported up.
 pub type Network {
   pub readonly rules: ProofOnly<Rules>,
   pub readonly names: List<Text>,
-  pub readonly items: Map<Text, Size>,
   pub readonly gates: List<Gate>,
 }
   claim identical(@names, @rules.names) and @rules.suit(@gates)
-  claim are_numbered(@names, @items)
 
 internal fn Network.new(
   rules: ProofOnly<Rules>,
   take names: List<Text>,
-  take items: Map<Text, Size>,
   take gates: List<Gate>,
 ) -> Network {
-  proved require identical(names, rules.names), are_numbered(names, items), rules.suit(gates)
+  proved require identical(names, rules.names), rules.suit(gates)
 
-  Network { rules, names, items, gates }
+  Network { rules, names, gates }
 }
 
-// Returns whether each gate would hold if the capabilities in `changed` went the other way.
-pub fn Network.evaluate(self, health: Health, changed: [Text]) -> List<Bool> {
-  spec up = up_after(health, changed)
-
+// Returns whether each gate would hold if the items in `turned` went the other way.
+internal fn Network.evaluate(self, health: Health, turned: [Size] = []) -> List<Bool> {
+  proved require every item in turned { item < @names.size }
   claim result.size >= @gates.size and circuits.agrees(@gates, result)
-  claim every item, name in @names { result[item] == up.has(name) }
+  claim every item, name in @names { result[item] == (is_up(health, name) != turned.has(item)) }
 
   var reported = @names.map(name => is_up(health, name))
-  for at, name in changed {
-    invariant every item, each in @names {
-      reported[item] == (is_up(health, each) != changed[..at].has(each))
+  for at, item in turned {
+    invariant every other, name in @names {
+      reported[other] == (is_up(health, name) != turned[..at].has(other))
     }
 
-    if @items.get(name) is some(item) { reported[item] = not is_up(health, name) }
+    reported[item] = not is_up(health, @names[item])
   }
 
   circuits.evaluate(@gates, reported)

@@ -18,8 +18,10 @@ import ./search/by_items
 pub type Ranking {
   pub readonly network: Network,
   pub readonly mode_needs: ProofOnly<List<Need>>,
+  items: Map<Text, Size>,
   modes: List<Size>,
 }
+  claim are_numbered(@network.names, @items)
   claim @modes.size == @mode_needs.size
     and every rank, gate in @modes { @network.is_gate_for(gate, @mode_needs[rank]) }
 
@@ -46,8 +48,8 @@ internal fn Ranking.new(
   }
 
   items = item_sets.number(relied_on)
-  network = Network(proof_only(narrowed), relied_on, items, excerpt.gates)
-  Ranking { network, mode_needs: proof_only(mode_needs), modes: excerpt.roots }
+  network = Network(proof_only(narrowed), relied_on, excerpt.gates)
+  Ranking { network, items, mode_needs: proof_only(mode_needs), modes: excerpt.roots }
 }
 
 // Returns the rank of the best mode that would be supported then, or the number of modes.
@@ -58,7 +60,7 @@ pub fn Ranking.best_rank(self, health: Health, changed: [Text]) -> Size {
   claim if result < @mode_needs.size { @network.rules.meet(up, @mode_needs[result]) }
   claim every better in 0..result { not @network.rules.meet(up, @mode_needs[better]) }
 
-  values = @network.evaluate(health, changed)
+  values = @network.evaluate(health, changed.filter_map(name => @items.get(name)))
   prove @network.settles(Case { up, values })
   @modes.find_where(gate => values[gate]) else @modes.size
 }

@@ -70,7 +70,7 @@ internal fn Wiring.new(
   modes = built.add_each(mode_needs)
   works = names.map(name => built.gate_of(name))
   ranking = Ranking(built.rules, names, built.circuit.gates, mode_needs, modes)
-  Wiring { network: Network(built.rules, names, items, built.circuit.gates), ranking, works }
+  Wiring { network: Network(built.rules, names, built.circuit.gates), ranking, works }
 }
 
 // Returns the capabilities that work.
@@ -81,7 +81,7 @@ pub fn Wiring.working(self, health: Health) -> Set<Text> {
     result.has(name) == (@network.names.has(name) and usable.has(name))
   }
 
-  values = @network.evaluate(health, [])
+  values = @network.evaluate(health)
   prove @network.settles(Case { up: reported_up(health), values })
   var found = Set<Text>()
   for item, name in @network.names {
@@ -89,7 +89,7 @@ pub fn Wiring.working(self, health: Health) -> Set<Text> {
       found.has(other) == (@network.names[..item].has(other) and usable.has(other))
     }
 
-    if values[@works[item]] { found.add(name) }
+    if values[@works[item]] { found.put(name) }
   }
 
   found
@@ -104,9 +104,11 @@ pub fn Wiring.lost_after(self, health: Health, changed: [Text]) -> Set<Text> {
     result.has(name) == (@network.names.has(name) and usable.has(name) and not left.has(name))
   }
 
-  before = @network.evaluate(health, [])
+  before = @network.evaluate(health)
   prove @network.settles(Case { up: reported_up(health), values: before })
-  after = @network.evaluate(health, changed)
+  (names, changing) = (@network.names[..], Set.of(changed))
+  turned = List.filled_by(names.size, item => Size(item)).filter(item => changing.has(names[item]))
+  after = @network.evaluate(health, turned)
   prove @network.settles(Case { up: up_after(health, changed), values: after })
   var lost = Set<Text>()
   for item, name in @network.names {
@@ -138,7 +140,7 @@ pub fn Wiring.blocked(self, health: Health) -> List<Blocked> {
     every cause in entry.causes { @network.names.has(cause) and not is_up(health, cause) }
   }
 
-  values = @network.evaluate(health, [])
+  values = @network.evaluate(health)
   prove @network.settles(Case { up: reported_up(health), values })
   prove every item, name in @network.names { values[@works[item]] == usable.has(name) }
   held = List

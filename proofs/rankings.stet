@@ -3,10 +3,10 @@ part of rankings
 spec fn Ranking.numbers(self, changed: [Text]) -> [Size] {
   claim result.size <= changed.size
   claim every item: Size {
-    result.has(item) == any name in changed { @network.items.get(name) == item }
+    result.has(item) == any name in changed { @items.get(name) == item }
   }
 
-  changed.filter_map(name => @network.items.get(name))
+  changed.filter_map(name => @items.get(name))
 }
 
 spec fn Ranking.is_goal(self, goal: Gate, at: Int, direction: Direction, health: Health) -> Bool {

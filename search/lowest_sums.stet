@@ -34,9 +34,9 @@ fn total<S: Share>(shares: [S]) -> Sum {
   proved require every share in shares { 0 <= share.widened() <= max_share }
   claim result == shares.map(share => share.widened()).sum()
 
-  var sum: Sum = 0
+  var sum: i128 = 0
   for at, share in shares {
-    invariant sum <= at * max_share
+    invariant 0 <= sum <= at * max_share
 
     sum += share.widened()
   }
