@@ -19,7 +19,8 @@ pub fn is_up_after(health: Health, changed: Set<Text>, name: Str) -> Bool {
 // needn't be copied.
 pub type Working = as_reported(read Health) | just(Set<Text>)
 
-pub fn Working.has(self, name: Str) -> Bool {
+// Without `inline`, a large drain is measurably slower.
+pub inline fn Working.has(self, name: Str) -> Bool {
   claim result == @names().has(name)
 
   match self {

@@ -24,8 +24,9 @@ internal fn Network.new(
   Network { rules, names, gates }
 }
 
-// Returns whether each gate would hold if the items in `turned` went the other way.
-internal fn Network.evaluate(self, health: Health, turned: [Size] = []) -> List<Bool> {
+// Returns whether each gate would hold if the items in `turned` went the other way. It's `inline`
+// because a long list spends most of its time here.
+internal inline fn Network.evaluate(self, health: Health, turned: [Size] = []) -> List<Bool> {
   proved require every item in turned { item < @names.size }
   claim result.size >= @gates.size and circuits.agrees(@gates, result)
   claim every item, name in @names { result[item] == (is_up(health, name) != turned.has(item)) }
