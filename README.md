@@ -74,7 +74,7 @@ The last three are *groups*, whose parts are needs too. One stand-in can meet se
 members of a quorum with `:only`**. Even then, **a name that's written twice in a quorum votes twice.**
 
 This policy has a stand-in and a dependency. The program also asks what's blocked, what to repair and what else
-could go wrong.
+could go wrong. Last, it *drains* the host, which moves traffic off it before maintenance.
 
 ```stet
 import local/modes { Dependency, Health, Mode, Policy, StandIn }
